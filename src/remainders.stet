@@ -21,6 +21,26 @@ spec fn Remainders.has(self, remainder: Int) -> Bool {
 // Whether an address, or a distance between two addresses, is one that the set stands for.
 pub spec fn Remainders.allows(self, address: Int) -> Bool { @has(address.floor_mod(modulus)) }
 
+pub spec fn Remainders.includes(self, other: Remainders) -> Bool {
+  every r in 0..modulus {
+    if other.has(r) { @has(r) }
+  }
+}
+
+pub spec fn Remainders.allows_sums(self, left: Remainders, right: Remainders) -> Bool {
+  every a in 0..modulus {
+    every b in 0..modulus {
+      if left.has(a) and right.has(b) { @has((a + b) % modulus) }
+    }
+  }
+}
+
+// What holds for the sums of remainders holds for the sums of whole addresses.
+pub proof fn sum_is_allowed(sums: Remainders, left: Remainders, right: Remainders, a: Int, b: Int) {
+  require sums.allows_sums(left, right), left.allows(a), right.allows(b)
+  claim sums.allows(a + b)
+}
+
 pub fn Remainders.is_empty(self) -> Bool { @bits == 0 }
 
 pub fn exactly(number: Int) -> Remainders {
@@ -33,6 +53,7 @@ pub fn exactly(number: Int) -> Remainders {
 
 pub fn Remainders.union(self, other: Remainders) -> Remainders {
   claim every r in 0..16 { result.has(r) == (@has(r) or other.has(r)) } by bits
+  claim result.bits >= @bits by bits
 
   Remainders { bits: @bits | other.bits }
 }
@@ -47,6 +68,7 @@ fn Remainders.rotated(self, distance: Int) -> Remainders {
 
 // Where an address can be after it moves by any one of the distances.
 pub fn Remainders.plus(self, distances: Remainders) -> Remainders {
+  claim result.allows_sums(self, distances)
   claim every address: Int {
     every distance: Int {
       if @allows(address) and distances.allows(distance) { result.allows(address + distance) }

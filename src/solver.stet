@@ -1,0 +1,188 @@
+// Repeats a system of rules about remainders until nothing changes. It knows nothing of routines
+// or records: a cell stands for some number, and a rule says that it can be the sum of two others.
+import graph
+import ./remainders { Remainders }
+
+pub type Cell = u32
+
+// Any number that `left` allows, plus any that `right` allows, is possible in `target`.
+pub data Rule { target: Cell, left: Cell, right: Cell }
+
+pub type System {
+  pub readonly rules: List<Rule>,
+  readers: graph.Graph,  // This leads from a cell's number to those of the rules that read it.
+}
+
+pub fn System.new(take rules: List<Rule>, cell_count: Size) -> System {
+  claim result.rules == old rules
+
+  var reads = List<(Int, Int)>()
+  for number, rule in rules {
+    reads.push((rule.left, number))
+    reads.push((rule.right, number))
+  }
+
+  readers = graph.Graph.from_edges(max(cell_count, rules.size), reads)
+    else panic("rules name only cells that exist, and there are fewer than 2^29 of them")
+  System { rules, readers }
+}
+
+pub fn System.rules_reading(self, cell: Cell) -> [u32] { @readers.successors(cell) }
+
+// Returns the smallest sets that include the seeds and satisfy every rule.
+pub fn System.solve(self, seeds: [Remainders]) -> List<Remainders> {
+  claim includes(result, seeds)
+  claim every rule in @rules { is_satisfied(rule, result) }
+  claim terminates
+
+  var cells = copy seeds, changed = List<Cell>()
+  loop {
+    invariant includes(cells, seeds) and changed.is_empty()
+    decreases room(cells)
+
+    // The first sweep starts the work, and the second finds that none is left. So the answer
+    // doesn't depend on `readers` being right, though the speed does.
+    spec room_before = room(cells)
+    for number, rule in @rules {
+      invariant includes(cells, seeds)
+      invariant room(cells) + changed.size <= room_before
+      invariant if changed.is_empty() {
+        every done in @rules[..number] { is_satisfied(done, cells) }
+      }
+
+      if apply(rule, edit cells) { changed.push(rule.target) }
+    }
+
+    if changed.is_empty() { return cells }
+
+    while changed.pop() is some(cell) {
+      invariant includes(cells, seeds)
+      invariant room(cells) + changed.size <= room_before and room(cells) < room_before
+      decreases room(cells) + changed.size
+
+      @revisit_readers(cell, edit cells, edit changed)
+    }
+  }
+}
+
+fn System.revisit_readers(
+  self,
+  cell: Cell,
+  edit cells: List<Remainders>,
+  edit changed: List<Cell>,
+) {
+  claim includes(cells, old cells)
+  claim room(cells) + changed.size <= room(old cells) + old changed.size
+  claim changed.size >= old changed.size
+
+  for number in @rules_reading(cell) {
+    rule = @rules[number]
+    if apply(rule, edit cells) { changed.push(rule.target) }
+  }
+}
+
+// Returns whether the rule added to its target.
+fn apply(rule: Rule, edit cells: List<Remainders>) -> Bool {
+  claim includes(cells, old cells)
+  claim if result {
+    room(cells) < room(old cells)
+  } else {
+    cells == old cells and is_satisfied(rule, cells)
+  }
+
+  grown = cells[rule.target].union(cells[rule.left].plus(cells[rule.right]))
+  if grown == cells[rule.target] { return false }
+  cells[rule.target] = grown
+  true
+}
+
+spec fn includes(cells: [Remainders], others: [Remainders]) -> Bool {
+  cells.size == others.size and every cell in 0..cells.size { cells[cell].includes(others[cell]) }
+}
+
+spec fn is_satisfied(rule: Rule, cells: [Remainders]) -> Bool {
+  rule.target < cells.size
+    and rule.left < cells.size
+    and rule.right < cells.size
+    and cells[rule.target].allows_sums(cells[rule.left], cells[rule.right])
+}
+
+// This shrinks whenever a cell gains a remainder.
+spec fn room(cells: [Remainders]) -> Int {
+  claim result >= 0
+
+  cells.sum(cell => 0xffff - Int(cell.bits))
+}
+
+// A real number that a cell held during some run. It's a whole address, and not a remainder. Unless
+// it's a seed, it came by rule number `rule` from the facts at `left` and `right` in the same run.
+pub spec data Fact { cell: Int, number: Int, rule: Int, left: Int, right: Int }
+
+spec fn is_allowed(fact: Fact, cells: [Remainders]) -> Bool {
+  0 <= fact.cell < cells.size and cells[fact.cell].allows(fact.number)
+}
+
+spec fn is_sum_of_earlier(run: [Fact], at: Int, rules: [Rule]) -> Bool {
+  fact = run.get(at) else return false
+  0 <= fact.rule < rules.size
+    and 0 <= fact.left < at
+    and 0 <= fact.right < at
+    and fact.cell == rules[fact.rule].target
+    and run[fact.left].cell == rules[fact.rule].left
+    and run[fact.right].cell == rules[fact.rule].right
+    and fact.number == run[fact.left].number + run[fact.right].number
+}
+
+spec fn is_run(run: [Fact], rules: [Rule], seeds: [Remainders]) -> Bool {
+  every at in 0..run.size {
+    is_allowed(run[at], seeds) or is_sum_of_earlier(run, at, rules)
+  }
+}
+
+// However long a run is, and whichever rules it takes, the solution allows every number in it.
+pub proof fn no_run_escapes(system: System, seeds: [Remainders], run: [Fact]) {
+  require is_run(run, system.rules, seeds)
+  claim if system.solve(seeds) returns cells {
+    every fact in run { is_allowed(fact, cells) }
+  }
+
+  if system.solve(seeds) returns cells { run_is_allowed(system.rules, seeds, cells, run, run.size) }
+}
+
+proof fn run_is_allowed(
+  rules: [Rule],
+  seeds: [Remainders],
+  cells: [Remainders],
+  run: [Fact],
+  length: Int,
+) {
+  require includes(cells, seeds), every rule in rules { is_satisfied(rule, cells) }
+  require 0 <= length <= run.size, is_run(run, rules, seeds)
+  claim every at in 0..length { is_allowed(run[at], cells) }
+
+  if length > 0 {
+    run_is_allowed(rules, seeds, cells, run, length - 1)
+    fact = run[length - 1]
+    if is_allowed(fact, seeds) {
+      seed_is_allowed(fact, seeds, cells)
+    } else {
+      prove is_sum_of_earlier(run, length - 1, rules)
+      rule = rules[fact.rule]
+      prove is_satisfied(rule, cells)
+      remainders.sum_is_allowed(
+        cells[rule.target],
+        cells[rule.left],
+        cells[rule.right],
+        run[fact.left].number,
+        run[fact.right].number,
+      )
+    }
+  }
+}
+
+proof fn seed_is_allowed(fact: Fact, seeds: [Remainders], cells: [Remainders]) {
+  require includes(cells, seeds), is_allowed(fact, seeds)
+  claim is_allowed(fact, cells)
+
+  prove cells[fact.cell].includes(seeds[fact.cell])
+}
