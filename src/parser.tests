@@ -1,0 +1,35 @@
+fn complaint(source: Str) -> Text {
+  _ = parse(source) catch e { return "{e.at}: {e.message}" }
+  "accepted"
+}
+
+test "a record's attributes and fields are read" {
+  parsed = parse("pointer_size 8 packed(2) record A align 0x10 \{ # b: u8\n at: [*u8; 3], c: [A] }")
+  [only] = parsed.records else panic("there's one record")
+  expect parsed.pointer_size == 8 and only.packing == 2 and only.least_alignment == 16
+  expect only.fields.map(field => field.name.text) == ["at", "c"]
+  expect only.fields[0].declared is :array(:pointer(:named(_)), some(3))
+  expect only.fields[1].declared is :array(:named(_), none)
+}
+
+test "a mistake in a record is placed and explained" {
+  expect complaint("") == "accepted"
+  expect complaint(`record A { b u8 }`) == "13: expected ':', but found 'u8'"
+  expect complaint(`record A { b: u8`) == "16: expected a field or '}', but the file ends"
+  expect complaint(`record é`) == "7: expected the record's name, but found the character U+00E9"
+  expect complaint(`record A align 6 {}`) == "15: 6 isn't a power of two"
+  expect complaint(`packed(0) record A {}`) == "7: 0 isn't a power of two"
+  expect complaint(`pointer_size 3`) == "13: a pointer has 2, 4 or 8 bytes"
+}
+
+test "an array's count is checked" {
+  expect complaint(`record A { b: [u8; 0] }`) == "19: for an open array, leave out the count: [u8]"
+  expect complaint(`record A { b: [u8; 010] }`)
+    == "19: 010 would be octal in C, so write it without the leading 0"
+  expect complaint(`record A { b: [u8; 9223372036854775808] }`)
+    == "19: 9223372036854775808 isn't a number below 2^63"
+}
+
+test "a type that's nested without end is refused" {
+  expect complaint("record A \{ b: " + "*".repeat(100_000)).ends_with("this is nested too deeply")
+}
