@@ -1,4 +1,5 @@
 // Parses a description. README.md gives the language.
+import ./remainders { Width }
 import ./syntax { Declaration, Description, Mistake, PowerOfTwo, Record, Type }
 import ./tokens { Tokens }
 
@@ -25,7 +26,7 @@ fn description(edit input: Tokens) -> Description {
   parsed
 }
 
-fn pointer_size(edit input: Tokens) -> Int {
+fn pointer_size(edit input: Tokens) -> Width {
   at = input.at()
   size = input.number()
   if size is not 2 | 4 | 8 {

@@ -1,5 +1,6 @@
 // A description as it was written. Names and texts borrow the source, and `at` is a byte offset in
 // it.
+import ./remainders { Width }
 
 // Something wrong with the description, which stops the analysis.
 pub data Mistake { at: Size, message: Text }
@@ -25,4 +26,4 @@ pub data Record {
   fields: List<Declaration>,
 }
 
-pub data Description { pointer_size: Int = 4, records: List<Record> = [] }
+pub data Description { pointer_size: Width = 4, records: List<Record> = [] }
