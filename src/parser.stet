@@ -1,6 +1,9 @@
 // Parses a description. README.md gives the language.
 import ./remainders { Width }
-import ./syntax { Declaration, Description, Mistake, PowerOfTwo, Record, Type }
+import ./syntax {
+  Action, Assumption, Declaration, Description, Effect, Expression, Mistake, Name, Operation,
+  PowerOfTwo, Record, Routine, Statement, Type,
+}
 import ./tokens { Tokens }
 
 pub fn parse(source: Str) -> Description fails Mistake {
@@ -18,8 +21,10 @@ fn description(edit input: Tokens) -> Description {
       parsed.records.push(record(edit input, packing: none))
     } else if input.eat_keyword("packed") {
       parsed.records.push(packed_record(edit input))
+    } else if input.eat_keyword("entry") {
+      parsed.routines.push(routine(edit input))
     } else {
-      fail input.expected("a record")
+      fail input.expected("a record or a routine")
     }
   }
 
@@ -63,7 +68,24 @@ fn record(edit input: Tokens, packing: PowerOfTwo?) -> Record {
 fn declaration(edit input: Tokens, wanted: Str) -> Declaration {
   name = input.name(wanted)
   input.demand(":")
-  Declaration { name, declared: written_type(edit input) }
+  Declaration { name, declared: written_type(edit input), assumption: assumption(edit input) }
+}
+
+fn assumption(edit input: Tokens) -> Assumption? {
+  // The word may be the name of the next field instead.
+  var ahead = copy input
+  if not ahead.eat_keyword("at") or ahead.peek() == ':' { return none }
+  input = ahead
+
+  at = input.at()
+  remainder = input.number()
+  if not input.eat_keyword("mod") { fail input.expected("'mod'") }
+  modulus = input.power_of_two()
+  if remainder >= modulus {
+    fail Mistake { at, message: "the remainder has to be less than {modulus}" }
+  }
+
+  Assumption { remainder, modulus }
 }
 
 fn written_type(edit input: Tokens) -> Type {
@@ -85,4 +107,140 @@ fn element_count(edit input: Tokens) -> Int {
   }
 
   count
+}
+
+fn routine(edit input: Tokens) -> Routine {
+  name = unreserved(input.name("the routine's name"))
+  var parameters = List<Declaration>()
+  input.demand("(")
+  while not input.eat(")") {
+    parameter = declaration(edit input, "a parameter or ')'")
+    _ = unreserved(parameter.name)
+    parameters.push(parameter)
+    if input.peek() != ')' { input.demand(",") }
+  }
+
+  Routine { name, parameters, body: block(edit input) }
+}
+
+fn unreserved(name: Name) -> Name {
+  if name.text is "read" | "write" | "let" | "as" {
+    fail name.mistake("'{name.text}' is a keyword, and can't be a name here")
+  }
+
+  name
+}
+
+fn block(edit input: Tokens) -> List<Statement> {
+  var statements = List<Statement>()
+  input.demand("\{")
+  while not input.eat("}") {
+    at = input.at()
+    statements.push(Statement { effect: effect(edit input), at })
+    _ = input.eat(";")
+  }
+
+  statements
+}
+
+fn effect(edit input: Tokens) -> Effect {
+  word = input.name("a statement or '}'")
+  match word.text {
+    "read" => :access(:read, expression(edit input))
+    "write" => :access(:write, expression(edit input))
+    "let" => {
+      name = unreserved(input.name("the pointer's name"))
+      input.demand("=")
+      :declare(name, expression(edit input))
+    }
+    else => assignment(edit input, unreserved(word))
+  }
+}
+
+fn assignment(edit input: Tokens, name: Name) -> Effect {
+  if input.eat("=") { return :assign(name, expression(edit input)) }
+  at = input.at()
+  sign = if input.eat("+=") {
+    1
+  } else if input.eat("-=") {
+    -1
+  } else {
+    fail input.expected("'=', '+=' or '-='")
+  }
+
+  step = Operation { action: :step(sign * input.number()), at, text: input.text_since(name.at) }
+  :assign(name, Expression { start: name, operations: [step] })
+}
+
+// Steps and casts apply from left to right, after the prefixes and suffixes.
+fn expression(edit input: Tokens) -> Expression {
+  start = input.at()
+  var chain = prefixed(edit input)
+  loop {
+    at = input.at()
+    action = step_or_cast(edit input) else return chain
+    chain.operations.push(Operation { action, at, text: input.text_since(start) })
+  }
+}
+
+fn step_or_cast(edit input: Tokens) -> Action? {
+  if input.eat("+") { return :step(input.number()) }
+  if input.eat("-") { return :step(-input.number()) }
+  if not input.eat_keyword("as") { return none }
+  input.demand("*")
+  :cast(written_type(edit input))
+}
+
+fn prefixed(edit input: Tokens) -> Expression {
+  max_depth 500
+
+  at = input.at()
+  action: Action = if input.eat("&") {
+    :address
+  } else if input.eat("*") {
+    :dereference
+  } else {
+    return suffixed(edit input)
+  }
+
+  var chain = prefixed(edit input)
+  chain.operations.push(Operation { action, at, text: input.text_since(at) })
+  chain
+}
+
+fn suffixed(edit input: Tokens) -> Expression {
+  start = input.at()
+  var chain = primary(edit input)
+  loop {
+    at = input.at()
+    action = suffix(edit input) else return chain
+    chain.operations.push(Operation { action, at, text: input.text_since(start) })
+  }
+}
+
+fn primary(edit input: Tokens) -> Expression {
+  if not input.eat("(") {
+    return Expression { start: unreserved(input.name("a pointer")) }
+  }
+
+  inner = expression(edit input)
+  input.demand(")")
+  inner
+}
+
+fn suffix(edit input: Tokens) -> Action? {
+  if input.eat(".") { return :field(input.name("a field")) }
+  if not input.eat("[") { return none }
+  index: Int? = if input.eat("*") {
+    none
+  } else if input.eat("-") {
+    -input.number()
+  } else if input.is_at_number() {
+    input.number()
+  } else {
+    fail input.expected("a number, or * for any index")
+  }
+
+  input.demand("]")
+  :element(index)
 }

@@ -33,3 +33,36 @@ test "an array's count is checked" {
 test "a type that's nested without end is refused" {
   expect complaint("record A \{ b: " + "*".repeat(100_000)).ends_with("this is nested too deeply")
 }
+
+// The text of each operation in the first statement's expression, in the order they apply.
+fn chain(statement: Str) -> List<Text> {
+  source = "entry e() \{ {statement} }"
+  parsed = parse(source)
+  match parsed.routines[0].body[0].effect {
+    :access(_, value) | :declare(_, value) | :assign(_, value) =>
+      value.operations.map(operation => copy operation.text)
+  }
+}
+
+test "suffixes apply first, then prefixes, and then steps and casts" {
+  expect chain("let q = &p.a[*] + 2 as *u8  # done\n")
+    == ["p.a", "p.a[*]", "&p.a[*]", "&p.a[*] + 2", "&p.a[*] + 2 as *u8"]
+  expect chain("read *(p - 1)[-2]") == ["p - 1", "(p - 1)[-2]", "*(p - 1)[-2]"]
+  expect chain("p -= 3;") == ["p -= 3"]
+}
+
+test "an assumption follows a parameter, but a field may be named at" {
+  parsed = parse(`record A { p: *u8 at: u8 } entry e(p: *A at 2 mod 4, q: *A) {}`)
+  expect parsed.records[0].fields.size == 2
+  expect parsed.routines[0].parameters.map(parameter => parameter.assumption)
+    == [Assumption { remainder: 2, modulus: 4 }, none]
+}
+
+test "a mistake in a routine is placed and explained" {
+  expect complaint(`entry e(p: *u8 at 4 mod 4) {}`) == "18: the remainder has to be less than 4"
+  expect complaint(`entry e(as: *u8) {}`) == "8: 'as' is a keyword, and can't be a name here"
+  expect complaint(`entry e() { read p[i] }`)
+    == "19: expected a number, or * for any index, but found 'i'"
+  expect complaint(`entry e() { p = q as u8 }`) == "21: expected '*', but found 'u8'"
+  expect complaint("entry e() \{ read " + "(".repeat(100_000)).ends_with("nested too deeply")
+}

@@ -16,8 +16,11 @@ pub type Type =
   | array(Type, count: Int?)  // An open array has no count.
   | pointer(Type)
 
-// `name: Type`
-pub data Declaration { name: Name, declared: Type }
+// `at 2 mod 4`
+pub data Assumption { remainder: Int, modulus: PowerOfTwo }
+
+// `name: Type`, perhaps followed by an assumption.
+pub data Declaration { name: Name, declared: Type, assumption: Assumption? }
 
 pub data Record {
   name: Name,
@@ -26,4 +29,34 @@ pub data Record {
   fields: List<Declaration>,
 }
 
-pub data Description { pointer_size: Width = 4, records: List<Record> = [] }
+// An expression is a chain: `&p.items[2]` starts with p, and takes a field, an element and then
+// its address.
+pub data Expression { start: Name, operations: List<Operation> = [] }
+
+// `text` is the source of the expression up to and including this operation.
+pub data Operation { action: Action, at: Size, text: Str }
+
+pub type Action =
+  | field(Name)
+  | element(index: Int?)  // With no index, it's any element: `[*]`.
+  | dereference
+  | address
+  | step(elements: Int)
+  | cast(target: Type)
+
+pub type Direction = read | write
+
+pub data Statement { effect: Effect, at: Size }
+
+pub type Effect =
+  | access(Direction, Expression)
+  | declare(Name, Expression)
+  | assign(Name, Expression)
+
+pub data Routine { name: Name, parameters: List<Declaration>, body: List<Statement> }
+
+pub data Description {
+  pointer_size: Width = 4,
+  records: List<Record> = [],
+  routines: List<Routine> = [],
+}

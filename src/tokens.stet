@@ -4,7 +4,11 @@ import ./syntax { Mistake, Name, PowerOfTwo }
 
 const word_bytes = ascii_set_where(c => c is 'a'..='z' | 'A'..='Z' | '0'..='9' | '_')
 
-pub type Tokens { scanner: scan.Scanner }
+pub type Tokens {
+  scanner: scan.Scanner,
+  // Looking ahead skips blanks and comments, so the scanner may be past this.
+  end_of_last: Size = 0,
+}
 
 pub fn Tokens.new(source: Str) -> Tokens {
   Tokens { scanner: scan.new(source, scan.Comments { line: "#" }) }
@@ -21,9 +25,26 @@ pub fn Tokens.at(edit self) -> Size {
 
 pub fn Tokens.is_at_number(edit self) -> Bool { @peek() is some(byte) and byte.is_digit() }
 
-pub fn Tokens.eat(edit self, punctuation: Str) -> Bool { @scanner.eat_token(punctuation) }
+pub fn Tokens.eat(edit self, punctuation: Str) -> Bool {
+  is_next = @scanner.eat_token(punctuation)
+  if is_next { @end_of_last = @scanner.offset() }
+  is_next
+}
 
-pub fn Tokens.eat_keyword(edit self, word: Str) -> Bool { @scanner.eat_keyword(word, word_bytes) }
+pub fn Tokens.eat_keyword(edit self, word: Str) -> Bool {
+  is_next = @scanner.eat_keyword(word, word_bytes)
+  if is_next { @end_of_last = @scanner.offset() }
+  is_next
+}
+
+fn Tokens.eat_word(edit self) -> Str {
+  word = @scanner.eat_word(word_bytes)
+  @end_of_last = @scanner.offset()
+  word
+}
+
+// The source from `start` to the end of the last token that was read.
+pub fn Tokens.text_since(self, start: Size) -> Str { @scanner.text[start..@end_of_last] }
 
 pub fn Tokens.demand(edit self, punctuation: Str) {
   if not @eat(punctuation) { fail @expected("'{punctuation}'") }
@@ -48,7 +69,7 @@ pub fn Tokens.expected(edit self, wanted: Str) -> Mistake {
 pub fn Tokens.name(edit self, wanted: Str) -> Name {
   if @is_at_number() { fail @expected(wanted) }
   at = @at()
-  text = @scanner.eat_word(word_bytes)
+  text = @eat_word()
   if text.is_empty() { fail @expected(wanted) }
   Name { text, at }
 }
@@ -57,7 +78,7 @@ pub fn Tokens.name(edit self, wanted: Str) -> Name {
 pub fn Tokens.number(edit self) -> Int {
   if not @is_at_number() { fail @expected("a number") }
   at = @at()
-  word = @scanner.eat_word(word_bytes)
+  word = @eat_word()
   if word.size > 1 and word[0] == '0' and word[1].is_digit() {
     fail Mistake { at, message: "{word} would be octal in C, so write it without the leading 0" }
   }
