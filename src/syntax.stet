@@ -60,3 +60,9 @@ pub data Description {
   records: List<Record> = [],
   routines: List<Routine> = [],
 }
+
+// A piece of the source, without its comments and line breaks.
+pub fn on_one_line(text: Str) -> Text {
+  if text.bytes.all(byte => byte >= ' ') { return text }
+  text.lines().flat_map(line => line.cut('#').0.words().list()).join(" ")
+}

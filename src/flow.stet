@@ -1,0 +1,58 @@
+// The routines as a graph. A node is one value of one pointer, and a link says where it comes from.
+import ./layout { TypeId }
+import ./remainders { Remainders, Width }
+import ./syntax { Assumption, Direction, Name }
+
+pub type Node = u32
+
+// The address 0. A pointer from outside is a step away from here, by a distance that's assumed.
+pub const root: Node = 0
+
+// Something that moves a pointer.
+pub type Step =
+  | assumed(Name, Assumption?)
+  | field(record: TypeId, Name, offset: Int)
+  | element(TypeId, stride: Int, index: Int)
+  | any_element(TypeId, stride: Int, count: Int?)
+
+pub fn Step.distances(self) -> Remainders {
+  match self {
+    :assumed(_, none) => remainders.strides(1, none)
+    :assumed(_, some(stated)) =>
+      remainders.strides(stated.modulus, none).plus(remainders.exactly(stated.remainder))
+    :field(_, _, offset) => remainders.exactly(offset)
+    // The whole product might overflow, and only its remainder matters.
+    :element(_, stride, index) =>
+      remainders.exactly((index % remainders.modulus) * (stride % remainders.modulus))
+    :any_element(_, stride, count) => remainders.strides(stride, count)
+  }
+}
+
+pub type Passage =
+  | move(step: u32)  // This is a position in `Flow.steps`.
+
+pub data Link { from: Node, to: Node, passage: Passage, at: Size }
+
+pub data Access { direction: Direction, address: Node, width: Width, text: Str, at: Size }
+
+pub data Flow {
+  node_count: u32 = 1,
+  links: List<Link> = [],
+  steps: List<Step> = [],
+  accesses: List<Access> = [],
+}
+
+pub fn Flow.new_node(edit self) -> Node {
+  @node_count += 1
+  @node_count - 1
+}
+
+// Returns a new node for where a pointer is after the step.
+pub fn Flow.move(edit self, from: Node, step: Step, at: Size) -> Node {
+  from step
+
+  to = @new_node()
+  @links.push(Link { from, to, passage: :move(u32(@steps.size)), at })
+  @steps.push(step)
+  to
+}

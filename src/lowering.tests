@@ -1,0 +1,46 @@
+import ./parser
+
+const records = `packed record Item { id: u8, value: u32, tail: [u16; 3] }`
+
+fn complaint(source: Str) -> Text {
+  whole = "{records} {source}"
+  _ = lower(parser.parse(whole)) catch e { return e.message }
+  "accepted"
+}
+
+fn complaint_about(body: Str) -> Text { complaint("entry e(p: *Item) \{ {body} }") }
+
+test "each access gets its text and its width" {
+  source = records + ` entry e(p: *Item) { read p.value  write p[1].tail[*]  read *(p as *u64) }`
+  description = parser.parse(source)
+  accesses = lower(description).graph.accesses
+  expect accesses.map(access => "{access.direction.name} {access.text} {access.width}")
+    == ["read p.value 4", "write p[1].tail[*] 2", "read *(p as *u64) 8"]
+}
+
+test "names have to be declared once" {
+  expect complaint_about("read q.id") == "there's no pointer named q"
+  expect complaint_about("q = p") == "there's no pointer named q"
+  expect complaint_about("let p = p") == "p is already declared"
+  expect complaint_about("read p.size") == "Item has no field named size"
+  expect complaint(`entry e(n: u8) {}`) == "a parameter has to be a pointer, so leave others out"
+}
+
+test "pointers and places can't be mixed up" {
+  expect complaint_about("read p") == "p is a pointer, so put * before it, or name a field"
+  expect complaint_about("read p.tail") == "p.tail is a whole [u16; 3], so name a number inside it"
+  expect complaint_about("let q = p.id")
+    == "p.id isn't a pointer, so put & before it for its address"
+  expect complaint_about("let q = &p") == "p isn't in memory, so it has no address"
+  expect complaint_about("read p # why\n  .id.x") == "p .id has no fields"
+  expect complaint_about("p = &p.id") == "&p.id is a *u8, where a *Item is needed"
+  expect complaint_about("p = &p.id as *Item") == "accepted"
+}
+
+test "an index has to be inside its array" {
+  expect complaint_about("read p.tail[3]") == "p.tail has no element 3"
+  expect complaint_about("read p.tail[-1]") == "p.tail has no element -1"
+  expect complaint_about("read p[-1].tail[2]") == "accepted"
+  expect complaint_about("let q = p as *[u8] + 1")
+    == "p as *[u8] points to an open array, which has no size to step by"
+}
