@@ -3,26 +3,42 @@ import cli
 import io
 import printf
 import scan
-import ./layout
+import ./analysis
+import ./lowering
 import ./parser
 import ./report
 
+const exit_problems = u8(1)
 const exit_bad_input = u8(2)
 const exit_lost_output = u8(3)
 
 // Finds which accesses are safe on a processor that faults on misaligned ones.
 data Options {
   file: cli.FileOrDash,  // the records and routines, or - for standard input
+  problems: Bool,        // leave out the safe accesses
   layout: Bool,          // print each record's layout, and judge nothing
 }
 
-Options is cli.Cli { file as "FILE" }
+Options is cli.Cli { file as "FILE", problems as "-p --problems" }
 
 data Outcome { output: Text, exit_code: u8 = 0 }
 
-fn run(source: Str) -> Outcome {
+fn run(source: Str, file_name: Str, options: Options) -> Outcome {
   description = parser.parse(source)
-  Outcome { output: report.layouts(layout.Types.new(description)) }
+  program = lowering.lower(description)
+  if options.layout { return Outcome { output: report.layouts(program.types) } }
+
+  findings = analysis.analyze(program.graph)
+  writer = report.Report { file_name, lines: scan.LineIndex.new(source) }
+  var outcome = Outcome { output: "" }
+  for finding in findings {
+    is_problem = finding.verdict is not :safe
+    if is_problem { outcome.exit_code = exit_problems }
+    if is_problem or not options.problems { writer.add_finding(edit outcome.output, finding) }
+  }
+
+  outcome.output.add(report.summary(findings))
+  outcome
 }
 
 fn main() -> u8 {
@@ -35,7 +51,7 @@ fn main() -> u8 {
   // Only comments can hold anything but ASCII, and they may be in any encoding.
   text = bytes.utf8_lossy()
   source = text.trim_prefix("\u{feff}")
-  outcome = run(source) catch mistake {
+  outcome = run(source, file_name, options) catch mistake {
     place = scan.position(source, mistake.at)
     io.print_error("{file_name}:{place.line}:{place.column}: error: {mistake.message}")
     return exit_bad_input

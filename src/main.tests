@@ -8,6 +8,44 @@ fn with_file(source: [u8], scene: fn()) {
   })
 }
 
+const mixed = `
+  entry e(p: *u32 at 0 mod 4, q: *u64 at 1 mod 2, r: *u16) {
+    read *p
+    write *q
+    read *r
+  }
+  `
+
+test "each access is labeled, and a problem exits with 1" with scenarios {
+  problems = """
+    in:3: misaligned: write *q (8 bytes at 1, 3, 5 or 7 mod 8)
+      instead: write u8 at +0, u16 at +1, u16 at +3, u16 at +5, u8 at +7
+    in:4: uncertain: read *r (2 bytes at any address)
+      instead: read u8 at +0, u8 at +1
+    3 accesses: 1 safe, 1 misaligned, 1 uncertain
+
+    """
+  with_file(mixed, () => {
+    expect run_command("in") == CommandResult {
+      exit_code: 1,
+      stdout: "in:2: safe: read *p (4 bytes at 0 mod 4)\n{problems}",
+    }
+
+    expect run_command("--problems in") == CommandResult { exit_code: 1, stdout: problems }
+  })
+}
+
+test "with only safe accesses, it exits with 0" with scenarios {
+  with_file("", () => {
+    expect run_command("-", input: `entry e(p: *u8) { read *p }`) == CommandResult {
+      stdout: "-:1: safe: read *p (1 byte)\n1 access: 1 safe, 0 misaligned, 0 uncertain\n",
+    }
+
+    expect run_command("in")
+      == CommandResult { stdout: "0 accesses: 0 safe, 0 misaligned, 0 uncertain\n" }
+  })
+}
+
 test "--layout prints offsets and sizes" with scenarios {
   with_file(`packed record A { id: u8, values: [u32; 2] }`, () => {
     expect run_command("--layout in") == CommandResult {

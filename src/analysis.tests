@@ -1,0 +1,47 @@
+import ./lowering
+import ./parser
+
+const records = `
+  packed record Item { value: u32, id: u8 }
+  packed record Frame { kind: u8, length: u16, flags: u8, items: [Item; 3], one: [Item; 1] }
+  `
+
+// The verdict of each access, with spaces between them.
+fn verdicts(routines: Str) -> Text {
+  source = "{records} {routines}"
+  description = parser.parse(source)
+  program = lowering.lower(description)
+  analyze(program.graph).map(finding => finding.verdict.name).join(" ")
+}
+
+// The same, for statements that have an aligned Frame in f and an aligned Item in p.
+fn verdicts_in(body: Str) -> Text {
+  verdicts("entry e(f: *Frame at 0 mod 4, p: *Item at 0 mod 4) \{ {body} }")
+}
+
+test "a field is judged by its offset and by what's assumed" {
+  expect verdicts_in("read f.kind  read f.length  write p.value") == "safe misaligned safe"
+  expect verdicts(`entry e(f: *Frame at 1 mod 2) { read f.length }`) == "safe"
+  expect verdicts(`entry e(p: *Item at 0 mod 2) { read p.value }`) == "uncertain"
+  expect verdicts(`entry e(p: *Item at 4094 mod 4096) { read p.value }`) == "misaligned"
+}
+
+test "with no assumption, a pointer can be anywhere" {
+  expect verdicts(`entry e(p: *u32) { read *p  read *(p as *u8) }`) == "uncertain safe"
+}
+
+test "an array is judged by its stride as well as its first element" {
+  expect verdicts_in("read f.items[0].value  read f.items[1].value  read f.items[*].value")
+    == "safe misaligned uncertain"
+  expect verdicts_in("read p[*].value  read p[4].value  read p[-4].value") == "uncertain safe safe"
+}
+
+test "a short array has only the remainders of its own elements" {
+  expect verdicts_in("read (&f.items as *u8 + 1 as *Frame).items[*].value") == "misaligned"
+  expect verdicts_in("read (f as *u8 + 1 as *Frame).one[*].value") == "safe"
+}
+
+test "a step too large to multiply out still has its remainder" {
+  expect verdicts_in("p += 0x7fffffffffffffff  read p.value  p += 1  read p.value")
+    == "misaligned safe"
+}
