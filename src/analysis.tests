@@ -45,3 +45,27 @@ test "a step too large to multiply out still has its remainder" {
   expect verdicts_in("p += 0x7fffffffffffffff  read p.value  p += 1  read p.value")
     == "misaligned safe"
 }
+
+test "every arm of a branch counts" {
+  expect verdicts_in(`if { p += 1 } read p.value`) == "uncertain"
+  expect verdicts_in(`if { p += 1 } else { read p.value  p += 2 } read p.value`)
+    == "safe misaligned"
+  expect verdicts_in(`if { p += 4 } else if { p -= 4 } read p.value`) == "safe"
+}
+
+test "a loop runs any number of times" {
+  expect verdicts_in(`loop { read p.value  p += 1 }`) == "uncertain"
+  expect verdicts_in(`loop { p += 1  read p.value  p += 3 } read p.value`) == "misaligned safe"
+  expect verdicts_in(`let q = p + 1  loop { q = p } read q.value`) == "uncertain"
+}
+
+test "a change that takes several rounds to arrive is found" {
+  expect verdicts_in(`let a = p  let b = p  loop { read a.value  a = b  b = p  p += 1 }`)
+    == "uncertain"
+}
+
+test "break leaves the innermost loop, and continue repeats it" {
+  expect verdicts_in(`loop { read p.value  if { p += 1  break } } read p.value`) == "safe uncertain"
+  expect verdicts_in(`loop { read p.value  p += 1  if { continue } p += 3 }`) == "uncertain"
+  expect verdicts_in(`loop { read p.value  loop { p += 1  break } }`) == "uncertain"
+}

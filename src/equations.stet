@@ -6,12 +6,16 @@ import ./solver { Cell, Rule, System }
 
 pub type Equations { pub readonly system: System, node_count: u32 }
 
+// Nothing leads to the root, so its cell always holds just 0.
+const zero = address_cell(flow.root)
+
 pub fn address_cell(node: Node) -> Cell { node }
 
 pub fn Equations.new(graph: Flow) -> Equations {
   var rules = List<Rule>()
   for link in graph.links {
     distance = match link.passage {
+      :join => zero
       :move(step) => graph.node_count + step
     }
 

@@ -29,6 +29,7 @@ pub fn Step.distances(self) -> Remainders {
 }
 
 pub type Passage =
+  | join             // Paths meet, and the pointer stays as it is.
   | move(step: u32)  // This is a position in `Flow.steps`.
 
 pub data Link { from: Node, to: Node, passage: Passage, at: Size }
@@ -47,12 +48,16 @@ pub fn Flow.new_node(edit self) -> Node {
   @node_count - 1
 }
 
+pub fn Flow.link(edit self, from: Node, to: Node, passage: Passage, at: Size) {
+  @links.push(Link { from, to, passage, at })
+}
+
 // Returns a new node for where a pointer is after the step.
 pub fn Flow.move(edit self, from: Node, step: Step, at: Size) -> Node {
   from step
 
   to = @new_node()
-  @links.push(Link { from, to, passage: :move(u32(@steps.size)), at })
+  @link(from, to, :move(u32(@steps.size)), at)
   @steps.push(step)
   to
 }

@@ -44,3 +44,16 @@ test "an index has to be inside its array" {
   expect complaint_about("let q = p as *[u8] + 1")
     == "p as *[u8] points to an open array, which has no size to step by"
 }
+
+test "a name ends with its block" {
+  expect complaint_about(`if { let q = p } read q.id`) == "there's no pointer named q"
+  expect complaint_about(`if { let q = p } else { let q = p } let q = p`) == "accepted"
+}
+
+test "a jump needs a loop, and nothing can follow it" {
+  expect complaint_about(`if { break }`) == "this isn't inside a loop"
+  expect complaint_about(`loop { continue  read p.id }`) == "this can never run"
+  expect complaint_about(`loop { if { break } else { continue } read p.id }`)
+    == "this can never run"
+  expect complaint_about(`loop { if { break } read p.id } read p.id`) == "accepted"
+}

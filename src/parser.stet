@@ -124,7 +124,7 @@ fn routine(edit input: Tokens) -> Routine {
 }
 
 fn unreserved(name: Name) -> Name {
-  if name.text is "read" | "write" | "let" | "as" {
+  if name.text is "read" | "write" | "let" | "as" | "if" | "else" | "loop" | "break" | "continue" {
     fail name.mistake("'{name.text}' is a keyword, and can't be a name here")
   }
 
@@ -132,6 +132,8 @@ fn unreserved(name: Name) -> Name {
 }
 
 fn block(edit input: Tokens) -> List<Statement> {
+  max_depth 500
+
   var statements = List<Statement>()
   input.demand("\{")
   while not input.eat("}") {
@@ -153,7 +155,20 @@ fn effect(edit input: Tokens) -> Effect {
       input.demand("=")
       :declare(name, expression(edit input))
     }
+    "if" => :branch(arms(edit input))
+    "loop" => :repeat(block(edit input))
+    "break" => :leave_loop
+    "continue" => :next_round
     else => assignment(edit input, unreserved(word))
+  }
+}
+
+fn arms(edit input: Tokens) -> List<List<Statement>> {
+  var blocks = List<List<Statement>>()
+  loop {
+    blocks.push(block(edit input))
+    if not input.eat_keyword("else") { return blocks + [[]] }
+    if not input.eat_keyword("if") { return blocks + [block(edit input)] }
   }
 }
 

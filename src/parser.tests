@@ -41,6 +41,7 @@ fn chain(statement: Str) -> List<Text> {
   match parsed.routines[0].body[0].effect {
     :access(_, value) | :declare(_, value) | :assign(_, value) =>
       value.operations.map(operation => copy operation.text)
+    else => []
   }
 }
 
@@ -65,4 +66,8 @@ test "a mistake in a routine is placed and explained" {
     == "19: expected a number, or * for any index, but found 'i'"
   expect complaint(`entry e() { p = q as u8 }`) == "21: expected '*', but found 'u8'"
   expect complaint("entry e() \{ read " + "(".repeat(100_000)).ends_with("nested too deeply")
+}
+
+test "blocks that are nested without end are refused" {
+  expect complaint("entry e() \{" + " loop \{".repeat(100_000)).ends_with("nested too deeply")
 }

@@ -52,6 +52,10 @@ pub type Effect =
   | access(Direction, Expression)
   | declare(Name, Expression)
   | assign(Name, Expression)
+  | branch(arms: List<List<Statement>>)  // Any one arm runs. A missing `else` is an empty arm.
+  | repeat(body: List<Statement>)        // The body runs any number of times, or not at all.
+  | leave_loop
+  | next_round
 
 pub data Routine { name: Name, parameters: List<Declaration>, body: List<Statement> }
 
