@@ -1,0 +1,145 @@
+// Lowers expressions, and the accesses that they make.
+part of lowering
+
+// A pointer's value, or else the place that it points to. `target` is the type that's there.
+data Value { node: Node, target: TypeId, is_place: Bool = false, text: Str, at: Size }
+
+fn Lowering.access(edit self, direction: Direction, place: Value) {
+  from place
+
+  if not place.is_place {
+    fail place.mistake("is a pointer, so put * before it, or name a field")
+  }
+
+  width = match @types.kinds[place.target] {
+    :number(_, size) => size
+    :pointer(_) => @types.pointer_size
+    :record(_) | :array(_, _) =>
+      fail place.mistake("is a whole {@types.name(place.target)}, so name a number inside it")
+  }
+
+  @graph.accesses.push(Access {
+    direction,
+    address: place.node,
+    width,
+    text: place.text,
+    at: place.at,
+  })
+}
+
+fn Value.mistake(self, predicate: Str) -> Mistake {
+  Mistake { at: @at, message: "{syntax.on_one_line(@text)} {predicate}" }
+}
+
+fn Lowering.pointer(self, value: Value) -> Value {
+  from value
+
+  if value.is_place {
+    fail value.mistake("isn't a pointer, so put & before it for its address")
+  }
+
+  value
+}
+
+fn Lowering.pointer_to(edit self, target: TypeId, source: Expression) -> Node {
+  value = @pointer(@evaluate(source))
+  if value.target != target {
+    fail value.mistake(
+      "is a *{@types.name(value.target)}, where a *{@types.name(target)} is needed"
+    )
+  }
+
+  value.node
+}
+
+fn Lowering.evaluate(edit self, expression: Expression) -> Value {
+  from expression
+
+  name = expression.start
+  start = @variable(name)
+  var value = Value { node: start.node, target: start.target, text: name.text, at: name.at }
+  for operation in expression.operations {
+    result = @operate(value, operation)
+    value = Value { ..result, text: operation.text }
+  }
+
+  value
+}
+
+fn Lowering.operate(edit self, value: Value, operation: Operation) -> Value {
+  from value
+
+  at = operation.at
+  match operation.action {
+    :field(name) => @field(value, name)
+    :element(index) => if value.is_place and @types.kinds[value.target] is :array(element, count) {
+      @array_element(value, element, count, index, at)
+    } else {
+      Value { ..@stepped(@pointer(value), index, at), is_place: true }
+    }
+    :dereference => Value { ..@pointer(value), is_place: true }
+    :address => {
+      if not value.is_place { fail value.mistake("isn't in memory, so it has no address") }
+      Value { ..value, is_place: false }
+    }
+    :step(elements) => @stepped(@pointer(value), elements, at)
+    :cast(target) => Value { ..@pointer(value), target: @types.resolve(target, at) }
+  }
+}
+
+// A dot works on a record, and on a pointer to one.
+fn Lowering.field(edit self, value: Value, name: Name) -> Value {
+  from value
+
+  record = value.target
+  :record(number) = @types.kinds[record] else fail value.mistake("has no fields")
+  field = @types.records[number].fields.get(name.text)
+    else fail name.mistake("{@types.name(record)} has no field named {name.text}")
+  node = @graph.move(value.node, :field(record, field.name, field.offset), name.at)
+  Value { ..value, node, target: field.held, is_place: true }
+}
+
+fn Lowering.array_element(
+  edit self,
+  array: Value,
+  element: TypeId,
+  count: Int?,
+  index: Int?,
+  at: Size,
+) -> Value {
+  from array
+
+  if index is some(n) and (n < 0 or count is some(limit) and n >= limit) {
+    fail array.mistake("has no element {n}")
+  }
+
+  Value { ..array, node: @move_by_elements(array.node, element, count, index, at), target: element }
+}
+
+fn Lowering.stepped(edit self, pointer: Value, index: Int?, at: Size) -> Value {
+  from pointer
+
+  if @types.kinds[pointer.target] is :array(_, none) {
+    fail pointer.mistake("points to an open array, which has no size to step by")
+  }
+
+  Value { ..pointer, node: @move_by_elements(pointer.node, pointer.target, none, index, at) }
+}
+
+fn Lowering.move_by_elements(
+  edit self,
+  from: Node,
+  element: TypeId,
+  count: Int?,
+  index: Int?,
+  at: Size,
+) -> Node {
+  stride = @types.extent(element, at).size
+  step: flow.Step = if index is some(n) {
+    :element(element, stride, n)
+  } else {
+    :any_element(element, stride, count)
+  }
+
+  @graph.move(from, step, at)
+}
