@@ -2,7 +2,10 @@
 import ./equations { Equations }
 import ./flow { Access, Flow }
 import ./remainders { Remainders }
+import ./syntax { Mistake }
 import ./verdict { Verdict }
+
+const never_reached = "no entry leads to this access, so it can't be judged"
 
 pub data Finding { access: Access, addresses: Remainders, verdict: Verdict }
 
@@ -12,6 +15,9 @@ pub fn analyze(graph: Flow) -> List<Finding> {
   var findings = List<Finding>()
   for access in graph.accesses {
     addresses = cells[equations.address_cell(access.address)]
+
+    // With no address at all, it would be safe for no better reason than that nothing is known.
+    if addresses.is_empty() { fail Mistake { at: access.at, message: never_reached } }
     findings.push(Finding { access, addresses, verdict: verdict.judge(addresses, access.width) })
   }
 

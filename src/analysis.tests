@@ -69,3 +69,48 @@ test "break leaves the innermost loop, and continue repeats it" {
   expect verdicts_in(`loop { read p.value  p += 1  if { continue } p += 3 }`) == "uncertain"
   expect verdicts_in(`loop { read p.value  loop { p += 1  break } }`) == "uncertain"
 }
+
+const helpers = `
+  routine next(p: *Item) -> *Item { return p + 1 }
+  routine second(a: *Item, b: *Item) -> *Item { return b }
+  routine skip(p: *Item) -> *Item { if { return p } return skip(p + 2) + 2 }
+  `
+
+fn verdicts_with_helpers(body: Str) -> Text {
+  verdicts("{helpers} entry e(p: *Item at 0 mod 4) \{ {body} }")
+}
+
+test "an access in a routine is judged for all of its callers" {
+  get = `routine get(p: *Item) { read p.value }`
+  expect verdicts(get + `entry e(p: *Item at 0 mod 4) { get(p)  get(p + 4) }`) == "safe"
+  expect verdicts(get + `entry e(p: *Item at 0 mod 4) { get(p)  get(p + 1) }`) == "uncertain"
+  expect verdicts(`entry e(p: *Item at 0 mod 4) { read p.value  if { e(p + 1) } }`) == "uncertain"
+}
+
+test "a result depends only on its own call's arguments" {
+  expect verdicts_with_helpers("read next(p).value  read next(p + 3).value") == "misaligned safe"
+  expect verdicts_with_helpers("read second(p + 1, p).value  read second(p, p + 1).value")
+    == "safe misaligned"
+}
+
+test "what a recursion adds on the way down is matched on the way up" {
+  expect verdicts_with_helpers("read skip(p).value  read skip(p + 1).value") == "safe misaligned"
+}
+
+test "calls that double at each level don't take exponential time" {
+  var routines = `routine f0(p: *Item) -> *Item { return p + 1 }`
+  for level in 1..=200 {
+    routines += "routine f{level}(p: *Item) -> *Item \{ return f{level - 1}(f{level - 1}(p)) }"
+  }
+
+  expect verdicts(
+    routines + `entry e(p: *Item at 0 mod 4) { read f200(p).value  read f1(p).value }`
+  ) == "safe misaligned"
+}
+
+test "an access that's never reached isn't called safe" {
+  expect verdicts(`routine unused(p: *Item) { read p.value }`) fails Mistake { .. }
+  expect verdicts(
+    `routine f(p: *Item) -> *Item { return f(p) } entry e(p: *Item) { read f(p).value }`
+  ) fails Mistake { .. }
+}

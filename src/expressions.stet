@@ -42,6 +42,8 @@ fn Lowering.pointer(self, value: Value) -> Value {
 }
 
 fn Lowering.pointer_to(edit self, target: TypeId, source: Expression) -> Node {
+  from source
+
   value = @pointer(@evaluate(source))
   if value.target != target {
     fail value.mistake(
@@ -52,18 +54,54 @@ fn Lowering.pointer_to(edit self, target: TypeId, source: Expression) -> Node {
   value.node
 }
 
-fn Lowering.evaluate(edit self, expression: Expression) -> Value {
+fn Lowering.evaluate(edit self, take expression: read Expression) -> Value {
   from expression
 
-  name = expression.start
-  start = @variable(name)
-  var value = Value { node: start.node, target: start.target, text: name.text, at: name.at }
+  var value = @start(expression.start)
   for operation in expression.operations {
     result = @operate(value, operation)
     value = Value { ..result, text: operation.text }
   }
 
   value
+}
+
+fn Lowering.start(edit self, take start: read syntax.Start) -> Value {
+  from start
+
+  match start {
+    :name(name) => {
+      variable = @variable(name)
+      Value { node: variable.node, target: variable.target, text: name.text, at: name.at }
+    }
+    :call(call) => {
+      name = call.routine
+      result = @call(call) else fail name.mistake("{name.text} doesn't return a pointer")
+      Value { node: result.node, target: result.target, text: call.text, at: name.at }
+    }
+  }
+}
+
+// Returns the call's result, if it has one.
+fn Lowering.call(edit self, call: Call) -> Variable? {
+  from call
+
+  name = call.routine
+  callee = @signatures.get(name.text) else fail name.mistake("there's no routine named {name.text}")
+  if call.arguments.size != callee.parameters.size {
+    fail name.mistake("{name.text} takes {callee.parameters.size.with_noun("pointer", "pointers")}")
+  }
+
+  result = callee.result.map(returned => Variable { ..returned, node: @graph.new_node() })
+  for position, parameter in callee.parameters {
+    argument = @pointer_to(parameter.target, call.arguments[position])
+    @graph.link(argument, parameter.node, :argument(callee.number), name.at)
+    if result is some(returned) {
+      @graph.link(argument, returned.node, :through(callee.number, parameter.node), name.at)
+    }
+  }
+
+  result
 }
 
 fn Lowering.operate(edit self, value: Value, operation: Operation) -> Value {

@@ -29,10 +29,17 @@ pub fn Step.distances(self) -> Remainders {
 }
 
 pub type Passage =
-  | join             // Paths meet, and the pointer stays as it is.
-  | move(step: u32)  // This is a position in `Flow.steps`.
+  | join                    // Paths meet, and the pointer stays as it is.
+  | move(step: u32)         // This is a position in `Flow.steps`.
+  | argument(routine: u32)  // This leads from a caller's pointer to the routine's parameter.
+  // This leads from a caller's pointer to the result of the same call. It moves the pointer as the
+  // routine does between that parameter and its exit, so other callers' pointers don't mix with it.
+  | through(routine: u32, parameter: Node)
 
 pub data Link { from: Node, to: Node, passage: Passage, at: Size }
+
+// `exit` is the pointer that it returns, if it returns one.
+pub data Routine { name: Str, exit: Node? }
 
 pub data Access { direction: Direction, address: Node, width: Width, text: Str, at: Size }
 
@@ -40,6 +47,7 @@ pub data Flow {
   node_count: u32 = 1,
   links: List<Link> = [],
   steps: List<Step> = [],
+  routines: List<Routine> = [],
   accesses: List<Access> = [],
 }
 

@@ -3,9 +3,14 @@ part expressions
 
 import ./flow { Access, Flow, Node }
 import ./layout { TypeId, Types }
-import ./syntax { Declaration, Direction, Expression, Mistake, Name, Operation, Routine, Statement }
+import ./syntax {
+  Call, Declaration, Direction, Expression, Mistake, Name, Operation, Routine, Statement,
+}
 
 data Variable { node: Node, target: TypeId }
+
+// What a call needs to know of a routine. `number` is its position in `Flow.routines`.
+data Signature { number: u32, parameters: List<Variable>, result: Variable? }
 
 // A point where paths meet. It has a new node for each variable that may differ between them. A
 // variable is known by its position in `Lowering.variables`.
@@ -18,6 +23,8 @@ type Lowering {
   graph: Flow = Flow {},
   variables: Map<Str, Variable> = Map(),  // These are the ones in scope, with the innermost last.
   loops: List<Loop> = [],
+  signatures: Map<Str, Signature> = Map(),
+  result: Variable? = none,  // This is the result of the routine that's being lowered.
 }
 
 // Whether any path goes on from the end of a statement or a block.
@@ -27,27 +34,64 @@ pub data Program { types: Types, graph: Flow }
 
 pub fn lower(description: syntax.Description) -> Program {
   var lowering = Lowering { types: Types.new(description) }
+  for routine in description.routines { lowering.declare_routine(routine) }
   for routine in description.routines { lowering.routine(routine) }
   Program { types: take lowering.types, graph: take lowering.graph }
+}
+
+fn Lowering.declare_routine(edit self, routine: Routine) {
+  from routine
+
+  name = routine.name
+  if @signatures.has(name.text) {
+    fail name.mistake("there's already a routine named {name.text}")
+  }
+
+  var parameters = List<Variable>()
+  for parameter in routine.parameters { parameters.push(@parameter(parameter, routine.is_entry)) }
+  result = if routine.result_target is some(written) {
+    Variable { node: @graph.new_node(), target: @types.resolve(written, name.at) }
+  } else {
+    none
+  }
+
+  @signatures[name.text] = Signature { number: u32(@graph.routines.size), parameters, result }
+  @graph.routines.push(flow.Routine { name: name.text, exit: result?.node })
+}
+
+fn Lowering.parameter(edit self, parameter: Declaration, is_entry: Bool) -> Variable {
+  from parameter
+
+  name = parameter.name
+  :pointer(target) = parameter.declared
+    else fail name.mistake("a parameter has to be a pointer, so leave others out")
+  if not is_entry and parameter.assumption is not none {
+    fail name.mistake("only an entry takes assumptions, since a routine gets what its callers pass")
+  }
+
+  node = if is_entry {
+    @graph.move(flow.root, :assumed(name, parameter.assumption), name.at)
+  } else {
+    @graph.new_node()
+  }
+
+  Variable { node, target: @types.resolve(target, name.at) }
 }
 
 fn Lowering.routine(edit self, routine: Routine) {
   from routine
 
+  name = routine.name
+  signature = @signatures[name.text]
+  @result = signature.result
   @variables.clear()
-  for parameter in routine.parameters {
-    name = parameter.name
-    node = @graph.move(flow.root, :assumed(name, parameter.assumption), name.at)
-    @declare(name, Variable { node, target: @parameter_target(parameter) })
+  for position, parameter in routine.parameters {
+    @declare(parameter.name, signature.parameters[position])
   }
 
-  _ = @block(routine.body)
-}
-
-fn Lowering.parameter_target(edit self, parameter: Declaration) -> TypeId {
-  :pointer(target) = parameter.declared
-    else fail parameter.name.mistake("a parameter has to be a pointer, so leave others out")
-  @types.resolve(target, parameter.name.at)
+  if @block(routine.body) is :goes_on and @result is not none {
+    fail name.mistake("{name.text} can end without returning a pointer")
+  }
 }
 
 fn Lowering.declare(edit self, name: Name, variable: Variable) {
@@ -102,9 +146,29 @@ fn Lowering.statement(edit self, statement: Statement) -> Ending {
       @arrive(if statement.effect is :leave_loop { innermost.exit } else { innermost.top }, at)
       return :jumps_away
     }
+    :call(call) => _ = @call(call)
+    :leave_routine(returned) => {
+      @leave_routine(returned, at)
+      return :jumps_away
+    }
   }
 
   :goes_on
+}
+
+fn Lowering.leave_routine(edit self, returned: Expression?, at: Size) {
+  from returned
+
+  match (returned, @result) {
+    (some(source), some(result)) =>
+      @graph.link(@pointer_to(result.target, source), result.node, :join, at)
+    (none, none) => {}
+    (none, some(_)) => fail Mistake { at, message: "this routine has to return a pointer" }
+    (some(_), none) => fail Mistake {
+      at,
+      message: "this routine isn't declared to return a pointer",
+    }
+  }
 }
 
 fn Lowering.branch(edit self, arms: [List<Statement>], changed: [Int], at: Size) -> Ending {
@@ -159,7 +223,7 @@ fn Lowering.collect_changes(self, statement: Statement, edit changed: Set<Int>) 
       for inner in arm { @collect_changes(inner, edit changed) }
     }
     :repeat(body) => for inner in body { @collect_changes(inner, edit changed) }
-    :access(_, _) | :declare(_, _) | :leave_loop | :next_round => {}
+    :access(_, _) | :declare(_, _) | :leave_loop | :next_round | :call(_) | :leave_routine(_) => {}
   }
 }
 

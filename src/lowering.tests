@@ -57,3 +57,21 @@ test "a jump needs a loop, and nothing can follow it" {
     == "this can never run"
   expect complaint_about(`loop { if { break } read p.id } read p.id`) == "accepted"
 }
+
+test "a call has to match its routine" {
+  expect complaint_about("f(p)") == "there's no routine named f"
+  expect complaint_about("e(p, p)") == "e takes 1 pointer"
+  expect complaint_about("e(&p.id)") == "&p.id is a *u8, where a *Item is needed"
+  expect complaint_about("p = e(p)") == "e doesn't return a pointer"
+  expect complaint(`entry e() {} routine e() {}`) == "there's already a routine named e"
+  expect complaint(`routine f(p: *u8 at 0 mod 4) {}`).starts_with("only an entry takes assumptions")
+}
+
+test "a routine returns what it declares, on every path" {
+  expect complaint_about("return p") == "this routine isn't declared to return a pointer"
+  expect complaint(`routine f() -> *u8 { return }`) == "this routine has to return a pointer"
+  expect complaint(`routine f(p: *u8) -> *u8 { loop { return p } }`)
+    == "f can end without returning a pointer"
+  expect complaint(`routine f(p: *u8) -> *u8 { if { return p } else { return p + 1 } }`)
+    == "accepted"
+}

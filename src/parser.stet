@@ -1,7 +1,7 @@
 // Parses a description. README.md gives the language.
 import ./remainders { Width }
 import ./syntax {
-  Action, Assumption, Declaration, Description, Effect, Expression, Mistake, Name, Operation,
+  Action, Assumption, Call, Declaration, Description, Effect, Expression, Mistake, Name, Operation,
   PowerOfTwo, Record, Routine, Statement, Type,
 }
 import ./tokens { Tokens }
@@ -22,7 +22,9 @@ fn description(edit input: Tokens) -> Description {
     } else if input.eat_keyword("packed") {
       parsed.records.push(packed_record(edit input))
     } else if input.eat_keyword("entry") {
-      parsed.routines.push(routine(edit input))
+      parsed.routines.push(routine(edit input, is_entry: true))
+    } else if input.eat_keyword("routine") {
+      parsed.routines.push(routine(edit input, is_entry: false))
     } else {
       fail input.expected("a record or a routine")
     }
@@ -109,7 +111,7 @@ fn element_count(edit input: Tokens) -> Int {
   count
 }
 
-fn routine(edit input: Tokens) -> Routine {
+fn routine(edit input: Tokens, is_entry: Bool) -> Routine {
   name = unreserved(input.name("the routine's name"))
   var parameters = List<Declaration>()
   input.demand("(")
@@ -120,11 +122,18 @@ fn routine(edit input: Tokens) -> Routine {
     if input.peek() != ')' { input.demand(",") }
   }
 
-  Routine { name, parameters, body: block(edit input) }
+  result_target = if input.eat("->") { pointer_target(edit input) } else { none }
+  Routine { name, is_entry, parameters, result_target, body: block(edit input) }
+}
+
+fn pointer_target(edit input: Tokens) -> Type {
+  input.demand("*")
+  written_type(edit input)
 }
 
 fn unreserved(name: Name) -> Name {
-  if name.text is "read" | "write" | "let" | "as" | "if" | "else" | "loop" | "break" | "continue" {
+  if name.text is "read" | "write" | "let" | "as" | "return" | "if" | "else" | "loop" | "break"
+      | "continue" {
     fail name.mistake("'{name.text}' is a keyword, and can't be a name here")
   }
 
@@ -159,6 +168,9 @@ fn effect(edit input: Tokens) -> Effect {
     "loop" => :repeat(block(edit input))
     "break" => :leave_loop
     "continue" => :next_round
+    "return" =>
+      :leave_routine(if input.peek() is some('}' | ';') { none } else { expression(edit input) })
+    _ if input.peek() == '(' => :call(call(edit input, unreserved(word)))
     else => assignment(edit input, unreserved(word))
   }
 }
@@ -184,7 +196,7 @@ fn assignment(edit input: Tokens, name: Name) -> Effect {
   }
 
   step = Operation { action: :step(sign * input.number()), at, text: input.text_since(name.at) }
-  :assign(name, Expression { start: name, operations: [step] })
+  :assign(name, Expression { start: :name(name), operations: [step] })
 }
 
 // Steps and casts apply from left to right, after the prefixes and suffixes.
@@ -202,8 +214,7 @@ fn step_or_cast(edit input: Tokens) -> Action? {
   if input.eat("+") { return :step(input.number()) }
   if input.eat("-") { return :step(-input.number()) }
   if not input.eat_keyword("as") { return none }
-  input.demand("*")
-  :cast(written_type(edit input))
+  :cast(pointer_target(edit input))
 }
 
 fn prefixed(edit input: Tokens) -> Expression {
@@ -234,13 +245,27 @@ fn suffixed(edit input: Tokens) -> Expression {
 }
 
 fn primary(edit input: Tokens) -> Expression {
-  if not input.eat("(") {
-    return Expression { start: unreserved(input.name("a pointer")) }
+  if input.eat("(") {
+    inner = expression(edit input)
+    input.demand(")")
+    return inner
   }
 
-  inner = expression(edit input)
-  input.demand(")")
-  inner
+  name = unreserved(input.name("a pointer"))
+  Expression {
+    start: if input.peek() == '(' { :call(call(edit input, name)) } else { :name(name) },
+  }
+}
+
+fn call(edit input: Tokens, name: Name) -> Call {
+  var arguments = List<Expression>()
+  input.demand("(")
+  while not input.eat(")") {
+    arguments.push(expression(edit input))
+    if input.peek() != ')' { input.demand(",") }
+  }
+
+  Call { routine: name, arguments, text: input.text_since(name.at) }
 }
 
 fn suffix(edit input: Tokens) -> Action? {

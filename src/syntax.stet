@@ -31,7 +31,11 @@ pub data Record {
 
 // An expression is a chain: `&p.items[2]` starts with p, and takes a field, an element and then
 // its address.
-pub data Expression { start: Name, operations: List<Operation> = [] }
+pub data Expression { start: Start, operations: List<Operation> = [] }
+
+pub type Start = name(Name) | call(Call)
+
+pub data Call { routine: Name, arguments: List<Expression>, text: Str }
 
 // `text` is the source of the expression up to and including this operation.
 pub data Operation { action: Action, at: Size, text: Str }
@@ -56,8 +60,16 @@ pub type Effect =
   | repeat(body: List<Statement>)        // The body runs any number of times, or not at all.
   | leave_loop
   | next_round
+  | call(Call)
+  | leave_routine(result: Expression?)
 
-pub data Routine { name: Name, parameters: List<Declaration>, body: List<Statement> }
+pub data Routine {
+  name: Name,
+  is_entry: Bool,  // Code that isn't described may call it.
+  parameters: List<Declaration>,
+  result_target: Type?,  // This is what it returns a pointer to.
+  body: List<Statement>,
+}
 
 pub data Description {
   pointer_size: Width = 4,
