@@ -114,3 +114,48 @@ test "an access that's never reached isn't called safe" {
     `routine f(p: *Item) -> *Item { return f(p) } entry e(p: *Item) { read f(p).value }`
   ) fails Mistake { .. }
 }
+
+test "a global is aligned as its type is, unless more or less is assumed" {
+  expect verdicts(`global g: [u32; 9]  entry e() { read g[*] }`) == "safe"
+  expect verdicts(`global g: Item  entry e() { read g.value }`) == "uncertain"
+  expect verdicts(`global g: Item at 0 mod 4  entry e() { read g.value }`) == "safe"
+  expect verdicts(`global g: u32 at 2 mod 4  entry e() { read g }`) == "misaligned"
+}
+
+test "a routine can return a global, even through another routine" {
+  expect verdicts(`
+    global g: Frame at 0 mod 4
+    routine inner() -> *Item { return &g.items[1] }
+    routine outer(p: *Item) -> *Item { if { return p } return inner() }
+    entry e(p: *Item at 0 mod 4) { read inner().value  read outer(p).value  read outer(p + 1).value }
+    `)
+    == "misaligned uncertain misaligned"
+}
+
+test "a routine that no entry calls doesn't count as a caller" {
+  expect verdicts(`
+    global g: Item
+    routine get(p: *Item) { read p.value }
+    routine unused() { get(&g) }
+    entry e(p: *Item at 0 mod 4) { get(p) }
+    `)
+    == "safe"
+}
+
+test "using a pointer that's in memory reads it first" {
+  node =
+    `packed record Node { id: u8, next: *Node at 3 mod 4, items: [*Item; 2] at 0 mod 4, any: *u32 }`
+  expect verdicts(node + `entry e(n: *Node at 0 mod 4) { read n.next.items[*].value }`)
+    == "misaligned safe safe"
+  expect verdicts(node + `entry e(n: *Node at 3 mod 4) { loop { n = n.next } read *n.any }`)
+    == "safe safe uncertain"
+  expect verdicts(`global head: *u32 at 2 mod 4  entry e() { read head[1] }`) == "safe misaligned"
+}
+
+test "a pointer's assumption isn't applied to its neighbors" {
+  expect verdicts(`
+    record Pair { a: *u32 at 0 mod 4, b: *u32 }
+    entry e(p: *Pair at 0 mod 4) { read *(&p.a)[1] }
+    `)
+    == "safe uncertain"
+}

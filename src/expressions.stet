@@ -2,7 +2,14 @@
 part of lowering
 
 // A pointer's value, or else the place that it points to. `target` is the type that's there.
-data Value { node: Node, target: TypeId, is_place: Bool = false, text: Str, at: Size }
+data Value {
+  node: Node,
+  target: TypeId,
+  is_place: Bool = false,
+  holder: Holder? = none,
+  text: Str,
+  at: Size,
+}
 
 fn Lowering.access(edit self, direction: Direction, place: Value) {
   from place
@@ -31,14 +38,16 @@ fn Value.mistake(self, predicate: Str) -> Mistake {
   Mistake { at: @at, message: "{syntax.on_one_line(@text)} {predicate}" }
 }
 
-fn Lowering.pointer(self, value: Value) -> Value {
-  from value
-
-  if value.is_place {
-    fail value.mistake("isn't a pointer, so put & before it for its address")
-  }
-
-  value
+// To use a pointer that's in memory, a routine has to read it, and that's an access like any other.
+fn Lowering.pointer(edit self, take value: Value) -> Value {
+  if not value.is_place { return value }
+  :pointer(target) = @types.kinds[value.target]
+    else fail value.mistake("isn't a pointer, so put & before it for its address")
+  @access(:read, value)
+  holder = value.holder
+    else Holder { name: Name { text: value.text, at: value.at }, points_at: none }
+  node = @graph.move(@origin, :assumed(holder.name, holder.points_at), value.at)
+  Value { node, target, text: value.text, at: value.at }
 }
 
 fn Lowering.pointer_to(edit self, target: TypeId, source: Expression) -> Node {
@@ -55,7 +64,7 @@ fn Lowering.pointer_to(edit self, target: TypeId, source: Expression) -> Node {
 }
 
 fn Lowering.evaluate(edit self, take expression: read Expression) -> Value {
-  from expression
+  from expression, self
 
   var value = @start(expression.start)
   for operation in expression.operations {
@@ -67,10 +76,22 @@ fn Lowering.evaluate(edit self, take expression: read Expression) -> Value {
 }
 
 fn Lowering.start(edit self, take start: read syntax.Start) -> Value {
-  from start
+  from start, self
 
   match start {
     :name(name) => {
+      if @globals.get(name.text) is some(global) {
+        node = @graph.move(@origin, global.placement, name.at)
+        return Value {
+          node,
+          target: global.held,
+          is_place: true,
+          holder: global.holder,
+          text: name.text,
+          at: name.at,
+        }
+      }
+
       variable = @variable(name)
       Value { node: variable.node, target: variable.target, text: name.text, at: name.at }
     }
@@ -93,23 +114,22 @@ fn Lowering.call(edit self, call: Call) -> Variable? {
   }
 
   result = callee.result.map(returned => Variable { ..returned, node: @graph.new_node() })
+  @graph.pass(@origin, callee.number, callee.origin, result?.node, name.at)
   for position, parameter in callee.parameters {
     argument = @pointer_to(parameter.target, call.arguments[position])
-    @graph.link(argument, parameter.node, :argument(callee.number), name.at)
-    if result is some(returned) {
-      @graph.link(argument, returned.node, :through(callee.number, parameter.node), name.at)
-    }
+    @graph.pass(argument, callee.number, parameter.node, result?.node, name.at)
   }
 
   result
 }
 
-fn Lowering.operate(edit self, value: Value, operation: Operation) -> Value {
-  from value
-
+fn Lowering.operate(edit self, take value: Value, operation: Operation) -> Value {
   at = operation.at
   match operation.action {
-    :field(name) => @field(value, name)
+    :field(name) => {
+      is_loaded = value.is_place and @types.kinds[value.target] is :pointer(_)
+      @field(if is_loaded { @pointer(value) } else { value }, name)
+    }
     :element(index) => if value.is_place and @types.kinds[value.target] is :array(element, count) {
       @array_element(value, element, count, index, at)
     } else {
@@ -118,7 +138,7 @@ fn Lowering.operate(edit self, value: Value, operation: Operation) -> Value {
     :dereference => Value { ..@pointer(value), is_place: true }
     :address => {
       if not value.is_place { fail value.mistake("isn't in memory, so it has no address") }
-      Value { ..value, is_place: false }
+      Value { ..value, is_place: false, holder: none }
     }
     :step(elements) => @stepped(@pointer(value), elements, at)
     :cast(target) => Value { ..@pointer(value), target: @types.resolve(target, at) }
@@ -127,14 +147,15 @@ fn Lowering.operate(edit self, value: Value, operation: Operation) -> Value {
 
 // A dot works on a record, and on a pointer to one.
 fn Lowering.field(edit self, value: Value, name: Name) -> Value {
-  from value
+  from value, self
 
   record = value.target
   :record(number) = @types.kinds[record] else fail value.mistake("has no fields")
   field = @types.records[number].fields.get(name.text)
     else fail name.mistake("{@types.name(record)} has no field named {name.text}")
   node = @graph.move(value.node, :field(record, field.name, field.offset), name.at)
-  Value { ..value, node, target: field.held, is_place: true }
+  holder = Holder { name: field.name, points_at: field.points_at }
+  Value { ..value, node, target: field.held, is_place: true, holder }
 }
 
 fn Lowering.array_element(

@@ -11,6 +11,7 @@ pub const root: Node = 0
 // Something that moves a pointer.
 pub type Step =
   | assumed(Name, Assumption?)
+  | placed(global: Name, TypeId, alignment: Int)  // Nothing is assumed, so its type decides.
   | field(record: TypeId, Name, offset: Int)
   | element(TypeId, stride: Int, index: Int)
   | any_element(TypeId, stride: Int, count: Int?)
@@ -20,6 +21,7 @@ pub fn Step.distances(self) -> Remainders {
     :assumed(_, none) => remainders.strides(1, none)
     :assumed(_, some(stated)) =>
       remainders.strides(stated.modulus, none).plus(remainders.exactly(stated.remainder))
+    :placed(_, _, alignment) => remainders.strides(alignment, none)
     :field(_, _, offset) => remainders.exactly(offset)
     // The whole product might overflow, and only its remainder matters.
     :element(_, stride, index) =>
@@ -68,4 +70,17 @@ pub fn Flow.move(edit self, from: Node, step: Step, at: Size) -> Node {
   @link(from, to, :move(u32(@steps.size)), at)
   @steps.push(step)
   to
+}
+
+// Links one argument of a call to its parameter, and to the call's result if it has one.
+pub fn Flow.pass(
+  edit self,
+  argument: Node,
+  routine: u32,
+  parameter: Node,
+  result: Node?,
+  at: Size,
+) {
+  @link(argument, parameter, :argument(routine), at)
+  if result is some(to) { @link(argument, to, :through(routine, parameter), at) }
 }

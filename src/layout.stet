@@ -1,6 +1,6 @@
 // Resolves types, and places each record's fields as a C compiler would.
 import ./remainders { Width }
-import ./syntax { Mistake, Name }
+import ./syntax { Assumption, Mistake, Name }
 
 const number_types: [(Str, Width)] = [
   ("u8", 1),
@@ -27,7 +27,7 @@ pub type Kind =
   | pointer(target: TypeId)
 
 pub data Extent { size: Int, alignment: Int }
-pub data Field { name: Name, held: TypeId, offset: Int, size: Int }
+pub data Field { name: Name, held: TypeId, offset: Int, points_at: Assumption? }
 
 // A record has no extent until it has been laid out.
 pub data Record { name: Name, extent: Extent? = none, fields: Map<Str, Field> = Map() }
@@ -119,6 +119,10 @@ fn Types.lay_out(edit self, record: syntax.Record) -> Record {
       fail name.mistake("an open array has to be the last field")
     }
 
+    if field.assumption is not none and not field.declared.holds_pointers() {
+      fail name.mistake("only a field that holds pointers can have an assumption")
+    }
+
     held = @resolve(field.declared, name.at)
     natural = @extent(held, name.at)
     alignment = if record.packing is some(cap) {
@@ -130,7 +134,7 @@ fn Types.lay_out(edit self, record: syntax.Record) -> Record {
     offset = padded(end, alignment) else fail too_large(name.at)
     end = offset.checked_add(natural.size) else fail too_large(name.at)
     record_alignment = max(record_alignment, alignment)
-    fields[name.text] = Field { name, held, offset, size: natural.size }
+    fields[name.text] = Field { name, held, offset, points_at: field.assumption }
   }
 
   if end == 0 { fail record.name.mistake("{record.name.text} has no bytes") }

@@ -42,6 +42,8 @@ test "a record that can't be laid out is refused" {
   expect complaint(`record A { a: u8, a: u8 }`) == "there's already a field named a"
   expect complaint(`record A { a: [u8], b: u8 }`) == "an open array has to be the last field"
   expect complaint(`record A { a: [[u8]; 2] }`) == "an array can't hold open arrays"
+  expect complaint(`record A { a: u8 at 0 mod 4 }`)
+    == "only a field that holds pointers can have an assumption"
   expect complaint(`record A { a: [u8] }`) == "A has no bytes"
 }
 

@@ -1,16 +1,29 @@
 // Checks the names and types in routines, and turns them into a flow graph.
 part expressions
 
-import ./flow { Access, Flow, Node }
+import ./flow { Access, Flow, Node, Step }
 import ./layout { TypeId, Types }
 import ./syntax {
-  Call, Declaration, Direction, Expression, Mistake, Name, Operation, Routine, Statement,
+  Assumption, Call, Declaration, Direction, Expression, Mistake, Name, Operation, Routine,
+  Statement,
 }
 
 data Variable { node: Node, target: TypeId }
 
-// What a call needs to know of a routine. `number` is its position in `Flow.routines`.
-data Signature { number: u32, parameters: List<Variable>, result: Variable? }
+data Global { held: TypeId, placement: Step, holder: Holder? }
+
+// The field or the global that a pointer is kept in, and what's assumed of the pointers there.
+data Holder { name: Name, points_at: Assumption? }
+
+// What a call needs to know of a routine.
+data Signature {
+  number: u32,  // This is its position in `Flow.routines`.
+  // A hidden parameter that's always the address 0. Globals and loaded pointers are a step away
+  // from it, so they reach the routine's callers just as its other parameters do.
+  origin: Node,
+  parameters: List<Variable>,
+  result: Variable?,
+}
 
 // A point where paths meet. It has a new node for each variable that may differ between them. A
 // variable is known by its position in `Lowering.variables`.
@@ -24,7 +37,10 @@ type Lowering {
   variables: Map<Str, Variable> = Map(),  // These are the ones in scope, with the innermost last.
   loops: List<Loop> = [],
   signatures: Map<Str, Signature> = Map(),
-  result: Variable? = none,  // This is the result of the routine that's being lowered.
+  globals: Map<Str, Global> = Map(),
+  // These two belong to the routine that's being lowered.
+  origin: Node = flow.root,
+  result: Variable? = none,
 }
 
 // Whether any path goes on from the end of a statement or a block.
@@ -34,9 +50,26 @@ pub data Program { types: Types, graph: Flow }
 
 pub fn lower(description: syntax.Description) -> Program {
   var lowering = Lowering { types: Types.new(description) }
+  for global in description.globals { lowering.declare_global(global) }
   for routine in description.routines { lowering.declare_routine(routine) }
   for routine in description.routines { lowering.routine(routine) }
   Program { types: take lowering.types, graph: take lowering.graph }
+}
+
+fn Lowering.declare_global(edit self, global: Declaration) {
+  from global
+
+  name = global.name
+  if @globals.has(name.text) { fail name.mistake("{name.text} is already declared") }
+  held = @types.resolve(global.declared, name.at)
+  natural = Step.placed(name, held, @types.extent(held, name.at).alignment)
+  @globals[name.text] = if global.declared.holds_pointers() {
+    Global { held, placement: natural, holder: Holder { name, points_at: global.assumption } }
+  } else if global.assumption is none {
+    Global { held, placement: natural, holder: none }
+  } else {
+    Global { held, placement: :assumed(name, global.assumption), holder: none }
+  }
 }
 
 fn Lowering.declare_routine(edit self, routine: Routine) {
@@ -55,7 +88,15 @@ fn Lowering.declare_routine(edit self, routine: Routine) {
     none
   }
 
-  @signatures[name.text] = Signature { number: u32(@graph.routines.size), parameters, result }
+  origin = @graph.new_node()
+  if routine.is_entry { @graph.link(flow.root, origin, :join, name.at) }
+  @signatures[name.text] = Signature {
+    number: u32(@graph.routines.size),
+    origin,
+    parameters,
+    result,
+  }
+
   @graph.routines.push(flow.Routine { name: name.text, exit: result?.node })
 }
 
@@ -83,6 +124,7 @@ fn Lowering.routine(edit self, routine: Routine) {
 
   name = routine.name
   signature = @signatures[name.text]
+  @origin = signature.origin
   @result = signature.result
   @variables.clear()
   for position, parameter in routine.parameters {
@@ -97,7 +139,10 @@ fn Lowering.routine(edit self, routine: Routine) {
 fn Lowering.declare(edit self, name: Name, variable: Variable) {
   from name
 
-  if @variables.has(name.text) { fail name.mistake("{name.text} is already declared") }
+  if @variables.has(name.text) or @globals.has(name.text) {
+    fail name.mistake("{name.text} is already declared")
+  }
+
   @variables[name.text] = variable
 }
 
@@ -136,6 +181,7 @@ fn Lowering.statement(edit self, statement: Statement) -> Ending {
       @declare(name, Variable { node: value.node, target: value.target })
     }
     :assign(name, source) => {
+      if @globals.has(name.text) { fail name.mistake("{name.text} is in memory, so use write") }
       target = @variable(name).target
       @variables[name.text] = Variable { node: @pointer_to(target, source), target }
     }

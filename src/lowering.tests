@@ -75,3 +75,9 @@ test "a routine returns what it declares, on every path" {
   expect complaint(`routine f(p: *u8) -> *u8 { if { return p } else { return p + 1 } }`)
     == "accepted"
 }
+
+test "a global's name can't be used for anything else" {
+  expect complaint(`global g: u8  global g: u8`) == "g is already declared"
+  expect complaint(`global g: u8  entry e(g: *u8) {}`) == "g is already declared"
+  expect complaint(`global g: *u8  entry e(p: *u8) { g = p }`) == "g is in memory, so use write"
+}

@@ -21,12 +21,14 @@ fn description(edit input: Tokens) -> Description {
       parsed.records.push(record(edit input, packing: none))
     } else if input.eat_keyword("packed") {
       parsed.records.push(packed_record(edit input))
+    } else if input.eat_keyword("global") {
+      parsed.globals.push(variable(edit input, "the global's name"))
     } else if input.eat_keyword("entry") {
       parsed.routines.push(routine(edit input, is_entry: true))
     } else if input.eat_keyword("routine") {
       parsed.routines.push(routine(edit input, is_entry: false))
     } else {
-      fail input.expected("a record or a routine")
+      fail input.expected("a record, a global, an entry or a routine")
     }
   }
 
@@ -116,14 +118,18 @@ fn routine(edit input: Tokens, is_entry: Bool) -> Routine {
   var parameters = List<Declaration>()
   input.demand("(")
   while not input.eat(")") {
-    parameter = declaration(edit input, "a parameter or ')'")
-    _ = unreserved(parameter.name)
-    parameters.push(parameter)
+    parameters.push(variable(edit input, "a parameter or ')'"))
     if input.peek() != ')' { input.demand(",") }
   }
 
   result_target = if input.eat("->") { pointer_target(edit input) } else { none }
   Routine { name, is_entry, parameters, result_target, body: block(edit input) }
+}
+
+fn variable(edit input: Tokens, wanted: Str) -> Declaration {
+  declared = declaration(edit input, wanted)
+  _ = unreserved(declared.name)
+  declared
 }
 
 fn pointer_target(edit input: Tokens) -> Type {

@@ -22,6 +22,15 @@ pub data Assumption { remainder: Int, modulus: PowerOfTwo }
 // `name: Type`, perhaps followed by an assumption.
 pub data Declaration { name: Name, declared: Type, assumption: Assumption? }
 
+// Whether it's a pointer or an array of them. If so, an assumption says where they point.
+pub fn Type.holds_pointers(self) -> Bool {
+  match self {
+    :named(_) => false
+    :array(element, _) => element.holds_pointers()
+    :pointer(_) => true
+  }
+}
+
 pub data Record {
   name: Name,
   packing: PowerOfTwo?,  // No field is aligned to more than this.
@@ -74,6 +83,7 @@ pub data Routine {
 pub data Description {
   pointer_size: Width = 4,
   records: List<Record> = [],
+  globals: List<Declaration> = [],
   routines: List<Routine> = [],
 }
 
