@@ -1,4 +1,5 @@
 import ./lowering
+import ./model
 import ./parser
 
 const records = `
@@ -158,4 +159,28 @@ test "a pointer's assumption isn't applied to its neighbors" {
     entry e(p: *Pair at 0 mod 4) { read *(&p.a)[1] }
     `)
     == "safe uncertain"
+}
+
+test "the analysis finds exactly the addresses that running the program does" (seed: u32) {
+  set_time_limit(120s)
+  sample = model.Sample.new(seed)
+  source = sample.source()
+  description = parser.parse(source)
+  program = lowering.lower(description)
+  findings = analyze(program.graph)
+  expect findings.size == sample.widths.size
+  for number, pointers in sample.run() {
+    addresses = pointers.map(pointer => pointer.address).sorted()
+    expect findings[number].addresses.modulo(16) == addresses
+
+    faults = addresses.count(address => address % sample.widths[number] != 0)
+    expect findings[number].verdict
+      == if faults == 0 {
+        :safe
+      } else if faults == addresses.size {
+        :misaligned
+      } else {
+        :uncertain
+      }
+  }
 }

@@ -1,0 +1,252 @@
+// Random programs, and a slow model that runs them. The model tries every path with every
+// combination of values, and runs a routine again for each pair of arguments. It shares nothing
+// with the analysis. Every routine has two pointers to bytes, p0 and p1, and returns a third.
+import random
+
+// Each move has a type or a global of its own, which is named by the move's number.
+pub type Move =
+  | field(offset: Int)
+  | step(stride: Int, count: Int)
+  | any_element(stride: Int, count: Int)
+  | global(remainder: Int, modulus: Int)
+
+type Jump = leave_loop | next_round | leave_routine(variable: Int)
+
+type Statement =
+  | access(number: Int, variable: Int)
+  | duplicate(to: Int, from: Int)
+  | move(to: Int, from: Int, move: Int)
+  | call(to: Int, routine: Int, first: Int, second: Int)
+  | branch(List<Statement>, List<Statement>)
+  | repeat(List<Statement>)
+  | jump(Jump)
+
+// The routines come in order. An entry calls the last with a pointer that's 0 mod 16, twice over.
+pub type Sample {
+  pub moves: List<Move> = [],
+  pub widths: List<Int> = [],  // This has one for each access, in the order of the source.
+  routines: List<List<Statement>> = [],
+}
+
+const routine_count = 3
+
+pub fn Sample.new(seed: u32) -> Sample {
+  var sample = Sample {}, rng = random.new(seed)
+  for routine in 0..routine_count {
+    var body = sample.block(edit rng, routine, depth: 0, in_loop: false)
+    if routine > 0 { body.insert(0, random_call(edit rng, routine - 1)) }
+    body.push(:jump(:leave_routine(rng.below(2))))
+    sample.routines.push(body)
+  }
+
+  sample
+}
+
+fn Sample.block(
+  edit self,
+  edit rng: random.Rng,
+  routine: Int,
+  depth: Int,
+  in_loop: Bool,
+) -> List<Statement> {
+  var block = List<Statement>()
+  for _ in 0..1 + rng.below(6 - 2 * depth) {
+    variable = rng.below(2)
+    match rng.below(if depth < 2 { 10 } else { 8 }) {
+      0..=2 => {
+        block.push(:access(@widths.size, variable))
+        @widths.push(2 << rng.below(4))
+      }
+      3..=5 => {
+        block.push(:move(variable, rng.below(2), @moves.size))
+        @moves.push(random_move(edit rng))
+      }
+      6 => block.push(:duplicate(variable, 1 - variable))
+      7 => {
+        // A recursive call can be skipped, so that every routine has a way to return.
+        callee = rng.below(routine_count)
+        call = random_call(edit rng, callee)
+        block.push(if callee < routine { call } else { :branch([call], []) })
+      }
+      8 => block.push(:repeat(@block(edit rng, routine, depth + 1, in_loop: true)))
+      else => {
+        var first = @block(edit rng, routine, depth + 1, in_loop)
+        match rng.below(4) {
+          0 => first.push(:jump(:leave_routine(variable)))
+          1 if in_loop => first.push(:jump(:leave_loop))
+          2 if in_loop => first.push(:jump(:next_round))
+          else => {}
+        }
+
+        block.push(:branch(first, @block(edit rng, routine, depth + 1, in_loop)))
+      }
+    }
+  }
+
+  block
+}
+
+fn random_call(edit rng: random.Rng, routine: Int) -> Statement {
+  :call(rng.below(2), routine, rng.below(2), rng.below(2))
+}
+
+// Most sizes are even, or nearly every access would be uncertain.
+fn random_move(edit rng: random.Rng) -> Move {
+  size = (1 + rng.below(7)) << rng.below(5)
+  match rng.below(8) {
+    0..=2 => :field(size)
+    3..=5 => :step(size, rng.below(7) - 3)
+    6 => :any_element(size, 1 + rng.below(4))
+    else => {
+      modulus = 4 << rng.below(4)
+      :global(size % modulus, modulus)
+    }
+  }
+}
+
+// Move number n is declared on line n + 1.
+pub fn Sample.source(self) -> Text {
+  var out = ""
+  for n, move in @moves {
+    out.add(match move {
+      :field(offset) => "packed record M{n} \{ before: [u8; {offset}], f: u8 }\n"
+      :step(stride, _) | :any_element(stride, _) => "record M{n} \{ bytes: [u8; {stride}] }\n"
+      :global(remainder, modulus) => "global M{n}: u8 at {remainder} mod {modulus}\n"
+    })
+  }
+
+  for n, body in @routines {
+    out.add("routine r{n}(p0: *u8, p1: *u8) -> *u8 {@block_source(body)}\n")
+  }
+
+  out + "entry start(p: *u8 at 0 mod 16) \{ r{routine_count - 1}(p, p) }\n"
+}
+
+fn Sample.block_source(self, block: [Statement]) -> Text {
+  "\{\n{block.map(statement => @statement_source(statement) + "\n").join("")}}"
+}
+
+fn Sample.statement_source(self, statement: Statement) -> Text {
+  match statement {
+    :access(number, variable) => "read *(p{variable} as *u{8 * @widths[number]})"
+    :duplicate(to, from) => "p{to} = p{from}"
+    :move(to, from, n) => match @moves[n] {
+      :field(_) => "p{to} = &(p{from} as *M{n}).f"
+      :step(_, count) => "p{to} = &(p{from} as *M{n})[{count}] as *u8"
+      :any_element(_, count) => "p{to} = &(*(p{from} as *[M{n}; {count}]))[*] as *u8"
+      :global(_, _) => "p{to} = &M{n}"
+    }
+    :call(to, routine, first, second) => "p{to} = r{routine}(p{first}, p{second})"
+    :branch(first, second) => "if {@block_source(first)} else {@block_source(second)}"
+    :repeat(body) => "loop {@block_source(body)}"
+    :jump(:leave_loop) => "break"
+    :jump(:next_round) => "continue"
+    :jump(:leave_routine(variable)) => "return p{variable}"
+  }
+}
+
+// The model's memory has 16 bytes, and addresses wrap around.
+pub data Pointer { address: Int }
+
+type State = [Pointer; 2]
+
+// The states in which paths leave a block, by each way out.
+data Exits {
+  onward: Set<State> = Set(),
+  broke: Set<State> = Set(),
+  continued: Set<State> = Set(),
+  returned: Set<Pointer> = Set(),
+}
+
+type Run {
+  results: Map<(Int, State), Set<Pointer>> = Map(),  // This has every call that has been seen.
+  accessed: List<Set<Pointer>>,
+}
+
+// Returns every pointer that each access can get.
+pub fn Sample.run(self) -> List<Set<Pointer>> {
+  var run = Run { accessed: List.filled(@widths.size, Set<Pointer>()) }
+  run.results[(routine_count - 1, [Pointer { address: 0 }; 2])] = Set()
+  loop {
+    before = copy run.results
+    for (routine, arguments), _ in before {
+      exits = run.block(self, @routines[routine], Set.of([arguments]))
+      run.results[(routine, arguments)] = exits.returned
+    }
+
+    if run.results == before { return run.accessed }
+  }
+}
+
+fn Run.block(edit self, sample: Sample, block: [Statement], take states: Set<State>) -> Exits {
+  var exits = Exits { onward: states }
+  for statement in block {
+    arriving = replace(edit exits.onward, Set())
+    match statement {
+      :branch(first, second) => {
+        exits.add(@block(sample, first, arriving))
+        exits.add(@block(sample, second, arriving))
+      }
+      :repeat(body) => exits.add(@repeat(sample, body, arriving))
+      else => for state in arriving { @simple(sample, statement, state, edit exits) }
+    }
+  }
+
+  exits
+}
+
+fn Exits.add(edit self, other: Exits) {
+  @onward.add_all(other.onward)
+  @broke.add_all(other.broke)
+  @continued.add_all(other.continued)
+  @returned.add_all(other.returned)
+}
+
+fn Run.repeat(edit self, sample: Sample, body: [Statement], take at_top: Set<State>) -> Exits {
+  loop {
+    round = @block(sample, body, at_top)
+    again = round.onward.union(round.continued)
+    if again.all(state => at_top.has(state)) {
+      return Exits { onward: at_top.union(round.broke), returned: round.returned }
+    }
+
+    at_top.add_all(again)
+  }
+}
+
+fn Run.simple(edit self, sample: Sample, statement: Statement, state: State, edit exits: Exits) {
+  match statement {
+    :access(number, variable) => {
+      @accessed[number].add(state[variable])
+      exits.onward.add(state)
+    }
+    :duplicate(to, from) => exits.onward.add(assigned(state, to, state[from]))
+    :move(to, from, n) => for address in destinations(sample.moves[n], state[from].address) {
+      exits.onward.add(assigned(state, to, Pointer { address: address.floor_mod(16) }))
+    }
+    :call(to, routine, first, second) => for result in @results.get_or_insert(
+      (routine, [state[first], state[second]]),
+      Set(),
+    ) {
+      exits.onward.add(assigned(state, to, result))
+    }
+    :jump(:leave_loop) => exits.broke.add(state)
+    :jump(:next_round) => exits.continued.add(state)
+    :jump(:leave_routine(variable)) => exits.returned.add(state[variable])
+    :branch(_, _) | :repeat(_) => panic("the caller handles these")
+  }
+}
+
+fn assigned(take state: State, variable: Int, pointer: Pointer) -> State {
+  state[variable] = pointer
+  state
+}
+
+pub fn destinations(move: Move, address: Int) -> List<Int> {
+  match move {
+    :field(offset) => [address + offset]
+    :step(stride, count) => [address + stride * count]
+    :any_element(stride, count) => List.filled_by(count, index => address + stride * index)
+    :global(remainder, modulus) => List.filled_by(4, n => remainder + modulus * n)
+  }
+}
