@@ -1,4 +1,5 @@
 // Finds where each access can be, and judges it.
+import ./causes { Explanation }
 import ./equations { Equations }
 import ./flow { Access, Flow }
 import ./remainders { Remainders }
@@ -7,11 +8,17 @@ import ./verdict { Verdict }
 
 const never_reached = "no entry leads to this access, so it can't be judged"
 
-pub data Finding { access: Access, addresses: Remainders, verdict: Verdict }
+pub data Finding {
+  access: Access,
+  addresses: Remainders,
+  verdict: Verdict,
+  explanation: Explanation = Explanation {},
+}
 
 // Returns a finding for each access, in the same order.
-pub fn analyze(graph: Flow) -> List<Finding> {
-  cells = Equations.new(graph).solve(graph.steps.map(step => step.distances()))
+pub fn analyze(graph: Flow, cause_limit: Int = 5) -> List<Finding> {
+  rules = Equations.new(graph)
+  cells = rules.solve(graph.steps.map(step => step.distances()))
   var findings = List<Finding>()
   for access in graph.accesses {
     addresses = cells[equations.address_cell(access.address)]
@@ -19,6 +26,15 @@ pub fn analyze(graph: Flow) -> List<Finding> {
     // With no address at all, it would be safe for no better reason than that nothing is known.
     if addresses.is_empty() { fail Mistake { at: access.at, message: never_reached } }
     findings.push(Finding { access, addresses, verdict: verdict.judge(addresses, access.width) })
+  }
+
+  problems =
+    findings.filter_map(finding => if finding.verdict is :safe { none } else { finding.access })
+  var explanations = causes.explain(graph, rules, problems, cause_limit)
+  for edit finding in reverse findings {
+    if finding.verdict is not :safe {
+      finding.explanation = explanations.pop() else panic("each problem has an explanation")
+    }
   }
 
   findings

@@ -7,21 +7,27 @@ import ./flow { Flow, Node }
 import ./remainders { Remainders }
 import ./solver { Cell, Rule, System }
 
-pub type Equations { pub readonly system: System, node_count: u32, exits: List<Node> }
+pub type Equations {
+  pub readonly system: System,
+  pub readonly link_numbers: List<u32>,  // This says which link each rule came from.
+  first_step_cell: Cell,
+  exits: List<Node>,
+}
 
 pub fn address_cell(node: Node) -> Cell { 2 * node }
 fn to_exit_cell(node: Node) -> Cell { 2 * node + 1 }
-fn step_cell(node_count: u32, step: u32) -> Cell { 2 * node_count + step }
+pub fn Equations.step_cell(self, step: u32) -> Cell { @first_step_cell + step }
 
 // Nothing leads to the root, so its cell always holds just 0.
 const zero = address_cell(flow.root)
 
 pub fn Equations.new(graph: Flow) -> Equations {
-  var rules = List<Rule>()
-  for link in graph.links {
+  first_step_cell = address_cell(graph.node_count)
+  var rules = List<Rule>(), link_numbers = List<u32>()
+  for number, link in graph.links {
     distance = match link.passage {
       :join | :argument(_) => zero
-      :move(step) => step_cell(graph.node_count, step)
+      :move(step) => first_step_cell + step
       :through(_, parameter) => to_exit_cell(parameter)
     }
 
@@ -39,16 +45,18 @@ pub fn Equations.new(graph: Flow) -> Equations {
         right: distance,
       })
     }
+
+    link_numbers.grow_to(rules.size, u32(number))
   }
 
-  cell_count = step_cell(graph.node_count, u32(graph.steps.size))
+  system = System.new(rules, Int(first_step_cell) + graph.steps.size)
   exits = graph.routines.filter_map(routine => routine.exit)
-  Equations { system: System.new(rules, cell_count), node_count: graph.node_count, exits }
+  Equations { system, link_numbers, first_step_cell, exits }
 }
 
 // Solves them, given the distances by which each step can move a pointer.
 pub fn Equations.solve(self, distances: [Remainders]) -> List<Remainders> {
-  var seeds = List.filled(step_cell(@node_count, 0), remainders.empty)
+  var seeds = List.filled(@first_step_cell, remainders.empty)
   seeds.extend(distances)
   seeds[zero] = remainders.exactly(0)
   for exit in @exits { seeds[to_exit_cell(exit)] = remainders.exactly(0) }

@@ -1,0 +1,195 @@
+// Traces each problem to the steps that cause it.
+//
+// An address is the sum of offsets, which are taken once, and strides, which are taken again and
+// again. The two sums are solved apart, and only one that's misaligned is blamed. So if an array's
+// first element is aligned, its stride gets the blame, and not the odd offsets that lead up to it.
+import graph
+import ./equations { Equations }
+import ./flow { Access, Flow, Link, Step }
+import ./remainders { Remainders, Width }
+import ./solver { Cell }
+
+// How many of the calls between a cause and its access are kept.
+const shown_calls = 3
+
+pub data Cause {
+  step: Step,
+  used_at: Size,
+  last_calls: List<Link>,  // These carry the pointer from the step to the access, in order.
+  has_earlier_calls: Bool,
+}
+
+pub data Explanation { causes: List<Cause> = [], has_more: Bool = false }
+
+// Explains each of the accesses, by at most `limit` offsets and `limit` strides. The nearest win.
+pub fn explain(
+  program: Flow,
+  rules: Equations,
+  problems: [Access],
+  limit: Int,
+) -> List<Explanation> {
+  var explanations = List.filled(problems.size, Explanation {})
+  if problems.is_empty() { return explanations }
+
+  is_stride = find_strides(program)
+  widths = Set.of(problems.map(access => access.width))
+  for wants_strides in [false, true] {
+    cells = rules.solve(
+      List.filled_by(program.steps.size, step => if is_stride[step] == wants_strides {
+        program.steps[step].distances()
+      } else {
+        remainders.exactly(0)
+      })
+    )
+
+    for width in widths {
+      blame = Blame.spread(program, rules, cells, width, limit)
+      for number, access in problems {
+        if access.width == width { blame.add_causes(program, access, edit explanations[number]) }
+      }
+    }
+  }
+
+  explanations
+}
+
+// A step is a stride if its index varies, or if a pointer can come back to it by a loop or a call.
+fn find_strides(program: Flow) -> List<Bool> {
+  var edges = List<(Int, Int)>()
+  for link in program.links {
+    edges.push((link.from, link.to))
+    if link.passage is :through(routine, _) and program.routines[routine].exit is some(exit) {
+      edges.push((exit, link.to))
+    }
+  }
+
+  nodes = graph.Graph.from_edges(program.node_count, edges)
+    else panic("links join nodes that exist, and there are fewer than 2^29 of them")
+  cycles = nodes.strongly_connected_components().labels
+  var is_stride = program.steps.map(step => step is :any_element(_, _, _))
+  for link in program.links {
+    if link.passage is :move(step) and cycles[link.from] == cycles[link.to] {
+      is_stride[step] = true
+    }
+  }
+
+  is_stride
+}
+
+// A note that a step is to blame for a cell. Marks and hops are chained by their positions.
+data Mark {
+  cell: Cell,
+  culprit: u32,  // Uses of the same field or stride have the same number.
+  move: u32,     // This is the link that takes the step.
+  last_hop: u32?,
+  earlier_mark: u32?,  // This is the one before it on the same cell.
+}
+
+data Hop { link: u32, earlier_hop: u32? }
+
+type Blame { limit: Int, latest_marks: List<u32?>, marks: List<Mark> = [], hops: List<Hop> = [] }
+
+// Marks each step that isn't a multiple of the width, and carries the marks forward for as long as
+// the sums stay misaligned. A cell takes a bounded number, so the time is linear in the program.
+fn Blame.spread(
+  program: Flow,
+  rules: Equations,
+  cells: [Remainders],
+  width: Width,
+  limit: Int,
+) -> Blame {
+  var blame = Blame { limit, latest_marks: List.filled(cells.size, none) }
+  var culprits = Map<Step, u32>()
+  for number, link in program.links {
+    :move(step) = link.passage else continue
+    cell = rules.step_cell(step)
+    if cells[cell].is_always_aligned(width) { continue }
+    culprit = culprits.get_or_insert(program.steps[step], u32(culprits.size))
+    blame.add(Mark { cell, culprit, move: u32(number), last_hop: none, earlier_mark: none })
+  }
+
+  // The list of marks is also the queue of a breadth-first search.
+  var next = 0
+  while next < blame.marks.size {
+    mark = blame.marks[next]
+    next += 1
+    for number in rules.system.rules_reading(mark.cell) {
+      rule = rules.system.rules[number]
+      if cells[rule.left].plus(cells[rule.right]).is_always_aligned(width) { continue }
+      if not blame.has_room(rule.target, mark.culprit) { continue }
+
+      link = rules.link_numbers[number]
+      crosses_call = match program.links[link].passage {
+        :argument(_) => true
+        :through(_, _) => mark.cell == rule.right  // The step is inside the routine that's called.
+        :join | :move(_) => false
+      }
+
+      last_hop = if crosses_call { blame.add_hop(link, mark.last_hop) } else { mark.last_hop }
+      blame.add(Mark { ..mark, cell: rule.target, last_hop })
+    }
+  }
+
+  blame
+}
+
+// A cell takes one mark more than the limit, which shows that there are others.
+fn Blame.has_room(self, cell: Cell, culprit: u32) -> Bool {
+  var count = 0, position = @latest_marks[cell]
+  while position is some(at) {
+    if @marks[at].culprit == culprit { return false }
+    count += 1
+    position = @marks[at].earlier_mark
+  }
+
+  count <= @limit
+}
+
+fn Blame.add(edit self, mark: Mark) {
+  earlier_mark = replace(edit @latest_marks[mark.cell], u32(@marks.size))
+  @marks.push(Mark { ..mark, earlier_mark })
+}
+
+fn Blame.add_hop(edit self, link: u32, earlier_hop: u32?) -> u32 {
+  @hops.push(Hop { link, earlier_hop })
+  u32(@hops.size - 1)
+}
+
+fn Blame.add_causes(self, program: Flow, access: Access, edit explanation: Explanation) {
+  from program
+
+  var found = List<Mark>(), position = @latest_marks[equations.address_cell(access.address)]
+  while position is some(at) {
+    found.push(@marks[at])
+    position = @marks[at].earlier_mark
+  }
+
+  found.reverse()
+  if found.size > @limit { explanation.has_more = true }
+  for mark in found.first_items(@limit) {
+    cause = @cause(program, mark)
+    if not explanation.causes.any(known => known.step == cause.step) {
+      explanation.causes.push(cause)
+    }
+  }
+}
+
+fn Blame.cause(self, program: Flow, mark: Mark) -> Cause {
+  from program
+
+  link = program.links[mark.move]
+  :move(step) = link.passage else panic("a mark starts at a move")
+  var last_calls = List<Link>(), position = mark.last_hop
+  while last_calls.size < shown_calls and position is some(at) {
+    last_calls.push(program.links[@hops[at].link])
+    position = @hops[at].earlier_hop
+  }
+
+  last_calls.reverse()
+  Cause {
+    step: program.steps[step],
+    used_at: link.at,
+    last_calls,
+    has_earlier_calls: position is not none,
+  }
+}

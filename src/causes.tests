@@ -1,0 +1,78 @@
+import ./analysis
+import ./lowering
+import ./parser
+
+const records = `
+  packed record Item { id: u8, value: u32 }
+  packed record Wide align 4 { id: u8, value: u32 }
+  packed record Frame { kind: u8, length: u16, items: [Item; 8], more: [Item; 8], wide: [Wide; 8] }
+  packed record Late { kind: u16, items: [Item; 8] }
+  `
+
+fn label(step: Step) -> Text {
+  match step {
+    :assumed(name, _) | :placed(name, _, _) | :field(_, name, _) => name.text
+    :element(_, stride, index) => "{index}x{stride}"
+    :any_element(_, stride, _) => "*x{stride}"
+  }
+}
+
+// The causes of the last access, with spaces between them.
+fn blamed(routines: Str, limit: Int = 5) -> Text {
+  source = "{records} {routines}"
+  description = parser.parse(source)
+  program = lowering.lower(description)
+  findings = analysis.analyze(program.graph, limit)
+  explanation = findings[findings.size - 1].explanation
+  explanation.causes.map(cause => label(cause.step)).join(" ")
+    + if explanation.has_more { " …" } else { "" }
+}
+
+fn blamed_in(body: Str) -> Text { blamed("entry e(f: *Frame at 0 mod 4) \{ {body} }") }
+
+test "a field is blamed for its offset" {
+  expect blamed_in("read f.length") == "length"
+  expect blamed_in("read f.wide[*].value") == ""
+  expect blamed(`entry e(w: *Wide at 0 mod 4) { read w[*].value }`) == "value"
+}
+
+test "if the first element is aligned, only the stride is blamed" {
+  expect blamed_in("read f.items[*].value") == "*x5"
+  expect blamed_in(`let p = &f.items[0]  loop { read p.value  p += 1 }`) == "1x5"
+  expect blamed(`
+    routine next(p: *Item) -> *Item { return p + 1 }
+    entry e(f: *Frame at 0 mod 4) { let p = &f.items[0]  loop { read p.value  p = next(p) } }
+    `)
+    == "1x5"
+}
+
+test "if the first element and the stride are both wrong, both are blamed" {
+  expect blamed(`entry e(l: *Late at 0 mod 4) { read l.items[*].value }`) == "value items *x5"
+}
+
+test "offsets that have canceled out aren't blamed for what comes later" {
+  expect blamed_in("read *(&f.items[0].value as *u16 + 1 as *u32)") == "1x2"
+}
+
+test "an assumption is blamed if it's too weak" {
+  expect blamed(`entry e(p: *u32 at 0 mod 2) { read p[*] }`) == "p"
+  expect blamed(`global g: [u8; 9]  entry e() { read *(&g as *u32) }`) == "g"
+  expect blamed(`record R { p: *u32 }  entry e(r: *R at 0 mod 4) { read *r.p }`) == "p"
+}
+
+test "each caller's cause is found, up to the limit" {
+  routines = `
+    entry e(p: *u8 at 0 mod 4) { get(p + 1)  get(p + 4)  get(p + 5)  get(p + 1)  get(p + 6) }
+    routine get(p: *u8) { read *(p as *u32) }
+    `
+  expect blamed(routines, 3) == "1x1 5x1 6x1"
+  expect blamed(routines, 2) == "1x1 5x1 …"
+}
+
+test "another caller of the same routine isn't blamed" {
+  expect blamed(`
+    routine same(p: *u8) -> *u8 { return p }
+    entry e(p: *u8 at 0 mod 4) { same(p + 1)  read *(same(p + 2) as *u32) }
+    `)
+    == "2x1"
+}
