@@ -1,5 +1,6 @@
 import ./analysis
 import ./lowering
+import ./model
 import ./parser
 
 const records = `
@@ -75,4 +76,41 @@ test "another caller of the same routine isn't blamed" {
     entry e(p: *u8 at 0 mod 4) { same(p + 1)  read *(same(p + 2) as *u32) }
     `)
     == "2x1"
+}
+
+// The number of the model's move that a step came from.
+fn move_number(step: Step, program: lowering.Program) -> Int {
+  name = match step {
+    :assumed(global, _) | :placed(global, _, _) => copy global.text
+    :field(id, _, _) | :element(id, _, _) | :any_element(id, _, _) => program.types.name(id)
+  }
+
+  name.trim_prefix("M").to_int() else panic("{name} isn't one of the moves")
+}
+
+test "every problem has a cause, which is off the grid and really moves that pointer" (
+  seed: u32,
+  pick: u8,
+) {
+  set_time_limit(120s)
+  sample = model.Sample.new(seed)
+  source = sample.source()
+  description = parser.parse(source)
+  program = lowering.lower(description)
+  var blamed_moves = List<(Int, Int)>()
+  for access, finding in analysis.analyze(program.graph) {
+    expect finding.explanation.causes.is_empty() == (finding.verdict is :safe)
+    for cause in finding.explanation.causes {
+      move = move_number(cause.step, program)
+      expect model.destinations(sample.moves[move], 0).any(to => to % sample.widths[access] != 0)
+      blamed_moves.push((access, move))
+    }
+  }
+
+  if blamed_moves.is_empty() { return }
+  watched = blamed_moves[Int(pick) % blamed_moves.size].1
+  accessed = sample.run(watched)
+  for (access, move) in blamed_moves {
+    if move == watched { expect accessed[access].any(pointer => pointer.is_dyed) }
+  }
 }

@@ -145,8 +145,9 @@ fn Sample.statement_source(self, statement: Statement) -> Text {
   }
 }
 
-// The model's memory has 16 bytes, and addresses wrap around.
-pub data Pointer { address: Int }
+// The model's memory has 16 bytes, and addresses wrap around. A pointer is dyed once it has taken
+// the move that's being watched.
+pub data Pointer { address: Int, is_dyed: Bool = false }
 
 type State = [Pointer; 2]
 
@@ -159,13 +160,14 @@ data Exits {
 }
 
 type Run {
+  watched_move: Int?,
   results: Map<(Int, State), Set<Pointer>> = Map(),  // This has every call that has been seen.
   accessed: List<Set<Pointer>>,
 }
 
 // Returns every pointer that each access can get.
-pub fn Sample.run(self) -> List<Set<Pointer>> {
-  var run = Run { accessed: List.filled(@widths.size, Set<Pointer>()) }
+pub fn Sample.run(self, watched_move: Int? = none) -> List<Set<Pointer>> {
+  var run = Run { watched_move, accessed: List.filled(@widths.size, Set<Pointer>()) }
   run.results[(routine_count - 1, [Pointer { address: 0 }; 2])] = Set()
   loop {
     before = copy run.results
@@ -222,7 +224,9 @@ fn Run.simple(edit self, sample: Sample, statement: Statement, state: State, edi
     }
     :duplicate(to, from) => exits.onward.add(assigned(state, to, state[from]))
     :move(to, from, n) => for address in destinations(sample.moves[n], state[from].address) {
-      exits.onward.add(assigned(state, to, Pointer { address: address.floor_mod(16) }))
+      keeps_dye = state[from].is_dyed and sample.moves[n] is not :global(_, _)
+      moved = Pointer { address: address.floor_mod(16), is_dyed: keeps_dye or @watched_move == n }
+      exits.onward.add(assigned(state, to, moved))
     }
     :call(to, routine, first, second) => for result in @results.get_or_insert(
       (routine, [state[first], state[second]]),
