@@ -16,7 +16,7 @@ pub data Finding {
 }
 
 // Returns a finding for each access, in the same order.
-pub fn analyze(graph: Flow, cause_limit: Int = 5) -> List<Finding> {
+pub fn analyze(graph: Flow, cause_limit: Int) -> List<Finding> {
   rules = Equations.new(graph)
   cells = rules.solve(graph.steps.map(step => step.distances()))
   var findings = List<Finding>()

@@ -98,7 +98,7 @@ test "every problem has a cause, which is off the grid and really moves that poi
   description = parser.parse(source)
   program = lowering.lower(description)
   var blamed_moves = List<(Int, Int)>()
-  for access, finding in analysis.analyze(program.graph) {
+  for access, finding in analysis.analyze(program.graph, 5) {
     expect finding.explanation.causes.is_empty() == (finding.verdict is :safe)
     for cause in finding.explanation.causes {
       move = move_number(cause.step, program)

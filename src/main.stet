@@ -12,11 +12,14 @@ const exit_problems = u8(1)
 const exit_bad_input = u8(2)
 const exit_lost_output = u8(3)
 
+type CauseLimit = Int where it >= 1
+
 // Finds which accesses are safe on a processor that faults on misaligned ones.
 data Options {
-  file: cli.FileOrDash,  // the records and routines, or - for standard input
-  problems: Bool,        // leave out the safe accesses
-  layout: Bool,          // print each record's layout, and judge nothing
+  file: cli.FileOrDash,    // the records and routines, or - for standard input
+  problems: Bool,          // leave out the safe accesses
+  causes: CauseLimit = 5,  // name up to N offsets and N strides for each problem
+  layout: Bool,            // print each record's layout, and judge nothing
 }
 
 Options is cli.Cli { file as "FILE", problems as "-p --problems" }
@@ -28,8 +31,8 @@ fn run(source: Str, file_name: Str, options: Options) -> Outcome {
   program = lowering.lower(description)
   if options.layout { return Outcome { output: report.layouts(program.types) } }
 
-  findings = analysis.analyze(program.graph)
-  writer = report.Report { file_name, lines: scan.LineIndex.new(source) }
+  findings = analysis.analyze(program.graph, options.causes)
+  writer = report.Report { program, file_name, lines: scan.LineIndex.new(source) }
   var outcome = Outcome { output: "" }
   for finding in findings {
     is_problem = finding.verdict is not :safe

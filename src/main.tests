@@ -19,8 +19,10 @@ const mixed = `
 test "each access is labeled, and a problem exits with 1" with scenarios {
   problems = """
     in:3: misaligned: write *q (8 bytes at 1, 3, 5 or 7 mod 8)
+      cause: q is assumed to be at 1 mod 2 (line 1)
       instead: write u8 at +0, u16 at +1, u16 at +3, u16 at +5, u8 at +7
     in:4: uncertain: read *r (2 bytes at any address)
+      cause: nothing is assumed about r (line 1)
       instead: read u8 at +0, u8 at +1
     3 accesses: 1 safe, 1 misaligned, 1 uncertain
 
@@ -32,6 +34,42 @@ test "each access is labeled, and a problem exits with 1" with scenarios {
     }
 
     expect run_command("--problems in") == CommandResult { exit_code: 1, stdout: problems }
+  })
+}
+
+const long_way = `
+  global bytes: [u16; 9]
+  routine first() -> *u32 { return &bytes[1] as *u32 }
+  entry start() { a(first()) }
+  routine a(p: *u32) { b(p) }
+  routine b(p: *u32) { c(p) }
+  routine c(p: *u32) { read *p }
+  `
+
+test "a long path keeps its last calls, and --causes limits the causes" with scenarios {
+  with_file(long_way, () => {
+    path = "    path: from line 2, through other calls, passed to a on line 3, "
+      + "passed to b on line 4, passed to c on line 5"
+    expect run_command("in").stdout.lines()[1..5] == [
+      "  cause: bytes is a [u16; 9], which is only aligned to 2 (line 1)",
+      path,
+      "  cause: the stride of u16 is 2 bytes",
+      path,
+    ]
+    expect run_command("--causes 1 in").stdout.lines()[3]
+      == "  there are more causes, which --causes can show"
+    expect run_command("--causes 0 in").exit_code == 2
+  })
+}
+
+const modem: [u8] = embed "../examples/modem.align"
+const modem_report: [u8] = embed "../examples/modem.out"
+
+test "the example" with scenarios {
+  with_file("", () => {
+    write_file("modem.align", modem)
+    expect run_command("modem.align")
+      == CommandResult { exit_code: 1, stdout: modem_report.utf8_lossy() }
   })
 }
 

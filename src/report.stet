@@ -1,7 +1,10 @@
 // Puts results into words.
 import scan
 import ./analysis { Finding }
-import ./layout { Types }
+import ./causes { Cause }
+import ./flow { Link, Step }
+import ./layout { TypeId, Types }
+import ./lowering { Program }
 import ./syntax
 import ./verdict { Verdict }
 
@@ -20,7 +23,7 @@ pub fn layouts(types: Types) -> Text {
   out
 }
 
-pub data Report { file_name: Str, lines: scan.LineIndex }
+pub data Report { program: read Program, file_name: Str, lines: scan.LineIndex }
 
 // The first line begins as a compiler's message does, so that an editor can jump to it.
 pub fn Report.add_finding(self, edit out: Text, finding: Finding) {
@@ -29,9 +32,76 @@ pub fn Report.add_finding(self, edit out: Text, finding: Finding) {
   out.add("{access.direction.name} {syntax.on_one_line(access.text)} ({whereabouts(finding)})\n")
   if finding.verdict is :safe { return }
 
+  for cause in finding.explanation.causes {
+    out.add("  cause: {@step_text(cause.step)}\n")
+    if @needs_path(cause, access.at) { out.add("    path: {@path_text(cause)}\n") }
+  }
+
+  if finding.explanation.has_more {
+    out.add("  there are more causes, which --causes can show\n")
+  }
+
   pieces = verdict.split(finding.addresses, access.width)
     .map(piece => "u{piece.width * 8} at +{piece.offset}")
   out.add("  instead: {access.direction.name} {pieces.join(", ")}\n")
+}
+
+fn Report.step_text(self, step: Step) -> Text {
+  types = @program.types
+  what = match step {
+    :assumed(name, none) => "nothing is assumed about {syntax.on_one_line(name.text)}"
+    :assumed(name, some(stated)) =>
+      "{name.text} is assumed to be at {stated.remainder} mod {stated.modulus}"
+    :placed(name, held, alignment) =>
+      "{name.text} is a {types.name(held)}, which is only aligned to {alignment}"
+    :field(record, name, offset) => "field {types.name(record)}.{name.text} is at offset {offset}"
+    :element(_, 1, index) => "a step of {index.with_noun("byte", "bytes")}"
+    :element(element, stride, 1) => @stride_text(element, stride)
+    :element(element, stride, index) => "{@stride_text(element, stride)}, times {index}"
+    :any_element(element, stride, _) => "{@stride_text(element, stride)}, times any index"
+  }
+
+  if @declared_at(step) is some(at) { "{what} (line {@lines.line_at(at)})" } else { what }
+}
+
+fn Report.stride_text(self, element: TypeId, stride: Int) -> Text {
+  "the stride of {@program.types.name(element)} is {stride.with_noun("byte", "bytes")}"
+}
+
+// Where to look in order to change the step, if it has a declaration.
+fn Report.declared_at(self, step: Step) -> Size? {
+  match step {
+    :assumed(name, _) | :placed(name, _, _) | :field(_, name, _) => name.at
+    :element(element, _, _) | :any_element(element, _, _) => {
+      :record(number) = @program.types.kinds[element] else return none
+      @program.types.records[number].name.at
+    }
+  }
+}
+
+// A path is left out if it would only repeat the line of the access or of the declaration.
+fn Report.needs_path(self, cause: Cause, access_at: Size) -> Bool {
+  line = @lines.line_at(cause.used_at)
+  not cause.last_calls.is_empty()
+    or line != @lines.line_at(access_at) and @declared_at(cause.step) != cause.used_at
+}
+
+fn Report.path_text(self, cause: Cause) -> Text {
+  var path = "from line {@lines.line_at(cause.used_at)}"
+  if cause.has_earlier_calls { path.add(", through other calls") }
+  for call in cause.last_calls {
+    path.add(", {@call_text(call)} on line {@lines.line_at(call.at)}")
+  }
+
+  path
+}
+
+fn Report.call_text(self, call: Link) -> Text {
+  match call.passage {
+    :argument(routine) => "passed to {@program.graph.routines[routine].name}"
+    :through(routine, _) => "returned by {@program.graph.routines[routine].name}"
+    :join | :move(_) => panic("a cause lists only calls")
+  }
 }
 
 fn whereabouts(finding: Finding) -> Text {
