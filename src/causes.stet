@@ -87,7 +87,11 @@ data Mark {
 
 data Hop { link: u32, earlier_hop: u32? }
 
-type Blame { limit: Int, latest_marks: List<u32?>, marks: List<Mark> = [], hops: List<Hop> = [] }
+// The marks on one cell. `culprit_bits` has a bit for each of their culprits, modulo 32. With that
+// and the count, the chain seldom has to be walked, which would miss the cache at every mark.
+data Tally { latest_mark: u32? = none, count: u32 = 0, culprit_bits: u32 = 0 }
+
+type Blame { limit: Int, tallies: List<Tally>, marks: List<Mark> = [], hops: List<Hop> = [] }
 
 // Marks each step that isn't a multiple of the width, and carries the marks forward for as long as
 // the sums stay misaligned. A cell takes a bounded number, so the time is linear in the program.
@@ -98,7 +102,7 @@ fn Blame.spread(
   width: Width,
   limit: Int,
 ) -> Blame {
-  var blame = Blame { limit, latest_marks: List.filled(cells.size, none) }
+  var blame = Blame { limit, tallies: List.filled(cells.size, Tally {}) }
   var culprits = Map<Step, u32>()
   for number, link in program.links {
     :move(step) = link.passage else continue
@@ -108,14 +112,18 @@ fn Blame.spread(
     blame.add(Mark { cell, culprit, move: u32(number), last_hop: none, earlier_mark: none })
   }
 
+  is_misaligned = rules.system.rules.map(
+    rule => not cells[rule.left].plus(cells[rule.right]).is_always_aligned(width)
+  )
+
   // The list of marks is also the queue of a breadth-first search.
   var next = 0
   while next < blame.marks.size {
     mark = blame.marks[next]
     next += 1
     for number in rules.system.rules_reading(mark.cell) {
+      if not is_misaligned[number] { continue }
       rule = rules.system.rules[number]
-      if cells[rule.left].plus(cells[rule.right]).is_always_aligned(width) { continue }
       if not blame.has_room(rule.target, mark.culprit) { continue }
 
       link = rules.link_numbers[number]
@@ -135,18 +143,26 @@ fn Blame.spread(
 
 // A cell takes one mark more than the limit, which shows that there are others.
 fn Blame.has_room(self, cell: Cell, culprit: u32) -> Bool {
-  var count = 0, position = @latest_marks[cell]
+  tally = @tallies[cell]
+  if tally.count > @limit { return false }
+  if tally.culprit_bits & bit_for(culprit) == 0 { return true }
+
+  var position = tally.latest_mark
   while position is some(at) {
     if @marks[at].culprit == culprit { return false }
-    count += 1
     position = @marks[at].earlier_mark
   }
 
-  count <= @limit
+  true
 }
 
+fn bit_for(culprit: u32) -> u32 { u32(1) << (culprit % 32) }
+
 fn Blame.add(edit self, mark: Mark) {
-  earlier_mark = replace(edit @latest_marks[mark.cell], u32(@marks.size))
+  edit tally = @tallies[mark.cell]
+  earlier_mark = replace(edit tally.latest_mark, u32(@marks.size))
+  tally.count += 1
+  tally.culprit_bits |= bit_for(mark.culprit)
   @marks.push(Mark { ..mark, earlier_mark })
 }
 
@@ -158,7 +174,7 @@ fn Blame.add_hop(edit self, link: u32, earlier_hop: u32?) -> u32 {
 fn Blame.add_causes(self, program: Flow, access: Access, edit explanation: Explanation) {
   from program
 
-  var found = List<Mark>(), position = @latest_marks[equations.address_cell(access.address)]
+  var found = List<Mark>(), position = @tallies[equations.address_cell(access.address)].latest_mark
   while position is some(at) {
     found.push(@marks[at])
     position = @marks[at].earlier_mark
