@@ -73,6 +73,26 @@ test "the example" with scenarios {
   })
 }
 
+// What's put in is mostly punctuation and digits, so that much of the damaged text still parses.
+test "damaged input is judged or refused, and never causes a panic" (edits: List<(u16, u8)>)
+    with scenarios {
+  replacements = "*&.[]()+-=;:,019 \n#xé".bytes
+  var damaged = copy modem
+  for (position, choice) in edits.first_items(3) {
+    damaged[Int(position) % damaged.size] = replacements[Int(choice) % replacements.size]
+  }
+
+  with_file(damaged, () => {
+    result = run_command("in")
+    if result.stdout.is_empty() {
+      expect result.exit_code == 2 and result.stderr.lines().size == 1
+      expect result.stderr.starts_with("in:")
+    } else {
+      expect result.exit_code == if result.stdout.contains("instead:") { 1 } else { 0 }
+    }
+  })
+}
+
 test "with only safe accesses, it exits with 0" with scenarios {
   with_file("", () => {
     expect run_command("-", input: `entry e(p: *u8) { read *p }`) == CommandResult {

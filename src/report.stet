@@ -118,7 +118,8 @@ fn alternatives(words: [Text]) -> Text {
 }
 
 pub fn summary(findings: [Finding]) -> Text {
-  counts =
-    Verdict.all.map(kind => "{findings.count(finding => finding.verdict == kind)} {kind.name}")
+  counts = Verdict.all.map(
+    kind => "{findings.count(finding => finding.verdict == kind).with_commas()} {kind.name}"
+  )
   "{findings.size.with_noun("access", "accesses")}: {counts.join(", ")}\n"
 }

@@ -22,6 +22,19 @@ echo 'packed record A { id: u8, value: u32 }' > in
 expect_exit 0 "$PROGRAM" --layout - < in
 expect_text out 'A: 5 bytes'
 
+echo 'entry start(a: *A at 3 mod 4) { read a[0].value }' >> in
+expect_exit 0 "$PROGRAM" in
+expect_text out 'in:2: safe: read a[0].value'
+
+echo 'entry other(a: *A at 3 mod 4) { read a[*].value }' >> in
+expect_exit 1 "$PROGRAM" in
+expect_text out 'cause: the stride of A is 5 bytes'
+
+if [ -w /dev/full ]; then
+  expect_exit 3 sh -c '"$PROGRAM" in > /dev/full'
+  expect_text err 'the output is incomplete'
+fi
+
 expect_exit 2 "$PROGRAM" missing
 expect_text err 'no such file or folder'
 

@@ -1,0 +1,46 @@
+#!/bin/sh
+# Runs the built program, $PROGRAM, on large and deep descriptions. One that took quadratic time
+# would run into the time limit.
+set -eu
+
+# Analyzes the file `in`, and checks the exit code and the last line.
+expect_summary() {
+  code=0
+  timeout 50 "$PROGRAM" in > out || code=$?
+  if [ "$code" != "$1" ] || [ "$(tail -n 1 out)" != "$2" ]; then
+    echo "expected $1 and '$2', but got $code and '$(tail -n 1 out)'"
+    exit 1
+  fi
+}
+
+# A chain of 50,000 calls, each with a record and a loop of its own, and callees before callers.
+awk 'BEGIN {
+  for (i = 0; i < 50000; i++) {
+    print "packed record R" i " { a: u32, b: u16, c: u64 }"
+    print "routine f" i "(bytes: *u8) -> *u8 {"
+    print "  let p = bytes as *R" i
+    print "  read p.a  read p.c"
+    print "  loop { read p.a  p += 1 }"
+    print (i ? "  return f" i - 1 "(bytes + 8) }" : "  return bytes }")
+  }
+  print "entry start(p: *u8 at 0 mod 8) { read *(f49999(p) as *u64) }"
+}' > in
+expect_summary 1 '150,001 accesses: 50,001 safe, 50,000 misaligned, 50,000 uncertain'
+
+# One routine of 300,000 steps, where every problem goes back to the first line.
+awk 'BEGIN {
+  print "entry start(p: *u32 at 1 mod 4) {"
+  for (i = 0; i < 300000; i++) print "p += 1  read *p"
+  print "}"
+}' > in
+expect_summary 1 '300,000 accesses: 0 safe, 300,000 misaligned, 0 uncertain'
+
+# Blocks, calls and types that are all nested nearly as deeply as the parser allows.
+awk 'function times(text, n,   out) { while (n-- > 0) out = out text; return out }
+BEGIN {
+  print "routine same(p: *u32) -> *u32 { return p }"
+  print "entry start(p: *u32 at 0 mod 4) {" times(" loop { p += 1", 490)
+  print "read *" times("same(", 490) "p as " times("*", 490) "u8 as *u32" times(")", 490)
+  print times("}", 491)
+}' > in
+expect_summary 0 '1 access: 1 safe, 0 misaligned, 0 uncertain'
