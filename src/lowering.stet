@@ -36,6 +36,7 @@ type Lowering {
   graph: Flow = Flow {},
   variables: Map<Str, Variable> = Map(),  // These are the ones in scope, with the innermost last.
   loops: List<Loop> = [],
+  last_arrivals: List<Node?> = [],  // For a junction's node, this is the last one linked to it.
   signatures: Map<Str, Signature> = Map(),
   globals: Map<Str, Global> = Map(),
   // These two belong to the routine that's being lowered.
@@ -277,9 +278,15 @@ fn Lowering.junction(edit self, changed: [Int]) -> Junction {
   Junction { variables: changed.map(position => (position, @graph.new_node())) }
 }
 
+// A variable that hasn't changed since the last arrival needs no new link. Otherwise a loop with
+// many variables and many breaks would have a link for each pair.
 fn Lowering.arrive(edit self, junction: Junction, at: Size) {
+  @last_arrivals.grow_to(@graph.node_count, none)
   for (position, node) in junction.variables {
-    @graph.link(@variables.value_at(position).node, node, :join, at)
+    current = @variables.value_at(position).node
+    if replace(edit @last_arrivals[node], current) != current {
+      @graph.link(current, node, :join, at)
+    }
   }
 }
 

@@ -81,3 +81,15 @@ test "a global's name can't be used for anything else" {
   expect complaint(`global g: u8  entry e(g: *u8) {}`) == "g is already declared"
   expect complaint(`global g: *u8  entry e(p: *u8) { g = p }`) == "g is in memory, so use write"
 }
+
+test "a loop's links don't grow as its variables times its breaks" {
+  var declarations = "", exits = ""
+  for n in 0..200 {
+    declarations += "let v{n} = p "
+    exits += "if \{ v{n} += 1  break } "
+  }
+
+  source = "entry e(p: *u8) \{ {declarations} loop \{ {exits} } }"
+  description = parser.parse(source)
+  expect lower(description).graph.links.size < 10 * 200
+}
