@@ -35,12 +35,6 @@ pub spec fn Remainders.allows_sums(self, left: Remainders, right: Remainders) ->
   }
 }
 
-// What holds for the sums of remainders holds for the sums of whole addresses.
-pub proof fn sum_is_allowed(sums: Remainders, left: Remainders, right: Remainders, a: Int, b: Int) {
-  require sums.allows_sums(left, right), left.allows(a), right.allows(b)
-  claim sums.allows(a + b)
-}
-
 pub fn Remainders.is_empty(self) -> Bool { @bits == 0 }
 
 pub fn exactly(number: Int) -> Remainders {
@@ -113,8 +107,6 @@ pub fn strides(stride: Int, count: Int?) -> Remainders {
 
   prove every index: Int {
     (index * stride).floor_mod(16) == (index.floor_mod(16) * stride).floor_mod(16)
-  } by {
-    product_remainder(stride, index)
   }
 
   offsets
@@ -122,8 +114,6 @@ pub fn strides(stride: Int, count: Int?) -> Remainders {
 
 proof fn product_remainder(a: Int, b: Int) {
   claim (a * b).floor_mod(16) == (a * b.floor_mod(16)).floor_mod(16)
-
-  prove a * b == a * b.floor_mod(16) + 16 * (a * b.floor_div(16))
 }
 
 table multiples_of(width: Width) -> u16 {

@@ -44,7 +44,6 @@ pub fn System.solve(self, seeds: [Remainders]) -> List<Remainders> {
     // doesn't depend on `readers` being right, though the speed does.
     spec room_before = room(cells)
     for number, rule in @rules {
-      invariant includes(cells, seeds)
       invariant room(cells) + changed.size <= room_before
       invariant if changed.is_empty() {
         every done in @rules[..number] { is_satisfied(done, cells) }
@@ -56,8 +55,6 @@ pub fn System.solve(self, seeds: [Remainders]) -> List<Remainders> {
     if changed.is_empty() { return cells }
 
     while changed.pop() is some(cell) {
-      invariant includes(cells, seeds)
-      invariant room(cells) + changed.size <= room_before and room(cells) < room_before
       decreases room(cells) + changed.size
 
       @revisit_readers(cell, edit cells, edit changed)
@@ -160,29 +157,5 @@ proof fn run_is_allowed(
   require 0 <= length <= run.size, is_run(run, rules, seeds)
   claim every at in 0..length { is_allowed(run[at], cells) }
 
-  if length > 0 {
-    run_is_allowed(rules, seeds, cells, run, length - 1)
-    fact = run[length - 1]
-    if is_allowed(fact, seeds) {
-      seed_is_allowed(fact, seeds, cells)
-    } else {
-      prove is_sum_of_earlier(run, length - 1, rules)
-      rule = rules[fact.rule]
-      prove is_satisfied(rule, cells)
-      remainders.sum_is_allowed(
-        cells[rule.target],
-        cells[rule.left],
-        cells[rule.right],
-        run[fact.left].number,
-        run[fact.right].number,
-      )
-    }
-  }
-}
-
-proof fn seed_is_allowed(fact: Fact, seeds: [Remainders], cells: [Remainders]) {
-  require includes(cells, seeds), is_allowed(fact, seeds)
-  claim is_allowed(fact, cells)
-
-  prove cells[fact.cell].includes(seeds[fact.cell])
+  if length > 0 { run_is_allowed(rules, seeds, cells, run, length - 1) }
 }

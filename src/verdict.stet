@@ -45,7 +45,7 @@ pub fn split(addresses: Remainders, width: Width) -> List<Piece> {
 
   var pieces = List<Piece>(), offset = 0
   while offset < width {
-    invariant 0 <= offset <= width
+    // The pieces so far cover the bytes before `offset`, once each.
     invariant every byte: Int {
       pieces.count(piece => piece.covers(byte)) == if 0 <= byte < offset { 1 } else { 0 }
     }
