@@ -15,3 +15,22 @@
    path and works on another.
 5. Each problem is traced to a field, a stride or an assumption that really moves that pointer.
 6. The analysis ends, whatever loops and recursion I give it.
+
+## Other rules
+- A pointer keeps all of its possible remainders, and not just one. So an access that's at 1 mod 4
+  on one path and 2 mod 4 on another is misaligned, and not uncertain.
+- An access gets one label for all of its routine's callers. A call's result depends only on that
+  call's arguments. The code after a call is judged even if the call never returns.
+- An access that no entry leads to, and a statement after a jump, are errors. They're never safe.
+- A fixed index is judged as that one element, and has to be inside its array. `[*]` on an array is
+  taken to stay inside it, so describe C's trailing `data[1]` as an open array.
+- A loop has no count, and a pointer that steps isn't held to the bounds of the array it came from.
+- On a field or a global that holds pointers, `at` says where they point. It's trusted, and `write`
+  doesn't change it. A pointer that's read by any other route than that name could point anywhere.
+- Offsets and strides are blamed apart. If an array's first element is aligned, only the stride is
+  named. Offsets that have canceled out aren't named, and an assumption that's too weak is.
+- A cause that arrives by several paths is named once, with one path and at most its last three
+  calls.
+- A number with a leading 0 is refused, since C would read it as octal. Hexadecimal starts with
+  `0x`.
+- Sizes and numbers have to be below 2^63. Blocks, expressions and types each nest up to 500 deep.

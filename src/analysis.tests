@@ -128,7 +128,9 @@ test "a routine can return a global, even through another routine" {
     global g: Frame at 0 mod 4
     routine inner() -> *Item { return &g.items[1] }
     routine outer(p: *Item) -> *Item { if { return p } return inner() }
-    entry e(p: *Item at 0 mod 4) { read inner().value  read outer(p).value  read outer(p + 1).value }
+    entry e(p: *Item at 0 mod 4) {
+      read inner().value  read outer(p).value  read outer(p + 1).value
+    }
     `)
     == "misaligned uncertain misaligned"
 }
