@@ -28,7 +28,8 @@
 - On a field or a global that holds pointers, `at` says where they point. It's trusted, and `write`
   doesn't change it. A pointer that's read by any other route than that name could point anywhere.
 - Offsets and strides are blamed apart. If an array's first element is aligned, only the stride is
-  named. Offsets that have canceled out aren't named, and an assumption that's too weak is.
+  named. Offsets aren't named once they've added up to an aligned address. An assumption that's too
+  weak is a cause as well.
 - A cause that arrives by several paths is named once, with one path and at most its last three
   calls.
 - A number with a leading 0 is refused, since C would read it as octal. Hexadecimal starts with
