@@ -1,12 +1,5 @@
 # Notes
 
-## Open questions
-- **Which processor is it?** SPEC.md doesn't say, so this takes the strictest one: an access of N
-  bytes needs an address that's a multiple of N. Some processors accept 8 bytes at a multiple of 4.
-  For those, a "safe" label still holds, but a reported problem may be harmless.
-- **How are layouts and routines supplied?** SPEC.md gives no format, so there's a small language,
-  which README.md describes. Nothing checks that a description matches the modem's real code.
-
 ## Rules that must always hold
 1. An access that's labeled safe is aligned on every path that my assumptions allow.
 2. An array is judged by its stride, and not only by its first element.
@@ -15,6 +8,8 @@
    path and works on another.
 5. Each problem is traced to a field, a stride or an assumption that really moves that pointer.
 6. The analysis ends, whatever loops and recursion I give it.
+7. An access of N bytes needs an address that's a multiple of N.
+8. The input is the description language in README.md. The command doesn't read C.
 
 ## Other rules
 - A pointer keeps all of its possible remainders, and not just one. So an access that's at 1 mod 4
