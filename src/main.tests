@@ -62,6 +62,101 @@ test "a long path keeps its last calls, and --causes limits the causes" with sce
   })
 }
 
+fn expect_problems(source: Str, report: Str) {
+  with_file("", () => {
+    write_file("a.align", source)
+    expect run_command("a.align") == CommandResult { exit_code: 1, stdout: report + "\n" }
+  })
+}
+
+test "a fixed index is blamed on the stride" with scenarios {
+  expect_problems(
+    `
+      packed record Item { id: u8, value: u32 }
+      packed record Frame { head: [u8; 3], items: [Item; 8] }
+      entry e(f: *Frame at 0 mod 4) {
+        read f.items[0].value
+        read f.items[1].value
+        read f.items[2].value
+        read f.items[4].value
+      }
+      `,
+    """
+      a.align:4: safe: read f.items[0].value (4 bytes at 0 mod 4)
+      a.align:5: misaligned: read f.items[1].value (4 bytes at 1 mod 4)
+        cause: the stride of Item is 5 bytes (line 1)
+        instead: read u8 at +0, u16 at +1, u8 at +3
+      a.align:6: misaligned: read f.items[2].value (4 bytes at 2 mod 4)
+        cause: the stride of Item is 5 bytes, times 2 (line 1)
+        instead: read u16 at +0, u16 at +2
+      a.align:7: safe: read f.items[4].value (4 bytes at 0 mod 4)
+      4 accesses: 2 safe, 2 misaligned, 0 uncertain
+      """,
+  )
+}
+
+test "a step over records is a stride without a loop" with scenarios {
+  expect_problems(
+    `
+      packed record Item { id: u8, value: u32 }
+      entry e(p: *Item at 3 mod 4) {
+        read p.value
+        p += 1
+        write p.value
+      }
+      `,
+    """
+      a.align:3: safe: read p.value (4 bytes at 0 mod 4)
+      a.align:5: misaligned: write p.value (4 bytes at 1 mod 4)
+        cause: the stride of Item is 5 bytes (line 1)
+          path: from line 4
+        instead: write u8 at +0, u16 at +1, u8 at +3
+      2 accesses: 1 safe, 1 misaligned, 0 uncertain
+      """,
+  )
+}
+
+test "if the first record is misaligned too, its offsets come before the stride" with scenarios {
+  expect_problems(
+    `
+      packed record Item { id: u8, value: u32 }
+      packed record Late { kind: u16, items: [Item; 8] }
+      entry e(l: *Late at 0 mod 4) {
+        read l.items[2].value
+        read l.items[4].value
+      }
+      `,
+    """
+      a.align:4: misaligned: read l.items[2].value (4 bytes at 1 mod 4)
+        cause: field Item.value is at offset 1 (line 1)
+        cause: field Late.items is at offset 2 (line 2)
+        cause: the stride of Item is 5 bytes, times 2 (line 1)
+        instead: read u8 at +0, u16 at +1, u8 at +3
+      a.align:5: misaligned: read l.items[4].value (4 bytes at 3 mod 4)
+        cause: field Item.value is at offset 1 (line 1)
+        cause: field Late.items is at offset 2 (line 2)
+        instead: read u8 at +0, u16 at +1, u8 at +3
+      2 accesses: 0 safe, 2 misaligned, 0 uncertain
+      """,
+  )
+}
+
+test "a fixed step over bytes is an offset" with scenarios {
+  expect_problems(
+    `
+      global buffer: [u8; 64] at 1 mod 4
+      packed record Fix { valid: u8, quality: u16, time: u32 }
+      entry e() { read (&buffer[3] as *Fix).time }
+      `,
+    """
+      a.align:3: misaligned: read (&buffer[3] as *Fix).time (4 bytes at 3 mod 4)
+        cause: field Fix.time is at offset 3 (line 2)
+        instead: read u8 at +0, u16 at +1, u8 at +3
+      1 access: 0 safe, 1 misaligned, 0 uncertain
+      """,
+  )
+}
+
 const modem: [u8] = embed "../examples/modem.align"
 const modem_report: [u8] = embed "../examples/modem.out"
 
