@@ -1,3 +1,4 @@
+import random
 import ./analysis
 import ./lowering
 import ./model
@@ -49,6 +50,61 @@ test "if the first element is aligned, only the stride is blamed" {
 
 test "if the first element and the stride are both wrong, both are blamed" {
   expect blamed(`entry e(l: *Late at 0 mod 4) { read l.items[*].value }`) == "value items *x5"
+}
+
+// A way to move p from the first record to another, by `index` times `stride` bytes.
+data Indexing { source: Text, stride: Int, index: Int?, is_certain: Bool = true }
+
+fn ways_to_index(stride: Int, n: Int) -> List<Indexing> {
+  [
+    Indexing { source: "p = &h.records[{n}]", stride, index: n },
+    Indexing { source: "p = &p[{n}]", stride, index: n },
+    Indexing { source: "p = p + {n}", stride, index: n },
+    Indexing { source: "p = p - {n}", stride, index: -n },
+    Indexing { source: "p += {n}", stride, index: n },
+    Indexing { source: "p -= {n}", stride, index: -n },
+    Indexing { source: "p = later(p)", stride, index: n },
+    Indexing { source: "p = &(p as *[R; 3])[{n}][0]", stride: 3 * stride, index: n },
+    Indexing { source: "p = p as *[[R; 3]; 2] + {n} as *R", stride: 6 * stride, index: n },
+    Indexing { source: "if \{ p += {n} }", stride, index: n, is_certain: false },
+    Indexing { source: "loop \{ p += {n} }", stride, index: n, is_certain: false },
+    Indexing { source: "p = &h.records[*]", stride, index: none, is_certain: false },
+  ]
+}
+
+test "any record is blamed on the first one's offsets, and then on a stride that's off the grid" (
+  seed: u32,
+) {
+  var rng = random.new(seed)
+  width = 2 << rng.below(3)
+  offset = 1 + rng.below(width)
+  size = offset + width + 1 + rng.below(width)
+  head = 1 + rng.below(width)
+  start = if rng.below(2) == 0 { (-head - offset).floor_mod(width) } else { rng.below(width) }
+  n = 1 + rng.below(7)
+  before = """
+    packed record R \{ a: [u8; {offset}], x: u{8 * width}, z: [u8; {size - offset - width}] }
+    packed record H \{ head: [u8; {head}], records: [R; 8] }
+    routine later(p: *R) -> *R \{ return p + {n} }
+    entry e(h: *H at {start} mod {width}) \{ let p = &h.records[0]
+    """
+
+  first = start + head + offset
+  offsets = blamed("{before} read p.x }")
+  expect offsets.is_empty() == (first % width == 0)
+  for way in ways_to_index(size, n) {
+    bytes = way.stride * (way.index else 1)
+    stride = if way.index is some(index) { "{index}x{way.stride}" } else { "*x{way.stride}" }
+    expected = if way.is_certain and (first + bytes) % width == 0 {
+      ""
+    } else if bytes % width == 0 {
+      offsets
+    } else {
+      "{offsets} {stride}".trim()
+    }
+
+    expect blamed("{before} {way.source} read p.x }") == expected
+  }
 }
 
 test "offsets that have canceled out aren't blamed for what comes later" {
