@@ -25,6 +25,10 @@
 - Offsets and strides are blamed apart. If an array's first element is aligned, only the stride is
   named. Offsets aren't named once they've added up to an aligned address. An assumption that's too
   weak is a cause as well.
+- A step over whole records, or arrays of them, is always a stride, even with a fixed index. If the
+  first element is misaligned too, its offsets are named first, and then the stride, unless that
+  step is a multiple of the access's width. A fixed step over numbers or pointers is an offset,
+  unless it's repeated.
 - A cause that arrives by several paths is named once, with one path and at most its last three
   calls.
 - A number with a leading 0 is refused, since C would read it as octal. Hexadecimal starts with

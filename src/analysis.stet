@@ -1,7 +1,8 @@
 // Finds where each access can be, and judges it.
 import ./causes { Explanation }
 import ./equations { Equations }
-import ./flow { Access, Flow }
+import ./flow { Access }
+import ./lowering { Program }
 import ./remainders { Remainders }
 import ./syntax { Mistake }
 import ./verdict { Verdict }
@@ -16,7 +17,8 @@ pub data Finding {
 }
 
 // Returns a finding for each access, in the same order.
-pub fn analyze(graph: Flow, cause_limit: Int) -> List<Finding> {
+pub fn analyze(program: Program, cause_limit: Int) -> List<Finding> {
+  graph = program.graph
   rules = Equations.new(graph)
   cells = rules.solve(graph.steps.map(step => step.distances()))
   var findings = List<Finding>()
@@ -30,7 +32,7 @@ pub fn analyze(graph: Flow, cause_limit: Int) -> List<Finding> {
 
   problems =
     findings.filter_map(finding => if finding.verdict is :safe { none } else { finding.access })
-  var explanations = causes.explain(graph, rules, problems, cause_limit)
+  var explanations = causes.explain(graph, program.types, rules, problems, cause_limit)
   for edit finding in reverse findings {
     if finding.verdict is not :safe {
       finding.explanation = explanations.pop() else panic("each problem has an explanation")

@@ -12,7 +12,7 @@ fn verdicts(routines: Str) -> Text {
   source = "{records} {routines}"
   description = parser.parse(source)
   program = lowering.lower(description)
-  analyze(program.graph, 5).map(finding => finding.verdict.name).join(" ")
+  analyze(program, 5).map(finding => finding.verdict.name).join(" ")
 }
 
 // The same, for statements that have an aligned Frame in f and an aligned Item in p.
@@ -169,7 +169,7 @@ test "the analysis finds exactly the addresses that running the program does" (s
   source = sample.source()
   description = parser.parse(source)
   program = lowering.lower(description)
-  findings = analyze(program.graph, 5)
+  findings = analyze(program, 5)
   expect findings.size == sample.widths.size
   for number, pointers in sample.run() {
     addresses = pointers.map(pointer => pointer.address).sorted()

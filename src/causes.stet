@@ -1,11 +1,12 @@
 // Traces each problem to the steps that cause it.
 //
-// An address is the sum of offsets, which are taken once, and strides, which are taken again and
-// again. The two sums are solved apart, and only one that's misaligned is blamed. So if an array's
-// first element is aligned, its stride gets the blame, and not the odd offsets that lead up to it.
+// An address is the sum of offsets, which lead to a first element, and strides, which lead on to
+// the others. The two sums are solved apart, and only one that's misaligned is blamed. So if an
+// array's first element is aligned, its stride gets the blame, and not the odd offsets before it.
 import graph
 import ./equations { Equations }
 import ./flow { Access, Flow, Link, Step }
+import ./layout { Types }
 import ./remainders { Remainders, Width }
 import ./solver { Cell }
 
@@ -24,6 +25,7 @@ pub data Explanation { causes: List<Cause> = [], has_more: Bool = false }
 // Explains each of the accesses, by at most `limit` offsets and `limit` strides. The nearest win.
 pub fn explain(
   program: Flow,
+  types: Types,
   rules: Equations,
   problems: [Access],
   limit: Int,
@@ -31,7 +33,7 @@ pub fn explain(
   var explanations = List.filled(problems.size, Explanation {})
   if problems.is_empty() { return explanations }
 
-  is_stride = find_strides(program)
+  is_stride = find_strides(program, types)
   widths = Set.of(problems.map(access => access.width))
   for wants_strides in [false, true] {
     cells = rules.solve(
@@ -53,8 +55,9 @@ pub fn explain(
   explanations
 }
 
-// A step is a stride if its index varies, or if a pointer can come back to it by a loop or a call.
-fn find_strides(program: Flow) -> List<Bool> {
+// A step is a stride if it's over records, if its index varies, or if a pointer can come back to it
+// by a loop or a call.
+fn find_strides(program: Flow, types: Types) -> List<Bool> {
   var edges = List<(Int, Int)>()
   for link in program.links {
     edges.push((link.from, link.to))
@@ -66,7 +69,8 @@ fn find_strides(program: Flow) -> List<Bool> {
   nodes = graph.Graph.from_edges(program.node_count, edges)
     else panic("links join nodes that exist, and there are fewer than 2^29 of them")
   cycles = nodes.strongly_connected_components().labels
-  var is_stride = program.steps.map(step => step is :any_element(_, _, _))
+  var is_stride =
+    program.steps.map(step => step is :any_element(_, _, _) or step.record_type(types) is not none)
   for link in program.links {
     if link.passage is :move(step) and cycles[link.from] == cycles[link.to] {
       is_stride[step] = true

@@ -24,7 +24,7 @@ fn blamed(routines: Str, limit: Int = 5) -> Text {
   source = "{records} {routines}"
   description = parser.parse(source)
   program = lowering.lower(description)
-  findings = analysis.analyze(program.graph, limit)
+  findings = analysis.analyze(program, limit)
   explanation = findings[findings.size - 1].explanation
   explanation.causes.map(cause => label(cause.step)).join(" ")
     + if explanation.has_more { " …" } else { "" }
@@ -107,6 +107,12 @@ test "any record is blamed on the first one's offsets, and then on a stride that
   }
 }
 
+test "a fixed step over numbers or pointers is an offset" {
+  expect blamed(`entry e(p: *u16 at 2 mod 4) { read (p + 1 as *Item).value }`) == "value"
+  expect blamed(`entry e(p: *[u8; 3] at 1 mod 4) { read (p + 1 as *Item).value }`) == "value"
+  expect blamed(`entry e(p: **Item at 4 mod 8) { read *(p + 1 as *u8 + 1 as *u64) }`) == "1x1"
+}
+
 test "offsets that have canceled out aren't blamed for what comes later" {
   expect blamed_in("read *(&f.items[0].value as *u16 + 1 as *u32)") == "1x2"
 }
@@ -154,7 +160,7 @@ test "every problem has a cause, which is off the grid and really moves that poi
   description = parser.parse(source)
   program = lowering.lower(description)
   var blamed_moves = List<(Int, Int)>()
-  for access, finding in analysis.analyze(program.graph, 5) {
+  for access, finding in analysis.analyze(program, 5) {
     expect finding.explanation.causes.is_empty() == (finding.verdict is :safe)
     for cause in finding.explanation.causes {
       move = move_number(cause.step, program)

@@ -1,5 +1,5 @@
 // The routines as a graph. A node is one value of one pointer, and a link says where it comes from.
-import ./layout { TypeId }
+import ./layout { TypeId, Types }
 import ./remainders { Remainders, Width }
 import ./syntax { Assumption, Direction, Name }
 
@@ -27,6 +27,14 @@ pub fn Step.distances(self) -> Remainders {
     :element(_, stride, index) =>
       remainders.exactly((index % remainders.modulus) * (stride % remainders.modulus))
     :any_element(_, stride, count) => remainders.strides(stride, count)
+  }
+}
+
+// If it steps over whole records, or arrays of them, this is the type of one element.
+pub fn Step.record_type(self, types: Types) -> TypeId? {
+  match self {
+    :element(id, _, _) | :any_element(id, _, _) if types.holds_records(id) => id
+    else => none
   }
 }
 

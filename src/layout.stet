@@ -90,6 +90,15 @@ pub fn Types.name(self, id: TypeId) -> Text {
   }
 }
 
+// Whether it's a record, or an array of them with any number of dimensions.
+pub fn Types.holds_records(self, id: TypeId) -> Bool {
+  match @kinds[id] {
+    :record(_) => true
+    :array(element, _) => @holds_records(element)
+    :number(_, _) | :pointer(_) => false
+  }
+}
+
 // An open array takes no room, like C's flexible array member.
 pub fn Types.extent(self, id: TypeId, at: Size) -> Extent {
   match @kinds[id] {

@@ -31,7 +31,7 @@ fn run(source: Str, file_name: Str, options: Options) -> Outcome {
   program = lowering.lower(description)
   if options.layout { return Outcome { output: report.layouts(program.types) } }
 
-  findings = analysis.analyze(program.graph, options.causes)
+  findings = analysis.analyze(program, options.causes)
   writer = report.Report { program, file_name, lines: scan.LineIndex.new(source) }
   var outcome = Outcome { output: "" }
   for finding in findings {
