@@ -157,6 +157,72 @@ test "a fixed step over bytes is an offset" with scenarios {
   )
 }
 
+test "another entry that calls a helper twice doesn't change the causes" with scenarios {
+  expect_problems(
+    `
+      packed record Tag { kind: u8, length: u16, body: [u8] }
+      packed record Fix { valid: u8, quality: u16, time: u32 }
+      routine body(t: *Tag) -> *u8 { return &t.body[0] }
+      entry single(t: *Tag at 1 mod 4) { read (body(t) as *Fix).time }
+      entry nested(t: *Tag) { read *body(body(t) as *Tag) }
+      `,
+    """
+      a.align:4: misaligned: read (body(t) as *Fix).time (4 bytes at 3 mod 4)
+        cause: field Fix.time is at offset 3 (line 2)
+        instead: read u8 at +0, u16 at +1, u8 at +3
+      a.align:5: safe: read *body(body(t) as *Tag) (1 byte)
+      2 accesses: 1 safe, 1 misaligned, 0 uncertain
+      """,
+  )
+}
+
+test "two calls in a row are two offsets" with scenarios {
+  expect_problems(
+    `
+      packed record Tag { kind: u8, length: u16, body: [u8] }
+      packed record Fix { valid: u8, quality: u16, time: u32 }
+      routine body(t: *Tag) -> *u8 { return &t.body[0] }
+      entry twice(t: *Tag at 2 mod 4) {
+        let inner = body(t) as *Tag
+        read (body(inner) as *Fix).time
+      }
+      `,
+    """
+      a.align:6: misaligned: read (body(inner) as *Fix).time (4 bytes at 3 mod 4)
+        cause: field Fix.time is at offset 3 (line 2)
+        instead: read u8 at +0, u16 at +1, u8 at +3
+      1 access: 0 safe, 1 misaligned, 0 uncertain
+      """,
+  )
+}
+
+test "a helper's field is a stride only for the entry that loops" with scenarios {
+  expect_problems(
+    `
+      packed record Tag { kind: u8, length: u16, body: [u8] }
+      packed record Fix { valid: u8, quality: u16, time: u32 }
+      routine body(t: *Tag) -> *u8 { return &t.body[0] }
+      entry single(t: *Tag at 1 mod 4) { read (body(t) as *Fix).time }
+      entry walk(t: *Tag at 1 mod 4) {
+        loop {
+          read t.length
+          t = body(t) as *Tag
+        }
+      }
+      `,
+    """
+      a.align:4: misaligned: read (body(t) as *Fix).time (4 bytes at 3 mod 4)
+        cause: field Fix.time is at offset 3 (line 2)
+        instead: read u8 at +0, u16 at +1, u8 at +3
+      a.align:7: uncertain: read t.length (2 bytes at any address)
+        cause: field Tag.body is at offset 3 (line 1)
+          path: from line 3, returned by body on line 8
+        instead: read u8 at +0, u8 at +1
+      2 accesses: 0 safe, 1 misaligned, 1 uncertain
+      """,
+  )
+}
+
 const modem: [u8] = embed "../examples/modem.align"
 const modem_report: [u8] = embed "../examples/modem.out"
 
