@@ -1,5 +1,6 @@
 import random
 import ./analysis
+import ./chains { Chain }
 import ./lowering
 import ./model
 import ./parser
@@ -175,4 +176,60 @@ test "every problem has a cause, which is off the grid and really moves that poi
   for (access, move) in blamed_moves {
     if move == watched { expect accessed[access].any(pointer => pointer.is_dyed) }
   }
+}
+
+// The causes of a chain's access, in no particular order.
+fn blamed_in_chain(chain: Chain, width: Int, is_written_out: Bool) -> Set<Text> {
+  causes = blamed(chain.source(width, is_written_out), limit: 99)
+  Set.of(causes.words().map(word => "{word}"))
+}
+
+test "a helper is blamed just as if its lines were written out at each call" (seed: u32) {
+  chain = Chain.new(seed)
+  for width in [2, 4, 8] {
+    expect blamed_in_chain(chain, width, is_written_out: false)
+      == blamed_in_chain(chain, width, is_written_out: true)
+  }
+}
+
+// The causes of the last few accesses, each with its path.
+fn last_explanations(source: Str, count: Int) -> List<Text> {
+  description = parser.parse(source)
+  program = lowering.lower(description)
+  findings = analysis.analyze(program, 3)
+  findings.last_items(count).map(finding => {
+    causes = finding.explanation.causes.map(
+      cause => "{label(cause.step)} from {cause.used_at} by {cause.last_calls.map(call => call.at)}"
+    )
+    "{causes} {finding.explanation.has_more}"
+  })
+}
+
+test "a caller whose pointers never reach an access doesn't change its causes" (
+  seed: u32,
+  start: u8,
+) {
+  set_time_limit(120s)
+  var source = model.Sample.new(seed).source() + records
+  for n in 0..3 {
+    source += """
+      entry watch{n}(p: *u8 at {start % 8} mod 8, q: *u8 at 0 mod 8) \{
+        read (r{n}(p, q) as *Item).value
+        loop \{ q = r{n}(p, q) }
+        read *(q as *u64)
+      }
+
+      """
+  }
+
+  var callers = ""
+  for n in 0..3 {
+    callers += """
+      entry twice{n}(p: *u8) \{ r{n}(r{n}(p, p), r{n}(p, p)) }
+      entry walk{n}(p: *u8, q: *u8) \{ loop \{ p = r{n}(p, q) } loop \{ q = r{n}(q, q) } }
+
+      """
+  }
+
+  expect last_explanations(source + callers, 6) == last_explanations(source, 6)
 }

@@ -1,0 +1,59 @@
+// Random programs that move one pointer by fields and byte steps, partly in helpers. Each can be
+// printed with its calls, or with the helpers' lines written out in their place.
+import random
+
+type Part =
+  | field(offset: Int)
+  | bytes(count: Int)
+  | call(helper: Int)
+  | maybe(List<Part>)
+  | repeat(List<Part>)
+
+// A helper calls only earlier ones.
+pub type Chain { start: Int, helpers: List<List<Part>>, entry: List<Part> }
+
+const helper_count = 3
+const longest_move = 7
+
+// Each helper makes one move, itself or through another.
+pub fn Chain.new(seed: u32) -> Chain {
+  var rng = random.new(seed)
+  helpers = List.filled_by(helper_count, earlier => List.filled(1, random_move(edit rng, earlier)))
+  Chain { start: rng.below(16), helpers, entry: random_block(edit rng, helper_count, depth: 2) }
+}
+
+fn random_move(edit rng: random.Rng, helpers: Int) -> Part {
+  if helpers > 0 and rng.below(3) > 0 { return :call(rng.below(helpers)) }
+  distance = 1 + rng.below(longest_move)
+  if rng.below(3) > 0 { :field(distance) } else { :bytes(distance) }
+}
+
+fn random_block(edit rng: random.Rng, helpers: Int, depth: Int) -> List<Part> {
+  List.filled_by(1 + rng.below(depth + 2), _ => match rng.below(8) {
+    0 if depth > 0 => :maybe(random_block(edit rng, helpers, depth - 1))
+    1 if depth > 0 => :repeat(random_block(edit rng, helpers, depth - 1))
+    else => random_move(edit rng, helpers)
+  })
+}
+
+// Its only access comes last. The field at offset n is named fn.
+pub fn Chain.source(self, width: Int, is_written_out: Bool) -> Text {
+  var out = ""
+  for n in 1..=longest_move { out.add("packed record F{n} \{ before: [u8; {n}], f{n}: u8 }\n") }
+  for n, body in @helpers {
+    out.add("routine h{n}(p: *u8) -> *u8 \{ {@lines(body, is_written_out)} return p }\n")
+  }
+
+  out.add("entry e(p: *u8 at {@start} mod 16) \{ {@lines(@entry, is_written_out)} ")
+  out + "read *(p as *u{8 * width}) }\n"
+}
+
+fn Chain.lines(self, block: [Part], is_written_out: Bool) -> Text {
+  block.map(part => match part {
+    :field(n) => "p = &(p as *F{n}).f{n}"
+    :bytes(count) => "p += {count}"
+    :call(n) => if is_written_out { @lines(@helpers[n], is_written_out) } else { "p = h{n}(p)" }
+    :maybe(inner) => "if \{ {@lines(inner, is_written_out)} }"
+    :repeat(inner) => "loop \{ {@lines(inner, is_written_out)} }"
+  }).join("\n")
+}
