@@ -8,8 +8,11 @@
    path and works on another.
 5. Each problem is traced to a field, a stride or an assumption that really moves that pointer.
 6. The analysis ends, whatever loops and recursion I give it.
-7. An access of N bytes needs an address that's a multiple of N.
-8. The input is the description language in README.md. The command doesn't read C.
+7. If an access on an array's first record is aligned, the same access on another of its records is
+   blamed on the stride alone, however I index it.
+8. Adding a caller whose pointers never reach an access doesn't change that access's causes.
+9. An access of N bytes needs an address that's a multiple of N.
+10. The input is the description language in README.md. The command doesn't read C.
 
 ## Other rules
 - A pointer keeps all of its possible remainders, and not just one. So an access that's at 1 mod 4
@@ -29,6 +32,9 @@
   first element is misaligned too, its offsets are named first, and then the stride, unless that
   step is a multiple of the access's width. A fixed step over numbers or pointers is an offset,
   unless it's repeated.
+- A field or a byte step in a helper is a stride only at a call whose result a loop or a recursion
+  brings back through it. Two calls in a row are two offsets. If a helper can return any of more
+  than eight parameters, the eighth and those after it count as one for this.
 - A cause that arrives by several paths is named once, with one path and at most its last three
   calls.
 - A number with a leading 0 is refused, since C would read it as octal. Hexadecimal starts with

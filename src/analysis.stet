@@ -32,7 +32,7 @@ pub fn analyze(program: Program, cause_limit: Int) -> List<Finding> {
 
   problems =
     findings.filter_map(finding => if finding.verdict is :safe { none } else { finding.access })
-  var explanations = causes.explain(graph, program.types, rules, problems, cause_limit)
+  var explanations = causes.explain(graph, program.types, cells, problems, cause_limit)
   for edit finding in reverse findings {
     if finding.verdict is not :safe {
       finding.explanation = explanations.pop() else panic("each problem has an explanation")

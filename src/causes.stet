@@ -3,11 +3,11 @@
 // An address is the sum of offsets, which lead to a first element, and strides, which lead on to
 // the others. The two sums are solved apart, and only one that's misaligned is blamed. So if an
 // array's first element is aligned, its stride gets the blame, and not the odd offsets before it.
-import graph
 import ./equations { Equations }
 import ./flow { Access, Flow, Link, Step }
 import ./layout { Types }
 import ./remainders { Remainders, Width }
+import ./repeats
 import ./solver { Cell }
 
 // How many of the calls between a cause and its access are kept.
@@ -23,17 +23,25 @@ pub data Cause {
 pub data Explanation { causes: List<Cause> = [], has_more: Bool = false }
 
 // Explains each of the accesses, by at most `limit` offsets and `limit` strides. The nearest win.
+// `solution` is the one that they were judged by.
 pub fn explain(
-  program: Flow,
+  original: Flow,
   types: Types,
-  rules: Equations,
+  solution: [Remainders],
   problems: [Access],
   limit: Int,
 ) -> List<Explanation> {
   var explanations = List.filled(problems.size, Explanation {})
   if problems.is_empty() { return explanations }
 
-  is_stride = find_strides(program, types)
+  unfolded = repeats.unfold(original, solution, problems)
+  program = unfolded.graph
+  rules = Equations.new(program)
+  is_stride = List.filled_by(
+    program.steps.size,
+    step => unfolded.is_repeated[step] or is_always_stride(program.steps[step], types),
+  )
+
   widths = Set.of(problems.map(access => access.width))
   for wants_strides in [false, true] {
     cells = rules.solve(
@@ -46,7 +54,7 @@ pub fn explain(
 
     for width in widths {
       blame = Blame.spread(program, rules, cells, width, limit)
-      for number, access in problems {
+      for number, access in program.accesses {
         if access.width == width { blame.add_causes(program, access, edit explanations[number]) }
       }
     }
@@ -55,29 +63,8 @@ pub fn explain(
   explanations
 }
 
-// A step is a stride if it's over records, if its index varies, or if a pointer can come back to it
-// by a loop or a call.
-fn find_strides(program: Flow, types: Types) -> List<Bool> {
-  var edges = List<(Int, Int)>()
-  for link in program.links {
-    edges.push((link.from, link.to))
-    if link.passage is :through(routine, _) and program.routines[routine].exit is some(exit) {
-      edges.push((exit, link.to))
-    }
-  }
-
-  nodes = graph.Graph.from_edges(program.node_count, edges)
-    else panic("links join nodes that exist, and there are fewer than 2^29 of them")
-  cycles = nodes.strongly_connected_components().labels
-  var is_stride =
-    program.steps.map(step => step is :any_element(_, _, _) or step.record_type(types) is not none)
-  for link in program.links {
-    if link.passage is :move(step) and cycles[link.from] == cycles[link.to] {
-      is_stride[step] = true
-    }
-  }
-
-  is_stride
+fn is_always_stride(step: Step, types: Types) -> Bool {
+  step is :any_element(_, _, _) or step.record_type(types) is not none
 }
 
 // A note that a step is to blame for a cell. Marks and hops are chained by their positions.

@@ -141,6 +141,52 @@ test "another caller of the same routine isn't blamed" {
     == "2x1"
 }
 
+// These move by bytes. With p at 3 mod 4, p.value is aligned, and so is the pointer that `one`
+// returns.
+const helpers = `
+  global spare: Item at 3 mod 4
+  routine one(p: *Item) -> *Item { return p as *u8 + 1 as *Item }
+  routine either(a: *Item, b: *Item) -> *Item { if { return one(a) } return b as *u8 + 5 as *Item }
+  routine second(a: *Item, b: *Item) -> *Item { return b }
+  routine wrap(p: *Item) -> *Item { if { p = &spare } return one(p) }
+  `
+
+fn blamed_with_helpers(body: Str, routines: Str = "") -> Text {
+  blamed("{helpers} entry e(p: *Item at 3 mod 4, q: *Item at 3 mod 4) \{ {body} } {routines}")
+}
+
+test "a helper's step is a stride only for the argument that comes round" {
+  expect blamed_with_helpers(`loop { read p.value  p = one(p) }`) == "1x1"
+  expect blamed_with_helpers(`loop { read one(p).value }`) == "value"
+  expect blamed_with_helpers(`loop { p = either(p, q as *u8 - 5 as *Item) } read p.value`) == "1x1"
+  expect blamed_with_helpers(`loop { p = either(p, p) } read p.value`) == "5x1 1x1"
+  expect blamed_with_helpers(`loop { let r = one(p)  read r.value  p = second(r, q) }`) == "value"
+}
+
+test "a pointer that joins a loop inside a helper takes its strides too" {
+  expect blamed_with_helpers(`loop { read p.value  p = wrap(p) }`) == "1x1"
+}
+
+test "an access inside a helper has the causes of each kind of call" {
+  peek = `routine peek(p: *Item) -> *Item { p = one(p)  read p.value  return p }`
+  expect blamed_with_helpers(`peek(p)`, peek) == "value"
+  expect blamed_with_helpers(`loop { q = peek(q) }`, peek) == "1x1"
+  expect blamed_with_helpers(`peek(p)  loop { q = peek(q) }`, peek) == "value 1x1"
+}
+
+test "a recursion repeats the steps on its way down or up, and not its last one" {
+  expect blamed_with_helpers(`f(p)`, `routine f(p: *Item) { read p.value  if { f(one(p)) } }`)
+    == "1x1"
+  for (body, causes) in [
+    (`if { return p } return f(one(p))`, "1x1"),
+    (`if { return p } return one(f(p))`, "1x1"),
+    (`if { return one(p) } return f(p)`, "value"),
+  ] {
+    routine = "routine f(p: *Item) -> *Item \{ {body} }"
+    expect blamed_with_helpers(`read f(p).value`, routine) == causes
+  }
+}
+
 // The number of the model's move that a step came from.
 fn move_number(step: Step, program: lowering.Program) -> Int {
   name = match step {

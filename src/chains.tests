@@ -39,7 +39,10 @@ fn random_block(edit rng: random.Rng, helpers: Int, depth: Int) -> List<Part> {
 // Its only access comes last. The field at offset n is named fn.
 pub fn Chain.source(self, width: Int, is_written_out: Bool) -> Text {
   var out = ""
-  for n in 1..=longest_move { out.add("packed record F{n} \{ before: [u8; {n}], f{n}: u8 }\n") }
+  for n in 1..=longest_move {
+    out.add("packed record F{n} \{ before: [u8; {n}], f{n}: u8 }\n")
+  }
+
   for n, body in @helpers {
     out.add("routine h{n}(p: *u8) -> *u8 \{ {@lines(body, is_written_out)} return p }\n")
   }
@@ -49,11 +52,13 @@ pub fn Chain.source(self, width: Int, is_written_out: Bool) -> Text {
 }
 
 fn Chain.lines(self, block: [Part], is_written_out: Bool) -> Text {
-  block.map(part => match part {
-    :field(n) => "p = &(p as *F{n}).f{n}"
-    :bytes(count) => "p += {count}"
-    :call(n) => if is_written_out { @lines(@helpers[n], is_written_out) } else { "p = h{n}(p)" }
-    :maybe(inner) => "if \{ {@lines(inner, is_written_out)} }"
-    :repeat(inner) => "loop \{ {@lines(inner, is_written_out)} }"
-  }).join("\n")
+  block
+    .map(part => match part {
+      :field(n) => "p = &(p as *F{n}).f{n}"
+      :bytes(count) => "p += {count}"
+      :call(n) => if is_written_out { @lines(@helpers[n], is_written_out) } else { "p = h{n}(p)" }
+      :maybe(inner) => "if \{ {@lines(inner, is_written_out)} }"
+      :repeat(inner) => "loop \{ {@lines(inner, is_written_out)} }"
+    })
+    .join("\n")
 }

@@ -18,6 +18,11 @@ pub fn address_cell(node: Node) -> Cell { 2 * node }
 fn to_exit_cell(node: Node) -> Cell { 2 * node + 1 }
 pub fn Equations.step_cell(self, step: u32) -> Cell { @first_step_cell + step }
 
+// Whether, in a solution, the node's routine can return that pointer, moved or not.
+pub fn can_return(cells: [Remainders], node: Node) -> Bool {
+  not cells[to_exit_cell(node)].is_empty()
+}
+
 // Nothing leads to the root, so its cell always holds just 0.
 const zero = address_cell(flow.root)
 

@@ -48,8 +48,14 @@ pub type Passage =
 
 pub data Link { from: Node, to: Node, passage: Passage, at: Size }
 
-// `exit` is the pointer that it returns, if it returns one.
-pub data Routine { name: Str, exit: Node? }
+pub data Routine {
+  name: Str,
+  parameters: List<Node>,
+  exit: Node?,  // This is the pointer that it returns, if it returns one.
+  // Its body is this range of `Flow.links`. The links from the root come before all the bodies.
+  first_link: Size = 0,
+  end_link: Size = 0,
+}
 
 pub data Access { direction: Direction, address: Node, width: Width, text: Str, at: Size }
 

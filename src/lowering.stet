@@ -98,7 +98,11 @@ fn Lowering.declare_routine(edit self, routine: Routine) {
     result,
   }
 
-  @graph.routines.push(flow.Routine { name: name.text, exit: result?.node })
+  @graph.routines.push(flow.Routine {
+    name: name.text,
+    parameters: parameters.map(parameter => parameter.node),
+    exit: result?.node,
+  })
 }
 
 fn Lowering.parameter(edit self, parameter: Declaration, is_entry: Bool) -> Variable {
@@ -132,9 +136,12 @@ fn Lowering.routine(edit self, routine: Routine) {
     @declare(parameter.name, signature.parameters[position])
   }
 
+  @graph.routines[signature.number].first_link = @graph.links.size
   if @block(routine.body) is :goes_on and @result is not none {
     fail name.mistake("{name.text} can end without returning a pointer")
   }
+
+  @graph.routines[signature.number].end_link = @graph.links.size
 }
 
 fn Lowering.declare(edit self, name: Name, variable: Variable) {

@@ -44,3 +44,23 @@ BEGIN {
   print times("}", 491)
 }' > in
 expect_summary 0 '1 access: 1 safe, 0 misaligned, 0 uncertain'
+
+# Each routine passes 30 pointers to the next twice, and one of the calls has one more of them in a
+# loop. So the last routine is called with every set of them coming round.
+awk 'function list(before, after, odd,   n, out) {
+  for (n = 0; n < 30; n++) out = out (n ? ", " : "") (n == odd ? "r" : before n after)
+  return out
+}
+BEGIN {
+  for (i = 0; i < 60; i++) {
+    print "routine f" i "(" list("p", ": *u8", -1) ") -> *u8 {"
+    print "  if { return f" i + 1 "(" list("p", "", -1) ") }"
+    print "  let r = p" i % 30 "  loop { r = f" i + 1 "(" list("p", "", i % 30) ") } return r }"
+  }
+  print "routine f60(" list("p", ": *u8", -1) ") -> *u8 {"
+  for (n = 1; n < 30; n++) print "  if { return p" n " + " n " }"
+  print "  return p0 }"
+  print "entry start(" list("p", ": *u8 at 0 mod 4", -1) ") {"
+  print "  read *(f0(" list("p", "", -1) ") as *u32) }"
+}' > in
+expect_summary 1 '1 access: 0 safe, 0 misaligned, 1 uncertain'
