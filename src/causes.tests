@@ -174,6 +174,20 @@ test "an access inside a helper has the causes of each kind of call" {
   expect blamed_with_helpers(`peek(p)  loop { q = peek(q) }`, peek) == "value 1x1"
 }
 
+test "offsets that have canceled out inside a helper aren't blamed" {
+  twice = `routine twice(p: *Item) -> *Item { return one(one(p)) }`
+  expect blamed_with_helpers(`read *(twice(p) as *u32)`, twice) == "1x1"
+
+  value = `routine value() -> *u32 { return &one(&spare).value }`
+  expect blamed_with_helpers(`read *value()`, value) == "value"
+}
+
+test "a helper's offsets that cancel each other aren't blamed for a misaligned argument" {
+  first = `routine first(f: *Frame) -> *u32 { return &f.items[0].value }`
+  expect blamed(first + `entry e(f: *Frame at 2 mod 4) { read *first(f) }`) == "f"
+  expect blamed(first + `entry e(f: *Frame) { read *first(f) }`) == "f"
+}
+
 test "a recursion repeats the steps on its way down or up, and not its last one" {
   expect blamed_with_helpers(`f(p)`, `routine f(p: *Item) { read p.value  if { f(one(p)) } }`)
     == "1x1"
