@@ -245,10 +245,24 @@ fn blamed_in_chain(chain: Chain, width: Int, is_written_out: Bool) -> Set<Text> 
 }
 
 test "a helper is blamed just as if its lines were written out at each call" (seed: u32) {
-  chain = Chain.new(seed)
+  chain = Chain.new(seed, :single)
   for width in [2, 4, 8] {
     expect blamed_in_chain(chain, width, is_written_out: false)
       == blamed_in_chain(chain, width, is_written_out: true)
+  }
+}
+
+// A helper may have fewer causes, since moves that cancel each other before it returns are left
+// out.
+test "a helper of several moves names nothing that its lines wouldn't" (seed: u32) {
+  kind = each(chains.Helpers.straight, :tangled)
+  chain = Chain.new(seed, kind)
+  for width in [2, 4, 8] {
+    called = blamed_in_chain(chain, width, is_written_out: false)
+    written_out = blamed_in_chain(chain, width, is_written_out: true)
+    expect called.difference(written_out) == Set()
+    expect called.is_empty() == written_out.is_empty()
+    if kind is :straight and not chain.has_tail_that_cancels(width) { expect called == written_out }
   }
 }
 

@@ -15,10 +15,16 @@ pub type Chain { start: Int, helpers: List<List<Part>>, entry: List<Part> }
 const helper_count = 3
 const longest_move = 7
 
-// Each helper makes one move, itself or through another.
-pub fn Chain.new(seed: u32) -> Chain {
+// A helper has one move or call, several in a row, or branches and loops too.
+pub type Helpers = single | straight | tangled
+
+pub fn Chain.new(seed: u32, kind: Helpers) -> Chain {
   var rng = random.new(seed)
-  helpers = List.filled_by(helper_count, earlier => List.filled(1, random_move(edit rng, earlier)))
+  helpers = List.filled_by(helper_count, earlier => match kind {
+    :single => List.filled(1, random_move(edit rng, earlier))
+    :straight => random_block(edit rng, earlier, depth: 0)
+    :tangled => random_block(edit rng, earlier, depth: 1)
+  })
   Chain { start: rng.below(16), helpers, entry: random_block(edit rng, helper_count, depth: 2) }
 }
 
@@ -33,6 +39,22 @@ fn random_block(edit rng: random.Rng, helpers: Int, depth: Int) -> List<Part> {
     0 if depth > 0 => :maybe(random_block(edit rng, helpers, depth - 1))
     1 if depth > 0 => :repeat(random_block(edit rng, helpers, depth - 1))
     else => random_move(edit rng, helpers)
+  })
+}
+
+// Whether the last moves of some straight helper add up to a multiple of the width.
+pub fn Chain.has_tail_that_cancels(self, width: Int) -> Bool {
+  @helpers.any(body => {
+    moves = @distances(body).filter(distance => distance % width != 0)
+    List.filled_by(moves.size, first => moves[first..].sum()).any(tail => tail % width == 0)
+  })
+}
+
+fn Chain.distances(self, block: [Part]) -> List<Int> {
+  block.flat_map(part => match part {
+    :field(distance) | :bytes(distance) => List.filled(1, distance)
+    :call(n) => @distances(@helpers[n])
+    :maybe(_) | :repeat(_) => panic("the helper isn't straight")
   })
 }
 
