@@ -1,5 +1,12 @@
 # Notes
 
+## Open questions
+- **Should offsets that cancel each other at the end of a helper be named?** If `f` is at 2 mod 4,
+  and a helper returns `&f.items[0].value` by offsets of 3 and 1, only `f` is named. With the
+  helper's lines written out, the two fields are named as well. This takes the shorter list, since
+  neither field is at fault. For the same reason, each path through a helper's branches is judged
+  by itself.
+
 ## Rules that must always hold
 1. An access that's labeled safe is aligned on every path that my assumptions allow.
 2. An array is judged by its stride, and not only by its first element.
@@ -26,8 +33,8 @@
 - On a field or a global that holds pointers, `at` says where they point. It's trusted, and `write`
   doesn't change it. A pointer that's read by any other route than that name could point anywhere.
 - Offsets and strides are blamed apart. If an array's first element is aligned, only the stride is
-  named. Offsets aren't named once they've added up to an aligned address. An assumption that's too
-  weak is a cause as well.
+  named. Offsets aren't named once they've added up to an aligned address, even partway through
+  a helper. An assumption that's too weak is a cause as well.
 - A step over whole records, or arrays of them, is always a stride, even with a fixed index. If the
   first element is misaligned too, its offsets are named first, and then the stride, unless that
   step is a multiple of the access's width. A fixed step over numbers or pointers is an offset,

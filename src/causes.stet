@@ -8,6 +8,7 @@ import ./flow { Access, Flow, Link, Step }
 import ./layout { Types }
 import ./remainders { Remainders, Width }
 import ./repeats
+import ./routes { Phase, Routes }
 import ./solver { Cell }
 
 // How many of the calls between a cause and its access are kept.
@@ -70,22 +71,24 @@ fn is_always_stride(step: Step, types: Types) -> Bool {
 // A note that a step is to blame for a cell. Marks and hops are chained by their positions.
 data Mark {
   cell: Cell,
+  phase: Phase = routes.varied,
   culprit: u32,  // Uses of the same field or stride have the same number.
   move: u32,     // This is the link that takes the step.
-  last_hop: u32?,
-  earlier_mark: u32?,  // This is the one before it on the same cell.
+  last_hop: u32? = none,
+  earlier_mark: u32? = none,  // This is the one before it in the same slot.
 }
 
 data Hop { link: u32, earlier_hop: u32? }
 
-// The marks on one cell. `culprit_bits` has a bit for each of their culprits, modulo 32. With that
-// and the count, the chain seldom has to be walked, which would miss the cache at every mark.
+// The marks in one slot, which is a phase of a cell. `culprit_bits` has a bit for each of their
+// culprits, modulo 32. With that and the count, the chain seldom has to be walked, which would miss
+// the cache at every mark.
 data Tally { latest_mark: u32? = none, count: u32 = 0, culprit_bits: u32 = 0 }
 
 type Blame { limit: Int, tallies: List<Tally>, marks: List<Mark> = [], hops: List<Hop> = [] }
 
 // Marks each step that isn't a multiple of the width, and carries the marks forward for as long as
-// the sums stay misaligned. A cell takes a bounded number, so the time is linear in the program.
+// the sums stay misaligned. A slot takes a bounded number, so the time is linear in the program.
 fn Blame.spread(
   program: Flow,
   rules: Equations,
@@ -93,19 +96,16 @@ fn Blame.spread(
   width: Width,
   limit: Int,
 ) -> Blame {
-  var blame = Blame { limit, tallies: List.filled(cells.size, Tally {}) }
+  ways = Routes.new(rules, cells, width)
+  var blame = Blame { limit, tallies: List.filled(ways.slot_count, Tally {}) }
   var culprits = Map<Step, u32>()
   for number, link in program.links {
     :move(step) = link.passage else continue
     cell = rules.step_cell(step)
     if cells[cell].is_always_aligned(width) { continue }
     culprit = culprits.get_or_insert(program.steps[step], u32(culprits.size))
-    blame.add(Mark { cell, culprit, move: u32(number), last_hop: none, earlier_mark: none })
+    blame.add(cell, Mark { cell, culprit, move: u32(number) })
   }
-
-  is_misaligned = rules.system.rules.map(
-    rule => not cells[rule.left].plus(cells[rule.right]).is_always_aligned(width)
-  )
 
   // The list of marks is also the queue of a breadth-first search.
   var next = 0
@@ -113,28 +113,31 @@ fn Blame.spread(
     mark = blame.marks[next]
     next += 1
     for number in rules.system.rules_reading(mark.cell) {
-      if not is_misaligned[number] { continue }
       rule = rules.system.rules[number]
-      if not blame.has_room(rule.target, mark.culprit) { continue }
+      for phase in ways.onward(number, mark.cell, mark.phase) {
+        slot = ways.slot(rule.target, phase)
+        if not blame.has_room(slot, mark.culprit) { continue }
 
-      link = rules.link_numbers[number]
-      crosses_call = match program.links[link].passage {
-        :argument(_) => true
-        :through(_, _) => mark.cell == rule.right  // The step is inside the routine that's called.
-        :join | :move(_) => false
+        link = rules.link_numbers[number]
+        crosses_call = match program.links[link].passage {
+          :argument(_) => true
+          // The step is inside the routine that's called.
+          :through(_, _) => mark.cell == rule.right
+          :join | :move(_) => false
+        }
+
+        last_hop = if crosses_call { blame.add_hop(link, mark.last_hop) } else { mark.last_hop }
+        blame.add(slot, Mark { ..mark, cell: rule.target, phase, last_hop })
       }
-
-      last_hop = if crosses_call { blame.add_hop(link, mark.last_hop) } else { mark.last_hop }
-      blame.add(Mark { ..mark, cell: rule.target, last_hop })
     }
   }
 
   blame
 }
 
-// A cell takes one mark more than the limit, which shows that there are others.
-fn Blame.has_room(self, cell: Cell, culprit: u32) -> Bool {
-  tally = @tallies[cell]
+// A slot takes one mark more than the limit, which shows that there are others.
+fn Blame.has_room(self, slot: Int, culprit: u32) -> Bool {
+  tally = @tallies[slot]
   if tally.count > @limit { return false }
   if tally.culprit_bits & bit_for(culprit) == 0 { return true }
 
@@ -149,8 +152,8 @@ fn Blame.has_room(self, cell: Cell, culprit: u32) -> Bool {
 
 fn bit_for(culprit: u32) -> u32 { u32(1) << (culprit % 32) }
 
-fn Blame.add(edit self, mark: Mark) {
-  edit tally = @tallies[mark.cell]
+fn Blame.add(edit self, slot: Int, mark: Mark) {
+  edit tally = @tallies[slot]
   earlier_mark = replace(edit tally.latest_mark, u32(@marks.size))
   tally.count += 1
   tally.culprit_bits |= bit_for(mark.culprit)

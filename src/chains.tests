@@ -25,6 +25,7 @@ pub fn Chain.new(seed: u32, kind: Helpers) -> Chain {
     :straight => random_block(edit rng, earlier, depth: 0)
     :tangled => random_block(edit rng, earlier, depth: 1)
   })
+
   Chain { start: rng.below(16), helpers, entry: random_block(edit rng, helper_count, depth: 2) }
 }
 

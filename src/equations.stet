@@ -1,8 +1,8 @@
 // States a flow graph as rules for the solver. There are three kinds of cell:
 // - where a node can point
 // - how far a step can move a pointer
-// - how far a node's pointer can move before its routine returns it. For a parameter, that sums up
-//   the routine for all of its callers, so a routine is never analyzed once for each call.
+// - a summary: how far a node's pointer can move before its routine returns it. For a parameter,
+//   that serves all of the routine's callers, so a routine is never analyzed once for each call.
 import ./flow { Flow, Node }
 import ./remainders { Remainders }
 import ./solver { Cell, Rule, System }
@@ -11,12 +11,23 @@ pub type Equations {
   pub readonly system: System,
   pub readonly link_numbers: List<u32>,  // This says which link each rule came from.
   first_step_cell: Cell,
-  exits: List<Node>,
+  pub readonly exit_cells: List<Cell>,
 }
 
 pub fn address_cell(node: Node) -> Cell { 2 * node }
 fn to_exit_cell(node: Node) -> Cell { 2 * node + 1 }
 pub fn Equations.step_cell(self, step: u32) -> Cell { @first_step_cell + step }
+pub fn node_of(cell: Cell) -> Node { cell / 2 }
+pub fn Equations.node_count(self) -> Int { node_of(@first_step_cell) }
+pub fn Equations.is_summary(self, cell: Cell) -> Bool { cell < @first_step_cell and cell % 2 == 1 }
+
+// The rules whose target is this summary. Each comes right after one that reads the node's address.
+pub fn Equations.rules_making(self, summary: Cell) -> List<Rule> {
+  @system.rules_reading(address_cell(node_of(summary))).filter_map(number => {
+    next = try @system.rules.get(number + 1)
+    if next.target == summary { next } else { none }
+  })
+}
 
 // Whether, in a solution, the node's routine can return that pointer, moved or not.
 pub fn can_return(cells: [Remainders], node: Node) -> Bool {
@@ -55,8 +66,8 @@ pub fn Equations.new(graph: Flow) -> Equations {
   }
 
   system = System.new(rules, Int(first_step_cell) + graph.steps.size)
-  exits = graph.routines.filter_map(routine => routine.exit)
-  Equations { system, link_numbers, first_step_cell, exits }
+  exit_cells = graph.routines.filter_map(routine => routine.exit.map(to_exit_cell))
+  Equations { system, link_numbers, first_step_cell, exit_cells }
 }
 
 // Solves them, given the distances by which each step can move a pointer.
@@ -64,6 +75,6 @@ pub fn Equations.solve(self, distances: [Remainders]) -> List<Remainders> {
   var seeds = List.filled(@first_step_cell, remainders.empty)
   seeds.extend(distances)
   seeds[zero] = remainders.exactly(0)
-  for exit in @exits { seeds[to_exit_cell(exit)] = remainders.exactly(0) }
+  for cell in @exit_cells { seeds[cell] = remainders.exactly(0) }
   @system.solve(seeds)
 }

@@ -144,6 +144,13 @@ pub fn Remainders.is_never_aligned(self, width: Width) -> Bool {
   @bits & multiples_of(width) == 0
 }
 
+// The remainder of a division by `width`, if just one is possible.
+pub fn Remainders.only(self, width: Width) -> Int? {
+  if @is_empty() { return none }
+  lowest = @bits.trailing_zeros() % width
+  if @bits & ~(multiples_of(width) <<% lowest) == 0 { lowest } else { none }
+}
+
 // The possible remainders of a division by `width`, in order.
 pub fn Remainders.modulo(self, width: Width) -> List<Int> {
   var found = List<Int>()
