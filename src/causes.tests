@@ -108,6 +108,19 @@ test "any record is blamed on the first one's offsets, and then on a stride that
   }
 }
 
+test "an outer array's stride can be what aligns an inner array's first record" {
+  outer = `packed record Outer { head: [u8; 3], items: [Item; 8] }`
+  before = outer + `entry e(o: *Outer at 1 mod 4) {`
+  expect blamed(before + `read o[1].items[0].value }`) == ""
+  expect blamed(before + `read o[1].items[1].value }`) == "1x5"
+  expect blamed(before + `read o[1].items[*].value }`) == "*x5"
+
+  // And the other way round.
+  expect blamed(before + `read o[0].items[3].value }`) == ""
+  expect blamed(before + `read o[1].items[3].value }`) == "1x43"
+  expect blamed(before + `read o[*].items[3].value }`) == "*x43"
+}
+
 test "a fixed step over numbers or pointers is an offset" {
   expect blamed(`entry e(p: *u16 at 2 mod 4) { read (p + 1 as *Item).value }`) == "value"
   expect blamed(`entry e(p: *[u8; 3] at 1 mod 4) { read (p + 1 as *Item).value }`) == "value"
