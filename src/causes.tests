@@ -108,6 +108,46 @@ test "any record is blamed on the first one's offsets, and then on a stride that
   }
 }
 
+// Three arrays inside each other, of which the innermost is reached by a cast and a helper.
+data Nest { start: Int, strides: List<Int>, indexes: List<Int?> }
+
+fn Nest.source(self) -> Text {
+  written = @indexes.map(index => if index is some(n) { "{n}" } else { "*" })
+  """
+    packed record C \{ a: u8, x: u64, z: [u8; {@strides[2] - 9}] }
+    packed record B \{ a: u16, bytes: [u8; {@strides[1] - 2}] }
+    packed record A \{ bs: [B; 8], z: [u8; {@strides[0] - 8 * @strides[1]}] }
+    routine pick(b: *B) -> *C \{ return &(&b.bytes as *C)[{written[2]}] }
+    entry e(p: *A at {@start} mod 8) \{ read pick(&p[{written[0]}].bs[{written[1]}]).x }
+    """
+}
+
+// Whether the access is always aligned if it's on the first record of this array.
+fn Nest.is_first_aligned(self, array: Int) -> Bool {
+  var address = @start + 3
+  for other in 0..3 {
+    if other == array or @strides[other] % 8 == 0 { continue }
+    address += @strides[other] * (@indexes[other] else return false)
+  }
+
+  address % 8 == 0
+}
+
+test "if any array's first record is aligned, only such an array's stride is blamed" (seed: u32) {
+  var rng = random.new(seed)
+  strides = [400 + rng.below(8), 40 + rng.below(8), 10 + rng.below(8)].map(stride => stride)
+  indexes = List.filled_by(3, _ => if rng.below(6) == 0 { none } else { rng.below(4) })
+  for start in 0..8 {
+    nest = Nest { start, strides, indexes }
+    at_fault = [0, 1, 2].filter(array => nest.is_first_aligned(array))
+    if at_fault.is_empty() { continue }
+    causes = blamed(nest.source()).words().map(word => "{word}")
+    expect causes.all(cause => at_fault.any(array => cause.ends_with("x{strides[array]}")))
+    expect causes.is_empty()
+      == at_fault.all(array => strides[array] * (indexes[array] else 1) % 8 == 0)
+  }
+}
+
 test "an outer array's stride can be what aligns an inner array's first record" {
   outer = `packed record Outer { head: [u8; 3], items: [Item; 8] }`
   before = outer + `entry e(o: *Outer at 1 mod 4) {`
