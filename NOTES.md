@@ -39,6 +39,9 @@
   first element is misaligned too, its offsets are named first, and then the stride, unless that
   step is a multiple of the access's width. A fixed step over numbers or pointers is an offset,
   unless it's repeated.
+- With arrays inside arrays, each is tried at its first record while the others keep their indexes.
+  If that aligns the access, only the strides of such arrays are named. An array is known by its
+  element type, and the eight steps over records that are nearest to the access are tried.
 - A field or a byte step in a helper is a stride only at a call whose result a loop or a recursion
   brings back through it. Two calls in a row are two offsets. If a helper can return any of more
   than eight parameters, the eighth and those after it count as one for this.

@@ -4,6 +4,7 @@
 // the others. The two sums are solved apart, and only one that's misaligned is blamed. So if an
 // array's first element is aligned, its stride gets the blame, and not the odd offsets before it.
 import ./equations { Equations }
+import ./first_records { FirstRecords }
 import ./flow { Access, Flow, Link, Step }
 import ./layout { Types }
 import ./remainders { Remainders, Width }
@@ -13,6 +14,10 @@ import ./solver { Cell }
 
 // How many of the calls between a cause and its access are kept.
 const shown_calls = 3
+
+// How many of the nearest steps over records are tried as the only cause of a problem. Trying them
+// all would take quadratic time.
+const tried_steps = 8
 
 pub data Cause {
   step: Step,
@@ -56,12 +61,61 @@ pub fn explain(
     for width in widths {
       blame = Blame.spread(program, rules, cells, width, limit)
       for number, access in program.accesses {
-        if access.width == width { blame.add_causes(program, access, edit explanations[number]) }
+        if access.width == width {
+          blame.add_causes(program, blame.marks_on(access), limit, edit explanations[number])
+        }
       }
     }
   }
 
+  blame_strides_alone(program, types, rules, limit, edit explanations)
   explanations
+}
+
+// An array's first record may be aligned only thanks to other strides, as in `frames[1].items[0]`.
+// Then both sums are misaligned, but only that array's stride is at fault.
+fn blame_strides_alone(
+  program: Flow,
+  types: Types,
+  rules: Equations,
+  limit: Int,
+  edit explanations: List<Explanation>,
+) {
+  from program
+
+  reach = first_records.reach(program, types, rules)
+  blame = Blame.spread(program, rules, reach, 16, max(limit, tried_steps - 1))
+  if blame.marks.is_empty() { return }
+
+  arrays = blame.culprits.map(
+    (step, _) => Int(step.record_type(types) else panic("only these are marked"))
+  )
+  firsts = FirstRecords.solve(
+    rules,
+    rules.solve(program.steps.map(step => step.distances())),
+    blame.marks.map(mark => (Int(mark.cell), arrays[mark.culprit])),
+    types.kinds.size,
+  )
+
+  for number, access in program.accesses {
+    if explanations[number].causes.all(cause => is_at_fault(cause.step, access, types, firsts)) {
+      continue
+    }
+
+    marks = blame.marks_on(access)
+      .filter(mark => is_at_fault(blame.culprits.key_at(mark.culprit), access, types, firsts))
+    if marks.is_empty() { continue }
+    explanations[number] = Explanation {}
+    blame.add_causes(program, marks, limit, edit explanations[number])
+  }
+}
+
+// Whether the step is off the grid, and leaves a first record on which the access is aligned.
+fn is_at_fault(step: Step, access: Access, types: Types, firsts: FirstRecords) -> Bool {
+  array = step.record_type(types) else return false
+  not step.distances().is_always_aligned(access.width)
+    and firsts.addresses(equations.address_cell(access.address), array)
+      .is_always_aligned(access.width)
 }
 
 fn is_always_stride(step: Step, types: Types) -> Bool {
@@ -85,7 +139,13 @@ data Hop { link: u32, earlier_hop: u32? }
 // the cache at every mark.
 data Tally { latest_mark: u32? = none, count: u32 = 0, culprit_bits: u32 = 0 }
 
-type Blame { limit: Int, tallies: List<Tally>, marks: List<Mark> = [], hops: List<Hop> = [] }
+type Blame {
+  limit: Int,
+  tallies: List<Tally>,
+  culprits: Map<Step, u32> = Map(),
+  marks: List<Mark> = [],
+  hops: List<Hop> = [],
+}
 
 // Marks each step that isn't a multiple of the width, and carries the marks forward for as long as
 // the sums stay misaligned. A slot takes a bounded number, so the time is linear in the program.
@@ -98,12 +158,11 @@ fn Blame.spread(
 ) -> Blame {
   ways = Routes.new(rules, cells, width)
   var blame = Blame { limit, tallies: List.filled(ways.slot_count, Tally {}) }
-  var culprits = Map<Step, u32>()
   for number, link in program.links {
     :move(step) = link.passage else continue
     cell = rules.step_cell(step)
     if cells[cell].is_always_aligned(width) { continue }
-    culprit = culprits.get_or_insert(program.steps[step], u32(culprits.size))
+    culprit = blame.culprits.get_or_insert(program.steps[step], u32(blame.culprits.size))
     blame.add(cell, Mark { cell, culprit, move: u32(number) })
   }
 
@@ -165,9 +224,8 @@ fn Blame.add_hop(edit self, link: u32, earlier_hop: u32?) -> u32 {
   u32(@hops.size - 1)
 }
 
-fn Blame.add_causes(self, program: Flow, access: Access, edit explanation: Explanation) {
-  from program
-
+// The nearest come first.
+fn Blame.marks_on(self, access: Access) -> List<Mark> {
   var found = List<Mark>(), position = @tallies[equations.address_cell(access.address)].latest_mark
   while position is some(at) {
     found.push(@marks[at])
@@ -175,8 +233,14 @@ fn Blame.add_causes(self, program: Flow, access: Access, edit explanation: Expla
   }
 
   found.reverse()
-  if found.size > @limit { explanation.has_more = true }
-  for mark in found.first_items(@limit) {
+  found
+}
+
+fn Blame.add_causes(self, program: Flow, marks: [Mark], limit: Int, edit explanation: Explanation) {
+  from program
+
+  if marks.size > limit { explanation.has_more = true }
+  for mark in marks.first_items(limit) {
     cause = @cause(program, mark)
     if not explanation.causes.any(known => known.step == cause.step) {
       explanation.causes.push(cause)

@@ -157,8 +157,13 @@ test "an outer array's stride can be what aligns an inner array's first record" 
 
   // And the other way round.
   expect blamed(before + `read o[0].items[3].value }`) == ""
-  expect blamed(before + `read o[1].items[3].value }`) == "1x43"
+  expect blamed(before + `read o[2].items[3].value }`) == "2x43"
   expect blamed(before + `read o[*].items[3].value }`) == "*x43"
+
+  // Here either index could be 0, and then neither could.
+  expect blamed(before + `read o[1].items[3].value }`) == "3x5 1x43"
+  expect blamed(before + `read o[1].items[3].value }`, limit: 1) == "3x5 …"
+  expect blamed(before + `read o[2].items[2].value }`) == "value"
 }
 
 test "a fixed step over numbers or pointers is an offset" {
