@@ -34,6 +34,7 @@ test "every set is judged and listed by its members" {
     }
 
     expect set.modulo(width) == remainders.sorted()
+    expect set.only(width) == if remainders.size == 1 { remainders[0] } else { none }
     expect set.is_always_aligned(width) == remainders.all(r => r == 0)
     expect set.is_never_aligned(width) == remainders.all(r => r != 0)
   }
