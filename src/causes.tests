@@ -240,6 +240,17 @@ test "offsets that have canceled out inside a helper aren't blamed" {
   expect blamed_with_helpers(`read *value()`, value) == "value"
 }
 
+test "a helper's step isn't blamed for an argument that never takes it" {
+  outer = `
+    routine outer(a: *Item, b: *Item) -> *Item {
+      if { return a as *u8 + 2 as *Item }
+      return one(second(a, b))
+    }
+    `
+  other = each("", `entry other(p: *Item, q: *Item) { outer(p, q) }`)
+  expect blamed_with_helpers(`read *(outer(one(p), q) as *u32)`, outer + other) == "2x1"
+}
+
 test "a helper's offsets that cancel each other aren't blamed for a misaligned argument" {
   first = `routine first(f: *Frame) -> *u32 { return &f.items[0].value }`
   expect blamed(first + `entry e(f: *Frame at 2 mod 4) { read *first(f) }`) == "f"

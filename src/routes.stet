@@ -86,6 +86,7 @@ pub fn Routes.onward(self, number: u32, cell: Cell, phase: Phase) -> Phases {
   var reached = Phases {}
   if @rules.is_summary(rule.target) {
     // The pointer takes the step on the right, and then goes on to the exit by the left.
+    if @cells[rule.right].is_empty() { return reached }
     summary = @summary(rule.target)
     for before in copy summary.arriving {
       after = @after(before, rule.right)
