@@ -64,3 +64,18 @@ BEGIN {
   print "  read *(f0(" list("p", "", -1) ") as *u32) }"
 }' > in
 expect_summary 1 '1 access: 0 safe, 0 misaligned, 1 uncertain'
+
+# One pointer steps over 30,000 types of record, in a chain of helpers that's called once and in a
+# loop. Any of those strides might be the only cause.
+awk 'BEGIN {
+  for (i = 0; i < 30000; i++) {
+    print "packed record R" i " { a: u8, b: [u8; 6] }"
+    print "routine f" i "(bytes: *u8) -> *u8 {"
+    print "  let p = &(bytes as *R" i ")[1].b[2]"
+    print "  read *(p + 1 as *u16)"
+    print (i ? "  return f" i - 1 "(p) }" : "  return p }")
+  }
+  print "entry once(p: *u8 at 0 mod 4) { read *(f29999(p) + 2 as *u32) }"
+  print "entry walk(p: *u8 at 0 mod 4) { loop { p = f29999(p) } }"
+}' > in
+expect_summary 1 '30,001 accesses: 0 safe, 30,001 misaligned, 0 uncertain'
