@@ -42,8 +42,8 @@
 - With arrays inside arrays, each is tried at its first record while the others keep their indexes.
   If that aligns the access, only the strides of such arrays are named. An array is known by its
   element type, and the eight steps over records that are nearest to the access are tried.
-- A field or a byte step in a helper is a stride only at a call whose result a loop or a recursion
-  brings back through it. Two calls in a row are two offsets. If a helper can return any of more
+- A field or a byte step in a helper is a stride only for a call whose pointer a loop or a recursion
+  brings through it again. Two calls in a row are two offsets. If a helper can return any of more
   than eight parameters, the eighth and those after it count as one for this.
 - A cause that arrives by several paths is named once, with one path and at most its last three
   calls.

@@ -22,6 +22,10 @@ on only some. `instead` gives the fewest narrower accesses that are always align
 from the original address. Join their values in your data's byte order. Together they aren't atomic,
 so they may not suit a device register or data that's shared.
 
+A **cause** is an offset, a stride or an assumption. Any step over whole records is a stride, and if
+the access is aligned on the array's first record, only the stride is named. [NOTES.md](NOTES.md)
+has the other rules.
+
 | Option | Effect |
 |-|-|
 | `-p`, `--problems` | Leaves out the safe accesses |
@@ -85,7 +89,9 @@ Parsing, laying out records, turning routines into rules and printing the report
 the whole way from a file to a "safe" label isn't proved. Nor is it proved that there are no false
 alarms, that a split has the fewest pieces, or that the causes are right. For those, the tests
 compare random programs with a model that runs every path, and splits with a search of all the
-others.
+others. They also check the causes for random strides and indexes, compare a helper's causes with
+those of its lines written out, and add callers that must change nothing.
 
-Time grows about in step with the description. One of 130,000 lines, with a problem at every access,
-takes under a second, and one of 1.3 million takes about 10 seconds and 1 GB.
+Time grows about in step with the description. One of 130,000 lines, with a problem at nearly every
+access, takes under a second, and one of 1.3 million about 6 seconds and 1.6 GB. If a single pointer
+crosses every record and routine of that one, it can take 30 seconds or 5.5 GB.
