@@ -1,5 +1,6 @@
 import random
 import ./analysis
+import ./callers { Callers }
 import ./chains { Chain }
 import ./lowering
 import ./model
@@ -280,7 +281,7 @@ fn move_number(step: Step, program: lowering.Program) -> Int {
   name.trim_prefix("M").to_int() else panic("{name} isn't one of the moves")
 }
 
-test "every problem has a cause, which is off the grid and really moves that pointer" (
+test "every problem has a cause, which is off the grid and moves a pointer that faults" (
   seed: u32,
   pick: u8,
 ) {
@@ -303,7 +304,10 @@ test "every problem has a cause, which is off the grid and really moves that poi
   watched = blamed_moves[Int(pick) % blamed_moves.size].1
   accessed = sample.run(watched)
   for (access, move) in blamed_moves {
-    if move == watched { expect accessed[access].any(pointer => pointer.is_dyed) }
+    if move != watched { continue }
+    expect accessed[access].any(
+      pointer => pointer.is_dyed and pointer.address % sample.widths[access] != 0
+    )
   }
 }
 
@@ -336,10 +340,10 @@ test "a helper of several moves names nothing that its lines wouldn't" (seed: u3
 }
 
 // The causes of the last few accesses, each with its path.
-fn last_explanations(source: Str, count: Int) -> List<Text> {
+fn last_explanations(source: Str, count: Int, limit: Int = 3) -> List<Text> {
   description = parser.parse(source)
   program = lowering.lower(description)
-  findings = analysis.analyze(program, 3)
+  findings = analysis.analyze(program, limit)
   findings.last_items(count).map(finding => {
     causes = finding.explanation.causes.map(
       cause => "{label(cause.step)} from {cause.used_at} by {cause.last_calls.map(call => call.at)}"
@@ -375,4 +379,45 @@ test "a caller whose pointers never reach an access doesn't change its causes" (
   }
 
   expect last_explanations(source + callers, 6) == last_explanations(source, 6)
+}
+
+fn blamed_on(program: Callers) -> Set<Text> {
+  causes = blamed(program.source(), limit: 99)
+  Set.of(causes.words().map(word => "{word}"))
+}
+
+test "an access has the causes that its ways have, each by itself" (seed: u32) {
+  set_time_limit(120s)
+  program = Callers.new(seed, each(callers.Strides.one_record, :no_records))
+  ways = program.ways(limit: 24) else return
+  var expected = Set<Text>()
+  for way in ways { expected.add_all(blamed_on(way)) }
+  expect blamed_on(program) == expected
+}
+
+test "a safe caller changes neither the causes, nor their order, nor their paths" (seed: u32) {
+  set_time_limit(120s)
+  program = Callers.new(seed, each(callers.Strides.all))
+  for start in 0..program.width {
+    larger = program.with_caller(seed +% 1, start)
+    if not blamed_on(larger.last_alone()).is_empty() { continue }
+    for limit in [1, 2, 99] {
+      expect last_explanations(larger.source(), 1, limit)
+        == last_explanations(program.source(), 1, limit)
+    }
+  }
+}
+
+test "a lower limit keeps the nearest causes, and says whether there are more" (seed: u32) {
+  set_time_limit(120s)
+  source = Callers.new(seed, :one_record).source()
+  all = blamed(source, limit: 99).words().map(word => "{word}")
+  offsets = all.filter(cause => not cause.ends_with("x5"))
+  strides = all.filter(cause => cause.ends_with("x5"))
+  for limit in 1..=3 {
+    var expected = copy offsets.first_items(limit)
+    expected.extend(strides.first_items(limit))
+    if expected.size < all.size { expected.push("…") }
+    expect blamed(source, limit) == expected.join(" ")
+  }
 }
