@@ -1,0 +1,43 @@
+// Finds where a loop or a recursion gives a pointer several remainders. Those belong to one way,
+// and aren't taken apart.
+import graph
+import ./equations { Equations }
+import ./remainders { Remainders }
+import ./solver { Rule, System }
+
+// For each cell on a cycle of rules, where a pointer can be in it after going round, if it started
+// at 0 in one of that cycle's cells. The other cells are empty. So this doesn't depend on who calls
+// a routine, or on which branches lead to a loop.
+pub fn drifts(rules: Equations, distances: [Remainders]) -> List<Remainders> {
+  solution = rules.solve(distances)
+  live = rules.system.rules.filter(
+    rule => not solution[rule.left].is_empty() and not solution[rule.right].is_empty()
+  )
+
+  var edges = List<(Int, Int)>()
+  for rule in live {
+    edges.push((rule.left, rule.target))
+    edges.push((rule.right, rule.target))
+  }
+
+  labels = (graph.Graph.from_edges(solution.size, edges) else panic(
+    "rules name only cells that exist, and there are fewer than 2^29 of them"
+  )).strongly_connected_components().labels
+
+  // The drifts come first, and then the solution.
+  count = u32(solution.size)
+  var seeds = List.filled(count, remainders.empty), cyclic = List<Rule>(), seeded = Set<u32>()
+  for rule in live {
+    label = labels[rule.target]
+    for (inside, other) in [(rule.left, rule.right), (rule.right, rule.left)] {
+      if labels[inside] != label { continue }
+      cyclic.push(Rule { target: rule.target, left: inside, right: count + other })
+      if seeded.add(label) { seeds[rule.target] = remainders.exactly(0) }
+    }
+  }
+
+  seeds.extend(solution)
+  var cells = System.new(cyclic, seeds.size).solve(seeds)
+  cells.truncate(count)
+  cells
+}
