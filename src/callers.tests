@@ -102,8 +102,8 @@ pub fn Callers.ways(self, limit: Int) -> List<Callers>? {
 // assumption.
 pub fn Callers.with_caller(self, seed: u32, start: Int) -> Callers {
   var drawing = Drawing { rng: random.new(seed), strides: :any_strides }
-  body = List.filled_by(4, _ => drawing.move(in_loop: false))
-    .filter(part => part is not :any_record(_))
+  body =
+    List.filled_by(4, _ => drawing.move(in_loop: false)).filter(part => part is not :any_record(_))
   var larger = copy self
   larger.callers.push(Caller { number: @callers.size, start, modulus: 16, body })
   larger

@@ -3,14 +3,15 @@
 // An address is the sum of offsets, which lead to a first element, and strides, which lead on to
 // the others. The two sums are solved apart, and only one that's misaligned is blamed. So if an
 // array's first element is aligned, its stride gets the blame, and not the odd offsets before it.
+// That's decided for each way by itself, and only the ways that fault are kept.
 import ./equations { Equations }
 import ./first_records { FirstRecords }
 import ./flow { Access, Flow, Link, Step }
-import ./layout { Types }
+import ./layout { TypeId, Types }
 import ./remainders { Remainders, Width }
 import ./repeats
-import ./routes { Phase, Routes }
 import ./solver { Cell }
+import ./ways { Carrying, Phase, Sum, Ways }
 
 // How many of the calls between a cause and its access are kept.
 const shown_calls = 3
@@ -48,96 +49,127 @@ pub fn explain(
     step => unfolded.is_repeated[step] or is_always_stride(program.steps[step], types),
   )
 
-  widths = Set.of(problems.map(access => access.width))
-  for wants_strides in [false, true] {
-    cells = rules.solve(
+  total = Sum.new(rules, program.steps.map(step => step.distances()))
+  sums = [false, true].map(
+    wants_strides => Sum.new(
+      rules,
       List.filled_by(program.steps.size, step => if is_stride[step] == wants_strides {
-        program.steps[step].distances()
+        total.distances[step]
       } else {
         remainders.exactly(0)
-      })
+      }),
     )
+  )
 
-    for width in widths {
-      blame = Blame.spread(program, rules, cells, width, limit)
-      for number, access in program.accesses {
-        if access.width == width {
-          blame.add_causes(program, blame.marks_on(access), limit, edit explanations[number])
-        }
+  for width in Set.of(problems.map(access => access.width)) {
+    accesses = program.accesses.filter(access => access.width == width)
+    var found = List.filled(accesses.size, Explanation {})
+    for sum in sums {
+      is_suspect = sum.distances.map(distances => not distances.is_always_aligned(width))
+      if not is_suspect.has(true) { continue }
+      split = Ways.new(rules, sum, total, accesses, width, can_cancel: true)
+      blame = Blame.spread(program, split, is_suspect, split.carrying, limit)
+      for number, cases in split.arrivals {
+        blame.add_causes(program, blame.marks_on(cases), limit, edit found[number])
+      }
+    }
+
+    blame_strides_alone(program, types, rules, total, accesses, width, limit, edit found)
+    for number, access in reverse problems {
+      if access.width == width {
+        explanations[number] = found.pop() else panic("each access has an explanation")
       }
     }
   }
 
-  blame_strides_alone(program, types, rules, limit, edit explanations)
   explanations
 }
 
 // An array's first record may be aligned only thanks to other strides, as in `frames[1].items[0]`.
-// Then both sums are misaligned, but only that array's stride is at fault.
+// Then both sums are misaligned, but only that array's stride is at fault. Telling ways apart by
+// every array would take exponential time, so the ones that fault are tried together.
 fn blame_strides_alone(
   program: Flow,
   types: Types,
   rules: Equations,
+  total: Sum,
+  accesses: [Access],
+  width: Width,
   limit: Int,
   edit explanations: List<Explanation>,
 ) {
   from program
 
-  reach = first_records.reach(program, types, rules)
-  blame = Blame.spread(program, rules, reach, 16, max(limit, tried_steps - 1))
-  if blame.marks.is_empty() { return }
+  is_suspect = program.steps.map(step => suspect_array(step, types, width) is not none)
+  if not is_suspect.has(true) { return }
 
+  split = Ways.new(rules, total, total, accesses, width, can_cancel: false)
+  carrying = first_records.reach(program, types, split)
+  blame = Blame.spread(program, split, is_suspect, carrying, max(limit, tried_steps - 1))
   arrays = blame.culprits.map(
     (step, _) => Int(step.record_type(types) else panic("only these are marked"))
   )
   firsts = FirstRecords.solve(
-    rules,
-    rules.solve(program.steps.map(step => step.distances())),
+    split,
     blame.marks.map(mark => (Int(mark.cell), arrays[mark.culprit])),
     types.kinds.size,
   )
 
-  for number, access in program.accesses {
-    if explanations[number].causes.all(cause => is_at_fault(cause.step, access, types, firsts)) {
+  for number, cases in split.arrivals {
+    faulting = cases.filter(case => not split.totals[case].is_always_aligned(width))
+    if explanations[number].causes.all(
+      cause => is_at_fault(cause.step, faulting, width, types, firsts)
+    ) {
       continue
     }
 
-    marks = blame.marks_on(access)
-      .filter(mark => is_at_fault(blame.culprits.key_at(mark.culprit), access, types, firsts))
+    marks = blame.marks_on(faulting).filter(
+      mark => is_at_fault(blame.culprits.key_at(mark.culprit), faulting, width, types, firsts)
+    )
     if marks.is_empty() { continue }
     explanations[number] = Explanation {}
     blame.add_causes(program, marks, limit, edit explanations[number])
   }
 }
 
+// The type of the records that a step goes over, if it does so and is off the grid.
+fn suspect_array(step: Step, types: Types, width: Width) -> TypeId? {
+  array = try step.record_type(types)
+  if step.distances().is_always_aligned(width) { none } else { array }
+}
+
 // Whether the step is off the grid, and leaves a first record on which the access is aligned.
-fn is_at_fault(step: Step, access: Access, types: Types, firsts: FirstRecords) -> Bool {
-  array = step.record_type(types) else return false
-  not step.distances().is_always_aligned(access.width)
-    and firsts.addresses(equations.address_cell(access.address), array)
-      .is_always_aligned(access.width)
+fn is_at_fault(
+  step: Step,
+  cases: [Cell],
+  width: Width,
+  types: Types,
+  firsts: FirstRecords,
+) -> Bool {
+  array = suspect_array(step, types, width) else return false
+  cases.all(case => firsts.addresses(case, array).is_always_aligned(width))
 }
 
 fn is_always_stride(step: Step, types: Types) -> Bool {
   step is :any_element(_, _, _) or step.record_type(types) is not none
 }
 
-// A note that a step is to blame for a cell. Marks and hops are chained by their positions.
+// A note that a step is to blame for a case. Marks and hops are chained by their positions.
 data Mark {
   cell: Cell,
-  phase: Phase = routes.varied,
+  total: Phase,  // This is what all the steps add up to, on the ways that take this path.
   culprit: u32,  // Uses of the same field or stride have the same number.
   move: u32,     // This is the link that takes the step.
   last_hop: u32? = none,
-  earlier_mark: u32? = none,  // This is the one before it in the same slot.
+  earlier_mark: u32? = none,  // This is the one before it in the same cell.
 }
 
 data Hop { link: u32, earlier_hop: u32? }
 
-// The marks in one slot, which is a phase of a cell. `culprit_bits` has a bit for each of their
-// culprits, modulo 32. With that and the count, the chain seldom has to be walked, which would miss
-// the cache at every mark.
-data Tally { latest_mark: u32? = none, count: u32 = 0, culprit_bits: u32 = 0 }
+// The marks in one cell. `culprit_bits` has a bit for each of their culprits, modulo 32, and
+// `total_bits` for each of their totals. With those and the count, the chain seldom has to be
+// walked, which would miss the cache at every mark.
+data Tally { latest_mark: u32? = none, count: u32 = 0, culprit_bits: u32 = 0, total_bits: u32 = 0 }
 
 type Blame {
   limit: Int,
@@ -147,23 +179,22 @@ type Blame {
   hops: List<Hop> = [],
 }
 
-// Marks each step that isn't a multiple of the width, and carries the marks forward for as long as
-// the sums stay misaligned. A slot takes a bounded number, so the time is linear in the program.
+// Marks each suspect step, and carries the marks forward as `carrying` allows. A cell takes a
+// bounded number, so the time is linear in the program.
 fn Blame.spread(
   program: Flow,
-  rules: Equations,
-  cells: [Remainders],
-  width: Width,
+  split: Ways,
+  is_suspect: [Bool],
+  carrying: [Carrying],
   limit: Int,
 ) -> Blame {
-  ways = Routes.new(rules, cells, width)
-  var blame = Blame { limit, tallies: List.filled(ways.slot_count, Tally {}) }
+  totals = split.totals.map(total => ways.phase_of(total, split.width))
+  var blame = Blame { limit, tallies: List.filled(totals.size, Tally {}) }
   for number, link in program.links {
     :move(step) = link.passage else continue
-    cell = rules.step_cell(step)
-    if cells[cell].is_always_aligned(width) { continue }
+    if not is_suspect[step] or split.system.rules_reading(step).is_empty() { continue }
     culprit = blame.culprits.get_or_insert(program.steps[step], u32(blame.culprits.size))
-    blame.add(cell, Mark { cell, culprit, move: u32(number) })
+    blame.add(Mark { cell: step, total: totals[step], culprit, move: u32(number) })
   }
 
   // The list of marks is also the queue of a breadth-first search.
@@ -171,51 +202,64 @@ fn Blame.spread(
   while next < blame.marks.size {
     mark = blame.marks[next]
     next += 1
-    for number in rules.system.rules_reading(mark.cell) {
-      rule = rules.system.rules[number]
-      for phase in ways.onward(number, mark.cell, mark.phase) {
-        slot = ways.slot(rule.target, phase)
-        if not blame.has_room(slot, mark.culprit) { continue }
+    for number in split.system.rules_reading(mark.cell) {
+      rule = split.system.rules[number]
+      is_right = mark.cell == rule.right
+      if not (if is_right { carrying[number].right } else { carrying[number].left }) { continue }
 
-        link = rules.link_numbers[number]
-        crosses_call = match program.links[link].passage {
-          :argument(_) => true
-          // The step is inside the routine that's called.
-          :through(_, _) => mark.cell == rule.right
-          :join | :move(_) => false
-        }
-
-        last_hop = if crosses_call { blame.add_hop(link, mark.last_hop) } else { mark.last_hop }
-        blame.add(slot, Mark { ..mark, cell: rule.target, phase, last_hop })
+      total = if split.is_total_drifting[rule.target] {
+        ways.varied
+      } else {
+        ways.add(mark.total, totals[if is_right { rule.left } else { rule.right }], split.width)
       }
+
+      if not blame.has_room(rule.target, mark.culprit, total) { continue }
+
+      link = split.link_numbers[number]
+      crosses_call = match program.links[link].passage {
+        :argument(_) => true
+        // The step is inside the routine that's called.
+        :through(_, _) => is_right
+        :join | :move(_) => false
+      }
+
+      last_hop = if crosses_call { blame.add_hop(link, mark.last_hop) } else { mark.last_hop }
+      blame.add(Mark { ..mark, cell: rule.target, total, last_hop })
     }
   }
 
   blame
 }
 
-// A slot takes one mark more than the limit, which shows that there are others.
-fn Blame.has_room(self, slot: Int, culprit: u32) -> Bool {
-  tally = @tallies[slot]
-  if tally.count > @limit { return false }
-  if tally.culprit_bits & bit_for(culprit) == 0 { return true }
+// An access needs one culprit more than the limit, which shows that there are others. Wherever the
+// pointer goes from this cell, at most one total turns out to be safe. So it's enough to keep two
+// totals for a culprit, that many culprits for a total, and three times as many marks in all.
+fn Blame.has_room(self, cell: Cell, culprit: u32, total: Phase) -> Bool {
+  tally = @tallies[cell]
+  is_full = tally.count > @limit
+  if not is_full and tally.culprit_bits & bit_for(culprit) == 0 { return true }
+  if is_full and tally.total_bits == bit_for(total) or tally.count / 3 > @limit { return false }
 
-  var position = tally.latest_mark
+  var same_culprit = 0, same_total = 0, position = tally.latest_mark
   while position is some(at) {
-    if @marks[at].culprit == culprit { return false }
-    position = @marks[at].earlier_mark
+    mark = @marks[at]
+    if mark.culprit == culprit and mark.total == total { return false }
+    if mark.culprit == culprit { same_culprit += 1 }
+    if mark.total == total { same_total += 1 }
+    position = mark.earlier_mark
   }
 
-  true
+  same_culprit < 2 and same_total <= @limit
 }
 
-fn bit_for(culprit: u32) -> u32 { u32(1) << (culprit % 32) }
+fn bit_for(number: u32) -> u32 { u32(1) << (number % 32) }
 
-fn Blame.add(edit self, slot: Int, mark: Mark) {
-  edit tally = @tallies[slot]
+fn Blame.add(edit self, mark: Mark) {
+  edit tally = @tallies[mark.cell]
   earlier_mark = replace(edit tally.latest_mark, u32(@marks.size))
   tally.count += 1
   tally.culprit_bits |= bit_for(mark.culprit)
+  tally.total_bits |= bit_for(mark.total)
   @marks.push(Mark { ..mark, earlier_mark })
 }
 
@@ -224,16 +268,20 @@ fn Blame.add_hop(edit self, link: u32, earlier_hop: u32?) -> u32 {
   u32(@hops.size - 1)
 }
 
-// The nearest come first.
-fn Blame.marks_on(self, access: Access) -> List<Mark> {
-  var found = List<Mark>(), position = @tallies[equations.address_cell(access.address)].latest_mark
-  while position is some(at) {
-    found.push(@marks[at])
-    position = @marks[at].earlier_mark
+// Each culprit's nearest mark that faults in any of an access's cases. The nearest come first.
+fn Blame.marks_on(self, cases: [Cell]) -> List<Mark> {
+  var found = List<u32>()
+  for case in cases {
+    var position = @tallies[case].latest_mark
+    while position is some(at) {
+      if @marks[at].total != ways.aligned { found.push(at) }
+      position = @marks[at].earlier_mark
+    }
   }
 
-  found.reverse()
-  found
+  found.sort()
+  var named = Set<u32>()
+  found.map(at => @marks[at]).filter(mark => named.add(mark.culprit))
 }
 
 fn Blame.add_causes(self, program: Flow, marks: [Mark], limit: Int, edit explanation: Explanation) {

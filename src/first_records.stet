@@ -1,38 +1,30 @@
 // Finds where a pointer would be if it stayed on one array's first record, and took all of its
 // other steps. An array is known by the type of its elements.
 import graph
-import ./equations { Equations }
 import ./flow { Flow }
 import ./layout { TypeId, Types }
 import ./remainders { Remainders }
 import ./solver { Cell, Rule, System }
+import ./ways { Carrying, Ways }
 
-// Stands in for a solution, so that the blame for each step over records goes as far as the step
-// could be the only cause. It never cancels, and stops where other steps have lost the alignment.
-pub fn reach(program: Flow, types: Types, rules: Equations) -> List<Remainders> {
-  anywhere = remainders.strides(1, none)
-  zero = remainders.exactly(0)
-  is_over_records = program.steps.map(step => step.record_type(types) is not none)
-  var cells = rules.solve(List.filled_by(program.steps.size, step => if is_over_records[step] {
-    zero
-  } else {
-    program.steps[step].distances()
-  }))
+// Carries the blame for each step over records as far as the step could be the only cause. It never
+// cancels, and stops where other steps have lost the alignment.
+pub fn reach(program: Flow, types: Types, split: Ways) -> List<Carrying> {
+  cells = split.system.solve(
+    split.seeds(program.steps.map(step => if step.record_type(types) is none {
+      step.distances()
+    } else {
+      remainders.exactly(0)
+    }))
+  )
 
-  for edit cell in cells {
-    cell = if cell.only(2) is none { remainders.empty } else { anywhere }
-  }
-
-  for number, step in program.steps {
-    if not is_over_records[number] or step.distances() == zero {
-      cells[rules.step_cell(u32(number))] = zero
-    }
-  }
-
-  cells
+  split.system.rules.map(rule => {
+    is_open = cells[rule.left].only(2) is not none and cells[rule.right].only(2) is not none
+    Carrying { left: is_open, right: is_open }
+  })
 }
 
-// The program's own cells come first in `cells`, and then a variant for each edge of `arrays`.
+// The ways' own cases come first in `cells`, and then a variant for each edge of `arrays`.
 pub type FirstRecords {
   arrays: graph.Graph,  // This leads from a cell to the types whose steps reach it.
   own_count: Int,
@@ -40,17 +32,13 @@ pub type FirstRecords {
 }
 
 // `reached` pairs each cell with the types to try there. It begins at the cells of their steps.
-pub fn FirstRecords.solve(
-  rules: Equations,
-  solution: [Remainders],
-  reached: [(Int, Int)],
-  type_count: Int,
-) -> FirstRecords {
+pub fn FirstRecords.solve(split: Ways, reached: [(Int, Int)], type_count: Int) -> FirstRecords {
+  solution = split.totals
   arrays = graph.Graph.from_edges(max(solution.size, type_count), reached)
     else panic("the cells and types exist, and there are fewer than 2^29 of them")
   var firsts = FirstRecords { arrays, own_count: solution.size }
   var variant_rules = List<Rule>()
-  for rule in rules.system.rules {
+  for rule in split.system.rules {
     for array in firsts.arrays.successors(rule.target) {
       variant_rules.push(Rule {
         target: firsts.variant(rule.target, array),
@@ -60,10 +48,10 @@ pub fn FirstRecords.solve(
     }
   }
 
-  // The steps' cells come last, and so do their variants.
+  // The steps' cells come first, and so do their variants.
   var seeds = copy solution
-  seeds.grow_by(firsts.arrays.first_edge(rules.step_cell(0)), remainders.empty)
-  seeds.grow_to(solution.size + reached.size, remainders.exactly(0))
+  seeds.grow_by(firsts.arrays.first_edge(split.step_count), remainders.exactly(0))
+  seeds.grow_to(solution.size + reached.size, remainders.empty)
   firsts.cells = System.new(variant_rules, seeds.size).solve(seeds)
   firsts
 }

@@ -1,0 +1,287 @@
+// Takes the rules apart, so that each caller, and each way through branches, is judged by itself.
+//
+// There are too many ways to list. But two that reach a cell with the same remainder have the same
+// future, so a cell is split into one case for each remainder, and a rule into one for each pair of
+// cases. Blame goes on until the pointer is aligned. Inside a helper, where that happens depends on
+// the argument, so the cells that sum up a helper are also split by the remainder that's passed in.
+import ./equations { Equations }
+import ./flow { Access }
+import ./loops
+import ./remainders { Remainders, Width }
+import ./solver { Cell, Rule, System }
+
+// A remainder of a division by the width of an access, or else `varied`.
+pub type Phase = u8 where it <= remainders.modulus
+
+pub const aligned: Phase = 0
+
+// There's more than one remainder, so no step aligns the pointer.
+pub const varied: Phase = remainders.modulus
+
+pub fn phase_of(numbers: Remainders, width: Width) -> Phase {
+  if numbers.only(width) is some(remainder) { u8(remainder) } else { varied }
+}
+
+pub fn add(first: Phase, second: Phase, width: Width) -> Phase {
+  if first == varied or second == varied { varied } else { u8((first + second) % width) }
+}
+
+// A sum over some of the steps, such as the offsets. The others count as 0.
+pub type Sum {
+  pub readonly distances: List<Remainders>,  // This has one for each step.
+  drifts: List<Remainders>,
+}
+
+pub fn Sum.new(rules: Equations, take distances: List<Remainders>) -> Sum {
+  drifts = loops.drifts(rules, distances)
+  Sum { distances, drifts }
+}
+
+// Whether a loop or a recursion gives the cell several remainders, whichever way leads to it.
+fn Sum.is_drifting(self, cell: Cell, width: Width) -> Bool {
+  not @drifts[cell].is_empty() and @drifts[cell].only(width) is none
+}
+
+// What a way does to a pointer, from the root to a node, or from a node to its routine's exit.
+data Effect {
+  distance: Phase,
+  is_unbroken: Bool,  // The pointer isn't aligned anywhere on it, so earlier blame gets through.
+}
+
+// Which of a rule's operands pass their blame on to its target.
+pub data Carrying { left: Bool, right: Bool }
+
+// The cases are the cells of `system`. Each step has just one, which has the step's own number.
+pub type Ways {
+  pub readonly width: Width,
+  pub readonly system: System,
+  pub readonly link_numbers: List<u32>,  // This says which link each rule came from.
+  pub readonly carrying: List<Carrying>,
+  // For each case, what all of the steps add up to, whether or not they're in the sum. This says
+  // whether a way faults. Where it drifts, it could be anything.
+  pub readonly totals: List<Remainders> = [],
+  pub readonly is_total_drifting: List<Bool> = [],
+  pub readonly arrivals: List<List<Cell>>,  // These are the cases of each access's address.
+  pub readonly step_count: Int,
+}
+
+// Splits the cells that lead to the accesses by their values of `sum`. `total` has all the steps.
+// Without `can_cancel`, a helper isn't split by its argument, and `carrying` means nothing.
+pub fn Ways.new(
+  rules: Equations,
+  sum: Sum,
+  total: Sum,
+  accesses: [Access],
+  width: Width,
+  can_cancel: Bool,
+) -> Ways {
+  step_count = sum.distances.size
+  var search = Search {
+    rules,
+    sum,
+    width,
+    can_cancel,
+    latest_goals: List.filled(rules.step_cell(0), none),
+    cases: List.filled(step_count + 1, Case { goal: 0, effect: still }),
+    next_case: step_count + 1,
+  }
+
+  goals = accesses.map(access => search.goal(equations.address_cell(access.address), aligned))
+  search.run()
+
+  // The order of the rules breaks ties between paths, so it mustn't depend on what was found first.
+  search.splits.sort_by_int(split => split.rank)
+  var ways = Ways {
+    width,
+    system: System.new(search.splits.map(split => split.rule), search.cases.size),
+    link_numbers: search.splits.map(split => split.link),
+    carrying: search.splits.map(split => split.carrying),
+    is_total_drifting: List.filled_by(
+      search.cases.size,
+      case => case > step_count
+        and total.is_drifting(search.goals[search.cases[case].goal].cell, width),
+    ),
+    arrivals: goals.map(goal => search.cases_of(goal)),
+    step_count,
+  }
+
+  var seeds = ways.seeds(total.distances)
+  for case, is_drifting in ways.is_total_drifting {
+    if is_drifting { seeds[case] = remainders.strides(1, none) }
+  }
+
+  ways.totals = ways.system.solve(seeds)
+  ways
+}
+
+// What to solve the system from, given the distances by which each step can move a pointer.
+pub fn Ways.seeds(self, distances: [Remainders]) -> List<Remainders> {
+  var seeds = copy distances
+  seeds.push(remainders.exactly(0))
+  seeds.grow_to(@is_total_drifting.size, remainders.empty)
+  seeds
+}
+
+const still = Effect { distance: aligned, is_unbroken: false }
+
+// A question: what do the ways of this cell do to a pointer that's at `before`? Goals, cases and
+// waiters are chained by their positions.
+data Goal {
+  cell: Cell,
+  before: Phase,
+  earlier_goal: u32?,  // This is the one before it for the same cell.
+  latest_case: u32? = none,
+  latest_waiter: u32? = none,
+}
+
+// An answer to a goal. The steps' cases come first, and then one for all the cells that hold 0.
+data Case { goal: u32, effect: Effect, earlier_case: u32? = none }
+
+// A rule for a goal that needs the cases of its first operand, or else has one and needs the
+// other's.
+data Waiter { goal: u32, rule: u32, first: (u32, Effect)? = none, earlier_waiter: u32? = none }
+
+data Split { rule: Rule, link: u32, carrying: Carrying, rank: Int }
+
+type Search {
+  rules: read Equations,
+  sum: read Sum,
+  width: Width,
+  can_cancel: Bool,
+  latest_goals: List<u32?>,
+  goals: List<Goal> = [],
+  cases: List<Case>,
+  next_case: Int,  // The waiters haven't been told of this case, or of later ones.
+  waiters: List<Waiter> = [],
+  splits: List<Split> = [],
+}
+
+fn Search.run(edit self) {
+  var next_goal = 0
+  while next_goal < @goals.size or @next_case < @cases.size {
+    if next_goal < @goals.size {
+      goal = @goals[next_goal]
+      for number in @rules.rules_making(goal.cell) {
+        @wait(Waiter { goal: u32(next_goal), rule: number }, goal.before)
+      }
+
+      next_goal += 1
+    } else {
+      case = u32(@next_case)
+      @next_case += 1
+      var position = @goals[@cases[case].goal].latest_waiter
+      while position is some(at) {
+        position = @waiters[at].earlier_waiter
+        @resume(@waiters[at], case, @cases[case].effect)
+      }
+    }
+  }
+}
+
+fn Search.goal(edit self, cell: Cell, before: Phase) -> u32 {
+  var position = @latest_goals[cell]
+  while position is some(at) {
+    if @goals[at].before == before { return at }
+    position = @goals[at].earlier_goal
+  }
+
+  earlier_goal = replace(edit @latest_goals[cell], u32(@goals.size))
+  @goals.push(Goal { cell, before, earlier_goal })
+  u32(@goals.size - 1)
+}
+
+fn Search.cases_of(self, goal: u32) -> List<u32> {
+  var found = List<u32>(), position = @goals[goal].latest_case
+  while position is some(at) {
+    found.push(at)
+    position = @cases[at].earlier_case
+  }
+
+  found
+}
+
+// Resumes the waiter with each case of its next operand, now or when it's found.
+fn Search.wait(edit self, waiter: Waiter, before: Phase) {
+  // In a summary's rule, the pointer takes the step on the right, and goes to the exit by the left.
+  rule = @rules.system.rules[waiter.rule]
+  cell = if @rules.is_summary(rule.target) == (waiter.first is none) {
+    rule.right
+  } else {
+    rule.left
+  }
+
+  if @fixed_case(cell) is some((case, distance)) {
+    is_unbroken = before != aligned and add(before, distance, @width) != aligned
+    @resume(waiter, case, Effect { distance, is_unbroken })
+    return
+  }
+
+  goal = @goal(cell, if @can_cancel or not @rules.is_summary(cell) { before } else { varied })
+  earlier_waiter = replace(edit @goals[goal].latest_waiter, u32(@waiters.size))
+  @waiters.push(Waiter { ..waiter, earlier_waiter })
+  var position = @goals[goal].latest_case
+  while position is some(at) {
+    position = @cases[at].earlier_case
+    if at < @next_case { @resume(waiter, at, @cases[at].effect) }
+  }
+}
+
+// The only case of a cell that no rule makes, and its distance.
+fn Search.fixed_case(self, cell: Cell) -> (u32, Phase)? {
+  if cell >= @rules.step_cell(0) {
+    step = cell - @rules.step_cell(0)
+    return (step, phase_of(@sum.distances[step], @width))
+  }
+
+  if @rules.is_zero(cell) { (u32(@sum.distances.size), aligned) } else { none }
+}
+
+fn Search.resume(edit self, waiter: Waiter, case: u32, effect: Effect) {
+  goal = @goals[waiter.goal]
+  some((first_case, first)) = waiter.first else {
+    @wait(Waiter { ..waiter, first: (case, effect) }, add(goal.before, effect.distance, @width))
+    return
+  }
+
+  distance = add(first.distance, effect.distance, @width)
+  is_unbroken = first.is_unbroken and effect.is_unbroken
+  target = @case(waiter.goal, Effect {
+    distance: if @sum.is_drifting(goal.cell, @width) { varied } else { distance },
+    is_unbroken,
+  })
+
+  // Steps that cancel each other at the end of a helper aren't blamed if what came before can be.
+  is_canceled = add(goal.before, distance, @width) == aligned or is_unbroken and distance == aligned
+  carries_first = effect.is_unbroken and not is_canceled
+  is_summary = @rules.is_summary(goal.cell)
+  @splits.push(Split {
+    rule: if is_summary {
+      Rule { target, left: case, right: first_case }
+    } else {
+      Rule { target, left: first_case, right: case }
+    },
+    link: @rules.link_numbers[waiter.rule],
+    carrying: if is_summary {
+      Carrying { left: not is_canceled, right: carries_first }
+    } else {
+      Carrying { left: carries_first, right: not is_canceled }
+    },
+    rank: Int(waiter.rule) << 24 | Int(goal.before) << 16 | first.rank() << 8 | effect.rank(),
+  })
+}
+
+fn Effect.rank(self) -> Int {
+  2 * Int(@distance) + if @is_unbroken { 1 } else { 0 }
+}
+
+fn Search.case(edit self, goal: u32, effect: Effect) -> u32 {
+  var position = @goals[goal].latest_case
+  while position is some(at) {
+    if @cases[at].effect == effect { return at }
+    position = @cases[at].earlier_case
+  }
+
+  earlier_case = replace(edit @goals[goal].latest_case, u32(@cases.size))
+  @cases.push(Case { goal, effect, earlier_case })
+  u32(@cases.size - 1)
+}
