@@ -11,6 +11,7 @@ type Part =
   | call(List<Part>)  // Calls with the same lines are calls of the same helper.
   | either(List<Part>, List<Part>)
   | repeat(List<Part>)
+  | leave(List<Part>)  // The loop may take these and then break.
 
 // An entry, which moves the pointer and then passes it to the receiver.
 data Caller { number: Int, start: Int, modulus: Int, body: List<Part> }
@@ -32,31 +33,32 @@ type Drawing { rng: random.Rng, strides: Strides, helpers: List<List<Part>> = []
 pub fn Callers.new(seed: u32, strides: Strides) -> Callers {
   var drawing = Drawing { rng: random.new(seed), strides }
   for _ in 0..2 {
-    helper = drawing.block(depth: 1, in_loop: false)
+    helper = drawing.block(depth: 1, loops: 0)
     drawing.helpers.push(helper)
   }
 
   callers = List.filled_by(1 + drawing.rng.below(3), number => {
     modulus = if drawing.rng.below(8) == 0 { 2 } else { 16 }
     start = drawing.rng.below(modulus)
-    Caller { number, start, modulus, body: drawing.block(depth: 1, in_loop: false) }
+    Caller { number, start, modulus, body: drawing.block(depth: 1, loops: 0) }
   })
 
-  receiver = drawing.block(depth: 1, in_loop: false)
+  receiver = drawing.block(depth: 1, loops: 0)
   Callers { width: [2, 4, 4, 8][drawing.rng.below(4)], callers, receiver }
 }
 
-fn Drawing.block(edit self, depth: Int, in_loop: Bool) -> List<Part> {
+fn Drawing.block(edit self, depth: Int, loops: Int) -> List<Part> {
   List.filled_by(@rng.below(3) + depth, _ => match @rng.below(16) {
-    0..=3 if depth > 0 => :either(@block(depth - 1, in_loop), @block(depth - 1, in_loop))
-    4 if depth > 0 => :repeat(@block(depth, in_loop: true))
-    else => @move(in_loop)
+    0..=3 if depth > 0 => :either(@block(depth - 1, loops), @block(depth - 1, loops))
+    4 if depth > 0 => :repeat(@block(depth, loops + 1))
+    5..=7 if loops > 0 => :leave(@block(0, loops - 1))
+    else => @move(loops)
   })
 }
 
-fn Drawing.move(edit self, in_loop: Bool) -> Part {
+fn Drawing.move(edit self, loops: Int) -> Part {
   size = record_sizes[if @strides is :any_strides { @rng.below(2) } else { 0 }]
-  if in_loop and @strides is :one_record { return :records(size, 1 + @rng.below(4)) }
+  if loops > 0 and @strides is :one_record { return :records(size, 1 + @rng.below(4)) }
   match @rng.below(24) {
     0..=3 if not @helpers.is_empty() => :call(@helpers[@rng.below(@helpers.size)])
     4..=9 if @strides is not :no_records => :records(size, 1 + @rng.below(4))
@@ -102,8 +104,7 @@ pub fn Callers.ways(self, limit: Int) -> List<Callers>? {
 // assumption.
 pub fn Callers.with_caller(self, seed: u32, start: Int) -> Callers {
   var drawing = Drawing { rng: random.new(seed), strides: :any_strides }
-  body =
-    List.filled_by(4, _ => drawing.move(in_loop: false)).filter(part => part is not :any_record(_))
+  body = List.filled_by(4, _ => drawing.move(loops: 0)).filter(part => part is not :any_record(_))
   var larger = copy self
   larger.callers.push(Caller { number: @callers.size, start, modulus: 16, body })
   larger
@@ -147,6 +148,7 @@ fn Printer.lines(edit self, block: [Part]) -> Text {
       :call(body) => "p = h{@helper(body)}(p)\n"
       :either(first, second) => "if \{\n{@lines(first)}} else \{\n{@lines(second)}}\n"
       :repeat(body) => "loop \{\n{@lines(body)}}\n"
+      :leave(body) => "if \{\n{@lines(body)}break }\n"
     })
   }
 

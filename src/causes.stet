@@ -49,9 +49,10 @@ pub fn explain(
     step => unfolded.is_repeated[step] or is_always_stride(program.steps[step], types),
   )
 
-  total = Sum.new(rules, program.steps.map(step => step.distances()))
+  total = Sum.new(program, rules, program.steps.map(step => step.distances()))
   sums = [false, true].map(
     wants_strides => Sum.new(
+      program,
       rules,
       List.filled_by(program.steps.size, step => if is_stride[step] == wants_strides {
         total.distances[step]

@@ -92,7 +92,7 @@ fn Lowering.start(edit self, take start: read syntax.Start) -> Value {
         }
       }
 
-      variable = @variable(name)
+      variable = @read_variable(name)
       Value { node: variable.node, target: variable.target, text: name.text, at: name.at }
     }
     :call(call) => {

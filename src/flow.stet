@@ -46,7 +46,12 @@ pub type Passage =
   // routine does between that parameter and its exit, so other callers' pointers don't mix with it.
   | through(routine: u32, parameter: Node)
 
-pub data Link { from: Node, to: Node, passage: Passage, at: Size }
+// The outermost loop that something is written in. Those loops are counted from 1.
+pub type LoopNumber = u32
+
+pub const no_loop: LoopNumber = 0
+
+pub data Link { from: Node, to: Node, passage: Passage, at: Size, in_loop: LoopNumber = no_loop }
 
 pub data Routine {
   name: Str,
@@ -65,6 +70,7 @@ pub data Flow {
   steps: List<Step> = [],
   routines: List<Routine> = [],
   accesses: List<Access> = [],
+  current_loop: LoopNumber = no_loop,  // New links are in this one.
 }
 
 pub fn Flow.new_node(edit self) -> Node {
@@ -73,7 +79,7 @@ pub fn Flow.new_node(edit self) -> Node {
 }
 
 pub fn Flow.link(edit self, from: Node, to: Node, passage: Passage, at: Size) {
-  @links.push(Link { from, to, passage, at })
+  @links.push(Link { from, to, passage, at, in_loop: @current_loop })
 }
 
 // Returns a new node for where a pointer is after the step.

@@ -2,6 +2,7 @@
 // and aren't taken apart.
 import graph
 import ./equations { Equations }
+import ./flow { Flow, LoopNumber, Node }
 import ./remainders { Remainders }
 import ./solver { Rule, System }
 
@@ -40,4 +41,35 @@ pub fn drifts(rules: Equations, distances: [Remainders]) -> List<Remainders> {
   var cells = System.new(cyclic, seeds.size).solve(seeds)
   cells.truncate(count)
   cells
+}
+
+// The moves that lead to a node inside a loop, from the nearest pointer that the loop didn't work
+// out by moves alone: an outer variable, the origin or a call's result.
+data Descent { source: Node, distances: Remainders }
+
+// For each link in a loop, how far one pointer can have moved by all of the loop's paths that meet
+// where the link ends. The other links are empty. Different pointers that meet aren't added to each
+// other, since they may have come by different ways.
+pub fn spreads(program: Flow, distances: [Remainders]) -> List<Remainders> {
+  var descents = Map<(LoopNumber, Node), Descent>()
+  for link in program.links {
+    if link.in_loop == flow.no_loop { continue }
+    distance = match link.passage {
+      :join => remainders.exactly(0)
+      :move(step) => distances[step]
+      :argument(_) | :through(_, _) => continue
+    }
+
+    before = descents.get((link.in_loop, link.from))
+      else Descent { source: link.from, distances: remainders.exactly(0) }
+    after = Descent { source: before.source, distances: before.distances.plus(distance) }
+    edit known = descents.get_or_insert((link.in_loop, link.to), after)
+    if known.source == after.source { known.distances = known.distances.union(after.distances) }
+  }
+
+  program.links.map(link => if link.in_loop == flow.no_loop {
+    remainders.empty
+  } else {
+    descents.get((link.in_loop, link.to))?.distances else remainders.empty
+  })
 }

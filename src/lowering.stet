@@ -1,14 +1,14 @@
 // Checks the names and types in routines, and turns them into a flow graph.
 part expressions
 
-import ./flow { Access, Flow, Node, Step }
+import ./flow { Access, Flow, Link, LoopNumber, Node, Step }
 import ./layout { TypeId, Types }
 import ./syntax {
   Assumption, Call, Declaration, Direction, Expression, Mistake, Name, Operation, Routine,
   Statement,
 }
 
-data Variable { node: Node, target: TypeId }
+data Variable { node: Node, target: TypeId, set_in: LoopNumber = flow.no_loop }
 
 data Global { held: TypeId, placement: Step, holder: Holder? }
 
@@ -36,6 +36,8 @@ type Lowering {
   graph: Flow = Flow {},
   variables: Map<Str, Variable> = Map(),  // These are the ones in scope, with the innermost last.
   loops: List<Loop> = [],
+  loop_count: LoopNumber = 0,
+  loop_inputs: Map<(LoopNumber, Node), Str> = Map(),  // The variable that a loop reads a node by.
   last_arrivals: List<Node?> = [],  // For a junction's node, this is the last one linked to it.
   signatures: Map<Str, Signature> = Map(),
   globals: Map<Str, Global> = Map(),
@@ -158,6 +160,25 @@ fn Lowering.variable(self, name: Name) -> Variable {
   @variables.get(name.text) else fail name.mistake("there's no pointer named {name.text}")
 }
 
+// A loop gets a different node from each outer variable, even if two hold the same value. Otherwise
+// a branch before the loop that sets one of them would change which of its paths count together.
+fn Lowering.read_variable(edit self, name: Name) -> Variable {
+  from name
+
+  variable = @variable(name)
+  number = @graph.current_loop
+  if number == flow.no_loop
+      or variable.set_in == number
+      or @loop_inputs.get_or_insert((number, variable.node), name.text) == name.text {
+    return variable
+  }
+
+  node = @graph.new_node()
+  @graph.links.push(Link { from: variable.node, to: node, passage: :join, at: name.at })
+  @variables[name.text] = Variable { ..variable, node }
+  @variables[name.text]
+}
+
 fn Lowering.block(edit self, statements: [Statement]) -> Ending {
   from statements
 
@@ -186,12 +207,20 @@ fn Lowering.statement(edit self, statement: Statement) -> Ending {
     :access(direction, place) => @access(direction, @evaluate(place))
     :declare(name, source) => {
       value = @pointer(@evaluate(source))
-      @declare(name, Variable { node: value.node, target: value.target })
+      @declare(name, Variable {
+        node: value.node,
+        target: value.target,
+        set_in: @graph.current_loop,
+      })
     }
     :assign(name, source) => {
       if @globals.has(name.text) { fail name.mistake("{name.text} is in memory, so use write") }
       target = @variable(name).target
-      @variables[name.text] = Variable { node: @pointer_to(target, source), target }
+      @variables[name.text] = Variable {
+        node: @pointer_to(target, source),
+        target,
+        set_in: @graph.current_loop,
+      }
     }
     :branch(arms) => return @branch(arms, @changed_by(statement), at)
     :repeat(body) => @repeat(body, @changed_by(statement), at)
@@ -254,10 +283,16 @@ fn Lowering.repeat(edit self, body: [Statement], changed: [Int], at: Size) {
   exit = @junction(changed)
   @arrive(top, at)
   @depart(top)
+  if @loops.is_empty() {
+    @loop_count += 1
+    @graph.current_loop = @loop_count
+  }
+
   @arrive(exit, at)
   @loops.push(Loop { top, exit })
   if @block(body) is :goes_on { @arrive(top, at) }
   _ = @loops.pop()
+  if @loops.is_empty() { @graph.current_loop = flow.no_loop }
   @depart(exit)
 }
 

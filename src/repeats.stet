@@ -161,7 +161,7 @@ fn Unfolding.body(edit self, program: Flow, cycles: Cycles, version: Version) ->
     }
 
     from = @node(link.from, version.looped)
-    links.push(Link { from, to: @node(link.to, looped_at_end), passage, at: link.at })
+    links.push(Link { ..link, from, to: @node(link.to, looped_at_end), passage })
   }
 
   links

@@ -5,7 +5,7 @@
 // cases. Blame goes on until the pointer is aligned. Inside a helper, where that happens depends on
 // the argument, so the cells that sum up a helper are also split by the remainder that's passed in.
 import ./equations { Equations }
-import ./flow { Access }
+import ./flow { Access, Flow }
 import ./loops
 import ./remainders { Remainders, Width }
 import ./solver { Cell, Rule, System }
@@ -30,22 +30,32 @@ pub fn add(first: Phase, second: Phase, width: Width) -> Phase {
 pub type Sum {
   pub readonly distances: List<Remainders>,  // This has one for each step.
   drifts: List<Remainders>,
+  spreads: List<Remainders>,
 }
 
-pub fn Sum.new(rules: Equations, take distances: List<Remainders>) -> Sum {
+pub fn Sum.new(program: Flow, rules: Equations, take distances: List<Remainders>) -> Sum {
   drifts = loops.drifts(rules, distances)
-  Sum { distances, drifts }
+  spreads = loops.spreads(program, distances)
+  Sum { distances, drifts, spreads }
 }
 
 // Whether a loop or a recursion gives the cell several remainders, whichever way leads to it.
-fn Sum.is_drifting(self, cell: Cell, width: Width) -> Bool {
-  not @drifts[cell].is_empty() and @drifts[cell].only(width) is none
+fn Sum.is_drifting(self, cell: Cell, width: Width) -> Bool { has_several(@drifts[cell], width) }
+
+fn has_several(numbers: Remainders, width: Width) -> Bool {
+  not numbers.is_empty() and numbers.only(width) is none
 }
 
 // What a way does to a pointer, from the root to a node, or from a node to its routine's exit.
 data Effect {
   distance: Phase,
   is_unbroken: Bool,  // The pointer isn't aligned anywhere on it, so earlier blame gets through.
+  // Inside a helper, it has met the other paths of a loop, so it's varied once it's returned.
+  is_merged: Bool = false,
+}
+
+fn Effect.after(self, before: Phase, width: Width) -> Phase {
+  if @is_merged { varied } else { add(before, @distance, width) }
 }
 
 // Which of a rule's operands pass their blame on to its target.
@@ -239,28 +249,41 @@ fn Search.fixed_case(self, cell: Cell) -> (u32, Phase)? {
 fn Search.resume(edit self, waiter: Waiter, case: u32, effect: Effect) {
   goal = @goals[waiter.goal]
   some((first_case, first)) = waiter.first else {
-    @wait(Waiter { ..waiter, first: (case, effect) }, add(goal.before, effect.distance, @width))
+    @wait(Waiter { ..waiter, first: (case, effect) }, effect.after(goal.before, @width))
     return
   }
 
-  distance = add(first.distance, effect.distance, @width)
-  is_unbroken = first.is_unbroken and effect.is_unbroken
-  target = @case(waiter.goal, Effect {
-    distance: if @sum.is_drifting(goal.cell, @width) { varied } else { distance },
-    is_unbroken,
-  })
+  link = @rules.link_numbers[waiter.rule]
+  is_summary = @rules.is_summary(goal.cell)
+  whole = Effect {
+    distance: add(first.distance, effect.distance, @width),
+    is_unbroken: first.is_unbroken and effect.is_unbroken,
+    is_merged: first.is_merged or effect.is_merged,
+  }
+
+  is_merged = whole.is_merged or has_several(@sum.spreads[link], @width)
+  is_varied =
+    whole.distance == varied or @sum.is_drifting(goal.cell, @width) or is_merged and not is_summary
+  target = @case(
+    waiter.goal,
+    if is_varied {
+      Effect { distance: varied, is_unbroken: whole.is_unbroken }
+    } else {
+      Effect { ..whole, is_merged }
+    },
+  )
 
   // Steps that cancel each other at the end of a helper aren't blamed if what came before can be.
-  is_canceled = add(goal.before, distance, @width) == aligned or is_unbroken and distance == aligned
+  is_canceled =
+    whole.after(goal.before, @width) == aligned or whole.is_unbroken and whole.distance == aligned
   carries_first = effect.is_unbroken and not is_canceled
-  is_summary = @rules.is_summary(goal.cell)
   @splits.push(Split {
     rule: if is_summary {
       Rule { target, left: case, right: first_case }
     } else {
       Rule { target, left: first_case, right: case }
     },
-    link: @rules.link_numbers[waiter.rule],
+    link,
     carrying: if is_summary {
       Carrying { left: not is_canceled, right: carries_first }
     } else {
@@ -271,7 +294,7 @@ fn Search.resume(edit self, waiter: Waiter, case: u32, effect: Effect) {
 }
 
 fn Effect.rank(self) -> Int {
-  2 * Int(@distance) + if @is_unbroken { 1 } else { 0 }
+  4 * Int(@distance) + (if @is_unbroken { 2 } else { 0 }) + (if @is_merged { 1 } else { 0 })
 }
 
 fn Search.case(edit self, goal: u32, effect: Effect) -> u32 {
