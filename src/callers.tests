@@ -51,7 +51,7 @@ fn Drawing.block(edit self, depth: Int, loops: Int) -> List<Part> {
   List.filled_by(@rng.below(3) + depth, _ => match @rng.below(16) {
     0..=3 if depth > 0 => :either(@block(depth - 1, loops), @block(depth - 1, loops))
     4 if depth > 0 => :repeat(@block(depth, loops + 1))
-    5..=7 if loops > 0 => :leave(@block(0, loops - 1))
+    5..=7 if loops > 0 and depth > 0 => :leave(@block(0, loops - 1))
     else => @move(loops)
   })
 }
@@ -113,6 +113,19 @@ pub fn Callers.with_caller(self, seed: u32, start: Int) -> Callers {
 pub fn Callers.last_alone(self) -> Callers {
   Callers { ..self, callers: copy @callers.last_items(1) }
 }
+
+// The same program, in which the last caller's lines are one more arm for the caller before it.
+pub fn Callers.last_as_branch(self) -> Callers {
+  var smaller = copy self
+  last = smaller.callers.pop() else panic("there are two callers")
+  edit host = smaller.callers[smaller.callers.size - 1]
+  shift = Part.bytes((last.start - host.start).floor_mod(16))
+  host.body = [:either(host.body, List.filled(1, shift) + last.body)]
+  smaller
+}
+
+// Whether the last caller's assumption leaves just one remainder.
+pub fn Callers.ends_exactly(self) -> Bool { @callers[@callers.size - 1].modulus == 16 }
 
 // The field at offset n is named fn. Another caller adds lines only at the end.
 pub fn Callers.source(self) -> Text {

@@ -1,3 +1,4 @@
+import arrays
 import random
 import ./analysis
 import ./callers { Callers }
@@ -55,7 +56,9 @@ test "if the first element and the stride are both wrong, both are blamed" {
 }
 
 // A way to move p from the first record to another, by `index` times `stride` bytes.
-data Indexing { source: Text, stride: Int, index: Int?, is_certain: Bool = true }
+data Indexing { source: Text, stride: Int, index: Int?, taken: Taken = :always }
+
+type Taken = always | in_a_branch | any_number_of_times
 
 fn ways_to_index(stride: Int, n: Int) -> List<Indexing> {
   [
@@ -68,9 +71,9 @@ fn ways_to_index(stride: Int, n: Int) -> List<Indexing> {
     Indexing { source: "p = later(p)", stride, index: n },
     Indexing { source: "p = &(p as *[R; 3])[{n}][0]", stride: 3 * stride, index: n },
     Indexing { source: "p = p as *[[R; 3]; 2] + {n} as *R", stride: 6 * stride, index: n },
-    Indexing { source: "if \{ p += {n} }", stride, index: n, is_certain: false },
-    Indexing { source: "loop \{ p += {n} }", stride, index: n, is_certain: false },
-    Indexing { source: "p = &h.records[*]", stride, index: none, is_certain: false },
+    Indexing { source: "if \{ p += {n} }", stride, index: n, taken: :in_a_branch },
+    Indexing { source: "loop \{ p += {n} }", stride, index: n, taken: :any_number_of_times },
+    Indexing { source: "p = &h.records[*]", stride, index: none, taken: :any_number_of_times },
   ]
 }
 
@@ -97,9 +100,10 @@ test "any record is blamed on the first one's offsets, and then on a stride that
   for way in ways_to_index(size, n) {
     bytes = way.stride * (way.index else 1)
     stride = if way.index is some(index) { "{index}x{way.stride}" } else { "*x{way.stride}" }
-    expected = if way.is_certain and (first + bytes) % width == 0 {
+    is_aligned = (first + bytes) % width == 0
+    expected = if is_aligned and way.taken is :always {
       ""
-    } else if bytes % width == 0 {
+    } else if bytes % width == 0 or is_aligned and way.taken is :in_a_branch {
       offsets
     } else {
       "{offsets} {stride}".trim()
@@ -107,6 +111,11 @@ test "any record is blamed on the first one's offsets, and then on a stride that
 
     expect blamed("{before} {way.source} read p.x }") == expected
   }
+}
+
+test "a step over records isn't blamed if the branch that takes it is safe" {
+  expect blamed(`entry e(p: *Item at 2 mod 4) { if { p += 1 } read p.value }`) == "value p"
+  expect blamed(`entry e(p: *Item at 2 mod 4) { loop { p += 1 } read p.value }`) == "value p 1x5"
 }
 
 // Three arrays inside each other, of which the innermost is reached by a cast and a helper.
@@ -405,6 +414,39 @@ test "a safe caller changes neither the causes, nor their order, nor their paths
       expect last_explanations(larger.source(), 1, limit)
         == last_explanations(program.source(), 1, limit)
     }
+  }
+}
+
+test "a safe branch doesn't change which causes there are" (seed: u32) {
+  set_time_limit(120s)
+  program = Callers.new(seed, each(callers.Strides.all))
+  if not program.ends_exactly() { return }
+  for start in 0..program.width {
+    larger = program.with_caller(seed +% 1, start)
+    if not blamed_on(larger.last_alone()).is_empty() { continue }
+    expect blamed_on(larger.last_as_branch()) == blamed_on(program)
+  }
+}
+
+test "a safe caller changes nothing, with two pointers and recursion as well" (
+  seed: u32,
+  starts: [u8; 4],
+) {
+  set_time_limit(120s)
+  sample = model.Sample.new(seed)
+  count = sample.widths.size
+  [first, second] = arrays.map([0, 2], n => """
+    entry e{n}(p: *u8 at {starts[n] % 16} mod 16, q: *u8 at {starts[n + 1] % 16} mod 16) \{
+      r2(p, q)
+    }
+
+    """)
+
+  routines = sample.routines_source()
+  alone = last_explanations(routines + first, count)
+  both = last_explanations(routines + first + second, count)
+  for access, explanation in last_explanations(routines + second, count) {
+    if explanation == "[] false" { expect both[access] == alone[access] }
   }
 }
 

@@ -104,8 +104,12 @@ fn random_move(edit rng: random.Rng) -> Move {
   }
 }
 
-// Move number n is declared on line n + 1.
 pub fn Sample.source(self) -> Text {
+  @routines_source() + "entry start(p: *u8 at 0 mod 16) \{ r{routine_count - 1}(p, p) }\n"
+}
+
+// Move number n is declared on line n + 1.
+pub fn Sample.routines_source(self) -> Text {
   var out = ""
   for n, move in @moves {
     out.add(match move {
@@ -119,7 +123,7 @@ pub fn Sample.source(self) -> Text {
     out.add("routine r{n}(p0: *u8, p1: *u8) -> *u8 {@block_source(body)}\n")
   }
 
-  out + "entry start(p: *u8 at 0 mod 16) \{ r{routine_count - 1}(p, p) }\n"
+  out
 }
 
 fn Sample.block_source(self, block: [Statement]) -> Text {
