@@ -118,6 +118,15 @@ test "a step over records isn't blamed if the branch that takes it is safe" {
   expect blamed(`entry e(p: *Item at 2 mod 4) { loop { p += 1 } read p.value }`) == "value p 1x5"
 }
 
+test "one caller's aligned first record doesn't hide another's offsets" {
+  expect blamed(`
+    routine get(p: *Item) { p += 2  read *(&p[*] as *u16) }
+    entry a(p: *Item at 0 mod 2) { get(p)  get(p + 3) }
+    entry b(q: *Item at 1 mod 2) { get(q + 1) }
+    `)
+    == "q *x5 3x5 1x5"
+}
+
 // Three arrays inside each other, of which the innermost is reached by a cast and a helper.
 data Nest { start: Int, strides: List<Int>, indexes: List<Int?> }
 
