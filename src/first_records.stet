@@ -19,7 +19,7 @@ pub fn reach(program: Flow, types: Types, split: Ways) -> List<Carrying> {
   )
 
   split.system.rules.map(rule => {
-    is_open = cells[rule.left].only(2) is not none and cells[rule.right].only(2) is not none
+    is_open = cells[rule.target].only(2) is not none
     Carrying { left: is_open, right: is_open }
   })
 }
