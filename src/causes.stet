@@ -11,7 +11,7 @@ import ./layout { TypeId, Types }
 import ./remainders { Remainders, Width }
 import ./repeats
 import ./solver { Cell }
-import ./ways { Carrying, Phase, Sum, Ways }
+import ./ways { Carrying, Phase, Sum, Sums, Ways }
 
 // How many of the calls between a cause and its access are kept.
 const shown_calls = 3
@@ -49,33 +49,21 @@ pub fn explain(
     step => unfolded.is_repeated[step] or is_always_stride(program.steps[step], types),
   )
 
-  total = Sum.new(program, rules, program.steps.map(step => step.distances()))
-  sums = [false, true].map(
-    wants_strides => Sum.new(
-      program,
-      rules,
-      List.filled_by(program.steps.size, step => if is_stride[step] == wants_strides {
-        total.distances[step]
-      } else {
-        remainders.exactly(0)
-      }),
-    )
-  )
-
+  sums = Sums.new(program, rules, is_stride)
   for width in Set.of(problems.map(access => access.width)) {
     accesses = program.accesses.filter(access => access.width == width)
     var found = List.filled(accesses.size, Explanation {})
-    for sum in sums {
+    for sum in sums.parts {
       is_suspect = sum.distances.map(distances => not distances.is_always_aligned(width))
       if not is_suspect.has(true) { continue }
-      split = Ways.new(rules, sum, total, accesses, width, can_cancel: true)
+      split = Ways.new(rules, sum, sums.total, accesses, width, can_cancel: true)
       blame = Blame.spread(program, split, is_suspect, split.carrying, limit)
       for number, cases in split.arrivals {
         blame.add_causes(program, blame.marks_on(cases), limit, edit found[number])
       }
     }
 
-    blame_strides_alone(program, types, rules, total, accesses, width, limit, edit found)
+    blame_strides_alone(program, types, rules, sums.total, accesses, width, limit, edit found)
     for number, access in reverse problems {
       if access.width == width {
         explanations[number] = found.pop() else panic("each access has an explanation")

@@ -4,13 +4,13 @@ import graph
 import ./equations { Equations }
 import ./flow { Flow, LoopNumber, Node }
 import ./remainders { Remainders }
-import ./solver { Rule, System }
+import ./solver { Cell, Rule, System }
 
-// For each cell on a cycle of rules, where a pointer can be in it after going round, if it started
-// at 0 in one of that cycle's cells. The other cells are empty. So this doesn't depend on who calls
-// a routine, or on which branches lead to a loop.
-pub fn drifts(rules: Equations, distances: [Remainders]) -> List<Remainders> {
-  solution = rules.solve(distances)
+// The rules that lie on a cycle. Its cells are the program's drifts, and then its solution.
+pub type Rounds { system: System, starts: List<Cell> }
+
+// `solution` says which rules can ever apply.
+pub fn Rounds.new(rules: Equations, solution: [Remainders]) -> Rounds {
   live = rules.system.rules.filter(
     rule => not solution[rule.left].is_empty() and not solution[rule.right].is_empty()
   )
@@ -21,25 +21,31 @@ pub fn drifts(rules: Equations, distances: [Remainders]) -> List<Remainders> {
     edges.push((rule.right, rule.target))
   }
 
-  labels = (graph.Graph.from_edges(solution.size, edges) else panic(
-    "rules name only cells that exist, and there are fewer than 2^29 of them"
-  )).strongly_connected_components().labels
-
-  // The drifts come first, and then the solution.
-  count = u32(solution.size)
-  var seeds = List.filled(count, remainders.empty), cyclic = List<Rule>(), seeded = Set<u32>()
+  dependencies = graph.Graph.from_edges(solution.size, edges)
+    else panic("rules name only cells that exist, and there are fewer than 2^29 of them")
+  labels = dependencies.strongly_connected_components().labels
+  var cyclic = List<Rule>(), starts = Map<u32, Cell>()
   for rule in live {
     label = labels[rule.target]
     for (inside, other) in [(rule.left, rule.right), (rule.right, rule.left)] {
       if labels[inside] != label { continue }
-      cyclic.push(Rule { target: rule.target, left: inside, right: count + other })
-      if seeded.add(label) { seeds[rule.target] = remainders.exactly(0) }
+      cyclic.push(Rule { target: rule.target, left: inside, right: u32(solution.size) + other })
+      starts[label] = rule.target
     }
   }
 
+  Rounds { system: System.new(cyclic, 2 * solution.size), starts: starts.values() }
+}
+
+// For each cell on a cycle, where a pointer can be in it after going round, if it started at 0 in
+// one of that cycle's cells. The other cells are empty. So this doesn't depend on who calls a
+// routine, or on which branches lead to a loop.
+pub fn Rounds.drifts(self, solution: [Remainders]) -> List<Remainders> {
+  var seeds = List.filled(solution.size, remainders.empty)
+  for cell in @starts { seeds[cell] = remainders.exactly(0) }
   seeds.extend(solution)
-  var cells = System.new(cyclic, seeds.size).solve(seeds)
-  cells.truncate(count)
+  var cells = @system.solve(seeds)
+  cells.truncate(solution.size)
   cells
 }
 

@@ -1,11 +1,13 @@
 import ./lowering
 import ./parser
 
-// The drift modulo 4 of the last access's pointer. It's empty unless that's on a cycle.
+// How many remainders modulo 4 the last access's pointer can drift to. Off a cycle, there are none.
 fn drift_count(routines: Str) -> Int {
   description = parser.parse(routines)
   program = lowering.lower(description).graph
-  cells = drifts(Equations.new(program), program.steps.map(step => step.distances()))
+  rules = Equations.new(program)
+  solution = rules.solve(program.steps.map(step => step.distances()))
+  cells = Rounds.new(rules, solution).drifts(solution)
   cells[equations.address_cell(program.accesses[program.accesses.size - 1].address)].modulo(4).size
 }
 

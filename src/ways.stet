@@ -33,10 +33,28 @@ pub type Sum {
   spreads: List<Remainders>,
 }
 
-pub fn Sum.new(program: Flow, rules: Equations, take distances: List<Remainders>) -> Sum {
-  drifts = loops.drifts(rules, distances)
-  spreads = loops.spreads(program, distances)
-  Sum { distances, drifts, spreads }
+// The sum of the offsets and that of the strides, and the total of all the steps.
+pub data Sums { parts: List<Sum>, total: Sum }
+
+pub fn Sums.new(program: Flow, rules: Equations, is_stride: [Bool]) -> Sums {
+  distances = program.steps.map(step => step.distances())
+  solution = rules.solve(distances)
+  rounds = loops.Rounds.new(rules, solution)
+  parts = [false, true].map(wants_strides => {
+    kept = List.filled_by(distances.size, step => if is_stride[step] == wants_strides {
+      distances[step]
+    } else {
+      remainders.exactly(0)
+    })
+
+    Sum.new(program, kept, rounds.drifts(rules.solve(kept)))
+  })
+
+  Sums { parts, total: Sum.new(program, distances, rounds.drifts(solution)) }
+}
+
+fn Sum.new(program: Flow, distances: [Remainders], take drifts: List<Remainders>) -> Sum {
+  Sum { distances: copy distances, drifts, spreads: loops.spreads(program, distances) }
 }
 
 // Whether a loop or a recursion gives the cell several remainders, whichever way leads to it.
