@@ -79,3 +79,36 @@ awk 'BEGIN {
   print "entry walk(p: *u8 at 0 mod 4) { loop { p = f29999(p) } }"
 }' > in
 expect_summary 1 '30,001 accesses: 0 safe, 30,001 misaligned, 0 uncertain'
+
+# There are 2^40,000 ways through this entry, and 2^2,000 through a chain of helpers. They have
+# every mix of offsets and strides.
+awk 'function branches(i) {
+  return "if { p += " i % 50 + 1 " } if { p = p as *R + " i % 13 + 1 " as *u8 }"
+}
+BEGIN {
+  print "packed record R { a: [u8; 5] }"
+  for (i = 0; i < 1000; i++) {
+    print "routine f" i "(p: *u8) -> *u8 { " branches(i)
+    print (i ? "  return f" i - 1 "(p) }" : "  return p }")
+  }
+  print "entry start(p: *u8 at 0 mod 16) { read *(f999(p) as *u64)"
+  for (i = 0; i < 20000; i++) print branches(i) " read *(p as *u128)"
+  print "}"
+}' > in
+expect_summary 1 '20,001 accesses: 0 safe, 0 misaligned, 20,001 uncertain'
+
+# 30,000 safe callers and one that faults share a chain of 30,000 routines.
+awk 'BEGIN {
+  for (i = 0; i < 30000; i++) {
+    print "entry e" i "(p: *u8 at 0 mod 4) { g0(p + " 4 * i + 2 ") }"
+    print "routine g" i "(p: *u8) { read *(p + 2 as *u32)  g" i + 1 "(p) }"
+  }
+  print "routine g30000(p: *u8) {}"
+  print "entry bad(p: *u8 at 0 mod 4) { g0(p + 1) }"
+}' > in
+expect_summary 1 '30,000 accesses: 0 safe, 0 misaligned, 30,000 uncertain'
+causes=$(grep 'cause' out | sort -u | tr -d '\n')
+if [ "$causes" != '  cause: a step of 1 byte  cause: a step of 2 bytes' ]; then
+  echo "expected just the faulting caller's causes, but got: $causes" | cut -c 1-200
+  exit 1
+fi
