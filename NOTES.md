@@ -1,11 +1,20 @@
 # Notes
 
 ## Open questions
-- **Should offsets that cancel each other at the end of a helper be named?** If `f` is at 2 mod 4,
-  and a helper returns `&f.items[0].value` by offsets of 3 and 1, only `f` is named. With the
-  helper's lines written out, the two fields are named as well. This takes the shorter list, since
-  neither field is at fault. For the same reason, each path through a helper's branches is judged
-  by itself.
+- **Should a step inside a loop be named if it's only on paths that work?** In
+  `loop { let q = p  if { q += 2 } read … }`, the step may be what aligns `q`. A loop isn't taken
+  apart, which would name it, but rule 5 says that a cause is on a path that faults. This keeps
+  rule 5, and leaves the step out.
+- **May two different pointers that meet in a loop be judged apart?** In `loop { p = q + 1 }` or
+  `loop { n = n.next }`, each pointer's offsets stop being named once they add up to an aligned
+  address, even if the other pointer is misaligned there. Counting the two together means knowing
+  which of their values come by the same way, or else rule 8 breaks, and no method for that was
+  found that keeps the time in step. A call's result counts as a different pointer.
+- **Is the simpler rule for several arrays also enough for a loop whose steps cancel each other?**
+  It's used for a pointer that steps over records and also goes round a loop whose fields and byte
+  steps add up to an aligned distance, so those can be named beside the stride if another way
+  faults too. At the end of a helper, such a loop's steps are named if they align the pointer and
+  then misalign it again.
 
 ## Rules that must always hold
 1. An access that's labeled safe is aligned on every path that my assumptions allow.
@@ -13,11 +22,13 @@
 3. The narrower accesses that are suggested cover exactly the original bytes, and each is aligned.
 4. No false alarms: a misaligned access faults whenever it runs, and an uncertain one faults on some
    path and works on another.
-5. Each problem is traced to a field, a stride or an assumption that really moves that pointer.
+5. Each problem is traced to a field, a stride or an assumption, and each cause moves the pointer on
+   a path that faults.
 6. The analysis ends, whatever loops and recursion I give it.
 7. If an access on an array's first record is aligned, the same access on another of its records is
    blamed on the stride alone, however I index it.
-8. Adding a caller whose pointers never reach an access doesn't change that access's causes.
+8. Adding a caller whose pointers never reach an access doesn't change that access's causes. Nor
+   does adding a caller, or a branch outside loops, on which the access is safe.
 9. An access of N bytes needs an address that's a multiple of N.
 10. The input is the description language in README.md. The command doesn't read C.
 
@@ -32,6 +43,14 @@
 - A loop has no count, and a pointer that steps isn't held to the bounds of the array it came from.
 - On a field or a global that holds pointers, `at` says where they point. It's trusted, and `write`
   doesn't change it. A pointer that's read by any other route than that name could point anywhere.
+- Each caller, and each way through branches outside loops, is judged as if it were the only one.
+  The access gets all of their causes, each once: the offsets and then the strides, nearest first.
+  A way on which it's safe adds none, doesn't count toward `--causes`, and is never the path shown.
+- Loops, recursion, `[*]` and a weak assumption aren't taken apart. A helper's own branches are,
+  even if it's called in a loop, unless its result goes round that loop.
+- Offsets that cancel each other at the end of a helper stay unnamed, though its lines written out
+  would name them. If `f` is at 2 mod 4, and a helper returns `&f.items[0].value` by offsets of 3
+  and 1, only `f` is named.
 - Offsets and strides are blamed apart. If an array's first element is aligned, only the stride is
   named. Offsets aren't named once they've added up to an aligned address, even partway through
   a helper. An assumption that's too weak is a cause as well.
@@ -40,13 +59,14 @@
   step is a multiple of the access's width. A fixed step over numbers or pointers is an offset,
   unless it's repeated.
 - With arrays inside arrays, each is tried at its first record while the others keep their indexes.
-  If that aligns the access, only the strides of such arrays are named. An array is known by its
+  If that aligns the access on every way that faults, only the strides of such arrays are named.
+  Otherwise each way that faults names its misaligned offsets and strides. An array is known by its
   element type, and the eight steps over records that are nearest to the access are tried.
 - A field or a byte step in a helper is a stride only for a call whose pointer a loop or a recursion
   brings through it again. Two calls in a row are two offsets. If a helper can return any of more
   than eight parameters, the eighth and those after it count as one for this.
-- A cause that arrives by several paths is named once, with one path and at most its last three
-  calls.
+- A cause that arrives by several paths is named once, with one path that faults and at most its
+  last three calls.
 - A number with a leading 0 is refused, since C would read it as octal. Hexadecimal starts with
   `0x`.
 - Sizes and numbers have to be below 2^63. Blocks, expressions and types each nest up to 500 deep.

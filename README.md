@@ -23,8 +23,9 @@ from the original address. Join their values in your data's byte order. Together
 so they may not suit a device register or data that's shared.
 
 A **cause** is an offset, a stride or an assumption. Any step over whole records is a stride, and if
-the access is aligned on the array's first record, only the stride is named. [NOTES.md](NOTES.md)
-has the other rules.
+the access is aligned on the array's first record, only the stride is named. Each caller, and each
+way through branches outside loops, is judged by itself, and one on which the access is safe adds no
+cause. [NOTES.md](NOTES.md) has the other rules.
 
 | Option | Effect |
 |-|-|
@@ -90,8 +91,11 @@ the whole way from a file to a "safe" label isn't proved. Nor is it proved that 
 alarms, that a split has the fewest pieces, or that the causes are right. For those, the tests
 compare random programs with a model that runs every path, and splits with a search of all the
 others. They also check the causes for random strides and indexes, compare a helper's causes with
-those of its lines written out, and add callers that must change nothing.
+those of its lines written out and an access's with those of each way to it, and add callers and
+safe branches that must change nothing.
 
 Time grows about in step with the description. One of 130,000 lines, with a problem at nearly every
-access, takes under a second, and one of 1.3 million about 6 seconds and 1.6 GB. If a single pointer
-crosses every record and routine of that one, it can take 30 seconds or 5.5 GB.
+access, takes under a second, and one of 1.3 million about 10 seconds and 1.4 GB. If a single
+pointer crosses every record and routine of that one, it can take 35 seconds and 6 GB. Branches that
+give a pointer every remainder cost more, most of all in helpers that return it: a chain of 5,000 of
+those takes 2 seconds for a 4-byte access, and 45 seconds and 3 GB for a 16-byte one.
