@@ -1,4 +1,3 @@
-import arrays
 import random
 import ./analysis
 import ./callers { Callers }
@@ -444,7 +443,7 @@ test "a safe caller changes nothing, with two pointers and recursion as well" (
   set_time_limit(120s)
   sample = model.Sample.new(seed)
   count = sample.widths.size
-  [first, second] = arrays.map([0, 2], n => """
+  entries = [0, 2].map(n => """
     entry e{n}(p: *u8 at {starts[n] % 16} mod 16, q: *u8 at {starts[n + 1] % 16} mod 16) \{
       r2(p, q)
     }
@@ -452,9 +451,9 @@ test "a safe caller changes nothing, with two pointers and recursion as well" (
     """)
 
   routines = sample.routines_source()
-  alone = last_explanations(routines + first, count)
-  both = last_explanations(routines + first + second, count)
-  for access, explanation in last_explanations(routines + second, count) {
+  alone = last_explanations(routines + entries[0], count)
+  both = last_explanations(routines + entries[0] + entries[1], count)
+  for access, explanation in last_explanations(routines + entries[1], count) {
     if explanation == "[] false" { expect both[access] == alone[access] }
   }
 }
