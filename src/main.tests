@@ -1,5 +1,7 @@
 // These tests run the real main on a simulated machine.
+import random
 import server/scenarios { CommandResult, run_command, start_command, write_file }
+import ./shapes { Shapes }
 
 fn with_file(source: [u8], scene: fn()) {
   scenarios.run(main, autostart: false, () => {
@@ -410,6 +412,22 @@ test "--layout prints offsets and sizes" with scenarios {
     expect run_command("--layout in") == CommandResult {
       stdout: "A: 9 bytes, aligned to 1\n     0  id: u8\n     1  values: [u32; 2]\n",
     }
+  })
+}
+
+test "--layout agrees with the model of C's layout" (seed: u32) with scenarios {
+  var rng = random.new(seed), expected = List<Text>()
+  drawn = Shapes.new(edit rng)
+  for number, record in drawn.records {
+    size = record.size.with_noun("byte", "bytes")
+    expected.push("R{number}: {size}, aligned to {record.alignment}")
+    for n, member in record.members {
+      expected.push("{member.offset}  f{n}: {member.shape.source()}")
+    }
+  }
+
+  with_file(drawn.source, () => {
+    expect run_command("--layout in").stdout.lines().map(line => "{line.trim()}") == expected
   })
 }
 
