@@ -1,3 +1,4 @@
+import ./descriptions { Description }
 import ./lowering
 import ./model
 import ./parser
@@ -184,5 +185,22 @@ test "the analysis finds exactly the addresses that running the program does" (s
       } else {
         :uncertain
       }
+  }
+}
+
+test "a description that uses the whole language has the model's accesses and addresses" (
+  seed: u32,
+) {
+  set_time_limit(120s)
+  drawn = Description.new(seed)
+  description = parser.parse(drawn.source)
+  program = lowering.lower(description)
+  findings = analyze(program, 5)
+  expect findings.size == drawn.accesses.size
+  for number, finding in findings {
+    expect finding.access.text == drawn.accesses[number].text
+    expect finding.access.width == drawn.accesses[number].width
+    expect finding.addresses.modulo(16) == drawn.addresses[number]
+    expect finding.explanation.causes.is_empty() == (finding.verdict is :safe)
   }
 }

@@ -83,8 +83,8 @@ fn draw_number(edit rng: random.Rng) -> Shape {
 
 // Most are strong, or nearly every access would be uncertain.
 pub fn draw_assumption(edit rng: random.Rng) -> Assumed? {
-  if rng.below(8) == 0 { return none }
-  modulus = if rng.below(3) == 0 { 1 << rng.below(7) } else { 16 }
+  if rng.below(12) == 0 { return none }
+  modulus = if rng.below(5) == 0 { 1 << rng.below(7) } else { 16 }
   Assumed { remainder: if rng.below(2) == 0 { 0 } else { rng.below(modulus) }, modulus }
 }
 
