@@ -1,6 +1,11 @@
 # Notes
 
 ## Open questions
+- **Should a safe branch leave the order of the causes alone too?** The nearest come first, and the
+  end of a branch that sets the pointer counts as one more step, even if its arm is safe. So adding
+  one can change the order, and with it which causes a low `--causes` shows, and by which paths.
+  You asked for the same causes "in today's order", so that's kept. Not counting branches would
+  settle it, but would reorder some of today's reports.
 - **Should a step inside a loop be named if it's only on paths that work?** In
   `loop { let q = p  if { q += 2 } read … }`, the step may be what aligns `q`. A loop isn't taken
   apart, which would name it, but rule 5 says that a cause is on a path that faults. This keeps
@@ -28,7 +33,8 @@
 7. If an access on an array's first record is aligned, the same access on another of its records is
    blamed on the stride alone, however I index it.
 8. Adding a caller whose pointers never reach an access doesn't change that access's causes. Nor
-   does adding a caller, or a branch outside loops, on which the access is safe.
+   does adding a caller on which the access is safe. Adding such a branch outside loops doesn't
+   change which causes it has, though it can change their order (see the first question).
 9. An access of N bytes needs an address that's a multiple of N.
 10. The input is the description language in README.md. The command doesn't read C.
 

@@ -25,7 +25,8 @@ so they may not suit a device register or data that's shared.
 A **cause** is an offset, a stride or an assumption. Any step over whole records is a stride, and if
 the access is aligned on the array's first record, only the stride is named. Each caller, and each
 way through branches outside loops, is judged by itself, and one on which the access is safe adds no
-cause. [NOTES.md](NOTES.md) has the other rules.
+cause. The nearest causes come first. A branch makes a path longer even if it's safe, so it can
+change their order, and which ones a low `--causes` shows. [NOTES.md](NOTES.md) has the other rules.
 
 | Option | Effect |
 |-|-|
@@ -91,8 +92,8 @@ the whole way from a file to a "safe" label isn't proved. Nor is it proved that 
 alarms, that a split has the fewest pieces, or that the causes are right. For those, the tests
 compare random programs with a model that runs every path, and splits with a search of all the
 others. They also check the causes for random strides and indexes, compare a helper's causes with
-those of its lines written out and an access's with those of each way to it, and add callers and
-safe branches that must change nothing.
+those of its lines written out and an access's with those of each way to it. They add safe callers,
+which must change nothing, and safe branches, which may change only the order and the paths.
 
 Time grows about in step with the description. One of 130,000 lines, with a problem at nearly every
 access, takes under a second, and one of 1.3 million about 10 seconds and 1.4 GB. If a single

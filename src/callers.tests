@@ -124,6 +124,16 @@ pub fn Callers.last_as_branch(self) -> Callers {
   smaller
 }
 
+// Two programs in which the last caller takes a step of `bytes` somewhere among its lines. In the
+// first that's a branch, and the second has only the ways that take it.
+pub fn Callers.with_detour(self, position: Int, bytes: Int) -> (Callers, Callers) {
+  var branching = copy self, taken = @last_alone()
+  at = position % (taken.callers[0].body.size + 1)
+  branching.callers[@callers.size - 1].body.insert(at, :either([:bytes(bytes)], []))
+  taken.callers[0].body.insert(at, :bytes(bytes))
+  (branching, taken)
+}
+
 // Whether the last caller's assumption leaves just one remainder.
 pub fn Callers.ends_exactly(self) -> Bool { @callers[@callers.size - 1].modulus == 16 }
 

@@ -425,6 +425,19 @@ test "a safe caller changes neither the causes, nor their order, nor their paths
   }
 }
 
+// A branch can change the order, so a low limit may show others. But they're still among the same
+// causes, and the report still says whether there are more.
+fn expect_same_causes(branching: Callers, plain: Callers) {
+  all = blamed_on(plain)
+  expect blamed_on(branching) == all
+  for limit in 1..=2 {
+    shown = blamed(branching.source(), limit)
+    expect shown.words().all(word => word == "…" or all.has(word))
+    expect shown.is_empty() == all.is_empty()
+    expect shown.ends_with("…") == blamed(plain.source(), limit).ends_with("…")
+  }
+}
+
 test "a safe branch doesn't change which causes there are" (seed: u32) {
   set_time_limit(120s)
   program = Callers.new(seed, each(callers.Strides.all))
@@ -432,8 +445,30 @@ test "a safe branch doesn't change which causes there are" (seed: u32) {
   for start in 0..program.width {
     larger = program.with_caller(seed +% 1, start)
     if not blamed_on(larger.last_alone()).is_empty() { continue }
-    expect blamed_on(larger.last_as_branch()) == blamed_on(program)
+    expect_same_causes(larger.last_as_branch(), program)
   }
+}
+
+test "nor does a safe branch that's anywhere among a caller's lines" (seed: u32, position: u8) {
+  set_time_limit(120s)
+  program = Callers.new(seed, each(callers.Strides.all))
+  for bytes in 1..=program.width {
+    (branching, taken) = program.with_detour(position, bytes)
+    if blamed_on(taken).is_empty() { expect_same_causes(branching, program) }
+  }
+}
+
+test "a safe branch makes a path longer, which can change the order and what a low limit shows" {
+  before = `
+    routine get(p: *u8) { read *(p as *u32) }
+    entry a(p: *u8 at 0 mod 4) { p += 1
+    `
+  after = ` get(p) } entry b(p: *u8 at 0 mod 4) { get(p + 2) }`
+  branch = ` if { p += 3 }`
+  expect blamed(before + after) == "1x1 2x1"
+  expect blamed(before + branch + after) == "2x1 1x1"
+  expect blamed(before + after, limit: 1) == "1x1 …"
+  expect blamed(before + branch + after, limit: 1) == "2x1 …"
 }
 
 test "a safe caller changes nothing, with two pointers and recursion as well" (
