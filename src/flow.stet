@@ -16,7 +16,48 @@ pub type Step =
   | element(TypeId, stride: Int, index: Int)
   | any_element(TypeId, stride: Int, count: Int?)
 
+// How many bytes a step moves a pointer by, if `choice` is the index or the multiple that it leaves
+// open. It's none if that's outside the array.
+pub spec fn Step.distance(self, choice: Int) -> Int? {
+  match self {
+    :assumed(_, none) => choice
+    :assumed(_, some(stated)) => choice * stated.modulus + stated.remainder
+    :placed(_, _, alignment) => choice * alignment
+    :field(_, _, offset) => offset
+    :element(_, stride, index) => index * stride
+    :any_element(_, stride, none) => choice * stride
+    :any_element(_, stride, some(count)) => if 0 <= choice < count { choice * stride } else { none }
+  }
+}
+
+spec fn Step.can_leave(self, remainder: Int) -> Bool {
+  any choice in 0..16 {
+    @distance(choice) is some(bytes) and bytes.floor_mod(16) == remainder
+  }
+}
+
 pub fn Step.distances(self) -> Remainders {
+  // No distance is missed, and no remainder is made up.
+  claim every choice: Int {
+    if @distance(choice) is some(bytes) { result.allows(bytes) }
+  }
+
+  claim every r in 0..16 {
+    if result.allows(r) { @can_leave(r) }
+  } by {
+    match self {
+      :assumed(_, none) => leaves(self, r, 0, 1, 16)
+      :assumed(_, some(stated)) => {
+        prove remainders.strides(stated.modulus, none).allows((r - stated.remainder).floor_mod(16))
+        leaves(self, r, stated.remainder, stated.modulus, 16)
+      }
+      :placed(_, _, alignment) => leaves(self, r, 0, alignment, 16)
+      :field(_, _, _) | :element(_, _, _) =>
+        prove @distance(0) is some(bytes) and bytes.floor_mod(16) == r
+      :any_element(_, stride, count) => leaves(self, r, 0, stride, min(count else 16, 16))
+    }
+  }
+
   match self {
     :assumed(_, none) => remainders.strides(1, none)
     :assumed(_, some(stated)) =>
@@ -27,6 +68,20 @@ pub fn Step.distances(self) -> Remainders {
     :element(_, stride, index) =>
       remainders.exactly((index % remainders.modulus) * (stride % remainders.modulus))
     :any_element(_, stride, count) => remainders.strides(stride, count)
+  }
+}
+
+// Names the choice that leaves the remainder r, for a step whose distances are evenly spaced.
+proof fn leaves(step: Step, r: Int, start: Int, stride: Int, count: Int) {
+  require 0 <= r < 16, count <= 16
+  require every choice in 0..count { step.distance(choice) == choice * stride + start }
+  require any choice in 0..count { (choice * stride).floor_mod(16) == (r - start).floor_mod(16) }
+  claim step.can_leave(r)
+
+  prove every choice in 0..count {
+    if (choice * stride).floor_mod(16) == (r - start).floor_mod(16) { step.can_leave(r) }
+  } by {
+    prove step.distance(choice) is some(bytes) and bytes.floor_mod(16) == r
   }
 }
 

@@ -35,6 +35,14 @@ pub spec fn Remainders.allows_sums(self, left: Remainders, right: Remainders) ->
   }
 }
 
+pub spec fn Remainders.has_only_sums(self, left: Remainders, right: Remainders) -> Bool {
+  every r in 0..modulus {
+    if @has(r) {
+      any d in 0..modulus { right.has(d) and left.allows(r - d) }
+    }
+  }
+}
+
 pub fn Remainders.is_empty(self) -> Bool { @bits == 0 }
 
 pub fn exactly(number: Int) -> Remainders {
@@ -63,6 +71,7 @@ fn Remainders.rotated(self, distance: Int) -> Remainders {
 // Where an address can be after it moves by any one of the distances.
 pub fn Remainders.plus(self, distances: Remainders) -> Remainders {
   claim result.allows_sums(self, distances)
+  claim result.has_only_sums(self, distances)
   claim every address: Int {
     every distance: Int {
       if @allows(address) and distances.allows(distance) { result.allows(address + distance) }
@@ -77,7 +86,11 @@ pub fn Remainders.plus(self, distances: Remainders) -> Remainders {
       }
     }
 
+    invariant sums.has_only_sums(self, distances)
+    invariant left & ~distances.bits == 0
+
     lowest = left.trailing_zeros()
+    prove distances.has(lowest) by bits
     prove every d in 0..16 {
       if ((left & (left - 1)) >> d) & 1 == 0 { d == lowest or (left >> d) & 1 == 0 }
     } by bits
@@ -96,10 +109,21 @@ pub fn strides(stride: Int, count: Int?) -> Remainders {
     if count is none or count is some(n) and 0 <= index < n { result.allows(index * stride) }
   }
 
+  claim every r in 0..16 {
+    if result.allows(r) {
+      any index in 0..min(count else 16, 16) { (index * stride).floor_mod(16) == r }
+    }
+  }
+
   // The remainders repeat after 16 elements.
   var offsets = empty
   for index in 0..min(count else modulus, modulus) {
     invariant every done in 0..index { offsets.allows(done * stride) }
+    invariant every r in 0..16 {
+      if offsets.allows(r) {
+        any done in 0..index { (done * stride).floor_mod(16) == r }
+      }
+    }
 
     proof product_remainder(index, stride)
     offsets = offsets.union(exactly(index * stride.floor_mod(modulus)))
