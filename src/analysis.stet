@@ -1,8 +1,9 @@
 // Finds where each access can be, and judges it.
 import ./causes { Explanation }
-import ./equations { Equations }
-import ./flow { Access }
+import ./equations
+import ./flow { Access, Flow }
 import ./lowering { Program }
+import ./paths { Path }
 import ./remainders { Remainders }
 import ./syntax { Mistake }
 import ./verdict { Verdict }
@@ -16,13 +17,41 @@ pub data Finding {
   explanation: Explanation = Explanation {},
 }
 
+// Whether the finding is true of an address that its access gets.
+pub spec fn Finding.is_true_of(self, address: Int) -> Bool {
+  @addresses.allows(address) and match @verdict {
+    :safe => address.floor_mod(@access.width) == 0
+    :misaligned => address.floor_mod(@access.width) != 0
+    :uncertain => true
+  }
+}
+
+pub spec fn Finding.is_true_in(self, graph: Flow) -> Bool {
+  every path: Path {
+    if path.is_in(graph) {
+      every visit in path.visits {
+        if visit.node == @access.address { @is_true_of(visit.address) }
+      }
+    }
+  }
+}
+
 // Returns a finding for each access, in the same order.
 pub fn analyze(program: Program, cause_limit: Int) -> List<Finding> {
+  claim if succeeds {
+    result.map(finding => finding.access) == program.graph.accesses
+  }
+
+  claim if succeeds {
+    every finding in result { finding.is_true_in(program.graph) }
+  }
+
   graph = program.graph
-  rules = Equations.new(graph)
-  cells = rules.solve(graph.steps.map(step => step.distances()))
+  cells = equations.solve(graph)
   var findings = List<Finding>()
   for access in graph.accesses {
+    invariant every finding in findings { finding.is_judged_by(cells) }
+
     addresses = cells[equations.address_cell(access.address)]
 
     // With no address at all, it would be safe for no better reason than that nothing is known.
@@ -34,10 +63,41 @@ pub fn analyze(program: Program, cause_limit: Int) -> List<Finding> {
     findings.filter_map(finding => if finding.verdict is :safe { none } else { finding.access })
   var explanations = causes.explain(graph, program.types, cells, problems, cause_limit)
   for edit finding in reverse findings {
+    invariant every each_one in findings { each_one.is_judged_by(cells) }
+
     if finding.verdict is not :safe {
       finding.explanation = explanations.pop() else panic("each problem has an explanation")
     }
   }
 
+  prove every finding in findings { finding.is_true_in(graph) } by {
+    judgment_is_true(finding, graph, cells)
+  }
+
   findings
+}
+
+spec fn Finding.is_judged_by(self, cells: [Remainders]) -> Bool {
+  cells.get(2 * @access.address) == @addresses and every r in 0..16 {
+    if @addresses.allows(r) { @is_true_of(r) }
+  }
+}
+
+proof fn judgment_is_true(finding: Finding, graph: Flow, cells: [Remainders]) {
+  require finding.is_judged_by(cells), equations.allow_every_path(cells, graph)
+  claim finding.is_true_in(graph)
+
+  prove every path: Path {
+    if path.is_in(graph) {
+      every visit in path.visits {
+        if visit.node == finding.access.address { finding.is_true_of(visit.address) }
+      }
+    }
+  } by {
+    prove every visit in path.visits {
+      if visit.node == finding.access.address { finding.is_true_of(visit.address) }
+    } by {
+      prove finding.is_true_of(visit.address.floor_mod(16))
+    }
+  }
 }

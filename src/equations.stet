@@ -3,8 +3,11 @@
 // - how far a step can move a pointer
 // - a summary: how far a node's pointer can move before its routine returns it. For a parameter,
 //   that serves all of the routine's callers, so a routine is never analyzed once for each call.
+part proofs/equations
+
 import graph
-import ./flow { Flow, Node }
+import ./flow { Flow, Link, Node }
+import ./paths { Path, Visit }
 import ./remainders { Remainders }
 import ./solver { Cell, Rule, System }
 
@@ -34,10 +37,47 @@ pub fn can_return(cells: [Remainders], node: Node) -> Bool {
 // Nothing leads to the root, so its cell always holds just 0.
 const zero = address_cell(flow.root)
 
+// The cell that says how far a link moves a pointer.
+spec fn distance_cell(program: Flow, link: Link) -> Int {
+  match link.passage {
+    :join | :argument(_) => 0
+    :move(step) => 2 * program.node_count + step
+    :through(_, parameter) => 2 * parameter + 1
+  }
+}
+
+spec fn has_rule(rules: [Rule], target: Int, left: Int, right: Int) -> Bool {
+  any rule in rules {
+    rule.target == target and rule.left == left and rule.right == right
+  }
+}
+
+spec fn has_rules_for(rules: [Rule], program: Flow, link: Link) -> Bool {
+  distance = distance_cell(program, link)
+  has_rule(rules, 2 * link.to, 2 * link.from, distance)
+    and (link.passage is :argument(_)
+      or has_rule(rules, 2 * link.from + 1, 2 * link.to + 1, distance))
+}
+
+// Whether these are the equations of the graph, with none left out.
+pub spec fn Equations.cover(self, program: Flow) -> Bool {
+  @first_step_cell == 2 * program.node_count
+    and @zero_cells.size == @first_step_cell
+    and @zero_cells.get(0) == true
+    and (every routine in program.routines {
+      if routine.exit is some(exit) { @zero_cells.get(2 * exit + 1) == true }
+    })
+    and every link in program.links { has_rules_for(@system.rules, program, link) }
+}
+
 pub fn Equations.new(program: Flow) -> Equations {
+  claim result.cover(program)
+
   first_step_cell = address_cell(program.node_count)
   var rules = List<Rule>(), link_numbers = List<u32>()
   for number, link in program.links {
+    invariant every done in program.links[..number] { has_rules_for(rules, program, done) }
+
     distance = match link.passage {
       :join | :argument(_) => zero
       :move(step) => first_step_cell + step
@@ -76,10 +116,52 @@ pub fn Equations.new(program: Flow) -> Equations {
   Equations { system, link_numbers, first_step_cell, makers, zero_cells }
 }
 
+pub spec fn Equations.are_met(self, distances: [Remainders], cells: [Remainders]) -> Bool {
+  cells.size == @zero_cells.size + distances.size
+    and (every cell, is_zero in @zero_cells {
+      if is_zero { cells[cell].allows(0) }
+    })
+    and (every step, distance in distances { cells[@zero_cells.size + step].includes(distance) })
+    and every rule in @system.rules { solver.is_satisfied(rule, cells) }
+}
+
 // Solves them, given the distances by which each step can move a pointer.
 pub fn Equations.solve(self, distances: [Remainders]) -> List<Remainders> {
+  claim @are_met(distances, result)
+
   var seeds =
     @zero_cells.map(is_zero => if is_zero { remainders.exactly(0) } else { remainders.empty })
   seeds.extend(distances)
   @system.solve(seeds)
+}
+
+// Finds where each node can point, and each summary.
+pub fn solve(program: Flow) -> List<Remainders> {
+  claim allow_every_path(result, program)
+
+  distances = program.steps.map(step => step.distances())
+  rules = Equations.new(program)
+  cells = rules.solve(distances)
+  prove is_closed(program, cells) by { solution_is_closed(program, rules, distances, cells) }
+  prove every path: Path {
+    if path.is_in(program) {
+      every visit in path.visits { is_allowed(visit, cells) }
+    }
+  } by {
+    no_path_escapes(program, cells, path.visits, path.visits.size)
+  }
+
+  cells
+}
+
+pub spec fn allow_every_path(cells: [Remainders], program: Flow) -> Bool {
+  every path: Path {
+    if path.is_in(program) {
+      every visit in path.visits { is_allowed(visit, cells) }
+    }
+  }
+}
+
+spec fn is_allowed(visit: Visit, cells: [Remainders]) -> Bool {
+  cells.get(2 * visit.node) is some(addresses) and addresses.allows(visit.address)
 }

@@ -97,7 +97,7 @@ spec fn includes(cells: [Remainders], others: [Remainders]) -> Bool {
   cells.size == others.size and every cell in 0..cells.size { cells[cell].includes(others[cell]) }
 }
 
-spec fn is_satisfied(rule: Rule, cells: [Remainders]) -> Bool {
+pub spec fn is_satisfied(rule: Rule, cells: [Remainders]) -> Bool {
   rule.target < cells.size
     and rule.left < cells.size
     and rule.right < cells.size

@@ -1,0 +1,71 @@
+// What a flow graph means: the paths that a pointer can take through it, with whole addresses and
+// real calls and returns. It's only for proofs, and knows nothing of remainders or summaries.
+import ./flow { Flow, Link, Node }
+import ./layout { TypeId }
+import ./syntax { Name }
+
+// A pointer comes to `node` by link number `link`, and then holds `address`. If that link is a
+// step, `choice` is the index that it takes. `call` is the position of the visit at which the
+// pointer was passed to the routine that it's in, or 0 if it's in no call.
+pub spec data Visit { node: Node, address: Int, link: u32, choice: Choice, call: Int }
+
+// Any Int that code could hold. An address has no such limit.
+pub data Choice { index: Int }
+
+pub spec data Path { visits: [Visit] }
+
+// Whether the visit at this position can come after the ones before it.
+pub spec fn can_follow(program: Flow, visits: [Visit], at: Int) -> Bool {
+  visit = visits.get(at) else return false
+  if at == 0 {
+    return visit.node == flow.root and visit.address == 0 and visit.call == 0
+  }
+
+  before = visits[at - 1]
+  link = program.links.get(visit.link) else return false
+  moved = visit.address - before.address
+  visit.node == link.to and match link.passage {
+    :join => before.node == link.from and moved == 0 and visit.call == before.call
+    :move(number) => before.node == link.from
+      and program.steps.get(number) is some(step)
+      and step.distance(visit.choice.index) == moved
+      and visit.call == before.call
+    :argument(_) => before.node == link.from and moved == 0 and visit.call == at
+    // The routine returns the pointer to the call that passed it.
+    :through(number, parameter) => program.routines.get(number) is some(routine)
+      and routine.exit == before.node
+      and 0 < before.call < at
+      and visits[before.call].node == parameter
+      and visits[before.call - 1].node == link.from
+      and moved == 0
+      and visit.call == visits[before.call - 1].call
+  }
+}
+
+pub spec fn Path.is_in(self, program: Flow) -> Bool {
+  every at in 0..@visits.size { can_follow(program, @visits, at) }
+}
+
+// An example, which shows that the claims about paths aren't empty. A pointer comes from outside at
+// address 12, and is passed to a routine that returns the field at offset 3.
+pub proof fn a_call_is_a_path(program: Flow, name: Name, record: TypeId) {
+  require program.steps == [:assumed(name, none), :field(record, name, 3)]
+  require program.routines.size == 1, program.routines[0].exit == 3
+  require program.links == [
+    Link { from: 0, to: 1, passage: :move(0), at: 0 },
+    Link { from: 1, to: 2, passage: :argument(0), at: 0 },
+    Link { from: 2, to: 3, passage: :move(1), at: 0 },
+    Link { from: 1, to: 4, passage: :through(0, 2), at: 0 },
+  ]
+
+  spec choice = Choice { index: 12 }
+  spec visits = [
+    Visit { node: 0, address: 0, link: 0, choice, call: 0 },
+    Visit { node: 1, address: 12, link: 0, choice, call: 0 },
+    Visit { node: 2, address: 12, link: 1, choice, call: 2 },
+    Visit { node: 3, address: 15, link: 2, choice, call: 2 },
+    Visit { node: 4, address: 15, link: 3, choice, call: 0 },
+  ]
+
+  claim Path { visits }.is_in(program)
+}

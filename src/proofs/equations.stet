@@ -1,0 +1,133 @@
+// Why a solution of the equations allows every address on every path.
+part of equations
+
+spec fn holds(cells: [Remainders], cell: Int, number: Int) -> Bool {
+  cells.get(cell) is some(numbers) and numbers.allows(number)
+}
+
+spec fn adds_up(cells: [Remainders], target: Int, left: Int, right: Int) -> Bool {
+  0 <= target < cells.size
+    and 0 <= left < cells.size
+    and 0 <= right < cells.size
+    and cells[target].allows_sums(cells[left], cells[right])
+}
+
+spec fn is_followed(program: Flow, cells: [Remainders], link: Link) -> Bool {
+  distance = distance_cell(program, link)
+  adds_up(cells, 2 * link.to, 2 * link.from, distance)
+    and (link.passage is :argument(_)
+      or adds_up(cells, 2 * link.from + 1, 2 * link.to + 1, distance))
+}
+
+spec fn holds_distances(cells: [Remainders], cell: Int, step: flow.Step) -> Bool {
+  every choice: Int {
+    if step.distance(choice) is some(bytes) { holds(cells, cell, bytes) }
+  }
+}
+
+spec fn is_closed(program: Flow, cells: [Remainders]) -> Bool {
+  holds(cells, 0, 0)
+    and (every routine in program.routines {
+      if routine.exit is some(exit) { holds(cells, 2 * exit + 1, 0) }
+    })
+    and (every number, step in program.steps {
+      holds_distances(cells, 2 * program.node_count + number, step)
+    })
+    and every link in program.links { is_followed(program, cells, link) }
+}
+
+proof fn solution_is_closed(
+  program: Flow,
+  rules: Equations,
+  distances: [Remainders],
+  cells: [Remainders],
+) {
+  require rules.cover(program), rules.are_met(distances, cells)
+  require distances.size == program.steps.size
+  require every number, step in program.steps { holds_distances(distances, number, step) }
+  claim is_closed(program, cells)
+}
+
+proof fn add(cells: [Remainders], target: Int, left: Int, right: Int, a: Int, b: Int) {
+  require adds_up(cells, target, left, right), holds(cells, left, a), holds(cells, right, b)
+  claim holds(cells, target, a + b)
+}
+
+// Whatever can still happen to the pointer before its routine returns it, the summary of the
+// parameter that it came in by has the whole distance.
+spec fn is_summed_up(cells: [Remainders], visits: [Visit], at: Int) -> Bool {
+  visit = visits.get(at) else return false
+  start = visits.get(visit.call) else return false
+  visit.call <= at
+    and (visit.call == 0 or visits[visit.call - 1].address == start.address)
+    and every rest in 0..16 {
+      if holds(cells, 2 * visit.node + 1, rest) {
+        holds(cells, 2 * start.node + 1, visit.address - start.address + rest)
+      }
+    }
+}
+
+proof fn no_path_escapes(program: Flow, cells: [Remainders], visits: [Visit], length: Int) {
+  require is_closed(program, cells), 0 <= length <= visits.size
+  require every at in 0..visits.size { paths.can_follow(program, visits, at) }
+  claim every at in 0..length {
+    is_allowed(visits[at], cells) and is_summed_up(cells, visits, at)
+  }
+
+  if length > 0 {
+    no_path_escapes(program, cells, visits, length - 1)
+    next_visit(program, cells, visits, length - 1)
+  }
+}
+
+proof fn next_visit(program: Flow, cells: [Remainders], visits: [Visit], at: Int) {
+  require is_closed(program, cells), 0 <= at < visits.size, paths.can_follow(program, visits, at)
+  require every done in 0..at {
+    is_allowed(visits[done], cells) and is_summed_up(cells, visits, done)
+  }
+
+  claim is_allowed(visits[at], cells) and is_summed_up(cells, visits, at)
+
+  if at > 0 {
+    link = program.links[visits[at].link]
+    prove is_followed(program, cells, link)
+    prove is_allowed(visits[at - 1], cells) and is_summed_up(cells, visits, at - 1)
+    match link.passage {
+      :join => go_on(cells, visits, at - 1, at, 0)
+      :move(step) => {
+        prove holds_distances(cells, distance_cell(program, link), program.steps[step])
+        go_on(cells, visits, at - 1, at, distance_cell(program, link))
+      }
+      :argument(_) => add(cells, 2 * link.to, 2 * link.from, 0, visits[at].address, 0)
+      // To the caller, the whole call is one step, whose distance is in the parameter's summary.
+      :through(_, parameter) => {
+        prove holds(cells, 2 * visits[at - 1].node + 1, 0)
+        go_on(cells, visits, visits[at - 1].call - 1, at, 2 * parameter + 1)
+      }
+    }
+  }
+}
+
+// A pointer goes from one visit to a later one of the same call, by a distance that's in `cell`.
+proof fn go_on(cells: [Remainders], visits: [Visit], from: Int, to: Int, cell: Int) {
+  require 0 <= from < to < visits.size, visits[to].call == visits[from].call
+  require is_allowed(visits[from], cells), is_summed_up(cells, visits, from)
+  require holds(cells, cell, visits[to].address - visits[from].address)
+  require adds_up(cells, 2 * visits[to].node, 2 * visits[from].node, cell)
+  require adds_up(cells, 2 * visits[from].node + 1, 2 * visits[to].node + 1, cell)
+  claim is_allowed(visits[to], cells) and is_summed_up(cells, visits, to)
+
+  before = visits[from]
+  after = visits[to]
+  start = visits[after.call]
+  moved = after.address - before.address
+  add(cells, 2 * after.node, 2 * before.node, cell, before.address, moved)
+  prove every rest in 0..16 {
+    if holds(cells, 2 * after.node + 1, rest) {
+      holds(cells, 2 * start.node + 1, after.address - start.address + rest)
+    }
+  } by {
+    add(cells, 2 * before.node + 1, 2 * after.node + 1, cell, rest, moved)
+    prove holds(cells, 2 * before.node + 1, (rest + moved).floor_mod(16))
+  }
+}
