@@ -14,6 +14,14 @@ data Value {
 fn Lowering.access(edit self, direction: Direction, place: Value) {
   from place
 
+  // An access is as wide as the type that's there.
+  claim if succeeds {
+    @graph.accesses.last() is some(added)
+      and added.address == place.node
+      and added.direction == direction
+      and added.width == @types.measure(place.target)?.size
+  }
+
   if not place.is_place {
     fail place.mistake("is a pointer, so put * before it, or name a field")
   }
@@ -149,6 +157,14 @@ fn Lowering.operate(edit self, take value: Value, operation: Operation) -> Value
 fn Lowering.field(edit self, value: Value, name: Name) -> Value {
   from value, self
 
+  // The pointer moves by the offset that the layout gave the field.
+  claim if succeeds {
+    @types.kinds[value.target] is :record(number)
+      and @types.records[number].fields.get(name.text) is some(field)
+      and @graph.last_move(value.node, result.node)?.distance(0) == field.offset
+      and result.target == field.held
+  }
+
   record = value.target
   :record(number) = @types.kinds[record] else fail value.mistake("has no fields")
   field = @types.records[number].fields.get(name.text)
@@ -167,6 +183,9 @@ fn Lowering.array_element(
   at: Size,
 ) -> Value {
   from array
+  claim if succeeds {
+    @moves_by_elements(array.node, result.node, element, count, index)
+  }
 
   if index is some(n) and (n < 0 or count is some(limit) and n >= limit) {
     fail array.mistake("has no element {n}")
@@ -177,12 +196,34 @@ fn Lowering.array_element(
 
 fn Lowering.stepped(edit self, pointer: Value, index: Int?, at: Size) -> Value {
   from pointer
+  claim if succeeds {
+    @moves_by_elements(pointer.node, result.node, pointer.target, none, index)
+  }
 
   if @types.kinds[pointer.target] is :array(_, none) {
     fail pointer.mistake("points to an open array, which has no size to step by")
   }
 
   Value { ..pointer, node: @move_by_elements(pointer.node, pointer.target, none, index, at) }
+}
+
+// Whether the latest link moves the pointer by the element's whole size: `index` times, or with no
+// index, to every one of the array's elements.
+spec fn Lowering.moves_by_elements(
+  self,
+  from: Node,
+  to: Node,
+  element: TypeId,
+  count: Int?,
+  index: Int?,
+) -> Bool {
+  step = @graph.last_move(from, to) else return false
+  stride = @types.measure(element)?.size else return false
+  every choice: Int {
+    is_inside = count is none or count is some(limit) and 0 <= choice < limit
+    step.distance(choice)
+      == if index is some(n) { n * stride } else if is_inside { choice * stride } else { none }
+  }
 }
 
 fn Lowering.move_by_elements(

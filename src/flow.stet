@@ -137,9 +137,17 @@ pub fn Flow.link(edit self, from: Node, to: Node, passage: Passage, at: Size) {
   @links.push(Link { from, to, passage, at, in_loop: @current_loop })
 }
 
+// The step of the latest link, if that's a move between these nodes.
+pub spec fn Flow.last_move(self, from: Node, to: Node) -> Step? {
+  link = try @links.last()
+  :move(number) = link.passage else return none
+  if link.from == from and link.to == to { @steps.get(number) } else { none }
+}
+
 // Returns a new node for where a pointer is after the step.
 pub fn Flow.move(edit self, from: Node, step: Step, at: Size) -> Node {
   from step
+  claim result == old @node_count and @last_move(from, result) == step
 
   to = @new_node()
   @link(from, to, :move(u32(@steps.size)), at)
