@@ -6,7 +6,7 @@ import ./flow { Link, Step }
 import ./layout { TypeId, Types }
 import ./lowering { Program }
 import ./syntax
-import ./verdict { Verdict }
+import ./verdict { Piece, Verdict }
 
 // Lists each record's size, and where its fields are.
 pub fn layouts(types: Types) -> Text {
@@ -27,6 +27,11 @@ pub data Report { program: read Program, file_name: Str, lines: scan.LineIndex }
 
 // The first line begins as a compiler's message does, so that an editor can jump to it.
 pub fn Report.add_finding(self, edit out: Text, finding: Finding) {
+  claim out.starts_with(
+    old out + "{@file_name}:{@lines.line_at(finding.access.at)}: {finding.verdict.name}: "
+  )
+  claim if finding.verdict is not :safe { out.ends_with(suggestion(finding)) }
+
   access = finding.access
   out.add("{@file_name}:{@lines.line_at(access.at)}: {finding.verdict.name}: ")
   out.add("{access.direction.name} {syntax.on_one_line(access.text)} ({whereabouts(finding)})\n")
@@ -41,9 +46,42 @@ pub fn Report.add_finding(self, edit out: Text, finding: Finding) {
     out.add("  there are more causes, which --causes can show\n")
   }
 
+  out.add(suggestion(finding))
+}
+
+fn suggestion(finding: Finding) -> Text {
+  claim any pieces: List<Piece> {
+    verdict.can_replace(pieces, finding.addresses, finding.access.width)
+      and result
+        == "  instead: {finding.access.direction.name} ".bytes + spelled(pieces) + "\n".bytes
+  }
+
+  access = finding.access
   pieces = verdict.split(finding.addresses, access.width)
-    .map(piece => "u{piece.width * 8} at +{piece.offset}")
-  out.add("  instead: {access.direction.name} {pieces.join(", ")}\n")
+  var line = "  instead: {access.direction.name} "
+  for number, piece in pieces {
+    invariant line == "  instead: {access.direction.name} ".bytes + spelled(pieces[..number])
+
+    if number > 0 { line.add(", ") }
+    line.add("u{piece.width * 8} at +{piece.offset}")
+  }
+
+  line + "\n"
+}
+
+// Each piece is named by the number type of its width, and by its offset in bytes.
+spec fn spelled(pieces: [Piece]) -> [u8] {
+  last = pieces.last() else return []
+  name = match last.width {
+    1 => "u8"
+    2 => "u16"
+    4 => "u32"
+    8 => "u64"
+    else => "u128"
+  }
+
+  before = if pieces.size == 1 { [] } else { spelled(pieces[..pieces.size - 1]) + ", ".bytes }
+  before + name.bytes + " at +".bytes + signed_decimal(last.offset)
 }
 
 fn Report.step_text(self, step: Step) -> Text {

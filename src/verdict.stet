@@ -34,14 +34,16 @@ pub data Piece { offset: Int, width: Width }
 
 spec fn Piece.covers(self, byte: Int) -> Bool { @offset <= byte < @offset + @width }
 
+// Each of the original bytes is in exactly one piece, no other byte is in any, and each is aligned.
+pub spec fn can_replace(pieces: [Piece], addresses: Remainders, width: Width) -> Bool {
+  (every byte: Int {
+    pieces.count(piece => piece.covers(byte)) == if 0 <= byte < width { 1 } else { 0 }
+  }) and every piece in pieces { is_aligned(piece, addresses) }
+}
+
 // Splits an access into the fewest pieces that are aligned at all of the addresses.
 pub fn split(addresses: Remainders, width: Width) -> List<Piece> {
-  // Each of the original bytes is in exactly one piece, and no other byte is in any.
-  claim every byte: Int {
-    result.count(piece => piece.covers(byte)) == if 0 <= byte < width { 1 } else { 0 }
-  }
-
-  claim every piece in result { is_aligned(piece, addresses) }
+  claim can_replace(result, addresses, width)
 
   var pieces = List<Piece>(), offset = 0
   while offset < width {
