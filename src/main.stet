@@ -6,6 +6,7 @@ import scan
 import ./analysis
 import ./lowering
 import ./parser
+import ./paths
 import ./report
 
 const exit_problems = u8(1)
@@ -27,6 +28,13 @@ Options is cli.Cli { file as "FILE", problems as "-p --problems" }
 data Outcome { output: Text, exit_code: u8 = 0 }
 
 fn run(source: Str, file_name: Str, options: Options) -> Outcome {
+  // A build that goes by the exit code never lets through an access that can fault.
+  claim if succeeds and not options.layout and result.exit_code == 0 {
+    parser.parse(source) returns parsed
+      and lowering.lower(parsed) returns lowered
+      and every access in lowered.graph.accesses { paths.never_faults(access, lowered.graph) }
+  }
+
   description = parser.parse(source)
   program = lowering.lower(description)
   if options.layout { return Outcome { output: report.layouts(program.types) } }
@@ -34,7 +42,9 @@ fn run(source: Str, file_name: Str, options: Options) -> Outcome {
   findings = analysis.analyze(program, options.causes)
   writer = report.Report { program, file_name, lines: scan.LineIndex.new(source) }
   var outcome = Outcome { output: "" }
-  for finding in findings {
+  for number, finding in findings {
+    invariant (outcome.exit_code == 0) == findings[..number].all(done => done.verdict is :safe)
+
     is_problem = finding.verdict is not :safe
     if is_problem { outcome.exit_code = exit_problems }
     if is_problem or not options.problems { writer.add_finding(edit outcome.output, finding) }

@@ -1,6 +1,6 @@
 // What a flow graph means: the paths that a pointer can take through it, with whole addresses and
 // real calls and returns. It's only for proofs, and knows nothing of remainders or summaries.
-import ./flow { Flow, Link, Node }
+import ./flow { Access, Flow, Link, Node }
 import ./layout { TypeId }
 import ./syntax { Name }
 
@@ -44,6 +44,16 @@ pub spec fn can_follow(program: Flow, visits: [Visit], at: Int) -> Bool {
 
 pub spec fn Path.is_in(self, program: Flow) -> Bool {
   every at in 0..@visits.size { can_follow(program, @visits, at) }
+}
+
+pub spec fn never_faults(access: Access, program: Flow) -> Bool {
+  every path: Path {
+    if path.is_in(program) {
+      every visit in path.visits {
+        if visit.node == access.address { visit.address.floor_mod(access.width) == 0 }
+      }
+    }
+  }
 }
 
 // An example, which shows that the claims about paths aren't empty. A pointer comes from outside at
