@@ -43,6 +43,30 @@ pub spec fn Remainders.has_only_sums(self, left: Remainders, right: Remainders) 
   }
 }
 
+pub proof fn sums_are_included(
+  sums: Remainders,
+  left: Remainders,
+  right: Remainders,
+  bound: Remainders,
+  larger_left: Remainders,
+  larger_right: Remainders,
+) {
+  require sums.has_only_sums(left, right), bound.allows_sums(larger_left, larger_right)
+  require larger_left.includes(left), larger_right.includes(right)
+  claim bound.includes(sums)
+
+  prove every r in 0..16 {
+    if sums.has(r) { bound.has(r) }
+  } by {
+    prove every d in 0..16 {
+      if right.has(d) and left.allows(r - d) { bound.has(r) }
+    } by {
+      spec a = (r - d).floor_mod(16)
+      prove larger_left.has(a) and larger_right.has(d) and (a + d) % 16 == r
+    }
+  }
+}
+
 pub fn Remainders.is_empty(self) -> Bool { @bits == 0 }
 
 pub fn exactly(number: Int) -> Remainders {

@@ -33,11 +33,13 @@ pub fn System.rules_reading(self, cell: Cell) -> [u32] { @readers.successors(cel
 pub fn System.solve(self, seeds: [Remainders]) -> List<Remainders> {
   claim includes(result, seeds)
   claim every rule in @rules { is_satisfied(rule, result) }
+  claim is_within_every_solution(result, @rules, seeds)
   claim terminates
 
   var cells = copy seeds, changed = List<Cell>()
   loop {
     invariant includes(cells, seeds) and changed.is_empty()
+    invariant is_within_every_solution(cells, @rules, seeds)
     decreases room(cells)
 
     // The first sweep starts the work, and the second finds that none is left. So the answer
@@ -45,6 +47,7 @@ pub fn System.solve(self, seeds: [Remainders]) -> List<Remainders> {
     spec room_before = room(cells)
     for number, rule in @rules {
       invariant room(cells) + changed.size <= room_before
+      invariant is_within_every_solution(cells, @rules, seeds)
       invariant if changed.is_empty() {
         every done in @rules[..number] { is_satisfied(done, cells) }
       }
@@ -55,6 +58,7 @@ pub fn System.solve(self, seeds: [Remainders]) -> List<Remainders> {
     if changed.is_empty() { return cells }
 
     while changed.pop() is some(cell) {
+      invariant is_within_every_solution(cells, @rules, seeds)
       decreases room(cells) + changed.size
 
       @revisit_readers(cell, edit cells, edit changed)
@@ -71,8 +75,15 @@ fn System.revisit_readers(
   claim includes(cells, old cells)
   claim room(cells) + changed.size <= room(old cells) + old changed.size
   claim changed.size >= old changed.size
+  claim every bound: List<Remainders> {
+    if satisfies_all(bound, @rules) and includes(bound, old cells) { includes(bound, cells) }
+  }
 
   for number in @rules_reading(cell) {
+    invariant every bound: List<Remainders> {
+      if satisfies_all(bound, @rules) and includes(bound, old cells) { includes(bound, cells) }
+    }
+
     rule = @rules[number]
     if apply(rule, edit cells) { changed.push(rule.target) }
   }
@@ -87,7 +98,25 @@ fn apply(rule: Rule, edit cells: List<Remainders>) -> Bool {
     cells == old cells and is_satisfied(rule, cells)
   }
 
-  grown = cells[rule.target].union(cells[rule.left].plus(cells[rule.right]))
+  claim every bound: List<Remainders> {
+    if is_satisfied(rule, bound) and includes(bound, old cells) { includes(bound, cells) }
+  }
+
+  sums = cells[rule.left].plus(cells[rule.right])
+  prove every bound: List<Remainders> {
+    if is_satisfied(rule, bound) and includes(bound, cells) { bound[rule.target].includes(sums) }
+  } by {
+    remainders.sums_are_included(
+      sums,
+      cells[rule.left],
+      cells[rule.right],
+      bound[rule.target],
+      bound[rule.left],
+      bound[rule.right],
+    )
+  }
+
+  grown = cells[rule.target].union(sums)
   if grown == cells[rule.target] { return false }
   cells[rule.target] = grown
   true
@@ -102,6 +131,17 @@ pub spec fn is_satisfied(rule: Rule, cells: [Remainders]) -> Bool {
     and rule.left < cells.size
     and rule.right < cells.size
     and cells[rule.target].allows_sums(cells[rule.left], cells[rule.right])
+}
+
+spec fn satisfies_all(cells: [Remainders], rules: [Rule]) -> Bool {
+  every rule in rules { is_satisfied(rule, cells) }
+}
+
+// Whether the cells hold only remainders that the seeds and the rules force on them.
+spec fn is_within_every_solution(cells: [Remainders], rules: [Rule], seeds: [Remainders]) -> Bool {
+  every bound: List<Remainders> {
+    if satisfies_all(bound, rules) and includes(bound, seeds) { includes(bound, cells) }
+  }
 }
 
 // This shrinks whenever a cell gains a remainder.
