@@ -46,6 +46,14 @@ pub fn analyze(program: Program, cause_limit: Int) -> List<Finding> {
     every finding in result { finding.is_true_in(program.graph) }
   }
 
+  // Calling everything uncertain would be true too, so the verdict has to be the remainders' own.
+  claim if succeeds {
+    every finding in result {
+      not finding.addresses.is_empty()
+        and finding.verdict == verdict.judge(finding.addresses, finding.access.width)
+    }
+  }
+
   graph = program.graph
   cells = equations.solve(graph)
   var findings = List<Finding>()
