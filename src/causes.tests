@@ -547,3 +547,71 @@ test "a safe branch changes nothing for two variables that meet in a loop" {
     """)
     == "value"
 }
+
+const blocks = `record R5 { a: [u8; 5] }  record R6 { a: [u8; 6] }  record R7 { a: [u8; 7] }`
+
+// The causes of an access after these lines, which move a pointer to bytes from `start` mod 8.
+fn blamed_after(start: Int, body: Str, bits: Int, routines: Str = "", limit: Int = 5) -> Text {
+  entry = "entry e(p: *u8 at {start} mod 8) \{ {body} read *(p as *u{bits}) }"
+  blamed("{blocks} {routines} {entry}", limit)
+}
+
+test "a loop or a recursion isn't taken apart by its number of rounds" {
+  expect blamed_after(3, `loop { p += 2 } p = p as *R6 + 3 as *u8`, 32) == "p 3x6 2x1"
+
+  walk = `routine walk(p: *u8) -> *u8 { p += 1  if { p = walk(p) } return p }`
+  expect blamed_after(2, `p = walk(p) + 3`, 16, walk) == "3x1 1x1"
+}
+
+test "a recursion's steps aren't blamed if every round adds an aligned distance" {
+  walk = `
+    routine walk(p: *u8) -> *u8 { p += 6  if { p = walk(p) } return p + 6 as *R6 + 2 as *u8 }
+    `
+  expect blamed_after(4, `p = walk(p)`, 64, walk) == "p"
+}
+
+test "a stride is blamed alone in a helper that loops or recurses, if its first record works" {
+  recurses = `
+    routine one(p: *u8) -> *u8 { return p + 1 }
+    routine next(p: *u8) -> *u8 { return one(p) as *R7 + 2 as *u8 + 3 }
+    routine walk(p: *u8) -> *u8 { p = next(p)  if { p = walk(p) } return p }
+    `
+  expect blamed_after(4, `p = walk(p + 3) + 1`, 32, recurses) == "2x7"
+
+  loops =
+    `routine walk(p: *u8) -> *u8 { loop { read *(p as *u32)  p = p as *R5 + 2 as *u8 } return p }`
+  expect blamed_after(3, `p = walk(p) as *R7 + 3 as *u8`, 32, loops) == "2x5"
+}
+
+test "a low limit doesn't change which arrays are tried at their first record" {
+  helpers_over_records = `
+    routine inner(p: *u8) -> *u8 { return p as *R5 + 3 as *u8 + 2 }
+    routine outer(p: *u8) -> *u8 { return inner(p) as *R7 + 3 as *u8 }
+    `
+  body = `p = outer(p as *R6 + 1 as *u8) + 6`
+  expect blamed_after(7, body, 32, helpers_over_records, limit: each(1, 5)) == "3x7"
+}
+
+test "the report says that there are more causes just when the limit hides some" {
+  expect blamed_after(1, `if { read *(p as *u16)  p += 7 }`, 16, limit: 1) == "p"
+
+  branch = `p += 6  if { p = p as *R7 + 3 as *u8 } p = p as *R7 + 1 as *u8`
+  expect blamed_after(7, branch, 32) == "6x1 p"
+  expect blamed_after(7, branch, 32, limit: 1) == "6x1 …"
+
+  skip = `routine skip(p: *u8) -> *u8 { loop { p += 2  break } return p }`
+  expect blamed_after(1, `p = skip(p)`, 64, skip) == "p 2x1"
+  expect blamed_after(1, `p = skip(p)`, 64, skip, limit: 1) == "p …"
+}
+
+test "whatever the limit, it shows some of the same causes, and says if it hides any" (seed: u32) {
+  set_time_limit(120s)
+  program = Callers.new(seed, each(callers.Strides.all))
+  all = blamed_on(program)
+  for limit in 1..=3 {
+    words = blamed(program.source(), limit).words().map(word => "{word}")
+    shown = Set.of(words.filter(word => word != "…"))
+    expect all.has_all(shown) and shown.size >= min(limit, all.size)
+    if shown != all { expect words.has("…") }
+  }
+}

@@ -93,3 +93,12 @@ test "a loop's links don't grow as its variables times its breaks" {
   description = parser.parse(source)
   expect lower(description).graph.links.size < 10 * 200
 }
+
+test "each routine's body is its own range of the links" {
+  description = parser.parse(`routine f(p: *u8) { p += 1 } entry e(p: *u8) { f(p) }`)
+  graph = lower(description).graph
+  [first, second] = graph.routines else panic("there are two routines")
+  expect graph.links[..first.first_link].all(link => link.from == flow.root)
+  expect first.end_link == first.first_link + 1 and second.first_link == first.end_link
+  expect second.end_link == graph.links.size
+}

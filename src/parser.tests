@@ -68,6 +68,14 @@ test "a mistake in a routine is placed and explained" {
   expect complaint("entry e() \{ read " + "(".repeat(100_000)).ends_with("nested too deeply")
 }
 
+test "a missing word or number isn't passed over" {
+  expect complaint(`packed A { a: u8 }`) == "7: expected 'record', but found 'A'"
+  expect complaint(`record 4 { a: u8 }`) == "7: expected the record's name, but found '4'"
+  expect complaint(`entry e(p: *u8 at 0 4) {}`) == "20: expected 'mod', but found '4'"
+  expect complaint(`entry e(p: *u8) { p += n }`) == "23: expected a number, but found 'n'"
+  expect complaint(`entry e(p: *u8) { p *= 2 }`) == "20: expected '=', '+=' or '-=', but found '*'"
+}
+
 test "blocks that are nested without end are refused" {
   expect complaint("entry e() \{" + " loop \{".repeat(100_000)).ends_with("nested too deeply")
 }
