@@ -239,6 +239,12 @@ test "a helper's step is a stride only for the argument that comes round" {
   expect blamed_with_helpers(`loop { let r = one(p)  read r.value  p = second(r, q) }`) == "value"
 }
 
+test "another entry's loop over the other argument doesn't change which steps are strides" {
+  other = `entry other(p: *Item, q: *Item) { loop { q = either(p, q) } }`
+  body = `loop { p = either(p, q as *u8 - 5 as *Item) } read p.value`
+  expect blamed_with_helpers(body, other) == "1x1"
+}
+
 test "a pointer that joins a loop inside a helper takes its strides too" {
   expect blamed_with_helpers(`loop { read p.value  p = wrap(p) }`) == "1x1"
 }
@@ -577,6 +583,13 @@ test "a stride is blamed alone in a helper that loops or recurses, if its first 
     routine walk(p: *u8) -> *u8 { p = next(p)  if { p = walk(p) } return p }
     `
   expect blamed_after(4, `p = walk(p + 3) + 1`, 32, recurses) == "2x7"
+
+  wrapped = `
+    routine one(p: *u8) -> *u8 { return p + 1 }
+    routine walk(p: *u8) -> *u8 { p = one(p) as *R5 + 1 as *u8 + 3  if { p = walk(p) } return p }
+    routine wrap(p: *u8) -> *u8 { return walk(p) }
+    `
+  expect blamed_after(2, `p = wrap(p)`, 16, wrapped) == "1x5"
 
   loops =
     `routine walk(p: *u8) -> *u8 { loop { read *(p as *u32)  p = p as *R5 + 2 as *u8 } return p }`
