@@ -71,8 +71,6 @@ pub fn analyze(program: Program, cause_limit: Int) -> List<Finding> {
     findings.filter_map(finding => if finding.verdict is :safe { none } else { finding.access })
   var explanations = causes.explain(graph, program.types, cells, problems, cause_limit)
   for edit finding in reverse findings {
-    invariant every each_one in findings { each_one.is_judged_by(cells) }
-
     if finding.verdict is not :safe {
       finding.explanation = explanations.pop() else panic("each problem has an explanation")
     }

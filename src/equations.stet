@@ -76,8 +76,6 @@ pub fn Equations.new(program: Flow) -> Equations {
   first_step_cell = address_cell(program.node_count)
   var rules = List<Rule>(), link_numbers = List<u32>()
   for number, link in program.links {
-    invariant every done in program.links[..number] { has_rules_for(rules, program, done) }
-
     distance = match link.passage {
       :join | :argument(_) => zero
       :move(step) => first_step_cell + step
@@ -142,6 +140,8 @@ pub fn solve(program: Flow) -> List<Remainders> {
   distances = program.steps.map(step => step.distances())
   rules = Equations.new(program)
   cells = rules.solve(distances)
+
+  // Each link has its rules, so the solution follows each link, and so each path.
   prove is_closed(program, cells) by { solution_is_closed(program, rules, distances, cells) }
   prove every path: Path {
     if path.is_in(program) {

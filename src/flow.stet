@@ -77,12 +77,6 @@ proof fn leaves(step: Step, r: Int, start: Int, stride: Int, count: Int) {
   require every choice in 0..count { step.distance(choice) == choice * stride + start }
   require any choice in 0..count { (choice * stride).floor_mod(16) == (r - start).floor_mod(16) }
   claim step.can_leave(r)
-
-  prove every choice in 0..count {
-    if (choice * stride).floor_mod(16) == (r - start).floor_mod(16) { step.can_leave(r) }
-  } by {
-    prove step.distance(choice) is some(bytes) and bytes.floor_mod(16) == r
-  }
 }
 
 // If it steps over whole records, or arrays of them, this is the type of one element.

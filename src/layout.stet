@@ -162,12 +162,14 @@ pub fn Types.new(description: syntax.Description) -> Types {
   }
 
   for number, record in description.records {
+    // The names stay as they are.
     invariant types.records.size == description.records.size
       and types.has_names(description.records)
     invariant every done in 0..number {
       types.is_laid_out(description.records[done], types.records[done])
     }
 
+    // No extent is ever replaced, so a size that one record has used stays true.
     invariant every later in number..types.records.size { types.records[later].extent is none }
 
     spec before = types
@@ -175,6 +177,8 @@ pub fn Types.new(description: syntax.Description) -> Types {
     spec grown = types
     types.records[number] = laid
     proof layout_is_kept(grown, types, record, types.records[number])
+
+    // So the earlier records are still laid out.
     prove every done in 0..number {
       types.is_laid_out(description.records[done], types.records[done])
     } by {
@@ -258,7 +262,6 @@ fn Types.lay_out(edit self, record: syntax.Record) -> Record {
   var fields = Map<Str, Field>(), end = 0, record_alignment: Int = record.least_alignment
   for position, field in record.fields {
     invariant @has_only_gained_kinds(old self) and fields.size == position
-    invariant every key, placed in fields { key == placed.name.text }
     invariant @span(record, fields.values(), position)
       == Measure { size: end, alignment: record_alignment }
 

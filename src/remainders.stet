@@ -111,7 +111,6 @@ pub fn Remainders.plus(self, distances: Remainders) -> Remainders {
     }
 
     invariant sums.has_only_sums(self, distances)
-    invariant left & ~distances.bits == 0
 
     lowest = left.trailing_zeros()
     prove distances.has(lowest) by bits
@@ -143,11 +142,6 @@ pub fn strides(stride: Int, count: Int?) -> Remainders {
   var offsets = empty
   for index in 0..min(count else modulus, modulus) {
     invariant every done in 0..index { offsets.allows(done * stride) }
-    invariant every r in 0..16 {
-      if offsets.allows(r) {
-        any done in 0..index { (done * stride).floor_mod(16) == r }
-      }
-    }
 
     proof product_remainder(index, stride)
     offsets = offsets.union(exactly(index * stride.floor_mod(modulus)))

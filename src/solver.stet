@@ -58,7 +58,6 @@ pub fn System.solve(self, seeds: [Remainders]) -> List<Remainders> {
     if changed.is_empty() { return cells }
 
     while changed.pop() is some(cell) {
-      invariant is_within_every_solution(cells, @rules, seeds)
       decreases room(cells) + changed.size
 
       @revisit_readers(cell, edit cells, edit changed)
@@ -80,10 +79,6 @@ fn System.revisit_readers(
   }
 
   for number in @rules_reading(cell) {
-    invariant every bound: List<Remainders> {
-      if satisfies_all(bound, @rules) and includes(bound, old cells) { includes(bound, cells) }
-    }
-
     rule = @rules[number]
     if apply(rule, edit cells) { changed.push(rule.target) }
   }

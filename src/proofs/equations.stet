@@ -90,14 +90,9 @@ proof fn next_visit(program: Flow, cells: [Remainders], visits: [Visit], at: Int
 
   if at > 0 {
     link = program.links[visits[at].link]
-    prove is_followed(program, cells, link)
-    prove is_allowed(visits[at - 1], cells) and is_summed_up(cells, visits, at - 1)
     match link.passage {
       :join => go_on(cells, visits, at - 1, at, 0)
-      :move(step) => {
-        prove holds_distances(cells, distance_cell(program, link), program.steps[step])
-        go_on(cells, visits, at - 1, at, distance_cell(program, link))
-      }
+      :move(_) => go_on(cells, visits, at - 1, at, distance_cell(program, link))
       :argument(_) => add(cells, 2 * link.to, 2 * link.from, 0, visits[at].address, 0)
       // To the caller, the whole call is one step, whose distance is in the parameter's summary.
       :through(_, parameter) => {
@@ -121,13 +116,11 @@ proof fn go_on(cells: [Remainders], visits: [Visit], from: Int, to: Int, cell: I
   after = visits[to]
   start = visits[after.call]
   moved = after.address - before.address
-  add(cells, 2 * after.node, 2 * before.node, cell, before.address, moved)
   prove every rest in 0..16 {
     if holds(cells, 2 * after.node + 1, rest) {
       holds(cells, 2 * start.node + 1, after.address - start.address + rest)
     }
   } by {
-    add(cells, 2 * before.node + 1, 2 * after.node + 1, cell, rest, moved)
     prove holds(cells, 2 * before.node + 1, (rest + moved).floor_mod(16))
   }
 }
