@@ -67,7 +67,11 @@ pub proof fn sums_are_included(
   }
 }
 
-pub fn Remainders.is_empty(self) -> Bool { @bits == 0 }
+pub fn Remainders.is_empty(self) -> Bool {
+  claim result == every r in 0..16 { not @has(r) } by bits
+
+  @bits == 0
+}
 
 pub fn exactly(number: Int) -> Remainders {
   claim every other: Int {
