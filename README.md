@@ -75,25 +75,43 @@ bad input or options, and 3 if the output couldn't be written.
 
 ## What's proved, and what's only tested
 
-The analysis turns a description into rules such as "this pointer is that one plus this offset". It
-keeps every remainder modulo 16 that each pointer can have, and applies the rules until nothing
-changes. These are proved:
+A description is parsed, its records are laid out, and its routines become a graph of the ways that
+a pointer can go. The analysis keeps every remainder modulo 16 that each pointer can have, and
+follows the graph until nothing changes. These are proved:
 
-- Solving the rules always ends, and the answer allows every address that any sequence of them can
-  produce.
-- The offsets that are worked out for an array's stride and count include those of all its elements.
-- Given the remainders of an access, it's judged safe only if every such address is aligned,
-  misaligned only if none is, and uncertain only if there are both kinds.
-- The narrower accesses cover each original byte exactly once and no other byte, and each is aligned
-  at every such address.
+- **Labels.** On every path through that graph, an access that's labeled safe is aligned, and one
+  that's labeled misaligned isn't. A path has whole addresses, any index that's allowed, and any
+  number of loops, calls and returns ([paths.stet](src/paths.stet)). An access is uncertain only if
+  its remainders are of both kinds. If judging ends with the exit code 0, no access in the graph
+  can fault.
+- **Layout.** Each field is at the first offset after the one before it that its alignment and the
+  packing allow, and each record's size is rounded up to its alignment, as in C.
+- **Steps.** The step that's made for a field has the layout's offset, the one for an index has the
+  element's whole size as its stride, and an access has the size of its type. A step's remainders
+  are exactly those of its distances, so `[*]` has those of all the array's elements.
+- **Suggestions.** The accesses that an `instead` line spells out cover each original byte exactly
+  once and no other byte, and each is aligned at every address that the access can get. The text
+  for a problem ends with that line, and the text for any access has its own label.
+- **The solver** always ends, and adds no remainder that its rules and starting values don't force.
 
-Parsing, laying out records, turning routines into rules and printing the report are only tested, so
-the whole way from a file to a "safe" label isn't proved. Nor is it proved that there are no false
-alarms, that a split has the fewest pieces, or that the causes are right. For those, the tests
-compare random programs with a model that runs every path, and splits with a search of all the
-others. They also check the causes for random strides and indexes, compare a helper's causes with
-those of its lines written out and an access's with those of each way to it. They add safe callers,
-which must change nothing, and safe branches, which may change only the order and the paths.
+The proofs cover runs that finish without a panic. They stop short of these, which are only tested,
+so the whole way from a file to a "safe" label isn't proved:
+
+- **Parsing, and joining the steps into the graph.** That includes the sizes of the number types,
+  which steps and accesses an expression makes, which assumption applies to a pointer, and
+  variables, branches, loops and calls. Random descriptions with every kind of type, statement and
+  expression are compared with a model of the layout and one that runs them. Those with just two
+  byte pointers are also compared with a model that tries every combination of the two.
+- **That a valid description is accepted, with no false alarms.** The same tests expect exactly the
+  models' addresses.
+- **The rest of the report, and printing it.** For random descriptions, the tests read back each
+  line number, label and remainder, the summary and the exit code, and follow each `instead` line
+  at each of the model's addresses.
+- **That a suggestion has the fewest pieces.** It's compared with a search of all the others.
+- **The causes, and that tracing them ends.** The tests check them for random strides and indexes,
+  compare a helper's causes with those of its lines written out, and compare an access's with those
+  of each way to it. They add safe callers, which must change nothing, and safe branches, which must
+  leave the same causes, though their order and paths may change.
 
 Time grows about in step with the description. One of 130,000 lines, with a problem at nearly every
 access, takes under a second, and one of 1.3 million about 10 seconds and 1.4 GB. If a single
