@@ -184,6 +184,28 @@ test "an outer array's stride can be what aligns an inner array's first record" 
   expect blamed(before + `read o[2].items[2].value }`) == "value"
 }
 
+test "a stride is blamed alone if only one of the callers steps over an outer array" {
+  before = `
+    packed record Outer { head: [u8; 3], items: [Item; 8] }
+    entry single(o: *Outer at 0 mod 4) { get(o) }
+    entry pair(o: *Outer at 1 mod 4) { get(o + 1) }
+    `
+  expect blamed(before + `routine get(o: *Outer) { read o.items[0].value }`) == ""
+  expect blamed(before + `routine get(o: *Outer) { read o.items[1].value }`) == "1x5"
+}
+
+test "a stride is blamed alone if a later loop's field pads another array's stride" {
+  before = `
+    record Slot { bytes: [u8; 65] }
+    record Body { bytes: [u8; 7] }
+    packed record Gap { pad: u8, rest: [u8] }
+    entry e(slots: *Slot at 0 mod 4) {
+    `
+  walk = `loop { p = &(p as *Body + 1 as *Gap).rest[0]  read *(p as *u32) } }`
+  expect blamed("{before} let p = &slots[0] as *u8 {walk}") == ""
+  expect blamed("{before} let p = &slots[1] as *u8 {walk}") == "1x65"
+}
+
 test "a fixed step over numbers or pointers is an offset" {
   expect blamed(`entry e(p: *u16 at 2 mod 4) { read (p + 1 as *Item).value }`) == "value"
   expect blamed(`entry e(p: *[u8; 3] at 1 mod 4) { read (p + 1 as *Item).value }`) == "value"
