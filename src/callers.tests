@@ -26,7 +26,7 @@ pub type Strides =
   | any_strides  // It has all of those, and two types of record.
 
 const longest_move = 7
-const record_sizes = [5, 6]
+pub const record_sizes = [5, 6]
 
 type Drawing { rng: random.Rng, strides: Strides, helpers: List<List<Part>> = [] }
 
@@ -132,6 +132,42 @@ pub fn Callers.with_detour(self, position: Int, bytes: Int) -> (Callers, Callers
   branching.callers[@callers.size - 1].body.insert(at, :either([:bytes(bytes)], []))
   taken.callers[0].body.insert(at, :bytes(bytes))
   (branching, taken)
+}
+
+// The same program with padding, so that the access is aligned on every way that stays on the first
+// record of the array whose stride is `size`.
+pub fn Callers.aligned_on_first(self, size: Int) -> Callers {
+  callers = @callers.map(caller => Caller {
+    ..caller,
+    modulus: 16,
+    body: padded(caller.body, caller.start, size),
+  })
+
+  Callers { width: @width, callers, receiver: padded(@receiver, 0, size) }
+}
+
+// On that first record, every way out of the block takes a pointer from `start` to 0 mod 16.
+fn padded(block: [Part], start: Int, size: Int) -> List<Part> {
+  var parts = List<Part>(), address = start
+  for part in block {
+    address += match part {
+      :field(bytes) | :bytes(bytes) => bytes
+      :records(stride, count) if stride != size => stride * count
+      else => 0
+    }
+
+    parts.push(match part {
+      :field(_) | :bytes(_) | :records(_, _) => part
+      :any_record(_) => :any_record(size)
+      :call(body) => :call(padded(body, 0, size))
+      :either(first, second) => :either(padded(first, 0, size), padded(second, 0, size))
+      :repeat(body) => :repeat(padded(body, 0, size))
+      :leave(body) => :leave(padded(body, address, size))
+    })
+  }
+
+  parts.push(:bytes((-address).floor_mod(16)))
+  parts
 }
 
 // Whether the last caller's assumption leaves just one remainder.

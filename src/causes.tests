@@ -440,6 +440,14 @@ test "an access has the causes that its ways have, each by itself" (seed: u32) {
   expect blamed_on(program) == expected
 }
 
+test "if a first record is aligned on every way, only strides over records are blamed" (seed: u32) {
+  set_time_limit(120s)
+  program = Callers.new(seed, :any_strides).aligned_on_first(each(callers.record_sizes))
+  others = blamed_on(program)
+    .filter(cause => not callers.record_sizes.any(size => cause.ends_with("x{size}")))
+  expect others == Set()
+}
+
 test "a safe caller changes neither the causes, nor their order, nor their paths" (seed: u32) {
   set_time_limit(120s)
   program = Callers.new(seed, each(callers.Strides.all))
