@@ -92,17 +92,11 @@ fn blame_strides_alone(
   is_suspect = program.steps.map(step => suspect_array(step, types, width) is not none)
   if not is_suspect.has(true) { return }
 
+  // Any of these steps may be the only cause, whatever comes after it, so its blame never stops.
   split = Ways.new(rules, total, total, accesses, width, can_cancel: false)
-  carrying = first_records.reach(program, types, split)
+  carrying = List.filled(split.system.rules.size, Carrying { left: true, right: true })
   blame = Blame.spread(program, split, is_suspect, carrying, max(limit, tried_steps - 1))
-  arrays = blame.culprits.map(
-    (step, _) => Int(step.record_type(types) else panic("only these are marked"))
-  )
-  firsts = FirstRecords.solve(
-    split,
-    blame.marks.map(mark => (Int(mark.cell), arrays[mark.culprit])),
-    types.kinds.size,
-  )
+  firsts = FirstRecords.solve(split, blame.arrays_by_cell(types), types.kinds.size)
 
   for number, cases in split.arrivals {
     faulting = cases.filter(case => not split.totals[case].is_always_aligned(width))
@@ -271,6 +265,25 @@ fn Blame.marks_on(self, cases: [Cell]) -> List<Mark> {
   found.sort()
   var named = Set<u32>()
   found.map(at => @marks[at]).filter(mark => named.add(mark.culprit))
+}
+
+// Pairs each cell with the arrays whose steps have marked it, once each.
+fn Blame.arrays_by_cell(self, types: Types) -> List<(Int, Int)> {
+  arrays =
+    @culprits.map((step, _) => Int(step.record_type(types) else panic("only these are marked")))
+
+  var pairs = List<(Int, Int)>()
+  for cell, tally in @tallies {
+    first_pair = pairs.size
+    var position = tally.latest_mark
+    while position is some(at) {
+      pair = (cell, arrays[@marks[at].culprit])
+      if not pairs[first_pair..].has(pair) { pairs.push(pair) }
+      position = @marks[at].earlier_mark
+    }
+  }
+
+  pairs
 }
 
 fn Blame.add_causes(self, program: Flow, marks: [Mark], limit: Int, edit explanation: Explanation) {

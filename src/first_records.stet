@@ -1,28 +1,10 @@
 // Finds where a pointer would be if it stayed on one array's first record, and took all of its
 // other steps. An array is known by the type of its elements.
 import graph
-import ./flow { Flow }
-import ./layout { TypeId, Types }
+import ./layout { TypeId }
 import ./remainders { Remainders }
 import ./solver { Cell, Rule, System }
-import ./ways { Carrying, Ways }
-
-// Carries the blame for each step over records as far as the step could be the only cause. It never
-// cancels, and stops where other steps have lost the alignment.
-pub fn reach(program: Flow, types: Types, split: Ways) -> List<Carrying> {
-  cells = split.system.solve(
-    split.seeds(program.steps.map(step => if step.record_type(types) is none {
-      step.distances()
-    } else {
-      remainders.exactly(0)
-    }))
-  )
-
-  split.system.rules.map(rule => {
-    is_open = cells[rule.target].only(2) is not none
-    Carrying { left: is_open, right: is_open }
-  })
-}
+import ./ways { Ways }
 
 // The ways' own cases come first in `cells`, and then a variant for each edge of `arrays`.
 pub type FirstRecords {

@@ -143,7 +143,7 @@ pub fn Ways.new(
 }
 
 // What to solve the system from, given the distances by which each step can move a pointer.
-pub fn Ways.seeds(self, distances: [Remainders]) -> List<Remainders> {
+fn Ways.seeds(self, distances: [Remainders]) -> List<Remainders> {
   var seeds = copy distances
   seeds.push(remainders.exactly(0))
   seeds.grow_to(@is_total_drifting.size, remainders.empty)
