@@ -647,6 +647,15 @@ test "the report says that there are more causes just when the limit hides some"
   expect blamed_after(1, `p = skip(p)`, 64, skip, limit: 1) == "p …"
 }
 
+test "an offset that's shown as a stride isn't a hidden cause" {
+  expect blamed_after(0, `p += 1  loop { p += 1 } p += 2`, 32, limit: each(5, 1)) == "2x1 1x1"
+}
+
+test "nor is a stride that's left out because another is blamed alone" {
+  body = `if { p = p as *R5 + 1 as *u8 } p = p as *R7 + 1 as *u8  if { p = p as *R5 + 3 as *u8 }`
+  expect blamed_after(0, body, 16, limit: each(5, 1)) == "1x7"
+}
+
 test "whatever the limit, it shows some of the same causes, and says if it hides any" (seed: u32) {
   set_time_limit(120s)
   program = Callers.new(seed, each(callers.Strides.all))
