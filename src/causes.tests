@@ -656,14 +656,15 @@ test "nor is a stride that's left out because another is blamed alone" {
   expect blamed_after(0, body, 16, limit: each(5, 1)) == "1x7"
 }
 
-test "whatever the limit, it shows some of the same causes, and says if it hides any" (seed: u32) {
+test "any limit shows some of the same causes, and says just when it hides others" (seed: u32) {
   set_time_limit(120s)
-  program = Callers.new(seed, each(callers.Strides.all))
+  drawn = Callers.new(seed, each(callers.Strides.all))
+  program = if each(false, true) { drawn.aligned_on_first(5) } else { drawn }
   all = blamed_on(program)
   for limit in 1..=3 {
     words = blamed(program.source(), limit).words().map(word => "{word}")
     shown = Set.of(words.filter(word => word != "…"))
     expect all.has_all(shown) and shown.size >= min(limit, all.size)
-    if shown != all { expect words.has("…") }
+    expect words.has("…") == (shown != all)
   }
 }
