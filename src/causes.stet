@@ -29,6 +29,17 @@ pub data Cause {
 
 pub data Explanation { causes: List<Cause> = [], has_more: Bool = false }
 
+// An access's causes so far, and the nearest steps that the limit has cut off.
+data Shortlist { causes: List<Cause> = [], cut_off: List<Step> = [] }
+
+// A step that's cut off as an offset may be shown as a stride, or the other way round.
+fn Shortlist.explanation(take self) -> Explanation {
+  has_more = @cut_off.any(step => not @shows(step))
+  Explanation { causes: take @causes, has_more }
+}
+
+fn Shortlist.shows(self, step: Step) -> Bool { @causes.any(cause => cause.step == step) }
+
 // Explains each of the accesses, by at most `limit` offsets and `limit` strides. The nearest win.
 // `solution` is the one that they were judged by.
 pub fn explain(
@@ -49,15 +60,17 @@ pub fn explain(
     step => unfolded.is_repeated[step] or is_always_stride(program.steps[step], types),
   )
 
+  // To tell whether any cause is hidden, the search has to get past those that both sums can name.
+  searched = limit.saturating_add(min(limit, count_in_both_sums(program.steps, is_stride)))
   sums = Sums.new(program, rules, is_stride)
   for width in Set.of(problems.map(access => access.width)) {
     accesses = program.accesses.filter(access => access.width == width)
-    var found = List.filled(accesses.size, Explanation {})
+    var found = List.filled(accesses.size, Shortlist {})
     for sum in sums.parts {
       is_suspect = sum.distances.map(distances => not distances.is_always_aligned(width))
       if not is_suspect.has(true) { continue }
       split = Ways.new(rules, sum, sums.total, accesses, width, can_cancel: true)
-      blame = Blame.spread(program, split, is_suspect, split.carrying, limit)
+      blame = Blame.spread(program, split, is_suspect, split.carrying, searched)
       for number, cases in split.arrivals {
         blame.add_causes(program, blame.marks_on(cases), limit, edit found[number])
       }
@@ -66,7 +79,8 @@ pub fn explain(
     blame_strides_alone(program, types, rules, sums.total, accesses, width, limit, edit found)
     for number, access in reverse problems {
       if access.width == width {
-        explanations[number] = found.pop() else panic("each access has an explanation")
+        shortlist = found.pop() else panic("each access has a shortlist")
+        explanations[number] = shortlist.explanation()
       }
     }
   }
@@ -85,7 +99,7 @@ fn blame_strides_alone(
   accesses: [Access],
   width: Width,
   limit: Int,
-  edit explanations: List<Explanation>,
+  edit found: List<Shortlist>,
 ) {
   from program
 
@@ -100,18 +114,15 @@ fn blame_strides_alone(
 
   for number, cases in split.arrivals {
     faulting = cases.filter(case => not split.totals[case].is_always_aligned(width))
-    if explanations[number].causes.all(
-      cause => is_at_fault(cause.step, faulting, width, types, firsts)
-    ) {
-      continue
-    }
+    named = found[number].causes.map(cause => cause.step) + found[number].cut_off
+    if named.all(step => is_at_fault(step, faulting, width, types, firsts)) { continue }
 
     marks = blame.marks_on(faulting).filter(
       mark => is_at_fault(blame.culprits.key_at(mark.culprit), faulting, width, types, firsts)
     )
     if marks.is_empty() { continue }
-    explanations[number] = Explanation {}
-    blame.add_causes(program, marks, limit, edit explanations[number])
+    found[number] = Shortlist {}
+    blame.add_causes(program, marks, limit, edit found[number])
   }
 }
 
@@ -135,6 +146,20 @@ fn is_at_fault(
 
 fn is_always_stride(step: Step, types: Types) -> Bool {
   step is :any_element(_, _, _) or step.record_type(types) is not none
+}
+
+// How many different steps are an offset in one place, and a stride in another.
+fn count_in_both_sums(steps: [Step], is_stride: [Bool]) -> Int {
+  var strides = Set<Step>(), both = Set<Step>()
+  for number, step in steps {
+    if is_stride[number] { strides.add(step) }
+  }
+
+  for number, step in steps {
+    if not is_stride[number] and strides.has(step) { both.add(step) }
+  }
+
+  both.size
 }
 
 // A note that a step is to blame for a case. Marks and hops are chained by their positions.
@@ -286,14 +311,15 @@ fn Blame.arrays_by_cell(self, types: Types) -> List<(Int, Int)> {
   pairs
 }
 
-fn Blame.add_causes(self, program: Flow, marks: [Mark], limit: Int, edit explanation: Explanation) {
-  from program
+fn Blame.add_causes(self, program: Flow, marks: [Mark], limit: Int, edit found: Shortlist) {
+  from program, self
 
-  if marks.size > limit { explanation.has_more = true }
-  for mark in marks.first_items(limit) {
-    cause = @cause(program, mark)
-    if not explanation.causes.any(known => known.step == cause.step) {
-      explanation.causes.push(cause)
+  for rank, mark in marks {
+    step = @culprits.key_at(mark.culprit)
+    if rank >= limit {
+      found.cut_off.push(step)
+    } else if not found.shows(step) {
+      found.causes.push(@cause(program, mark))
     }
   }
 }
