@@ -538,6 +538,14 @@ test "a byte-order mark, CR LF and a comment in Latin-1 are accepted" with scena
   })
 }
 
+test "a comment ends at a CR that has no LF after it" with scenarios {
+  with_file("# The receive path.\rentry e(p: *u16 at 1 mod 2) \{\r  read *p\r}\r", () => {
+    result = run_command("in")
+    expect result.stdout.lines()[0] == "in:3: misaligned: read *p (2 bytes at 1 mod 2)"
+    expect result.exit_code == 1
+  })
+}
+
 test "a reader that goes away ends the tool with 141" with scenarios {
   with_file(`record A { id: u8 }`, () => {
     process = start_command("--layout in")
