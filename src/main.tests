@@ -546,6 +546,23 @@ test "a comment ends at a CR that has no LF after it" with scenarios {
   })
 }
 
+test "the report is the same however the lines end, and whatever comments they have" (seed: u32)
+    with scenarios {
+  set_time_limit(120s)
+  source = Description.new(seed).source
+  var rng = random.new(seed), saved = ""
+  for line in source.lines() {
+    // The space keeps one line's CR apart from the next one's LF.
+    saved.add(line + [" ", " # note"][rng.below(2)] + ["\n", "\r\n", "\r"][rng.below(3)])
+  }
+
+  with_file(source, () => {
+    expected = run_command("in")
+    write_file("in", saved)
+    expect run_command("in") == expected
+  })
+}
+
 test "a reader that goes away ends the tool with 141" with scenarios {
   with_file(`record A { id: u8 }`, () => {
     process = start_command("--layout in")
