@@ -73,6 +73,7 @@
   than eight parameters, the eighth and those after it count as one for this.
 - A cause that arrives by several paths is named once, with one path that faults and at most its
   last three calls.
+- A line, and any comment on it, ends at LF, at CR LF or at a lone CR.
 - A number with a leading 0 is refused, since C would read it as octal. Hexadecimal starts with
   `0x`.
 - Sizes and numbers have to be below 2^63. Blocks, expressions and types each nest up to 500 deep.

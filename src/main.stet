@@ -54,6 +54,13 @@ fn run(source: Str, file_name: Str, options: Options) -> Outcome {
   outcome
 }
 
+// Only comments can hold anything but ASCII, and they may be in any encoding. Each line comes to
+// end with LF, since comments and line numbers go by that alone.
+fn decode(bytes: [u8]) -> Text {
+  text = bytes.utf8_lossy()
+  text.trim_prefix("\u{feff}").replace("\r\n", "\n").replace("\r", "\n")
+}
+
 fn main() -> u8 {
   options = cli.read<Options>("aligntrace") catch e { return cli.report(e) }
   file_name = printf.replace_control_chars(options.file.text())
@@ -61,9 +68,7 @@ fn main() -> u8 {
     return io.report(exit_bad_input, "aligntrace: {e}")
   }
 
-  // Only comments can hold anything but ASCII, and they may be in any encoding.
-  text = bytes.utf8_lossy()
-  source = text.trim_prefix("\u{feff}")
+  source = decode(bytes)
   outcome = run(source, file_name, options) catch mistake {
     place = scan.position(source, mistake.at)
     io.print_error("{file_name}:{place.line}:{place.column}: error: {mistake.message}")
