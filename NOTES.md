@@ -1,6 +1,14 @@
 # Notes
 
 ## Open questions
+- **Should it be an error if there's no access at all, or a routine that nothing calls?** Empty
+  input exits with 0, so a build passes if the program that pipes the description in dies before it
+  writes. And if an `entry` is written as a `routine` by mistake, and has no access of its own, what
+  it passes to other routines isn't judged. Refusing these would also refuse a file of records
+  alone, and a spare helper.
+- **Is it enough for rule 7 to try the eight nearest steps over records?** If eight different ones
+  that are off the grid come after the step at fault, they can be named in its place. A `--causes`
+  of 8 or more tries one more than it says. Trying them all would take quadratic time.
 - **Should a safe branch leave the order of the causes alone too?** The nearest come first, and the
   end of a branch that sets the pointer counts as one more step, even if its arm is safe. So adding
   one can change the order, and with it which causes a low `--causes` shows, and by which paths.
@@ -17,9 +25,13 @@
   found that keeps the time in step. A call's result counts as a different pointer.
 - **Is the simpler rule for several arrays also enough for a loop whose steps cancel each other?**
   It's used for a pointer that steps over records and also goes round a loop whose fields and byte
-  steps add up to an aligned distance, so those can be named beside the stride if another way
-  faults too. At the end of a helper, such a loop's steps are named if they align the pointer and
-  then misalign it again.
+  steps add up to an aligned distance. If another way faults too, those can be named beside the
+  stride, or in its place, until that way is mended. At the end of a helper, such a loop's steps are
+  named if they align the pointer and then misalign it again.
+- **Should the same step on two lines be two causes?** If two callers each have a `p + 1` over
+  bytes, it's named once, with one caller's path. The other shows only when that one is mended.
+- **Should a call that never returns end its path?** It doesn't, so `if { p += 1  halt(p) }` can
+  make a later access uncertain even if `halt` recurses forever. That's an exception to rule 4.
 
 ## Rules that must always hold
 1. An access that's labeled safe is aligned on every path that my assumptions allow.
@@ -72,7 +84,7 @@
   brings through it again. Two calls in a row are two offsets. If a helper can return any of more
   than eight parameters, the eighth and those after it count as one for this.
 - A cause that arrives by several paths is named once, with one path that faults and at most its
-  last three calls.
+  last three calls. A path can leave out the rounds of a loop or a recursion that make it fault.
 - A line, and any comment on it, ends at LF, at CR LF or at a lone CR.
 - A number with a leading 0 is refused, since C would read it as octal. Hexadecimal starts with
   `0x`.

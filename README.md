@@ -66,7 +66,8 @@ bad input or options, and 3 if the output couldn't be written.
     routine after(p: *Sample) -> *Sample { return p + 1 }
 
 - The numbers are `u8` to `u128`, `i8` to `i128`, `f32` and `f64`. `read` and `write` take one of
-  those or a pointer. Declare a record above any record that holds it.
+  those or a pointer. Each is aligned to its size, unless it's packed, so check `--layout` if your
+  compiler gives a `u64` less. Declare a record above any record that holds it.
 - An `entry` is called from outside, and a `routine` only by what you describe. Both take only
   pointers, and may be recursive. Leave out the parameters and statements that involve no pointer.
 - `&`, `*`, `[n]`, `+ n`, `- n`, `+= n` and `-= n` work as in C, and count elements. A dot also does
@@ -97,11 +98,12 @@ follows the graph until nothing changes. These are proved:
 The proofs cover runs that finish without a panic. They stop short of these, which are only tested,
 so the whole way from a file to a "safe" label isn't proved:
 
-- **Parsing, and joining the steps into the graph.** That includes the sizes of the number types,
-  which steps and accesses an expression makes, which assumption applies to a pointer, and
-  variables, branches, loops and calls. Random descriptions with every kind of type, statement and
-  expression are compared with a model of the layout and one that runs them. Those with just two
-  byte pointers are also compared with a model that tries every combination of the two.
+- **Reading and parsing the file, and joining the steps into the graph.** That includes that no
+  access is left out, the sizes of the number types, which steps and accesses an expression makes,
+  which assumption applies to a pointer, and variables, branches, loops and calls. Random
+  descriptions with every kind of type, statement and expression are compared with a model of the
+  layout and one that runs them. Those with just two byte pointers are also compared with a model
+  that tries every combination of the two.
 - **That a valid description is accepted, with no false alarms.** The same tests expect exactly the
   models' addresses.
 - **The rest of the report, and printing it.** For random descriptions, the tests read back each
@@ -111,10 +113,13 @@ so the whole way from a file to a "safe" label isn't proved:
 - **The causes, and that tracing them ends.** The tests check them for random strides and indexes,
   compare a helper's causes with those of its lines written out, and compare an access's with those
   of each way to it. They add safe callers, which must change nothing, and safe branches, which must
-  leave the same causes, though their order and paths may change.
+  leave the same causes, though their order and paths may change. They also check that no offset is
+  named if an array's first record is aligned, and that the report says just when a limit hides a
+  cause.
 
 Time grows about in step with the description. One of 130,000 lines, with a problem at nearly every
 access, takes under a second, and one of 1.3 million about 10 seconds and 1.4 GB. If a single
 pointer crosses every record and routine of that one, it can take 35 seconds and 6 GB. Branches that
 give a pointer every remainder cost more, most of all in helpers that return it: a chain of 5,000 of
-those takes 2 seconds for a 4-byte access, and 45 seconds and 3 GB for a 16-byte one.
+those takes 2 seconds for a 4-byte access, and 45 seconds and 3 GB for a 16-byte one. A very high
+`--causes` costs more too: naming 30,000 causes for one access takes 8 seconds.
