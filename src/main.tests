@@ -532,6 +532,58 @@ test "bad input exits with 2, and says where it is" with scenarios {
   })
 }
 
+fn expect_refusal(source: Str, message: Str) {
+  with_file("", () => {
+    write_file("a.align", source)
+    expect run_command("a.align") == CommandResult { exit_code: 2, stderr: "a.align:{message}\n" }
+  })
+}
+
+test "an entry that's written as a routine by mistake isn't left out" with scenarios {
+  expect_refusal(
+    `
+      packed record Eth { head: [u8; 14], body: [u8] }
+      routine receive(e: *Eth) { read *(&e.body[0] as *u32) }
+      entry dma(e: *Eth at 2 mod 4) { receive(e) }
+      routine usb(e: *Eth) { receive(e) }
+      `,
+    "4:24: error: no entry leads to this call, so it can't be judged",
+  )
+}
+
+test "a routine that only calls itself is refused" with scenarios {
+  expect_refusal(
+    `
+      entry e(p: *u32 at 0 mod 4) { read *p }
+      routine last(p: *u32) -> *u32 { if { return last(p + 1) } return p }
+      `,
+    "2:45: error: no entry leads to this call, so it can't be judged",
+  )
+}
+
+test "a spare routine with no access and no call is accepted" with scenarios {
+  source = `
+    routine next(p: *u32) -> *u32 { return p + 1 }
+    entry e(p: *u32 at 0 mod 4) { read *p }
+    `
+  with_file(source, () => {
+    expect run_command("-p in")
+      == CommandResult { stdout: "1 access: 1 safe, 0 misaligned, 0 uncertain\n" }
+  })
+}
+
+test "--layout doesn't ask whether an entry leads to a call" with scenarios {
+  source = `
+    packed record Item { id: u8, value: u32 }
+    routine again(p: *Item) { again(p) }
+    `
+  with_file(source, () => {
+    expect run_command("--layout in") == CommandResult {
+      stdout: "Item: 5 bytes, aligned to 1\n     0  id: u8\n     1  value: u32\n",
+    }
+  })
+}
+
 test "a byte-order mark, CR LF and a comment in Latin-1 are accepted" with scenarios {
   with_file(concat(["\u{feff}# ", [0xe9], "\r\nrecord A \{ id: u8 }\r\n"]), () => {
     expect run_command("--layout in").exit_code == 0
