@@ -1,6 +1,7 @@
 // These tests run the real main on a simulated machine.
 import random
 import server/scenarios { CommandResult, run_command, start_command, write_file }
+import ./call_graphs { CallGraph }
 import ./descriptions { Description }
 import ./shapes { Shapes }
 
@@ -581,6 +582,21 @@ test "--layout doesn't ask whether an entry leads to a call" with scenarios {
     expect run_command("--layout in") == CommandResult {
       stdout: "Item: 5 bytes, aligned to 1\n     0  id: u8\n     1  value: u32\n",
     }
+  })
+}
+
+test "a description passes just if all of it was judged" (seed: u32) with scenarios {
+  set_time_limit(120s)
+  drawn = CallGraph.new(seed)
+  with_file(drawn.source, () => {
+    result = run_command("in")
+    if drawn.mistake() is some(message) {
+      expect result == CommandResult { exit_code: 2, stderr: "in:{message}\n" }
+    } else {
+      expect result.exit_code == 0
+    }
+
+    expect run_command("--layout in") == CommandResult {}
   })
 }
 
