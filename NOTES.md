@@ -1,11 +1,8 @@
 # Notes
 
 ## Open questions
-- **Should it be an error if there's no access at all, or a routine that nothing calls?** Empty
-  input exits with 0, so a build passes if the program that pipes the description in dies before it
-  writes. And if an `entry` is written as a `routine` by mistake, and has no access of its own, what
-  it passes to other routines isn't judged. Refusing these would also refuse a file of records
-  alone, and a spare helper.
+- **Should it be an error if there's no access at all?** Empty input exits with 0, so a build passes
+  if the program that pipes the description in dies before it writes.
 - **Is it enough for rule 7 to try the eight nearest steps over records?** If eight different ones
   that are off the grid come after the step at fault, they can be named in its place. A `--causes`
   of 8 or more tries one more than it says. Trying them all would take quadratic time.
@@ -55,7 +52,8 @@
   on one path and 2 mod 4 on another is misaligned, and not uncertain.
 - An access gets one label for all of its routine's callers. A call's result depends only on that
   call's arguments. The code after a call is judged even if the call never returns.
-- An access that no entry leads to, and a statement after a jump, are errors. They're never safe.
+- A statement after a jump is an error. So is an access or a call that no entry leads to. The first
+  such access in the file is given, or else the first such call, at the called name.
 - A fixed index is judged as that one element, and has to be inside its array. `[*]` on an array is
   taken to stay inside it, so describe C's trailing `data[1]` as an open array.
 - A loop has no count, and a pointer that steps isn't held to the bounds of the array it came from.

@@ -70,6 +70,7 @@ bad input or options, and 3 if the output couldn't be written.
   compiler gives a `u64` less. Declare a record above any record that holds it.
 - An `entry` is called from outside, and a `routine` only by what you describe. Both take only
   pointers, and may be recursive. Leave out the parameters and statements that involve no pointer.
+  An entry has to lead to every access and every call, so a spare routine can have neither.
 - `&`, `*`, `[n]`, `+ n`, `- n`, `+= n` and `-= n` work as in C, and count elements. A dot also does
   the job of `->`. Steps and casts apply from left to right, so `p as *u8 + 3` moves by three bytes.
   `&p[*]` moves by any number of elements.

@@ -8,7 +8,8 @@ import ./remainders { Remainders }
 import ./syntax { Mistake }
 import ./verdict { Verdict }
 
-const never_reached = "no entry leads to this access, so it can't be judged"
+const unreached_access = "no entry leads to this access, so it can't be judged"
+const unreached_call = "no entry leads to this call, so it can't be judged"
 
 pub data Finding {
   access: Access,
@@ -63,8 +64,15 @@ pub fn analyze(program: Program, cause_limit: Int) -> List<Finding> {
     addresses = cells[equations.address_cell(access.address)]
 
     // With no address at all, it would be safe for no better reason than that nothing is known.
-    if addresses.is_empty() { fail Mistake { at: access.at, message: never_reached } }
+    if addresses.is_empty() { fail Mistake { at: access.at, message: unreached_access } }
     findings.push(Finding { access, addresses, verdict: verdict.judge(addresses, access.width) })
+  }
+
+  // What such a call passes would be left out of the labels in the routine that it calls.
+  for call in graph.calls {
+    if cells[equations.address_cell(call.origin)].is_empty() {
+      fail Mistake { at: call.at, message: unreached_call }
+    }
   }
 
   problems =

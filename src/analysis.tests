@@ -75,11 +75,10 @@ test "break leaves the innermost loop, and continue repeats it" {
 const helpers = `
   routine next(p: *Item) -> *Item { return p + 1 }
   routine second(a: *Item, b: *Item) -> *Item { return b }
-  routine skip(p: *Item) -> *Item { if { return p } return skip(p + 2) + 2 }
   `
 
-fn verdicts_with_helpers(body: Str) -> Text {
-  verdicts("{helpers} entry e(p: *Item at 0 mod 4) \{ {body} }")
+fn verdicts_with_helpers(body: Str, routines: Str = "") -> Text {
+  verdicts("{helpers} {routines} entry e(p: *Item at 0 mod 4) \{ {body} }")
 }
 
 test "an access in a routine is judged for all of its callers" {
@@ -96,7 +95,9 @@ test "a result depends only on its own call's arguments" {
 }
 
 test "what a recursion adds on the way down is matched on the way up" {
-  expect verdicts_with_helpers("read skip(p).value  read skip(p + 1).value") == "safe misaligned"
+  skip = `routine skip(p: *Item) -> *Item { if { return p } return skip(p + 2) + 2 }`
+  expect verdicts_with_helpers("read skip(p).value  read skip(p + 1).value", skip)
+    == "safe misaligned"
 }
 
 test "calls that double at each level don't take exponential time" {
@@ -136,12 +137,20 @@ test "a routine can return a global, even through another routine" {
     == "misaligned uncertain misaligned"
 }
 
-test "a routine that no entry calls doesn't count as a caller" {
+test "a caller that no entry leads to isn't left out" {
   expect verdicts(`
     global g: Item
     routine get(p: *Item) { read p.value }
     routine unused() { get(&g) }
     entry e(p: *Item at 0 mod 4) { get(p) }
+    `) fails Mistake { message: "no entry leads to this call, so it can't be judged", .. }
+}
+
+test "a call is taken to return, so an entry leads to the calls after it" {
+  expect verdicts(`
+    routine halt(p: *Item) -> *Item { return halt(p) }
+    routine get(p: *Item) { read p.value }
+    entry e(p: *Item at 0 mod 4) { get(halt(p))  get(p) }
     `)
     == "safe"
 }

@@ -244,9 +244,11 @@ test "another caller of the same routine isn't blamed" {
 const helpers = `
   global spare: Item at 3 mod 4
   routine one(p: *Item) -> *Item { return p as *u8 + 1 as *Item }
-  routine either(a: *Item, b: *Item) -> *Item { if { return one(a) } return b as *u8 + 5 as *Item }
   routine second(a: *Item, b: *Item) -> *Item { return b }
-  routine wrap(p: *Item) -> *Item { if { p = &spare } return one(p) }
+  `
+
+const either = `
+  routine either(a: *Item, b: *Item) -> *Item { if { return one(a) } return b as *u8 + 5 as *Item }
   `
 
 fn blamed_with_helpers(body: Str, routines: Str = "") -> Text {
@@ -256,19 +258,21 @@ fn blamed_with_helpers(body: Str, routines: Str = "") -> Text {
 test "a helper's step is a stride only for the argument that comes round" {
   expect blamed_with_helpers(`loop { read p.value  p = one(p) }`) == "1x1"
   expect blamed_with_helpers(`loop { read one(p).value }`) == "value"
-  expect blamed_with_helpers(`loop { p = either(p, q as *u8 - 5 as *Item) } read p.value`) == "1x1"
-  expect blamed_with_helpers(`loop { p = either(p, p) } read p.value`) == "5x1 1x1"
+  expect blamed_with_helpers(`loop { p = either(p, q as *u8 - 5 as *Item) } read p.value`, either)
+    == "1x1"
+  expect blamed_with_helpers(`loop { p = either(p, p) } read p.value`, either) == "5x1 1x1"
   expect blamed_with_helpers(`loop { let r = one(p)  read r.value  p = second(r, q) }`) == "value"
 }
 
 test "another entry's loop over the other argument doesn't change which steps are strides" {
   other = `entry other(p: *Item, q: *Item) { loop { q = either(p, q) } }`
   body = `loop { p = either(p, q as *u8 - 5 as *Item) } read p.value`
-  expect blamed_with_helpers(body, other) == "1x1"
+  expect blamed_with_helpers(body, either + other) == "1x1"
 }
 
 test "a pointer that joins a loop inside a helper takes its strides too" {
-  expect blamed_with_helpers(`loop { read p.value  p = wrap(p) }`) == "1x1"
+  wrap = `routine wrap(p: *Item) -> *Item { if { p = &spare } return one(p) }`
+  expect blamed_with_helpers(`loop { read p.value  p = wrap(p) }`, wrap) == "1x1"
 }
 
 test "an access inside a helper has the causes of each kind of call" {

@@ -66,12 +66,16 @@ pub fn Chain.source(self, width: Int, is_written_out: Bool) -> Text {
     out.add("packed record F{n} \{ before: [u8; {n}], f{n}: u8 }\n")
   }
 
-  for n, body in @helpers {
-    out.add("routine h{n}(p: *u8) -> *u8 \{ {@lines(body, is_written_out)} return p }\n")
+  var routines = "entry e(p: *u8 at {@start} mod 16) \{ {@lines(@entry, is_written_out)} "
+  routines.add("read *(p as *u{8 * width}) }\n")
+
+  // A helper that nothing calls is left out, since its own calls would be refused.
+  for n, body in reverse @helpers {
+    if not routines.contains("h{n}(") { continue }
+    routines.insert(0, "routine h{n}(p: *u8) -> *u8 \{ {@lines(body, is_written_out)} return p }\n")
   }
 
-  out.add("entry e(p: *u8 at {@start} mod 16) \{ {@lines(@entry, is_written_out)} ")
-  out + "read *(p as *u{8 * width}) }\n"
+  out + routines
 }
 
 fn Chain.lines(self, block: [Part], is_written_out: Bool) -> Text {

@@ -121,6 +121,7 @@ fn Lowering.call(edit self, call: Call) -> Variable? {
     fail name.mistake("{name.text} takes {callee.parameters.size.with_noun("pointer", "pointers")}")
   }
 
+  @graph.calls.push(flow.CallSite { origin: @origin, at: name.at })
   result = callee.result.map(returned => Variable { ..returned, node: @graph.new_node() })
   @graph.pass(@origin, callee.number, callee.origin, result?.node, name.at)
   for position, parameter in callee.parameters {

@@ -113,12 +113,16 @@ pub data Routine {
 
 pub data Access { direction: Direction, address: Node, width: Width, text: Str, at: Size }
 
+// `origin` is a node of the calling routine that has an address whenever that routine runs.
+pub data CallSite { origin: Node, at: Size }
+
 pub data Flow {
   node_count: u32 = 1,
   links: List<Link> = [],
   steps: List<Step> = [],
   routines: List<Routine> = [],
   accesses: List<Access> = [],
+  calls: List<CallSite> = [],          // These are in the order of the source.
   current_loop: LoopNumber = no_loop,  // New links are in this one.
 }
 
