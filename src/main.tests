@@ -585,6 +585,27 @@ test "--layout doesn't ask whether an entry leads to a call" with scenarios {
   })
 }
 
+test "empty input is refused" with scenarios {
+  with_file("", () => {
+    expect run_command("-", input: "")
+      == CommandResult { exit_code: 2, stderr: "-:1:1: error: there's no access to judge\n" }
+    expect run_command("--layout -", input: "") == CommandResult {}
+  })
+}
+
+test "so is any description with no access, at its very start" with scenarios {
+  source =
+    each("\n  # A comment\n", "\u{feff}", `record A { id: u8 }`, `  entry e(p: *u8) { e(p) }`)
+  expect_refusal(source, "1:1: error: there's no access to judge")
+}
+
+test "a pointer that's read on the way is an access to judge" with scenarios {
+  with_file(`global head: *u32  entry e() { let p = head }`, () => {
+    expect run_command("-p in")
+      == CommandResult { stdout: "1 access: 1 safe, 0 misaligned, 0 uncertain\n" }
+  })
+}
+
 test "a description passes just if all of it was judged" (seed: u32) with scenarios {
   set_time_limit(120s)
   drawn = CallGraph.new(seed)
