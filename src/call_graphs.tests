@@ -90,6 +90,10 @@ pub fn CallGraph.mistake(self) -> Text? {
     return "{access.position}: error: no entry leads to this access, so it can't be judged"
   }
 
-  call = try left_out.first()
-  "{call.position}: error: no entry leads to this call, so it can't be judged"
+  if left_out.first() is some(call) {
+    return "{call.position}: error: no entry leads to this call, so it can't be judged"
+  }
+
+  if @sites.any(site => site.callee is none) { return none }
+  "1:1: error: there's no access to judge"
 }

@@ -28,10 +28,12 @@ Options is cli.Cli { file as "FILE", problems as "-p --problems" }
 data Outcome { output: Text, exit_code: u8 = 0 }
 
 fn run(source: Str, file_name: Str, options: Options) -> Outcome {
-  // A build that goes by the exit code never lets through an access that can fault.
+  // A build that goes by the exit code never lets through an access that can fault, nor a
+  // description with nothing to judge.
   claim if succeeds and not options.layout and result.exit_code == 0 {
     parser.parse(source) returns parsed
       and lowering.lower(parsed) returns lowered
+      and not lowered.graph.accesses.is_empty()
       and every access in lowered.graph.accesses { paths.never_faults(access, lowered.graph) }
   }
 
