@@ -1,8 +1,6 @@
 # Notes
 
 ## Open questions
-- **Should it be an error if there's no access at all?** Empty input exits with 0, so a build passes
-  if the program that pipes the description in dies before it writes.
 - **Is it enough for rule 7 to try the eight nearest steps over records?** If eight different ones
   that are off the grid come after the step at fault, they can be named in its place. A `--causes`
   of 8 or more tries one more than it says. Trying them all would take quadratic time.
@@ -46,6 +44,8 @@
    change which causes it has, though it can change their order (see the first question).
 9. An access of N bytes needs an address that's a multiple of N.
 10. The input is the description language in README.md. The command doesn't read C.
+11. If judging ends with the exit code 0, there was at least one access, and an entry leads to every
+    access and every call.
 
 ## Other rules
 - A pointer keeps all of its possible remainders, and not just one. So an access that's at 1 mod 4
@@ -53,7 +53,8 @@
 - An access gets one label for all of its routine's callers. A call's result depends only on that
   call's arguments. The code after a call is judged even if the call never returns.
 - A statement after a jump is an error. So is an access or a call that no entry leads to. The first
-  such access in the file is given, or else the first such call, at the called name.
+  such access in the file is given, or else the first such call, at the called name. Failing
+  those, a description with no access is refused at 1:1. `--layout` gives none of these three.
 - A fixed index is judged as that one element, and has to be inside its array. `[*]` on an array is
   taken to stay inside it, so describe C's trailing `data[1]` as an open array.
 - A loop has no count, and a pointer that steps isn't held to the bounds of the array it came from.

@@ -35,7 +35,8 @@ change their order, and which ones a low `--causes` shows. [NOTES.md](NOTES.md) 
 | `--layout` | Prints each record's offsets and size instead, to compare with your compiler's |
 
 The file `-` is standard input. The exit code is 0 if every access is safe, 1 if any isn't, 2 for
-bad input or options, and 3 if the output couldn't be written.
+bad input or options, and 3 if the output couldn't be written. A description with no access is bad
+input, except for `--layout`.
 
 ## Describing your code
 

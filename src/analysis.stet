@@ -10,6 +10,7 @@ import ./verdict { Verdict }
 
 const unreached_access = "no entry leads to this access, so it can't be judged"
 const unreached_call = "no entry leads to this call, so it can't be judged"
+const no_access = "there's no access to judge"
 
 pub data Finding {
   access: Access,
@@ -40,7 +41,7 @@ pub spec fn Finding.is_true_in(self, graph: Flow) -> Bool {
 // Returns a finding for each access, in the same order.
 pub fn analyze(program: Program, cause_limit: Int) -> List<Finding> {
   claim if succeeds {
-    result.map(finding => finding.access) == program.graph.accesses
+    not result.is_empty() and result.map(finding => finding.access) == program.graph.accesses
   }
 
   claim if succeeds {
@@ -74,6 +75,8 @@ pub fn analyze(program: Program, cause_limit: Int) -> List<Finding> {
       fail Mistake { at: call.at, message: unreached_call }
     }
   }
+
+  if findings.is_empty() { fail Mistake { at: 0, message: no_access } }
 
   problems =
     findings.filter_map(finding => if finding.verdict is :safe { none } else { finding.access })

@@ -100,6 +100,9 @@ fn Drawing.add_routine(edit self, number: Int) -> List<Statement> {
   @variables = signature.parameters
   var body = List<Statement>()
   if number > 0 { body.push(@call_statement(number - 1)) }
+
+  // A description with no access would be refused.
+  if number == routine_count - 1 and @accesses.is_empty() { body.push(@access_statement()) }
   body.append(@block(depth: 0, in_loop: false, must_jump: signature.result is not none))
   @lines.push("}")
   body

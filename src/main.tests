@@ -493,9 +493,6 @@ test "with only safe accesses, it exits with 0" with scenarios {
     expect run_command("-", input: `entry e(p: *u8) { read *p }`) == CommandResult {
       stdout: "-:1: safe: read *p (1 byte)\n1 access: 1 safe, 0 misaligned, 0 uncertain\n",
     }
-
-    expect run_command("in")
-      == CommandResult { stdout: "0 accesses: 0 safe, 0 misaligned, 0 uncertain\n" }
   })
 }
 

@@ -35,6 +35,12 @@ pub fn Sample.new(seed: u32) -> Sample {
   for routine in 0..routine_count {
     var body = sample.block(edit rng, routine, depth: 0, in_loop: false)
     if routine > 0 { body.insert(0, random_call(edit rng, routine - 1)) }
+
+    // A program with no access would be refused.
+    if routine == routine_count - 1 and sample.widths.is_empty() {
+      body.push(sample.access(edit rng, variable: 0))
+    }
+
     body.push(:jump(:leave_routine(rng.below(2))))
     sample.routines.push(body)
   }
@@ -53,10 +59,7 @@ fn Sample.block(
   for _ in 0..1 + rng.below(6 - 2 * depth) {
     variable = rng.below(2)
     match rng.below(if depth < 2 { 10 } else { 8 }) {
-      0..=2 => {
-        block.push(:access(@widths.size, variable))
-        @widths.push(2 << rng.below(4))
-      }
+      0..=2 => block.push(@access(edit rng, variable))
       3..=5 => {
         block.push(:move(variable, rng.below(2), @moves.size))
         @moves.push(random_move(edit rng))
@@ -84,6 +87,11 @@ fn Sample.block(
   }
 
   block
+}
+
+fn Sample.access(edit self, edit rng: random.Rng, variable: Int) -> Statement {
+  @widths.push(2 << rng.below(4))
+  :access(@widths.size - 1, variable)
 }
 
 fn random_call(edit rng: random.Rng, routine: Int) -> Statement {
