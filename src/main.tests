@@ -367,6 +367,70 @@ test "offsets that cancel for one caller aren't blamed along with another's" wit
   )
 }
 
+test "equal steps on different lines are different causes" with scenarios {
+  expect_problems(
+    `
+      entry e(p: *u8 at 0 mod 4) {
+        p += 1
+        p += 1
+        p += 1
+        read *(p as *u32)
+      }
+      `,
+    """
+      a.align:5: misaligned: read *(p as *u32) (4 bytes at 3 mod 4)
+        cause: a step of 1 byte
+          path: from line 4
+        cause: a step of 1 byte
+          path: from line 3
+        there are more causes, which --causes can show
+        instead: read u8 at +0, u16 at +1, u8 at +3
+      1 access: 0 safe, 1 misaligned, 0 uncertain
+      """,
+    options: "--causes 2",
+  )
+}
+
+test "two callers that take equal steps are both named" with scenarios {
+  expect_problems(
+    `
+      global buf: [u8; 64] at 0 mod 4
+      routine get(p: *u8) { read *(p as *u32) }
+      entry a() { get(&buf[2]) }
+      entry b() { get(&buf[2]) }
+      `,
+    """
+      a.align:2: misaligned: read *(p as *u32) (4 bytes at 2 mod 4)
+        cause: a step of 2 bytes
+          path: from line 3, passed to get on line 3
+        cause: a step of 2 bytes
+          path: from line 4, passed to get on line 4
+        instead: read u16 at +0, u16 at +2
+      1 access: 0 safe, 1 misaligned, 0 uncertain
+      """,
+  )
+}
+
+test "a line's step is one cause, however often the line is reached" with scenarios {
+  expect_problems(
+    `
+      routine skip(p: *u8) -> *u8 { return p + 1 }
+      entry e(p: *u8 at 0 mod 4) {
+        p = skip(p)
+        p = skip(p)
+        read *(p as *u32)
+      }
+      `,
+    """
+      a.align:5: misaligned: read *(p as *u32) (4 bytes at 2 mod 4)
+        cause: a step of 1 byte
+          path: from line 1, returned by skip on line 4
+        instead: read u16 at +0, u16 at +2
+      1 access: 0 safe, 1 misaligned, 0 uncertain
+      """,
+  )
+}
+
 fn label_for(addresses: [Int], width: Int) -> Str {
   faults = addresses.count(address => address % width != 0)
   if faults == 0 { "safe" } else if faults == addresses.size { "misaligned" } else { "uncertain" }
