@@ -672,3 +672,41 @@ test "any limit shows some of the same causes, and says just when it hides other
     expect words.has("…") == (shown != all)
   }
 }
+
+// Where the causes are and their paths, once each byte step has `extra` more bytes for each line
+// above it. Everything keeps its position in the source.
+fn paths_with_longer_steps(drawn: Callers, extra: Int, limit: Int) -> Text {
+  var source = ""
+  for number, line in drawn.source().lines() {
+    count = line.strip_prefix("p += ")?.to_int()
+    source.add(if count is some(n) { "p += {n + extra * number}".pad_end(12) } else { "{line}" })
+    source.add("\n")
+  }
+
+  description = parser.parse(source)
+  program = lowering.lower(description)
+  findings = analysis.analyze(program, limit)
+  explanation = findings[0].explanation
+  paths = explanation.causes.map(cause => (cause.used_at, cause.last_calls.map(call => call.at)))
+  "{paths} {explanation.has_more}"
+}
+
+test "equal steps on different lines are named just as steps of different sizes are" (seed: u32) {
+  set_time_limit(120s)
+  drawn = Callers.new(seed, each(callers.Strides.all))
+  for limit in [1, 2, 5, 99] {
+    // Another 16 bytes change no remainder.
+    expect paths_with_longer_steps(drawn, 0, limit) == paths_with_longer_steps(drawn, 16, limit)
+  }
+}
+
+test "only a step over bytes is named twice, and never for one line" (seed: u32) {
+  set_time_limit(120s)
+  source = Callers.new(seed, each(callers.Strides.all)).source()
+  causes = blamed(source, limit: 99).words().map(word => "{word}")
+  declared = causes.filter(cause => not cause.ends_with("x1"))
+  expect Set.of(declared).size == declared.size
+
+  on_one_line = blamed(source.replace("\n", " "), limit: 99).words().map(word => "{word}")
+  expect on_one_line.sorted() == Set.of(causes).keys().sorted()
+}
