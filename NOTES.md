@@ -23,8 +23,6 @@
   steps add up to an aligned distance. If another way faults too, those can be named beside the
   stride, or in its place, until that way is mended. At the end of a helper, such a loop's steps are
   named if they align the pointer and then misalign it again.
-- **Should the same step on two lines be two causes?** If two callers each have a `p + 1` over
-  bytes, it's named once, with one caller's path. The other shows only when that one is mended.
 - **Should a call that never returns end its path?** It doesn't, so `if { p += 1  halt(p) }` can
   make a later access uncertain even if `halt` recurses forever. That's an exception to rule 4.
 
@@ -82,6 +80,10 @@
 - A field or a byte step in a helper is a stride only for a call whose pointer a loop or a recursion
   brings through it again. Two calls in a row are two offsets. If a helper can return any of more
   than eight parameters, the eighth and those after it count as one for this.
+- What the report calls "a step of …" is any fixed step over elements of one byte, and its line is
+  that of its operator. On one line, steps of the same size are one cause, even if one is over `u8`
+  and the other over `i8`. Those over one-byte records are also told apart by their type, and each
+  line's counts as one of the eight steps that are tried.
 - A cause that arrives by several paths is named once, with one path that faults and at most its
   last three calls. A path can leave out the rounds of a loop or a recursion that make it fault.
 - A line, and any comment on it, ends at LF, at CR LF or at a lone CR.

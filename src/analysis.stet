@@ -1,4 +1,5 @@
 // Finds where each access can be, and judges it.
+import scan
 import ./causes { Explanation }
 import ./equations
 import ./flow { Access, Flow }
@@ -39,7 +40,7 @@ pub spec fn Finding.is_true_in(self, graph: Flow) -> Bool {
 }
 
 // Returns a finding for each access, in the same order.
-pub fn analyze(program: Program, cause_limit: Int) -> List<Finding> {
+pub fn analyze(program: Program, lines: scan.LineIndex, cause_limit: Int) -> List<Finding> {
   claim if succeeds {
     not result.is_empty() and result.map(finding => finding.access) == program.graph.accesses
   }
@@ -80,7 +81,7 @@ pub fn analyze(program: Program, cause_limit: Int) -> List<Finding> {
 
   problems =
     findings.filter_map(finding => if finding.verdict is :safe { none } else { finding.access })
-  var explanations = causes.explain(graph, program.types, cells, problems, cause_limit)
+  var explanations = causes.explain(graph, program.types, lines, cells, problems, cause_limit)
   for edit finding in reverse findings {
     if finding.verdict is not :safe {
       finding.explanation = explanations.pop() else panic("each problem has an explanation")

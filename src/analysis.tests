@@ -13,7 +13,7 @@ fn verdicts(routines: Str) -> Text {
   source = "{records} {routines}"
   description = parser.parse(source)
   program = lowering.lower(description)
-  analyze(program, 5).map(finding => finding.verdict.name).join(" ")
+  analyze(program, scan.LineIndex.new(source), 5).map(finding => finding.verdict.name).join(" ")
 }
 
 // The same, for statements that have an aligned Frame in f and an aligned Item in p.
@@ -179,7 +179,7 @@ test "the analysis finds exactly the addresses that running the program does" (s
   source = sample.source()
   description = parser.parse(source)
   program = lowering.lower(description)
-  findings = analyze(program, 5)
+  findings = analyze(program, scan.LineIndex.new(source), 5)
   expect findings.size == sample.widths.size
   for number, pointers in sample.run() {
     addresses = pointers.map(pointer => pointer.address).sorted()
@@ -204,7 +204,7 @@ test "a description that uses the whole language has the model's accesses and ad
   drawn = Description.new(seed)
   description = parser.parse(drawn.source)
   program = lowering.lower(description)
-  findings = analyze(program, 5)
+  findings = analyze(program, scan.LineIndex.new(drawn.source), 5)
   expect findings.size == drawn.accesses.size
   for number, finding in findings {
     expect finding.access.text == drawn.accesses[number].text

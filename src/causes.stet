@@ -4,6 +4,7 @@
 // the others. The two sums are solved apart, and only one that's misaligned is blamed. So if an
 // array's first element is aligned, its stride gets the blame, and not the odd offsets before it.
 // That's decided for each way by itself, and only the ways that fault are kept.
+import scan
 import ./equations { Equations }
 import ./first_records { FirstRecords }
 import ./flow { Access, Flow, Link, Step }
@@ -20,8 +21,35 @@ const shown_calls = 3
 // all would take quadratic time.
 const tried_steps = 8
 
+// Steps that are named as one cause have the same culprit, which is the number of the first of
+// them.
+type Culprit = u32
+
+// A field, a stride or an assumption is mended where it's declared. A step of so many bytes has to
+// be mended on each line that takes it.
+type Identity = declared(Step) | bytes(count: Int, record_type: TypeId?, line: Int)
+
+// Returns the culprit of each step.
+fn find_culprits(program: Flow, types: Types, lines: scan.LineIndex) -> List<Culprit> {
+  var culprits = List.filled(program.steps.size, Culprit(0)), known = Map<Identity, Culprit>()
+  for link in program.links {
+    :move(number) = link.passage else continue
+    step = program.steps[number]
+    identity: Identity = if step is :element(_, 1, count) {
+      :bytes(count, step.record_type(types), lines.line_at(link.at))
+    } else {
+      :declared(step)
+    }
+
+    culprits[number] = known.get_or_insert(identity, number)
+  }
+
+  culprits
+}
+
 pub data Cause {
   step: Step,
+  culprit: Culprit,
   used_at: Size,
   last_calls: List<Link>,  // These carry the pointer from the step to the access, in order.
   has_earlier_calls: Bool,
@@ -29,22 +57,25 @@ pub data Cause {
 
 pub data Explanation { causes: List<Cause> = [], has_more: Bool = false }
 
-// An access's causes so far, and the nearest steps that the limit has cut off.
-data Shortlist { causes: List<Cause> = [], cut_off: List<Step> = [] }
+// An access's causes so far, and the nearest culprits that the limit has cut off.
+data Shortlist { causes: List<Cause> = [], cut_off: List<Culprit> = [] }
 
 // A step that's cut off as an offset may be shown as a stride, or the other way round.
 fn Shortlist.explanation(take self) -> Explanation {
-  has_more = @cut_off.any(step => not @shows(step))
+  has_more = @cut_off.any(culprit => not @shows(culprit))
   Explanation { causes: take @causes, has_more }
 }
 
-fn Shortlist.shows(self, step: Step) -> Bool { @causes.any(cause => cause.step == step) }
+fn Shortlist.shows(self, culprit: Culprit) -> Bool {
+  @causes.any(cause => cause.culprit == culprit)
+}
 
 // Explains each of the accesses, by at most `limit` offsets and `limit` strides. The nearest win.
 // `solution` is the one that they were judged by.
 pub fn explain(
   original: Flow,
   types: Types,
+  lines: scan.LineIndex,
   solution: [Remainders],
   problems: [Access],
   limit: Int,
@@ -55,13 +86,14 @@ pub fn explain(
   unfolded = repeats.unfold(original, solution, problems)
   program = unfolded.graph
   rules = Equations.new(program)
+  culprits = find_culprits(program, types, lines)
   is_stride = List.filled_by(
     program.steps.size,
     step => unfolded.is_repeated[step] or is_always_stride(program.steps[step], types),
   )
 
   // To tell whether any cause is hidden, the search has to get past those that both sums can name.
-  searched = limit.saturating_add(min(limit, count_in_both_sums(program.steps, is_stride)))
+  searched = limit.saturating_add(min(limit, count_in_both_sums(culprits, is_stride)))
   sums = Sums.new(program, rules, is_stride)
   for width in Set.of(problems.map(access => access.width)) {
     accesses = program.accesses.filter(access => access.width == width)
@@ -70,13 +102,23 @@ pub fn explain(
       is_suspect = sum.distances.map(distances => not distances.is_always_aligned(width))
       if not is_suspect.has(true) { continue }
       split = Ways.new(rules, sum, sums.total, accesses, width, can_cancel: true)
-      blame = Blame.spread(program, split, is_suspect, split.carrying, searched)
+      blame = Blame.spread(program, split, culprits, is_suspect, split.carrying, searched)
       for number, cases in split.arrivals {
         blame.add_causes(program, blame.marks_on(cases), limit, edit found[number])
       }
     }
 
-    blame_strides_alone(program, types, rules, sums.total, accesses, width, limit, edit found)
+    blame_strides_alone(
+      program,
+      types,
+      rules,
+      culprits,
+      sums.total,
+      accesses,
+      width,
+      limit,
+      edit found,
+    )
     for number, access in reverse problems {
       if access.width == width {
         shortlist = found.pop() else panic("each access has a shortlist")
@@ -95,6 +137,7 @@ fn blame_strides_alone(
   program: Flow,
   types: Types,
   rules: Equations,
+  culprits: [Culprit],
   total: Sum,
   accesses: [Access],
   width: Width,
@@ -109,17 +152,18 @@ fn blame_strides_alone(
   // Any of these steps may be the only cause, whatever comes after it, so its blame never stops.
   split = Ways.new(rules, total, total, accesses, width, can_cancel: false)
   carrying = List.filled(split.system.rules.size, Carrying { left: true, right: true })
-  blame = Blame.spread(program, split, is_suspect, carrying, max(limit, tried_steps - 1))
-  firsts = FirstRecords.solve(split, blame.arrays_by_cell(types), types.kinds.size)
+  blame = Blame.spread(program, split, culprits, is_suspect, carrying, max(limit, tried_steps - 1))
+  firsts = FirstRecords.solve(split, blame.arrays_by_cell(program, types), types.kinds.size)
 
   for number, cases in split.arrivals {
     faulting = cases.filter(case => not split.totals[case].is_always_aligned(width))
-    named = found[number].causes.map(cause => cause.step) + found[number].cut_off
-    if named.all(step => is_at_fault(step, faulting, width, types, firsts)) { continue }
+    named = found[number].causes.map(cause => cause.culprit) + found[number].cut_off
+    if named.all(culprit => is_at_fault(program.steps[culprit], faulting, width, types, firsts)) {
+      continue
+    }
 
-    marks = blame.marks_on(faulting).filter(
-      mark => is_at_fault(blame.culprits.key_at(mark.culprit), faulting, width, types, firsts)
-    )
+    marks = blame.marks_on(faulting)
+      .filter(mark => is_at_fault(program.steps[mark.culprit], faulting, width, types, firsts))
     if marks.is_empty() { continue }
     found[number] = Shortlist {}
     blame.add_causes(program, marks, limit, edit found[number])
@@ -148,15 +192,15 @@ fn is_always_stride(step: Step, types: Types) -> Bool {
   step is :any_element(_, _, _) or step.record_type(types) is not none
 }
 
-// How many different steps are an offset in one place, and a stride in another.
-fn count_in_both_sums(steps: [Step], is_stride: [Bool]) -> Int {
-  var strides = Set<Step>(), both = Set<Step>()
-  for number, step in steps {
-    if is_stride[number] { strides.add(step) }
+// How many culprits are an offset in one place, and a stride in another.
+fn count_in_both_sums(culprits: [Culprit], is_stride: [Bool]) -> Int {
+  var strides = Set<Culprit>(), both = Set<Culprit>()
+  for step, culprit in culprits {
+    if is_stride[step] { strides.add(culprit) }
   }
 
-  for number, step in steps {
-    if not is_stride[number] and strides.has(step) { both.add(step) }
+  for step, culprit in culprits {
+    if not is_stride[step] and strides.has(culprit) { both.add(culprit) }
   }
 
   both.size
@@ -166,8 +210,8 @@ fn count_in_both_sums(steps: [Step], is_stride: [Bool]) -> Int {
 data Mark {
   cell: Cell,
   total: Phase,  // This is what all the steps add up to, on the ways that take this path.
-  culprit: u32,  // Uses of the same field or stride have the same number.
-  move: u32,     // This is the link that takes the step.
+  culprit: Culprit,
+  move: u32,  // This is the link that takes the step.
   last_hop: u32? = none,
   earlier_mark: u32? = none,  // This is the one before it in the same cell.
 }
@@ -179,19 +223,14 @@ data Hop { link: u32, earlier_hop: u32? }
 // walked, which would miss the cache at every mark.
 data Tally { latest_mark: u32? = none, count: u32 = 0, culprit_bits: u32 = 0, total_bits: u32 = 0 }
 
-type Blame {
-  limit: Int,
-  tallies: List<Tally>,
-  culprits: Map<Step, u32> = Map(),
-  marks: List<Mark> = [],
-  hops: List<Hop> = [],
-}
+type Blame { limit: Int, tallies: List<Tally>, marks: List<Mark> = [], hops: List<Hop> = [] }
 
 // Marks each suspect step, and carries the marks forward as `carrying` allows. A cell takes a
 // bounded number, so the time is linear in the program.
 fn Blame.spread(
   program: Flow,
   split: Ways,
+  culprits: [Culprit],
   is_suspect: [Bool],
   carrying: [Carrying],
   limit: Int,
@@ -201,8 +240,7 @@ fn Blame.spread(
   for number, link in program.links {
     :move(step) = link.passage else continue
     if not is_suspect[step] or split.system.rules_reading(step).is_empty() { continue }
-    culprit = blame.culprits.get_or_insert(program.steps[step], u32(blame.culprits.size))
-    blame.add(Mark { cell: step, total: totals[step], culprit, move: u32(number) })
+    blame.add(Mark { cell: step, total: totals[step], culprit: culprits[step], move: u32(number) })
   }
 
   // The list of marks is also the queue of a breadth-first search.
@@ -242,7 +280,7 @@ fn Blame.spread(
 // An access needs one culprit more than the limit, which shows that there are others. Wherever the
 // pointer goes from this cell, at most one total turns out to be safe. So it's enough to keep two
 // totals for a culprit, that many culprits for a total, and three times as many marks in all.
-fn Blame.has_room(self, cell: Cell, culprit: u32, total: Phase) -> Bool {
+fn Blame.has_room(self, cell: Cell, culprit: Culprit, total: Phase) -> Bool {
   tally = @tallies[cell]
   is_full = tally.count > @limit
   if not is_full and tally.culprit_bits & bit_for(culprit) == 0 { return true }
@@ -293,16 +331,15 @@ fn Blame.marks_on(self, cases: [Cell]) -> List<Mark> {
 }
 
 // Pairs each cell with the arrays whose steps have marked it, once each.
-fn Blame.arrays_by_cell(self, types: Types) -> List<(Int, Int)> {
-  arrays =
-    @culprits.map((step, _) => Int(step.record_type(types) else panic("only these are marked")))
-
+fn Blame.arrays_by_cell(self, program: Flow, types: Types) -> List<(Int, Int)> {
+  arrays = program.steps.map(step => step.record_type(types))
   var pairs = List<(Int, Int)>()
   for cell, tally in @tallies {
     first_pair = pairs.size
     var position = tally.latest_mark
     while position is some(at) {
-      pair = (cell, arrays[@marks[at].culprit])
+      pair =
+        (cell, Int(arrays[@marks[at].culprit] else panic("only steps over records are marked")))
       if not pairs[first_pair..].has(pair) { pairs.push(pair) }
       position = @marks[at].earlier_mark
     }
@@ -315,10 +352,9 @@ fn Blame.add_causes(self, program: Flow, marks: [Mark], limit: Int, edit found: 
   from program, self
 
   for rank, mark in marks {
-    step = @culprits.key_at(mark.culprit)
     if rank >= limit {
-      found.cut_off.push(step)
-    } else if not found.shows(step) {
+      found.cut_off.push(mark.culprit)
+    } else if not found.shows(mark.culprit) {
       found.causes.push(@cause(program, mark))
     }
   }
@@ -338,6 +374,7 @@ fn Blame.cause(self, program: Flow, mark: Mark) -> Cause {
   last_calls.reverse()
   Cause {
     step: program.steps[step],
+    culprit: mark.culprit,
     used_at: link.at,
     last_calls,
     has_earlier_calls: position is not none,

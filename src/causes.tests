@@ -21,15 +21,22 @@ fn label(step: Step) -> Text {
   }
 }
 
-// The causes of the last access, with spaces between them.
-fn blamed(routines: Str, limit: Int = 5) -> Text {
+// The causes of the last access, with spaces between them. With `by_line`, each step over bytes has
+// its line in `routines` too.
+fn blamed(routines: Str, limit: Int = 5, by_line: Bool = false) -> Text {
   source = "{records} {routines}"
+  lines = scan.LineIndex.new(source)
   description = parser.parse(source)
   program = lowering.lower(description)
-  findings = analysis.analyze(program, limit)
+  findings = analysis.analyze(program, lines, limit)
   explanation = findings[findings.size - 1].explanation
-  explanation.causes.map(cause => label(cause.step)).join(" ")
-    + if explanation.has_more { " …" } else { "" }
+  labels = explanation.causes.map(cause => if by_line and cause.step is :element(_, 1, _) {
+    "{label(cause.step)}@{lines.line_at(cause.used_at) - records.count("\n")}"
+  } else {
+    label(cause.step)
+  })
+
+  labels.join(" ") + if explanation.has_more { " …" } else { "" }
 }
 
 fn blamed_in(body: Str) -> Text { blamed("entry e(f: *Frame at 0 mod 4) \{ {body} }") }
@@ -340,7 +347,7 @@ test "every problem has a cause, which is off the grid and moves a pointer that 
   description = parser.parse(source)
   program = lowering.lower(description)
   var blamed_moves = List<(Int, Int)>()
-  for access, finding in analysis.analyze(program, 5) {
+  for access, finding in analysis.analyze(program, scan.LineIndex.new(source), 5) {
     expect finding.explanation.causes.is_empty() == (finding.verdict is :safe)
     for cause in finding.explanation.causes {
       move = move_number(cause.step, program)
@@ -392,7 +399,7 @@ test "a helper of several moves names nothing that its lines wouldn't" (seed: u3
 fn last_explanations(source: Str, count: Int, limit: Int = 3) -> List<Text> {
   description = parser.parse(source)
   program = lowering.lower(description)
-  findings = analysis.analyze(program, limit)
+  findings = analysis.analyze(program, scan.LineIndex.new(source), limit)
   findings.last_items(count).map(finding => {
     causes = finding.explanation.causes.map(
       cause => "{label(cause.step)} from {cause.used_at} by {cause.last_calls.map(call => call.at)}"
@@ -664,12 +671,46 @@ test "any limit shows some of the same causes, and says just when it hides other
   set_time_limit(120s)
   drawn = Callers.new(seed, each(callers.Strides.all))
   program = if each(false, true) { drawn.aligned_on_first(5) } else { drawn }
-  all = blamed_on(program)
+  all = Set.of(blamed(program.source(), limit: 99, by_line: true).words().map(word => "{word}"))
   for limit in 1..=3 {
-    words = blamed(program.source(), limit).words().map(word => "{word}")
+    words = blamed(program.source(), limit, by_line: true).words().map(word => "{word}")
     shown = Set.of(words.filter(word => word != "…"))
     expect all.has_all(shown) and shown.size >= min(limit, all.size)
     expect words.has("…") == (shown != all)
+  }
+}
+
+// The causes of a 4-byte access after these lines, which move a pointer to bytes from 0 mod 4.
+fn blamed_by_line(lines: [Str], limit: Int = 5) -> Text {
+  before = `record Byte { a: u8 }  entry e(p: *u8 at 0 mod 4) {`
+  blamed("{before} {lines.join("\n")} read *(p as *u32) }", limit, by_line: true)
+}
+
+test "equal steps on one line are one cause, whichever type of byte they count" {
+  expect blamed_by_line(["p += 1  p += 1", "p += 1"]) == "1x1@2 1x1@1"
+  expect blamed_by_line(["p += 1  p = p as *i8 + 1 as *u8"], limit: 1) == "1x1@1"
+  expect blamed_by_line(["p = p + 1", "+ 1"]) == "1x1@2 1x1@1"
+}
+
+test "each line's step is a cause as a stride too" {
+  expect blamed_by_line(["loop \{ p += 1", "p += 1 }"]) == "1x1@2 1x1@1"
+  expect blamed_by_line(["p += 1", "loop \{ p += 1 }"], limit: 1) == "1x1@1 1x1@2"
+
+  // The report calls this a step of 1 byte as well.
+  step = "p = p as *Byte + 1 as *u8"
+  expect blamed_by_line([step, step]) == "1x1@2 1x1@1"
+  expect blamed_by_line([step, step], limit: 1) == "1x1@2 …"
+}
+
+test "a field or a type's stride is one cause, whichever lines take it" {
+  for (step, cause) in [
+    ("&(p as *Item).value", "value"),
+    ("p as *Item + 1", "1x5"),
+    ("p as *u16 + 1", "1x2"),
+    ("&p[*]", "*x1"),
+  ] {
+    line = "p = {step} as *u8"
+    expect blamed_by_line(["if \{ {line}", "} else \{ {line} }"]) == cause
   }
 }
 
@@ -685,7 +726,7 @@ fn paths_with_longer_steps(drawn: Callers, extra: Int, limit: Int) -> Text {
 
   description = parser.parse(source)
   program = lowering.lower(description)
-  findings = analysis.analyze(program, limit)
+  findings = analysis.analyze(program, scan.LineIndex.new(source), limit)
   explanation = findings[0].explanation
   paths = explanation.causes.map(cause => (cause.used_at, cause.last_calls.map(call => call.at)))
   "{paths} {explanation.has_more}"

@@ -41,8 +41,9 @@ fn run(source: Str, file_name: Str, options: Options) -> Outcome {
   program = lowering.lower(description)
   if options.layout { return Outcome { output: report.layouts(program.types) } }
 
-  findings = analysis.analyze(program, options.causes)
-  writer = report.Report { program, file_name, lines: scan.LineIndex.new(source) }
+  lines = scan.LineIndex.new(source)
+  findings = analysis.analyze(program, lines, options.causes)
+  writer = report.Report { program, file_name, lines }
   var outcome = Outcome { output: "" }
   for number, finding in findings {
     invariant (outcome.exit_code == 0) == findings[..number].all(done => done.verdict is :safe)

@@ -112,3 +112,18 @@ if [ "$causes" != '  cause: a step of 1 byte  cause: a step of 2 bytes' ]; then
   echo "expected just the faulting caller's causes, but got: $causes" | cut -c 1-200
   exit 1
 fi
+
+# 50,000 callers take the same step, each on a line of its own, before a chain of 50,000 routines.
+awk 'BEGIN {
+  for (i = 0; i < 50000; i++) {
+    print "entry e" i "(p: *u8 at 0 mod 4) { g0(p + 1) }"
+    print "routine g" i "(p: *u8) { read *(p as *u32)  g" i + 1 "(p) }"
+  }
+  print "routine g50000(p: *u8) {}"
+}' > in
+expect_summary 1 '50,000 accesses: 0 safe, 50,000 misaligned, 0 uncertain'
+counts="$(grep -c 'cause: a step of 1 byte' out) $(grep -c 'there are more causes' out)"
+if [ "$counts" != '250000 50000' ]; then
+  echo "expected five steps for each access, and more to be promised, but counted: $counts"
+  exit 1
+fi
