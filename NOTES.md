@@ -1,45 +1,23 @@
 # Notes
 
 ## Open questions
-- **Is it enough for rule 7 to try the eight nearest steps over records?** If eight different ones
-  that are off the grid come after the step at fault, they can be named in its place. A `--causes`
-  of 8 or more tries one more than it says. Trying them all would take quadratic time.
-- **Should a safe branch leave the order of the causes alone too?** The nearest come first, and the
-  end of a branch that sets the pointer counts as one more step, even if its arm is safe. So adding
-  one can change the order, and with it which causes a low `--causes` shows, and by which paths.
-  You asked for the same causes "in today's order", so that's kept. Not counting branches would
-  settle it, but would reorder some of today's reports.
-- **Should a step inside a loop be named if it's only on paths that work?** In
-  `loop { let q = p  if { q += 2 } read … }`, the step may be what aligns `q`. A loop isn't taken
-  apart, which would name it, but rule 5 says that a cause is on a path that faults. This keeps
-  rule 5, and leaves the step out.
-- **May two different pointers that meet in a loop be judged apart?** In `loop { p = q + 1 }` or
-  `loop { n = n.next }`, each pointer's offsets stop being named once they add up to an aligned
-  address, even if the other pointer is misaligned there. Counting the two together means knowing
-  which of their values come by the same way, or else rule 8 breaks, and no method for that was
-  found that keeps the time in step. A call's result counts as a different pointer.
-- **Is the simpler rule for several arrays also enough for a loop whose steps cancel each other?**
-  It's used for a pointer that steps over records and also goes round a loop whose fields and byte
-  steps add up to an aligned distance. If another way faults too, those can be named beside the
-  stride, or in its place, until that way is mended. At the end of a helper, such a loop's steps are
-  named if they align the pointer and then misalign it again.
-- **Should a call that never returns end its path?** It doesn't, so `if { p += 1  halt(p) }` can
-  make a later access uncertain even if `halt` recurses forever. That's an exception to rule 4.
+None.
 
 ## Rules that must always hold
 1. An access that's labeled safe is aligned on every path that my assumptions allow.
 2. An array is judged by its stride, and not only by its first element.
 3. The narrower accesses that are suggested cover exactly the original bytes, and each is aligned.
 4. No false alarms: a misaligned access faults whenever it runs, and an uncertain one faults on some
-   path and works on another.
+   path and works on another. A call is taken to return.
 5. Each problem is traced to a field, a stride or an assumption, and each cause moves the pointer on
    a path that faults.
 6. The analysis ends, whatever loops and recursion I give it.
 7. If an access on an array's first record is aligned, the same access on another of its records is
-   blamed on the stride alone, however I index it.
+   blamed on the stride alone, however I index it. Only the eight nearest steps over records are
+   tried at their first record, or more with a higher `--causes`.
 8. Adding a caller whose pointers never reach an access doesn't change that access's causes. Nor
    does adding a caller on which the access is safe. Adding such a branch outside loops doesn't
-   change which causes it has, though it can change their order (see the first question).
+   change which causes it has, though it can change their order.
 9. An access of N bytes needs an address that's a multiple of N.
 10. The input is the description language in README.md. The command doesn't read C.
 11. If judging ends with the exit code 0, there was at least one access, and an entry leads to every
@@ -49,7 +27,8 @@
 - A pointer keeps all of its possible remainders, and not just one. So an access that's at 1 mod 4
   on one path and 2 mod 4 on another is misaligned, and not uncertain.
 - An access gets one label for all of its routine's callers. A call's result depends only on that
-  call's arguments. The code after a call is judged even if the call never returns.
+  call's arguments. An entry leads to the calls after one that never returns, even to those that
+  take its result. An access that gets no pointer but that result is an error.
 - A statement after a jump is an error. So is an access or a call that no entry leads to. The first
   such access in the file is given, or else the first such call, at the called name. Failing
   those, a description with no access is refused at 1:1. `--layout` gives none of these three.
@@ -63,6 +42,11 @@
   A way on which it's safe adds none, doesn't count toward `--causes`, and is never the path shown.
 - Loops, recursion, `[*]` and a weak assumption aren't taken apart. A helper's own branches are,
   even if it's called in a loop, unless its result goes round that loop.
+- A step inside a loop stays unnamed if it's only on paths that work, as `q += 2` is if it's what
+  aligns `q` in `loop { let q = p  if { q += 2 } read … }`.
+- Different pointers that meet in a loop are judged apart. In `loop { p = q + 1 }` or
+  `loop { n = n.next }`, each one's offsets stop being named once they add up to an aligned address,
+  even if the other is misaligned there. A call's result counts as a different pointer.
 - Offsets that cancel each other at the end of a helper stay unnamed, though its lines written out
   would name them. If `f` is at 2 mod 4, and a helper returns `&f.items[0].value` by offsets of 3
   and 1, only `f` is named.
@@ -76,7 +60,12 @@
 - With arrays inside arrays, each is tried at its first record while the others keep their indexes.
   If that aligns the access on every way that faults, only the strides of such arrays are named.
   Otherwise each way that faults names its misaligned offsets and strides. An array is known by its
-  element type, and the eight steps over records that are nearest to the access are tried.
+  element type. Only steps that are off the grid count toward the eight that are tried, and a
+  `--causes` of 8 or more tries one more than it says.
+- That simpler rule is also used for a pointer that steps over records and goes round a loop whose
+  fields and byte steps cancel each other. If another way faults too, those can be named beside the
+  stride, or in its place, until that way is mended. At the end of a helper, such a loop's steps are
+  named if they align the pointer and then misalign it again.
 - A field or a byte step in a helper is a stride only for a call whose pointer a loop or a recursion
   brings through it again. Two calls in a row are two offsets. If a helper can return any of more
   than eight parameters, the eighth and those after it count as one for this.

@@ -78,6 +78,14 @@ input, except for `--layout`.
   the job of `->`. Steps and casts apply from left to right, so `p as *u8 + 3` moves by three bytes.
   `&p[*]` moves by any number of elements.
 
+## Limits
+
+- Only the eight steps over records that are nearest to an access are tried at their first record,
+  or more with a higher `--causes`. If the stride at fault is further back, other causes can be
+  named in its place. The label isn't affected.
+- A call is taken to return, so `if { p += 1  halt(p) }` can make a later access uncertain even if
+  `halt` never does. After such a call, write `return`.
+
 ## What's proved, and what's only tested
 
 A description is parsed, its records are laid out, and its routines become a graph of the ways that

@@ -155,6 +155,12 @@ test "a call is taken to return, so an entry leads to the calls after it" {
     == "safe"
 }
 
+test "a path goes on after a call that never returns, unless return follows it" {
+  halt = `routine halt() { halt() }`
+  expect verdicts_with_helpers(`if { p += 1  halt() } read p.value`, halt) == "uncertain"
+  expect verdicts_with_helpers(`if { p += 1  halt()  return } read p.value`, halt) == "safe"
+}
+
 test "using a pointer that's in memory reads it first" {
   node =
     `packed record Node { id: u8, next: *Node at 3 mod 4, items: [*Item; 2] at 0 mod 4, any: *u32 }`

@@ -646,6 +646,15 @@ test "a low limit doesn't change which arrays are tried at their first record" {
   expect blamed_after(7, body, 32, helpers_over_records, limit: each(1, 5)) == "3x7"
 }
 
+test "the eight nearest steps over records are tried, or more with a higher limit" {
+  // Each of these is a different step of 2 mod 4, so any two cancel.
+  later = List.filled_by(8, n => "p = p as *R6 + {2 * n + 1} as *u8")
+  at_fault = "p = p as *R5 + 1 as *u8"
+  expect blamed_after(2, "{at_fault} {later[..7].join(" ")}", 32) == "1x5"
+  expect blamed_after(0, "{at_fault} {later.join(" ")}", 32) == "15x6 13x6 11x6 9x6 7x6 …"
+  expect blamed_after(0, "{at_fault} {later.join(" ")}", 32, limit: 8) == "1x5"
+}
+
 test "the report says that there are more causes just when the limit hides some" {
   expect blamed_after(1, `if { read *(p as *u16)  p += 7 }`, 16, limit: 1) == "p"
 
