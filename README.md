@@ -95,8 +95,9 @@ follows the graph until nothing changes. These are proved:
 - **Labels.** On every path through that graph, an access that's labeled safe is aligned, and one
   that's labeled misaligned isn't. A path has whole addresses, any index that's allowed, and any
   number of loops, calls and returns ([paths.stet](src/paths.stet)). An access is uncertain only if
-  its remainders are of both kinds. If judging ends with the exit code 0, no access in the graph
-  can fault.
+  its remainders are of both kinds.
+- **The exit code.** If judging ends with 0, the graph has at least one access, none can fault, and
+  it leads from an entry to each access and to the routine that makes each call.
 - **Layout.** Each field is at the first offset after the one before it that its alignment and the
   packing allow, and each record's size is rounded up to its alignment, as in C.
 - **Steps.** The step that's made for a field has the layout's offset, the one for an index has the
@@ -111,11 +112,13 @@ The proofs cover runs that finish without a panic. They stop short of these, whi
 so the whole way from a file to a "safe" label isn't proved:
 
 - **Reading and parsing the file, and joining the steps into the graph.** That includes that no
-  access is left out, the sizes of the number types, which steps and accesses an expression makes,
-  which assumption applies to a pointer, and variables, branches, loops and calls. Random
+  access or call is left out, the sizes of the number types, which steps and accesses an expression
+  makes, which assumption applies to a pointer, and variables, branches, loops and calls. Random
   descriptions with every kind of type, statement and expression are compared with a model of the
   layout and one that runs them. Those with just two byte pointers are also compared with a model
   that tries every combination of the two.
+- **Which error is given for code that can't be judged, and where.** Random routines that call each
+  other are compared with a model of what an entry leads to.
 - **That a valid description is accepted, with no false alarms.** The same tests expect exactly the
   models' addresses.
 - **The rest of the report, and printing it.** For random descriptions, the tests read back each
@@ -127,7 +130,7 @@ so the whole way from a file to a "safe" label isn't proved:
   of each way to it. They add safe callers, which must change nothing, and safe branches, which must
   leave the same causes, though their order and paths may change. They also check that no offset is
   named if an array's first record is aligned, and that the report says just when a limit hides a
-  cause.
+  cause. Equal steps on different lines must be named just as steps of different sizes are.
 
 Time grows about in step with the description. One of 130,000 lines, with a problem at nearly every
 access, takes under a second, and one of 1.3 million about 10 seconds and 1.4 GB. If a single

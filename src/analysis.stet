@@ -49,6 +49,11 @@ pub fn analyze(program: Program, lines: scan.LineIndex, cause_limit: Int) -> Lis
     every finding in result { finding.is_true_in(program.graph) }
   }
 
+  claim if succeeds {
+    (every finding in result { paths.is_reached(finding.access.address, program.graph) })
+      and every call in program.graph.calls { paths.is_reached(call.origin, program.graph) }
+  }
+
   // Calling everything uncertain would be true too, so the verdict has to be the remainders' own.
   claim if succeeds {
     every finding in result {

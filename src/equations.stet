@@ -70,8 +70,21 @@ pub spec fn Equations.cover(self, program: Flow) -> Bool {
     and every link in program.links { has_rules_for(@system.rules, program, link) }
 }
 
+// Whether an address can come only from the root, and only along the graph's links.
+pub spec fn Equations.add_no_address(self, program: Flow) -> Bool {
+  (every cell, is_zero in @zero_cells {
+    if is_zero { cell == 0 or cell % 2 == 1 }
+  }) and every rule in @system.rules { is_summary_or_link(rule, program) }
+}
+
+spec fn is_summary_or_link(rule: Rule, program: Flow) -> Bool {
+  rule.target % 2 == 1
+    or any link in program.links { rule.target == 2 * link.to and rule.left == 2 * link.from }
+}
+
 pub fn Equations.new(program: Flow) -> Equations {
   claim result.cover(program)
+  claim result.add_no_address(program)
 
   first_step_cell = address_cell(program.node_count)
   var rules = List<Rule>(), link_numbers = List<u32>()
@@ -123,9 +136,24 @@ pub spec fn Equations.are_met(self, distances: [Remainders], cells: [Remainders]
     and every rule in @system.rules { solver.is_satisfied(rule, cells) }
 }
 
+// Whether the cells hold only what the rules force on them, even if each step could go any
+// distance.
+pub spec fn Equations.force(self, cells: [Remainders]) -> Bool {
+  every bound: List<Remainders> {
+    if bound.size == cells.size
+        and (every cell in 0..bound.size {
+          @zero_cells.get(cell) == false or bound[cell] == remainders.all
+        })
+        and (every rule in @system.rules { solver.is_satisfied(rule, bound) }) {
+      every cell in 0..cells.size { bound[cell].includes(cells[cell]) }
+    }
+  }
+}
+
 // Solves them, given the distances by which each step can move a pointer.
 pub fn Equations.solve(self, distances: [Remainders]) -> List<Remainders> {
   claim @are_met(distances, result)
+  claim @force(result)
 
   var seeds =
     @zero_cells.map(is_zero => if is_zero { remainders.exactly(0) } else { remainders.empty })
@@ -136,6 +164,11 @@ pub fn Equations.solve(self, distances: [Remainders]) -> List<Remainders> {
 // Finds where each node can point, and each summary.
 pub fn solve(program: Flow) -> List<Remainders> {
   claim allow_every_path(result, program)
+  claim every node: Node {
+    if result.get(2 * node) is some(addresses) and not addresses.is_empty() {
+      paths.is_reached(node, program)
+    }
+  }
 
   distances = program.steps.map(step => step.distances())
   rules = Equations.new(program)
@@ -149,6 +182,14 @@ pub fn solve(program: Flow) -> List<Remainders> {
     }
   } by {
     no_path_escapes(program, cells, path.visits, path.visits.size)
+  }
+
+  prove every nodes: Set<Node> {
+    if paths.are_cut_off(nodes, program) {
+      every node in nodes { cells[2 * node].is_empty() }
+    }
+  } by {
+    no_address_gets_in(program, rules, distances, cells, nodes)
   }
 
   cells

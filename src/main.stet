@@ -28,13 +28,17 @@ Options is cli.Cli { file as "FILE", problems as "-p --problems" }
 data Outcome { output: Text, exit_code: u8 = 0 }
 
 fn run(source: Str, file_name: Str, options: Options) -> Outcome {
-  // A build that goes by the exit code never lets through an access that can fault, nor a
-  // description with nothing to judge.
+  // A build that goes by the exit code never lets through an access that can fault, nor code that
+  // wasn't judged.
   claim if succeeds and not options.layout and result.exit_code == 0 {
     parser.parse(source) returns parsed
       and lowering.lower(parsed) returns lowered
       and not lowered.graph.accesses.is_empty()
-      and every access in lowered.graph.accesses { paths.never_faults(access, lowered.graph) }
+      and (every call in lowered.graph.calls { paths.is_reached(call.origin, lowered.graph) })
+      and every access in lowered.graph.accesses {
+        paths.is_reached(access.address, lowered.graph)
+          and paths.never_faults(access, lowered.graph)
+      }
   }
 
   description = parser.parse(source)

@@ -56,6 +56,20 @@ pub spec fn never_faults(access: Access, program: Flow) -> Bool {
   }
 }
 
+// Whether these are nodes that no link leads to from the root, or from any node but themselves.
+pub spec fn are_cut_off(nodes: Set<Node>, program: Flow) -> Bool {
+  (every node in nodes { flow.root < node < program.node_count }) and every link in program.links {
+    if nodes.has(link.to) { nodes.has(link.from) }
+  }
+}
+
+// Whether links lead to the node from the root, and so from an entry.
+pub spec fn is_reached(node: Node, program: Flow) -> Bool {
+  every nodes: Set<Node> {
+    if are_cut_off(nodes, program) { not nodes.has(node) }
+  }
+}
+
 // An example, which shows that the claims about paths aren't empty. A pointer comes from outside at
 // address 12, and is passed to a routine that returns the field at offset 3.
 pub proof fn a_call_is_a_path(program: Flow, name: Name, record: TypeId) {

@@ -13,6 +13,7 @@ pub type Width = Int where it is 1 | 2 | 4 | 8 | 16
 pub data Remainders { bits: u16 }
 
 pub const empty = Remainders { bits: 0 }
+pub const all = Remainders { bits: 0xffff }
 
 spec fn Remainders.has(self, remainder: Int) -> Bool {
   0 <= remainder < modulus and (@bits >> remainder) & 1 == 1

@@ -124,3 +124,26 @@ proof fn go_on(cells: [Remainders], visits: [Visit], from: Int, to: Int, cell: I
     prove holds(cells, 2 * before.node + 1, (rest + moved).floor_mod(16))
   }
 }
+
+// The rules still hold if the nodes that are cut off have no address, and all else is possible.
+proof fn no_address_gets_in(
+  program: Flow,
+  rules: Equations,
+  distances: [Remainders],
+  cells: [Remainders],
+  nodes: Set<Node>,
+) {
+  require rules.cover(program), rules.add_no_address(program)
+  require rules.are_met(distances, cells), rules.force(cells)
+  require paths.are_cut_off(nodes, program)
+  claim every node in nodes { cells[2 * node].is_empty() }
+
+  spec bound = range_list(0, cells.size).map(cell => if any node in nodes { cell == 2 * node } {
+    remainders.empty
+  } else {
+    remainders.all
+  })
+
+  prove every rule in rules.system.rules { solver.is_satisfied(rule, bound) }
+  prove every cell in 0..cells.size { bound[cell].includes(cells[cell]) }
+}
