@@ -133,11 +133,7 @@ spec fn satisfies_all(cells: [Remainders], rules: [Rule]) -> Bool {
 }
 
 // Whether the cells hold only remainders that the seeds and the rules force on them.
-pub spec fn is_within_every_solution(
-  cells: [Remainders],
-  rules: [Rule],
-  seeds: [Remainders],
-) -> Bool {
+spec fn is_within_every_solution(cells: [Remainders], rules: [Rule], seeds: [Remainders]) -> Bool {
   every bound: List<Remainders> {
     if satisfies_all(bound, rules) and includes(bound, seeds) { includes(bound, cells) }
   }
