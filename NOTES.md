@@ -8,7 +8,8 @@ None.
 2. An array is judged by its stride, and not only by its first element.
 3. The narrower accesses that are suggested cover exactly the original bytes, and each is aligned.
 4. No false alarms: a misaligned access faults whenever it runs, and an uncertain one faults on some
-   path and works on another. A call is taken to return.
+   path and works on another. A call is taken to return, and any read of a field or a global may
+   get any pointer that's stored there.
 5. Each problem is traced to a field, a stride or an assumption, and each cause moves the pointer on
    a path that faults.
 6. The analysis ends, whatever loops and recursion I give it.
@@ -22,6 +23,12 @@ None.
 10. The input is the description language in README.md. The command doesn't read C.
 11. If judging ends with the exit code 0, there was at least one access, and an entry leads to every
     access and every call.
+12. An access that's labeled safe is aligned for every pointer that can reach it through stores, in
+    any order and through any number of them.
+13. If a routine returns nothing, handing it pointers through an `at stored` global gives its
+    accesses the same labels and `instead` lines as passing them as an argument.
+14. Time grows about in step with the description, even with thousands of stores and reads of one
+    field.
 
 ## Other rules
 - A pointer keeps all of its possible remainders, and not just one. So an access that's at 1 mod 4
@@ -35,8 +42,22 @@ None.
 - A fixed index is judged as that one element, and has to be inside its array. `[*]` on an array is
   taken to stay inside it, so describe C's trailing `data[1]` as an open array.
 - A loop has no count, and a pointer that steps isn't held to the bounds of the array it came from.
-- On a field or a global that holds pointers, `at` says where they point. It's trusted, and `write`
-  doesn't change it. A pointer that's read by any other route than that name could point anywhere.
+- A pointer that's taken from a field or a global by name can be whatever its `at` allows, which is
+  trusted, or any pointer that's stored there. With `at stored`, it can only be the latter. One
+  that's read by any other route could point anywhere.
+- `write PLACE = POINTER` is an access, which comes after any pointers that are read for the left
+  side and then the right. The place has to hold a pointer of that type.
+- A store that names no field or global counts for each one that holds that type of pointer, and
+  whose address or an element's is taken with `&`, even in a spare routine. Taking the address of
+  the record around it doesn't count.
+- It's an error to take a pointer from an `at stored` place that none can ever get into. A plain
+  `read` of the place takes none. Of such reads in routines that an entry leads to, the first in the
+  report's order is given, where its expression starts, which may be at a parenthesis. That comes
+  before the errors about what no entry leads to, and `--layout` doesn't give it.
+- Each store is judged by itself, as a caller is. A pointer that comes back to the field or global
+  that it was taken from is going round a loop.
+- A path counts a store among its last three calls. It gives the line of the `write`, and the field
+  or global that the pointer was then taken from.
 - Each caller, and each way through branches outside loops, is judged as if it were the only one.
   The access gets all of their causes, each once: the offsets and then the strides, nearest first.
   A way on which it's safe adds none, doesn't count toward `--causes`, and is never the path shown.
@@ -68,7 +89,9 @@ None.
   named if they align the pointer and then misalign it again.
 - A field or a byte step in a helper is a stride only for a call whose pointer a loop or a recursion
   brings through it again. Two calls in a row are two offsets. If a helper can return any of more
-  than eight parameters, the eighth and those after it count as one for this.
+  than eight parameters, the eighth and those after it count as one for this. A loop through a store
+  adds to that count: one for each parameter that it enters the helper by, and one if it leaves by
+  returning what the helper read.
 - What the report calls "a step of …" is any fixed step over elements of one byte, and its line is
   that of its operator. On one line, steps of the same size are one cause, even if one is over `u8`
   and the other over `i8`. Those over one-byte records are also told apart by their type, and each
