@@ -7,14 +7,14 @@
 import scan
 import ./equations { Equations }
 import ./first_records { FirstRecords }
-import ./flow { Access, Flow, Link, Step }
+import ./flow { Access, Flow, Passage, Step }
 import ./layout { TypeId, Types }
 import ./remainders { Remainders, Width }
 import ./repeats
 import ./solver { Cell }
 import ./ways { Carrying, Phase, Sum, Sums, Ways }
 
-// How many of the calls between a cause and its access are kept.
+// How many of the calls and stores between a cause and its access are kept.
 const shown_calls = 3
 
 // How many of the nearest steps over records are tried as the only cause of a problem. Trying them
@@ -47,11 +47,15 @@ fn find_culprits(program: Flow, types: Types, lines: scan.LineIndex) -> List<Cul
   culprits
 }
 
+// A call, a return or a store. A store has the passage that loads the pointer again, since that
+// says which holder it went by.
+pub data Handover { passage: Passage, at: Size }
+
 pub data Cause {
   step: Step,
   culprit: Culprit,
   used_at: Size,
-  last_calls: List<Link>,  // These carry the pointer from the step to the access, in order.
+  last_calls: List<Handover>,  // These carry the pointer from the step to the access, in order.
   has_earlier_calls: Bool,
 }
 
@@ -262,14 +266,14 @@ fn Blame.spread(
       if not blame.has_room(rule.target, mark.culprit, total) { continue }
 
       link = split.link_numbers[number]
-      crosses_call = match program.links[link].passage {
-        :argument(_) => true
-        // The step is inside the routine that's called.
-        :through(_, _) => is_right
+      is_hop = match program.links[link].passage {
+        :argument(_) | :store => true
+        // The step is inside the routine that's called, or before the store.
+        :through(_, _) | :load(_, _) => is_right
         :join | :move(_) => false
       }
 
-      last_hop = if crosses_call { blame.add_hop(link, mark.last_hop) } else { mark.last_hop }
+      last_hop = if is_hop { blame.add_hop(link, mark.last_hop) } else { mark.last_hop }
       blame.add(Mark { ..mark, cell: rule.target, total, last_hop })
     }
   }
@@ -365,10 +369,16 @@ fn Blame.cause(self, program: Flow, mark: Mark) -> Cause {
 
   link = program.links[mark.move]
   :move(step) = link.passage else panic("a mark starts at a move")
-  var last_calls = List<Link>(), position = mark.last_hop
+  var last_calls = List<Handover>(), position = mark.last_hop
   while last_calls.size < shown_calls and position is some(at) {
-    last_calls.push(program.links[@hops[at].link])
-    position = @hops[at].earlier_hop
+    var hop = @hops[at]
+    passage = program.links[hop.link].passage
+    if passage is :load(_, _) {
+      hop = @hops[hop.earlier_hop else panic("a pointer is stored before it's loaded")]
+    }
+
+    last_calls.push(Handover { passage, at: program.links[hop.link].at })
+    position = hop.earlier_hop
   }
 
   last_calls.reverse()

@@ -723,6 +723,31 @@ test "a field or a type's stride is one cause, whichever lines take it" {
   }
 }
 
+// The causes of a 4-byte access through `word`. The statements can store pointers in g and h.
+fn blamed_through_memory(body: Str, word: Str, routines: Str = "") -> Text {
+  blamed("""
+    global g: *u8 at 0 mod 4  global h: *u8 at 0 mod 4  {routines}
+    entry e(p: *u8 at 0 mod 4, q: *u8 at 2 mod 4) \{ {body} read *({word} as *u32) }
+    """)
+}
+
+test "each store is judged by itself, and a safe one adds no cause" {
+  expect blamed_through_memory("write g = p + 2  write g = p + 1", "g + 6") == "6x1 1x1"
+  expect blamed_through_memory("write g = q + 2 + 1  write h = p + 3", "g") == "1x1"
+  expect blamed_through_memory("write g = q  write h = g + 1", "h") == "1x1 q"
+}
+
+test "a cause is traced through a helper that returns a stored pointer" {
+  get = `routine get() -> *u8 { return g + 6 }`
+  expect blamed_through_memory("write g = p + 2  write g = p + 1", "get()", get) == "6x1 1x1"
+}
+
+test "a weak assumption doesn't merge the stores that a loop reads" {
+  body = each(`read *(g + 6 + 1 as *u32)`, `loop { read *(g + 6 + 1 as *u32) }`)
+  expect blamed("global g: *u8  entry e(p: *u8 at 0 mod 4) \{ write g = p + 2  {body} }")
+    == "1x1 6x1 g"
+}
+
 // Where the causes are and their paths, once each byte step has `extra` more bytes for each line
 // above it. Everything keeps its position in the source.
 fn paths_with_longer_steps(drawn: Callers, extra: Int, limit: Int) -> Text {

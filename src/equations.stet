@@ -40,7 +40,8 @@ const zero = address_cell(flow.root)
 // The cell that says how far a link moves a pointer.
 spec fn distance_cell(program: Flow, link: Link) -> Int {
   match link.passage {
-    :join | :argument(_) => 0
+    :join | :argument(_) | :store => 0
+    :load(_, contents) => 2 * contents
     :move(step) => 2 * program.node_count + step
     :through(_, parameter) => 2 * parameter + 1
   }
@@ -55,7 +56,7 @@ spec fn has_rule(rules: [Rule], target: Int, left: Int, right: Int) -> Bool {
 spec fn has_rules_for(rules: [Rule], program: Flow, link: Link) -> Bool {
   distance = distance_cell(program, link)
   has_rule(rules, 2 * link.to, 2 * link.from, distance)
-    and (link.passage is :argument(_)
+    and (link.passage is :argument(_) | :store
       or has_rule(rules, 2 * link.from + 1, 2 * link.to + 1, distance))
 }
 
@@ -90,7 +91,8 @@ pub fn Equations.new(program: Flow) -> Equations {
   var rules = List<Rule>(), link_numbers = List<u32>()
   for number, link in program.links {
     distance = match link.passage {
-      :join | :argument(_) => zero
+      :join | :argument(_) | :store => zero
+      :load(_, contents) => address_cell(contents)
       :move(step) => first_step_cell + step
       :through(_, parameter) => to_exit_cell(parameter)
     }
@@ -101,8 +103,8 @@ pub fn Equations.new(program: Flow) -> Equations {
       right: distance,
     })
 
-    // An argument's link ends in another routine, whose exit isn't this one's.
-    if link.passage is not :argument(_) {
+    // An argument or a store takes the pointer out of the routine, and not toward its exit.
+    if link.passage is not :argument(_) | :store {
       rules.push(Rule {
         target: to_exit_cell(link.from),
         left: to_exit_cell(link.to),

@@ -6,7 +6,7 @@ data Value {
   node: Node,
   target: TypeId,
   is_place: Bool = false,
-  holder: Holder? = none,
+  holder: HolderNumber? = none,  // This is the field or the global that the place names.
   text: Str,
   at: Size,
 }
@@ -22,10 +22,7 @@ fn Lowering.access(edit self, direction: Direction, place: Value) {
       and added.width == @types.measure(place.target)?.size
   }
 
-  if not place.is_place {
-    fail place.mistake("is a pointer, so put * before it, or name a field")
-  }
-
+  place.demand_place()
   width = match @types.kinds[place.target] {
     :number(_, size) => size
     :pointer(_) => @types.pointer_size
@@ -42,6 +39,12 @@ fn Lowering.access(edit self, direction: Direction, place: Value) {
   })
 }
 
+fn Value.demand_place(self) {
+  if not @is_place {
+    fail @mistake("is a pointer, so put * before it, or name a field")
+  }
+}
+
 fn Value.mistake(self, predicate: Str) -> Mistake {
   Mistake { at: @at, message: "{syntax.on_one_line(@text)} {predicate}" }
 }
@@ -52,10 +55,35 @@ fn Lowering.pointer(edit self, take value: Value) -> Value {
   :pointer(target) = @types.kinds[value.target]
     else fail value.mistake("isn't a pointer, so put & before it for its address")
   @access(:read, value)
-  holder = value.holder
-    else Holder { name: Name { text: value.text, at: value.at }, points_at: none }
-  node = @graph.move(@origin, :assumed(holder.name, holder.points_at), value.at)
-  Value { node, target, text: value.text, at: value.at }
+  Value { node: @load(value), target, text: value.text, at: value.at }
+}
+
+// Returns a node for the pointers that the place can hold.
+fn Lowering.load(edit self, place: Value) -> Node {
+  from place
+
+  number = place.holder else return @graph.move(
+    @origin,
+    :assumed(Name { text: place.text, at: place.at }, none),
+    place.at,
+  )
+
+  holder = @graph.holders[number]
+  node = @graph.move(@origin, :assumed(holder.name, holder.points_at), place.at)
+  @graph.link(@origin, node, :load(number, holder.contents), place.at)
+  node
+}
+
+fn Lowering.store(edit self, place: Value, source: Expression) {
+  from place, source
+
+  place.demand_place()
+  :pointer(target) = @types.kinds[place.target]
+    else fail place.mistake("is a {@types.name(place.target)}, so a pointer can't be stored in it")
+  pointer = @pointer_to(target, source)
+  @access(:write, place)
+  number = place.holder else return
+  @graph.link(pointer, @graph.holders[number].contents, :store, place.at)
 }
 
 fn Lowering.pointer_to(edit self, target: TypeId, source: Expression) -> Node {
@@ -171,7 +199,7 @@ fn Lowering.field(edit self, value: Value, name: Name) -> Value {
   field = @types.records[number].fields.get(name.text)
     else fail name.mistake("{@types.name(record)} has no field named {name.text}")
   node = @graph.move(value.node, :field(record, field.name, field.offset), name.at)
-  holder = Holder { name: field.name, points_at: field.points_at }
+  holder = @field_holders.get(field.name.at)
   Value { ..value, node, target: field.held, is_place: true, holder }
 }
 

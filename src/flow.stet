@@ -94,6 +94,10 @@ pub type Passage =
   // This leads from a caller's pointer to the result of the same call. It moves the pointer as the
   // routine does between that parameter and its exit, so other callers' pointers don't mix with it.
   | through(routine: u32, parameter: Node)
+  | store  // This leads from a routine's pointer into memory, which all routines share.
+  // This leads from a routine's origin, which is the address 0, to a pointer that it takes from a
+  // holder. It moves by any address that's in `contents`, so the routine's callers can get it too.
+  | load(holder: u32, contents: Node)
 
 // The outermost loop that something is written in. Those loops are counted from 1.
 pub type LoopNumber = u32
@@ -111,6 +115,13 @@ pub data Routine {
   end_link: Size = 0,
 }
 
+// A field or a global that holds pointers. Those that are stored there meet at `contents`.
+pub data Holder { record: Str?, name: Name, points_at: Assumption?, contents: Node }
+
+pub fn Holder.text(self) -> Text {
+  if @record is some(record) { "{record}.{@name.text}" } else { @name.text }
+}
+
 pub data Access { direction: Direction, address: Node, width: Width, text: Str, at: Size }
 
 // `origin` is a node of the calling routine that has an address whenever that routine runs.
@@ -121,6 +132,7 @@ pub data Flow {
   links: List<Link> = [],
   steps: List<Step> = [],
   routines: List<Routine> = [],
+  holders: List<Holder> = [],
   accesses: List<Access> = [],
   calls: List<CallSite> = [],          // These are in the order of the source.
   current_loop: LoopNumber = no_loop,  // New links are in this one.
@@ -133,6 +145,15 @@ pub fn Flow.new_node(edit self) -> Node {
 
 pub fn Flow.link(edit self, from: Node, to: Node, passage: Passage, at: Size) {
   @links.push(Link { from, to, passage, at, in_loop: @current_loop })
+}
+
+// Returns its position in `holders`.
+pub fn Flow.add_holder(edit self, record: Str?, name: Name, points_at: Assumption?) -> u32 {
+  from record, name
+
+  contents = @new_node()
+  @holders.push(Holder { record, name, points_at, contents })
+  u32(@holders.size - 1)
 }
 
 // The step of the latest link, if that's a move between these nodes.

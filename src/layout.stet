@@ -234,6 +234,11 @@ pub fn Types.holds_records(self, id: TypeId) -> Bool {
   }
 }
 
+// The type of an array's elements, through any number of dimensions, or else the type itself.
+pub fn Types.innermost(self, id: TypeId) -> TypeId {
+  if @kinds[id] is :array(element, _) { @innermost(element) } else { id }
+}
+
 // An open array takes no room, like C's flexible array member.
 pub fn Types.extent(self, id: TypeId, at: Size) -> Extent {
   claim if succeeds {

@@ -50,7 +50,7 @@ pub fn Rounds.drifts(self, solution: [Remainders]) -> List<Remainders> {
 }
 
 // The moves that lead to a node inside a loop, from the nearest pointer that the loop didn't work
-// out by moves alone: an outer variable, the origin or a call's result.
+// out by moves alone: an outer variable, the origin, a call's result or what's stored in a holder.
 data Descent { source: Node, distances: Remainders }
 
 // For each link in a loop, how far one pointer can have moved by all of the loop's paths that meet
@@ -63,7 +63,16 @@ pub fn spreads(program: Flow, distances: [Remainders]) -> List<Remainders> {
     distance = match link.passage {
       :join => remainders.exactly(0)
       :move(step) => distances[step]
-      :argument(_) | :through(_, _) => continue
+      :argument(_) | :through(_, _) | :store => continue
+      // Stores come by different ways, so this replaces the descent by the holder's assumption.
+      :load(_, contents) => {
+        descents[(link.in_loop, link.to)] = Descent {
+          source: contents,
+          distances: remainders.exactly(0),
+        }
+
+        continue
+      }
     }
 
     before = descents.get((link.in_loop, link.from))

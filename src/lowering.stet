@@ -10,10 +10,10 @@ import ./syntax {
 
 data Variable { node: Node, target: TypeId, set_in: LoopNumber = flow.no_loop }
 
-data Global { held: TypeId, placement: Step, holder: Holder? }
+// A position in `Flow.holders`.
+type HolderNumber = u32
 
-// The field or the global that a pointer is kept in, and what's assumed of the pointers there.
-data Holder { name: Name, points_at: Assumption? }
+data Global { held: TypeId, placement: Step, holder: HolderNumber? }
 
 // What a call needs to know of a routine.
 data Signature {
@@ -41,6 +41,7 @@ type Lowering {
   last_arrivals: List<Node?> = [],  // For a junction's node, this is the last one linked to it.
   signatures: Map<Str, Signature> = Map(),
   globals: Map<Str, Global> = Map(),
+  field_holders: Map<Size, HolderNumber> = Map(),  // A field is known by where it's declared.
   // These two belong to the routine that's being lowered.
   origin: Node = flow.root,
   result: Variable? = none,
@@ -53,10 +54,21 @@ pub data Program { types: Types, graph: Flow }
 
 pub fn lower(description: syntax.Description) -> Program {
   var lowering = Lowering { types: Types.new(description) }
+  lowering.declare_fields()
   for global in description.globals { lowering.declare_global(global) }
   for routine in description.routines { lowering.declare_routine(routine) }
   for routine in description.routines { lowering.routine(routine) }
   Program { types: take lowering.types, graph: take lowering.graph }
+}
+
+fn Lowering.declare_fields(edit self) {
+  for record in @types.records {
+    for _, field in record.fields {
+      if @types.kinds[@types.innermost(field.held)] is not :pointer(_) { continue }
+      @field_holders[field.name.at] =
+        @graph.add_holder(record.name.text, field.name, field.points_at)
+    }
+  }
 }
 
 fn Lowering.declare_global(edit self, global: Declaration) {
@@ -67,7 +79,7 @@ fn Lowering.declare_global(edit self, global: Declaration) {
   held = @types.resolve(global.declared, name.at)
   natural = Step.placed(name, held, @types.extent(held, name.at).alignment)
   @globals[name.text] = if global.declared.holds_pointers() {
-    Global { held, placement: natural, holder: Holder { name, points_at: global.assumption } }
+    Global { held, placement: natural, holder: @graph.add_holder(none, name, global.assumption) }
   } else if global.assumption is none {
     Global { held, placement: natural, holder: none }
   } else {
@@ -205,6 +217,7 @@ fn Lowering.statement(edit self, statement: Statement) -> Ending {
   at = statement.at
   match statement.effect {
     :access(direction, place) => @access(direction, @evaluate(place))
+    :store(place, source) => @store(@evaluate(place), source)
     :declare(name, source) => {
       value = @pointer(@evaluate(source))
       @declare(name, Variable {
@@ -312,7 +325,13 @@ fn Lowering.collect_changes(self, statement: Statement, edit changed: Set<Int>) 
       for inner in arm { @collect_changes(inner, edit changed) }
     }
     :repeat(body) => for inner in body { @collect_changes(inner, edit changed) }
-    :access(_, _) | :declare(_, _) | :leave_loop | :next_round | :call(_) | :leave_routine(_) => {}
+    :access(_, _)
+      | :store(_, _)
+      | :declare(_, _)
+      | :leave_loop
+      | :next_round
+      | :call(_)
+      | :leave_routine(_) => {}
   }
 }
 

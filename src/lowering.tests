@@ -102,3 +102,24 @@ test "each routine's body is its own range of the links" {
   expect first.end_link == first.first_link + 1 and second.first_link == first.end_link
   expect second.end_link == graph.links.size
 }
+
+test "a store is written after the pointers that are read for its left side and then its right" {
+  source = `
+    record Node { next: *Node, other: *Node }
+    entry e(a: *Node, b: *Node) { write a.next.other = b.other.next  write a.next  a = b }
+    `
+  description = parser.parse(source)
+  expect lower(description).graph.accesses.map(access => "{access.direction.name} {access.text}")
+    == ["read a.next", "read b.other", "read b.other.next", "write a.next.other", "write a.next"]
+}
+
+test "a store needs a place that holds that type of pointer" {
+  expect complaint_about("write p.value = p")
+    == "p.value is a u32, so a pointer can't be stored in it"
+  expect complaint_about("write p = p") == "p is a pointer, so put * before it, or name a field"
+  expect complaint(`global g: [*u8; 2]  entry e(p: *u8) { write g = p }`)
+    == "g is a [*u8; 2], so a pointer can't be stored in it"
+  expect complaint_about("write *(p as **u8) = p") == "p is a *Item, where a *u8 is needed"
+  expect complaint_about("write *(p as **u8) = p.id")
+    == "p.id isn't a pointer, so put & before it for its address"
+}

@@ -720,3 +720,41 @@ test "a reader that goes away ends the tool with 141" with scenarios {
     expect process.wait_for_exit(1m) == 141
   })
 }
+
+test "a header that's stripped by a store is followed" with scenarios {
+  expect_problems(
+    `
+      record Buffer { data: *u8 at 0 mod 4 }
+      routine pull(b: *Buffer) { write b.data = b.data + 14 }
+      entry receive(b: *Buffer at 0 mod 4) {
+        pull(b)
+        read *(b.data as *u16)
+        read *(b.data as *u32)
+      }
+      `,
+    """
+      a.align:2: safe: read b.data (4 bytes at 0 mod 4)
+      a.align:2: safe: write b.data (4 bytes at 0 mod 4)
+      a.align:5: safe: read b.data (4 bytes at 0 mod 4)
+      a.align:5: safe: read *(b.data as *u16) (2 bytes at 0 mod 2)
+      a.align:6: safe: read b.data (4 bytes at 0 mod 4)
+      a.align:6: uncertain: read *(b.data as *u32) (4 bytes at 0 or 2 mod 4)
+        cause: a step of 14 bytes
+          path: from line 2, stored in Buffer.data on line 2
+        instead: read u16 at +0, u16 at +2
+      6 accesses: 5 safe, 0 misaligned, 1 uncertain
+      """,
+  )
+}
+
+test "a stored pointer of the wrong type gets an argument's error" with scenarios {
+  expect_refusal(
+    `
+      record Buffer { data: *u8 at 0 mod 4 }
+      entry receive(b: *Buffer at 0 mod 4) {
+        write b.data = b
+      }
+      `,
+    "3:18: error: b is a *Buffer, where a *u8 is needed",
+  )
+}

@@ -164,7 +164,10 @@ fn effect(edit input: Tokens) -> Effect {
   word = input.name("a statement or '}'")
   match word.text {
     "read" => :access(:read, expression(edit input))
-    "write" => :access(:write, expression(edit input))
+    "write" => {
+      place = expression(edit input)
+      if input.eat("=") { :store(place, expression(edit input)) } else { :access(:write, place) }
+    }
     "let" => {
       name = unreserved(input.name("the pointer's name"))
       input.demand("=")

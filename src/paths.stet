@@ -1,25 +1,29 @@
 // What a flow graph means: the paths that a pointer can take through it, with whole addresses and
-// real calls and returns. It's only for proofs, and knows nothing of remainders or summaries.
+// real calls, returns and stores. It's only for proofs, and knows nothing of remainders or
+// summaries.
 import ./flow { Access, Flow, Link, Node }
 import ./layout { TypeId }
 import ./syntax { Name }
 
 // A pointer comes to `node` by link number `link`, and then holds `address`. If that link is a
 // step, `choice` is the index that it takes. `call` is the position of the visit at which the
-// pointer was passed to the routine that it's in, or 0 if it's in no call.
+// pointer was passed to the routine that it's in or was stored, or 0 if it's in no call.
 pub spec data Visit { node: Node, address: Int, link: u32, choice: Choice, call: Int }
 
 // Any Int that code could hold. An address has no such limit.
 pub data Choice { index: Int }
+
+// A path can start again from the root at any time, and what it has stored stays in memory. That's
+// how it gets from a store to whichever routine takes the pointer out.
+pub spec fn Visit.is_start(self) -> Bool { @node == flow.root and @address == 0 and @call == 0 }
 
 pub spec data Path { visits: [Visit] }
 
 // Whether the visit at this position can come after the ones before it.
 pub spec fn can_follow(program: Flow, visits: [Visit], at: Int) -> Bool {
   visit = visits.get(at) else return false
-  if at == 0 {
-    return visit.node == flow.root and visit.address == 0 and visit.call == 0
-  }
+  if visit.is_start() { return true }
+  if at == 0 { return false }
 
   before = visits[at - 1]
   link = program.links.get(visit.link) else return false
@@ -30,7 +34,13 @@ pub spec fn can_follow(program: Flow, visits: [Visit], at: Int) -> Bool {
       and program.steps.get(number) is some(step)
       and step.distance(visit.choice.index) == moved
       and visit.call == before.call
-    :argument(_) => before.node == link.from and moved == 0 and visit.call == at
+    :argument(_) | :store => before.node == link.from and moved == 0 and visit.call == at
+    // It can get any pointer that the path has stored there, and not only the latest.
+    :load(_, contents) => before.node == link.from
+      and (any earlier in 0..at {
+        visits[earlier].node == contents and visits[earlier].address == moved
+      })
+      and visit.call == before.call
     // The routine returns the pointer to the call that passed it.
     :through(number, parameter) => program.routines.get(number) is some(routine)
       and routine.exit == before.node

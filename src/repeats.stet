@@ -34,7 +34,7 @@ pub fn unfold(program: Flow, cells: [Remainders], accesses: [Access]) -> Unfolde
   var bodies = List<(Version, List<Link>)>()
   while bodies.size < unfolding.versions.size {
     version = unfolding.versions.key_at(bodies.size)
-    bodies.push((version, unfolding.body(program, cycles, version)))
+    bodies.push((version, unfolding.body(program, cells, cycles, version)))
   }
 
   // The order of the links breaks ties between causes, so it mustn't depend on who called first.
@@ -61,6 +61,7 @@ fn Cycles.new(program: Flow, cells: [Remainders]) -> Cycles {
       continue
     }
 
+    if link.passage is :store | :load(_, _) { continue }
     if link.passage is :through(routine, parameter) {
       if program.routines[routine].exit is some(exit) { upward.push((exit, link.to)) }
       if not equations.can_return(cells, parameter) { continue }
@@ -118,7 +119,13 @@ fn Unfolding.node(edit self, original: Node, looped: Parameters) -> Node {
 }
 
 // Returns the version's links, and notes the versions that it calls.
-fn Unfolding.body(edit self, program: Flow, cycles: Cycles, version: Version) -> List<Link> {
+fn Unfolding.body(
+  edit self,
+  program: Flow,
+  cells: [Remainders],
+  cycles: Cycles,
+  version: Version,
+) -> List<Link> {
   from program
 
   routine = program.routines[version.routine]
@@ -142,6 +149,8 @@ fn Unfolding.body(edit self, program: Flow, cycles: Cycles, version: Version) ->
     var passage = link.passage, looped_at_end = version.looped
     match link.passage {
       :join => {}
+      :store => looped_at_end = 0  // Memory isn't copied.
+      :load(_, contents) => if cells[equations.address_cell(contents)].is_empty() { continue }
       :move(step) => {
         is_repeated = cycles.repeats(number, link, version.looped)
         if version.looped == 0 {

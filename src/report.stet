@@ -1,8 +1,8 @@
 // Puts results into words.
 import scan
 import ./analysis { Finding }
-import ./causes { Cause }
-import ./flow { Link, Step }
+import ./causes { Cause, Handover }
+import ./flow { Step }
 import ./layout { TypeId, Types }
 import ./lowering { Program }
 import ./syntax
@@ -134,11 +134,12 @@ fn Report.path_text(self, cause: Cause) -> Text {
   path
 }
 
-fn Report.call_text(self, call: Link) -> Text {
+fn Report.call_text(self, call: Handover) -> Text {
   match call.passage {
     :argument(routine) => "passed to {@program.graph.routines[routine].name}"
     :through(routine, _) => "returned by {@program.graph.routines[routine].name}"
-    :join | :move(_) => panic("a cause lists only calls")
+    :load(holder, _) => "stored in {@program.graph.holders[holder].text()}"
+    :join | :move(_) | :store => panic("a cause lists only calls and loads")
   }
 }
 

@@ -63,6 +63,7 @@ pub data Statement { effect: Effect, at: Size }
 
 pub type Effect =
   | access(Direction, Expression)
+  | store(place: Expression, pointer: Expression)
   | declare(Name, Expression)
   | assign(Name, Expression)
   | branch(arms: List<List<Statement>>)  // Any one arm runs. A missing `else` is an empty arm.

@@ -244,7 +244,9 @@ fn Search.wait(edit self, waiter: Waiter, before: Phase) {
     return
   }
 
-  goal = @goal(cell, if @can_cancel or not @rules.is_summary(cell) { before } else { varied })
+  // An address is counted from the root, even where a helper's summary loads it.
+  start = if not @rules.is_summary(cell) { aligned } else if @can_cancel { before } else { varied }
+  goal = @goal(cell, start)
   earlier_waiter = replace(edit @goals[goal].latest_waiter, u32(@waiters.size))
   @waiters.push(Waiter { ..waiter, earlier_waiter })
   var position = @goals[goal].latest_case

@@ -15,7 +15,7 @@ spec fn adds_up(cells: [Remainders], target: Int, left: Int, right: Int) -> Bool
 spec fn is_followed(program: Flow, cells: [Remainders], link: Link) -> Bool {
   distance = distance_cell(program, link)
   adds_up(cells, 2 * link.to, 2 * link.from, distance)
-    and (link.passage is :argument(_)
+    and (link.passage is :argument(_) | :store
       or adds_up(cells, 2 * link.from + 1, 2 * link.to + 1, distance))
 }
 
@@ -88,12 +88,12 @@ proof fn next_visit(program: Flow, cells: [Remainders], visits: [Visit], at: Int
 
   claim is_allowed(visits[at], cells) and is_summed_up(cells, visits, at)
 
-  if at > 0 {
+  if not visits[at].is_start() {
     link = program.links[visits[at].link]
     match link.passage {
       :join => go_on(cells, visits, at - 1, at, 0)
-      :move(_) => go_on(cells, visits, at - 1, at, distance_cell(program, link))
-      :argument(_) => add(cells, 2 * link.to, 2 * link.from, 0, visits[at].address, 0)
+      :move(_) | :load(_, _) => go_on(cells, visits, at - 1, at, distance_cell(program, link))
+      :argument(_) | :store => add(cells, 2 * link.to, 2 * link.from, 0, visits[at].address, 0)
       // To the caller, the whole call is one step, whose distance is in the parameter's summary.
       :through(_, parameter) => {
         prove holds(cells, 2 * visits[at - 1].node + 1, 0)
