@@ -207,6 +207,28 @@ test "a read gets what's assumed, and any store to that field of any record or e
   expect verdicts_of_pair("write t.a = t.b[1][0]  write t.b[0][1] = p + 2") == "uncertain uncertain"
 }
 
+test "a store by another route counts for the holders whose address is taken" {
+  store = each("write *(p as **u8) = p + 1", "write (*(p as *[*u8; 2]))[1] = p + 1")
+  for (taken, expected) in [
+    ("", "safe safe"),
+    ("let x = &t.a", "uncertain safe"),
+    ("let x = &t.b", "safe uncertain"),
+    ("let x = &t.b[1]", "safe uncertain"),
+    ("let x = &t.b[1][*]  let y = &t.a as *u16", "uncertain uncertain"),
+    ("let x = &*t  let y = &t.a[1]  let z = &*t.b[0][0]", "safe safe"),
+  ] {
+    expect verdicts_of_pair("{store}  {taken}") == expected
+  }
+
+  expect verdicts_of_pair(store, `routine spare(t: *Pair) -> **u8 { return &t.a }`)
+    == "uncertain safe"
+}
+
+test "a store by name, or as another type, reaches no other holder" {
+  expect verdicts_of_pair("let x = &t.a  let y = &t.b  write t.a = p + 1") == "uncertain safe"
+  expect verdicts_of_pair("write *(&t.a as **i8) = p + 1 as *i8") == "safe safe"
+}
+
 test "a stored pointer is returned to each caller, and isn't mixed with their arguments" {
   expect word_verdicts(`
     global g: *u8 at 0 mod 4

@@ -82,8 +82,16 @@ fn Lowering.store(edit self, place: Value, source: Expression) {
     else fail place.mistake("is a {@types.name(place.target)}, so a pointer can't be stored in it")
   pointer = @pointer_to(target, source)
   @access(:write, place)
-  number = place.holder else return
-  @graph.link(pointer, @graph.holders[number].contents, :store, place.at)
+  @graph.link(pointer, @destination(place), :store, place.at)
+}
+
+// The node at which the pointers that are stored in the place meet.
+fn Lowering.destination(edit self, place: Value) -> Node {
+  if place.holder is some(number) { return @graph.holders[number].contents }
+  if @unnamed_stores.get(place.target) is some(known) { return known }
+  node = @graph.new_node()
+  @unnamed_stores[place.target] = node
+  node
 }
 
 fn Lowering.pointer_to(edit self, target: TypeId, source: Expression) -> Node {
@@ -175,6 +183,7 @@ fn Lowering.operate(edit self, take value: Value, operation: Operation) -> Value
     :dereference => Value { ..@pointer(value), is_place: true }
     :address => {
       if not value.is_place { fail value.mistake("isn't in memory, so it has no address") }
+      if value.holder is some(number) { @exposed[number] = @types.innermost(value.target) }
       Value { ..value, is_place: false, holder: none }
     }
     :step(elements) => @stepped(@pointer(value), elements, at)

@@ -110,7 +110,8 @@ pub data Routine {
   name: Str,
   parameters: List<Node>,
   exit: Node?,  // This is the pointer that it returns, if it returns one.
-  // Its body is this range of `Flow.links`. The links from the root come before all the bodies.
+  // Its body is this range of `Flow.links`. The links from the root come before all the bodies,
+  // and those inside memory come after them.
   first_link: Size = 0,
   end_link: Size = 0,
 }

@@ -42,6 +42,9 @@ type Lowering {
   signatures: Map<Str, Signature> = Map(),
   globals: Map<Str, Global> = Map(),
   field_holders: Map<Size, HolderNumber> = Map(),  // A field is known by where it's declared.
+  exposed: Map<HolderNumber, TypeId> = Map(),  // If its address is taken, the type that it holds.
+  // For each type of pointer, this is where the stores that name no holder meet.
+  unnamed_stores: Map<TypeId, Node> = Map(),
   // These two belong to the routine that's being lowered.
   origin: Node = flow.root,
   result: Variable? = none,
@@ -58,6 +61,7 @@ pub fn lower(description: syntax.Description) -> Program {
   for global in description.globals { lowering.declare_global(global) }
   for routine in description.routines { lowering.declare_routine(routine) }
   for routine in description.routines { lowering.routine(routine) }
+  lowering.share_unnamed_stores()
   Program { types: take lowering.types, graph: take lowering.graph }
 }
 
@@ -156,6 +160,15 @@ fn Lowering.routine(edit self, routine: Routine) {
   }
 
   @graph.routines[signature.number].end_link = @graph.links.size
+}
+
+// Only once all the routines are lowered is it known which holders such a store can reach.
+fn Lowering.share_unnamed_stores(edit self) {
+  for number, pointer in @exposed {
+    stores = @unnamed_stores.get(pointer) else continue
+    holder = @graph.holders[number]
+    @graph.link(stores, holder.contents, :join, holder.name.at)
+  }
 }
 
 fn Lowering.declare(edit self, name: Name, variable: Variable) {

@@ -758,3 +758,29 @@ test "a stored pointer of the wrong type gets an argument's error" with scenario
     "3:18: error: b is a *Buffer, where a *u8 is needed",
   )
 }
+
+test "a store by another route is named by the field that it was taken from" with scenarios {
+  expect_problems(
+    `
+      record Pair { a: *u8 at 0 mod 4, b: *u8 at 0 mod 4 }
+      global spare: [u8; 64] at 0 mod 4
+      routine fill(out: **u8) { write *out = &spare[2] }
+      entry start(p: *Pair at 0 mod 4) {
+        fill(&p.a)
+        read *(p.a as *u32)
+        read *(p.b as *u32)
+      }
+      `,
+    """
+      a.align:3: safe: write *out (4 bytes at 0 mod 4)
+      a.align:6: safe: read p.a (4 bytes at 0 mod 4)
+      a.align:6: uncertain: read *(p.a as *u32) (4 bytes at 0 or 2 mod 4)
+        cause: a step of 2 bytes
+          path: from line 3, stored in Pair.a on line 3
+        instead: read u16 at +0, u16 at +2
+      a.align:7: safe: read p.b (4 bytes at 0 mod 4)
+      a.align:7: safe: read *(p.b as *u32) (4 bytes at 0 mod 4)
+      5 accesses: 4 safe, 0 misaligned, 1 uncertain
+      """,
+  )
+}

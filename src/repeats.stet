@@ -41,6 +41,9 @@ pub fn unfold(program: Flow, cells: [Remainders], accesses: [Access]) -> Unfolde
   bodies.sort_by(((version, _)) => (version.routine, version.looped))
   unfolding.graph.links.extend(program.links[..program.routines[0].first_link])
   for (_, links) in bodies { unfolding.graph.links.extend(links) }
+  unfolding.graph.links.extend(
+    program.links[program.routines[program.routines.size - 1].end_link..]
+  )
 
   unfolding.gather(accesses)
   Unfolded { graph: take unfolding.graph, is_repeated: take unfolding.is_repeated }
