@@ -64,6 +64,7 @@ pub fn analyze(program: Program, lines: scan.LineIndex, cause_limit: Int) -> Lis
 
   graph = program.graph
   cells = equations.solve(graph)
+  check_loads(graph, cells)
   var findings = List<Finding>()
   for access in graph.accesses {
     invariant every finding in findings { finding.is_judged_by(cells) }
@@ -98,6 +99,19 @@ pub fn analyze(program: Program, lines: scan.LineIndex, cause_limit: Int) -> Lis
   }
 
   findings
+}
+
+// A load that gets no pointer would add nothing to the labels of the accesses that it leads to.
+fn check_loads(graph: Flow, cells: [Remainders]) {
+  for link in graph.links {
+    :load(number, contents) = link.passage else continue
+    holder = graph.holders[number]
+    if holder.is_only_stored
+        and cells[equations.address_cell(contents)].is_empty()
+        and not cells[equations.address_cell(link.from)].is_empty() {
+      fail Mistake { at: link.at, message: "no pointer is ever stored in {holder.text()}" }
+    }
+  }
 }
 
 spec fn Finding.is_judged_by(self, cells: [Remainders]) -> Bool {

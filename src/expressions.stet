@@ -8,7 +8,8 @@ data Value {
   is_place: Bool = false,
   holder: HolderNumber? = none,  // This is the field or the global that the place names.
   text: Str,
-  at: Size,
+  at: Size,         // This is the name that its chain begins with.
+  start: Size = 0,  // For a place, this is where `text` begins, which may be before `at`.
 }
 
 fn Lowering.access(edit self, direction: Direction, place: Value) {
@@ -69,8 +70,13 @@ fn Lowering.load(edit self, place: Value) -> Node {
   )
 
   holder = @graph.holders[number]
-  node = @graph.move(@origin, :assumed(holder.name, holder.points_at), place.at)
-  @graph.link(@origin, node, :load(number, holder.contents), place.at)
+  node = if holder.is_only_stored {
+    @graph.new_node()
+  } else {
+    @graph.move(@origin, :assumed(holder.name, holder.points_at), place.at)
+  }
+
+  @graph.link(@origin, node, :load(number, holder.contents), place.start)
   node
 }
 
@@ -113,7 +119,7 @@ fn Lowering.evaluate(edit self, take expression: read Expression) -> Value {
   var value = @start(expression.start)
   for operation in expression.operations {
     result = @operate(value, operation)
-    value = Value { ..result, text: operation.text }
+    value = Value { ..result, text: operation.text, start: operation.start }
   }
 
   value
@@ -133,6 +139,7 @@ fn Lowering.start(edit self, take start: read syntax.Start) -> Value {
           holder: global.holder,
           text: name.text,
           at: name.at,
+          start: name.at,
         }
       }
 

@@ -117,7 +117,13 @@ pub data Routine {
 }
 
 // A field or a global that holds pointers. Those that are stored there meet at `contents`.
-pub data Holder { record: Str?, name: Name, points_at: Assumption?, contents: Node }
+pub data Holder {
+  record: Str?,
+  name: Name,
+  points_at: Assumption?,
+  is_only_stored: Bool,
+  contents: Node,
+}
 
 pub fn Holder.text(self) -> Text {
   if @record is some(record) { "{record}.{@name.text}" } else { @name.text }
@@ -149,11 +155,17 @@ pub fn Flow.link(edit self, from: Node, to: Node, passage: Passage, at: Size) {
 }
 
 // Returns its position in `holders`.
-pub fn Flow.add_holder(edit self, record: Str?, name: Name, points_at: Assumption?) -> u32 {
+pub fn Flow.add_holder(
+  edit self,
+  record: Str?,
+  name: Name,
+  points_at: Assumption?,
+  is_only_stored: Bool,
+) -> u32 {
   from record, name
 
   contents = @new_node()
-  @holders.push(Holder { record, name, points_at, contents })
+  @holders.push(Holder { record, name, points_at, is_only_stored, contents })
   u32(@holders.size - 1)
 }
 

@@ -29,7 +29,14 @@ pub type Kind =
   | pointer(target: TypeId)
 
 pub data Extent { size: Int, alignment: Int } where alignment > 0
-pub data Field { name: Name, held: TypeId, offset: Int, points_at: Assumption? }
+
+pub data Field {
+  name: Name,
+  held: TypeId,
+  offset: Int,
+  points_at: Assumption?,
+  is_only_stored: Bool,
+}
 
 // A record has no extent until it has been laid out.
 pub data Record { name: Name, extent: Extent? = none, fields: Map<Str, Field> = Map() }
@@ -98,6 +105,7 @@ spec fn Types.span(self, written: syntax.Record, fields: [Field], count: Int) ->
   alignment = min(natural.alignment, written.packing else natural.alignment)
   if field.name != declaration.name
       or field.points_at != declaration.assumption
+      or field.is_only_stored != declaration.is_only_stored
       or not @denotes(field.held, declaration.declared)
       or not is_padded(field.offset, before.size, alignment) {
     return none
@@ -296,7 +304,14 @@ fn Types.lay_out(edit self, record: syntax.Record) -> Record {
     offset = padded(end, alignment) else fail too_large(name.at)
     end = offset.checked_add(natural.size) else fail too_large(name.at)
     record_alignment = max(record_alignment, alignment)
-    fields[name.text] = Field { name, held, offset, points_at: field.assumption }
+    fields[name.text] = Field {
+      name,
+      held,
+      offset,
+      points_at: field.assumption,
+      is_only_stored: field.is_only_stored,
+    }
+
     proof span_is_kept(before, self, record, earlier, fields.values(), position)
   }
 

@@ -70,7 +70,7 @@ fn Lowering.declare_fields(edit self) {
     for _, field in record.fields {
       if @types.kinds[@types.innermost(field.held)] is not :pointer(_) { continue }
       @field_holders[field.name.at] =
-        @graph.add_holder(record.name.text, field.name, field.points_at)
+        @graph.add_holder(record.name.text, field.name, field.points_at, field.is_only_stored)
     }
   }
 }
@@ -83,7 +83,11 @@ fn Lowering.declare_global(edit self, global: Declaration) {
   held = @types.resolve(global.declared, name.at)
   natural = Step.placed(name, held, @types.extent(held, name.at).alignment)
   @globals[name.text] = if global.declared.holds_pointers() {
-    Global { held, placement: natural, holder: @graph.add_holder(none, name, global.assumption) }
+    Global {
+      held,
+      placement: natural,
+      holder: @graph.add_holder(none, name, global.assumption, global.is_only_stored),
+    }
   } else if global.assumption is none {
     Global { held, placement: natural, holder: none }
   } else {

@@ -784,3 +784,158 @@ test "a store by another route is named by the field that it was taken from" wit
       """,
   )
 }
+
+test "a pool's stride is traced through a descriptor" with scenarios {
+  expect_problems(
+    `
+      record Slot { bytes: [u8; 1518] }
+      record Descriptor { buffer: *Slot at stored }
+      global pool: [Slot; 8] at 0 mod 4
+      entry refill(d: *Descriptor at 0 mod 4) {
+        write d.buffer = &pool[*]
+      }
+      entry receive(d: *Descriptor at 0 mod 4) {
+        parse(d.buffer as *u32)
+      }
+      routine parse(p: *u32) { read *p }
+      `,
+    """
+      a.align:5: safe: write d.buffer (4 bytes at 0 mod 4)
+      a.align:8: safe: read d.buffer (4 bytes at 0 mod 4)
+      a.align:10: uncertain: read *p (4 bytes at 0 or 2 mod 4)
+        cause: the stride of Slot is 1,518 bytes, times any index (line 1)
+          path: from line 5, stored in Descriptor.buffer on line 5, passed to parse on line 8
+        instead: read u16 at +0, u16 at +2
+      3 accesses: 2 safe, 0 misaligned, 1 uncertain
+      """,
+  )
+}
+
+test "an array's elements share what's stored, and a write with no pointer adds nothing"
+    with scenarios {
+  expect_problems(
+    `
+      packed record Frame { kind: u8, flags: u8, length: u32, tag: u16, sum: u32 }
+      global queue: [*u32; 4] at stored
+      entry drain() { read *queue[0] }
+      entry post(f: *Frame at 0 mod 4) {
+        write queue[1] = &f.sum
+        write queue[2] = &f.length
+        write queue[3]
+      }
+      `,
+    """
+      a.align:3: safe: read queue[0] (4 bytes at 0 mod 4)
+      a.align:3: uncertain: read *queue[0] (4 bytes at 0 or 2 mod 4)
+        cause: field Frame.length is at offset 2 (line 1)
+          path: from line 6, stored in queue on line 6
+        instead: read u16 at +0, u16 at +2
+      a.align:5: safe: write queue[1] (4 bytes at 0 mod 4)
+      a.align:6: safe: write queue[2] (4 bytes at 0 mod 4)
+      a.align:7: safe: write queue[3] (4 bytes at 0 mod 4)
+      5 accesses: 4 safe, 0 misaligned, 1 uncertain
+      """,
+  )
+}
+
+test "a path counts stores among its last three calls" with scenarios {
+  expect_problems(
+    `
+      packed record Job { kind: u8, data: *u8 at stored }
+      global current: *u8 at stored
+      routine submit(j: *Job, p: *u8) { write j.data = p }
+      routine get(p: *u8) { read *(p as *u32) }
+      entry send(j: *Job at 0 mod 4, p: *u8 at 0 mod 4) {
+        submit(j, p + 2)
+        write current = j.data
+        get(current)
+      }
+      `,
+    """
+      a.align:3: misaligned: write j.data (4 bytes at 1 mod 4)
+        cause: field Job.data is at offset 1 (line 1)
+        instead: write u8 at +0, u16 at +1, u8 at +3
+      a.align:4: misaligned: read *(p as *u32) (4 bytes at 2 mod 4)
+        cause: a step of 2 bytes
+          path: from line 6, through other calls, stored in Job.data on line 3, stored in current on line 7, passed to get on line 8
+        instead: read u16 at +0, u16 at +2
+      a.align:7: misaligned: read j.data (4 bytes at 1 mod 4)
+        cause: field Job.data is at offset 1 (line 1)
+        instead: read u8 at +0, u16 at +1, u8 at +3
+      5 accesses: 2 safe, 3 misaligned, 0 uncertain
+      """,
+    options: "-p",
+  )
+}
+
+test "a place that's only filled from itself is refused" with scenarios {
+  expect_refusal(
+    `
+      record Buffer { data: *u8 at stored }
+      routine get(p: *u8) { read *p }
+      entry receive(b: *Buffer at 0 mod 4) {
+        write b.data
+        get(b.data)
+        write b.data = b.data + 1
+      }
+      `,
+    "5:7: error: no pointer is ever stored in Buffer.data",
+  )
+}
+
+test "a list that's built by stores is safe, and stored is still a name" with scenarios {
+  source = `
+    record Node { next: *Node at stored, value: u64 }
+    global head: *Node at stored
+    global stored: [Node; 8]
+    entry push() {
+      let n = &stored[*]
+      write n.next = head
+      write head = n
+    }
+    entry second() { read head.next.value }
+    `
+  report = """
+    in:6: safe: read head (4 bytes at 0 mod 4)
+    in:6: safe: write n.next (4 bytes at 0 mod 4)
+    in:7: safe: write head (4 bytes at 0 mod 4)
+    in:9: safe: read head (4 bytes at 0 mod 4)
+    in:9: safe: read head.next (4 bytes at 0 mod 4)
+    in:9: safe: read head.next.value (8 bytes at 0 mod 8)
+    6 accesses: 6 safe, 0 misaligned, 0 uncertain
+
+    """
+  with_file(source, () => { expect run_command("in") == CommandResult { stdout: report } })
+}
+
+const unfilled = `
+  record Buffer { data: *u8 at stored }
+  global ring: [*Buffer; 2] at stored
+
+  `
+
+test "the first empty read that an entry leads to is given, where it starts" with scenarios {
+  for (routines, position, holder) in [
+    (`entry e() { read *ring[0].data }`, "3:19", "ring"),
+    (`entry e(p: *u8) { read *(p as *Buffer).data }`, "3:25", "Buffer.data"),
+    (`entry e(p: *u8) { if { p = ring[1] as *u8 } read *p }`, "3:28", "ring"),
+    (
+      `routine spare() { let b = ring[0] } entry e(b: *Buffer) { read *b.data }`,
+      "3:65",
+      "Buffer.data",
+    ),
+    (`routine f(b: *Buffer) { read *b.data } entry e() { f(ring[0]) }`, "3:31", "Buffer.data"),
+    // No entry leads to this store either, but that error comes later.
+    (`routine put(b: *Buffer) { write ring[0] = b } entry e() { let b = ring[0] }`, "3:67", "ring"),
+  ] {
+    expect_refusal(unfilled + routines, "{position}: error: no pointer is ever stored in {holder}")
+  }
+}
+
+test "an empty place is no error for --layout, or if no pointer is taken from it" with scenarios {
+  with_file(unfilled + `entry e() { read *ring[0].data }`, () => {
+    expect run_command("--layout in").exit_code == 0
+    write_file("in", unfilled + `entry e(b: *Buffer at 0 mod 4) { read b.data  let r = &ring[0] }`)
+    expect run_command("in").exit_code == 0
+  })
+}

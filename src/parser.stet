@@ -72,15 +72,26 @@ fn record(edit input: Tokens, packing: PowerOfTwo?) -> Record {
 fn declaration(edit input: Tokens, wanted: Str) -> Declaration {
   name = input.name(wanted)
   input.demand(":")
-  Declaration { name, declared: written_type(edit input), assumption: assumption(edit input) }
-}
+  declared = written_type(edit input)
 
-fn assumption(edit input: Tokens) -> Assumption? {
   // The word may be the name of the next field instead.
   var ahead = copy input
-  if not ahead.eat_keyword("at") or ahead.peek() == ':' { return none }
+  if not ahead.eat_keyword("at") or ahead.peek() == ':' { return Declaration { name, declared } }
   input = ahead
 
+  if not input.eat_keyword("stored") {
+    return Declaration { name, declared, assumption: assumption(edit input) }
+  }
+
+  if not declared.holds_pointers() { fail misplaced_stored(name) }
+  Declaration { name, declared, is_only_stored: true }
+}
+
+fn misplaced_stored(name: Name) -> Mistake {
+  name.mistake("only a field or a global that holds pointers can be 'at stored'")
+}
+
+fn assumption(edit input: Tokens) -> Assumption {
   at = input.at()
   remainder = input.number()
   if not input.eat_keyword("mod") { fail input.expected("'mod'") }
@@ -118,7 +129,9 @@ fn routine(edit input: Tokens, is_entry: Bool) -> Routine {
   var parameters = List<Declaration>()
   input.demand("(")
   while not input.eat(")") {
-    parameters.push(variable(edit input, "a parameter or ')'"))
+    parameter = variable(edit input, "a parameter or ')'")
+    if parameter.is_only_stored { fail misplaced_stored(parameter.name) }
+    parameters.push(parameter)
     if input.peek() != ')' { input.demand(",") }
   }
 
@@ -204,7 +217,13 @@ fn assignment(edit input: Tokens, name: Name) -> Effect {
     fail input.expected("'=', '+=' or '-='")
   }
 
-  step = Operation { action: :step(sign * input.number()), at, text: input.text_since(name.at) }
+  step = Operation {
+    action: :step(sign * input.number()),
+    at,
+    text: input.text_since(name.at),
+    start: name.at,
+  }
+
   :assign(name, Expression { start: :name(name), operations: [step] })
 }
 
@@ -215,7 +234,7 @@ fn expression(edit input: Tokens) -> Expression {
   loop {
     at = input.at()
     action = step_or_cast(edit input) else return chain
-    chain.operations.push(Operation { action, at, text: input.text_since(start) })
+    chain.operations.push(Operation { action, at, text: input.text_since(start), start })
   }
 }
 
@@ -239,7 +258,7 @@ fn prefixed(edit input: Tokens) -> Expression {
   }
 
   var chain = prefixed(edit input)
-  chain.operations.push(Operation { action, at, text: input.text_since(at) })
+  chain.operations.push(Operation { action, at, text: input.text_since(at), start: at })
   chain
 }
 
@@ -249,7 +268,7 @@ fn suffixed(edit input: Tokens) -> Expression {
   loop {
     at = input.at()
     action = suffix(edit input) else return chain
-    chain.operations.push(Operation { action, at, text: input.text_since(start) })
+    chain.operations.push(Operation { action, at, text: input.text_since(start), start })
   }
 }
 

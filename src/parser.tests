@@ -79,3 +79,17 @@ test "a missing word or number isn't passed over" {
 test "blocks that are nested without end are refused" {
   expect complaint("entry e() \{" + " loop \{".repeat(100_000)).ends_with("nested too deeply")
 }
+
+test "only a field or a global that holds pointers can be at stored" {
+  expect complaint(`record stored { at: [*u8] at stored stored: u8 } global g: *stored at stored`)
+    == "accepted"
+  for (source, at) in [
+    (`record A { a: u8 at stored }`, 11),
+    (`global g: [A; 2] at stored`, 7),
+    (`entry e(p: *u8 at stored) {}`, 8),
+    (`routine f(p: **u8 at stored) {}`, 10),
+  ] {
+    expect complaint(source)
+      == "{at}: only a field or a global that holds pointers can be 'at stored'"
+  }
+}

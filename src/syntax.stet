@@ -19,8 +19,13 @@ pub type Type =
 // `at 2 mod 4`
 pub data Assumption { remainder: Int, modulus: PowerOfTwo }
 
-// `name: Type`, perhaps followed by an assumption.
-pub data Declaration { name: Name, declared: Type, assumption: Assumption? }
+// `name: Type`, perhaps followed by an assumption or by `at stored`.
+pub data Declaration {
+  name: Name,
+  declared: Type,
+  assumption: Assumption? = none,
+  is_only_stored: Bool = false,
+}
 
 // Whether it's a pointer or an array of them. If so, an assumption says where they point.
 pub fn Type.holds_pointers(self) -> Bool {
@@ -46,8 +51,9 @@ pub type Start = name(Name) | call(Call)
 
 pub data Call { routine: Name, arguments: List<Expression>, text: Str }
 
-// `text` is the source of the expression up to and including this operation.
-pub data Operation { action: Action, at: Size, text: Str }
+// `text` is the source of the expression up to and including this operation, and begins at
+// `start`.
+pub data Operation { action: Action, at: Size, text: Str, start: Size }
 
 pub type Action =
   | field(Name)
