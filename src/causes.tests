@@ -742,6 +742,34 @@ test "a cause is traced through a helper that returns a stored pointer" {
   expect blamed_through_memory("write g = p + 2  write g = p + 1", "get()", get) == "6x1 1x1"
 }
 
+test "a pointer that comes back to where it was taken from is going round a loop" {
+  // As offsets, the two steps of 6 and 2 would cancel.
+  expect blamed_through_memory("write h = g + 6", "h + 2 + 1") == "1x1 2x1"
+  expect blamed_through_memory("write h = g + 6  write g = h", "h + 2 + 1") == "1x1 2x1 6x1"
+  expect blamed_through_memory("write *&g = g + 6", "g + 1 + 3") == "6x1"
+  expect blamed_through_memory("write g = q  write g = g + 1 + 3", "g") == "q"
+}
+
+test "a helper's step is a stride only for the call that's on a loop through memory" {
+  put = `routine put(p: *u8) { write g = p + 6 }`
+  expect blamed_through_memory("put(q)  put(g)", "g", put) == "6x1"
+
+  get = `routine get() -> *u8 { return g + 6 }`
+  expect blamed_through_memory("write g = get()", "get() + 2", get) == "6x1"
+}
+
+test "another entry's loop through memory doesn't change the causes of a call's result" {
+  keep = `routine keep(p: *u8) -> *u8 { p += 6  write g = p  return p }`
+  other = each("", `entry other() { keep(g) }`, `entry other() { write g = keep(g) }`)
+  expect blamed_through_memory("", "keep(q) + 1", keep + other) == "1x1"
+}
+
+test "a helper that two stores share doesn't join them in a loop" {
+  same = `routine same(p: *u8) -> *u8 { return p }`
+  body = "write h = same(g + 6)  write g = same(p)"
+  expect blamed_through_memory(body, "h + 2 + 1", same) == "1x1 2x1"
+}
+
 test "a weak assumption doesn't merge the stores that a loop reads" {
   body = each(`read *(g + 6 + 1 as *u32)`, `loop { read *(g + 6 + 1 as *u32) }`)
   expect blamed("global g: *u8  entry e(p: *u8 at 0 mod 4) \{ write g = p + 2  {body} }")

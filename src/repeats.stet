@@ -1,15 +1,21 @@
 // Finds the steps that a loop or a recursion brings a pointer through again.
 //
 // For a step in a helper, that depends on the call. So a routine gets a copy for each set of its
-// parameters that some call's result comes back round to, and each step of a copy has one answer.
+// doors that some call's loops use, and each step of a copy has one answer.
+part store_loops
+
 import graph
 import ./equations
 import ./flow { Access, Flow, Link, Node }
 import ./remainders { Remainders }
 
-// A set of the parameters that a routine can return, with a bit for each. The eighth and any later
-// ones share a bit, or the copies could grow exponentially.
-type Parameters = u8
+// A set of the ways that a caller's loop can go through a routine, with a bit for each. There's one
+// for each parameter that it can return, one for each that it stores on a loop through memory, and
+// one for a result that it has loaded on such a loop.
+type Doors = u8
+
+// The eighth and any later ones share a bit, or the copies could grow exponentially.
+fn door(rank: Int) -> u64 { u64(1) << min(rank, 7) }
 
 // The same routines, with their copies. `is_repeated` has an answer for each of the graph's steps.
 pub data Unfolded { graph: Flow, is_repeated: List<Bool> }
@@ -49,71 +55,115 @@ pub fn unfold(program: Flow, cells: [Remainders], accesses: [Access]) -> Unfolde
   Unfolded { graph: take unfolding.graph, is_repeated: take unfolding.is_repeated }
 }
 
+// The ways that a pointer can go from one node to another.
+data Edges {
+  inside: List<(Int, Int)> = [],    // These stay in one routine, and may go through a call.
+  downward: List<(Int, Int)> = [],  // These lead from an argument to a parameter.
+  upward: List<(Int, Int)> = [],    // These lead from an exit to a call's result.
+  stores: List<(Int, Int)> = [],
+  loads: List<(Int, Int)> = [],
+}
+
+fn Edges.new(program: Flow, cells: [Remainders]) -> Edges {
+  var edges = Edges {}
+  for link in program.links {
+    match link.passage {
+      :join | :move(_) => edges.inside.push((link.from, link.to))
+      :argument(_) => edges.downward.push((link.from, link.to))
+      :through(routine, parameter) => {
+        if program.routines[routine].exit is some(exit) { edges.upward.push((exit, link.to)) }
+        if equations.can_return(cells, parameter) { edges.inside.push((link.from, link.to)) }
+      }
+      :store => edges.stores.push((link.from, link.to))
+      :load(_, contents) => edges.loads.push((contents, link.to))
+    }
+  }
+
+  edges
+}
+
 type Cycles {
   is_on_cycle: List<Bool>,  // For each link, whether it's repeated whoever calls its routine.
   // For each node, the parameters that can be returned by way of it.
-  returned_from: List<Parameters>,
+  returned_from: List<Doors>,
+  store_loops: StoreLoops?,  // It's none if nothing is stored.
 }
 
 fn Cycles.new(program: Flow, cells: [Remainders]) -> Cycles {
-  var inside = List<(Int, Int)>(), downward = List<(Int, Int)>(), upward = List<(Int, Int)>()
-  var sources = List<(Int, Int)>()
-  for link in program.links {
-    if link.passage is :argument(_) {
-      downward.push((link.from, link.to))
-      continue
-    }
-
-    if link.passage is :store | :load(_, _) { continue }
-    if link.passage is :through(routine, parameter) {
-      if program.routines[routine].exit is some(exit) { upward.push((exit, link.to)) }
-      if not equations.can_return(cells, parameter) { continue }
-    }
-
-    inside.push((link.from, link.to))
-    if equations.can_return(cells, link.to) { sources.push((link.to, link.from)) }
-  }
+  edges = Edges.new(program, cells)
+  count = Int(program.node_count)
 
   // A recursion repeats a step either on its way down or on its way up. A cycle that had both kinds
   // of edge could enter a helper by one call, and leave it by another.
-  going_down = graph_of(program, inside + downward).strongly_connected_components().labels
-  going_up = graph_of(program, inside + upward).strongly_connected_components().labels
+  going_down = graph_of(count, edges.inside + edges.downward).strongly_connected_components().labels
+  going_up = graph_of(count, edges.inside + edges.upward).strongly_connected_components().labels
   is_on_cycle = program.links.map(
     link => going_down[link.from] == going_down[link.to] or going_up[link.from] == going_up[link.to]
   )
 
-  var bits = List.filled(program.node_count, u64(0))
+  var bits = List.filled(count, u64(0))
   for routine in program.routines {
     for rank, parameter in routine.parameters.filter(node => equations.can_return(cells, node)) {
-      bits[parameter] = u64(1) << min(rank, 7)
+      bits[parameter] = door(rank)
     }
   }
 
-  backward = graph_of(program, sources)
-  gathered = backward.gather_bits(backward.strongly_connected_components(), bits)
-  Cycles { is_on_cycle, returned_from: gathered.map(set => u8(set)) }
+  sources = edges.inside.filter_map(((from, to)) => if equations.can_return(cells, Node(to)) {
+    (to, from)
+  } else {
+    none
+  })
+
+  Cycles {
+    is_on_cycle,
+    returned_from: gather_doors(sources, bits),
+    store_loops: if edges.stores.is_empty() { none } else { StoreLoops.new(program, cells, edges) },
+  }
 }
 
-fn graph_of(program: Flow, edges: [(Int, Int)]) -> graph.Graph {
-  graph.Graph.from_edges(program.node_count, edges)
+fn graph_of(node_count: Size, edges: [(Int, Int)]) -> graph.Graph {
+  graph.Graph.from_edges(node_count, edges)
     else panic("links join nodes that exist, and there are fewer than 2^29 of them")
 }
 
-fn Cycles.repeats(self, number: Int, link: Link, looped: Parameters) -> Bool {
-  @is_on_cycle[number] or @returned_from[link.from] & @returned_from[link.to] & looped != 0
+// Gives each node the doors of all those that the edges lead it to.
+fn gather_doors(edges: [(Int, Int)], doors: [u64]) -> List<Doors> {
+  leads = graph_of(doors.size, edges)
+  leads.gather_bits(leads.strongly_connected_components(), doors).map(set => u8(set))
 }
 
-// A routine, for the calls whose result comes back to `looped`. With none, it's the original.
-data Version { routine: u32, looped: Parameters = 0 }
+fn Cycles.repeats(self, number: Int, link: Link, looped: Doors) -> Bool {
+  @is_on_cycle[number]
+    or @returned_from[link.from] & @returned_from[link.to] & looped != 0
+    or @store_loops is some(loops) and loops.repeats(link, looped)
+}
+
+// If the link is one of a call's, these are the callee's doors that loops use by way of it.
+fn Cycles.doors_used(self, program: Flow, number: Int, looped: Doors) -> Doors {
+  link = program.links[number]
+  match link.passage {
+    :through(callee, parameter) => {
+      returning: Doors = if @repeats(number, link, looped) { @returned_from[parameter] } else { 0 }
+      loops = @store_loops else return returning
+      exit = program.routines[callee].exit else panic("a call with a result has an exit")
+      returning | loops.exit(exit, link.to, looped)
+    }
+    :argument(_) => @store_loops?.entrance(link.from, link.to, looped) else 0
+    :join | :move(_) | :store | :load(_, _) => 0
+  }
+}
+
+// A routine, for the calls whose loops use the doors in `looped`. With none, it's the original.
+data Version { routine: u32, looped: Doors = 0 }
 
 type Unfolding {
   graph: Flow,
   is_repeated: List<Bool>,
   versions: Set<Version>,
-  copies: Map<(Node, Parameters), Node> = Map(),
+  copies: Map<(Node, Doors), Node> = Map(),
 }
 
-fn Unfolding.node(edit self, original: Node, looped: Parameters) -> Node {
+fn Unfolding.node(edit self, original: Node, looped: Doors) -> Node {
   if looped == 0 { return original }
   if @copies.get((original, looped)) is some(known) { return known }
   node = @graph.new_node()
@@ -138,11 +188,11 @@ fn Unfolding.body(
   }
 
   // The links of one call all have the same position in the source.
-  var looped_at = Map<Size, Parameters>()
+  var looped_at = Map<Size, Doors>()
   for number in routine.first_link..routine.end_link {
-    link = program.links[number]
-    if link.passage is :through(_, parameter) and cycles.repeats(number, link, version.looped) {
-      looped_at.get_or_insert(link.at, 0) |= cycles.returned_from[parameter]
+    doors = cycles.doors_used(program, number, version.looped)
+    if doors != 0 {
+      looped_at.get_or_insert(program.links[number].at, 0) |= doors
     }
   }
 
