@@ -7,10 +7,22 @@ import ./shapes { Assumed, Shape, Shapes }
 pub data Access { line: Int, direction: Text, text: Text, width: Int }
 
 // `addresses` has the remainders modulo 16 that each access gets when the description is run.
-pub data Description { source: Text, accesses: List<Access>, addresses: List<List<Int>> }
+// `empty_load` is the first that takes a pointer from an `at stored` place that never gets one.
+pub data Description {
+  source: Text,
+  accesses: List<Access>,
+  addresses: List<List<Int>>,
+  empty_load: Load?,
+}
+
+// The access that takes a pointer from the field or the global that has this name.
+pub data Load { access: Int, name: Text }
+
+// A field or a global that holds pointers.
+data Holder { name: Text, points_at: Assumed?, is_only_stored: Bool }
 
 // Global number n is named gn, routine number n is named rn, and variable number n is named vn.
-data Global { shape: Shape, addresses: List<Int>, points_at: Assumed? }
+data Global { shape: Shape, addresses: List<Int>, holder: Holder? }
 data Signature { parameters: List<Shape>, result: Shape? }
 
 type Drawing {
@@ -21,7 +33,9 @@ type Drawing {
   signatures: List<Signature> = [],
   outside_calls: List<Expression> = [],
   accesses: List<Access> = [],
-  variables: List<Shape> = [],  // These are the types that the ones in scope point to.
+  exposed: Map<Text, Text> = Map(),  // If a holder's address is taken, the type of its pointers.
+  stored_loads: List<Load> = [],     // These are from the places that are `at stored`.
+  variables: List<Shape> = [],       // These are the types that the ones in scope point to.
   routine: Int = 0,
   // A recursive call is only drawn where it can be skipped, so that every routine can return.
   callable_count: Int = 0,
@@ -29,7 +43,8 @@ type Drawing {
 
 const routine_count = 3
 
-pub fn Description.new(seed: u32) -> Description {
+// With `is_filled`, a last entry stores a pointer in each place that's `at stored`.
+pub fn Description.new(seed: u32, is_filled: Bool = true) -> Description {
   var rng = random.new(seed)
   records = Shapes.new(edit rng)
   var drawing = Drawing {
@@ -38,16 +53,27 @@ pub fn Description.new(seed: u32) -> Description {
     lines: records.source.lines().map(line => "{line}"),
   }
 
-  for _ in 0..2 { drawing.add_global() }
+  for _ in 0..2 { drawing.add_global(drawing.target()) }
+
+  // These hold the same type, so a store by another route can reach either or both.
+  pointer = Shape.pointer(drawing.target())
+  drawing.add_global(pointer)
+  drawing.add_global(:array(pointer, 2))
   for _ in 0..routine_count {
     parameters = List.filled_by(drawing.rng.below(4), _ => drawing.target())
     result = if drawing.one_in(4) { none } else { drawing.target() }
     drawing.signatures.push(Signature { parameters, result })
   }
 
-  routines = List.filled_by(routine_count, number => drawing.add_routine(number))
-  addresses = machine.run(routines, drawing.outside_calls, drawing.accesses.size)
-  Description { source: drawing.lines.join("\n"), accesses: take drawing.accesses, addresses }
+  var routines = List.filled_by(routine_count, number => drawing.add_routine(number))
+  if is_filled { routines.push(drawing.add_filling_entry()) }
+  outcome = machine.run(routines, drawing.outside_calls, drawing.accesses.size, drawing.exposed)
+  Description {
+    source: drawing.lines.join("\n"),
+    accesses: drawing.accesses,
+    addresses: outcome.accessed,
+    empty_load: drawing.stored_loads.first_where(load => not outcome.filled.has(load.name)),
+  }
 }
 
 fn Drawing.one_in(edit self, count: Int) -> Bool { @rng.below(count) == 0 }
@@ -62,18 +88,57 @@ fn addresses_at(assumed: Assumed?) -> List<Int> {
   List.filled_by(16, n => stated.remainder + n * stated.modulus)
 }
 
-fn Drawing.add_global(edit self) {
-  shape = @target()
-  assumed = if @one_in(6) { none } else { shapes.draw_assumption(edit @rng) }
-  @lines.push("global g{@globals.size}: {shape.source()}{shapes.assumption_source(assumed)}")
+fn Drawing.add_global(edit self, shape: Shape) {
+  name = "g{@globals.size}"
+  is_only_stored = shape.holds_pointers() and @one_in(2)
+  assumed = if is_only_stored or @one_in(6) { none } else { shapes.draw_assumption(edit @rng) }
+  @lines.push("global {name}: {shape.source()}{shapes.assumption_source(assumed, is_only_stored)}")
   natural = addresses_at(Assumed { remainder: 0, modulus: @shapes.alignment_of(shape) })
   @globals.push(
-    if shape.holds_pointers() or assumed is none {
-      Global { shape, addresses: natural, points_at: assumed }
+    if shape.holds_pointers() {
+      Global {
+        shape,
+        addresses: natural,
+        holder: Holder { name, points_at: assumed, is_only_stored },
+      }
     } else {
-      Global { shape, addresses: addresses_at(assumed), points_at: none }
+      Global {
+        shape,
+        addresses: if assumed is none { natural } else { addresses_at(assumed) },
+        holder: none,
+      }
     }
   )
+}
+
+fn Drawing.add_filling_entry(edit self) -> List<Statement> {
+  start = Assumed { remainder: 4 * @rng.below(4), modulus: 16 }
+  @lines.push("entry fill(v0: *u8{shapes.assumption_source(start)}) \{")
+  argument = Expression { start: :one_of(addresses_at(start)) }
+  @outside_calls.push(Expression { start: :call(routine_count, [argument]) })
+
+  given = Value { text: "v0", shape: :number("u8", 1), meaning: Expression { start: :variable(0) } }
+  var places = List.filled_by(@globals.size, number => @global(number))
+  for number, record in @shapes.records {
+    for n in 0..record.members.size {
+      var place = copy given
+      cast(edit place, :record(number))
+      @take_field(edit place, number, n)
+      places.push(place)
+    }
+  }
+
+  var body = List<Statement>()
+  for edit place in places {
+    if place.holder?.is_only_stored != true { continue }
+    while place.shape is :array(_, _) { @go_inside(edit place) }
+    var pointer = copy given
+    cast(edit pointer, place.pointer_target())
+    body.push(@store(place, pointer))
+  }
+
+  @lines.push("}")
+  body
 }
 
 // The last routine is an entry, and each calls the one before it, so all of them are reached.
@@ -112,13 +177,14 @@ fn Drawing.block(edit self, depth: Int, in_loop: Bool, must_jump: Bool) -> List<
   outer_count = @variables.size
   var block = List<Statement>()
   for _ in 0..1 + @rng.below(6 - 2 * depth) {
-    block.push(match @rng.below(if depth < 2 { 12 } else { 9 }) {
+    block.push(match @rng.below(if depth < 2 { 14 } else { 11 }) {
       0..=2 => @access_statement()
       3..=6 if not @variables.is_empty() => @assignment()
       3..=7 => @declaration()
       8 if @callable_count > 0 => @call_statement(@rng.below(@callable_count))
       8 => @access_statement()
-      9 => @repeat(depth)
+      9 | 10 => @store_statement()
+      11 => @repeat(depth)
       else => @branch(depth, in_loop, must_jump: false)
     })
   }
@@ -210,6 +276,27 @@ fn Drawing.access_statement(edit self) -> Statement {
   @written("{direction} {place.text}", :evaluate(place.meaning))
 }
 
+fn Drawing.store_statement(edit self) -> Statement {
+  // The last two globals hold pointers.
+  var place = if @one_in(2) { @global(@globals.size - 1 - @rng.below(2)) } else { @value() }
+  while not place.is_place or place.shape is :record(_) | :array(_, _) { @go_inside(edit place) }
+  if place.shape is not :pointer(_) or @one_in(4) {
+    @take_address(edit place)
+    if place.shape is not :pointer(_) { cast(edit place, @globals[@globals.size - 2].shape) }
+    @go_inside(edit place)
+  }
+
+  pointer = @pointer_to(place.pointer_target())
+  @store(place, pointer)
+}
+
+// A store that names no holder goes by the type of its pointer.
+fn Drawing.store(edit self, take place: Value, pointer: Value) -> Statement {
+  @access(edit place, "write")
+  name = place.holder?.name else place.shape.source()
+  @written("write {place.text} = {pointer.text}", :store(place.meaning, name, pointer.meaning))
+}
+
 // An operator needs parentheses around an operand of a later level.
 type Level = suffixed | prefixed | stepped
 
@@ -219,8 +306,13 @@ data Value {
   level: Level = :suffixed,
   shape: Shape,
   is_place: Bool = false,
-  points_at: Assumed? = none,
+  holder: Holder? = none,
   meaning: Expression,
+}
+
+fn Value.pointer_target(self) -> Shape {
+  :pointer(target) = @shape else panic("the place holds a pointer")
+  target
 }
 
 fn Value.wrap(edit self, level: Level, before: Str, after: Str) {
@@ -251,7 +343,7 @@ fn Drawing.value(edit self) -> Value {
     if not value.is_place {
       @operate(edit value)
     } else if value.shape is :number(_, _) or @one_in(4) {
-      take_address(edit value)
+      @take_address(edit value)
     } else if value.shape is :pointer(_) {
       @make_pointer(edit value)
       @operate(edit value)
@@ -269,16 +361,16 @@ fn Drawing.start(edit self) -> Value {
     return @call(routine)
   }
 
-  if @variables.is_empty() or @one_in(8) {
-    number = @rng.below(@globals.size)
-    Global { shape, addresses, points_at } = @globals[number]
-    meaning = Expression { start: :one_of(addresses) }
-    return Value { text: "g{number}", shape, is_place: true, points_at, meaning }
-  }
-
+  if @variables.is_empty() or @one_in(5) { return @global(@rng.below(@globals.size)) }
   number = @rng.below(@variables.size)
   meaning = Expression { start: :variable(number) }
   Value { text: "v{number}", shape: @variables[number], meaning }
+}
+
+fn Drawing.global(self, number: Int) -> Value {
+  Global { shape, addresses, holder } = @globals[number]
+  meaning = Expression { start: :one_of(addresses) }
+  Value { text: "g{number}", shape, is_place: true, holder, meaning }
 }
 
 fn Drawing.pointer(edit self) -> Value {
@@ -296,10 +388,16 @@ fn Drawing.pointer_to(edit self, target: Shape) -> Value {
 // A place that holds a pointer is read. Any other place gives its address.
 fn Drawing.make_pointer(edit self, edit value: Value) {
   if not value.is_place { return }
-  :pointer(target) = copy value.shape else return take_address(edit value)
+  :pointer(target) = copy value.shape else return @take_address(edit value)
+  var assumed = addresses_at(value.holder?.points_at)
+  if value.holder is some(holder) and holder.is_only_stored {
+    assumed.clear()
+    @stored_loads.push(Load { access: @accesses.size, name: holder.name })
+  }
+
   @access(edit value, "read")
-  value.meaning.operations.push(:load(addresses_at(value.points_at)))
-  value = Value { ..value, shape: target, is_place: false, points_at: none }
+  value.meaning.operations.push(:load(assumed, value.holder?.name))
+  value = Value { ..value, shape: target, is_place: false, holder: none }
 }
 
 fn Drawing.access(edit self, edit place: Value, direction: Str) {
@@ -308,10 +406,11 @@ fn Drawing.access(edit self, edit place: Value, direction: Str) {
   @accesses.push(Access { line: @lines.size + 1, direction, text: place.text, width })
 }
 
-fn take_address(edit place: Value) {
+fn Drawing.take_address(edit self, edit place: Value) {
+  if place.holder is some(holder) { @exposed[holder.name] = place.shape.innermost().source() }
   place.wrap(:prefixed, "&", "")
   place.is_place = false
-  place.points_at = none
+  place.holder = none
 }
 
 fn cast(edit pointer: Value, target: Shape) {
@@ -338,16 +437,26 @@ fn Drawing.go_inside(edit self, edit value: Value) {
   match copy value.shape {
     :record(number) if value.is_place or not @one_in(4) => {
       n = @rng.below(@shapes.records[number].members.size)
-      member = @shapes.records[number].members[n]
-      value.wrap(:suffixed, "", ".f{n}")
-      value.move([member.offset])
-      value = Value { ..value, shape: member.shape, is_place: true, points_at: member.points_at }
+      @take_field(edit value, number, n)
     }
     :array(element, count) if value.is_place => @index(edit value, element, 0, count else 32)
     else => {
       value.wrap(:prefixed, "*", "")
       value.is_place = true
     }
+  }
+}
+
+fn Drawing.take_field(self, edit value: Value, record: Int, n: Int) {
+  shapes.Member { shape, offset, points_at, is_only_stored } = @shapes.records[record].members[n]
+  value.wrap(:suffixed, "", ".f{n}")
+  value.move([offset])
+  holder = Holder { name: "R{record}.f{n}", points_at, is_only_stored }
+  value = Value {
+    ..value,
+    shape,
+    is_place: true,
+    holder: if shape.holds_pointers() { holder } else { none },
   }
 }
 

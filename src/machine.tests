@@ -13,12 +13,15 @@ pub type Start =
 pub type Operation =
   | move(distances: List<Int>)
   | access(number: Int)
-  | load(addresses: List<Int>)  // The pointer is replaced by the one that it points to.
+  // The pointer is replaced by the one that it points to. That's any of the assumed ones, or any
+  // that has ever been stored under the name.
+  | load(assumed: List<Int>, name: Text?)
 
 // Variables are numbered in the order that they come into scope, starting with the parameters.
 pub type Statement =
   | evaluate(Expression)
   | assign(variable: Int, Expression)
+  | store(place: Expression, name: Text, pointer: Expression)
   | branch(arms: List<List<Statement>>)
   | repeat(List<Statement>)
   | leave_loop
@@ -42,20 +45,36 @@ data Call { routine: Int, passed: List<(Int, Int)> }
 type Machine {
   results: Map<Call, Set<Int>> = Map(),  // This has every call that has been seen.
   accessed: List<Set<Int>>,
+  memory: Set<(Text, Int)> = Set(),  // This has each address that has been stored under each name.
+  aliases: read Map<Text, Text>,
 }
 
-// Makes the calls from outside, and returns the addresses that each access gets, in order.
-pub fn run(routines: [List<Statement>], calls: [Expression], access_count: Int) -> List<List<Int>> {
-  var machine = Machine { accessed: List.filled(access_count, Set<Int>()) }
+// `accessed` has the addresses that each access gets, in order.
+pub data Outcome { accessed: List<List<Int>>, filled: Set<Text> }
+
+// Makes the calls from outside. What's stored under a name's alias counts for that name too.
+pub fn run(
+  routines: [List<Statement>],
+  calls: [Expression],
+  access_count: Int,
+  aliases: Map<Text, Text>,
+) -> Outcome {
+  var machine = Machine { accessed: List.filled(access_count, Set<Int>()), aliases }
   for call in calls { _ = machine.evaluate(call, Set()) }
   loop {
     before = copy machine.results
+    stored_count = machine.memory.size
     for call, _ in before {
       exits = machine.block(routines[call.routine], Set.of(call.passed))
       machine.results[call] = exits.returned
     }
 
-    if machine.results == before { return machine.accessed.map(set => set.keys().sorted()) }
+    if machine.results == before and machine.memory.size == stored_count {
+      return Outcome {
+        accessed: machine.accessed.map(set => set.keys().sorted()),
+        filled: Set.of(machine.memory.map(pair => pair.0)),
+      }
+    }
   }
 }
 
@@ -71,6 +90,17 @@ fn Machine.block(edit self, block: [Statement], take state: State) -> Exits {
       :assign(variable, expression) => {
         exits.onward = arriving.filter(pair => pair.0 != variable)
         for address in @evaluate(expression, arriving) { exits.onward.add((variable, address)) }
+      }
+      :store(place, name, pointer) => {
+        _ = @evaluate(place, arriving)
+        for address in @evaluate(pointer, arriving) {
+          @memory.add((name, address))
+          for holder, alias in @aliases {
+            if alias == name { @memory.add((holder, address)) }
+          }
+        }
+
+        exits.onward = arriving
       }
       :branch(arms) => for arm in arms { exits.add(@block(arm, arriving)) }
       :repeat(body) => exits.add(@repeat(body, arriving))
@@ -115,7 +145,12 @@ fn Machine.evaluate(edit self, expression: Expression, state: State) -> Set<Int>
       :move(distances) =>
         addresses = wrapped(addresses.keys().flat_map(from => distances.map(by => from + by)))
       :access(number) => @accessed[number].add_all(addresses)
-      :load(listed) => addresses = wrapped(listed)
+      :load(assumed, holder) => {
+        addresses = wrapped(assumed)
+        for (name, address) in @memory {
+          if holder == name { addresses.add(address) }
+        }
+      }
     }
   }
 

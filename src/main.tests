@@ -939,3 +939,23 @@ test "an empty place is no error for --layout, or if no pointer is taken from it
     expect run_command("in").exit_code == 0
   })
 }
+
+test "a description is refused just if the model takes a pointer from an empty place" (seed: u32)
+    with scenarios {
+  set_time_limit(120s)
+  drawn = Description.new(seed, is_filled: false)
+  with_file(drawn.source, () => {
+    result = run_command("in")
+    load = drawn.empty_load else {
+      expect result.stderr.is_empty() and result.exit_code <= 1
+      return
+    }
+
+    access = drawn.accesses[load.access]
+    [_, line, column, _, message] = result.stderr.split(':').list() else panic("it was refused")
+    expect result.exit_code == 2 and line.to_int() == access.line
+    expect message == " no pointer is ever stored in {load.name}\n"
+    start = (column.to_int() else panic("can't read {column}")) - 1
+    expect drawn.source.lines()[access.line - 1][start..].starts_with(access.text)
+  })
+}

@@ -11,7 +11,7 @@ pub type Shape =
 pub data Assumed { remainder: Int, modulus: Int }
 
 // Field number n is named fn, and record number n is named Rn.
-pub data Member { shape: Shape, offset: Int, points_at: Assumed? }
+pub data Member { shape: Shape, offset: Int, points_at: Assumed?, is_only_stored: Bool }
 pub data Laid { members: List<Member>, size: Int, alignment: Int }
 
 pub data Shapes { pointer_size: Int, records: List<Laid> = [], source: Text = "" }
@@ -49,13 +49,19 @@ fn Shapes.add_record(edit self, edit rng: random.Rng) {
   var fields = List<Text>()
   for n in 0..count {
     shape = @draw(edit rng, may_be_open: 0 < n == count - 1)
-    points_at = if shape.holds_pointers() { draw_assumption(edit rng) } else { none }
+    is_only_stored = shape.holds_pointers() and rng.below(3) == 0
+    points_at = if shape.holds_pointers() and not is_only_stored {
+      draw_assumption(edit rng)
+    } else {
+      none
+    }
+
     alignment = min(@alignment_of(shape), packing)
     while laid.size % alignment != 0 { laid.size += 1 }
-    laid.members.push(Member { shape, offset: laid.size, points_at })
+    laid.members.push(Member { shape, offset: laid.size, points_at, is_only_stored })
     laid.size += @size_of(shape)
     laid.alignment = max(laid.alignment, alignment)
-    fields.push("f{n}: {shape.source()}{assumption_source(points_at)}")
+    fields.push("f{n}: {shape.source()}{assumption_source(points_at, is_only_stored)}")
   }
 
   while laid.size % laid.alignment != 0 { laid.size += 1 }
@@ -88,7 +94,8 @@ pub fn draw_assumption(edit rng: random.Rng) -> Assumed? {
   Assumed { remainder: if rng.below(2) == 0 { 0 } else { rng.below(modulus) }, modulus }
 }
 
-pub fn assumption_source(assumed: Assumed?) -> Text {
+pub fn assumption_source(assumed: Assumed?, is_only_stored: Bool = false) -> Text {
+  if is_only_stored { return " at stored" }
   if assumed is some(stated) { " at {stated.remainder} mod {stated.modulus}" } else { "" }
 }
 
@@ -111,6 +118,10 @@ pub fn Shapes.alignment_of(self, shape: Shape) -> Int {
 }
 
 pub fn Shape.holds_pointers(self) -> Bool { @source().trim_chars("[").starts_with("*") }
+
+pub fn Shape.innermost(self) -> Shape {
+  if self is :array(element, _) { element.innermost() } else { self }
+}
 
 pub fn Shape.source(self) -> Text {
   match self {
