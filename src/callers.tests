@@ -173,8 +173,15 @@ fn padded(block: [Part], start: Int, size: Int) -> List<Part> {
 // Whether the last caller's assumption leaves just one remainder.
 pub fn Callers.ends_exactly(self) -> Bool { @callers[@callers.size - 1].modulus == 16 }
 
-// The field at offset n is named fn. Another caller adds lines only at the end.
-pub fn Callers.source(self) -> Text {
+// The field at offset n is named fn. Another caller adds lines only at the end. With
+// `by_global`, the callers store their pointers, and the receiver has no parameter.
+pub fn Callers.source(self, by_global: Bool = false) -> Text {
+  (heading, call) = if by_global {
+    (`global slot: *u8 at stored  routine receive() { let p = slot`, "write slot = p  receive()")
+  } else {
+    (`routine receive(p: *u8) {`, "receive(p)")
+  }
+
   var printer = Printer {}
   for n in 1..=longest_move {
     printer.out.add("packed record F{n} \{ before: [u8; {n}], f{n}: u8 }\n")
@@ -182,12 +189,12 @@ pub fn Callers.source(self) -> Text {
 
   for size in record_sizes { printer.out.add("record R{size} \{ bytes: [u8; {size}] }\n") }
   received = printer.lines(@receiver)
-  printer.out.add("routine receive(p: *u8) \{\n{received}read *(p as *u{8 * @width}) }\n")
+  printer.out.add("{heading}\n{received}read *(p as *u{8 * @width}) }\n")
   for caller in @callers {
     n = caller.number
     body = printer.lines(caller.body)
     printer.out.add("entry e{n}(p{n}: *u8 at {caller.start} mod {caller.modulus}) \{\n")
-    printer.out.add("let p = p{n}\n{body}receive(p) }\n")
+    printer.out.add("let p = p{n}\n{body}{call} }\n")
   }
 
   printer.out

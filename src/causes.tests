@@ -21,6 +21,11 @@ fn label(step: Step) -> Text {
   }
 }
 
+// Leaves out the stores by which callers hand a pointer to a receiver, which come after its access.
+fn judged(findings: [analysis.Finding]) -> List<analysis.Finding> {
+  findings.filter(finding => finding.access.text != "slot")
+}
+
 // The causes of the last access, with spaces between them. With `by_line`, each step over bytes has
 // its line in `routines` too.
 fn blamed(routines: Str, limit: Int = 5, by_line: Bool = false) -> Text {
@@ -29,7 +34,7 @@ fn blamed(routines: Str, limit: Int = 5, by_line: Bool = false) -> Text {
   description = parser.parse(source)
   program = lowering.lower(description)
   findings = analysis.analyze(program, lines, limit)
-  explanation = findings[findings.size - 1].explanation
+  explanation = judged(findings).last()?.explanation else panic("there's an access")
   labels = explanation.causes.map(cause => if by_line and cause.step is :element(_, 1, _) {
     "{label(cause.step)}@{lines.line_at(cause.used_at) - records.count("\n")}"
   } else {
@@ -400,7 +405,7 @@ fn last_explanations(source: Str, count: Int, limit: Int = 3) -> List<Text> {
   description = parser.parse(source)
   program = lowering.lower(description)
   findings = analysis.analyze(program, scan.LineIndex.new(source), limit)
-  findings.last_items(count).map(finding => {
+  judged(findings).last_items(count).map(finding => {
     causes = finding.explanation.causes.map(
       cause => "{label(cause.step)} from {cause.used_at} by {cause.last_calls.map(call => call.at)}"
     )
@@ -774,6 +779,44 @@ test "a weak assumption doesn't merge the stores that a loop reads" {
   body = each(`read *(g + 6 + 1 as *u32)`, `loop { read *(g + 6 + 1 as *u32) }`)
   expect blamed("global g: *u8  entry e(p: *u8 at 0 mod 4) \{ write g = p + 2  {body} }")
     == "1x1 6x1 g"
+}
+
+test "a helper with stores is blamed just as if its lines were written out" (seed: u32) {
+  set_time_limit(120s)
+  chain = Chain.new(seed, :single).with_stores(seed +% 1)
+  for width in [2, 4, 8] {
+    expect blamed_in_chain(chain, width, is_written_out: false)
+      == blamed_in_chain(chain, width, is_written_out: true)
+  }
+}
+
+test "a loop through memory is blamed just as one that's written with loop" (seed: u32) {
+  set_time_limit(120s)
+  chain = Chain.new(seed, each(chains.Helpers.all))
+  for width in [2, 4, 8] {
+    expect blamed_in_chain(chain.with_loops_in_memory(), width, is_written_out: false)
+      == blamed_in_chain(chain, width, is_written_out: false)
+  }
+}
+
+test "stores in a global are blamed just as callers are" (seed: u32) {
+  set_time_limit(120s)
+  program = Callers.new(seed, each(callers.Strides.all))
+  causes = blamed(program.source(by_global: true), limit: 99)
+  expect Set.of(causes.words().map(word => "{word}")) == blamed_on(program)
+}
+
+test "a safe store changes neither the causes, nor their order, nor their paths" (seed: u32) {
+  set_time_limit(120s)
+  program = Callers.new(seed, each(callers.Strides.all))
+  for start in 0..program.width {
+    larger = program.with_caller(seed +% 1, start)
+    if not blamed_on(larger.last_alone()).is_empty() { continue }
+    for limit in [1, 99] {
+      expect last_explanations(larger.source(by_global: true), 1, limit)
+        == last_explanations(program.source(by_global: true), 1, limit)
+    }
+  }
 }
 
 // Where the causes are and their paths, once each byte step has `extra` more bytes for each line

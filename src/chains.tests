@@ -8,9 +8,11 @@ type Part =
   | call(helper: Int)
   | maybe(List<Part>)
   | repeat(List<Part>)
+  | store(global: Int)
+  | load(global: Int)
 
-// A helper calls only earlier ones.
-pub type Chain { start: Int, helpers: List<List<Part>>, entry: List<Part> }
+// A helper calls only earlier ones. The globals are `at stored`.
+pub type Chain { start: Int, helpers: List<List<Part>>, entry: List<Part>, global_count: Int = 0 }
 
 const helper_count = 3
 const longest_move = 7
@@ -43,6 +45,49 @@ fn random_block(edit rng: random.Rng, helpers: Int, depth: Int) -> List<Part> {
   })
 }
 
+// The same program, with stores and loads of two globals among its lines and its helpers'.
+pub fn Chain.with_stores(self, seed: u32) -> Chain {
+  var rng = random.new(seed), entry: List<Part> = [:store(0), :store(1)]
+  for _ in 0..2 { entry.append(among_stores(@entry, edit rng)) }
+  helpers = @helpers.map(body => among_stores(body, edit rng))
+  Chain { start: @start, helpers, entry, global_count: 2 }
+}
+
+fn among_stores(block: [Part], edit rng: random.Rng) -> List<Part> {
+  var parts = List<Part>()
+  for part in block {
+    if rng.below(4) == 0 { parts.push(:load(rng.below(2))) }
+    parts.push(match part {
+      :maybe(inner) => :maybe(among_stores(inner, edit rng))
+      :repeat(inner) => :repeat(among_stores(inner, edit rng))
+      else => part
+    })
+
+    if rng.below(4) == 0 { parts.push(:store(rng.below(2))) }
+  }
+
+  parts
+}
+
+// The same program, in which each of the entry's loops goes round through a global of its own.
+pub fn Chain.with_loops_in_memory(self) -> Chain {
+  var global_count = @global_count
+  entry = loops_in_memory(@entry, edit global_count)
+  Chain { ..self, entry, global_count }
+}
+
+fn loops_in_memory(block: [Part], edit global_count: Int) -> List<Part> {
+  block.flat_map(part => match part {
+    :maybe(inner) => List.filled(1, Part.maybe(loops_in_memory(inner, edit global_count)))
+    :repeat(inner) => {
+      top: List<Part> = [:store(global_count), :load(global_count)]
+      global_count += 1
+      top + loops_in_memory(inner, edit global_count) + top
+    }
+    else => List.filled(1, part)
+  })
+}
+
 // Whether the last moves of some straight helper add up to a multiple of the width.
 pub fn Chain.has_tail_that_cancels(self, width: Int) -> Bool {
   @helpers.any(body => {
@@ -55,17 +100,18 @@ fn Chain.distances(self, block: [Part]) -> List<Int> {
   block.flat_map(part => match part {
     :field(distance) | :bytes(distance) => List.filled(1, distance)
     :call(n) => @distances(@helpers[n])
-    :maybe(_) | :repeat(_) => panic("the helper isn't straight")
+    :maybe(_) | :repeat(_) | :store(_) | :load(_) => panic("the helper isn't straight")
   })
 }
 
-// Its only access comes last. The field at offset n is named fn.
+// The access that's judged comes last. The field at offset n is named fn.
 pub fn Chain.source(self, width: Int, is_written_out: Bool) -> Text {
   var out = ""
   for n in 1..=longest_move {
     out.add("packed record F{n} \{ before: [u8; {n}], f{n}: u8 }\n")
   }
 
+  for n in 0..@global_count { out.add("global g{n}: *u8 at stored\n") }
   var routines = "entry e(p: *u8 at {@start} mod 16) \{ {@lines(@entry, is_written_out)} "
   routines.add("read *(p as *u{8 * width}) }\n")
 
@@ -84,6 +130,8 @@ fn Chain.lines(self, block: [Part], is_written_out: Bool) -> Text {
       :field(n) => "p = &(p as *F{n}).f{n}"
       :bytes(count) => "p += {count}"
       :call(n) => if is_written_out { @lines(@helpers[n], is_written_out) } else { "p = h{n}(p)" }
+      :store(n) => "write g{n} = p"
+      :load(n) => "p = g{n}"
       :maybe(inner) => "if \{ {@lines(inner, is_written_out)} }"
       :repeat(inner) => "loop \{ {@lines(inner, is_written_out)} }"
     })

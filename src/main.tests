@@ -2,6 +2,7 @@
 import random
 import server/scenarios { CommandResult, run_command, start_command, write_file }
 import ./call_graphs { CallGraph }
+import ./callers { Callers }
 import ./descriptions { Description }
 import ./shapes { Shapes }
 
@@ -957,5 +958,23 @@ test "a description is refused just if the model takes a pointer from an empty p
     expect message == " no pointer is ever stored in {load.name}\n"
     start = (column.to_int() else panic("can't read {column}")) - 1
     expect drawn.source.lines()[access.line - 1][start..].starts_with(access.text)
+  })
+}
+
+// The lines of the report that label the receiver's access, and that say what to do instead.
+fn advice(source: Str) -> List<Text> {
+  write_file("in", source)
+  run_command("in").stdout
+    .lines()
+    .filter(line => line.contains(": read *(p as ") or line.starts_with("  instead: "))
+    .map(line => "{line}")
+}
+
+test "a global gives the same labels and advice as an argument" (seed: u32) with scenarios {
+  set_time_limit(120s)
+  program = Callers.new(seed, :any_strides)
+  with_file("", () => {
+    expected = advice(program.source())
+    expect not expected.is_empty() and advice(program.source(by_global: true)) == expected
   })
 }
