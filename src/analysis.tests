@@ -245,7 +245,15 @@ test "a stored pointer is returned to each caller, and isn't mixed with their ar
 
 test "the analysis finds exactly the addresses that running the program does" (seed: u32) {
   set_time_limit(120s)
-  sample = model.Sample.new(seed)
+  expect_model_addresses(model.Sample.new(seed))
+}
+
+test "and so it does with stores" (seed: u32) {
+  set_time_limit(120s)
+  expect_model_addresses(model.Sample.new(seed, has_stores: true))
+}
+
+fn expect_model_addresses(sample: model.Sample) {
   source = sample.source()
   description = parser.parse(source)
   program = lowering.lower(description)

@@ -347,7 +347,15 @@ test "every problem has a cause, which is off the grid and moves a pointer that 
   pick: u8,
 ) {
   set_time_limit(120s)
-  sample = model.Sample.new(seed)
+  expect_real_causes(model.Sample.new(seed), pick)
+}
+
+test "so does every problem that comes through stores" (seed: u32, pick: u8) {
+  set_time_limit(120s)
+  expect_real_causes(model.Sample.new(seed, has_stores: true), pick)
+}
+
+fn expect_real_causes(sample: model.Sample, pick: u8) {
   source = sample.source()
   description = parser.parse(source)
   program = lowering.lower(description)

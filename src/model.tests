@@ -16,6 +16,9 @@ type Statement =
   | access(number: Int, variable: Int)
   | duplicate(to: Int, from: Int)
   | move(to: Int, from: Int, move: Int)
+  // These go by one of two globals, which is the access that has this number.
+  | store(number: Int, global: Int, from: Int)
+  | load(number: Int, to: Int, global: Int)
   | call(to: Int, routine: Int, first: Int, second: Int)
   | branch(List<Statement>, List<Statement>)
   | repeat(List<Statement>)
@@ -26,12 +29,13 @@ pub type Sample {
   pub moves: List<Move> = [],
   pub widths: List<Int> = [],  // This has one for each access, in the order of the source.
   routines: List<List<Statement>> = [],
+  has_stores: Bool,
 }
 
 const routine_count = 3
 
-pub fn Sample.new(seed: u32) -> Sample {
-  var sample = Sample {}, rng = random.new(seed)
+pub fn Sample.new(seed: u32, has_stores: Bool = false) -> Sample {
+  var sample = Sample { has_stores }, rng = random.new(seed)
   for routine in 0..routine_count {
     var body = sample.block(edit rng, routine, depth: 0, in_loop: false)
     if routine > 0 { body.insert(0, random_call(edit rng, routine - 1)) }
@@ -56,7 +60,10 @@ fn Sample.block(
   in_loop: Bool,
 ) -> List<Statement> {
   var block = List<Statement>()
-  for _ in 0..1 + rng.below(6 - 2 * depth) {
+
+  // Stores give the model far more combinations to try, so those programs are shorter.
+  for _ in 0..1 + rng.below(if @has_stores { 3 - depth } else { 6 - 2 * depth }) {
+    if @has_stores and rng.below(2) == 0 { block.push(@store_or_load(edit rng)) }
     variable = rng.below(2)
     match rng.below(if depth < 2 { 10 } else { 8 }) {
       0..=2 => block.push(@access(edit rng, variable))
@@ -94,6 +101,13 @@ fn Sample.access(edit self, edit rng: random.Rng, variable: Int) -> Statement {
   :access(@widths.size - 1, variable)
 }
 
+fn Sample.store_or_load(edit self, edit rng: random.Rng) -> Statement {
+  number = @widths.size
+  @widths.push(4)
+  if rng.below(2) == 0 { return :store(number, rng.below(2), rng.below(2)) }
+  :load(number, rng.below(2), rng.below(2))
+}
+
 fn random_call(edit rng: random.Rng, routine: Int) -> Statement {
   :call(rng.below(2), routine, rng.below(2), rng.below(2))
 }
@@ -127,6 +141,7 @@ pub fn Sample.routines_source(self) -> Text {
     })
   }
 
+  out.add("global g0: *u8 at 0 mod 16  global g1: *u8 at 0 mod 16\n")
   for n, body in @routines {
     out.add("routine r{n}(p0: *u8, p1: *u8) -> *u8 {@block_source(body)}\n")
   }
@@ -148,6 +163,8 @@ fn Sample.statement_source(self, statement: Statement) -> Text {
       :any_element(_, count) => "p{to} = &(*(p{from} as *[M{n}; {count}]))[*] as *u8"
       :global(_, _) => "p{to} = &M{n}"
     }
+    :store(_, global, from) => "write g{global} = p{from}"
+    :load(_, to, global) => "p{to} = g{global}"
     :call(to, routine, first, second) => "p{to} = r{routine}(p{first}, p{second})"
     :branch(first, second) => "if {@block_source(first)} else {@block_source(second)}"
     :repeat(body) => "loop {@block_source(body)}"
@@ -175,6 +192,7 @@ type Run {
   watched_move: Int?,
   results: Map<(Int, State), Set<Pointer>> = Map(),  // This has every call that has been seen.
   accessed: List<Set<Pointer>>,
+  memory: List<Set<Pointer>> = List.filled(2, Set.of([Pointer { address: 0 }])),
 }
 
 // Returns every pointer that each access can get.
@@ -183,12 +201,13 @@ pub fn Sample.run(self, watched_move: Int? = none) -> List<Set<Pointer>> {
   run.results[(routine_count - 1, [Pointer { address: 0 }; 2])] = Set()
   loop {
     before = copy run.results
+    memory = copy run.memory
     for (routine, arguments), _ in before {
       exits = run.block(self, @routines[routine], Set.of([arguments]))
       run.results[(routine, arguments)] = exits.returned
     }
 
-    if run.results == before { return run.accessed }
+    if run.results == before and run.memory == memory { return run.accessed }
   }
 }
 
@@ -240,6 +259,15 @@ fn Run.simple(edit self, sample: Sample, statement: Statement, state: State, edi
       moved = Pointer { address: address.floor_mod(16), is_dyed: keeps_dye or @watched_move == n }
       exits.onward.add(assigned(state, to, moved))
     }
+    :store(number, global, from) => {
+      @access_global(number)
+      @memory[global].add(state[from])
+      exits.onward.add(state)
+    }
+    :load(number, to, global) => {
+      @access_global(number)
+      for pointer in @memory[global] { exits.onward.add(assigned(state, to, pointer)) }
+    }
     :call(to, routine, first, second) => for result in @results.get_or_insert(
       (routine, [state[first], state[second]]),
       Set(),
@@ -251,6 +279,11 @@ fn Run.simple(edit self, sample: Sample, statement: Statement, state: State, edi
     :jump(:leave_routine(variable)) => exits.returned.add(state[variable])
     :branch(_, _) | :repeat(_) => panic("the caller handles these")
   }
+}
+
+// A global that holds a pointer is aligned to 4.
+fn Run.access_global(edit self, number: Int) {
+  for address in 0..16 by 4 { @accessed[number].add(Pointer { address }) }
 }
 
 fn assigned(take state: State, variable: Int, pointer: Pointer) -> State {
