@@ -127,3 +127,61 @@ if [ "$counts" != '250000 50000' ]; then
   echo "expected five steps for each access, and more to be promised, but counted: $counts"
   exit 1
 fi
+
+# Writes 30,000 stores to one field and as many reads of it, each read followed by the given line.
+many_stores() {
+  awk -v after="$1" 'BEGIN {
+    print "record Buffer { data: *u8 at stored }"
+    for (i = 0; i < 30000; i++) {
+      print "entry put" i "(b: *Buffer at 0 mod 4, p: *u8 at 0 mod 4) {"
+      print "  write b.data = p + " i " }"
+      print "routine get" i "(b: *Buffer) -> *u8 { return b.data }"
+      print "entry use" i "(b: *Buffer at 0 mod 4) { let p = get" i "(b)  read *(p as *u32)"
+      print "  " after " }"
+    }
+  }' > in
+}
+many_stores ''
+expect_summary 1 '90,000 accesses: 60,000 safe, 0 misaligned, 30,000 uncertain'
+many_stores 'write b.data = p + 14'
+expect_summary 1 '120,000 accesses: 90,000 safe, 0 misaligned, 30,000 uncertain'
+
+# Each of 30,000 stores by another route counts for each of 30,000 globals.
+awk 'BEGIN {
+  for (i = 0; i < 30000; i++) {
+    print "global g" i ": *u8 at stored"
+    print "routine fill" i "(out: **u8, p: *u8) { write *out = p + " 2 * i " }"
+    print "entry e" i "(p: *u8 at 0 mod 4) { fill" i "(&g" i ", p)  read *(g" i " as *u32) }"
+  }
+}' > in
+expect_summary 1 '90,000 accesses: 60,000 safe, 0 misaligned, 30,000 uncertain'
+
+# One pointer is handed through 50,000 globals, against the order of the source.
+awk 'BEGIN {
+  print "global g0: *u8 at 1 mod 4"
+  for (i = 50000; i > 0; i--) {
+    print "global g" i ": *u8 at stored"
+    print "entry e" i "() { let p = g" i - 1 "  read *(p as *u32)  write g" i " = p + 4 }"
+  }
+}' > in
+expect_summary 1 '150,000 accesses: 100,000 safe, 50,000 misaligned, 0 uncertain'
+
+# Each routine passes 30 pointers to the next twice, and one of the calls takes one more of them
+# from memory. So the last routine, which stores them all, is called with every set coming round.
+awk 'function list(before, after, odd,   n, out) {
+  for (n = 0; n < 30; n++) out = out (n ? ", " : "") (n == odd ? "g" n : before n after)
+  return out
+}
+BEGIN {
+  for (i = 0; i < 60; i++) {
+    print "routine f" i "(" list("p", ": *u8", -1) ") {"
+    print "  f" i + 1 "(" list("p", "", -1) ")  f" i + 1 "(" list("p", "", i % 30) ") }"
+  }
+  for (n = 0; n < 30; n++) print "global g" n ": *u8 at stored"
+  print "routine f60(" list("p", ": *u8", -1) ") {"
+  for (n = 0; n < 30; n++) print "  write g" n " = p" n " + " n
+  print "}"
+  print "entry start(" list("p", ": *u8 at 0 mod 4", -1) ") {"
+  print "  f0(" list("p", "", -1) ")  read *(g1 as *u32) }"
+}' > in
+expect_summary 1 '92 accesses: 91 safe, 0 misaligned, 1 uncertain'
