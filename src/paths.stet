@@ -103,3 +103,32 @@ pub proof fn a_call_is_a_path(program: Flow, name: Name, record: TypeId) {
 
   claim Path { visits }.is_in(program)
 }
+
+// Another example. A pointer comes from outside at address 12, and is stored. Then it's taken out,
+// moved by 3 and stored again, and the next load gets that one.
+pub proof fn stores_are_a_path(program: Flow, name: Name, record: TypeId) {
+  require program.steps == [:assumed(name, none), :field(record, name, 3)]
+  require program.links == [
+    Link { from: 0, to: 1, passage: :move(0), at: 0 },
+    Link { from: 1, to: 2, passage: :store, at: 0 },
+    Link { from: 0, to: 3, passage: :load(0, 2), at: 0 },
+    Link { from: 3, to: 4, passage: :move(1), at: 0 },
+    Link { from: 4, to: 2, passage: :store, at: 0 },
+  ]
+
+  spec choice = Choice { index: 12 }
+  spec start = Visit { node: 0, address: 0, link: 0, choice, call: 0 }
+  spec visits = [
+    start,
+    Visit { node: 1, address: 12, link: 0, choice, call: 0 },
+    Visit { node: 2, address: 12, link: 1, choice, call: 2 },
+    start,
+    Visit { node: 3, address: 12, link: 2, choice, call: 0 },
+    Visit { node: 4, address: 15, link: 3, choice, call: 0 },
+    Visit { node: 2, address: 15, link: 4, choice, call: 6 },
+    start,
+    Visit { node: 3, address: 15, link: 2, choice, call: 0 },
+  ]
+
+  claim Path { visits }.is_in(program)
+}

@@ -82,6 +82,7 @@ proof fn no_path_escapes(program: Flow, cells: [Remainders], visits: [Visit], le
 
 proof fn next_visit(program: Flow, cells: [Remainders], visits: [Visit], at: Int) {
   require is_closed(program, cells), 0 <= at < visits.size, paths.can_follow(program, visits, at)
+  require visits[0].is_start()
   require every done in 0..at {
     is_allowed(visits[done], cells) and is_summed_up(cells, visits, done)
   }
