@@ -771,6 +771,14 @@ test "a helper's step is a stride only for the call that's on a loop through mem
   expect blamed_through_memory("write g = get()", "get() + 2", get) == "6x1"
 }
 
+test "a loop through memory is followed into a helper's helper" {
+  put = `routine put(p: *u8) { inner(p) }  routine inner(p: *u8) { write g = p + 6 }`
+  expect blamed_through_memory("put(g)", "g + 1 + 3", put) == "6x1"
+
+  get = `routine get() -> *u8 { return inner() }  routine inner() -> *u8 { return g + 6 }`
+  expect blamed_through_memory("write g = get()", "g + 1 + 3", get) == "6x1"
+}
+
 test "another entry's loop through memory doesn't change the causes of a call's result" {
   keep = `routine keep(p: *u8) -> *u8 { p += 6  write g = p  return p }`
   other = each("", `entry other() { keep(g) }`, `entry other() { write g = keep(g) }`)
@@ -781,6 +789,13 @@ test "a helper that two stores share doesn't join them in a loop" {
   same = `routine same(p: *u8) -> *u8 { return p }`
   body = "write h = same(g + 6)  write g = same(p)"
   expect blamed_through_memory(body, "h + 2 + 1", same) == "1x1 2x1"
+}
+
+test "inside a loop, two reads of a stored pointer count together, as one pointer's paths do" {
+  branch = `p = g  if { p = g + 6 } read *(p + 2 + 1 as *u32)`
+  before = `global g: *u8 at stored  entry e(p: *u8 at 0 mod 4) { write g = p`
+  expect blamed("{before} {branch} }") == "1x1 2x1"
+  expect blamed("{before} loop \{ {branch} } }") == "1x1 2x1 6x1"
 }
 
 test "a weak assumption doesn't merge the stores that a loop reads" {
