@@ -229,6 +229,10 @@ test "a store by name, or as another type, reaches no other holder" {
   expect verdicts_of_pair("write *(&t.a as **i8) = p + 1 as *i8") == "safe safe"
 }
 
+test "a store counts however deeply it's nested" {
+  expect verdicts_of_pair(`loop { if {} else { write t.a = p + 1 } }`) == "uncertain safe"
+}
+
 test "a stored pointer is returned to each caller, and isn't mixed with their arguments" {
   expect word_verdicts(`
     global g: *u8 at 0 mod 4

@@ -76,7 +76,10 @@ fn Lowering.load(edit self, place: Value) -> Node {
     @graph.move(@origin, :assumed(holder.name, holder.points_at), place.at)
   }
 
-  @graph.link(@origin, node, :load(number, holder.contents), place.start)
+  if @has_stores or holder.is_only_stored {
+    @graph.link(@origin, node, :load(number, holder.contents), place.start)
+  }
+
   node
 }
 

@@ -33,6 +33,7 @@ data Loop { top: Junction, exit: Junction }
 
 type Lowering {
   types: Types,
+  has_stores: Bool,  // Without any, following them would only cost time.
   graph: Flow = Flow {},
   variables: Map<Str, Variable> = Map(),  // These are the ones in scope, with the innermost last.
   loops: List<Loop> = [],
@@ -56,7 +57,11 @@ type Ending = goes_on | jumps_away
 pub data Program { types: Types, graph: Flow }
 
 pub fn lower(description: syntax.Description) -> Program {
-  var lowering = Lowering { types: Types.new(description) }
+  var lowering = Lowering {
+    types: Types.new(description),
+    has_stores: description.routines.any(routine => syntax.has_store(routine.body)),
+  }
+
   lowering.declare_fields()
   for global in description.globals { lowering.declare_global(global) }
   for routine in description.routines { lowering.declare_routine(routine) }

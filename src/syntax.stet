@@ -79,6 +79,16 @@ pub type Effect =
   | call(Call)
   | leave_routine(result: Expression?)
 
+// Whether any of the statements stores a pointer, at any depth.
+pub fn has_store(block: [Statement]) -> Bool {
+  block.any(statement => match statement.effect {
+    :store(_, _) => true
+    :branch(arms) => arms.any(arm => has_store(arm))
+    :repeat(body) => has_store(body)
+    else => false
+  })
+}
+
 pub data Routine {
   name: Name,
   is_entry: Bool,  // Code that isn't described may call it.
