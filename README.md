@@ -1,7 +1,8 @@
 # aligntrace
 
 Finds which reads and writes are safe on a processor that faults on misaligned ones. You describe
-your records and routines, and it follows each pointer through fields, array steps, loops and calls.
+your records and routines, and it follows each pointer through fields, array steps, loops, calls and
+stores.
 
     stet release -o out/aligntrace
     out/aligntrace examples/modem.align
@@ -25,9 +26,9 @@ so they may not suit a device register or data that's shared.
 A **cause** is an offset, a stride or an assumption. A field, a type's stride and an assumption are
 named once each, and "a step of 2 bytes" is named for each line that has it. Any step over whole
 records is a stride, and if the access is aligned on the array's first record, only the stride is
-named. Each caller, and each way through branches outside loops, is judged by itself, and one on
-which the access is safe adds no cause. The nearest causes come first. A branch makes a path longer
-even if it's safe, so it can change their order, and which ones a low `--causes` shows.
+named. Each caller, each store, and each way through branches outside loops, is judged by itself,
+and one on which the access is safe adds no cause. The nearest causes come first. A branch makes a
+path longer even if it's safe, so it can change their order, and which ones a low `--causes` shows.
 [NOTES.md](NOTES.md) has the other rules.
 
 | Option | Effect |
@@ -78,8 +79,41 @@ input, except for `--layout`.
   the job of `->`. Steps and casts apply from left to right, so `p as *u8 + 3` moves by three bytes.
   `&p[*]` moves by any number of elements.
 
+### Storing pointers
+
+`write PLACE = POINTER` stores a pointer, and it's followed to wherever it's read back.
+
+    record Slot { bytes: [u8; 1518] }
+    record Descriptor { buffer: *Slot at stored }   # Only the stores below fill it.
+    global pool: [Slot; 8] at 0 mod 4
+    entry refill(d: *Descriptor at 0 mod 4) { write d.buffer = &pool[*] }
+    entry receive(d: *Descriptor at 0 mod 4) { parse(d.buffer as *u32) }
+    routine parse(p: *u32) { read *p }
+
+That has one problem:
+
+    ring.align:6: uncertain: read *p (4 bytes at 0 or 2 mod 4)
+      cause: the stride of Slot is 1,518 bytes, times any index (line 1)
+        path: from line 4, stored in Descriptor.buffer on line 4, passed to parse on line 5
+      instead: read u16 at +0, u16 at +2
+
+- A pointer that's taken from a field or a global by name can be whatever its `at` allows, and also
+  any pointer that any routine stores there. Without `at`, or if it's read by another route such as
+  `*out`, it could point anywhere. A `write` with no `=` stores nothing to follow, as for a null.
+- `at stored` says that only your stores fill a field or a global. It's an error to take a pointer
+  from such a place if none can ever get into it.
+- A store that names no field or global, such as `write *out = p`, counts for each one that holds
+  that type of pointer and whose address, or an element's, is taken anywhere with `&`.
+
 ## Limits
 
+- All records of a type share their field, and all elements of an array share what's stored. So one
+  descriptor's buffer can make an access through another's uncertain.
+- The order of stores and reads is ignored, so each read may get each store, even one that comes
+  later or is overwritten. `write b.data = b.data + 14` is a loop that adds 14 any number of times.
+- Memory that a cast shows as another type isn't followed. If `b.data` is a `*u8`, then
+  `write *(&b.data as **u32) = p` doesn't count for it, and an access through `b.data` can be
+  labeled safe whatever `p` is.
 - Only the eight steps over records that are nearest to an access are tried at their first record,
   or more with a higher `--causes`. If the stride at fault is further back, other causes can be
   named in its place. The label isn't affected.
@@ -94,8 +128,9 @@ follows the graph until nothing changes. These are proved:
 
 - **Labels.** On every path through that graph, an access that's labeled safe is aligned, and one
   that's labeled misaligned isn't. A path has whole addresses, any index that's allowed, and any
-  number of loops, calls and returns ([paths.stet](src/paths.stet)). An access is uncertain only if
-  its remainders are of both kinds.
+  number of loops, calls, returns and stores, in any order. A read can get any pointer that the path
+  has stored in that place ([paths.stet](src/paths.stet)). An access is uncertain only if its
+  remainders are of both kinds.
 - **The exit code.** If judging ends with 0, the graph has at least one access, none can fault, and
   it leads from an entry to each access and to the routine that makes each call.
 - **Layout.** Each field is at the first offset after the one before it that its alignment and the
@@ -113,12 +148,15 @@ so the whole way from a file to a "safe" label isn't proved:
 
 - **Reading and parsing the file, and joining the steps into the graph.** That includes that no
   access or call is left out, the sizes of the number types, which steps and accesses an expression
-  makes, which assumption applies to a pointer, and variables, branches, loops and calls. Random
-  descriptions with every kind of type, statement and expression are compared with a model of the
-  layout and one that runs them. Those with just two byte pointers are also compared with a model
-  that tries every combination of the two.
+  makes, which assumption applies to a pointer, which fields and globals a store or a read goes by,
+  and variables, branches, loops and calls. Random descriptions with every kind of type, statement
+  and expression are compared with a model of the layout and one that runs them. Those with just two
+  byte pointers are also compared with a model that tries every combination of the two. Handing
+  pointers over in an `at stored` global must give the same labels and `instead` lines as passing
+  them.
 - **Which error is given for code that can't be judged, and where.** Random routines that call each
-  other are compared with a model of what an entry leads to.
+  other are compared with a model of what an entry leads to, and random descriptions with a model of
+  which `at stored` places stay empty.
 - **That a valid description is accepted, with no false alarms.** The same tests expect exactly the
   models' addresses.
 - **The rest of the report, and printing it.** For random descriptions, the tests read back each
@@ -130,11 +168,13 @@ so the whole way from a file to a "safe" label isn't proved:
   of each way to it. They add safe callers, which must change nothing, and safe branches, which must
   leave the same causes, though their order and paths may change. They also check that no offset is
   named if an array's first record is aligned, and that the report says just when a limit hides a
-  cause. Equal steps on different lines must be named just as steps of different sizes are.
+  cause. Equal steps on different lines must be named just as steps of different sizes are. Stores
+  must have the same causes as callers, and a loop through memory as one written with `loop`.
 
 Time grows about in step with the description. One of 130,000 lines, with a problem at nearly every
 access, takes under a second, and one of 1.3 million about 10 seconds and 1.4 GB. If a single
 pointer crosses every record and routine of that one, it can take 35 seconds and 6 GB. Branches that
 give a pointer every remainder cost more, most of all in helpers that return it: a chain of 5,000 of
 those takes 2 seconds for a 4-byte access, and 45 seconds and 3 GB for a 16-byte one. A very high
-`--causes` costs more too: naming 30,000 causes for one access takes 8 seconds.
+`--causes` costs more too: naming 30,000 causes for one access takes 8 seconds. One
+with 60,000 stores to one field and 30,000 reads of it takes under 2 seconds.
