@@ -829,6 +829,22 @@ test "stores in a global are blamed just as callers are" (seed: u32) {
   expect Set.of(causes.words().map(word => "{word}")) == blamed_on(program)
 }
 
+test "a stored pointer's aligned first record leaves only strides to blame" (seed: u32) {
+  set_time_limit(120s)
+  program = Callers.new(seed, :any_strides).aligned_on_first(each(callers.record_sizes))
+  causes = blamed(program.source(by_global: true), limit: 99)
+  expect causes.words().all(cause => callers.record_sizes.any(size => cause.ends_with("x{size}")))
+}
+
+test "so does that of a cursor that's kept in memory" {
+  expect blamed(`
+    global cursor: *Item at stored
+    entry open(f: *Frame at 0 mod 4) { write cursor = &f.items[0] }
+    entry next() { write cursor = cursor + 1  read cursor.value }
+    `)
+    == "1x5"
+}
+
 test "a safe store changes neither the causes, nor their order, nor their paths" (seed: u32) {
   set_time_limit(120s)
   program = Callers.new(seed, each(callers.Strides.all))
