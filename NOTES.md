@@ -1,7 +1,10 @@
 # Notes
 
 ## Open questions
-None.
+- Should `--entry` leave out what other entries store? The ticket doesn't mention stores. For now it
+  doesn't, since an entry that reads what another stored could then pass and still fault, against
+  rules 1 and 12. The price is that rule 13 can't hold with the option: a global can give an entry
+  another's pointers, and an argument can't.
 
 ## Rules that must always hold
 1. An access that's labeled safe is aligned on every path that my assumptions allow.
@@ -26,16 +29,28 @@ None.
 12. An access that's labeled safe is aligned for every pointer that can reach it through stores, in
     any order and through any number of them.
 13. If a routine returns nothing, handing it pointers through an `at stored` global gives its
-    accesses the same labels and `instead` lines as passing them as an argument.
+    accesses the same labels and `instead` lines as passing them as an argument. With `--entry`,
+    that's as if the entry passed all that any entry stores there.
 14. Time grows about in step with the description, even with thousands of stores and reads of one
     field.
+15. If a description has just one entry, naming it with `--entry` changes nothing.
+16. An access that's safe without `--entry` is never a problem with it.
 
 ## Other rules
 - A pointer keeps all of its possible remainders, and not just one. So an access that's at 1 mod 4
   on one path and 2 mod 4 on another is misaligned, and not uncertain.
-- An access gets one label for all of its routine's callers. A call's result depends only on that
-  call's arguments. An entry leads to the calls after one that never returns, even to those that
-  take its result. An access that gets no pointer but that result is an error.
+- An access gets one label for all of its routine's callers, or with `--entry`, for all of its calls
+  under that entry. A call's result depends only on that call's arguments. An entry leads to the
+  calls after one that never returns, even to those that take its result. An access that gets no
+  pointer but that result is an error.
+- `--entry` judges the times that an access runs during a call to that entry from outside. An entry
+  that it calls is judged by what it's passed, and another entry's call to it doesn't count.
+- Under an entry, a read of a field or a global can get what's stored under any entry. So a cause
+  and its path can lie in code that the entry never calls.
+- An access that gets its pointers only under other entries is left out, and isn't counted. That
+  includes one that the entry passes nothing but the result of a call that never returns.
+- The description's own errors come before `no entry is named NAME` and `NAME leads to no access`.
+  Those two have no position, and `--layout` gives neither.
 - A statement after a jump is an error. So is an access or a call that no entry leads to. The first
   such access in the file is given, or else the first such call, at the called name. Failing
   those, a description with no access is refused at 1:1. `--layout` gives none of these three.
