@@ -64,16 +64,61 @@ pub fn analyze(program: Program, lines: scan.LineIndex, cause_limit: Int) -> Lis
 
   graph = program.graph
   cells = equations.solve(graph)
-  check_loads(graph, cells)
+  check(graph, cells)
   var findings = List<Finding>()
   for access in graph.accesses {
     invariant every finding in findings { finding.is_judged_by(cells) }
 
-    addresses = cells[equations.address_cell(access.address)]
+    findings.push(Finding.new(access, cells[equations.address_cell(access.address)]))
+  }
 
-    // With no address at all, it would be safe for no better reason than that nothing is known.
-    if addresses.is_empty() { fail Mistake { at: access.at, message: unreached_access } }
-    findings.push(Finding { access, addresses, verdict: verdict.judge(addresses, access.width) })
+  explain(edit findings, program, lines, cells, cause_limit)
+  prove every finding in findings { finding.is_true_in(graph) } by {
+    judgment_is_true(finding, graph, cells)
+  }
+
+  findings
+}
+
+// The description is sound, but has nothing to judge under the name.
+pub type BadEntry = unknown | idle
+
+// Returns a finding for each access that runs under the entry, in order, and for just those times.
+pub fn analyze_entry(
+  name: Str,
+  program: Program,
+  lines: scan.LineIndex,
+  cause_limit: Int,
+) -> List<Finding> {
+  graph = program.graph
+  cells = equations.solve(graph)
+  check(graph, cells)
+  entry = graph.entries.get(name) else fail BadEntry.unknown
+  under = equations.solve_under(entry, graph, cells)
+  var findings = List<Finding>()
+  for access in graph.accesses {
+    addresses = under[access.address]
+    if not addresses.is_empty() { findings.push(Finding.new(access, addresses)) }
+  }
+
+  if findings.is_empty() { fail BadEntry.idle }
+  explain(edit findings, program, lines, cells, cause_limit)
+  findings
+}
+
+fn Finding.new(take access: Access, addresses: Remainders) -> Finding {
+  Finding { access, addresses, verdict: verdict.judge(addresses, access.width) }
+}
+
+// Refuses a description that can't all be judged.
+fn check(graph: Flow, cells: [Remainders]) {
+  check_loads(graph, cells)
+
+  // With no address at all, it would be safe for no better reason than that nothing is known.
+  for access in graph.accesses {
+    if cells[equations.address_cell(access.address)].is_empty() {
+      fail Mistake { at: access.at, message: unreached_access }
+    }
   }
 
   // What such a call passes would be left out of the labels in the routine that it calls.
@@ -83,22 +128,7 @@ pub fn analyze(program: Program, lines: scan.LineIndex, cause_limit: Int) -> Lis
     }
   }
 
-  if findings.is_empty() { fail Mistake { at: 0, message: no_access } }
-
-  problems =
-    findings.filter_map(finding => if finding.verdict is :safe { none } else { finding.access })
-  var explanations = causes.explain(graph, program.types, lines, cells, problems, cause_limit)
-  for edit finding in reverse findings {
-    if finding.verdict is not :safe {
-      finding.explanation = explanations.pop() else panic("each problem has an explanation")
-    }
-  }
-
-  prove every finding in findings { finding.is_true_in(graph) } by {
-    judgment_is_true(finding, graph, cells)
-  }
-
-  findings
+  if graph.accesses.is_empty() { fail Mistake { at: 0, message: no_access } }
 }
 
 // A load that gets no pointer would add nothing to the labels of the accesses that it leads to.
@@ -110,6 +140,27 @@ fn check_loads(graph: Flow, cells: [Remainders]) {
         and cells[equations.address_cell(contents)].is_empty()
         and not cells[equations.address_cell(link.from)].is_empty() {
       fail Mistake { at: link.at, message: "no pointer is ever stored in {holder.text()}" }
+    }
+  }
+}
+
+// Gives each problem its causes.
+fn explain(
+  edit findings: List<Finding>,
+  program: Program,
+  lines: scan.LineIndex,
+  cells: [Remainders],
+  cause_limit: Int,
+) {
+  from program, lines, cells
+
+  problems =
+    findings.filter_map(finding => if finding.verdict is :safe { none } else { finding.access })
+  var explanations =
+    causes.explain(program.graph, program.types, lines, cells, problems, cause_limit)
+  for edit finding in reverse findings {
+    if finding.verdict is not :safe {
+      finding.explanation = explanations.pop() else panic("each problem has an explanation")
     }
   }
 }

@@ -295,3 +295,84 @@ test "a description that uses the whole language has the model's accesses and ad
     expect finding.explanation.causes.is_empty() == (finding.verdict is :safe)
   }
 }
+
+// The verdicts of the accesses through a cast to u32 that run under the entry.
+fn verdicts_under(name: Str, source: Str) -> Text {
+  description = parser.parse(source)
+  program = lowering.lower(description)
+  analyze_entry(name, program, scan.LineIndex.new(source), 5)
+    .filter(finding => finding.access.text.contains("as *u32"))
+    .map(finding => finding.verdict.name)
+    .join(" ")
+}
+
+test "an entry's own recursion runs under it, and another entry's call to it doesn't" {
+  source = `
+    entry a(p: *u8 at 0 mod 4) { read *(p as *u32)  if { b(p + 4) } }
+    entry b(p: *u8 at 1 mod 4) { a(p) }
+    entry c(p: *u8 at 0 mod 4) { read *(p as *u32)  if { c(p + 2) } }
+    `
+  expect verdicts_under("a", source) == "safe"
+  expect verdicts_under("b", source) == "misaligned"
+  expect verdicts_under("c", source) == "uncertain"
+}
+
+test "an entry gets what others store, even by a helper that it shares or by calling it" {
+  source = `
+    global g: *u8 at stored
+    routine put(p: *u8) { read *(p as *u32)  write g = p }
+    routine get() -> *u8 { return g }
+    entry a(p: *u8 at 0 mod 4) { put(p)  read *(g as *u32)  read *(get() as *u32) }
+    `
+  other = each(`write g = p`, `write *&g = p`, `put(p)`, `a(p)`)
+  expect verdicts_under("a", source) == "safe safe safe"
+  expect verdicts_under("a", source + "entry b(p: *u8 at 1 mod 4) \{ {other} }")
+    == "safe uncertain uncertain"
+}
+
+test "a helper's global is left out under an entry that doesn't call it" {
+  source = `
+    global g: u8 at 1 mod 4
+    routine get() { read *(&g as *u32) }
+    entry a(p: *u8 at 0 mod 4) { read *(p as *u32) }
+    entry b() { get() }
+    `
+  expect verdicts_under("a", source) == "safe"
+  expect verdicts_under("b", source) == "misaligned"
+}
+
+test "so is an access that the entry gives only the result of a call that never returns" {
+  source = `
+    routine halt(p: *u8) -> *u8 { return halt(p) }
+    routine get(p: *u8) { read *(p as *u32) }
+    entry a(p: *u8 at 0 mod 4) { read *(p as *u32)  get(halt(p)) }
+    entry b(p: *u8 at 0 mod 4) { get(halt(p)) }
+    entry c(p: *u8 at 1 mod 4) { get(p) }
+    `
+  expect verdicts_under("a", source) == "safe"
+  expect verdicts_under("b", source) fails BadEntry.idle
+}
+
+test "each entry has the accesses and addresses that the model finds during a call to it" (
+  seed: u32,
+) {
+  set_time_limit(120s)
+  drawn = Description.new(seed)
+  description = parser.parse(drawn.source)
+  program = lowering.lower(description)
+  lines = scan.LineIndex.new(drawn.source)
+  for (name, addresses) in drawn.entries {
+    numbers = List.filled_by(addresses.size, n => n).filter(n => not addresses[n].is_empty())
+    if numbers.is_empty() {
+      expect analyze_entry(name, program, lines, 5) fails BadEntry.idle
+      continue
+    }
+
+    findings = analyze_entry(name, program, lines, 5)
+    expect findings.size == numbers.size
+    for position, finding in findings {
+      expect finding.access == program.graph.accesses[numbers[position]]
+      expect finding.addresses.modulo(16) == addresses[numbers[position]]
+    }
+  }
+}

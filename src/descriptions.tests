@@ -7,11 +7,13 @@ import ./shapes { Assumed, Shape, Shapes }
 pub data Access { line: Int, direction: Text, text: Text, width: Int }
 
 // `addresses` has the remainders modulo 16 that each access gets when the description is run.
+// `entries` has the same for each entry's name, but only during a call to it from outside.
 // `empty_load` is the first that takes a pointer from an `at stored` place that never gets one.
 pub data Description {
   source: Text,
   accesses: List<Access>,
   addresses: List<List<Int>>,
+  entries: List<(Text, List<List<Int>>)>,
   empty_load: Load?,
 }
 
@@ -31,7 +33,7 @@ type Drawing {
   lines: List<Text>,
   globals: List<Global> = [],
   signatures: List<Signature> = [],
-  outside_calls: List<Expression> = [],
+  outside_calls: Map<Text, Expression> = Map(),  // There's one for each entry's name.
   accesses: List<Access> = [],
   exposed: Map<Text, Text> = Map(),  // If a holder's address is taken, the type of its pointers.
   stored_loads: List<Load> = [],     // These are from the places that are `at stored`.
@@ -67,11 +69,13 @@ pub fn Description.new(seed: u32, is_filled: Bool = true) -> Description {
 
   var routines = List.filled_by(routine_count, number => drawing.add_routine(number))
   if is_filled { routines.push(drawing.add_filling_entry()) }
-  outcome = machine.run(routines, drawing.outside_calls, drawing.accesses.size, drawing.exposed)
+  calls = drawing.outside_calls
+  outcome = machine.run(routines, calls.values(), drawing.accesses.size, drawing.exposed)
   Description {
     source: drawing.lines.join("\n"),
     accesses: drawing.accesses,
     addresses: outcome.accessed,
+    entries: List.filled_by(calls.size, n => (copy calls.key_at(n), outcome.accessed_during[n])),
     empty_load: drawing.stored_loads.first_where(load => not outcome.filled.has(load.name)),
   }
 }
@@ -115,7 +119,7 @@ fn Drawing.add_filling_entry(edit self) -> List<Statement> {
   start = Assumed { remainder: 4 * @rng.below(4), modulus: 16 }
   @lines.push("entry fill(v0: *u8{shapes.assumption_source(start)}) \{")
   argument = Expression { start: :one_of(addresses_at(start)) }
-  @outside_calls.push(Expression { start: :call(routine_count, [argument]) })
+  @outside_calls["fill"] = Expression { start: :call(routine_count, [argument]) }
 
   given = Value { text: "v0", shape: :number("u8", 1), meaning: Expression { start: :variable(0) } }
   var places = List.filled_by(@globals.size, number => @global(number))
@@ -153,7 +157,7 @@ fn Drawing.add_routine(edit self, number: Int) -> List<Statement> {
   }
 
   if is_entry {
-    @outside_calls.push(Expression { start: :call(number, arguments) })
+    @outside_calls["r{number}"] = Expression { start: :call(number, arguments) }
   }
 
   arrow = if signature.result is some(target) { " -> *{target.source()}" } else { "" }

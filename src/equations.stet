@@ -6,7 +6,7 @@
 part proofs/equations
 
 import graph
-import ./flow { Flow, Link, Node }
+import ./flow { Entry, Flow, Link, Node }
 import ./paths { Path, Visit }
 import ./remainders { Remainders }
 import ./solver { Cell, Rule, System }
@@ -38,6 +38,16 @@ pub fn can_return(cells: [Remainders], node: Node) -> Bool {
 const zero = address_cell(flow.root)
 
 // The cell that says how far a link moves a pointer.
+fn moved_by(link: Link, first_step_cell: Cell) -> Cell {
+  match link.passage {
+    :join | :argument(_) | :store => zero
+    :load(_, contents) => address_cell(contents)
+    :move(step) => first_step_cell + step
+    :through(_, parameter) => to_exit_cell(parameter)
+  }
+}
+
+// The same, as the proofs know it.
 spec fn distance_cell(program: Flow, link: Link) -> Int {
   match link.passage {
     :join | :argument(_) | :store => 0
@@ -90,13 +100,7 @@ pub fn Equations.new(program: Flow) -> Equations {
   first_step_cell = address_cell(program.node_count)
   var rules = List<Rule>(), link_numbers = List<u32>()
   for number, link in program.links {
-    distance = match link.passage {
-      :join | :argument(_) | :store => zero
-      :load(_, contents) => address_cell(contents)
-      :move(step) => first_step_cell + step
-      :through(_, parameter) => to_exit_cell(parameter)
-    }
-
+    distance = moved_by(link, first_step_cell)
     rules.push(Rule {
       target: address_cell(link.to),
       left: address_cell(link.from),
@@ -195,6 +199,28 @@ pub fn solve(program: Flow) -> List<Remainders> {
   }
 
   cells
+}
+
+// Finds where each node can point during a call to the entry from outside. `solution` is the whole
+// program's, and still says how far each link moves a pointer. So a load gets what any entry
+// stores.
+pub fn solve_under(entry: Entry, program: Flow, solution: [Remainders]) -> List<Remainders> {
+  // Each node gets a second cell, which only the entry's own links lead into.
+  first_cell = Cell(solution.size)
+  first_step_cell = address_cell(program.node_count)
+  var rules = List<Rule>()
+  for number, link in program.links {
+    rules.push(Rule {
+      target: first_cell + link.to,
+      left: if entry.has_link(number) { address_cell(link.from) } else { first_cell + link.from },
+      right: moved_by(link, first_step_cell),
+    })
+  }
+
+  var seeds = copy solution
+  seeds.grow_by(program.node_count, remainders.empty)
+  cells = System.new(rules, seeds.size).solve(seeds)
+  copy cells[first_cell..]
 }
 
 pub spec fn allow_every_path(cells: [Remainders], program: Flow) -> Bool {

@@ -116,6 +116,12 @@ pub data Routine {
   end_link: Size = 0,
 }
 
+// A call from outside comes in by this range of `Flow.links`, which lead from the root to the
+// entry's origin and parameters.
+pub data Entry { first_link: Size, end_link: Size }
+
+pub fn Entry.has_link(self, number: Int) -> Bool { @first_link <= number < @end_link }
+
 // A field or a global that holds pointers. Those that are stored there meet at `contents`.
 pub data Holder {
   record: Str?,
@@ -139,6 +145,7 @@ pub data Flow {
   links: List<Link> = [],
   steps: List<Step> = [],
   routines: List<Routine> = [],
+  entries: Map<Str, Entry> = Map(),
   holders: List<Holder> = [],
   accesses: List<Access> = [],
   calls: List<CallSite> = [],          // These are in the order of the source.

@@ -108,6 +108,7 @@ fn Lowering.declare_routine(edit self, routine: Routine) {
     fail name.mistake("there's already a routine named {name.text}")
   }
 
+  first_link = @graph.links.size
   var parameters = List<Variable>()
   for parameter in routine.parameters { parameters.push(@parameter(parameter, routine.is_entry)) }
   result = if routine.result_target is some(written) {
@@ -117,7 +118,11 @@ fn Lowering.declare_routine(edit self, routine: Routine) {
   }
 
   origin = @graph.new_node()
-  if routine.is_entry { @graph.link(flow.root, origin, :join, name.at) }
+  if routine.is_entry {
+    @graph.link(flow.root, origin, :join, name.at)
+    @graph.entries[name.text] = flow.Entry { first_link, end_link: @graph.links.size }
+  }
+
   @signatures[name.text] = Signature {
     number: u32(@graph.routines.size),
     origin,

@@ -49,8 +49,13 @@ type Machine {
   aliases: read Map<Text, Text>,
 }
 
-// `accessed` has the addresses that each access gets, in order.
-pub data Outcome { accessed: List<List<Int>>, filled: Set<Text> }
+// `accessed` has the addresses that each access gets, in order. `accessed_during` has the same for
+// each of the calls from outside.
+pub data Outcome {
+  accessed: List<List<Int>>,
+  accessed_during: List<List<List<Int>>>,
+  filled: Set<Text>,
+}
 
 // Makes the calls from outside. What's stored under a name's alias counts for that name too.
 pub fn run(
@@ -60,20 +65,28 @@ pub fn run(
   aliases: Map<Text, Text>,
 ) -> Outcome {
   var machine = Machine { accessed: List.filled(access_count, Set<Int>()), aliases }
-  for call in calls { _ = machine.evaluate(call, Set()) }
+  accessed = machine.run(routines, calls)
+
+  // Any of the calls may have been made before, so what they store is there already.
+  accessed_during = List.filled_by(calls.size, number => machine.run(routines, [calls[number]]))
+  Outcome { accessed, accessed_during, filled: Set.of(machine.memory.map(pair => pair.0)) }
+}
+
+// Returns the addresses that each access gets. Only the memory is kept from earlier runs.
+fn Machine.run(edit self, routines: [List<Statement>], calls: [Expression]) -> List<List<Int>> {
+  @results.clear()
+  for edit addresses in @accessed { addresses.clear() }
+  for call in calls { _ = @evaluate(call, Set()) }
   loop {
-    before = copy machine.results
-    stored_count = machine.memory.size
+    before = copy @results
+    stored_count = @memory.size
     for call, _ in before {
-      exits = machine.block(routines[call.routine], Set.of(call.passed))
-      machine.results[call] = exits.returned
+      exits = @block(routines[call.routine], Set.of(call.passed))
+      @results[call] = exits.returned
     }
 
-    if machine.results == before and machine.memory.size == stored_count {
-      return Outcome {
-        accessed: machine.accessed.map(set => set.keys().sorted()),
-        filled: Set.of(machine.memory.map(pair => pair.0)),
-      }
+    if @results == before and @memory.size == stored_count {
+      return @accessed.map(set => set.keys().sorted())
     }
   }
 }
