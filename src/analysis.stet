@@ -2,7 +2,7 @@
 import scan
 import ./causes { Explanation }
 import ./equations
-import ./flow { Access, Flow }
+import ./flow { Access, Entry, Flow }
 import ./lowering { Program }
 import ./paths { Path }
 import ./remainders { Remainders }
@@ -72,7 +72,7 @@ pub fn analyze(program: Program, lines: scan.LineIndex, cause_limit: Int) -> Lis
     findings.push(Finding.new(access, cells[equations.address_cell(access.address)]))
   }
 
-  explain(edit findings, program, lines, cells, cause_limit)
+  explain(edit findings, program, lines, cells, entry: none, cause_limit)
   prove every finding in findings { finding.is_true_in(graph) } by {
     judgment_is_true(finding, graph, cells)
   }
@@ -102,7 +102,7 @@ pub fn analyze_entry(
   }
 
   if findings.is_empty() { fail BadEntry.idle }
-  explain(edit findings, program, lines, cells, cause_limit)
+  explain(edit findings, program, lines, cells, entry, cause_limit)
   findings
 }
 
@@ -150,6 +150,7 @@ fn explain(
   program: Program,
   lines: scan.LineIndex,
   cells: [Remainders],
+  entry: Entry?,
   cause_limit: Int,
 ) {
   from program, lines, cells
@@ -157,7 +158,7 @@ fn explain(
   problems =
     findings.filter_map(finding => if finding.verdict is :safe { none } else { finding.access })
   var explanations =
-    causes.explain(program.graph, program.types, lines, cells, problems, cause_limit)
+    causes.explain(program.graph, program.types, lines, cells, problems, entry, cause_limit)
   for edit finding in reverse findings {
     if finding.verdict is not :safe {
       finding.explanation = explanations.pop() else panic("each problem has an explanation")

@@ -110,6 +110,11 @@ pub fn Callers.with_caller(self, seed: u32, start: Int) -> Callers {
   larger
 }
 
+// A program for each caller, which has no other. Caller number n is the entry en.
+pub fn Callers.each_alone(self) -> List<Callers> {
+  @callers.map(caller => Callers { ..self, callers: [caller] })
+}
+
 pub fn Callers.last_alone(self) -> Callers {
   Callers { ..self, callers: copy @callers.last_items(1) }
 }

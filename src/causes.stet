@@ -7,7 +7,8 @@
 import scan
 import ./equations { Equations }
 import ./first_records { FirstRecords }
-import ./flow { Access, Flow, Passage, Step }
+import ./flow { Access, Entry, Flow, Passage, Step }
+import ./focus { Focus }
 import ./layout { TypeId, Types }
 import ./remainders { Remainders, Width }
 import ./repeats
@@ -75,13 +76,14 @@ fn Shortlist.shows(self, culprit: Culprit) -> Bool {
 }
 
 // Explains each of the accesses, by at most `limit` offsets and `limit` strides. The nearest win.
-// `solution` is the one that they were judged by.
+// `solution` is the whole program's. With an entry, only the times that they run under it count.
 pub fn explain(
   original: Flow,
   types: Types,
   lines: scan.LineIndex,
   solution: [Remainders],
   problems: [Access],
+  entry: Entry?,
   limit: Int,
 ) -> List<Explanation> {
   var explanations = List.filled(problems.size, Explanation {})
@@ -90,6 +92,7 @@ pub fn explain(
   unfolded = repeats.unfold(original, solution, problems)
   program = unfolded.graph
   rules = Equations.new(program)
+  focus = entry.map(named => Focus.new(named, program))
   culprits = find_culprits(program, types, lines)
   is_stride = List.filled_by(
     program.steps.size,
@@ -105,7 +108,7 @@ pub fn explain(
     for sum in sums.parts {
       is_suspect = sum.distances.map(distances => not distances.is_always_aligned(width))
       if not is_suspect.has(true) { continue }
-      split = Ways.new(rules, sum, sums.total, accesses, width, can_cancel: true)
+      split = Ways.new(rules, sum, sums.total, accesses, focus, width, can_cancel: true)
       blame = Blame.spread(program, split, culprits, is_suspect, split.carrying, searched)
       for number, cases in split.arrivals {
         blame.add_causes(program, blame.marks_on(cases), limit, edit found[number])
@@ -119,6 +122,7 @@ pub fn explain(
       culprits,
       sums.total,
       accesses,
+      focus,
       width,
       limit,
       edit found,
@@ -144,6 +148,7 @@ fn blame_strides_alone(
   culprits: [Culprit],
   total: Sum,
   accesses: [Access],
+  focus: Focus?,
   width: Width,
   limit: Int,
   edit found: List<Shortlist>,
@@ -154,7 +159,7 @@ fn blame_strides_alone(
   if not is_suspect.has(true) { return }
 
   // Any of these steps may be the only cause, whatever comes after it, so its blame never stops.
-  split = Ways.new(rules, total, total, accesses, width, can_cancel: false)
+  split = Ways.new(rules, total, total, accesses, focus, width, can_cancel: false)
   carrying = List.filled(split.system.rules.size, Carrying { left: true, right: true })
   blame = Blame.spread(program, split, culprits, is_suspect, carrying, max(limit, tried_steps - 1))
   firsts = FirstRecords.solve(split, blame.arrays_by_cell(program, types), types.kinds.size)

@@ -26,14 +26,24 @@ fn judged(findings: [analysis.Finding]) -> List<analysis.Finding> {
   findings.filter(finding => finding.access.text != "slot")
 }
 
+fn analyzed(
+  program: lowering.Program,
+  lines: scan.LineIndex,
+  limit: Int,
+  entry: Str?,
+) -> List<analysis.Finding> {
+  name = entry else return analysis.analyze(program, lines, limit)
+  analysis.analyze_entry(name, program, lines, limit)
+}
+
 // The causes of the last access, with spaces between them. With `by_line`, each step over bytes has
 // its line in `routines` too.
-fn blamed(routines: Str, limit: Int = 5, by_line: Bool = false) -> Text {
+fn blamed(routines: Str, limit: Int = 5, by_line: Bool = false, entry: Str? = none) -> Text {
   source = "{records} {routines}"
   lines = scan.LineIndex.new(source)
   description = parser.parse(source)
   program = lowering.lower(description)
-  findings = analysis.analyze(program, lines, limit)
+  findings = analyzed(program, lines, limit, entry)
   explanation = judged(findings).last()?.explanation else panic("there's an access")
   labels = explanation.causes.map(cause => if by_line and cause.step is :element(_, 1, _) {
     "{label(cause.step)}@{lines.line_at(cause.used_at) - records.count("\n")}"
@@ -409,10 +419,10 @@ test "a helper of several moves names nothing that its lines wouldn't" (seed: u3
 }
 
 // The causes of the last few accesses, each with its path.
-fn last_explanations(source: Str, count: Int, limit: Int = 3) -> List<Text> {
+fn last_explanations(source: Str, count: Int, limit: Int = 3, entry: Str? = none) -> List<Text> {
   description = parser.parse(source)
   program = lowering.lower(description)
-  findings = analysis.analyze(program, scan.LineIndex.new(source), limit)
+  findings = analyzed(program, scan.LineIndex.new(source), limit, entry)
   judged(findings).last_items(count).map(finding => {
     causes = finding.explanation.causes.map(
       cause => "{label(cause.step)} from {cause.used_at} by {cause.last_calls.map(call => call.at)}"
@@ -894,4 +904,108 @@ test "only a step over bytes is named twice, and never for one line" (seed: u32)
 
   on_one_line = blamed(source.replace("\n", " "), limit: 99).words().map(word => "{word}")
   expect on_one_line.sorted() == Set.of(causes).keys().sorted()
+}
+
+test "under an entry, neither another's steps nor the assumptions of one that it calls are blamed" {
+  source = `
+    entry a(p: *u8 at 0 mod 4) { get(p + 1) }
+    entry b(q: *u8 at 2 mod 4) { a(q + 3) }
+    entry get(r: *u8) { read *(r as *u32) }
+    `
+  expect blamed(source, entry: "a") == "1x1"
+  expect blamed(source, entry: "b") == "1x1 3x1 q"
+  expect blamed(source, entry: "get") == "r"
+  expect blamed(source, limit: 1, entry: "a") == "1x1"
+}
+
+test "another entry's step is blamed where it's stored, and not where it's passed" {
+  source = `
+    global g: *u8 at stored
+    routine put(p: *u8) { write g = p  get(p) }
+    entry a(p: *u8 at 0 mod 4) { put(p + 1) }
+    entry b(p: *u8 at 0 mod 4) { put(p + 2) }
+    entry c() { get(g) }
+    routine get(p: *u8) { read *(p as *u32) }
+    `
+  expect blamed(source, entry: "a") == "1x1"
+  expect blamed(source, entry: "c") == "1x1 2x1"
+}
+
+test "another entry's misaligned first record doesn't keep a stride from being blamed alone" {
+  source = `
+    packed record Row { items: [Item; 3] }
+    entry a(r: *Row at 0 mod 4) { get(&r[1].items[1]) }
+    entry b(p: *Item at 0 mod 4) { get(p) }
+    routine get(p: *Item) { read p.value }
+    `
+  expect blamed(source, entry: "a") == "1x5"
+  expect blamed(source, entry: "b") == "value"
+}
+
+test "a caller has the causes that it would have alone, in the same order" (seed: u32) {
+  set_time_limit(120s)
+  program = Callers.new(seed, each(callers.Strides.all))
+  for number, alone in program.each_alone() {
+    for limit in [1, 99] {
+      expect blamed(program.source(), limit, entry: "e{number}") == blamed(alone.source(), limit)
+    }
+  }
+}
+
+test "a global gives each entry the causes of all the stores" (seed: u32) {
+  set_time_limit(120s)
+  program = Callers.new(seed, each(callers.Strides.all))
+  source = program.source(by_global: true)
+  for number in 0..program.each_alone().size {
+    expect last_explanations(source, 1, entry: "e{number}") == last_explanations(source, 1)
+  }
+}
+
+// An entry that leads to all of a sample's routines.
+fn sample_entry(name: Str, starts: [u8]) -> Text {
+  "entry {name}(p: *u8 at {starts[0] % 16} mod 16, q: *u8 at {starts[1] % 16} mod 16) "
+    + "\{ r2(p, q) }\n"
+}
+
+test "if nothing is stored, another entry changes no cause or path, even by calling this one" (
+  seed: u32,
+  starts: [u8; 4],
+) {
+  set_time_limit(120s)
+  sample = model.Sample.new(seed)
+  alone = sample.routines_source() + sample_entry("mine", starts[..2])
+  others = sample_entry("other", starts[2..])
+    + `entry outer(p: *u8) { loop { p = r1(p, p) } mine(p, p + 1) }`
+  count = sample.widths.size
+  expect last_explanations(alone + others, count, entry: "mine") == last_explanations(alone, count)
+}
+
+// The verdicts of the first few accesses, each with its causes in no particular order.
+fn first_causes(source: Str, count: Int, entry: Str?) -> List<(Text, Set<Text>)> {
+  description = parser.parse(source)
+  program = lowering.lower(description)
+  analyzed(program, scan.LineIndex.new(source), 99, entry)
+    .first_items(count)
+    .map(
+      finding => (
+        "{finding.verdict.name}",
+        Set.of(finding.explanation.causes.map(cause => label(cause.step))),
+      )
+    )
+}
+
+test "with stores, it's as if the other entry had its own copy of each routine" (
+  seed: u32,
+  starts: [u8; 4],
+) {
+  set_time_limit(120s)
+  sample = model.Sample.new(seed, has_stores: true)
+  source = sample.routines_source() + sample_entry("mine", starts[..2])
+  other = sample_entry("other", starts[2..])
+  first_routine = source.find_bytes("routine r0(") else panic("the routines come last")
+  var copies = "{sample.routines_source()[first_routine..]}{other}"
+  for n in 0..3 { copies = copies.replace("r{n}(", "copy{n}(") }
+  count = sample.widths.size
+  expect first_causes(source + other, count, entry: "mine")
+    == first_causes(source + copies, count, entry: none)
 }

@@ -21,6 +21,7 @@ fn door(rank: Int) -> u64 { u64(1) << min(rank, 7) }
 pub data Unfolded { graph: Flow, is_repeated: List<Bool> }
 
 // `cells` is the program's solution. The new graph has just the given accesses, in the same order.
+// The links from the root keep their numbers.
 pub fn unfold(program: Flow, cells: [Remainders], accesses: [Access]) -> Unfolded {
   from program, accesses
 

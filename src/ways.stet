@@ -6,6 +6,7 @@
 // the argument, so the cells that sum up a helper are also split by the remainder that's passed in.
 import ./equations { Equations }
 import ./flow { Access, Flow }
+import ./focus { Focus }
 import ./loops
 import ./remainders { Remainders, Width }
 import ./solver { Cell, Rule, System }
@@ -94,12 +95,14 @@ pub type Ways {
 }
 
 // Splits the cells that lead to the accesses by their values of `sum`. `total` has all the steps.
-// Without `can_cancel`, a helper isn't split by its argument, and `carrying` means nothing.
+// Without `can_cancel`, a helper isn't split by its argument, and `carrying` means nothing. With a
+// focus, only the ways on which an access runs under its entry arrive there.
 pub fn Ways.new(
   rules: Equations,
   sum: Sum,
   total: Sum,
   accesses: [Access],
+  focus: Focus?,
   width: Width,
   can_cancel: Bool,
 ) -> Ways {
@@ -107,6 +110,7 @@ pub fn Ways.new(
   var search = Search {
     rules,
     sum,
+    focus,
     width,
     can_cancel,
     latest_goals: List.filled(rules.step_cell(0), none),
@@ -114,7 +118,14 @@ pub fn Ways.new(
     next_case: step_count + 1,
   }
 
-  goals = accesses.map(access => search.goal(equations.address_cell(access.address), aligned))
+  goals = accesses.map(
+    access => search.goal(
+      equations.address_cell(access.address),
+      aligned,
+      is_focused: focus?.shares_node(access.address) else false,
+    )
+  )
+
   search.run()
 
   // The order of the rules breaks ties between paths, so it mustn't depend on what was found first.
@@ -157,6 +168,7 @@ const still = Effect { distance: aligned, is_unbroken: false }
 data Goal {
   cell: Cell,
   before: Phase,
+  is_focused: Bool,    // It leaves out the ways under the other entries.
   earlier_goal: u32?,  // This is the one before it for the same cell.
   latest_case: u32? = none,
   latest_waiter: u32? = none,
@@ -174,6 +186,7 @@ data Split { rule: Rule, link: u32, carrying: Carrying, rank: Int }
 type Search {
   rules: read Equations,
   sum: read Sum,
+  focus: read Focus?,
   width: Width,
   can_cancel: Bool,
   latest_goals: List<u32?>,
@@ -206,15 +219,15 @@ fn Search.run(edit self) {
   }
 }
 
-fn Search.goal(edit self, cell: Cell, before: Phase) -> u32 {
+fn Search.goal(edit self, cell: Cell, before: Phase, is_focused: Bool) -> u32 {
   var position = @latest_goals[cell]
   while position is some(at) {
-    if @goals[at].before == before { return at }
+    if @goals[at].before == before and @goals[at].is_focused == is_focused { return at }
     position = @goals[at].earlier_goal
   }
 
   earlier_goal = replace(edit @latest_goals[cell], u32(@goals.size))
-  @goals.push(Goal { cell, before, earlier_goal })
+  @goals.push(Goal { cell, before, is_focused, earlier_goal })
   u32(@goals.size - 1)
 }
 
@@ -238,7 +251,12 @@ fn Search.wait(edit self, waiter: Waiter, before: Phase) {
     rule.left
   }
 
-  if @fixed_case(cell) is some((case, distance)) {
+  // The focus goes back with the pointer, but not into memory, which any entry may have filled. If
+  // it gets to the root, that's by another entry's link, and no rule gives its goal a case.
+  is_focused = @goals[waiter.goal].is_focused
+    and waiter.first is none
+    and @focus?.shares_link(@rules.link_numbers[waiter.rule]) == true
+  if not is_focused and @fixed_case(cell) is some((case, distance)) {
     is_unbroken = before != aligned and add(before, distance, @width) != aligned
     @resume(waiter, case, Effect { distance, is_unbroken })
     return
@@ -246,7 +264,7 @@ fn Search.wait(edit self, waiter: Waiter, before: Phase) {
 
   // An address is counted from the root, even where a helper's summary loads it.
   start = if not @rules.is_summary(cell) { aligned } else if @can_cancel { before } else { varied }
-  goal = @goal(cell, start)
+  goal = @goal(cell, start, is_focused)
   earlier_waiter = replace(edit @goals[goal].latest_waiter, u32(@waiters.size))
   @waiters.push(Waiter { ..waiter, earlier_waiter })
   var position = @goals[goal].latest_case
@@ -309,8 +327,12 @@ fn Search.resume(edit self, waiter: Waiter, case: u32, effect: Effect) {
     } else {
       Carrying { left: carries_first, right: not is_canceled }
     },
-    rank: Int(waiter.rule) << 24 | Int(goal.before) << 16 | first.rank() << 8 | effect.rank(),
+    rank: Int(waiter.rule) << 24 | goal.rank() << 16 | first.rank() << 8 | effect.rank(),
   })
+}
+
+fn Goal.rank(self) -> Int {
+  2 * Int(@before) + (if @is_focused { 0 } else { 1 })
 }
 
 fn Effect.rank(self) -> Int {
