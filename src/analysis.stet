@@ -81,7 +81,7 @@ pub fn analyze(program: Program, lines: scan.LineIndex, cause_limit: Int) -> Lis
 }
 
 // The description is sound, but has nothing to judge under the name.
-pub type BadEntry = unknown | idle
+pub data BadEntry { message: Text }
 
 // Returns a finding for each access that runs under the entry, in order, and for just those times.
 pub fn analyze_entry(
@@ -93,7 +93,7 @@ pub fn analyze_entry(
   graph = program.graph
   cells = equations.solve(graph)
   check(graph, cells)
-  entry = graph.entries.get(name) else fail BadEntry.unknown
+  entry = graph.entries.get(name) else fail BadEntry { message: "no entry is named {name}" }
   under = equations.solve_under(entry, graph, cells)
   var findings = List<Finding>()
   for access in graph.accesses {
@@ -101,7 +101,7 @@ pub fn analyze_entry(
     if not addresses.is_empty() { findings.push(Finding.new(access, addresses)) }
   }
 
-  if findings.is_empty() { fail BadEntry.idle }
+  if findings.is_empty() { fail BadEntry { message: "{name} leads to no access" } }
   explain(edit findings, program, lines, cells, entry, cause_limit)
   findings
 }

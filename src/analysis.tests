@@ -350,7 +350,7 @@ test "so is an access that the entry gives only the result of a call that never 
     entry c(p: *u8 at 1 mod 4) { get(p) }
     `
   expect verdicts_under("a", source) == "safe"
-  expect verdicts_under("b", source) fails BadEntry.idle
+  expect verdicts_under("b", source) fails BadEntry { message: "b leads to no access" }
 }
 
 test "each entry has the accesses and addresses that the model finds during a call to it" (
@@ -364,7 +364,7 @@ test "each entry has the accesses and addresses that the model finds during a ca
   for (name, addresses) in drawn.entries {
     numbers = List.filled_by(addresses.size, n => n).filter(n => not addresses[n].is_empty())
     if numbers.is_empty() {
-      expect analyze_entry(name, program, lines, 5) fails BadEntry.idle
+      expect analyze_entry(name, program, lines, 5) fails BadEntry { .. }
       continue
     }
 

@@ -8,6 +8,7 @@ import ./lowering
 import ./parser
 import ./paths
 import ./report
+import ./syntax
 
 const exit_problems = u8(1)
 const exit_bad_input = u8(2)
@@ -18,19 +19,22 @@ type CauseLimit = Int where it >= 1
 // Finds which accesses are safe on a processor that faults on misaligned ones.
 data Options {
   file: cli.FileOrDash,    // the records and routines, or - for standard input
+  entry: Text?,            // judge only what runs under the entry NAME
   problems: Bool,          // leave out the safe accesses
   causes: CauseLimit = 5,  // name up to N offsets and N strides for each problem
   layout: Bool,            // print each record's layout, and judge nothing
 }
 
-Options is cli.Cli { file as "FILE", problems as "-p --problems" }
+Options is cli.Cli {
+  file as "FILE", entry as "--entry NAME", problems as "-p --problems"
+}
 
 data Outcome { output: Text, exit_code: u8 = 0 }
 
 fn run(source: Str, file_name: Str, options: Options) -> Outcome {
   // A build that goes by the exit code never lets through an access that can fault, nor code that
   // wasn't judged.
-  claim if succeeds and not options.layout and result.exit_code == 0 {
+  claim if succeeds and not options.layout and options.entry is none and result.exit_code == 0 {
     parser.parse(source) returns parsed
       and lowering.lower(parsed) returns lowered
       and not lowered.graph.accesses.is_empty()
@@ -46,7 +50,12 @@ fn run(source: Str, file_name: Str, options: Options) -> Outcome {
   if options.layout { return Outcome { output: report.layouts(program.types) } }
 
   lines = scan.LineIndex.new(source)
-  findings = analysis.analyze(program, lines, options.causes)
+  findings = if options.entry is some(name) {
+    analysis.analyze_entry(name, program, lines, options.causes)
+  } else {
+    analysis.analyze(program, lines, options.causes)
+  }
+
   writer = report.Report { program, file_name, lines }
   var outcome = Outcome { output: "" }
   for number, finding in findings {
@@ -76,9 +85,15 @@ fn main() -> u8 {
   }
 
   source = decode(bytes)
-  outcome = run(source, file_name, options) catch mistake {
-    place = scan.position(source, mistake.at)
-    io.print_error("{file_name}:{place.line}:{place.column}: error: {mistake.message}")
+  outcome = run(source, file_name, options) catch e {
+    io.print_error(match e {
+      syntax.Mistake(mistake) => {
+        place = scan.position(source, mistake.at)
+        "{file_name}:{place.line}:{place.column}: error: {mistake.message}"
+      }
+      analysis.BadEntry(bad) => "aligntrace: {printf.replace_control_chars(bad.message)}"
+    })
+
     return exit_bad_input
   }
 

@@ -978,3 +978,164 @@ test "a global gives the same labels and advice as an argument" (seed: u32) with
     expect not expected.is_empty() and advice(program.source(by_global: true)) == expected
   })
 }
+
+const shared_helper = `
+  packed record Msg { kind: u8, value: u32 }
+  record Conf { rate: u32 }
+  routine get32(p: *u32) { read *p }
+  entry receive(m: *Msg at 0 mod 4) {
+    read m.kind
+    get32(&m.value)
+  }
+  entry setup(c: *Conf at 0 mod 4) {
+    write c.rate
+    get32(&c.rate)
+  }
+  `
+
+fn expect_result(source: Str, options: Str, expected: CommandResult) {
+  with_file("", () => {
+    write_file("a.align", source)
+    expect run_command("{options} a.align") == expected
+  })
+}
+
+test "a shared helper is safe under one entry" with scenarios {
+  report = """
+    a.align:3: safe: read *p (4 bytes at 0 mod 4)
+    a.align:9: safe: write c.rate (4 bytes at 0 mod 4)
+    2 accesses: 2 safe, 0 misaligned, 0 uncertain
+
+    """
+  expect_result(shared_helper, "--entry setup", CommandResult { stdout: report })
+}
+
+test "and misaligned under another" with scenarios {
+  expect_problems(
+    shared_helper,
+    """
+      a.align:3: misaligned: read *p (4 bytes at 1 mod 4)
+        cause: field Msg.value is at offset 1 (line 1)
+          path: from line 6, passed to get32 on line 6
+        instead: read u8 at +0, u16 at +1, u8 at +3
+      a.align:5: safe: read m.kind (1 byte)
+      2 accesses: 1 safe, 1 misaligned, 0 uncertain
+      """,
+    "--entry receive",
+  )
+}
+
+test "--problems and --causes go by the entry's own calls" with scenarios {
+  expect_problems(
+    `
+      packed record Msg { kind: u8, value: u32 }
+      packed record Log { level: u16, time: u32 }
+      routine get32(p: *u32) { read *p }
+      routine stamp(g: *Log) { get32(&g.time) }
+      entry receive(m: *Msg at 0 mod 4) { get32(&m.value) }
+      entry record_log(g: *Log at 0 mod 4) {
+        read g.level
+        stamp(g)
+      }
+      `,
+    """
+      a.align:3: misaligned: read *p (4 bytes at 2 mod 4)
+        cause: field Log.time is at offset 2 (line 2)
+          path: from line 4, passed to get32 on line 4
+        instead: read u16 at +0, u16 at +2
+      2 accesses: 1 safe, 1 misaligned, 0 uncertain
+      """,
+    "--problems --causes 1 --entry record_log",
+  )
+}
+
+test "an entry that's called is judged by what it's passed, under its caller" with scenarios {
+  source = `
+    entry word(p: *u32 at 2 mod 4) { read *p }
+    entry setup(p: *u32 at 0 mod 4) {
+      write *p
+      word(p + 1)
+    }
+    entry reset(p: *u32 at 1 mod 4) { setup(p) }
+    `
+  report = """
+    a.align:1: safe: read *p (4 bytes at 0 mod 4)
+    a.align:3: safe: write *p (4 bytes at 0 mod 4)
+    2 accesses: 2 safe, 0 misaligned, 0 uncertain
+
+    """
+  expect_result(source, "--entry setup", CommandResult { stdout: report })
+}
+
+fn refusal(message: Str) -> CommandResult { CommandResult { exit_code: 2, stderr: "{message}\n" } }
+
+test "--entry needs the name of an entry" with scenarios {
+  name = each("get32", "missing", "Setup", "Msg")
+  expect_result(shared_helper, "--entry {name}", refusal("aligntrace: no entry is named {name}"))
+}
+
+test "an entry that leads to no access is refused" with scenarios {
+  source = `
+    routine pass(p: *u32) -> *u32 { return p }
+    entry idle(p: *u32 at 0 mod 4) { pass(p) }
+    entry setup(p: *u32 at 0 mod 4) { read *pass(p) }
+    `
+  expect_result(source, "--entry idle", refusal("aligntrace: idle leads to no access"))
+}
+
+test "the description's errors come first, even outside the entry" with scenarios {
+  options = "--entry {each("setup", "spare", "missing")}"
+  source = `
+    entry setup(p: *u32 at 0 mod 4) { read *p }
+    routine spare(p: *u32) { read *p }
+    `
+  expect_result(
+    source,
+    options,
+    refusal("a.align:2:32: error: no entry leads to this access, so it can't be judged"),
+  )
+  expect_result(
+    unfilled + `entry other() { read *ring[0].data } entry setup(p: *u8) { read *p }`,
+    options,
+    refusal("a.align:3:23: error: no pointer is ever stored in ring"),
+  )
+  expect_result(
+    `entry setup() {}`,
+    options,
+    refusal("a.align:1:1: error: there's no access to judge"),
+  )
+}
+
+test "--layout ignores --entry" with scenarios {
+  report = """
+    Msg: 5 bytes, aligned to 1
+         0  kind: u8
+         1  value: u32
+    Conf: 4 bytes, aligned to 4
+         0  rate: u32
+
+    """
+  expect_result(shared_helper, "--layout --entry missing", CommandResult { stdout: report })
+}
+
+test "an entry doesn't pass if it can fault on what another one stores" with scenarios {
+  expect_problems(
+    `
+      record Slot { bytes: [u8; 1518] }
+      record Descriptor { buffer: *Slot at stored }
+      global pool: [Slot; 8] at 0 mod 4
+      entry refill(d: *Descriptor at 0 mod 4) { write d.buffer = &pool[*] }
+      entry receive(d: *Descriptor at 0 mod 4) { parse(d.buffer as *u32) }
+      routine parse(p: *u32) { read *p }
+      `,
+    """
+      a.align:5: safe: read d.buffer (4 bytes at 0 mod 4)
+      a.align:6: uncertain: read *p (4 bytes at 0 or 2 mod 4)
+        cause: the stride of Slot is 1,518 bytes, times any index (line 1)
+          path: from line 4, stored in Descriptor.buffer on line 4, passed to parse on line 5
+        instead: read u16 at +0, u16 at +2
+      2 accesses: 1 safe, 0 misaligned, 1 uncertain
+      """,
+    "--entry receive",
+  )
+}

@@ -30,6 +30,12 @@ echo 'entry other(a: *A at 3 mod 4) { read a[*].value }' >> in
 expect_exit 1 "$PROGRAM" in
 expect_text out 'cause: the stride of A is 5 bytes'
 
+expect_exit 0 "$PROGRAM" --entry start in
+expect_text out '1 access: 1 safe'
+expect_exit 2 "$PROGRAM" --entry "$(printf 'two\nlines')" in
+expect_text err 'no entry is named two'
+[ "$(wc -l < err)" = 1 ]
+
 if [ -w /dev/full ]; then
   expect_exit 3 sh -c '"$PROGRAM" in > /dev/full'
   expect_text err 'the output is incomplete'
@@ -40,3 +46,4 @@ expect_text err 'no such file or folder'
 
 expect_exit 0 "$PROGRAM" --help
 expect_text out usage
+expect_text out '--entry NAME'
