@@ -361,6 +361,7 @@ test "each entry has the accesses and addresses that the model finds during a ca
   description = parser.parse(drawn.source)
   program = lowering.lower(description)
   lines = scan.LineIndex.new(drawn.source)
+  whole = analyze(program, lines, 5)
   for (name, addresses) in drawn.entries {
     numbers = List.filled_by(addresses.size, n => n).filter(n => not addresses[n].is_empty())
     if numbers.is_empty() {
@@ -373,6 +374,8 @@ test "each entry has the accesses and addresses that the model finds during a ca
     for position, finding in findings {
       expect finding.access == program.graph.accesses[numbers[position]]
       expect finding.addresses.modulo(16) == addresses[numbers[position]]
+      expect finding.explanation.causes.is_empty() == (finding.verdict is :safe)
+      if whole[numbers[position]].verdict is :safe { expect finding.verdict is :safe }
     }
   }
 }

@@ -76,15 +76,29 @@ fn CallGraph.add_site(edit self, routine: Int, callee: Int?) {
   @sites.push(Site { routine, callee, position: "{line}:{column}" })
 }
 
-// Where it has to be refused and why, if it does.
-pub fn CallGraph.mistake(self) -> Text? {
-  var is_reached = copy @is_entry
+// Adds the routines that the given ones call, however deep.
+fn CallGraph.with_callees(self, take is_reached: List<Bool>) -> List<Bool> {
   for _ in @is_entry {
     for site in @sites {
       if is_reached[site.routine] and site.callee is some(callee) { is_reached[callee] = true }
     }
   }
 
+  is_reached
+}
+
+// The line of each access that runs under the routine, or none if there's no such entry.
+pub fn CallGraph.lines_under(self, routine: Int) -> List<Text>? {
+  if @is_entry.get(routine) != true { return none }
+  is_reached = @with_callees(List.filled_by(@is_entry.size, number => number == routine))
+  @sites
+    .filter(site => is_reached[site.routine] and site.callee is none)
+    .map(site => "{site.position.cut(':').0}")
+}
+
+// Where it has to be refused and why, if it does.
+pub fn CallGraph.mistake(self) -> Text? {
+  is_reached = @with_callees(@is_entry)
   left_out = @sites.filter(site => not is_reached[site.routine])
   if left_out.first_where(site => site.callee is none) is some(access) {
     return "{access.position}: error: no entry leads to this access, so it can't be judged"

@@ -4,6 +4,7 @@ import server/scenarios { CommandResult, run_command, start_command, write_file 
 import ./call_graphs { CallGraph }
 import ./callers { Callers }
 import ./descriptions { Description }
+import ./model
 import ./shapes { Shapes }
 
 fn with_file(source: [u8], scene: fn()) {
@@ -496,30 +497,27 @@ fn expect_paragraph(lines: [Str], access: descriptions.Access, addresses: [Int])
 test "what's printed is true of every address that the model finds" (seed: u32) with scenarios {
   set_time_limit(120s)
   drawn = Description.new(seed)
-  labels = List.filled_by(
-    drawn.accesses.size,
-    number => label_for(drawn.addresses[number], drawn.accesses[number].width),
-  )
+  with_file(drawn.source, () => { expect_report("in", drawn.accesses, drawn.addresses) })
+}
 
-  with_file(drawn.source, () => {
-    result = run_command("in")
-    expect result.exit_code == if labels.all(label => label == "safe") { 0 } else { 1 }
-    printed = paragraphs(result.stdout)
-    expect printed.size == labels.size + 1
-    for number, access in drawn.accesses {
-      expect_paragraph(printed[number], access, drawn.addresses[number])
-    }
+// Runs the command, which has to report just these accesses, at these addresses.
+fn expect_report(arguments: Str, accesses: [descriptions.Access], addresses: [List<Int>]) {
+  labels =
+    List.filled_by(accesses.size, number => label_for(addresses[number], accesses[number].width))
+  result = run_command(arguments)
+  expect result.exit_code == if labels.all(label => label == "safe") { 0 } else { 1 }
+  printed = paragraphs(result.stdout)
+  expect printed.size == labels.size + 1
+  for number, access in accesses { expect_paragraph(printed[number], access, addresses[number]) }
 
-    counts = ["safe", "misaligned", "uncertain"].map(
-      kind => "{labels.count(label => label == kind)} {kind}"
-    )
-    expect printed[labels.size]
-      == ["{labels.size.with_noun("access", "accesses")}: {counts.join(", ")}"]
+  counts =
+    ["safe", "misaligned", "uncertain"].map(kind => "{labels.count(label => label == kind)} {kind}")
+  expect printed[labels.size]
+    == ["{labels.size.with_noun("access", "accesses")}: {counts.join(", ")}"]
 
-    problems = run_command("--problems in")
-    expect problems.exit_code == result.exit_code
-    expect paragraphs(problems.stdout) == printed.filter(lines => not lines[0].contains(": safe: "))
-  })
+  problems = run_command("--problems {arguments}")
+  expect problems.exit_code == result.exit_code
+  expect paragraphs(problems.stdout) == printed.filter(lines => not lines[0].contains(": safe: "))
 }
 
 const modem: [u8] = embed "../examples/modem.align"
@@ -1138,4 +1136,53 @@ test "an entry doesn't pass if it can fault on what another one stores" with sce
       """,
     "--entry receive",
   )
+}
+
+test "what's printed for an entry is true of the model's addresses under it" (seed: u32, pick: u8)
+    with scenarios {
+  set_time_limit(120s)
+  drawn = Description.new(seed)
+  (name, addresses) = drawn.entries[Int(pick) % drawn.entries.size]
+  numbers = List.filled_by(addresses.size, n => n).filter(n => not addresses[n].is_empty())
+  with_file(drawn.source, () => {
+    if numbers.is_empty() {
+      expect run_command("--entry {name} in") == refusal("aligntrace: {name} leads to no access")
+      return
+    }
+
+    accesses = numbers.map(n => drawn.accesses[n])
+    expect_report("--entry {name} in", accesses, numbers.map(n => addresses[n]))
+  })
+}
+
+test "an entry has the accesses of the routines that it calls, or else the right error" (seed: u32)
+    with scenarios {
+  set_time_limit(120s)
+  drawn = CallGraph.new(seed)
+  with_file(drawn.source, () => {
+    for routine in 0..5 {
+      result = run_command("--entry r{routine} in")
+      match (drawn.mistake(), drawn.lines_under(routine)) {
+        (some(message), _) => expect result == refusal("in:{message}")
+        (none, none) => expect result == refusal("aligntrace: no entry is named r{routine}")
+        (none, some([])) => expect result == refusal("aligntrace: r{routine} leads to no access")
+        (none, some(lines)) => {
+          expect result.exit_code == 0
+          printed = result.stdout.lines()
+          expect printed.size == lines.size + 1
+          for n, line in lines { expect printed[n].starts_with("in:{line}: safe: ") }
+        }
+      }
+    }
+  })
+}
+
+test "naming the only entry changes nothing" (seed: u32) with scenarios {
+  set_time_limit(120s)
+  sample = model.Sample.new(seed, has_stores: each(false, true))
+  with_file(sample.source(), () => {
+    for options in ["", "-p --causes 1"] {
+      expect run_command("{options} --entry start in") == run_command("{options} in")
+    }
+  })
 }
