@@ -18,7 +18,7 @@ pub fn Focus.new(entry: Entry, program: Flow) -> Focus {
 
   leads = graph.Graph.from_edges(program.node_count, edges)
     else panic("links join nodes that exist, and there are fewer than 2^29 of them")
-  shared_nodes = leads.reached([flow.root])
+  shared_nodes = leads.reached([flow.root])  // allow(slow-guard): there is just one start to check
   shared_links = List.filled_by(
     program.links.size,
     number => not entry.has_link(number) and shared_nodes[program.links[number].from],

@@ -3,10 +3,10 @@
 # would run into the time limit.
 set -eu
 
-# Analyzes the file `in`, and checks the exit code and the last line.
+# Analyzes the file `in`, and checks the exit code and the last line. Any third word is an entry.
 expect_summary() {
   code=0
-  timeout 50 "$PROGRAM" in > out || code=$?
+  timeout 50 "$PROGRAM" ${3:+--entry "$3"} in > out || code=$?
   if [ "$code" != "$1" ] || [ "$(tail -n 1 out)" != "$2" ]; then
     echo "expected $1 and '$2', but got $code and '$(tail -n 1 out)'"
     exit 1
@@ -112,6 +112,8 @@ if [ "$causes" != '  cause: a step of 1 byte  cause: a step of 2 bytes' ]; then
   echo "expected just the faulting caller's causes, but got: $causes" | cut -c 1-200
   exit 1
 fi
+expect_summary 0 '30,000 accesses: 30,000 safe, 0 misaligned, 0 uncertain' e29999
+expect_summary 1 '30,000 accesses: 0 safe, 30,000 misaligned, 0 uncertain' bad
 
 # 50,000 callers take the same step, each on a line of its own, before a chain of 50,000 routines.
 awk 'BEGIN {
@@ -145,6 +147,7 @@ many_stores ''
 expect_summary 1 '90,000 accesses: 60,000 safe, 0 misaligned, 30,000 uncertain'
 many_stores 'write b.data = p + 14'
 expect_summary 1 '120,000 accesses: 90,000 safe, 0 misaligned, 30,000 uncertain'
+expect_summary 1 '3 accesses: 2 safe, 0 misaligned, 1 uncertain' use7
 
 # Each of 30,000 stores by another route counts for each of 30,000 globals.
 awk 'BEGIN {
@@ -165,6 +168,7 @@ awk 'BEGIN {
   }
 }' > in
 expect_summary 1 '150,000 accesses: 100,000 safe, 50,000 misaligned, 0 uncertain'
+expect_summary 1 '3 accesses: 2 safe, 1 misaligned, 0 uncertain' e50000
 
 # Each routine passes 30 pointers to the next twice, and one of the calls takes one more of them
 # from memory. So the last routine, which stores them all, is called with every set coming round.
