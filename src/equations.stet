@@ -170,6 +170,7 @@ pub fn Equations.solve(self, distances: [Remainders]) -> List<Remainders> {
 // Finds where each node can point, and each summary.
 pub fn solve(program: Flow) -> List<Remainders> {
   claim allow_every_path(result, program)
+  claim is_closed(program, result) and result.size >= 2 * program.node_count
   claim every node: Node {
     if result.get(2 * node) is some(addresses) and not addresses.is_empty() {
       paths.is_reached(node, program)
@@ -205,11 +206,18 @@ pub fn solve(program: Flow) -> List<Remainders> {
 // program's, and still says how far each link moves a pointer. So a load gets what any entry
 // stores.
 pub fn solve_under(entry: Entry, program: Flow, solution: [Remainders]) -> List<Remainders> {
+  proved require is_closed(program, solution), solution.size >= 2 * program.node_count
+  claim allow_every_path_under(entry, result, program)
+  claim every node, addresses in result { solution[2 * node].includes(addresses) }
+  claim result.size == program.node_count
+
   // Each node gets a second cell, which only the entry's own links lead into.
   first_cell = Cell(solution.size)
   first_step_cell = address_cell(program.node_count)
   var rules = List<Rule>()
   for number, link in program.links {
+    invariant rules.size == number and are_rules_under(entry, program, rules, first_cell)
+
     rules.push(Rule {
       target: first_cell + link.to,
       left: if entry.has_link(number) { address_cell(link.from) } else { first_cell + link.from },
@@ -219,7 +227,12 @@ pub fn solve_under(entry: Entry, program: Flow, solution: [Remainders]) -> List<
 
   var seeds = copy solution
   seeds.grow_by(program.node_count, remainders.empty)
-  cells = System.new(rules, seeds.size).solve(seeds)
+  system = System.new(rules, seeds.size)
+  cells = system.solve(seeds)
+  proof follows_paths_under(entry, program, solution, system.rules, cells)
+  spec bound = solution + range_list(0, program.node_count).map(node => solution[2 * node])
+  prove every rule in system.rules { solver.is_satisfied(rule, bound) }
+  prove every cell in 0..cells.size { bound[cell].includes(cells[cell]) }
   copy cells[first_cell..]
 }
 
@@ -227,6 +240,19 @@ pub spec fn allow_every_path(cells: [Remainders], program: Flow) -> Bool {
   every path: Path {
     if path.is_in(program) {
       every visit in path.visits { is_allowed(visit, cells) }
+    }
+  }
+}
+
+// `addresses` has a set for each node.
+pub spec fn allow_every_path_under(entry: Entry, addresses: [Remainders], program: Flow) -> Bool {
+  every path: Path {
+    if path.is_in(program) {
+      every at, visit in path.visits {
+        if paths.is_under(entry, program, path.visits, at) {
+          addresses.get(visit.node) is some(found) and found.allows(visit.address)
+        }
+      }
     }
   }
 }

@@ -45,6 +45,22 @@ fn run(source: Str, file_name: Str, options: Options) -> Outcome {
       }
   }
 
+  // With an entry, that goes for the times that an access runs under it.
+  claim if succeeds
+      and not options.layout
+      and options.entry is some(name)
+      and result.exit_code == 0 {
+    parser.parse(source) returns parsed
+      and lowering.lower(parsed) returns lowered
+      and lowered.graph.entries.get(name) is some(entry)
+      and not lowered.graph.accesses.is_empty()
+      and (every call in lowered.graph.calls { paths.is_reached(call.origin, lowered.graph) })
+      and every access in lowered.graph.accesses {
+        paths.is_reached(access.address, lowered.graph)
+          and paths.never_faults_under(entry, access, lowered.graph)
+      }
+  }
+
   description = parser.parse(source)
   program = lowering.lower(description)
   if options.layout { return Outcome { output: report.layouts(program.types) } }

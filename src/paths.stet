@@ -1,7 +1,7 @@
 // What a flow graph means: the paths that a pointer can take through it, with whole addresses and
 // real calls, returns and stores. It's only for proofs, and knows nothing of remainders or
 // summaries.
-import ./flow { Access, Flow, Link, Node }
+import ./flow { Access, Entry, Flow, Link, Node }
 import ./layout { TypeId }
 import ./syntax { Name }
 
@@ -66,6 +66,43 @@ pub spec fn never_faults(access: Access, program: Flow) -> Bool {
   }
 }
 
+// Whether the visit at this position is made during a call to the entry from outside. The path may
+// have come in by any entry before that, and stored what it liked.
+pub spec fn is_under(entry: Entry, program: Flow, visits: [Visit], at: Int) -> Bool {
+  decreases max(at, 0)
+
+  visit = visits.get(at) else return false
+  if at == 0 or visit.is_start() { return false }
+  if entry.first_link <= visit.link < entry.end_link { return true }
+  earlier = source(program, visits, at)
+  0 <= earlier < at and is_under(entry, program, visits, earlier)
+}
+
+// The position of the visit that this one's link leads from. For a call's result, it's the
+// argument.
+pub spec fn source(program: Flow, visits: [Visit], at: Int) -> Int {
+  if visits.get(at) is some(visit)
+      and visits.get(at - 1) is some(before)
+      and program.links.get(visit.link) is some(link)
+      and link.passage is :through(_, _) {
+    before.call - 1
+  } else {
+    at - 1
+  }
+}
+
+pub spec fn never_faults_under(entry: Entry, access: Access, program: Flow) -> Bool {
+  every path: Path {
+    if path.is_in(program) {
+      every at, visit in path.visits {
+        if visit.node == access.address and is_under(entry, program, path.visits, at) {
+          visit.address.floor_mod(access.width) == 0
+        }
+      }
+    }
+  }
+}
+
 // Whether these are nodes that no link leads to from the root, or from any node but themselves.
 pub spec fn are_cut_off(nodes: Set<Node>, program: Flow) -> Bool {
   (every node in nodes { flow.root < node < program.node_count }) and every link in program.links {
@@ -102,6 +139,11 @@ pub proof fn a_call_is_a_path(program: Flow, name: Name, record: TypeId) {
   ]
 
   claim Path { visits }.is_in(program)
+
+  // All of that happens under the entry that it came in by.
+  claim every at in 1..5 {
+    is_under(Entry { first_link: 0, end_link: 1 }, program, visits, at)
+  }
 }
 
 // Another example. A pointer comes from outside at address 12, and is stored. Then it's taken out,
@@ -131,4 +173,9 @@ pub proof fn stores_are_a_path(program: Flow, name: Name, record: TypeId) {
   ]
 
   claim Path { visits }.is_in(program)
+
+  // If another entry makes the loads, they're under it, and get what was stored outside it.
+  claim every at in [1, 2, 4, 5, 8] {
+    is_under(Entry { first_link: 2, end_link: 3 }, program, visits, at) == (at >= 4)
+  }
 }

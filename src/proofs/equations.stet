@@ -25,7 +25,7 @@ spec fn holds_distances(cells: [Remainders], cell: Int, step: flow.Step) -> Bool
   }
 }
 
-spec fn is_closed(program: Flow, cells: [Remainders]) -> Bool {
+pub spec fn is_closed(program: Flow, cells: [Remainders]) -> Bool {
   holds(cells, 0, 0)
     and (every routine in program.routines {
       if routine.exit is some(exit) { holds(cells, 2 * exit + 1, 0) }
@@ -147,4 +147,110 @@ proof fn no_address_gets_in(
 
   prove every rule in rules.system.rules { solver.is_satisfied(rule, bound) }
   prove every cell in 0..cells.size { bound[cell].includes(cells[cell]) }
+}
+
+// Whether these are the first links' rules, for the nodes' second cells from `first_cell` on.
+spec fn are_rules_under(entry: Entry, program: Flow, rules: [Rule], first_cell: Int) -> Bool {
+  every number, rule in rules {
+    program.links.get(number) is some(link)
+      and rule.target == first_cell + link.to
+      and rule.left == (if entry.has_link(number) { 2 * link.from } else { first_cell + link.from })
+      and rule.right == distance_cell(program, link)
+  }
+}
+
+// Whether the cells include the whole program's solution, and then satisfy the entry's rules.
+spec fn is_solved_under(
+  entry: Entry,
+  program: Flow,
+  solution: [Remainders],
+  rules: [Rule],
+  cells: [Remainders],
+) -> Bool {
+  is_closed(program, solution)
+    and rules.size == program.links.size
+    and are_rules_under(entry, program, rules, solution.size)
+    and cells.size >= solution.size
+    and (every cell in 0..solution.size { cells[cell].includes(solution[cell]) })
+    and every rule in rules { solver.is_satisfied(rule, cells) }
+}
+
+proof fn follows_paths_under(
+  entry: Entry,
+  program: Flow,
+  solution: [Remainders],
+  rules: [Rule],
+  cells: [Remainders],
+) {
+  require is_solved_under(entry, program, solution, rules, cells)
+  claim allow_every_path_under(entry, cells[solution.size..], program)
+
+  prove every path: Path {
+    if path.is_in(program) {
+      every at, visit in path.visits {
+        if paths.is_under(entry, program, path.visits, at) {
+          holds(cells, solution.size + visit.node, visit.address)
+        }
+      }
+    }
+  } by {
+    no_path_escapes(program, solution, path.visits, path.visits.size)
+    prove every at in 0..path.visits.size {
+      if paths.is_under(entry, program, path.visits, at) {
+        holds(cells, solution.size + path.visits[at].node, path.visits[at].address)
+      }
+    } by {
+      visit_under(entry, program, solution, rules, cells, path.visits, at)
+    }
+  }
+}
+
+// The whole program's solution has each link's distance, so only the pointer has to be followed.
+proof fn visit_under(
+  entry: Entry,
+  program: Flow,
+  solution: [Remainders],
+  rules: [Rule],
+  cells: [Remainders],
+  visits: [Visit],
+  at: Int,
+) {
+  require is_solved_under(entry, program, solution, rules, cells)
+  require every n in 0..visits.size { paths.can_follow(program, visits, n) }
+  require every n in 0..visits.size {
+    is_allowed(visits[n], solution) and is_summed_up(solution, visits, n)
+  }
+
+  require 0 <= at < visits.size, paths.is_under(entry, program, visits, at)
+  claim holds(cells, solution.size + visits[at].node, visits[at].address)
+  decreases at
+
+  visit = visits[at]
+  earlier = paths.source(program, visits, at)
+  has_distance(program, solution, visits, at)
+  if not entry.has_link(visit.link) {
+    visit_under(entry, program, solution, rules, cells, visits, earlier)
+  }
+
+  rule = rules[visit.link]
+  start = visits[earlier].address
+  add(cells, rule.target, rule.left, rule.right, start, visit.address - start)
+}
+
+proof fn has_distance(program: Flow, cells: [Remainders], visits: [Visit], at: Int) {
+  require is_closed(program, cells), 0 < at < visits.size, not visits[at].is_start()
+  require paths.can_follow(program, visits, at)
+  require every n in 0..at {
+    is_allowed(visits[n], cells) and is_summed_up(cells, visits, n)
+  }
+
+  claim program.links.get(visits[at].link) is some(link)
+    and visits.get(paths.source(program, visits, at)) is some(before)
+    and before.node == link.from
+    and visits[at].node == link.to
+    and holds(cells, distance_cell(program, link), visits[at].address - before.address)
+
+  if program.links[visits[at].link].passage is :through(_, _) {
+    prove holds(cells, 2 * visits[at - 1].node + 1, 0)
+  }
 }
