@@ -250,6 +250,7 @@ proof fn has_distance(program: Flow, cells: [Remainders], visits: [Visit], at: I
     and visits[at].node == link.to
     and holds(cells, distance_cell(program, link), visits[at].address - before.address)
 
+  // A call's pointer has just been at the exit, so the parameter's summary has all that it moved.
   if program.links[visits[at].link].passage is :through(_, _) {
     prove holds(cells, 2 * visits[at - 1].node + 1, 0)
   }
