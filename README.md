@@ -33,6 +33,7 @@ path longer even if it's safe, so it can change their order, and which ones a lo
 
 | Option | Effect |
 |-|-|
+| `--entry NAME` | Judges only what runs under the entry NAME |
 | `-p`, `--problems` | Leaves out the safe accesses |
 | `--causes N` | Names up to N offsets and N strides for each problem. The default is 5 |
 | `--layout` | Prints each record's offsets and size instead, to compare with your compiler's |
@@ -40,6 +41,22 @@ path longer even if it's safe, so it can change their order, and which ones a lo
 The file `-` is standard input. The exit code is 0 if every access is safe, 1 if any isn't, 2 for
 bad input or options, and 3 if the output couldn't be written. A description with no access is bad
 input, except for `--layout`.
+
+### One entry at a time
+
+    out/aligntrace --entry on_receive examples/modem.align
+
+This reports only the accesses in that entry and in the routines that it calls, however deep. Each
+is judged for the times that it runs during a call to that entry from outside, and its remainders,
+causes and `instead` line go by the same times. So a shared helper can be safe under one entry and
+misaligned under another. The summary and the exit code count only the accesses that are judged.
+
+- If the entry calls another, that one is judged by what it's passed, as a routine is. If another
+  entry calls this one, that runs under the other.
+- Memory is still shared. A read gets the pointers that any entry stores, so another entry's store
+  can make this one fail, and is then shown in the path.
+- Errors anywhere in the description come first. After those, the exit code is 2 if NAME isn't an
+  entry, or if it leads to no access. `--layout` ignores the option.
 
 ## Describing your code
 
@@ -131,8 +148,12 @@ follows the graph until nothing changes. These are proved:
   number of loops, calls, returns and stores, in any order. A read can get any pointer that the path
   has stored in that place ([paths.stet](src/paths.stet)). An access is uncertain only if its
   remainders are of both kinds.
+- **Labels under `--entry`.** The same holds wherever a path has come in by that entry, whatever it
+  stored under others before, and no access that it can reach there goes unjudged. An access that's
+  safe without the option is never a problem with it.
 - **The exit code.** If judging ends with 0, the graph has at least one access, none can fault, and
-  it leads from an entry to each access and to the routine that makes each call.
+  it leads from an entry to each access and to the routine that makes each call. With `--entry`,
+  none can fault under that entry.
 - **Layout.** Each field is at the first offset after the one before it that its alignment and the
   packing allow, and each record's size is rounded up to its alignment, as in C.
 - **Steps.** The step that's made for a field has the layout's offset, the one for an index has the
@@ -159,6 +180,10 @@ so the whole way from a file to a "safe" label isn't proved:
   which `at stored` places stay empty.
 - **That a valid description is accepted, with no false alarms.** The same tests expect exactly the
   models' addresses.
+- **That `--entry` leaves the other entries out,** and which of the graph's links an entry comes in
+  by. Each entry of a random description must have exactly the accesses and addresses that the model
+  finds during a call to it, or else the right error. Its causes must be those that it has if the
+  others call their own copies of the routines, and naming the only entry must change nothing.
 - **The rest of the report, and printing it.** For random descriptions, the tests read back each
   line number, label and remainder, the summary and the exit code, and follow each `instead` line
   at each of the model's addresses.
@@ -177,4 +202,5 @@ pointer crosses every record and routine of that one, it can take 35 seconds and
 give a pointer every remainder cost more, most of all in helpers that return it: a chain of 5,000 of
 those takes 2 seconds for a 4-byte access, and 45 seconds and 3 GB for a 16-byte one. A very high
 `--causes` costs more too: naming 30,000 causes for one access takes 8 seconds. One
-with 60,000 stores to one field and 30,000 reads of it takes under 2 seconds.
+with 60,000 stores to one field and 30,000 reads of it takes under 2 seconds. `--entry` still
+checks the whole description, so it takes about as long.
