@@ -110,10 +110,8 @@ pub fn Callers.with_caller(self, seed: u32, start: Int) -> Callers {
   larger
 }
 
-// A program for each caller, which has no other. Caller number n is the entry en.
-pub fn Callers.each_alone(self) -> List<Callers> {
-  @callers.map(caller => Callers { ..self, callers: [caller] })
-}
+// Caller number n is the entry en.
+pub fn Callers.count(self) -> Int { @callers.size }
 
 pub fn Callers.last_alone(self) -> Callers {
   Callers { ..self, callers: copy @callers.last_items(1) }
@@ -179,8 +177,9 @@ fn padded(block: [Part], start: Int, size: Int) -> List<Part> {
 pub fn Callers.ends_exactly(self) -> Bool { @callers[@callers.size - 1].modulus == 16 }
 
 // The field at offset n is named fn. Another caller adds lines only at the end. With
-// `by_global`, the callers store their pointers, and the receiver has no parameter.
-pub fn Callers.source(self, by_global: Bool = false) -> Text {
+// `by_global`, the callers store their pointers, and the receiver has no parameter. With `only`,
+// the other callers keep their lines and helpers, but hand nothing over.
+pub fn Callers.source(self, by_global: Bool = false, only: Int? = none) -> Text {
   (heading, call) = if by_global {
     (`global slot: *u8 at stored  routine receive() { let p = slot`, "write slot = p  receive()")
   } else {
@@ -199,7 +198,8 @@ pub fn Callers.source(self, by_global: Bool = false) -> Text {
     n = caller.number
     body = printer.lines(caller.body)
     printer.out.add("entry e{n}(p{n}: *u8 at {caller.start} mod {caller.modulus}) \{\n")
-    printer.out.add("let p = p{n}\n{body}{call} }\n")
+    last_line = if only is none or only == n { call } else { "" }
+    printer.out.add("let p = p{n}\n{body}{last_line} }\n")
   }
 
   printer.out

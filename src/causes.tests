@@ -945,9 +945,10 @@ test "another entry's misaligned first record doesn't keep a stride from being b
 test "a caller has the causes that it would have alone, in the same order" (seed: u32) {
   set_time_limit(120s)
   program = Callers.new(seed, each(callers.Strides.all))
-  for number, alone in program.each_alone() {
+  for number in 0..program.count() {
+    alone = program.source(only: number)
     for limit in [1, 99] {
-      expect blamed(program.source(), limit, entry: "e{number}") == blamed(alone.source(), limit)
+      expect blamed(program.source(), limit, entry: "e{number}") == blamed(alone, limit)
     }
   }
 }
@@ -956,7 +957,7 @@ test "a global gives each entry the causes of all the stores" (seed: u32) {
   set_time_limit(120s)
   program = Callers.new(seed, each(callers.Strides.all))
   source = program.source(by_global: true)
-  for number in 0..program.each_alone().size {
+  for number in 0..program.count() {
     expect last_explanations(source, 1, entry: "e{number}") == last_explanations(source, 1)
   }
 }
