@@ -3,7 +3,7 @@
 ## Open questions
 - Should `--entry` leave out what other entries store? The ticket doesn't mention stores. For now it
   doesn't, since an entry that reads what another stored could then pass and still fault, against
-  rules 1 and 12. The price is that rule 13 can't hold with the option: a global can give an entry
+  rules 1 and 12. The price is that rule 13 needs its last sentence: a global can give an entry
   another's pointers, and an argument can't.
 
 ## Rules that must always hold
