@@ -141,28 +141,35 @@ That has one problem:
 
 A description is parsed, its records are laid out, and its routines become a graph of the ways that
 a pointer can go. The analysis keeps every remainder modulo 16 that each pointer can have, and
-follows the graph until nothing changes. These are proved:
+follows the graph until nothing changes.
 
-- **Labels.** On every path through that graph, an access that's labeled safe is aligned, and one
-  that's labeled misaligned isn't. A path has whole addresses, any index that's allowed, and any
-  number of loops, calls, returns and stores, in any order. A read can get any pointer that the path
-  has stored in that place ([paths.stet](src/paths.stet)). An access is uncertain only if its
-  remainders are of both kinds.
-- **Labels under `--entry`.** The same holds wherever a path has come in by that entry, whatever it
-  stored under others before, and no access that it can reach there goes unjudged. An access that's
-  safe without the option is never a problem with it.
-- **The exit code.** If judging ends with 0, the graph has at least one access, none can fault, and
-  it leads from an entry to each access and to the routine that makes each call. With `--entry`,
-  none can fault under that entry.
+The proofs are about that graph, and building it is only tested. It trusts each `at`, and leaves out
+the stores that aren't followed: one through a cast, and one such as `write *out = p` into a field
+or a global whose address you never take with `&`. After such a store, a safe access can fault.
+
+These are proved:
+
+- **Labels.** On every path through the graph, an access that's labeled safe is aligned, and one
+  that's labeled misaligned isn't. That covers any index that's allowed, and any number of loops,
+  calls, returns and stores, in any order. A read can get any pointer that was stored in its place
+  earlier on the path ([paths.stet](src/paths.stet)). An access is uncertain only if some of the
+  remainders found for it are aligned and some aren't.
+- **Labels under `--entry`.** Every access that can run under the entry is judged, and its label is
+  true each time that it runs there, whatever other entries stored before. An access that's safe
+  without the option is never a problem with it.
+- **The exit code.** If judging ends with 0, there's at least one access, and some entry leads to
+  every access and every call. Without `--entry`, no access can fault. With it, none can fault under
+  that entry, but another entry still may, even on a pointer that this one stored.
 - **Layout.** Each field is at the first offset after the one before it that its alignment and the
   packing allow, and each record's size is rounded up to its alignment, as in C.
-- **Steps.** The step that's made for a field has the layout's offset, the one for an index has the
-  element's whole size as its stride, and an access has the size of its type. A step's remainders
-  are exactly those of its distances, so `[*]` has those of all the array's elements.
+- **Steps.** A field moves a pointer by its offset in the layout, and an index by the element's
+  whole size. `[*]` gives exactly the remainders of all the array's elements. An access is as wide
+  as its type.
 - **Suggestions.** The accesses that an `instead` line spells out cover each original byte exactly
   once and no other byte, and each is aligned at every address that the access can get. The text
   for a problem ends with that line, and the text for any access has its own label.
-- **The solver** always ends, and adds no remainder that its rules and starting values don't force.
+- **The search for remainders** always ends, and finds only those that follow from the rules that
+  it's given.
 
 The proofs cover runs that finish without a panic. They stop short of these, which are only tested,
 so the whole way from a file to a "safe" label isn't proved:
@@ -180,10 +187,10 @@ so the whole way from a file to a "safe" label isn't proved:
   which `at stored` places stay empty.
 - **That a valid description is accepted, with no false alarms.** The same tests expect exactly the
   models' addresses.
-- **That `--entry` leaves the other entries out,** and which of the graph's links an entry comes in
-  by. Each entry of a random description must have exactly the accesses and addresses that the model
-  finds during a call to it, or else the right error. Its causes must be those that it has if the
-  others call their own copies of the routines, and naming the only entry must change nothing.
+- **That `--entry` starts at the entry that's named, and leaves the others out.** Each entry of a
+  random description must have exactly the accesses and addresses that the model finds during a call
+  to it, or else the right error. Its causes must be those that it has if the others call their own
+  copies of the routines, and naming the only entry must change nothing.
 - **The rest of the report, and printing it.** For random descriptions, the tests read back each
   line number, label and remainder, the summary and the exit code, and follow each `instead` line
   at each of the model's addresses.
