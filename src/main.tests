@@ -1186,3 +1186,19 @@ test "naming the only entry changes nothing" (seed: u32) with scenarios {
     }
   })
 }
+
+test "a second --entry is refused, even with the same name or with --layout" with scenarios {
+  source = `
+    packed record Msg { kind: u8, value: u32 }
+    record Conf { rate: u32 }
+    entry receive(m: *Msg at 0 mod 4) { read m.value }
+    entry setup(c: *Conf at 0 mod 4) { write c.rate }
+    `
+  options = each(
+    "--entry receive --entry setup",
+    "--entry setup --entry setup",
+    "--entry=receive -p --entry=setup",
+    "--layout --entry receive --entry setup",
+  )
+  expect_result(source, options, refusal("aligntrace: --entry was given twice (see --help)"))
+}
