@@ -38,9 +38,10 @@ path longer even if it's safe, so it can change their order, and which ones a lo
 | `--causes N` | Names up to N offsets and N strides for each problem. The default is 5 |
 | `--layout` | Prints each record's offsets and size instead, to compare with your compiler's |
 
-The file `-` is standard input. The exit code is 0 if every access is safe, 1 if any isn't, 2 for
-bad input or options, and 3 if the output couldn't be written. A description with no access is bad
-input, except for `--layout`.
+A second `--entry` or `--causes` is refused, so run the command once for each entry. The file `-` is
+standard input. The exit code is 0 if every access is safe, 1 if any isn't, 2 for bad input or
+options, and 3 if the output couldn't be written. A description with no access is bad input, except
+for `--layout`.
 
 ### One entry at a time
 

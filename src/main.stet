@@ -94,7 +94,7 @@ fn decode(bytes: [u8]) -> Text {
 }
 
 fn main() -> u8 {
-  options = cli.read<Options>("aligntrace") catch e { return cli.report(e) }
+  options = cli.read<Options>("aligntrace", reject_repeats: true) catch e { return cli.report(e) }
   file_name = printf.replace_control_chars(options.file.text())
   bytes = io.reader_or_stdin(options.file.path()).read_all() catch e {
     return io.report(exit_bad_input, "aligntrace: {e}")
