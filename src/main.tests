@@ -1202,3 +1202,43 @@ test "a second --entry is refused, even with the same name or with --layout" wit
   )
   expect_result(source, options, refusal("aligntrace: --entry was given twice (see --help)"))
 }
+
+test "[*] on a trailing array of one element is refused, even for --layout" with scenarios {
+  expect_result(
+    `
+      packed record Sample { value: u32, id: u8 }
+      record Msg { count: u32, data: [Sample; 1] }
+      entry e(m: *Msg at 0 mod 4) {
+        read m.data[*].value
+      }
+      `,
+    each("", "--layout"),
+    refusal(
+      "a.align:4:8: error: m.data has only one element, so write [0] or make it an open array"
+    ),
+  )
+}
+
+test "[0] on it is accepted, and so is [*] on any other array" with scenarios {
+  source = `
+    packed record Sample { value: u32, id: u8 }
+    record Msg { count: u32, data: [Sample; 1] }
+    record Log { head: [Sample; 1], words: [u32; 2] }
+    global only: [Sample; 1] at 0 mod 4
+    entry e(m: *Msg at 0 mod 4, g: *Log at 0 mod 4) {
+      read m.data[0].value
+      read g.head[*].value
+      read g.words[*]
+      read only[*].value
+    }
+    `
+  report = """
+    a.align:6: safe: read m.data[0].value (4 bytes at 0 mod 4)
+    a.align:7: safe: read g.head[*].value (4 bytes at 0 mod 4)
+    a.align:8: safe: read g.words[*] (4 bytes at 0 mod 4)
+    a.align:9: safe: read only[*].value (4 bytes at 0 mod 4)
+    4 accesses: 4 safe, 0 misaligned, 0 uncertain
+
+    """
+  expect_result(source, "", CommandResult { stdout: report })
+}
