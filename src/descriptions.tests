@@ -15,7 +15,11 @@ pub data Description {
   addresses: List<List<Int>>,
   entries: List<(Text, List<List<Int>>)>,
   empty_load: Load?,
+  stand_in: StandIn?,  // This is the first, if there are any.
 }
+
+// A `[*]` on a record's last field, whose length of 1 may stand for any other.
+pub data StandIn { line: Int, array: Text }
 
 // The access that takes a pointer from the field or the global that has this name.
 pub data Load { access: Int, name: Text }
@@ -31,6 +35,8 @@ type Drawing {
   rng: random.Rng,
   shapes: Shapes,
   lines: List<Text>,
+  allows_stand_ins: Bool,
+  stand_ins: List<StandIn> = [],
   globals: List<Global> = [],
   signatures: List<Signature> = [],
   outside_calls: Map<Text, Expression> = Map(),  // There's one for each entry's name.
@@ -46,13 +52,18 @@ type Drawing {
 const routine_count = 3
 
 // With `is_filled`, a last entry stores a pointer in each place that's `at stored`.
-pub fn Description.new(seed: u32, is_filled: Bool = true) -> Description {
+pub fn Description.new(
+  seed: u32,
+  is_filled: Bool = true,
+  allows_stand_ins: Bool = false,
+) -> Description {
   var rng = random.new(seed)
   records = Shapes.new(edit rng)
   var drawing = Drawing {
     rng,
     shapes: records,
     lines: records.source.lines().map(line => "{line}"),
+    allows_stand_ins,
   }
 
   for _ in 0..2 { drawing.add_global(drawing.target()) }
@@ -77,6 +88,7 @@ pub fn Description.new(seed: u32, is_filled: Bool = true) -> Description {
     addresses: outcome.accessed,
     entries: List.filled_by(calls.size, n => (copy calls.key_at(n), outcome.accessed_during[n])),
     empty_load: drawing.stored_loads.first_where(load => not outcome.filled.has(load.name)),
+    stand_in: drawing.stand_ins.first(),
   }
 }
 
@@ -311,6 +323,7 @@ data Value {
   shape: Shape,
   is_place: Bool = false,
   holder: Holder? = none,
+  is_last_field: Bool = false,  // Its text ends with the name of a record's last field.
   meaning: Expression,
 }
 
@@ -327,6 +340,7 @@ fn Value.wrap(edit self, level: Level, before: Str, after: Str) {
   }
 
   @level = level
+  @is_last_field = false
 }
 
 fn Value.move(edit self, distances: [Int]) { @meaning.operations.push(:move(copy distances)) }
@@ -461,12 +475,19 @@ fn Drawing.take_field(self, edit value: Value, record: Int, n: Int) {
     shape,
     is_place: true,
     holder: if shape.holds_pointers() { holder } else { none },
+    is_last_field: n == @shapes.records[record].members.size - 1,
   }
 }
 
 fn Drawing.index(edit self, edit value: Value, element: Shape, first: Int, end: Int) {
   stride = @shapes.size_of(element)
-  if @one_in(5) {
+  is_stand_in = value.is_last_field and end - first == 1
+  is_any = if is_stand_in { @allows_stand_ins } else { @one_in(5) }
+  if is_any {
+    if is_stand_in {
+      @stand_ins.push(StandIn { line: @lines.size + 1, array: value.text })
+    }
+
     value.wrap(:suffixed, "", "[*]")
     value.move(List.filled_by(end - first, n => (first + n) * stride))
   } else {

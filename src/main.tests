@@ -1242,3 +1242,17 @@ test "[0] on it is accepted, and so is [*] on any other array" with scenarios {
     """
   expect_result(source, "", CommandResult { stdout: report })
 }
+
+test "a description is refused just if it takes [*] of a length that may stand for another" (
+  seed: u32,
+) with scenarios {
+  set_time_limit(120s)
+  drawn = Description.new(seed, allows_stand_ins: true)
+  with_file(drawn.source, () => {
+    stand_in = drawn.stand_in else return expect_report("in", drawn.accesses, drawn.addresses)
+    result = run_command("in")
+    expect result.exit_code == 2 and result.stdout.is_empty()
+    expect result.stderr.starts_with("in:{stand_in.line}:")
+    expect result.stderr.contains(": error: {stand_in.array} has only one element")
+  })
+}
