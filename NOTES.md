@@ -55,7 +55,9 @@
   such access in the file is given, or else the first such call, at the called name. Failing
   those, a description with no access is refused at 1:1. `--layout` gives none of these three.
 - A fixed index is judged as that one element, and has to be inside its array. `[*]` on an array is
-  taken to stay inside it, so describe C's trailing `data[1]` as an open array.
+  taken to stay inside it. It's refused on a record's last field of one element, where and when an
+  index outside it would be, even by `--layout`. That goes by the field's name, so it's accepted on
+  a pointer to the whole array, as in `(*&m.data)[*]`.
 - A loop has no count, and a pointer that steps isn't held to the bounds of the array it came from.
 - A pointer that's taken from a field or a global by name can be whatever its `at` allows, which is
   trusted, or any pointer that's stored there. With `at stored`, it can only be the latter. One

@@ -90,6 +90,9 @@ misaligned under another. The summary and the exit code count only the accesses 
 - The numbers are `u8` to `u128`, `i8` to `i128`, `f32` and `f64`. `read` and `write` take one of
   those or a pointer. Each is aligned to its size, unless it's packed, so check `--layout` if your
   compiler gives a `u64` less. Declare a record above any record that holds it.
+- Describe C's trailing `data[1]` as an open array, `data: [Sample]`, which takes no room in its
+  record. `[*]` is refused on a last field of one element, since there may really be more. If there
+  is just one, keep `[Sample; 1]` and write `[0]`.
 - An `entry` is called from outside, and a `routine` only by what you describe. Both take only
   pointers, and may be recursive. Leave out the parameters and statements that involve no pointer.
   An entry has to lead to every access and every call, so a spare routine can have neither.
@@ -185,7 +188,7 @@ so the whole way from a file to a "safe" label isn't proved:
   them.
 - **Which error is given for code that can't be judged, and where.** Random routines that call each
   other are compared with a model of what an entry leads to, and random descriptions with a model of
-  which `at stored` places stay empty.
+  which `at stored` places stay empty, and of which `[*]` is on a last field of one element.
 - **That a valid description is accepted, with no false alarms.** The same tests expect exactly the
   models' addresses.
 - **That `--entry` starts at the entry that's named, and leaves the others out.** Each entry of a

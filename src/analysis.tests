@@ -5,7 +5,9 @@ import ./parser
 
 const records = `
   packed record Item { value: u32, id: u8 }
-  packed record Frame { kind: u8, length: u16, flags: u8, items: [Item; 3], one: [Item; 1] }
+  packed record Frame {
+    kind: u8, length: u16, flags: u8, items: [Item; 3], one: [Item; 1], check: u8
+  }
   `
 
 // The verdict of each access, with spaces between them.

@@ -7,6 +7,7 @@ data Value {
   target: TypeId,
   is_place: Bool = false,
   holder: HolderNumber? = none,  // This is the field or the global that the place names.
+  is_last_field: Bool = false,   // The place names the whole of a record's last field.
   text: Str,
   at: Size,         // This is the name that its chain begins with.
   start: Size = 0,  // For a place, this is where `text` begins, which may be before `at`.
@@ -194,7 +195,7 @@ fn Lowering.operate(edit self, take value: Value, operation: Operation) -> Value
     :address => {
       if not value.is_place { fail value.mistake("isn't in memory, so it has no address") }
       if value.holder is some(number) { @exposed[number] = @types.innermost(value.target) }
-      Value { ..value, is_place: false, holder: none }
+      Value { ..value, is_place: false, holder: none, is_last_field: false }
     }
     :step(elements) => @stepped(@pointer(value), elements, at)
     :cast(target) => Value { ..@pointer(value), target: @types.resolve(target, at) }
@@ -215,11 +216,13 @@ fn Lowering.field(edit self, value: Value, name: Name) -> Value {
 
   record = value.target
   :record(number) = @types.kinds[record] else fail value.mistake("has no fields")
-  field = @types.records[number].fields.get(name.text)
+  fields = @types.records[number].fields
+  field = fields.get(name.text)
     else fail name.mistake("{@types.name(record)} has no field named {name.text}")
+  is_last_field = fields.position(name.text) == fields.size - 1
   node = @graph.move(value.node, :field(record, field.name, field.offset), name.at)
   holder = @field_holders.get(field.name.at)
-  Value { ..value, node, target: field.held, is_place: true, holder }
+  Value { ..value, node, target: field.held, is_place: true, holder, is_last_field }
 }
 
 fn Lowering.array_element(
@@ -239,7 +242,13 @@ fn Lowering.array_element(
     fail array.mistake("has no element {n}")
   }
 
-  Value { ..array, node: @move_by_elements(array.node, element, count, index, at), target: element }
+  // In C that stands for any number of elements, and only the first would be judged.
+  if index is none and count == 1 and array.is_last_field {
+    fail array.mistake("has only one element, so write [0] or make it an open array")
+  }
+
+  node = @move_by_elements(array.node, element, count, index, at)
+  Value { ..array, node, target: element, is_last_field: false }
 }
 
 fn Lowering.stepped(edit self, pointer: Value, index: Int?, at: Size) -> Value {

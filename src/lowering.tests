@@ -45,6 +45,14 @@ test "an index has to be inside its array" {
     == "p as *[u8] points to an open array, which has no size to step by"
 }
 
+test "[*] is refused only on the last field itself, if that has one element" {
+  before = `record R { a: u8, rows: [[u8; 1]; 1] }  entry e(r: *R) {`
+  expect complaint(before + `read (r.rows)[*][0] }`)
+    == "r.rows has only one element, so write [0] or make it an open array"
+  expect complaint(before + `read r[*].rows[0][*] }`) == "accepted"
+  expect complaint(before + `read (&r.rows)[*][*][*] }`) == "accepted"
+}
+
 test "a name ends with its block" {
   expect complaint_about(`if { let q = p } read q.id`) == "there's no pointer named q"
   expect complaint_about(`if { let q = p } else { let q = p } let q = p`) == "accepted"
