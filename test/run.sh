@@ -39,6 +39,8 @@ expect_text err 'no entry is named two'
 if [ -w /dev/full ]; then
   expect_exit 3 sh -c '"$PROGRAM" in > /dev/full'
   expect_text err 'the output is incomplete'
+  expect_exit 3 sh -c '"$PROGRAM" --help > /dev/full'
+  expect_text err 'the output is incomplete'
 fi
 
 expect_exit 2 "$PROGRAM" missing
