@@ -36,11 +36,12 @@ expect_exit 2 "$PROGRAM" --entry "$(printf 'two\nlines')" in
 expect_text err 'no entry is named two'
 [ "$(wc -l < err)" = 1 ]
 
+# Whatever it has to print, and whichever code it would have had, lost output gives 3.
 if [ -w /dev/full ]; then
-  expect_exit 3 sh -c '"$PROGRAM" in > /dev/full'
-  expect_text err 'the output is incomplete'
-  expect_exit 3 sh -c '"$PROGRAM" --help > /dev/full'
-  expect_text err 'the output is incomplete'
+  for arguments in in '-p in' '--entry start in' '--layout in' --help -h '--layout in --help'; do
+    expect_exit 3 sh -c '"$PROGRAM" '"$arguments"' > /dev/full'
+    expect_text err 'the output is incomplete'
+  done
 fi
 
 expect_exit 2 "$PROGRAM" missing
