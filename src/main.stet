@@ -93,8 +93,21 @@ fn decode(bytes: [u8]) -> Text {
   text.trim_prefix("\u{feff}").replace("\r\n", "\n").replace("\r", "\n")
 }
 
+// Writes all that the command has for standard output, and returns its exit code.
+fn finish(outcome: Outcome) -> u8 {
+  io.with_stdout(add => add(outcome.output)) catch e {
+    return io.report(exit_lost_output, "aligntrace: the output is incomplete: {e}")
+  }
+
+  outcome.exit_code
+}
+
 fn main() -> u8 {
-  options = cli.read<Options>("aligntrace", reject_repeats: true) catch e { return cli.report(e) }
+  options = cli.read<Options>("aligntrace", reject_repeats: true, prints_help: false) catch e {
+    if e.reason is not :help { return cli.report(e) }
+    return finish(Outcome { output: e.help.map(line => "{line.unquoted()}\n").join("") })
+  }
+
   file_name = printf.replace_control_chars(options.file.text())
   bytes = io.reader_or_stdin(options.file.path()).read_all() catch e {
     return io.report(exit_bad_input, "aligntrace: {e}")
@@ -113,9 +126,5 @@ fn main() -> u8 {
     return exit_bad_input
   }
 
-  io.with_stdout(add => add(outcome.output)) catch e {
-    return io.report(exit_lost_output, "aligntrace: the output is incomplete: {e}")
-  }
-
-  outcome.exit_code
+  finish(outcome)
 }
