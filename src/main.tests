@@ -1256,3 +1256,75 @@ test "a description is refused just if it takes [*] of a length that may stand f
     expect result.stderr.contains(": error: {stand_in.array} has only one element")
   })
 }
+
+test "two arrays of one record with different lengths are one cause" with scenarios {
+  expect_problems(
+    `
+      packed record Sample { value: u32, id: u8 }
+      global rx: [Sample; 8] at 0 mod 4
+      global tx: [Sample; 16] at 0 mod 4
+      routine get32(p: *u32) { read *p }
+      entry receive() { get32(&rx[*].value) }
+      entry send() { get32(&tx[*].value) }
+      entry peek() { get32(&tx[2].value) }
+      `,
+    """
+      a.align:4: uncertain: read *p (4 bytes at any address)
+        cause: the stride of Sample is 5 bytes, times any index (line 1)
+          path: from line 5, passed to get32 on line 5
+        instead: read u8 at +0, u8 at +1, u8 at +2, u8 at +3
+      1 access: 0 safe, 0 misaligned, 1 uncertain
+      """,
+    "--causes 2",
+  )
+}
+
+test "five indexes of one record don't push another's stride off the list" with scenarios {
+  expect_problems(
+    `
+      packed record Sample { value: u32, id: u8 }
+      packed record Event { time: u32, kind: u16 }
+      routine get32(p: *u32) { read *p }
+      entry poll(s: *Sample at 0 mod 4, e: *Event at 0 mod 4) {
+        get32(&s[1].value)  get32(&s[2].value)  get32(&s[3].value)
+        get32(&s[5].value)  get32(&s[6].value)
+        get32(&e[*].time)
+      }
+      `,
+    """
+      a.align:3: uncertain: read *p (4 bytes at any address)
+        cause: the stride of Sample is 5 bytes (line 1)
+          path: from line 5, passed to get32 on line 5
+        cause: the stride of Event is 6 bytes, times any index (line 2)
+          path: from line 7, passed to get32 on line 7
+        instead: read u8 at +0, u8 at +1, u8 at +2, u8 at +3
+      1 access: 0 safe, 0 misaligned, 1 uncertain
+      """,
+  )
+}
+
+test "[*] over numbers is named once, but each fixed step over them is named" with scenarios {
+  expect_problems(
+    `
+      global x: [u16; 3] at 0 mod 4
+      global y: [u16; 6] at 0 mod 4
+      routine get32(p: *u32) { read *p }
+      routine put32(p: *u32) { write *p }
+      entry a() { get32(&x[*] as *u32)  put32(&x[1] as *u32) }
+      entry b() { get32(&y[*] as *u32)  put32(&y[3] as *u32) }
+      `,
+    """
+      a.align:3: uncertain: read *p (4 bytes at 0 or 2 mod 4)
+        cause: the stride of u16 is 2 bytes, times any index
+          path: from line 5, passed to get32 on line 5
+        instead: read u16 at +0, u16 at +2
+      a.align:4: misaligned: write *p (4 bytes at 2 mod 4)
+        cause: the stride of u16 is 2 bytes
+          path: from line 5, passed to put32 on line 5
+        cause: the stride of u16 is 2 bytes, times 3
+          path: from line 6, passed to put32 on line 6
+        instead: write u16 at +0, u16 at +2
+      2 accesses: 0 safe, 1 misaligned, 1 uncertain
+      """,
+  )
+}
