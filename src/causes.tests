@@ -746,6 +746,23 @@ test "a field or a type's stride is one cause, whichever lines take it" {
   }
 }
 
+test "each type that callers step over is named by its first step, up to the limit" (seed: u32) {
+  var rng = random.new(seed), calls = "", firsts = Map<Int, Text>()
+  for _ in 0..1 + rng.below(16) {
+    // Most are of one type, and all are off the grid.
+    size = [5, 5, 5, 5, 6, 7][rng.below(6)]
+    index = if rng.below(4) == 0 { "*" } else { "{2 * rng.below(8) + 1}" }
+    calls.add("get(&(*(p as *[R{size}; {16 + rng.below(4)}]))[{index}] as *u32) ")
+    _ = firsts.get_or_insert(size, "{index}x{size}")
+  }
+
+  source = "{blocks} routine get(p: *u32) \{ read *p } entry e(p: *u8 at 0 mod 4) \{ {calls} }"
+  for limit in 1..=3 {
+    expect blamed(source, limit)
+      == firsts.values().first_items(limit).join(" ") + if firsts.size > limit { " …" } else { "" }
+  }
+}
+
 // The causes of a 4-byte access through `word`. The statements can store pointers in g and h.
 fn blamed_through_memory(body: Str, word: Str, routines: Str = "") -> Text {
   blamed("""

@@ -1328,3 +1328,21 @@ test "[*] over numbers is named once, but each fixed step over them is named" wi
       """,
   )
 }
+
+test "no access names the stride of one record, or of one type's [*], twice" (seed: u32)
+    with scenarios {
+  set_time_limit(120s)
+  source = each(Description.new(seed).source, Callers.new(seed, :any_strides).source())
+  with_file(source, () => {
+    for lines in paragraphs(run_command("--causes 99 in").stdout) {
+      var named = Set<Text>()
+      for line in lines {
+        stride = line.strip_prefix("  cause: the stride of ") else continue
+        element = stride.cut_text(" is ").0
+        if element.trim_chars("[").starts_with("R") or stride.contains("any index") {
+          expect named.add(element)
+        }
+      }
+    }
+  })
+}
