@@ -35,6 +35,7 @@
     field.
 15. If a description has just one entry, naming it with `--entry` changes nothing.
 16. An access that's safe without `--entry` is never a problem with it.
+17. No access names one record's stride twice.
 
 ## Other rules
 - A pointer keeps all of its possible remainders, and not just one. So an access that's at 1 mod 4
@@ -113,6 +114,9 @@
   that of its operator. On one line, steps of the same size are one cause, even if one is over `u8`
   and the other over `i8`. Those over one-byte records are also told apart by their type, and each
   line's counts as one of the eight steps that are tried.
+- A type's stride is named by its nearest step that's to blame. The others don't count toward
+  `--causes`, or bring "there are more causes". A row such as `[Sample; 3]` is a type of its own. A
+  fixed step over numbers or pointers is named once for each index, and apart from their `[*]`.
 - A cause that arrives by several paths is named once, with one path that faults and at most its
   last three calls. A path can leave out the rounds of a loop or a recursion that make it fault.
 - A line, and any comment on it, ends at LF, at CR LF or at a lone CR.

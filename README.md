@@ -23,13 +23,14 @@ on only some. `instead` gives the fewest narrower accesses that are always align
 from the original address. Join their values in your data's byte order. Together they aren't atomic,
 so they may not suit a device register or data that's shared.
 
-A **cause** is an offset, a stride or an assumption. A field, a type's stride and an assumption are
-named once each, and "a step of 2 bytes" is named for each line that has it. Any step over whole
-records is a stride, and if the access is aligned on the array's first record, only the stride is
-named. Each caller, each store, and each way through branches outside loops, is judged by itself,
+A **cause** is an offset, a stride or an assumption. A field and an assumption are named once each,
+and so is a type's stride, whatever the indexes and lengths. But a fixed step over numbers or
+pointers is named for each index, and "a step of 2 bytes" for each line that has it. Any step over
+whole records is a stride, and if the access is aligned on the array's first record, only the stride
+is named. Each caller, each store, and each way through branches outside loops, is judged by itself,
 and one on which the access is safe adds no cause. The nearest causes come first. A branch makes a
-path longer even if it's safe, so it can change their order, and which ones a low `--causes` shows.
-[NOTES.md](NOTES.md) has the other rules.
+path longer even if it's safe, so it can change their order, the index that a stride is named by,
+and which ones a low `--causes` shows. [NOTES.md](NOTES.md) has the other rules.
 
 | Option | Effect |
 |-|-|

@@ -27,22 +27,33 @@ const tried_steps = 8
 type Culprit = u32
 
 // A field, a stride or an assumption is mended where it's declared. A step of so many bytes has to
-// be mended on each line that takes it.
-type Identity = declared(Step) | bytes(count: Int, record_type: TypeId?, line: Int)
+// be mended on each line that takes it. A fixed step over numbers or pointers has no record to
+// mend, so it goes by its index too.
+type Identity = exactly(Step) | stride(TypeId) | bytes(count: Int, record_type: TypeId?, line: Int)
 
-// Returns the culprit of each step.
-fn find_culprits(program: Flow, types: Types, lines: scan.LineIndex) -> List<Culprit> {
-  var culprits = List.filled(program.steps.size, Culprit(0)), known = Map<Identity, Culprit>()
+// These have a culprit for each step. Only equal steps count as one of those that are tried at
+// their first record, but a type's stride is named once, whatever the indexes and the lengths.
+data Culprits { tried: List<Culprit>, named: List<Culprit> }
+
+fn Culprits.new(program: Flow, types: Types, lines: scan.LineIndex) -> Culprits {
+  unknown = List.filled(program.steps.size, Culprit(0))
+  var culprits = Culprits { tried: unknown, named: unknown }, known = Map<Identity, Culprit>()
   for link in program.links {
     :move(number) = link.passage else continue
     step = program.steps[number]
     identity: Identity = if step is :element(_, 1, count) {
       :bytes(count, step.record_type(types), lines.line_at(link.at))
     } else {
-      :declared(step)
+      :exactly(step)
     }
 
-    culprits[number] = known.get_or_insert(identity, number)
+    culprits.tried[number] = known.get_or_insert(identity, number)
+    culprits.named[number] = match step {
+      :element(element, _, _) | :any_element(element, _, _)
+        if identity is :exactly(_) and is_always_stride(step, types) =>
+          known.get_or_insert(:stride(element), number)
+      else => culprits.tried[number]
+    }
   }
 
   culprits
@@ -93,14 +104,14 @@ pub fn explain(
   program = unfolded.graph
   rules = Equations.new(program)
   focus = entry.map(named => Focus.new(named, program))
-  culprits = find_culprits(program, types, lines)
+  culprits = Culprits.new(program, types, lines)
   is_stride = List.filled_by(
     program.steps.size,
     step => unfolded.is_repeated[step] or is_always_stride(program.steps[step], types),
   )
 
   // To tell whether any cause is hidden, the search has to get past those that both sums can name.
-  searched = limit.saturating_add(min(limit, count_in_both_sums(culprits, is_stride)))
+  searched = limit.saturating_add(min(limit, count_in_both_sums(culprits.named, is_stride)))
   sums = Sums.new(program, rules, is_stride)
   for width in Set.of(problems.map(access => access.width)) {
     accesses = program.accesses.filter(access => access.width == width)
@@ -109,7 +120,7 @@ pub fn explain(
       is_suspect = sum.distances.map(distances => not distances.is_always_aligned(width))
       if not is_suspect.has(true) { continue }
       split = Ways.new(rules, sum, sums.total, accesses, focus, width, can_cancel: true)
-      blame = Blame.spread(program, split, culprits, is_suspect, split.carrying, searched)
+      blame = Blame.spread(program, split, culprits.named, is_suspect, split.carrying, searched)
       for number, cases in split.arrivals {
         blame.add_causes(program, blame.marks_on(cases), limit, edit found[number])
       }
@@ -145,7 +156,7 @@ fn blame_strides_alone(
   program: Flow,
   types: Types,
   rules: Equations,
-  culprits: [Culprit],
+  culprits: Culprits,
   total: Sum,
   accesses: [Access],
   focus: Focus?,
@@ -155,13 +166,17 @@ fn blame_strides_alone(
 ) {
   from program
 
-  is_suspect = program.steps.map(step => suspect_array(step, types, width) is not none)
+  is_suspect = program.steps.map(
+    step => step.record_type(types) is not none and not step.distances().is_always_aligned(width)
+  )
+
   if not is_suspect.has(true) { return }
 
   // Any of these steps may be the only cause, whatever comes after it, so its blame never stops.
   split = Ways.new(rules, total, total, accesses, focus, width, can_cancel: false)
   carrying = List.filled(split.system.rules.size, Carrying { left: true, right: true })
-  blame = Blame.spread(program, split, culprits, is_suspect, carrying, max(limit, tried_steps - 1))
+  blame =
+    Blame.spread(program, split, culprits.tried, is_suspect, carrying, max(limit, tried_steps - 1))
   firsts = FirstRecords.solve(split, blame.arrays_by_cell(program, types), types.kinds.size)
 
   for number, cases in split.arrivals {
@@ -173,19 +188,14 @@ fn blame_strides_alone(
 
     marks = blame.marks_on(faulting)
       .filter(mark => is_at_fault(program.steps[mark.culprit], faulting, width, types, firsts))
+      .map(mark => Mark { ..mark, culprit: culprits.named[mark.culprit] })
     if marks.is_empty() { continue }
     found[number] = Shortlist {}
-    blame.add_causes(program, marks, limit, edit found[number])
+    blame.add_causes(program, first_of_each(marks), limit, edit found[number])
   }
 }
 
-// The type of the records that a step goes over, if it does so and is off the grid.
-fn suspect_array(step: Step, types: Types, width: Width) -> TypeId? {
-  array = try step.record_type(types)
-  if step.distances().is_always_aligned(width) { none } else { array }
-}
-
-// Whether the step is off the grid, and leaves a first record on which the access is aligned.
+// Whether the step goes over records, and the access is aligned on the first of them.
 fn is_at_fault(
   step: Step,
   cases: [Cell],
@@ -193,7 +203,7 @@ fn is_at_fault(
   types: Types,
   firsts: FirstRecords,
 ) -> Bool {
-  array = suspect_array(step, types, width) else return false
+  array = step.record_type(types) else return false
   cases.all(case => firsts.addresses(case, array).is_always_aligned(width))
 }
 
@@ -335,8 +345,12 @@ fn Blame.marks_on(self, cases: [Cell]) -> List<Mark> {
   }
 
   found.sort()
-  var named = Set<u32>()
-  found.map(at => @marks[at]).filter(mark => named.add(mark.culprit))
+  first_of_each(found.map(at => @marks[at]))
+}
+
+fn first_of_each(marks: [Mark]) -> List<Mark> {
+  var seen = Set<Culprit>()
+  marks.filter(mark => seen.add(mark.culprit))
 }
 
 // Pairs each cell with the arrays whose steps have marked it, once each.

@@ -145,7 +145,7 @@ test "one caller's aligned first record doesn't hide another's offsets" {
     entry a(p: *Item at 0 mod 2) { get(p)  get(p + 3) }
     entry b(q: *Item at 1 mod 2) { get(q + 1) }
     `)
-    == "q *x5 3x5 1x5"
+    == "q *x5"
 }
 
 // Three arrays inside each other, of which the innermost is reached by a cast and a helper.
@@ -460,10 +460,15 @@ test "a caller whose pointers never reach an access doesn't change its causes" (
   expect last_explanations(source + callers, 6) == last_explanations(source, 6)
 }
 
-fn blamed_on(program: Callers) -> Set<Text> {
-  causes = blamed(program.source(), limit: 99)
-  Set.of(causes.words().map(word => "{word}"))
+// A record's stride loses its index too, since that's the nearest step's.
+fn in_any_order(causes: Str) -> Set<Text> {
+  Set.of(causes.words().map(word => {
+    size = callers.record_sizes.first_where(size => word.ends_with("x{size}"))
+    if size is some(bytes) { "x{bytes}" } else { "{word}" }
+  }))
 }
+
+fn blamed_on(program: Callers) -> Set<Text> { in_any_order(blamed(program.source(), limit: 99)) }
 
 test "an access has the causes that its ways have, each by itself" (seed: u32) {
   set_time_limit(120s)
@@ -502,7 +507,7 @@ fn expect_same_causes(branching: Callers, plain: Callers) {
   expect blamed_on(branching) == all
   for limit in 1..=2 {
     shown = blamed(branching.source(), limit)
-    expect shown.words().all(word => word == "…" or all.has(word))
+    expect all.has_all(in_any_order(shown.trim_suffix("…")))
     expect shown.is_empty() == all.is_empty()
     expect shown.ends_with("…") == blamed(plain.source(), limit).ends_with("…")
   }
@@ -674,7 +679,7 @@ test "the eight nearest steps over records are tried, or more with a higher limi
   later = List.filled_by(8, n => "p = p as *R6 + {2 * n + 1} as *u8")
   at_fault = "p = p as *R5 + 1 as *u8"
   expect blamed_after(2, "{at_fault} {later[..7].join(" ")}", 32) == "1x5"
-  expect blamed_after(0, "{at_fault} {later.join(" ")}", 32) == "15x6 13x6 11x6 9x6 7x6 …"
+  expect blamed_after(0, "{at_fault} {later.join(" ")}", 32) == "15x6 1x5"
   expect blamed_after(0, "{at_fault} {later.join(" ")}", 32, limit: 8) == "1x5"
 }
 
@@ -853,7 +858,7 @@ test "stores in a global are blamed just as callers are" (seed: u32) {
   set_time_limit(120s)
   program = Callers.new(seed, each(callers.Strides.all))
   causes = blamed(program.source(by_global: true), limit: 99)
-  expect Set.of(causes.words().map(word => "{word}")) == blamed_on(program)
+  expect in_any_order(causes) == blamed_on(program)
 }
 
 test "a stored pointer's aligned first record leaves only strides to blame" (seed: u32) {
