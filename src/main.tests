@@ -1346,3 +1346,61 @@ test "no access names the stride of one record, or of one type's [*], twice" (se
     }
   })
 }
+
+test "a second array of the same record is blamed on its stride" with scenarios {
+  expect_problems(
+    `
+      packed record Item { id: u8, value: u32 }
+      packed record Block { count: u16, items: [Item] }
+      entry e(first: *Block at 0 mod 4) {
+        let second = &first.items[3] as *Block
+        read second.items[0].value
+        read second.items[1].value
+      }
+      `,
+    """
+      a.align:5: safe: read second.items[0].value (4 bytes at 0 mod 4)
+      a.align:6: misaligned: read second.items[1].value (4 bytes at 1 mod 4)
+        cause: the stride of Item is 5 bytes (line 1)
+        instead: read u8 at +0, u16 at +1, u8 at +3
+      2 accesses: 1 safe, 1 misaligned, 0 uncertain
+      """,
+  )
+}
+
+test "so is the rest of an array that's passed to a helper" with scenarios {
+  expect_problems(
+    `
+      packed record Item { id: u8, value: u32 }
+      global pool: [Item; 16] at 0 mod 4
+      routine sum(items: *Item) {
+        read items[0].value
+        read items[1].value
+        read items[2].value
+        read items[*].value
+        loop {
+          read items.value
+          items += 1
+        }
+      }
+      entry e() { sum(&pool[3]) }
+      `,
+    """
+      a.align:4: safe: read items[0].value (4 bytes at 0 mod 4)
+      a.align:5: misaligned: read items[1].value (4 bytes at 1 mod 4)
+        cause: the stride of Item is 5 bytes (line 1)
+        instead: read u8 at +0, u16 at +1, u8 at +3
+      a.align:6: misaligned: read items[2].value (4 bytes at 2 mod 4)
+        cause: the stride of Item is 5 bytes, times 2 (line 1)
+        instead: read u16 at +0, u16 at +2
+      a.align:7: uncertain: read items[*].value (4 bytes at any address)
+        cause: the stride of Item is 5 bytes, times any index (line 1)
+        instead: read u8 at +0, u8 at +1, u8 at +2, u8 at +3
+      a.align:9: uncertain: read items.value (4 bytes at any address)
+        cause: the stride of Item is 5 bytes (line 1)
+          path: from line 10
+        instead: read u8 at +0, u8 at +1, u8 at +2, u8 at +3
+      5 accesses: 1 safe, 2 misaligned, 2 uncertain
+      """,
+  )
+}
