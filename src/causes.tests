@@ -5,6 +5,7 @@ import ./chains { Chain }
 import ./lowering
 import ./model
 import ./parser
+import ./trails { Trail }
 
 const records = `
   packed record Item { id: u8, value: u32 }
@@ -226,6 +227,48 @@ test "a stride is blamed alone if a later loop's field pads another array's stri
   walk = `loop { p = &(p as *Body + 1 as *Gap).rest[0]  read *(p as *u32) } }`
   expect blamed("{before} let p = &slots[0] as *u8 {walk}") == ""
   expect blamed("{before} let p = &slots[1] as *u8 {walk}") == "1x65"
+}
+
+test "a stride is blamed alone just if a first record is aligned, however it was reached" (
+  seed: u32,
+) {
+  trail = Trail.new(seed)
+  at_fault = trail.steps_at_fault()
+  is_written_out = each(true, false)
+  causes = blamed(trail.source(is_written_out)).words().map(word => "{word}")
+  if trail.is_safe() {
+    expect causes.is_empty()
+  } else if trail.aligns_on_all_firsts() {
+    expect causes.size == 1 and causes[0].ends_with("x5")
+  } else if at_fault.is_empty() {
+    expect not causes[0].ends_with("x5")
+  } else {
+    // A call or a store changes which step is the nearest.
+    expect causes.size == 1 and at_fault.has(causes[0])
+    if is_written_out { expect causes[0] == at_fault[0] }
+  }
+}
+
+test "each caller can reach an array in its own way, and index it in its own way" (seed: u32) {
+  var rng = random.new(seed), entries = ""
+  ways = ways_to_index(5, 1 + rng.below(3)).filter(way => way.stride == 5)
+  for n in 0..1 + rng.below(3) {
+    // Whichever record of the first array it begins at, the second array's first record is aligned.
+    before = rng.below(8)
+    entries.add("entry e{n}(q: *R at {(-before * 5 - 2).floor_mod(4)} mod 4) \{ ")
+    entries.add("let h = q + {before} as *H  let p = &h.records[0]  ")
+    for _ in 0..rng.below(3) { entries.add("{ways[1 + rng.below(ways.size - 1)].source} ") }
+    entries.add("get(p) }\n")
+  }
+
+  causes = blamed("""
+    packed record R \{ a: u8, x: u32 }
+    packed record H \{ head: u8, records: [R; 8] }
+    routine later(p: *R) -> *R \{ return p + 3 }
+    {entries}
+    routine get(p: *R) \{ read p[{rng.below(3)}].x }
+    """)
+  expect causes.words().count() <= 1 and causes.words().all(cause => cause.ends_with("x5"))
 }
 
 test "a fixed step over numbers or pointers is an offset" {
