@@ -17,8 +17,8 @@
    a path that faults.
 6. The analysis ends, whatever loops and recursion I give it.
 7. If an access on an array's first record is aligned, the same access on another of its records is
-   blamed on the stride alone, however I index it. Only the eight nearest steps over records are
-   tried at their first record, or more with a higher `--causes`.
+   blamed on the stride alone, however I index it and however that array was reached. Only the eight
+   nearest steps over records are tried at their first record, or more with a higher `--causes`.
 8. Adding a caller whose pointers never reach an access doesn't change that access's causes. Nor
    does adding a caller on which the access is safe. Adding such a branch outside loops doesn't
    change which causes it has, though it can change their order.
@@ -96,11 +96,19 @@
   first element is misaligned too, its offsets are named first, and then the stride, unless that
   step is a multiple of the access's width. A fixed step over numbers or pointers is an offset,
   unless it's repeated.
-- With arrays inside arrays, each is tried at its first record while the others keep their indexes.
-  If that aligns the access on every way that faults, only the strides of such arrays are named.
-  Otherwise each way that faults names its misaligned offsets and strides. An array is known by its
-  element type. Only steps that are off the grid count toward the eight that are tried, and a
-  `--causes` of 8 or more tries one more than it says.
+- With several arrays, each is tried at its first record while the others keep their indexes. If
+  that aligns the access on every way that faults, only the strides of such arrays are named.
+  Otherwise each way that faults names its misaligned offsets and strides, even one that would have
+  just a stride if it were alone. Only steps that are off the grid count toward the eight that are
+  tried, equal ones count as one, and a `--causes` of 8 or more tries one more than it says.
+- All the arrays of one type are first tried as one. If that explains nothing, any record can be an
+  array's first: an array is then any run of steps over one type, with nothing else between them
+  that's off the grid, apart from what cancels out at the end of a helper. Each way can have its own
+  run, though ways that meet at one remainder have to be mended by the same distance. A loop that
+  changes the remainder is in a run for all of its rounds or for none. The stride is named by the
+  nearest step that's in such a run, or equal to one.
+- Last, a step that a loop or a helper takes several times is tried as if its index were 0. That's
+  only for the eight nearest, counting equal steps apart, whatever `--causes` is.
 - That simpler rule is also used for a pointer that steps over records and goes round a loop whose
   fields and byte steps cancel each other. If another way faults too, those can be named beside the
   stride, or in its place, until that way is mended. At the end of a helper, such a loop's steps are

@@ -27,10 +27,12 @@ A **cause** is an offset, a stride or an assumption. A field and an assumption a
 and so is a type's stride, whatever the indexes and lengths. But a fixed step over numbers or
 pointers is named for each index, and "a step of 2 bytes" for each line that has it. Any step over
 whole records is a stride, and if the access is aligned on the array's first record, only the stride
-is named. Each caller, each store, and each way through branches outside loops, is judged by itself,
-and one on which the access is safe adds no cause. The nearest causes come first. A branch makes a
-path longer even if it's safe, so it can change their order, the index that a stride is named by,
-and which ones a low `--causes` shows. [NOTES.md](NOTES.md) has the other rules.
+is named. That record may be in the middle of another array, as `&pool[3]` is for a helper.
+
+Each caller, each store, and each way through branches outside loops, is judged by itself, and one
+on which the access is safe adds no cause. The nearest causes come first. A branch makes a path
+longer even if it's safe, so it can change their order, the index that a stride is named by, and
+which ones a low `--causes` shows. [NOTES.md](NOTES.md) has the other rules.
 
 | Option | Effect |
 |-|-|
@@ -139,6 +141,8 @@ That has one problem:
 - Only the eight steps over records that are nearest to an access are tried at their first record,
   or more with a higher `--causes`. If the stride at fault is further back, other causes can be
   named in its place. The label isn't affected.
+- If a pointer steps through several arrays, a stride is named alone only if its first record would
+  mend every way that faults. So while one caller has a bad offset, another's can be named too.
 - A call is taken to return, so `if { p += 1  halt(p) }` can make a later access uncertain even if
   `halt` never does. After such a call, write `return`.
 
@@ -204,9 +208,11 @@ so the whole way from a file to a "safe" label isn't proved:
   compare a helper's causes with those of its lines written out, and compare an access's with those
   of each way to it. They add safe callers, which must change nothing, and safe branches, which must
   leave the same causes, though their order and paths may change. They also check that no offset is
-  named if an array's first record is aligned, and that the report says just when a limit hides a
-  cause. Equal steps on different lines must be named just as steps of different sizes are. Stores
-  must have the same causes as callers, and a loop through memory as one written with `loop`.
+  named if an array's first record is aligned, by a model that tries each of several arrays of one
+  record, and by setting each index to 0 in turn. No record's stride may be named twice, and the
+  report must say just when a limit hides a cause. Equal steps on different lines must be named just
+  as steps of different sizes are. Stores must have the same causes as callers, and a loop through
+  memory as one written with `loop`.
 
 Time grows about in step with the description. One of 130,000 lines, with a problem at nearly every
 access, takes under a second, and one of 1.3 million about 10 seconds and 1.4 GB. If a single

@@ -4,6 +4,9 @@
 // the others. The two sums are solved apart, and only one that's misaligned is blamed. So if an
 // array's first element is aligned, its stride gets the blame, and not the odd offsets before it.
 // That's decided for each way by itself, and only the ways that fault are kept.
+part strides_alone
+
+import graph { Graph }
 import scan
 import ./equations { Equations }
 import ./first_records { FirstRecords }
@@ -11,16 +14,13 @@ import ./flow { Access, Entry, Flow, Passage, Step }
 import ./focus { Focus }
 import ./layout { TypeId, Types }
 import ./remainders { Remainders, Width }
-import ./repeats
+import ./repeats { Unfolded }
+import ./runs
 import ./solver { Cell }
 import ./ways { Carrying, Phase, Sum, Sums, Ways }
 
 // How many of the calls and stores between a cause and its access are kept.
 const shown_calls = 3
-
-// How many of the nearest steps over records are tried as the only cause of a problem. Trying them
-// all would take quadratic time.
-const tried_steps = 8
 
 // Steps that are named as one cause have the same culprit, which is the number of the first of
 // them.
@@ -127,7 +127,7 @@ pub fn explain(
     }
 
     blame_strides_alone(
-      program,
+      unfolded,
       types,
       rules,
       culprits,
@@ -147,64 +147,6 @@ pub fn explain(
   }
 
   explanations
-}
-
-// An array's first record may be aligned only thanks to other strides, as in `frames[1].items[0]`.
-// Then both sums are misaligned, but only that array's stride is at fault. Telling ways apart by
-// every array would take exponential time, so the ones that fault are tried together.
-fn blame_strides_alone(
-  program: Flow,
-  types: Types,
-  rules: Equations,
-  culprits: Culprits,
-  total: Sum,
-  accesses: [Access],
-  focus: Focus?,
-  width: Width,
-  limit: Int,
-  edit found: List<Shortlist>,
-) {
-  from program
-
-  is_suspect = program.steps.map(
-    step => step.record_type(types) is not none and not step.distances().is_always_aligned(width)
-  )
-
-  if not is_suspect.has(true) { return }
-
-  // Any of these steps may be the only cause, whatever comes after it, so its blame never stops.
-  split = Ways.new(rules, total, total, accesses, focus, width, can_cancel: false)
-  carrying = List.filled(split.system.rules.size, Carrying { left: true, right: true })
-  blame =
-    Blame.spread(program, split, culprits.tried, is_suspect, carrying, max(limit, tried_steps - 1))
-  firsts = FirstRecords.solve(split, blame.arrays_by_cell(program, types), types.kinds.size)
-
-  for number, cases in split.arrivals {
-    faulting = cases.filter(case => not split.totals[case].is_always_aligned(width))
-    named = found[number].causes.map(cause => cause.culprit) + found[number].cut_off
-    if named.all(culprit => is_at_fault(program.steps[culprit], faulting, width, types, firsts)) {
-      continue
-    }
-
-    marks = blame.marks_on(faulting)
-      .filter(mark => is_at_fault(program.steps[mark.culprit], faulting, width, types, firsts))
-      .map(mark => Mark { ..mark, culprit: culprits.named[mark.culprit] })
-    if marks.is_empty() { continue }
-    found[number] = Shortlist {}
-    blame.add_causes(program, first_of_each(marks), limit, edit found[number])
-  }
-}
-
-// Whether the step goes over records, and the access is aligned on the first of them.
-fn is_at_fault(
-  step: Step,
-  cases: [Cell],
-  width: Width,
-  types: Types,
-  firsts: FirstRecords,
-) -> Bool {
-  array = step.record_type(types) else return false
-  cases.all(case => firsts.addresses(case, array).is_always_aligned(width))
 }
 
 fn is_always_stride(step: Step, types: Types) -> Bool {
@@ -353,22 +295,19 @@ fn first_of_each(marks: [Mark]) -> List<Mark> {
   marks.filter(mark => seen.add(mark.culprit))
 }
 
-// Pairs each cell with the arrays whose steps have marked it, once each.
-fn Blame.arrays_by_cell(self, program: Flow, types: Types) -> List<(Int, Int)> {
-  arrays = program.steps.map(step => step.record_type(types))
-  var pairs = List<(Int, Int)>()
-  for cell, tally in @tallies {
-    first_pair = pairs.size
-    var position = tally.latest_mark
+// Leads from each cell to the keys of the culprits that have marked it, once each.
+fn Blame.keys_by_cell(self, key_count: Int, key_of: fn(Culprit) -> u32?) -> Graph {
+  var keys = List<Int>()
+  Graph.filled_by(max(@tallies.size, key_count), (edit built, cell) => {
+    keys.clear()
+    var position = @tallies.get(cell)?.latest_mark
     while position is some(at) {
-      pair =
-        (cell, Int(arrays[@marks[at].culprit] else panic("only steps over records are marked")))
-      if not pairs[first_pair..].has(pair) { pairs.push(pair) }
+      if key_of(@marks[at].culprit) is some(key) { keys.push_unique(key) }
       position = @marks[at].earlier_mark
     }
-  }
 
-  pairs
+    built.add_all(keys)
+  })
 }
 
 fn Blame.add_causes(self, program: Flow, marks: [Mark], limit: Int, edit found: Shortlist) {

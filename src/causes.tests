@@ -144,7 +144,7 @@ test "one caller's aligned first record doesn't hide another's offsets" {
   expect blamed(`
     routine get(p: *Item) { p += 2  read *(&p[*] as *u16) }
     entry a(p: *Item at 0 mod 2) { get(p)  get(p + 3) }
-    entry b(q: *Item at 1 mod 2) { get(q + 1) }
+    entry b(q: *Item at 1 mod 2) { get(q + 2) }
     `)
     == "q *x5"
 }
@@ -233,8 +233,8 @@ test "a stride is blamed alone just if a first record is aligned, however it was
   seed: u32,
 ) {
   trail = Trail.new(seed)
-  at_fault = trail.steps_at_fault()
   is_written_out = each(true, false)
+  at_fault = trail.steps_at_fault(is_written_out)
   causes = blamed(trail.source(is_written_out)).words().map(word => "{word}")
   if trail.is_safe() {
     expect causes.is_empty()
@@ -243,9 +243,9 @@ test "a stride is blamed alone just if a first record is aligned, however it was
   } else if at_fault.is_empty() {
     expect not causes[0].ends_with("x5")
   } else {
-    // A call or a store changes which step is the nearest.
+    // A call or a store changes which step is the nearest, and a loop's ties with the one before.
     expect causes.size == 1 and at_fault.has(causes[0])
-    if is_written_out { expect causes[0] == at_fault[0] }
+    if is_written_out and not trail.has_loop() { expect causes[0] == at_fault[0] }
   }
 }
 
@@ -269,6 +269,55 @@ test "each caller can reach an array in its own way, and index it in its own way
     routine get(p: *R) \{ read p[{rng.below(3)}].x }
     """)
   expect causes.words().count() <= 1 and causes.words().all(cause => cause.ends_with("x5"))
+}
+
+// The causes of the last access. `&pool[3]` has an aligned value, and three items fill a block.
+fn blamed_in_pool(body: Str, routines: Str = "") -> Text {
+  blamed("""
+    packed record Block \{ count: u8, items: [Item] }
+    global pool: [Item; 16] at 0 mod 4  {routines}
+    entry e(b: *Block at 2 mod 4) \{ let p = &pool[3]  {body} }
+    """)
+}
+
+test "a second array can be indexed by several steps, and by a helper that also led to it" {
+  expect blamed_in_pool(`p += 1  read p[1].value`) == "1x5"
+  expect blamed_in_pool(`p += 1  read p[2].value`) == "2x5"
+  expect blamed_in_pool(`loop { if { p += 1 } else { p += 2 } } read p.value`) == "1x5"
+
+  skip = `routine skip(p: *Item) -> *Item { return p + 3 }`
+  expect blamed_in_pool(`read skip(&pool[0]).value`, skip) == ""
+  expect blamed_in_pool(`read skip(skip(&pool[0])).value`, skip) == "3x5"
+}
+
+test "the earlier array's step is named if that's the one at fault" {
+  get = `routine get(p: *Item) { read p[3].value }`
+  expect blamed_in_pool(`get(&pool[0])`, get) == ""
+  expect blamed_in_pool(`get(&pool[1])  get(&pool[2])`, get) == "1x5"
+  expect blamed_in_pool(`get(&pool[*])`, get) == "*x5"
+}
+
+test "an array can be reached by a loop over blocks, or by a cursor that a helper returns" {
+  expect blamed_in_pool(`loop { p = &b.items[1]  read p.value  b = p + 2 as *Block }`) == "1x5"
+
+  cursor = `global cursor: *Item at 3 mod 4  routine get() -> *Item { return cursor }`
+  expect blamed_in_pool(`write cursor = p  write cursor = get() + 1  read get().value`, cursor)
+    == "1x5"
+}
+
+test "a loop's step is tried in all of its rounds, and never in just some" {
+  expect blamed_in_pool(`loop { read b.items[4].value  b = &b.items[3] + 1 as *Block }`) == "1x5"
+  expect blamed_in_pool(`p = &pool[2]  loop { p += 1  read p.value }`) == "value 1x5"
+
+  // Leaving out the first two steps would only help if the loop didn't run.
+  walk = `p += 3  p += 1  p += 1  loop { p += 3 } read p.value`
+  expect blamed("entry e(p: *Item at 2 mod 4) \{ {walk} }") == "3x5"
+}
+
+test "by the simpler rule, a second array has its offsets if another way needs them mended" {
+  get = `routine get(p: *Item) { read p[1].value }`
+  expect blamed_in_pool(`get(p)`, get) == "1x5"
+  expect blamed_in_pool(`get(p)  get(&pool[0])`, get) == "value 1x5"
 }
 
 test "a fixed step over numbers or pointers is an offset" {
@@ -517,9 +566,42 @@ test "an access has the causes that its ways have, each by itself" (seed: u32) {
   set_time_limit(120s)
   program = Callers.new(seed, each(callers.Strides.one_record, :no_records))
   ways = program.ways(limit: 24) else return
-  var expected = Set<Text>()
-  for way in ways { expected.add_all(blamed_on(way)) }
-  expect blamed_on(program) == expected
+  var expected = Set<Text>(), has_several_arrays = false
+  for way in ways {
+    if is_blamed_on_one_of_its_arrays(way) {
+      has_several_arrays = true
+    } else {
+      expected.add_all(blamed_on(way))
+    }
+  }
+
+  // Such a way adds its stride, or by the simpler rule, its misaligned offsets and strides.
+  causes = blamed_on(program)
+  if has_several_arrays {
+    expect causes.has_all(expected) and not causes.is_empty()
+  } else {
+    expect causes == expected
+  }
+}
+
+// Whether only the stride is named, though the access would fault if no record were stepped over.
+fn is_blamed_on_one_of_its_arrays(way: Callers) -> Bool {
+  on_firsts = way.source().lines().filter(line => not line.contains("as *R5")).join("\n")
+  blamed_on(way).keys() == ["x5"] and not blamed(on_firsts).is_empty()
+}
+
+test "if the access is safe with any one index at 0, only strides over records are blamed" (
+  seed: u32,
+) {
+  set_time_limit(120s)
+  source = Callers.new(seed, :any_strides).source(by_global: each(false, true))
+  lines = source.lines()
+  if lines.count(line => line.contains("as *R")) > 8 { return }
+  for number, line in lines {
+    if not line.contains("as *R") { continue }
+    if not blamed((lines[..number] + lines[number + 1..]).join("\n")).is_empty() { continue }
+    expect in_any_order(blamed(source)).all(cause => cause.starts_with("x"))
+  }
 }
 
 test "if a first record is aligned on every way, only strides over records are blamed" (seed: u32) {
@@ -685,7 +767,10 @@ test "a recursion's steps aren't blamed if every round adds an aligned distance"
   walk = `
     routine walk(p: *u8) -> *u8 { p += 6  if { p = walk(p) } return p + 6 as *R6 + 2 as *u8 }
     `
-  expect blamed_after(4, `p = walk(p)`, 64, walk) == "p"
+  expect blamed_after(2, `p = walk(p)`, 64, walk) == "p"
+
+  // Unless the result is in an array whose first record is aligned.
+  expect blamed_after(4, `p = walk(p)`, 64, walk) == "2x6"
 }
 
 test "a stride is blamed alone in a helper that loops or recurses, if its first record works" {
@@ -730,8 +815,11 @@ test "the report says that there are more causes just when the limit hides some"
   expect blamed_after(1, `if { read *(p as *u16)  p += 7 }`, 16, limit: 1) == "p"
 
   branch = `p += 6  if { p = p as *R7 + 3 as *u8 } p = p as *R7 + 1 as *u8`
-  expect blamed_after(7, branch, 32) == "6x1 p"
-  expect blamed_after(7, branch, 32, limit: 1) == "6x1 …"
+  expect blamed_after(7, branch, 32, limit: each(5, 1)) == "3x7"
+
+  twice = `p += 6  p = p as *R7 + 2 as *u8  p = p as *R7 + 6 as *u8`
+  expect blamed_after(7, twice, 32) == "6x1 p"
+  expect blamed_after(7, twice, 32, limit: 1) == "6x1 …"
 
   skip = `routine skip(p: *u8) -> *u8 { loop { p += 2  break } return p }`
   expect blamed_after(1, `p = skip(p)`, 64, skip) == "p 2x1"

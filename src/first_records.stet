@@ -1,23 +1,20 @@
 // Finds where a pointer would be if it stayed on one array's first record, and took all of its
-// other steps. An array is known by the type of its elements.
+// other steps. An array is known by a number, which is that of its type or of its one step.
 import graph
-import ./layout { TypeId }
 import ./remainders { Remainders }
 import ./solver { Cell, Rule, System }
 import ./ways { Ways }
 
 // The ways' own cases come first in `cells`, and then a variant for each edge of `arrays`.
 pub type FirstRecords {
-  arrays: graph.Graph,  // This leads from a cell to the types whose steps reach it.
+  arrays: graph.Graph,  // This leads from a cell to the arrays whose steps reach it.
   own_count: Int,
   cells: List<Remainders> = [],
 }
 
-// `reached` pairs each cell with the types to try there. It begins at the cells of their steps.
-pub fn FirstRecords.solve(split: Ways, reached: [(Int, Int)], type_count: Int) -> FirstRecords {
-  solution = split.totals
-  arrays = graph.Graph.from_edges(max(solution.size, type_count), reached)
-    else panic("the cells and types exist, and there are fewer than 2^29 of them")
+// `arrays` leads from each cell to those to try there. They begin at the cells of their steps.
+pub fn FirstRecords.solve(split: Ways, take arrays: graph.Graph) -> FirstRecords {
+  solution = split.own_totals()
   var firsts = FirstRecords { arrays, own_count: solution.size }
   var variant_rules = List<Rule>()
   for rule in split.system.rules {
@@ -33,7 +30,7 @@ pub fn FirstRecords.solve(split: Ways, reached: [(Int, Int)], type_count: Int) -
   // The steps' cells come first, and so do their variants.
   var seeds = copy solution
   seeds.grow_by(firsts.arrays.first_edge(split.step_count), remainders.exactly(0))
-  seeds.grow_to(solution.size + reached.size, remainders.empty)
+  seeds.grow_to(solution.size + firsts.arrays.first_edge(solution.size), remainders.empty)
   firsts.cells = System.new(variant_rules, seeds.size).solve(seeds)
   firsts
 }
@@ -44,6 +41,6 @@ fn FirstRecords.variant(self, cell: Cell, array: u32) -> Cell {
   u32(@own_count + @arrays.first_edge(cell) + position)
 }
 
-pub fn FirstRecords.addresses(self, cell: Cell, array: TypeId) -> Remainders {
-  @cells[@variant(cell, u32(array))]
+pub fn FirstRecords.addresses(self, cell: Cell, array: u32) -> Remainders {
+  @cells[@variant(cell, array)]
 }

@@ -17,8 +17,12 @@ type Doors = u8
 // The eighth and any later ones share a bit, or the copies could grow exponentially.
 fn door(rank: Int) -> u64 { u64(1) << min(rank, 7) }
 
-// The same routines, with their copies. `is_repeated` has an answer for each of the graph's steps.
-pub data Unfolded { graph: Flow, is_repeated: List<Bool> }
+// The same routines, with their copies. The lists have an answer for each of the graph's steps.
+pub data Unfolded {
+  graph: Flow,
+  is_repeated: List<Bool>,
+  originals: List<u32>,  // This is the step that it's a copy of, or else itself.
+}
 
 // `cells` is the program's solution. The new graph has just the given accesses, in the same order.
 // The links from the root keep their numbers.
@@ -33,6 +37,7 @@ pub fn unfold(program: Flow, cells: [Remainders], accesses: [Access]) -> Unfolde
       routines: program.routines,
     },
     is_repeated: List.filled(program.steps.size, false),
+    originals: List.filled_by(program.steps.size, step => u32(step)),
     versions: Set.of(List.filled_by(program.routines.size, number => Version {
       routine: u32(number),
     })),
@@ -53,7 +58,11 @@ pub fn unfold(program: Flow, cells: [Remainders], accesses: [Access]) -> Unfolde
   )
 
   unfolding.gather(accesses)
-  Unfolded { graph: take unfolding.graph, is_repeated: take unfolding.is_repeated }
+  Unfolded {
+    graph: take unfolding.graph,
+    is_repeated: take unfolding.is_repeated,
+    originals: take unfolding.originals,
+  }
 }
 
 // The ways that a pointer can go from one node to another.
@@ -160,6 +169,7 @@ data Version { routine: u32, looped: Doors = 0 }
 type Unfolding {
   graph: Flow,
   is_repeated: List<Bool>,
+  originals: List<u32>,
   versions: Set<Version>,
   copies: Map<(Node, Doors), Node> = Map(),
 }
@@ -213,6 +223,7 @@ fn Unfolding.body(
           passage = :move(u32(@graph.steps.size))
           @graph.steps.push(program.steps[step])
           @is_repeated.push(is_repeated)
+          @originals.push(step)
         }
       }
       :argument(callee) => {

@@ -15,10 +15,10 @@ pub type Trail { pub readonly width: Int, start: Int, stretches: List<(Form, Lis
 
 pub fn Trail.new(seed: u32) -> Trail {
   var rng = random.new(seed)
-  stretches = List.filled_by(2 + rng.below(3), _ => (
-    Form.all[rng.below(3)],
-    List.filled_by(1 + rng.below(2), _ => random_move(edit rng)),
-  ))
+  stretches = List.filled_by(
+    2 + rng.below(3),
+    _ => (Form.all[rng.below(3)], List.filled_by(1 + rng.below(2), _ => random_move(edit rng))),
+  )
 
   width = [4, 4, 8, 16][rng.below(4)]
   Trail { width, start: rng.below(width), stretches }
@@ -55,28 +55,52 @@ fn Trail.aligns(self, moves: [Move]) -> Bool {
   address % @width == 0
 }
 
+pub fn Trail.has_loop(self) -> Bool { @moves().any(move => move is :walk(_)) }
 pub fn Trail.is_safe(self) -> Bool { @aligns(@moves()) }
 
 // The steps of each array whose first record aligns the access, with the last step first. Any steps
-// in a row lead from one array's first record to another of its records.
-pub fn Trail.steps_at_fault(self) -> List<Text> {
-  moves = @moves()
-  var is_at_fault = List.filled(moves.size, false)
+// in a row lead from one array's first record to another of its records. Equal steps count as one.
+pub fn Trail.steps_at_fault(self, is_written_out: Bool) -> List<Text> {
+  kept =
+    @stretches.filter(stretch => is_written_out or not @cancels_in_helper(stretch.0, stretch.1))
+  moves = Trail { ..self, stretches: kept }.moves()
+  var at_fault = Set<Text>()
   for first in 0..moves.size {
     for last in first..moves.size {
       if moves[last] is :field(_) { break }
       if @aligns(moves[..first] + moves[last + 1..]) {
-        for n in first..=last { is_at_fault[n] = true }
+        at_fault.extend(moves[first..last + 1].map(move => move.label()))
       }
     }
   }
 
-  var steps = List<Text>()
-  for n, move in reverse moves {
-    if is_at_fault[n] { steps.push(if move is :index(k) | :walk(k) { "{k}x5" } else { "*x5" }) }
+  // A helper's step is also left out of all of its calls at once.
+  for stretch in @stretches {
+    if is_written_out or stretch.0 is not :in_helper { continue }
+    for n, move in stretch.1 {
+      var without = copy self
+      for edit other in without.stretches {
+        if other == stretch { _ = other.1.remove(n) }
+      }
+
+      if move is not :field(_) and without.is_safe() { at_fault.add(move.label()) }
+    }
   }
 
-  steps
+  moves.reversed().map(move => move.label()).filter(label => at_fault.has(label))
+}
+
+// Offsets that cancel each other at the end of a helper don't end an array either.
+fn Trail.cancels_in_helper(self, form: Form, moves: [Move]) -> Bool {
+  form is :in_helper and moves is [:field(first), :field(second)] and (first + second) % @width == 0
+}
+
+fn Move.label(self) -> Text {
+  match self {
+    :field(n) => "f{n}"
+    :index(n) | :walk(n) => "{n}x5"
+    :any_index => "*x5"
+  }
 }
 
 // Whether the access is aligned if all of the arrays stay on their first records.
@@ -87,7 +111,10 @@ pub fn Trail.aligns_on_all_firsts(self) -> Bool {
 // The field at offset n is named fn.
 pub fn Trail.source(self, is_written_out: Bool) -> Text {
   var out = "record R \{ bytes: [u8; 5] }\n", body = "", helpers = Map<Text, Int>()
-  for n in 1..=4 { out.add("packed record F{n} \{ before: [u8; {n}], f{n}: u8 }\n") }
+  for n in 1..=4 {
+    out.add("packed record F{n} \{ before: [u8; {n}], f{n}: u8 }\n")
+  }
+
   for n, (form, moves) in @stretches {
     lines = moves.map(move => move.source()).join("")
     match if is_written_out { Form.in_line } else { form } {

@@ -90,6 +90,7 @@ pub type Ways {
   // whether a way faults. Where it drifts, it could be anything.
   pub readonly totals: List<Remainders> = [],
   pub readonly is_total_drifting: List<Bool> = [],
+  pub readonly is_summary: List<Bool>,      // If so, a rule's right operand comes before its left.
   pub readonly arrivals: List<List<Cell>>,  // These are the cases of each access's address.
   pub readonly step_count: Int,
 }
@@ -140,6 +141,10 @@ pub fn Ways.new(
       case => case > step_count
         and total.is_drifting(search.goals[search.cases[case].goal].cell, width),
     ),
+    is_summary: List.filled_by(
+      search.cases.size,
+      case => case > step_count and rules.is_summary(search.goals[search.cases[case].goal].cell),
+    ),
     arrivals: goals.map(goal => search.cases_of(goal)),
     step_count,
   }
@@ -152,6 +157,10 @@ pub fn Ways.new(
   ways.totals = ways.system.solve(seeds)
   ways
 }
+
+// The totals of each case's own ways. A way that only joins a loop may be a case by itself, and has
+// then not drifted yet.
+pub fn Ways.own_totals(self) -> List<Remainders> { @system.solve(@seeds(@totals[..@step_count])) }
 
 // What to solve the system from, given the distances by which each step can move a pointer.
 fn Ways.seeds(self, distances: [Remainders]) -> List<Remainders> {

@@ -80,6 +80,24 @@ awk 'BEGIN {
 }' > in
 expect_summary 1 '30,001 accesses: 0 safe, 30,001 misaligned, 0 uncertain'
 
+# 100,000 blocks follow each other, and all hold the same type of record. A high limit mustn't make
+# each of their steps one to try.
+awk 'BEGIN {
+  print "packed record Item { id: u8, value: u32 }"
+  print "packed record Block { count: u8, items: [Item] }"
+  print "entry start(b: *Block at 2 mod 4) {"
+  for (i = 0; i < 100000; i++) print "b = &b.items[3] as *Block  read b.items[1].value"
+  print "}"
+}' > in
+for limit in 5 1000; do
+  timeout 50 "$PROGRAM" --causes $limit in > out || [ $? = 1 ]
+  counts="$(grep -c 'cause' out) $(grep -c 'cause: the stride of Item is 5 bytes (line 1)' out)"
+  if [ "$counts" != '100000 100000' ]; then
+    echo "expected just the stride for each block, but counted: $counts"
+    exit 1
+  fi
+done
+
 # There are 2^40,000 ways through this entry, and 2^2,000 through a chain of helpers. They have
 # every mix of offsets and strides.
 awk 'function branches(i) {

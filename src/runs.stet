@@ -1,0 +1,211 @@
+// Finds the arrays whose first record would align an access, while the other arrays of the same
+// type keep their indexes.
+//
+// Any record can be an array's first, as `&pool[3]` is for the helper that gets it. So an array is
+// a run of steps over one type, with nothing else between them that's off the grid. Each way can
+// have its own run, and there are too many to try in turn. So a case keeps every address that some
+// run would give it, and where ways meet, only those that all of them can have.
+import graph
+import ./remainders { Remainders, Width }
+import ./solver { Cell, Rule }
+import ./ways { Ways }
+
+// How far a stretch of a way can be made to move a pointer, by leaving out one run. A run may be
+// empty. Unlike elsewhere, a set is a choice of exact distances, and is empty if there's none. They
+// are scaled so that the access's width is 16, which gives each distance just one bit.
+data Choices {
+  outside: Remainders,   // The stretch is apart from the run, and takes all of its steps.
+  inside: Remainders,    // It's all within the run.
+  leaving: Remainders,   // It begins within the run.
+  entering: Remainders,  // It ends within the run.
+  around: Remainders,    // The run is anywhere within it.
+}
+
+fn Choices.all_of(outside: Remainders, others: Remainders) -> Choices {
+  Choices { outside, inside: others, leaving: others, entering: others, around: others }
+}
+
+const no_distance = remainders.exactly(0)
+const no_choice = Choices.all_of(remainders.empty, remainders.empty)
+
+// No way has got here yet, so none rules a choice out.
+const any_choice = Choices.all_of(remainders.all, remainders.all)
+
+// For a stretch that has no step to try. A run can go on through it if it stays on the grid.
+fn Choices.without_run(total: Remainders, width: Width) -> Choices {
+  distance = total.only(width) else return no_choice
+  exact = remainders.exactly(distance * (remainders.modulus / width))
+  Choices { ..Choices.all_of(exact, exact), inside: exact.intersection(no_distance) }
+}
+
+fn Choices.then(self, next: Choices) -> Choices {
+  Choices {
+    outside: @outside.plus(next.outside),
+    inside: @inside.plus(next.inside),
+    leaving: @inside.plus(next.leaving).union(@leaving.plus(next.outside)),
+    entering: @entering.plus(next.inside).union(@outside.plus(next.entering)),
+    around: @entering.plus(next.leaving)
+      .union(@around.plus(next.outside))
+      .union(@outside.plus(next.around)),
+  }
+}
+
+fn Choices.merged(
+  self,
+  other: Choices,
+  merge: fn(Remainders, Remainders) -> Remainders,
+) -> Choices {
+  Choices {
+    outside: merge(@outside, other.outside),
+    inside: merge(@inside, other.inside),
+    leaving: merge(@leaving, other.leaving),
+    entering: merge(@entering, other.entering),
+    around: merge(@around, other.around),
+  }
+}
+
+fn Choices.union(self, other: Choices) -> Choices { @merged(other, (a, b) => a.union(b)) }
+
+fn Choices.intersection(self, other: Choices) -> Choices {
+  @merged(other, (a, b) => a.intersection(b))
+}
+
+// A loop isn't taken apart, so a run has all of its rounds or it's no help.
+fn Choices.in_every_round(self) -> Choices { Choices.all_of(remainders.empty, @inside) }
+
+// The choices of a rule's target, given those of its operands.
+fn apply(split: Ways, rule: Rule, left: Choices, right: Choices) -> Choices {
+  is_drifting = split.is_total_drifting
+  var first = left, second = right
+  if is_drifting[rule.target] and is_drifting[rule.left] {
+    second = right.in_every_round()
+  } else if is_drifting[rule.target] and is_drifting[rule.right] {
+    first = left.in_every_round()
+  }
+
+  if split.is_summary[rule.target] { second.then(first) } else { first.then(second) }
+}
+
+// The choices for each edge of `keys`, which leads from a cell to a type or to a step.
+data Table { keys: graph.Graph, choices: List<Choices> }
+
+fn Table.get(self, cell: Cell, key: u32) -> Choices? {
+  @choices[@keys.first_edge(cell) + try @keys.successors(cell).find(key)]
+}
+
+// The steps' own cells get `seed`. The others begin with `start`, and then `update` gets each rule
+// and what its target has so far, until nothing changes.
+fn Table.solve(
+  split: Ways,
+  take keys: graph.Graph,
+  seed: fn(Int) -> Choices,
+  start: Choices,
+  update: fn(Table, Rule, u32, Choices) -> Choices,
+) -> Table {
+  var choices = List<Choices>()
+  for cell in 0..split.totals.size {
+    choices.grow_by(
+      keys.successors(cell).size,
+      if cell < split.step_count { seed(cell) } else { start },
+    )
+  }
+
+  rules = split.system.rules
+  var table = Table { keys, choices }, due = Deque<u32>(), is_due = List.filled(rules.size, true)
+  for number in 0..rules.size { due.push_back(u32(number)) }
+  while due.pop_front() is some(number) {
+    is_due[number] = false
+    rule = rules[number]
+    var has_changed = false
+    for rank, key in table.keys.successors(rule.target) {
+      position = table.keys.first_edge(rule.target) + rank
+      updated = update(table, rule, key, table.choices[position])
+      if replace(edit table.choices[position], updated) != updated { has_changed = true }
+    }
+
+    if not has_changed { continue }
+    for reader in split.system.rules_reading(rule.target) {
+      if not replace(edit is_due[reader], true) { due.push_back(reader) }
+    }
+  }
+
+  table
+}
+
+// For each access, given by its cases, returns the steps that are in a run that would align it. A
+// step's type has to have such a run on every way. `arrays` has each step's type, and the graphs
+// lead from a cell to the types and the steps to try there. One step may stand for those equal to
+// it.
+pub fn steps_at_fault(
+  split: Ways,
+  arrivals: [List<Cell>],
+  arrays: [u32?],
+  arrays_by_cell: graph.Graph,
+  steps_by_cell: graph.Graph,
+) -> List<List<u32>> {
+  unmarked = split.own_totals().map(total => Choices.without_run(total, split.width))
+
+  // These are the choices that every way has.
+  by_array = Table.solve(
+    split,
+    arrays_by_cell,
+    step => Choices.all_of(unmarked[step].outside, no_distance),
+    any_choice,
+    (table, rule, array, known) => {
+      left = table.get(rule.left, array) else unmarked[rule.left]
+      right = table.get(rule.right, array) else unmarked[rule.right]
+      if left == any_choice or right == any_choice { return known }
+      known.intersection(apply(split, rule, left, right))
+    },
+  )
+
+  suspects = arrivals.map(
+    cases => cases
+      .flat_map(case => copy steps_by_cell.successors(case))
+      .filter(step => cases.all(case => can_align(by_array.get(case, array_of(step, arrays)))))
+  )
+
+  if suspects.all(steps => steps.is_empty()) { return suspects }
+
+  // These are those of them that some way has by a run that includes the step.
+  by_step = Table.solve(
+    split,
+    steps_by_cell,
+    _ => Choices.all_of(remainders.empty, no_distance),
+    no_choice,
+    (table, rule, step, known) => {
+      array = array_of(step, arrays)
+      var found = known
+      if table.get(rule.left, step) is some(left) {
+        right = by_array.get(rule.right, array) else unmarked[rule.right]
+        found = found.union(apply(split, rule, left, right))
+      }
+
+      if table.get(rule.right, step) is some(right) {
+        left = by_array.get(rule.left, array) else unmarked[rule.left]
+        found = found.union(apply(split, rule, left, right))
+      }
+
+      found = found.intersection(by_array.get(rule.target, array) else no_choice)
+
+      // A run that's apart from a loop would only help if the loop never went round.
+      if split.is_total_drifting[rule.target] { found.around = found.entering.union(found.leaving) }
+      found
+    },
+  )
+
+  List.filled_by(
+    arrivals.size,
+    number => suspects[number].filter(
+      step => arrivals[number].any(case => can_align(by_step.get(case, step)))
+    ),
+  )
+}
+
+fn array_of(step: u32, arrays: [u32?]) -> u32 {
+  arrays[step] else panic("only steps over records are tried")
+}
+
+fn can_align(address: Choices?) -> Bool {
+  address is some(choices) and not choices.around.is_never_aligned(remainders.modulus)
+}
