@@ -121,7 +121,7 @@ pub fn Chain.source(self, width: Int, is_written_out: Bool) -> Text {
     routines.insert(0, "routine h{n}(p: *u8) -> *u8 \{ {@lines(body, is_written_out)} return p }\n")
   }
 
-  out + routines
+  out + routines + `routine same(p: *u8) -> *u8 { return p }`
 }
 
 fn Chain.lines(self, block: [Part], is_written_out: Bool) -> Text {
@@ -129,7 +129,10 @@ fn Chain.lines(self, block: [Part], is_written_out: Bool) -> Text {
     .map(part => match part {
       :field(n) => "p = &(p as *F{n}).f{n}"
       :bytes(count) => "p += {count}"
-      :call(n) => if is_written_out { @lines(@helpers[n], is_written_out) } else { "p = h{n}(p)" }
+      :call(n) if not is_written_out => "p = h{n}(p)"
+      // Two reads of a global count together in a loop, but a call's result is a different pointer.
+      :call(n) if @global_count > 0 => "{@lines(@helpers[n], is_written_out)}  p = same(p)"
+      :call(n) => @lines(@helpers[n], is_written_out)
       :store(n) => "write g{n} = p"
       :load(n) => "p = g{n}"
       :maybe(inner) => "if \{ {@lines(inner, is_written_out)} }"
