@@ -1,10 +1,7 @@
 # Notes
 
 ## Open questions
-- Should `--entry` leave out what other entries store? The ticket doesn't mention stores. For now it
-  doesn't, since an entry that reads what another stored could then pass and still fault, against
-  rules 1 and 12. The price is that rule 13 needs its last sentence: a global can give an entry
-  another's pointers, and an argument can't.
+There are none.
 
 ## Rules that must always hold
 1. An access that's labeled safe is aligned on every path that my assumptions allow.
@@ -47,7 +44,8 @@
 - `--entry` judges the times that an access runs during a call to that entry from outside. An entry
   that it calls is judged by what it's passed, and another entry's call to it doesn't count.
 - Under an entry, a read of a field or a global can get what's stored under any entry. So a cause
-  and its path can lie in code that the entry never calls.
+  and its path can lie in code that the entry never calls. An entry doesn't answer for what its own
+  stores do to the others.
 - An access that gets its pointers only under other entries is left out, and isn't counted. That
   includes one that the entry passes nothing but the result of a call that never returns.
 - The description's own errors come before `no entry is named NAME` and `NAME leads to no access`.

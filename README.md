@@ -138,6 +138,16 @@ That has one problem:
 - Memory that a cast shows as another type isn't followed. If `b.data` is a `*u8`, then
   `write *(&b.data as **u32) = p` doesn't count for it, and an access through `b.data` can be
   labeled safe whatever `p` is.
+- A store that names no field or global misses any whose address is never taken. So
+  `write (&d.first)[1] = p` doesn't count for `d.second`, and a store through an entry's parameter
+  doesn't count for such a global. An access that faults on that pointer can be labeled safe.
+- A `write` with no `=` is taken for a null, even at an `at stored` place. If it really stores a
+  pointer, an access that faults on it can be labeled safe.
+- On a global that holds pointers, `at` says where they point, and the global is taken to be
+  aligned. So a read of a misplaced table can be labeled safe. To place the table itself, put it in
+  a record.
+- `[*]` on a last field of one element is only refused where it follows the field's name. Through a
+  pointer to that whole array, it's judged as the one element.
 - Only the eight steps over records that are nearest to an access are tried at their first record,
   or more with a higher `--causes`. If the stride at fault is further back, other causes can be
   named in its place. The label isn't affected.
@@ -153,8 +163,9 @@ a pointer can go. The analysis keeps every remainder modulo 16 that each pointer
 follows the graph until nothing changes.
 
 The proofs are about that graph, and building it is only tested. It trusts each `at`, and leaves out
-the stores that aren't followed: one through a cast, and one such as `write *out = p` into a field
-or a global whose address you never take with `&`. After such a store, a safe access can fault.
+the stores that aren't followed: one through a cast, a `write` with no `=`, and one such as
+`write *out = p` into a field or a global whose address you never take with `&`. After such a store,
+a safe access can fault.
 
 These are proved:
 
