@@ -107,10 +107,10 @@ There are none.
   nearest step that's in such a run, or equal to one.
 - Last, a step that a loop or a helper takes several times is tried as if its index were 0. That's
   only for the eight nearest, counting equal steps apart, whatever `--causes` is.
-- That simpler rule is also used for a pointer that steps over records and goes round a loop whose
-  fields and byte steps cancel each other. If another way faults too, those can be named beside the
-  stride, or in its place, until that way is mended. At the end of a helper, such a loop's steps are
-  named if they align the pointer and then misalign it again.
+- The simpler rule for several arrays is also used for a pointer that steps over records and goes
+  round a loop whose fields and byte steps cancel each other. If another way faults too, those can
+  be named beside the stride, or in its place, until that way is mended. At the end of a helper,
+  such a loop's steps are named if they align the pointer and then misalign it again.
 - A field or a byte step in a helper is a stride only for a call whose pointer a loop or a recursion
   brings through it again. Two calls in a row are two offsets. If a helper can return any of more
   than eight parameters, the eighth and those after it count as one for this. A loop through a store
