@@ -793,6 +793,20 @@ test "a stride is blamed alone in a helper that loops or recurses, if its first 
   expect blamed_after(3, `p = walk(p) as *R7 + 3 as *u8`, 32, loops) == "2x5"
 }
 
+test "a stride that's already the only cause isn't replaced by other arrays' strides" {
+  both = `
+    record Byte { a: u8 }
+    routine both(p: *u8) -> *u8 { return p as *Byte + 3 as *R5 + 3 as *u8 }
+    `
+  body = `if { p = both(p) } p = p as *R5 - 1 as *u8  p = both(p)`
+  expect blamed_after(2, body, 16, both) == "3x5"
+}
+
+test "steps that cancel each other stay unnamed if their type's stride is the only cause" {
+  body = `p = p as *Byte + 3 as *u8  p = p as *Byte + 1 as *u8  p = p as *Byte + 2 as *u8`
+  expect blamed_after(0, body.replace("  ", "\n"), 32, `record Byte { a: u8 }`) == "2x1"
+}
+
 test "a low limit doesn't change which arrays are tried at their first record" {
   helpers_over_records = `
     routine inner(p: *u8) -> *u8 { return p as *R5 + 3 as *u8 + 2 }

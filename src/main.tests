@@ -1404,3 +1404,186 @@ test "so is the rest of an array that's passed to a helper" with scenarios {
       """,
   )
 }
+
+test "--layout shows plain, capped and over-aligned records, and an open array" with scenarios {
+  source = `
+    pointer_size 8
+    record Plain { a: u8, b: u32, c: u16 }
+    packed(2) record Half { a: u8, b: u64, next: *Half at stored }
+    packed record Frame align 0x10 { kind: u8, halves: [Half; 2], rest: [u32] }
+    `
+  report = """
+    Plain: 12 bytes, aligned to 4
+         0  a: u8
+         4  b: u32
+         8  c: u16
+    Half: 18 bytes, aligned to 2
+         0  a: u8
+         2  b: u64
+        10  next: *Half
+    Frame: 48 bytes, aligned to 16
+         0  kind: u8
+         1  halves: [Half; 2]
+        37  rest: [u32]
+
+    """
+  expect_result(source, "--layout", CommandResult { stdout: report })
+}
+
+test "each kind of assumption has its own wording" with scenarios {
+  expect_problems(
+    `
+      global words: [u16; 9]
+      entry e(p: *u64 at 3 mod 8, q: *u128 at 0 mod 8, r: *u16) {
+        read *p
+        write *q
+        read *r
+        read *(&words as *u32)
+      }
+      `,
+    """
+      a.align:3: misaligned: read *p (8 bytes at 3 mod 8)
+        cause: p is assumed to be at 3 mod 8 (line 2)
+        instead: read u8 at +0, u32 at +1, u16 at +5, u8 at +7
+      a.align:4: uncertain: write *q (16 bytes at 0 or 8 mod 16)
+        cause: q is assumed to be at 0 mod 8 (line 2)
+        instead: write u64 at +0, u64 at +8
+      a.align:5: uncertain: read *r (2 bytes at any address)
+        cause: nothing is assumed about r (line 2)
+        instead: read u8 at +0, u8 at +1
+      a.align:6: uncertain: read *(&words as *u32) (4 bytes at 0 or 2 mod 4)
+        cause: words is a [u16; 9], which is only aligned to 2 (line 1)
+        instead: read u16 at +0, u16 at +2
+      4 accesses: 0 safe, 1 misaligned, 3 uncertain
+      """,
+  )
+}
+
+test "a recursion and a loop's break each have their own path" with scenarios {
+  expect_problems(
+    `
+      packed record Tag { kind: u8, length: u8, body: [u8] }
+      routine walk(t: *Tag) {
+        read *(t as *u32)
+        if { walk(&t.body[0] as *Tag) }
+      }
+      entry e(t: *Tag at 0 mod 4, p: *u16 at 0 mod 4) {
+        walk(t)
+        loop {
+          read *(p as *u32)
+          if { p += 1  break } else if { p += 2  continue }
+        }
+        write *(p as *u32)
+      }
+      `,
+    """
+      a.align:3: uncertain: read *(t as *u32) (4 bytes at 0 or 2 mod 4)
+        cause: field Tag.body is at offset 2 (line 1)
+          path: from line 4, passed to walk on line 4
+        instead: read u16 at +0, u16 at +2
+      a.align:9: safe: read *(p as *u32) (4 bytes at 0 mod 4)
+      a.align:12: uncertain: write *(p as *u32) (4 bytes at 0 or 2 mod 4)
+        cause: the stride of u16 is 2 bytes
+          path: from line 10
+        instead: write u16 at +0, u16 at +2
+      3 accesses: 1 safe, 0 misaligned, 2 uncertain
+      """,
+  )
+}
+
+test "either of two nested arrays can be at fault, or both" with scenarios {
+  expect_problems(
+    `
+      packed record Item { id: u8, value: u32 }
+      packed record Outer { head: [u8; 3], items: [Item; 8] }
+      entry e(o: *Outer at 1 mod 4) {
+        read o[1].items[0].value
+        read o[1].items[1].value
+        read o[2].items[3].value
+        read o[1].items[3].value
+      }
+      `,
+    """
+      a.align:4: safe: read o[1].items[0].value (4 bytes at 0 mod 4)
+      a.align:5: misaligned: read o[1].items[1].value (4 bytes at 1 mod 4)
+        cause: the stride of Item is 5 bytes (line 1)
+        instead: read u8 at +0, u16 at +1, u8 at +3
+      a.align:6: misaligned: read o[2].items[3].value (4 bytes at 2 mod 4)
+        cause: the stride of Outer is 43 bytes, times 2 (line 2)
+        instead: read u16 at +0, u16 at +2
+      a.align:7: misaligned: read o[1].items[3].value (4 bytes at 3 mod 4)
+        cause: the stride of Item is 5 bytes, times 3 (line 1)
+        cause: the stride of Outer is 43 bytes (line 2)
+        instead: read u8 at +0, u16 at +1, u8 at +3
+      4 accesses: 1 safe, 3 misaligned, 0 uncertain
+      """,
+  )
+}
+
+test "a helper's stride is named with its path, and beside an offset that another call needs"
+    with scenarios {
+  expect_problems(
+    `
+      packed record Item { id: u8, value: u32 }
+      global pool: [Item; 16] at 0 mod 4
+      routine skip(p: *Item) -> *Item { return p + 3 }
+      routine get(p: *Item) { read p[1].value }
+      entry e() {
+        read skip(skip(&pool[0])).value
+        get(&pool[3])
+        get(&pool[0])
+      }
+      `,
+    """
+      a.align:4: misaligned: read p[1].value (4 bytes at 1 or 2 mod 4)
+        cause: field Item.value is at offset 1 (line 1)
+        cause: the stride of Item is 5 bytes (line 1)
+        instead: read u8 at +0, u8 at +1, u8 at +2, u8 at +3
+      a.align:6: misaligned: read skip(skip(&pool[0])).value (4 bytes at 3 mod 4)
+        cause: the stride of Item is 5 bytes, times 3 (line 1)
+          path: from line 3, returned by skip on line 6
+        instead: read u8 at +0, u16 at +1, u8 at +3
+      2 accesses: 0 safe, 2 misaligned, 0 uncertain
+      """,
+  )
+}
+
+test "under an entry, a cursor is traced to the step that another entry stores" with scenarios {
+  expect_problems(
+    `
+      global cursor: *u8 at stored
+      routine advance(p: *u8) { write cursor = p + 6 }
+      entry open(p: *u8 at 0 mod 4) { write cursor = p }
+      entry skip() { advance(cursor) }
+      entry parse() { read *(cursor + 1 + 3 as *u32) }
+      `,
+    """
+      a.align:5: safe: read cursor (4 bytes at 0 mod 4)
+      a.align:5: uncertain: read *(cursor + 1 + 3 as *u32) (4 bytes at 0 or 2 mod 4)
+        cause: a step of 6 bytes
+          path: from line 2, stored in cursor on line 2
+        instead: read u16 at +0, u16 at +2
+      2 accesses: 1 safe, 0 misaligned, 1 uncertain
+      """,
+    "--entry parse",
+  )
+}
+
+test "an empty place's error is at the parenthesis that its expression starts with" with scenarios {
+  expect_refusal(
+    `
+      record Buffer { data: *u8 at stored }
+      entry e(p: *u8 at 0 mod 4) { read *(p as *Buffer).data }
+      `,
+    "2:36: error: no pointer is ever stored in Buffer.data",
+  )
+}
+
+test "a second --causes is refused" with scenarios {
+  source = `entry e(p: *u32 at 0 mod 4) { read *p }`
+  expect_result(
+    source,
+    "--causes 1 --causes 2",
+    refusal("aligntrace: --causes was given twice (see --help)"),
+  )
+}
