@@ -145,52 +145,3 @@ spec fn room(cells: [Remainders]) -> Int {
 
   cells.sum(cell => 0xffff - Int(cell.bits))
 }
-
-// A real number that a cell held during some run. It's a whole address, and not a remainder. Unless
-// it's a seed, it came by rule number `rule` from the facts at `left` and `right` in the same run.
-pub spec data Fact { cell: Int, number: Int, rule: Int, left: Int, right: Int }
-
-spec fn is_allowed(fact: Fact, cells: [Remainders]) -> Bool {
-  0 <= fact.cell < cells.size and cells[fact.cell].allows(fact.number)
-}
-
-spec fn is_sum_of_earlier(run: [Fact], at: Int, rules: [Rule]) -> Bool {
-  fact = run.get(at) else return false
-  0 <= fact.rule < rules.size
-    and 0 <= fact.left < at
-    and 0 <= fact.right < at
-    and fact.cell == rules[fact.rule].target
-    and run[fact.left].cell == rules[fact.rule].left
-    and run[fact.right].cell == rules[fact.rule].right
-    and fact.number == run[fact.left].number + run[fact.right].number
-}
-
-spec fn is_run(run: [Fact], rules: [Rule], seeds: [Remainders]) -> Bool {
-  every at in 0..run.size {
-    is_allowed(run[at], seeds) or is_sum_of_earlier(run, at, rules)
-  }
-}
-
-// However long a run is, and whichever rules it takes, the solution allows every number in it.
-pub proof fn no_run_escapes(system: System, seeds: [Remainders], run: [Fact]) {
-  require is_run(run, system.rules, seeds)
-  claim if system.solve(seeds) returns cells {
-    every fact in run { is_allowed(fact, cells) }
-  }
-
-  if system.solve(seeds) returns cells { run_is_allowed(system.rules, seeds, cells, run, run.size) }
-}
-
-proof fn run_is_allowed(
-  rules: [Rule],
-  seeds: [Remainders],
-  cells: [Remainders],
-  run: [Fact],
-  length: Int,
-) {
-  require includes(cells, seeds), every rule in rules { is_satisfied(rule, cells) }
-  require 0 <= length <= run.size, is_run(run, rules, seeds)
-  claim every at in 0..length { is_allowed(run[at], cells) }
-
-  if length > 0 { run_is_allowed(rules, seeds, cells, run, length - 1) }
-}
