@@ -7,6 +7,7 @@ part proofs/equations
 
 import graph
 import ./flow { Entry, Flow, Link, Node }
+import ./graphs
 import ./paths { Path, Visit }
 import ./remainders { Remainders }
 import ./solver { Cell, Rule, System }
@@ -119,10 +120,10 @@ pub fn Equations.new(program: Flow) -> Equations {
     link_numbers.grow_to(rules.size, u32(number))
   }
 
-  makers = graph.Graph.from_edges(
+  makers = graphs.of_edges(
     max(first_step_cell, rules.size),
     List.filled_by(rules.size, number => (Int(rules[number].target), number)),
-  ) else panic("rules name only cells that exist, and there are fewer than 2^29 of them")
+  )
   var zero_cells = List.filled(first_step_cell, false)
   zero_cells[zero] = true
   for routine in program.routines {

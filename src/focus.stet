@@ -2,8 +2,8 @@
 //
 // That's only where another entry's pointers can get to. Everywhere else the ways are the same as
 // with no entry named, and so are the causes, their order and their paths.
-import graph
 import ./flow { Entry, Flow, Node }
+import ./graphs
 
 pub type Focus {
   shared_nodes: List<Bool>,  // For each node, whether links lead to it from another entry.
@@ -16,8 +16,7 @@ pub fn Focus.new(entry: Entry, program: Flow) -> Focus {
     if not entry.has_link(number) { edges.push((link.from, link.to)) }
   }
 
-  leads = graph.Graph.from_edges(program.node_count, edges)
-    else panic("links join nodes that exist, and there are fewer than 2^29 of them")
+  leads = graphs.of_edges(program.node_count, edges)
   shared_nodes = leads.reached([flow.root])  // allow(slow-guard): there is just one start to check
   shared_links = List.filled_by(
     program.links.size,

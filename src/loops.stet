@@ -1,8 +1,8 @@
 // Finds where a loop or a recursion gives a pointer several remainders. Those belong to one way,
 // and aren't taken apart.
-import graph
 import ./equations { Equations }
 import ./flow { Flow, LoopNumber, Node }
+import ./graphs
 import ./remainders { Remainders }
 import ./solver { Cell, Rule, System }
 
@@ -21,9 +21,7 @@ pub fn Rounds.new(rules: Equations, solution: [Remainders]) -> Rounds {
     edges.push((rule.right, rule.target))
   }
 
-  dependencies = graph.Graph.from_edges(solution.size, edges)
-    else panic("rules name only cells that exist, and there are fewer than 2^29 of them")
-  labels = dependencies.strongly_connected_components().labels
+  labels = graphs.component_labels(solution.size, edges)
   var cyclic = List<Rule>(), starts = Map<u32, Cell>()
   for rule in live {
     label = labels[rule.target]

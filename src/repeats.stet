@@ -4,9 +4,9 @@
 // doors that some call's loops use, and each step of a copy has one answer.
 part store_loops
 
-import graph
 import ./equations
 import ./flow { Access, Flow, Link, Node }
+import ./graphs
 import ./remainders { Remainders }
 
 // A set of the ways that a caller's loop can go through a routine, with a bit for each. There's one
@@ -105,8 +105,8 @@ fn Cycles.new(program: Flow, cells: [Remainders]) -> Cycles {
 
   // A recursion repeats a step either on its way down or on its way up. A cycle that had both kinds
   // of edge could enter a helper by one call, and leave it by another.
-  going_down = graph_of(count, edges.inside + edges.downward).strongly_connected_components().labels
-  going_up = graph_of(count, edges.inside + edges.upward).strongly_connected_components().labels
+  going_down = graphs.component_labels(count, edges.inside + edges.downward)
+  going_up = graphs.component_labels(count, edges.inside + edges.upward)
   is_on_cycle = program.links.map(
     link => going_down[link.from] == going_down[link.to] or going_up[link.from] == going_up[link.to]
   )
@@ -131,14 +131,9 @@ fn Cycles.new(program: Flow, cells: [Remainders]) -> Cycles {
   }
 }
 
-fn graph_of(node_count: Size, edges: [(Int, Int)]) -> graph.Graph {
-  graph.Graph.from_edges(node_count, edges)
-    else panic("links join nodes that exist, and there are fewer than 2^29 of them")
-}
-
 // Gives each node the doors of all those that the edges lead it to.
 fn gather_doors(edges: [(Int, Int)], doors: [u64]) -> List<Doors> {
-  leads = graph_of(doors.size, edges)
+  leads = graphs.of_edges(doors.size, edges)
   leads.gather_bits(leads.strongly_connected_components(), doors).map(set => u8(set))
 }
 

@@ -1,6 +1,7 @@
 // Repeats a system of rules about remainders until nothing changes. It knows nothing of routines
 // or records: a cell stands for some number, and a rule says that it can be the sum of two others.
 import graph
+import ./graphs
 import ./remainders { Remainders }
 
 pub type Cell = u32
@@ -22,8 +23,7 @@ pub fn System.new(take rules: List<Rule>, cell_count: Size) -> System {
     reads.push((rule.right, number))
   }
 
-  readers = graph.Graph.from_edges(max(cell_count, rules.size), reads)
-    else panic("rules name only cells that exist, and there are fewer than 2^29 of them")
+  readers = graphs.of_edges(max(cell_count, rules.size), reads)
   System { rules, readers }
 }
 

@@ -24,7 +24,7 @@ fn StoreLoops.new(program: Flow, cells: [Remainders], edges: Edges) -> StoreLoop
   }
 
   for (contents, to) in edges.loads { both.push((count + contents, to)) }
-  labels = graph_of(2 * count, both).strongly_connected_components().labels
+  labels = graphs.component_labels(2 * count, both)
   var loops = StoreLoops { rising: copy labels[..count], falling: copy labels[count..] }
 
   // The other components are loops and recursions of the ordinary kind.
