@@ -219,7 +219,7 @@ fn check_loads(graph: Flow, cells: [Remainders]) {
   for link in graph.links {
     :load(number, contents) = link.passage else continue
     holder = graph.holders[number]
-    if holder.is_only_stored
+    if holder.points_at is :stored
         and cells[equations.address_cell(contents)].is_empty()
         and not cells[equations.address_cell(link.from)].is_empty() {
       fail Mistake { at: link.at, message: "no pointer is ever stored in {holder.text()}" }

@@ -2,7 +2,7 @@
 // says that it means, which machine.tests then runs.
 import random
 import ./machine { Expression, Operation, Statement }
-import ./shapes { Assumed, Shape, Shapes }
+import ./shapes { At, Shape, Shapes }
 
 pub data Access { line: Int, direction: Text, text: Text, width: Int }
 
@@ -25,7 +25,7 @@ pub data StandIn { line: Int, array: Text }
 pub data Load { access: Int, name: Text }
 
 // A field or a global that holds pointers.
-data Holder { name: Text, points_at: Assumed?, is_only_stored: Bool }
+data Holder { name: Text, points_at: At }
 
 // Global number n is named gn, routine number n is named rn, and variable number n is named vn.
 data Global { shape: Shape, addresses: List<Int>, holder: Holder? }
@@ -99,28 +99,34 @@ fn Drawing.target(edit self) -> Shape {
   @shapes.draw(edit @rng, may_be_open: true)
 }
 
-fn addresses_at(assumed: Assumed?) -> List<Int> {
-  stated = assumed else Assumed { remainder: 0, modulus: 1 }
-  List.filled_by(16, n => stated.remainder + n * stated.modulus)
+// The addresses that are possible before any store.
+fn addresses_at(at: At) -> List<Int> {
+  match at {
+    :anywhere => List.filled_by(16, n => n)
+    :assumed(remainder, modulus) => List.filled_by(16, n => remainder + n * modulus)
+    :stored => []
+  }
 }
 
 fn Drawing.add_global(edit self, shape: Shape) {
   name = "g{@globals.size}"
-  is_only_stored = shape.holds_pointers() and @one_in(2)
-  assumed = if is_only_stored or @one_in(6) { none } else { shapes.draw_assumption(edit @rng) }
-  @lines.push("global {name}: {shape.source()}{shapes.assumption_source(assumed, is_only_stored)}")
-  natural = addresses_at(Assumed { remainder: 0, modulus: @shapes.alignment_of(shape) })
+  at: At = if shape.holds_pointers() and @one_in(2) {
+    :stored
+  } else if @one_in(6) {
+    :anywhere
+  } else {
+    shapes.draw_assumption(edit @rng)
+  }
+
+  @lines.push("global {name}: {shape.source()}{at.source()}")
+  natural = addresses_at(:assumed(0, @shapes.alignment_of(shape)))
   @globals.push(
     if shape.holds_pointers() {
-      Global {
-        shape,
-        addresses: natural,
-        holder: Holder { name, points_at: assumed, is_only_stored },
-      }
+      Global { shape, addresses: natural, holder: Holder { name, points_at: at } }
     } else {
       Global {
         shape,
-        addresses: if assumed is none { natural } else { addresses_at(assumed) },
+        addresses: if at is :anywhere { natural } else { addresses_at(at) },
         holder: none,
       }
     }
@@ -128,8 +134,8 @@ fn Drawing.add_global(edit self, shape: Shape) {
 }
 
 fn Drawing.add_filling_entry(edit self) -> List<Statement> {
-  start = Assumed { remainder: 4 * @rng.below(4), modulus: 16 }
-  @lines.push("entry fill(v0: *u8{shapes.assumption_source(start)}) \{")
+  start = At.assumed(4 * @rng.below(4), 16)
+  @lines.push("entry fill(v0: *u8{start.source()}) \{")
   argument = Expression { start: :one_of(addresses_at(start)) }
   @outside_calls["fill"] = Expression { start: :call(routine_count, [argument]) }
 
@@ -146,7 +152,7 @@ fn Drawing.add_filling_entry(edit self) -> List<Statement> {
 
   var body = List<Statement>()
   for edit place in places {
-    if place.holder?.is_only_stored != true { continue }
+    if place.holder?.points_at != :stored { continue }
     while place.shape is :array(_, _) { @go_inside(edit place) }
     var pointer = copy given
     cast(edit pointer, place.pointer_target())
@@ -163,8 +169,8 @@ fn Drawing.add_routine(edit self, number: Int) -> List<Statement> {
   is_entry = number == routine_count - 1 or @one_in(3)
   var parameters = List<Text>(), arguments = List<Expression>()
   for n, target in signature.parameters {
-    assumed = if is_entry { shapes.draw_assumption(edit @rng) } else { none }
-    parameters.push("v{n}: *{target.source()}{shapes.assumption_source(assumed)}")
+    assumed: At = if is_entry { shapes.draw_assumption(edit @rng) } else { :anywhere }
+    parameters.push("v{n}: *{target.source()}{assumed.source()}")
     arguments.push(Expression { start: :one_of(addresses_at(assumed)) })
   }
 
@@ -407,9 +413,8 @@ fn Drawing.pointer_to(edit self, target: Shape) -> Value {
 fn Drawing.make_pointer(edit self, edit value: Value) {
   if not value.is_place { return }
   :pointer(target) = copy value.shape else return @take_address(edit value)
-  var assumed = addresses_at(value.holder?.points_at)
-  if value.holder is some(holder) and holder.is_only_stored {
-    assumed.clear()
+  assumed = addresses_at(value.holder?.points_at else :anywhere)
+  if value.holder is some(holder) and holder.points_at is :stored {
     @stored_loads.push(Load { access: @accesses.size, name: holder.name })
   }
 
@@ -466,10 +471,10 @@ fn Drawing.go_inside(edit self, edit value: Value) {
 }
 
 fn Drawing.take_field(self, edit value: Value, record: Int, n: Int) {
-  shapes.Member { shape, offset, points_at, is_only_stored } = @shapes.records[record].members[n]
+  shapes.Member { shape, offset, points_at } = @shapes.records[record].members[n]
   value.wrap(:suffixed, "", ".f{n}")
   value.move([offset])
-  holder = Holder { name: "R{record}.f{n}", points_at, is_only_stored }
+  holder = Holder { name: "R{record}.f{n}", points_at }
   value = Value {
     ..value,
     shape,

@@ -71,13 +71,13 @@ fn Lowering.load(edit self, place: Value) -> Node {
   )
 
   holder = @graph.holders[number]
-  node = if holder.is_only_stored {
+  node = if holder.points_at is :stored {
     @graph.new_node()
   } else {
-    @graph.move(@origin, :assumed(holder.name, holder.points_at), place.at)
+    @graph.move(@origin, :assumed(holder.name, holder.points_at.assumption()), place.at)
   }
 
-  if @has_stores or holder.is_only_stored {
+  if @has_stores or holder.points_at is :stored {
     @graph.link(@origin, node, :load(number, holder.contents), place.start)
   }
 

@@ -1,7 +1,7 @@
 // The routines as a graph. A node is one value of one pointer, and a link says where it comes from.
 import ./layout { TypeId, Types }
 import ./remainders { Remainders, Width }
-import ./syntax { Assumption, Direction, Name }
+import ./syntax { Assumption, AtClause, Direction, Name }
 
 pub type Node = u32
 
@@ -123,13 +123,7 @@ pub data Entry { first_link: Size, end_link: Size }
 pub fn Entry.has_link(self, number: Int) -> Bool { @first_link <= number < @end_link }
 
 // A field or a global that holds pointers. Those that are stored there meet at `contents`.
-pub data Holder {
-  record: Str?,
-  name: Name,
-  points_at: Assumption?,
-  is_only_stored: Bool,
-  contents: Node,
-}
+pub data Holder { record: Str?, name: Name, points_at: AtClause, contents: Node }
 
 pub fn Holder.text(self) -> Text {
   if @record is some(record) { "{record}.{@name.text}" } else { @name.text }
@@ -162,17 +156,11 @@ pub fn Flow.link(edit self, from: Node, to: Node, passage: Passage, at: Size) {
 }
 
 // Returns its position in `holders`.
-pub fn Flow.add_holder(
-  edit self,
-  record: Str?,
-  name: Name,
-  points_at: Assumption?,
-  is_only_stored: Bool,
-) -> u32 {
+pub fn Flow.add_holder(edit self, record: Str?, name: Name, points_at: AtClause) -> u32 {
   from record, name
 
   contents = @new_node()
-  @holders.push(Holder { record, name, points_at, is_only_stored, contents })
+  @holders.push(Holder { record, name, points_at, contents })
   u32(@holders.size - 1)
 }
 

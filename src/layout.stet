@@ -2,7 +2,7 @@
 part proofs/layout
 
 import ./remainders { Width }
-import ./syntax { Assumption, Mistake, Name }
+import ./syntax { AtClause, Mistake, Name }
 
 const number_types: [(Str, Width)] = [
   ("u8", 1),
@@ -30,13 +30,7 @@ pub type Kind =
 
 pub data Extent { size: Int, alignment: Int } where alignment > 0
 
-pub data Field {
-  name: Name,
-  held: TypeId,
-  offset: Int,
-  points_at: Assumption?,
-  is_only_stored: Bool,
-}
+pub data Field { name: Name, held: TypeId, offset: Int, points_at: AtClause }
 
 // A record has no extent until it has been laid out.
 pub data Record { name: Name, extent: Extent? = none, fields: Map<Str, Field> = Map() }
@@ -104,8 +98,7 @@ spec fn Types.span(self, written: syntax.Record, fields: [Field], count: Int) ->
   natural = try @measure(field.held)
   alignment = min(natural.alignment, written.packing else natural.alignment)
   if field.name != declaration.name
-      or field.points_at != declaration.assumption
-      or field.is_only_stored != declaration.is_only_stored
+      or field.points_at != declaration.clause
       or not @denotes(field.held, declaration.declared)
       or not is_padded(field.offset, before.size, alignment) {
     return none
@@ -289,7 +282,7 @@ fn Types.lay_out(edit self, record: syntax.Record) -> Record {
       fail name.mistake("an open array has to be the last field")
     }
 
-    if field.assumption is not none and not field.declared.holds_pointers() {
+    if field.clause is :assumed(_) and not field.declared.holds_pointers() {
       fail name.mistake("only a field that holds pointers can have an assumption")
     }
 
@@ -304,13 +297,7 @@ fn Types.lay_out(edit self, record: syntax.Record) -> Record {
     offset = padded(end, alignment) else fail too_large(name.at)
     end = offset.checked_add(natural.size) else fail too_large(name.at)
     record_alignment = max(record_alignment, alignment)
-    fields[name.text] = Field {
-      name,
-      held,
-      offset,
-      points_at: field.assumption,
-      is_only_stored: field.is_only_stored,
-    }
+    fields[name.text] = Field { name, held, offset, points_at: field.clause }
 
     proof span_is_kept(before, self, record, earlier, fields.values(), position)
   }

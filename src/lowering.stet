@@ -4,8 +4,7 @@ part expressions
 import ./flow { Access, Flow, Link, LoopNumber, Node, Step }
 import ./layout { TypeId, Types }
 import ./syntax {
-  Assumption, Call, Declaration, Direction, Expression, Mistake, Name, Operation, Routine,
-  Statement,
+  Call, Declaration, Direction, Expression, Mistake, Name, Operation, Routine, Statement,
 }
 
 data Variable { node: Node, target: TypeId, set_in: LoopNumber = flow.no_loop }
@@ -75,7 +74,7 @@ fn Lowering.declare_fields(edit self) {
     for _, field in record.fields {
       if @types.kinds[@types.innermost(field.held)] is not :pointer(_) { continue }
       @field_holders[field.name.at] =
-        @graph.add_holder(record.name.text, field.name, field.points_at, field.is_only_stored)
+        @graph.add_holder(record.name.text, field.name, field.points_at)
     }
   }
 }
@@ -88,15 +87,11 @@ fn Lowering.declare_global(edit self, global: Declaration) {
   held = @types.resolve(global.declared, name.at)
   natural = Step.placed(name, held, @types.extent(held, name.at).alignment)
   @globals[name.text] = if global.declared.holds_pointers() {
-    Global {
-      held,
-      placement: natural,
-      holder: @graph.add_holder(none, name, global.assumption, global.is_only_stored),
-    }
-  } else if global.assumption is none {
-    Global { held, placement: natural, holder: none }
+    Global { held, placement: natural, holder: @graph.add_holder(none, name, global.clause) }
+  } else if global.clause is :assumed(assumption) {
+    Global { held, placement: :assumed(name, assumption), holder: none }
   } else {
-    Global { held, placement: :assumed(name, global.assumption), holder: none }
+    Global { held, placement: natural, holder: none }
   }
 }
 
@@ -143,12 +138,12 @@ fn Lowering.parameter(edit self, parameter: Declaration, is_entry: Bool) -> Vari
   name = parameter.name
   :pointer(target) = parameter.declared
     else fail name.mistake("a parameter has to be a pointer, so leave others out")
-  if not is_entry and parameter.assumption is not none {
+  if not is_entry and parameter.clause is :assumed(_) {
     fail name.mistake("only an entry takes assumptions, since a routine gets what its callers pass")
   }
 
   node = if is_entry {
-    @graph.move(flow.root, :assumed(name, parameter.assumption), name.at)
+    @graph.move(flow.root, :assumed(name, parameter.clause.assumption()), name.at)
   } else {
     @graph.new_node()
   }

@@ -80,11 +80,11 @@ fn declaration(edit input: Tokens, wanted: Str) -> Declaration {
   input = ahead
 
   if not input.eat_keyword("stored") {
-    return Declaration { name, declared, assumption: assumption(edit input) }
+    return Declaration { name, declared, clause: :assumed(assumption(edit input)) }
   }
 
   if not declared.holds_pointers() { fail misplaced_stored(name) }
-  Declaration { name, declared, is_only_stored: true }
+  Declaration { name, declared, clause: :stored }
 }
 
 fn misplaced_stored(name: Name) -> Mistake {
@@ -130,7 +130,7 @@ fn routine(edit input: Tokens, is_entry: Bool) -> Routine {
   input.demand("(")
   while not input.eat(")") {
     parameter = variable(edit input, "a parameter or ')'")
-    if parameter.is_only_stored { fail misplaced_stored(parameter.name) }
+    if parameter.clause is :stored { fail misplaced_stored(parameter.name) }
     parameters.push(parameter)
     if input.peek() != ')' { input.demand(",") }
   }

@@ -55,8 +55,8 @@ test "suffixes apply first, then prefixes, and then steps and casts" {
 test "an assumption follows a parameter, but a field may be named at" {
   parsed = parse(`record A { p: *u8 at: u8 } entry e(p: *A at 2 mod 4, q: *A) {}`)
   expect parsed.records[0].fields.size == 2
-  expect parsed.routines[0].parameters.map(parameter => parameter.assumption)
-    == [Assumption { remainder: 2, modulus: 4 }, none]
+  expect parsed.routines[0].parameters.map(parameter => parameter.clause)
+    == [:assumed(Assumption { remainder: 2, modulus: 4 }), :absent]
 }
 
 test "a mistake in a routine is placed and explained" {

@@ -7,11 +7,11 @@ pub type Shape =
   | array(Shape, count: Int?)
   | pointer(Shape)
 
-// `at 2 mod 4`
-pub data Assumed { remainder: Int, modulus: Int }
+// What follows a declaration's type: nothing, `at 2 mod 4` or `at stored`.
+pub type At = anywhere | assumed(remainder: Int, modulus: Int) | stored
 
 // Field number n is named fn, and record number n is named Rn.
-pub data Member { shape: Shape, offset: Int, points_at: Assumed?, is_only_stored: Bool }
+pub data Member { shape: Shape, offset: Int, points_at: At }
 pub data Laid { members: List<Member>, size: Int, alignment: Int }
 
 pub data Shapes { pointer_size: Int, records: List<Laid> = [], source: Text = "" }
@@ -49,19 +49,20 @@ fn Shapes.add_record(edit self, edit rng: random.Rng) {
   var fields = List<Text>()
   for n in 0..count {
     shape = @draw(edit rng, may_be_open: 0 < n == count - 1)
-    is_only_stored = shape.holds_pointers() and rng.below(3) == 0
-    points_at = if shape.holds_pointers() and not is_only_stored {
-      draw_assumption(edit rng)
+    points_at: At = if not shape.holds_pointers() {
+      :anywhere
+    } else if rng.below(3) == 0 {
+      :stored
     } else {
-      none
+      draw_assumption(edit rng)
     }
 
     alignment = min(@alignment_of(shape), packing)
     while laid.size % alignment != 0 { laid.size += 1 }
-    laid.members.push(Member { shape, offset: laid.size, points_at, is_only_stored })
+    laid.members.push(Member { shape, offset: laid.size, points_at })
     laid.size += @size_of(shape)
     laid.alignment = max(laid.alignment, alignment)
-    fields.push("f{n}: {shape.source()}{assumption_source(points_at, is_only_stored)}")
+    fields.push("f{n}: {shape.source()}{points_at.source()}")
   }
 
   while laid.size % laid.alignment != 0 { laid.size += 1 }
@@ -88,15 +89,18 @@ fn draw_number(edit rng: random.Rng) -> Shape {
 }
 
 // Most are strong, or nearly every access would be uncertain.
-pub fn draw_assumption(edit rng: random.Rng) -> Assumed? {
-  if rng.below(12) == 0 { return none }
+pub fn draw_assumption(edit rng: random.Rng) -> At {
+  if rng.below(12) == 0 { return :anywhere }
   modulus = if rng.below(5) == 0 { 1 << rng.below(7) } else { 16 }
-  Assumed { remainder: if rng.below(2) == 0 { 0 } else { rng.below(modulus) }, modulus }
+  :assumed(if rng.below(2) == 0 { 0 } else { rng.below(modulus) }, modulus)
 }
 
-pub fn assumption_source(assumed: Assumed?, is_only_stored: Bool = false) -> Text {
-  if is_only_stored { return " at stored" }
-  if assumed is some(stated) { " at {stated.remainder} mod {stated.modulus}" } else { "" }
+pub fn At.source(self) -> Text {
+  match self {
+    :anywhere => ""
+    :assumed(remainder, modulus) => " at {remainder} mod {modulus}"
+    :stored => " at stored"
+  }
 }
 
 pub fn Shapes.size_of(self, shape: Shape) -> Int {

@@ -19,13 +19,21 @@ pub type Type =
 // `at 2 mod 4`
 pub data Assumption { remainder: Int, modulus: PowerOfTwo }
 
-// `name: Type`, perhaps followed by an assumption or by `at stored`.
-pub data Declaration {
-  name: Name,
-  declared: Type,
-  assumption: Assumption? = none,
-  is_only_stored: Bool = false,
+// What a declaration says after its type.
+pub type AtClause =
+  | absent
+  | assumed(Assumption)
+  | stored  // `at stored`: it holds only the pointers that the description stores there.
+
+pub fn AtClause.assumption(self) -> Assumption? {
+  match self {
+    :assumed(assumption) => assumption
+    :absent | :stored => none
+  }
 }
+
+// `name: Type`, perhaps followed by `at`.
+pub data Declaration { name: Name, declared: Type, clause: AtClause = :absent }
 
 // Whether it's a pointer or an array of them. If so, an assumption says where they point.
 pub fn Type.holds_pointers(self) -> Bool {
