@@ -1,80 +1,90 @@
 // Lowers expressions, and the accesses that they make.
 part of lowering
 
-// A pointer's value, or else the place that it points to. `target` is the type that's there.
-data Value {
-  node: Node,
-  target: TypeId,
-  is_place: Bool = false,
+// A pointer to a `target`. `text` is the expression that gives it, and `at` is the name that the
+// expression's chain begins with.
+data Pointer { node: Node, target: TypeId, text: Str, at: Size }
+
+// Something in memory, which is where `address` points. The address has the place's own text.
+data Place {
+  address: Pointer,
+  start: Size,                   // This is where the text begins, which may be before its name.
   holder: HolderNumber? = none,  // This is the field or the global that the place names.
-  is_last_field: Bool = false,   // The place names the whole of a record's last field.
-  text: Str,
-  at: Size,         // This is the name that its chain begins with.
-  start: Size = 0,  // For a place, this is where `text` begins, which may be before `at`.
+  is_last_field: Bool = false,   // It names the whole of a record's last field.
 }
 
-fn Lowering.access(edit self, direction: Direction, place: Value) {
+// What an expression stands for.
+type Value = pointer(Pointer) | place(Place)
+
+fn Pointer.mistake(self, predicate: Str) -> Mistake {
+  Mistake { at: @at, message: "{syntax.on_one_line(@text)} {predicate}" }
+}
+
+fn Place.mistake(self, predicate: Str) -> Mistake { @address.mistake(predicate) }
+
+// The type that's there.
+fn Place.held(self) -> TypeId { @address.target }
+
+fn Lowering.access(edit self, direction: Direction, place: Place) {
   from place
 
   // An access is as wide as the type that's there.
   claim if succeeds {
     @graph.accesses.last() is some(added)
-      and added.address == place.node
+      and added.address == place.address.node
       and added.direction == direction
-      and added.width == @types.measure(place.target)?.size
+      and added.width == @types.measure(place.held())?.size
   }
 
-  place.demand_place()
-  width = match @types.kinds[place.target] {
+  width = match @types.kinds[place.held()] {
     :number(_, size) => size
     :pointer(_) => @types.pointer_size
     :record(_) | :array(_, _) =>
-      fail place.mistake("is a whole {@types.name(place.target)}, so name a number inside it")
+      fail place.mistake("is a whole {@types.name(place.held())}, so name a number inside it")
   }
 
+  address = place.address
   @graph.accesses.push(Access {
     direction,
-    address: place.node,
+    address: address.node,
     width,
-    text: place.text,
-    at: place.at,
+    text: address.text,
+    at: address.at,
   })
 }
 
-fn Value.demand_place(self) {
-  if not @is_place {
-    fail @mistake("is a pointer, so put * before it, or name a field")
+fn Value.into_place(take self) -> Place {
+  match self {
+    :place(place) => place
+    :pointer(pointer) => fail pointer.mistake("is a pointer, so put * before it, or name a field")
   }
 }
 
-fn Value.mistake(self, predicate: Str) -> Mistake {
-  Mistake { at: @at, message: "{syntax.on_one_line(@text)} {predicate}" }
-}
-
 // To use a pointer that's in memory, a routine has to read it, and that's an access like any other.
-fn Lowering.pointer(edit self, take value: Value) -> Value {
-  if not value.is_place { return value }
-  :pointer(target) = @types.kinds[value.target]
-    else fail value.mistake("isn't a pointer, so put & before it for its address")
-  @access(:read, value)
-  Value { node: @load(value), target, text: value.text, at: value.at }
+fn Lowering.pointer(edit self, take value: Value) -> Pointer {
+  match value {
+    :pointer(pointer) => pointer
+    :place(place) => {
+      :pointer(target) = @types.kinds[place.held()]
+        else fail place.mistake("isn't a pointer, so put & before it for its address")
+      @access(:read, place)
+      Pointer { ..place.address, node: @load(place), target }
+    }
+  }
 }
 
 // Returns a node for the pointers that the place can hold.
-fn Lowering.load(edit self, place: Value) -> Node {
+fn Lowering.load(edit self, place: Place) -> Node {
   from place
 
-  number = place.holder else return @graph.move(
-    @origin,
-    :assumed(Name { text: place.text, at: place.at }, none),
-    place.at,
-  )
-
+  at = place.address.at
+  number = place.holder
+    else return @graph.move(@origin, :assumed(Name { text: place.address.text, at }, none), at)
   holder = @graph.holders[number]
   node = if holder.points_at is :stored {
     @graph.new_node()
   } else {
-    @graph.move(@origin, :assumed(holder.name, holder.points_at.assumption()), place.at)
+    @graph.move(@origin, :assumed(holder.name, holder.points_at.assumption()), at)
   }
 
   if @has_stores or holder.points_at is :stored {
@@ -84,37 +94,36 @@ fn Lowering.load(edit self, place: Value) -> Node {
   node
 }
 
-fn Lowering.store(edit self, place: Value, source: Expression) {
+fn Lowering.store(edit self, place: Place, source: Expression) {
   from place, source
 
-  place.demand_place()
-  :pointer(target) = @types.kinds[place.target]
-    else fail place.mistake("is a {@types.name(place.target)}, so a pointer can't be stored in it")
+  :pointer(target) = @types.kinds[place.held()]
+    else fail place.mistake("is a {@types.name(place.held())}, so a pointer can't be stored in it")
   pointer = @pointer_to(target, source)
   @access(:write, place)
-  @graph.link(pointer, @destination(place), :store, place.at)
+  @graph.link(pointer, @destination(place), :store, place.address.at)
 }
 
 // The node at which the pointers that are stored in the place meet.
-fn Lowering.destination(edit self, place: Value) -> Node {
+fn Lowering.destination(edit self, place: Place) -> Node {
   if place.holder is some(number) { return @graph.holders[number].contents }
-  if @unnamed_stores.get(place.target) is some(known) { return known }
+  if @unnamed_stores.get(place.held()) is some(known) { return known }
   node = @graph.new_node()
-  @unnamed_stores[place.target] = node
+  @unnamed_stores[place.held()] = node
   node
 }
 
 fn Lowering.pointer_to(edit self, target: TypeId, source: Expression) -> Node {
   from source
 
-  value = @pointer(@evaluate(source))
-  if value.target != target {
-    fail value.mistake(
-      "is a *{@types.name(value.target)}, where a *{@types.name(target)} is needed"
+  pointer = @pointer(@evaluate(source))
+  if pointer.target != target {
+    fail pointer.mistake(
+      "is a *{@types.name(pointer.target)}, where a *{@types.name(target)} is needed"
     )
   }
 
-  value.node
+  pointer.node
 }
 
 fn Lowering.evaluate(edit self, take expression: read Expression) -> Value {
@@ -122,8 +131,11 @@ fn Lowering.evaluate(edit self, take expression: read Expression) -> Value {
 
   var value = @start(expression.start)
   for operation in expression.operations {
-    result = @operate(value, operation)
-    value = Value { ..result, text: operation.text, start: operation.start }
+    value = @operate(value, operation)
+    match edit value {
+      :pointer(pointer) => pointer.text = operation.text
+      :place(place) => place.address.text = operation.text
+    }
   }
 
   value
@@ -136,24 +148,17 @@ fn Lowering.start(edit self, take start: read syntax.Start) -> Value {
     :name(name) => {
       if @globals.get(name.text) is some(global) {
         node = @graph.move(@origin, global.placement, name.at)
-        return Value {
-          node,
-          target: global.held,
-          is_place: true,
-          holder: global.holder,
-          text: name.text,
-          at: name.at,
-          start: name.at,
-        }
+        address = Pointer { node, target: global.held, text: name.text, at: name.at }
+        return :place(Place { address, start: name.at, holder: global.holder })
       }
 
-      variable = @read_variable(name)
-      Value { node: variable.node, target: variable.target, text: name.text, at: name.at }
+      Variable { node, target, .. } = @read_variable(name)
+      :pointer(Pointer { node, target, text: name.text, at: name.at })
     }
     :call(call) => {
       name = call.routine
       result = @call(call) else fail name.mistake("{name.text} doesn't return a pointer")
-      Value { node: result.node, target: result.target, text: call.text, at: name.at }
+      :pointer(Pointer { node: result.node, target: result.target, text: call.text, at: name.at })
     }
   }
 }
@@ -179,63 +184,76 @@ fn Lowering.call(edit self, call: Call) -> Variable? {
   result
 }
 
+// The result still has the operand's text, which the caller replaces.
 fn Lowering.operate(edit self, take value: Value, operation: Operation) -> Value {
   at = operation.at
+  start = operation.start
   match operation.action {
-    :field(name) => {
-      is_loaded = value.is_place and @types.kinds[value.target] is :pointer(_)
-      @field(if is_loaded { @pointer(value) } else { value }, name)
-    }
-    :element(index) => if value.is_place and @types.kinds[value.target] is :array(element, count) {
-      @array_element(value, element, count, index, at)
+    // A dot works on a record, and on a pointer to one.
+    :field(name) => if value is :place(record) and @types.kinds[record.held()] is not :pointer(_) {
+      :place(@field(record.address, name, start))
     } else {
-      Value { ..@stepped(@pointer(value), index, at), is_place: true }
+      :place(@field(@pointer(value), name, start))
     }
-    :dereference => Value { ..@pointer(value), is_place: true }
-    :address => {
-      if not value.is_place { fail value.mistake("isn't in memory, so it has no address") }
-      if value.holder is some(number) { @exposed[number] = @types.innermost(value.target) }
-      Value { ..value, is_place: false, holder: none, is_last_field: false }
+    :element(index) => {
+      if value is :place(array) and @types.kinds[array.held()] is :array(element, count) {
+        address = @array_element(array, element, count, index, at)
+        return :place(Place { address, start, holder: array.holder })
+      }
+
+      :place(Place { address: @stepped(@pointer(value), index, at), start })
     }
-    :step(elements) => @stepped(@pointer(value), elements, at)
-    :cast(target) => Value { ..@pointer(value), target: @types.resolve(target, at) }
+    :dereference => :place(Place { address: @pointer(value), start })
+    :address => match value {
+      :pointer(pointer) => fail pointer.mistake("isn't in memory, so it has no address")
+      :place(place) => {
+        if place.holder is some(number) { @exposed[number] = @types.innermost(place.held()) }
+        :pointer(place.address)
+      }
+    }
+    :step(elements) => :pointer(@stepped(@pointer(value), elements, at))
+    :cast(target) => :pointer(Pointer { ..@pointer(value), target: @types.resolve(target, at) })
   }
 }
 
-// A dot works on a record, and on a pointer to one.
-fn Lowering.field(edit self, value: Value, name: Name) -> Value {
-  from value, self
+fn Lowering.field(edit self, pointer: Pointer, name: Name, start: Size) -> Place {
+  from pointer, self
 
   // The pointer moves by the offset that the layout gave the field.
   claim if succeeds {
-    @types.kinds[value.target] is :record(number)
+    @types.kinds[pointer.target] is :record(number)
       and @types.records[number].fields.get(name.text) is some(field)
-      and @graph.last_move(value.node, result.node)?.distance(0) == field.offset
-      and result.target == field.held
+      and @graph.last_move(pointer.node, result.address.node)?.distance(0) == field.offset
+      and result.held() == field.held
   }
 
-  record = value.target
-  :record(number) = @types.kinds[record] else fail value.mistake("has no fields")
+  record = pointer.target
+  :record(number) = @types.kinds[record] else fail pointer.mistake("has no fields")
   fields = @types.records[number].fields
   field = fields.get(name.text)
     else fail name.mistake("{@types.name(record)} has no field named {name.text}")
   is_last_field = fields.position(name.text) == fields.size - 1
-  node = @graph.move(value.node, :field(record, field.name, field.offset), name.at)
-  holder = @field_holders.get(field.name.at)
-  Value { ..value, node, target: field.held, is_place: true, holder, is_last_field }
+  node = @graph.move(pointer.node, :field(record, field.name, field.offset), name.at)
+  Place {
+    address: Pointer { ..pointer, node, target: field.held },
+    start,
+    holder: @field_holders.get(field.name.at),
+    is_last_field,
+  }
 }
 
+// Returns the element's address.
 fn Lowering.array_element(
   edit self,
-  array: Value,
+  array: Place,
   element: TypeId,
   count: Int?,
   index: Int?,
   at: Size,
-) -> Value {
+) -> Pointer {
   from array
   claim if succeeds {
-    @moves_by_elements(array.node, result.node, element, count, index)
+    @moves_by_elements(array.address.node, result.node, element, count, index)
   }
 
   if index is some(n) and (n < 0 or count is some(limit) and n >= limit) {
@@ -247,11 +265,11 @@ fn Lowering.array_element(
     fail array.mistake("has only one element, so write [0] or make it an open array")
   }
 
-  node = @move_by_elements(array.node, element, count, index, at)
-  Value { ..array, node, target: element, is_last_field: false }
+  node = @move_by_elements(array.address.node, element, count, index, at)
+  Pointer { ..array.address, node, target: element }
 }
 
-fn Lowering.stepped(edit self, pointer: Value, index: Int?, at: Size) -> Value {
+fn Lowering.stepped(edit self, pointer: Pointer, index: Int?, at: Size) -> Pointer {
   from pointer
   claim if succeeds {
     @moves_by_elements(pointer.node, result.node, pointer.target, none, index)
@@ -261,7 +279,7 @@ fn Lowering.stepped(edit self, pointer: Value, index: Int?, at: Size) -> Value {
     fail pointer.mistake("points to an open array, which has no size to step by")
   }
 
-  Value { ..pointer, node: @move_by_elements(pointer.node, pointer.target, none, index, at) }
+  Pointer { ..pointer, node: @move_by_elements(pointer.node, pointer.target, none, index, at) }
 }
 
 // Whether the latest link moves the pointer by the element's whole size: `index` times, or with no

@@ -238,15 +238,11 @@ fn Lowering.statement(edit self, statement: Statement) -> Ending {
 
   at = statement.at
   match statement.effect {
-    :access(direction, place) => @access(direction, @evaluate(place))
-    :store(place, source) => @store(@evaluate(place), source)
+    :access(direction, place) => @access(direction, @evaluate(place).into_place())
+    :store(place, source) => @store(@evaluate(place).into_place(), source)
     :declare(name, source) => {
-      value = @pointer(@evaluate(source))
-      @declare(name, Variable {
-        node: value.node,
-        target: value.target,
-        set_in: @graph.current_loop,
-      })
+      Pointer { node, target, .. } = @pointer(@evaluate(source))
+      @declare(name, Variable { node, target, set_in: @graph.current_loop })
     }
     :assign(name, source) => {
       if @globals.has(name.text) { fail name.mistake("{name.text} is in memory, so use write") }
