@@ -1,6 +1,6 @@
 // Finds where each access can be, and judges it.
 import scan
-import ./causes { Explanation }
+import ./tracing/causes { Explanation }
 import ./equations
 import ./flow { Access, Entry, Flow }
 import ./lowering { Program }

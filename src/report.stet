@@ -1,7 +1,7 @@
 // Puts results into words.
 import scan
 import ./analysis { Finding }
-import ./causes { Cause, Handover }
+import ./tracing/causes { Cause, Handover }
 import ./flow { Step }
 import ./layout { TypeId, Types }
 import ./lowering { Program }

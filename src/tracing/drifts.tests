@@ -1,5 +1,5 @@
-import ./lowering
-import ./parser
+import ../lowering
+import ../parser
 
 // How many remainders modulo 4 the last access's pointer can drift to. Off a cycle, there are none.
 fn drift_count(routines: Str) -> Int {

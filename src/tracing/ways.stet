@@ -4,12 +4,12 @@
 // future, so a cell is split into one case for each remainder, and a rule into one for each pair of
 // cases. Blame goes on until the pointer is aligned. Inside a helper, where that happens depends on
 // the argument, so the cells that sum up a helper are also split by the remainder that's passed in.
-import ./equations { Equations }
-import ./flow { Access, Flow }
+import ../equations { Equations }
+import ../flow { Access, Flow }
+import ../remainders { Remainders, Width }
+import ../solver { Cell, Rule, System }
+import ./drifts
 import ./focus { Focus }
-import ./loops
-import ./remainders { Remainders, Width }
-import ./solver { Cell, Rule, System }
 
 // A remainder of a division by the width of an access, or else `varied`.
 pub type Phase = u8 where it <= remainders.modulus
@@ -30,8 +30,8 @@ pub fn add(first: Phase, second: Phase, width: Width) -> Phase {
 // A sum over some of the steps, such as the offsets. The others count as 0.
 pub type Sum {
   pub readonly distances: List<Remainders>,  // This has one for each step.
-  drifts: List<Remainders>,
-  spreads: List<Remainders>,
+  cell_drifts: List<Remainders>,
+  merged_distances: List<Remainders>,  // This has one for each link.
 }
 
 // The sum of the offsets and that of the strides, and the total of all the steps.
@@ -40,7 +40,7 @@ pub data Sums { parts: List<Sum>, total: Sum }
 pub fn Sums.new(program: Flow, rules: Equations, is_stride: [Bool]) -> Sums {
   distances = program.steps.map(step => step.distances())
   solution = rules.solve(distances)
-  rounds = loops.Rounds.new(rules, solution)
+  rounds = drifts.Rounds.new(rules, solution)
   parts = [false, true].map(wants_strides => {
     kept = List.filled_by(distances.size, step => if is_stride[step] == wants_strides {
       distances[step]
@@ -54,12 +54,15 @@ pub fn Sums.new(program: Flow, rules: Equations, is_stride: [Bool]) -> Sums {
   Sums { parts, total: Sum.new(program, distances, rounds.drifts(solution)) }
 }
 
-fn Sum.new(program: Flow, distances: [Remainders], take drifts: List<Remainders>) -> Sum {
-  Sum { distances: copy distances, drifts, spreads: loops.spreads(program, distances) }
+fn Sum.new(program: Flow, distances: [Remainders], take cell_drifts: List<Remainders>) -> Sum {
+  merged_distances = drifts.merged_distances(program, distances)
+  Sum { distances: copy distances, cell_drifts, merged_distances }
 }
 
 // Whether a loop or a recursion gives the cell several remainders, whichever way leads to it.
-fn Sum.is_drifting(self, cell: Cell, width: Width) -> Bool { has_several(@drifts[cell], width) }
+fn Sum.is_drifting(self, cell: Cell, width: Width) -> Bool {
+  has_several(@cell_drifts[cell], width)
+}
 
 fn has_several(numbers: Remainders, width: Width) -> Bool {
   not numbers.is_empty() and numbers.only(width) is none
@@ -308,7 +311,7 @@ fn Search.resume(edit self, waiter: Waiter, case: u32, effect: Effect) {
     is_merged: first.is_merged or effect.is_merged,
   }
 
-  is_merged = whole.is_merged or has_several(@sum.spreads[link], @width)
+  is_merged = whole.is_merged or has_several(@sum.merged_distances[link], @width)
   is_varied =
     whole.distance == varied or @sum.is_drifting(goal.cell, @width) or is_merged and not is_summary
   target = @case(

@@ -6,8 +6,8 @@
 // have its own run, and there are too many to try in turn. So a case keeps every address that some
 // run would give it, and where ways meet, only those that all of them can have.
 import graph
-import ./remainders { Remainders, Width }
-import ./solver { Cell, Rule }
+import ../remainders { Remainders, Width }
+import ../solver { Cell, Rule }
 import ./ways { Ways }
 
 // How far a stretch of a way can be made to move a pointer, by leaving out one run. A run may be

@@ -8,15 +8,15 @@ part strides_alone
 
 import graph { Graph }
 import scan
-import ./equations { Equations }
+import ../equations { Equations }
+import ../flow { Access, Entry, Flow, Passage, Step }
+import ../layout { TypeId, Types }
+import ../remainders { Remainders, Width }
+import ../solver { Cell }
 import ./first_records { FirstRecords }
-import ./flow { Access, Entry, Flow, Passage, Step }
 import ./focus { Focus }
-import ./layout { TypeId, Types }
-import ./remainders { Remainders, Width }
-import ./repeats { Unfolded }
+import ./repeated_steps { Unfolded }
 import ./runs
-import ./solver { Cell }
 import ./ways { Carrying, Phase, Sum, Sums, Ways }
 
 // How many of the calls and stores between a cause and its access are kept.
@@ -100,7 +100,7 @@ pub fn explain(
   var explanations = List.filled(problems.size, Explanation {})
   if problems.is_empty() { return explanations }
 
-  unfolded = repeats.unfold(original, solution, problems)
+  unfolded = repeated_steps.unfold(original, solution, problems)
   program = unfolded.graph
   rules = Equations.new(program)
   focus = entry.map(named => Focus.new(named, program))

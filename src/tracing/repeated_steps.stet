@@ -1,13 +1,14 @@
-// Finds the steps that a loop or a recursion brings a pointer through again.
+// Finds the steps that a loop or a recursion brings a pointer through again. Such a step is a
+// stride, even if it's a field.
 //
 // For a step in a helper, that depends on the call. So a routine gets a copy for each set of its
 // doors that some call's loops use, and each step of a copy has one answer.
-part store_loops
+part repeated_by_stores
 
-import ./equations
-import ./flow { Access, Flow, Link, Node }
-import ./graphs
-import ./remainders { Remainders }
+import ../equations
+import ../flow { Access, Flow, Link, Node }
+import ../graphs
+import ../remainders { Remainders }
 
 // A set of the ways that a caller's loop can go through a routine, with a bit for each. There's one
 // for each parameter that it can return, one for each that it stores on a loop through memory, and

@@ -1,11 +1,11 @@
 import random
-import ./analysis
-import ./callers { Callers }
-import ./chains { Chain }
-import ./lowering
-import ./model
-import ./parser
-import ./trails { Trail }
+import ../analysis
+import ../callers { Callers }
+import ../chains { Chain }
+import ../lowering
+import ../model
+import ../parser
+import ../trails { Trail }
 
 const records = `
   packed record Item { id: u8, value: u32 }

@@ -1,9 +1,10 @@
-// Finds the loops that go through memory, and bring a pointer back to where it was taken from.
+// Finds the steps that are repeated with no `loop` or recursion, because a store brings a pointer
+// back to where it was taken from, as in `write b.data = b.data + 14`.
 //
 // Between a load and the next store, a pointer first rises, as routines return it, and then falls,
 // as it's passed to others. A call that hands it back is one link on either leg. So each node has
 // two copies, one for each leg, and no cycle enters a helper by one call and leaves it by another.
-part of repeats
+part of repeated_steps
 
 // A loop may lie within a routine and those that it calls. Otherwise it enters by a parameter or
 // leaves by the result, and that depends on the call.

@@ -1,10 +1,12 @@
 // Finds where a loop or a recursion gives a pointer several remainders. Those belong to one way,
-// and aren't taken apart.
-import ./equations { Equations }
-import ./flow { Flow, LoopNumber, Node }
-import ./graphs
-import ./remainders { Remainders }
-import ./solver { Cell, Rule, System }
+// and aren't taken apart. A pointer gets them by drifting as it goes round, as in
+// `loop { p += 1 }`, or where the paths of one round merge, as in
+// `loop { let q = p  if { q += 2 } … }`.
+import ../equations { Equations }
+import ../flow { Flow, LoopNumber, Node }
+import ../graphs
+import ../remainders { Remainders }
+import ../solver { Cell, Rule, System }
 
 // The rules that lie on a cycle. Its cells are the program's drifts, and then its solution.
 pub type Rounds { system: System, starts: List<Cell> }
@@ -54,7 +56,7 @@ data Descent { source: Node, distances: Remainders }
 // For each link in a loop, how far one pointer can have moved by all of the loop's paths that meet
 // where the link ends. The other links are empty. Different pointers that meet aren't added to each
 // other, since they may have come by different ways.
-pub fn spreads(program: Flow, distances: [Remainders]) -> List<Remainders> {
+pub fn merged_distances(program: Flow, distances: [Remainders]) -> List<Remainders> {
   var descents = Map<(LoopNumber, Node), Descent>()
   for link in program.links {
     if link.in_loop == flow.no_loop { continue }

@@ -1,8 +1,8 @@
 // Finds where a pointer would be if it stayed on one array's first record, and took all of its
 // other steps. An array is known by a number, which is that of its type or of its one step.
 import graph
-import ./remainders { Remainders }
-import ./solver { Cell, Rule, System }
+import ../remainders { Remainders }
+import ../solver { Cell, Rule, System }
 import ./ways { Ways }
 
 // The ways' own cases come first in `cells`, and then a variant for each edge of `arrays`.

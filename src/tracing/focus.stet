@@ -2,8 +2,8 @@
 //
 // That's only where another entry's pointers can get to. Everywhere else the ways are the same as
 // with no entry named, and so are the causes, their order and their paths.
-import ./flow { Entry, Flow, Node }
-import ./graphs
+import ../flow { Entry, Flow, Node }
+import ../graphs
 
 pub type Focus {
   shared_nodes: List<Bool>,  // For each node, whether links lead to it from another entry.
