@@ -10,9 +10,10 @@ import graph { Graph }
 import scan
 import ../equations { Equations }
 import ../flow { Access, Entry, Flow, Passage, Step }
-import ../layout { TypeId, Types }
+import ../layout { Types }
 import ../remainders { Remainders, Width }
 import ../solver { Cell }
+import ./culprits { Culprit, Culprits, is_always_stride }
 import ./first_records { FirstRecords }
 import ./focus { Focus }
 import ./repeated_steps { Unfolded }
@@ -21,43 +22,6 @@ import ./ways { Carrying, Phase, Sum, Sums, Ways }
 
 // How many of the calls and stores between a cause and its access are kept.
 const shown_calls = 3
-
-// Steps that are named as one cause have the same culprit, which is the number of the first of
-// them.
-type Culprit = u32
-
-// A field, a stride or an assumption is mended where it's declared. A step of so many bytes has to
-// be mended on each line that takes it. A fixed step over numbers or pointers has no record to
-// mend, so it goes by its index too.
-type Identity = exactly(Step) | stride(TypeId) | bytes(count: Int, record_type: TypeId?, line: Int)
-
-// These have a culprit for each step. Only equal steps count as one of those that are tried at
-// their first record, but a type's stride is named once, whatever the indexes and the lengths.
-data Culprits { tried: List<Culprit>, named: List<Culprit> }
-
-fn Culprits.new(program: Flow, types: Types, lines: scan.LineIndex) -> Culprits {
-  unknown = List.filled(program.steps.size, Culprit(0))
-  var culprits = Culprits { tried: unknown, named: unknown }, known = Map<Identity, Culprit>()
-  for link in program.links {
-    :move(number) = link.passage else continue
-    step = program.steps[number]
-    identity: Identity = if step is :element(_, 1, count) {
-      :bytes(count, step.record_type(types), lines.line_at(link.at))
-    } else {
-      :exactly(step)
-    }
-
-    culprits.tried[number] = known.get_or_insert(identity, number)
-    culprits.named[number] = match step {
-      :element(element, _, _) | :any_element(element, _, _)
-        if identity is :exactly(_) and is_always_stride(step, types) =>
-          known.get_or_insert(:stride(element), number)
-      else => culprits.tried[number]
-    }
-  }
-
-  culprits
-}
 
 // A call, a return or a store. A store has the passage that loads the pointer again, since that
 // says which holder it went by.
@@ -111,7 +75,7 @@ pub fn explain(
   )
 
   // To tell whether any cause is hidden, the search has to get past those that both sums can name.
-  searched = limit.saturating_add(min(limit, count_in_both_sums(culprits.named, is_stride)))
+  searched = limit.saturating_add(min(limit, culprits.count_in_both_sums(is_stride)))
   sums = Sums.new(program, rules, is_stride)
   for width in Set.of(problems.map(access => access.width)) {
     accesses = program.accesses.filter(access => access.width == width)
@@ -147,24 +111,6 @@ pub fn explain(
   }
 
   explanations
-}
-
-fn is_always_stride(step: Step, types: Types) -> Bool {
-  step is :any_element(_, _, _) or step.record_type(types) is not none
-}
-
-// How many culprits are an offset in one place, and a stride in another.
-fn count_in_both_sums(culprits: [Culprit], is_stride: [Bool]) -> Int {
-  var strides = Set<Culprit>(), both = Set<Culprit>()
-  for step, culprit in culprits {
-    if is_stride[step] { strides.add(culprit) }
-  }
-
-  for step, culprit in culprits {
-    if not is_stride[step] and strides.has(culprit) { both.add(culprit) }
-  }
-
-  both.size
 }
 
 // A note that a step is to blame for a case. Marks and hops are chained by their positions.
