@@ -1,12 +1,13 @@
 // Finds where each access can be, and judges it.
 import scan
-import ./tracing/causes { Explanation }
 import ./equations
 import ./flow { Access, Entry, Flow }
 import ./lowering { Program }
 import ./paths { Path }
 import ./remainders { Remainders }
 import ./syntax { Mistake }
+import ./tracing/causes
+import ./tracing/explanations { Explanation }
 import ./verdict { Verdict }
 
 const unreached_access = "no entry leads to this access, so it can't be judged"

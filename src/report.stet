@@ -1,11 +1,11 @@
 // Puts results into words.
 import scan
 import ./analysis { Finding }
-import ./tracing/causes { Cause, Handover }
 import ./flow { Step }
 import ./layout { TypeId, Types }
 import ./lowering { Program }
 import ./syntax
+import ./tracing/explanations { Cause, Handover }
 import ./verdict { Piece, Verdict }
 
 // Lists each record's size, and where its fields are.

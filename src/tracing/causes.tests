@@ -2,6 +2,7 @@ import random
 import ../analysis
 import ../callers { Callers }
 import ../chains { Chain }
+import ../flow { Step }
 import ../lowering
 import ../model
 import ../parser

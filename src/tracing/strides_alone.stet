@@ -44,7 +44,7 @@ fn blame_strides_alone(
   }
 
   // Each way of trying gets the accesses that the one before it couldn't explain.
-  blame = trial.spread(culprits.tried, max(limit, tried_steps - 1))
+  blame = trial.search(culprits.tried, room: max(limit.saturating_add(1), tried_steps))
   arrays_by_cell = blame.keys_by_cell(types.kinds.size, culprit => trial.arrays[culprit])
   var unsettled = trial.try_types(blame, arrays_by_cell, edit found)
   if unsettled.is_empty() { return }
@@ -66,7 +66,7 @@ data Trial {
 // Tries all the arrays of one type as one. Returns the numbers of the accesses that are left.
 fn Trial.try_types(
   self,
-  blame: Blame,
+  blame: Marks,
   arrays_by_cell: Graph,
   edit found: List<Shortlist>,
 ) -> List<Int> {
@@ -75,9 +75,9 @@ fn Trial.try_types(
   firsts = FirstRecords.solve(@split, arrays_by_cell)
   var unsettled = List<Int>()
   for number, cases in @faulting {
-    named = found[number].causes.map(cause => cause.culprit) + found[number].cut_off
+    named = found[number].culprits()
     if named.all(culprit => @is_at_fault(@arrays[culprit], cases, firsts)) { continue }
-    marks = blame.marks_on(cases)
+    marks = blame.faulting_in(cases)
     at_fault = marks.filter(mark => @is_at_fault(@arrays[mark.culprit], cases, firsts))
     is_stride_alone = named is [only] and @arrays[only] is not none
     if not at_fault.is_empty() {
@@ -93,7 +93,7 @@ fn Trial.try_types(
 // Tries each run of steps, while the other arrays of its type keep their indexes.
 fn Trial.try_runs(
   self,
-  blame: Blame,
+  blame: Marks,
   arrays_by_cell: Graph,
   numbers: [Int],
   edit found: List<Shortlist>,
@@ -116,7 +116,8 @@ fn Trial.try_runs(
 
   var unsettled = List<Int>()
   for position, number in numbers {
-    at_fault = blame.marks_on(@faulting[number]).filter(mark => in_runs[position].has(mark.culprit))
+    at_fault =
+      blame.faulting_in(@faulting[number]).filter(mark => in_runs[position].has(mark.culprit))
     if at_fault.is_empty() {
       unsettled.push(number)
     } else {
@@ -132,7 +133,7 @@ fn Trial.try_runs(
 fn Trial.try_steps(self, numbers: [Int], edit found: List<Shortlist>) {
   from self
 
-  blame = @spread(@unfolded.originals, tried_steps - 1)
+  blame = @search(@unfolded.originals, room: tried_steps)
   steps_by_cell = blame.keys_by_cell(@arrays.size, step => step)
   retaken = @taken_twice(steps_by_cell)
   firsts = FirstRecords.solve(
@@ -142,15 +143,15 @@ fn Trial.try_steps(self, numbers: [Int], edit found: List<Shortlist>) {
 
   for number in numbers {
     cases = @faulting[number]
-    at_fault = blame.marks_on(cases).filter(mark => @is_at_fault(mark.culprit, cases, firsts))
+    at_fault = blame.faulting_in(cases).filter(mark => @is_at_fault(mark.culprit, cases, firsts))
     if not at_fault.is_empty() { found[number] = @shortlist(blame, at_fault) }
   }
 }
 
 // Any suspect step may be the only cause, whatever comes after it, so its blame never stops.
-fn Trial.spread(self, culprits: [Culprit], limit: Int) -> Blame {
+fn Trial.search(self, culprits: [Culprit], room: Int) -> Marks {
   carrying = List.filled(@split.system.rules.size, Carrying { left: true, right: true })
-  Blame.spread(@unfolded.graph, @split, culprits, @is_suspect, carrying, limit)
+  Marks.search(@unfolded.graph, @split, culprits, @is_suspect, carrying, room)
 }
 
 // The types or the steps that some way takes more than once.
@@ -185,11 +186,11 @@ fn Trial.is_at_fault(self, array: u32?, cases: [Cell], firsts: FirstRecords) -> 
 }
 
 // Names the steps that are at fault, and nothing else.
-fn Trial.shortlist(self, blame: Blame, at_fault: [Mark]) -> Shortlist {
+fn Trial.shortlist(self, blame: Marks, at_fault: [Mark]) -> Shortlist {
   from self, blame
 
   marks = at_fault.map(mark => Mark { ..mark, culprit: @culprits.named[mark.culprit] })
-  var found = Shortlist {}
-  blame.add_causes(@unfolded.graph, first_of_each(marks), @limit, edit found)
+  var found = Shortlist()
+  found.add(first_of_each(marks), @limit, blame, @unfolded.graph)
   found
 }
