@@ -8,7 +8,6 @@ part strides_alone
 
 import graph { Graph }
 import scan
-import ../equations { Equations }
 import ../flow { Access, Entry, Flow }
 import ../layout { Types }
 import ../remainders { Remainders, Width }
@@ -16,11 +15,10 @@ import ../solver { Cell }
 import ./culprits { Culprit, Culprits, is_always_stride }
 import ./explanations { Explanation, Shortlist }
 import ./first_records { FirstRecords }
-import ./focus { Focus }
 import ./marks { Mark, Marks, first_of_each }
 import ./repeated_steps { Unfolded }
 import ./runs
-import ./ways { Carrying, Sum, Sums, Ways }
+import ./ways { Splitter, Ways }
 
 // Explains each of the accesses, by at most `limit` offsets and `limit` strides. The nearest win.
 // `solution` is the whole program's. With an entry, only the times that they run under it count.
@@ -38,8 +36,6 @@ pub fn explain(
 
   unfolded = repeated_steps.unfold(original, solution, problems)
   program = unfolded.graph
-  rules = Equations.new(program)
-  focus = entry.map(named => Focus.new(named, program))
   culprits = Culprits.new(program, types, lines)
   is_stride = List.filled_by(
     program.steps.size,
@@ -49,32 +45,21 @@ pub fn explain(
   // To tell whether any cause is hidden, the search has to find one more than the limit, and get
   // past those that both sums can name.
   room = limit.saturating_add(1 + min(limit, culprits.count_in_both_sums(is_stride)))
-  sums = Sums.new(program, rules, is_stride)
+  splitter = Splitter.new(program, is_stride, entry)
   for width in Set.of(problems.map(access => access.width)) {
     accesses = program.accesses.filter(access => access.width == width)
     var found = List.filled(accesses.size, Shortlist())
-    for sum in sums.parts {
+    for sum in splitter.sums {
       is_suspect = sum.distances.map(distances => not distances.is_always_aligned(width))
       if not is_suspect.has(true) { continue }
-      split = Ways.new(rules, sum, sums.total, accesses, focus, width, can_cancel: true)
-      marks = Marks.search(program, split, culprits.named, is_suspect, split.carrying, room)
+      split = splitter.by_sum(sum, accesses, width)
+      marks = Marks.search(program, split, culprits.named, is_suspect, room)
       for number, cases in split.arrivals {
         found[number].add(marks.faulting_in(cases), limit, marks, program)
       }
     }
 
-    blame_strides_alone(
-      unfolded,
-      types,
-      rules,
-      culprits,
-      sums.total,
-      accesses,
-      focus,
-      width,
-      limit,
-      edit found,
-    )
+    blame_strides_alone(unfolded, types, splitter, culprits, accesses, width, limit, edit found)
     for number, access in reverse problems {
       if access.width == width {
         shortlist = found.pop() else panic("each access has a shortlist")

@@ -4,7 +4,7 @@ import graph { Graph }
 import ../flow { Flow }
 import ../solver { Cell }
 import ./culprits { Culprit }
-import ./ways { Carrying, Phase, Ways }
+import ./ways { Phase, Ways }
 
 // A note that a step is to blame for a case. Marks and hops are chained by their positions.
 pub data Mark {
@@ -31,14 +31,13 @@ pub type Marks {
   pub readonly hops: List<Hop> = [],
 }
 
-// Marks each suspect step, and carries the marks forward as `carrying` allows. Each access gets
+// Marks each suspect step, and carries the marks forward as the ways allow. Each access gets
 // at least its `room` nearest culprits, if it has that many.
 pub fn Marks.search(
   program: Flow,
   split: Ways,
   culprits: [Culprit],
   is_suspect: [Bool],
-  carrying: [Carrying],
   room: Int,
 ) -> Marks {
   totals = split.totals.map(total => ways.phase_of(total, split.width))
@@ -57,7 +56,8 @@ pub fn Marks.search(
     for number in split.system.rules_reading(mark.cell) {
       rule = split.system.rules[number]
       is_right = mark.cell == rule.right
-      if not (if is_right { carrying[number].right } else { carrying[number].left }) { continue }
+      carrying = split.carrying[number]
+      if not (if is_right { carrying.right } else { carrying.left }) { continue }
 
       total = if split.is_total_drifting[rule.target] {
         ways.varied

@@ -12,11 +12,9 @@ const tried_steps = 8
 fn blame_strides_alone(
   unfolded: Unfolded,
   types: Types,
-  rules: Equations,
+  splitter: Splitter,
   culprits: Culprits,
-  total: Sum,
   accesses: [Access],
-  focus: Focus?,
   width: Width,
   limit: Int,
   edit found: List<Shortlist>,
@@ -30,7 +28,7 @@ fn blame_strides_alone(
 
   if not is_suspect.has(true) { return }
 
-  split = Ways.new(rules, total, total, accesses, focus, width, can_cancel: false)
+  split = splitter.by_total(accesses, width)
   trial = Trial {
     unfolded,
     culprits,
@@ -148,10 +146,8 @@ fn Trial.try_steps(self, numbers: [Int], edit found: List<Shortlist>) {
   }
 }
 
-// Any suspect step may be the only cause, whatever comes after it, so its blame never stops.
 fn Trial.search(self, culprits: [Culprit], room: Int) -> Marks {
-  carrying = List.filled(@split.system.rules.size, Carrying { left: true, right: true })
-  Marks.search(@unfolded.graph, @split, culprits, @is_suspect, carrying, room)
+  Marks.search(@unfolded.graph, @split, culprits, @is_suspect, room)
 }
 
 // The types or the steps that some way takes more than once.

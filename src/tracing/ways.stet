@@ -5,7 +5,7 @@
 // cases. Blame goes on until the pointer is aligned. Inside a helper, where that happens depends on
 // the argument, so the cells that sum up a helper are also split by the remainder that's passed in.
 import ../equations { Equations }
-import ../flow { Access, Flow }
+import ../flow { Access, Entry, Flow }
 import ../remainders { Remainders, Width }
 import ../solver { Cell, Rule, System }
 import ./drifts
@@ -34,14 +34,22 @@ pub type Sum {
   merged_distances: List<Remainders>,  // This has one for each link.
 }
 
-// The sum of the offsets and that of the strides, and the total of all the steps.
-pub data Sums { parts: List<Sum>, total: Sum }
+// What's needed to split a program's ways, whichever accesses they lead to.
+pub type Splitter {
+  rules: Equations,
+  focus: Focus?,
+  pub readonly sums: List<Sum>,  // These are the sum of the offsets, and that of the strides.
+  total: Sum,                    // This has all the steps.
+}
 
-pub fn Sums.new(program: Flow, rules: Equations, is_stride: [Bool]) -> Sums {
+// With an entry, only the ways on which an access runs under it arrive there.
+pub fn Splitter.new(program: Flow, is_stride: [Bool], entry: Entry?) -> Splitter {
+  rules = Equations.new(program)
+  focus = entry.map(named => Focus.new(named, program))
   distances = program.steps.map(step => step.distances())
   solution = rules.solve(distances)
   rounds = drifts.Rounds.new(rules, solution)
-  parts = [false, true].map(wants_strides => {
+  sums = [false, true].map(wants_strides => {
     kept = List.filled_by(distances.size, step => if is_stride[step] == wants_strides {
       distances[step]
     } else {
@@ -51,7 +59,8 @@ pub fn Sums.new(program: Flow, rules: Equations, is_stride: [Bool]) -> Sums {
     Sum.new(program, kept, rounds.drifts(rules.solve(kept)))
   })
 
-  Sums { parts, total: Sum.new(program, distances, rounds.drifts(solution)) }
+  total = Sum.new(program, distances, rounds.drifts(solution))
+  Splitter { rules, focus, sums, total }
 }
 
 fn Sum.new(program: Flow, distances: [Remainders], take cell_drifts: List<Remainders>) -> Sum {
@@ -98,26 +107,30 @@ pub type Ways {
   pub readonly step_count: Int,
 }
 
-// Splits the cells that lead to the accesses by their values of `sum`. `total` has all the steps.
-// Without `can_cancel`, a helper isn't split by its argument, and `carrying` means nothing. With a
-// focus, only the ways on which an access runs under its entry arrive there.
-pub fn Ways.new(
-  rules: Equations,
-  sum: Sum,
-  total: Sum,
-  accesses: [Access],
-  focus: Focus?,
-  width: Width,
-  can_cancel: Bool,
-) -> Ways {
+// Splits the cells that lead to the accesses by their values of one of the sums. A step is blamed
+// until that sum is aligned.
+pub fn Splitter.by_sum(self, sum: Sum, accesses: [Access], width: Width) -> Ways {
+  @split(sum, :until_aligned, accesses, width)
+}
+
+// Splits them by their addresses. A step is blamed all the way to the access, since it may be the
+// only cause whatever comes after it.
+pub fn Splitter.by_total(self, accesses: [Access], width: Width) -> Ways {
+  @split(@total, :all_the_way, accesses, width)
+}
+
+// How far a step's blame is carried.
+type Reach = until_aligned | all_the_way
+
+fn Splitter.split(self, sum: Sum, reach: Reach, accesses: [Access], width: Width) -> Ways {
   step_count = sum.distances.size
   var search = Search {
-    rules,
+    rules: @rules,
     sum,
-    focus,
+    focus: @focus,
     width,
-    can_cancel,
-    latest_goals: List.filled(rules.step_cell(0), none),
+    reach,
+    latest_goals: List.filled(@rules.step_cell(0), none),
     cases: List.filled(step_count + 1, Case { goal: 0, effect: still }),
     next_case: step_count + 1,
   }
@@ -126,7 +139,7 @@ pub fn Ways.new(
     access => search.goal(
       equations.address_cell(access.address),
       aligned,
-      is_focused: focus?.shares_node(access.address) else false,
+      is_focused: @focus?.shares_node(access.address) else false,
     )
   )
 
@@ -142,17 +155,17 @@ pub fn Ways.new(
     is_total_drifting: List.filled_by(
       search.cases.size,
       case => case > step_count
-        and total.is_drifting(search.goals[search.cases[case].goal].cell, width),
+        and @total.is_drifting(search.goals[search.cases[case].goal].cell, width),
     ),
     is_summary: List.filled_by(
       search.cases.size,
-      case => case > step_count and rules.is_summary(search.goals[search.cases[case].goal].cell),
+      case => case > step_count and @rules.is_summary(search.goals[search.cases[case].goal].cell),
     ),
     arrivals: goals.map(goal => search.cases_of(goal)),
     step_count,
   }
 
-  var seeds = ways.seeds(total.distances)
+  var seeds = ways.seeds(@total.distances)
   for case, is_drifting in ways.is_total_drifting {
     if is_drifting { seeds[case] = remainders.strides(1, none) }
   }
@@ -200,7 +213,7 @@ type Search {
   sum: read Sum,
   focus: read Focus?,
   width: Width,
-  can_cancel: Bool,
+  reach: Reach,
   latest_goals: List<u32?>,
   goals: List<Goal> = [],
   cases: List<Case>,
@@ -274,8 +287,14 @@ fn Search.wait(edit self, waiter: Waiter, before: Phase) {
     return
   }
 
-  // An address is counted from the root, even where a helper's summary loads it.
-  start = if not @rules.is_summary(cell) { aligned } else if @can_cancel { before } else { varied }
+  // An address is counted from the root, even where a helper's summary loads it. A helper is only
+  // split by its argument in order to find where blame stops.
+  start = match @reach {
+    _ if not @rules.is_summary(cell) => aligned
+    :until_aligned => before
+    :all_the_way => varied
+  }
+
   goal = @goal(cell, start, is_focused)
   earlier_waiter = replace(edit @goals[goal].latest_waiter, u32(@waiters.size))
   @waiters.push(Waiter { ..waiter, earlier_waiter })
@@ -323,10 +342,16 @@ fn Search.resume(edit self, waiter: Waiter, case: u32, effect: Effect) {
     },
   )
 
-  // Steps that cancel each other at the end of a helper aren't blamed if what came before can be.
-  is_canceled =
-    whole.after(goal.before, @width) == aligned or whole.is_unbroken and whole.distance == aligned
-  carries_first = effect.is_unbroken and not is_canceled
+  (carries_first, carries_second) = match @reach {
+    :all_the_way => (true, true)
+    :until_aligned => {
+      // Steps that cancel at the end of a helper aren't blamed if what came before can be.
+      is_canceled = whole.after(goal.before, @width) == aligned
+        or whole.is_unbroken and whole.distance == aligned
+      (effect.is_unbroken and not is_canceled, not is_canceled)
+    }
+  }
+
   @splits.push(Split {
     rule: if is_summary {
       Rule { target, left: case, right: first_case }
@@ -335,9 +360,9 @@ fn Search.resume(edit self, waiter: Waiter, case: u32, effect: Effect) {
     },
     link,
     carrying: if is_summary {
-      Carrying { left: not is_canceled, right: carries_first }
+      Carrying { left: carries_second, right: carries_first }
     } else {
-      Carrying { left: carries_first, right: not is_canceled }
+      Carrying { left: carries_first, right: carries_second }
     },
     rank: Int(waiter.rule) << 24 | goal.rank() << 16 | first.rank() << 8 | effect.rank(),
   })
