@@ -244,14 +244,13 @@ fn explain(
       and findings[number].verdict == finding.verdict
   }
 
-  problems =
-    findings.filter_map(finding => if finding.verdict is :safe { none } else { finding.access })
-  var explanations =
+  numbers =
+    List.filled_by(findings.size, number => number).filter(n => findings[n].verdict is not :safe)
+  problems = numbers.map(number => findings[number].access)
+  explanations =
     causes.explain(program.graph, program.types, lines, cells, problems, entry, cause_limit)
-  for edit finding in reverse findings {
-    if finding.verdict is not :safe {
-      finding.explanation = explanations.pop() else panic("each problem has an explanation")
-    }
+  for position, explanation in take explanations {
+    findings[numbers[position]].explanation = explanation
   }
 }
 

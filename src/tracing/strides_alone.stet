@@ -9,41 +9,32 @@ part of causes
 // all would take quadratic time.
 const tried_steps = 8
 
-fn blame_strides_alone(
-  unfolded: Unfolded,
-  types: Types,
-  splitter: Splitter,
-  culprits: Culprits,
-  accesses: [Access],
-  width: Width,
-  limit: Int,
-  edit found: List<Shortlist>,
-) {
-  from unfolded, culprits
+fn Tracer.blame_strides_alone(self, accesses: [Access], width: Width, edit found: List<Shortlist>) {
+  from self
 
-  program = unfolded.graph
+  program = @unfolded.graph
   is_suspect = program.steps.map(
-    step => step.record_type(types) is not none and not step.distances().is_always_aligned(width)
+    step => step.record_type(@types) is not none and not step.distances().is_always_aligned(width)
   )
 
   if not is_suspect.has(true) { return }
 
-  split = splitter.by_total(accesses, width)
+  split = @splitter.by_total(accesses, width)
   trial = Trial {
-    unfolded,
-    culprits,
+    unfolded: @unfolded,
+    culprits: @culprits,
     split,
-    limit,
+    limit: @limit,
     is_suspect,
-    arrays: program.steps.map(step => step.record_type(types).map(id => u32(id))),
+    arrays: program.steps.map(step => step.record_type(@types).map(id => u32(id))),
     faulting: split.arrivals.map(
       cases => cases.filter(case => not split.totals[case].is_always_aligned(width))
     ),
   }
 
   // Each way of trying gets the accesses that the one before it couldn't explain.
-  blame = trial.search(culprits.tried, room: max(limit.saturating_add(1), tried_steps))
-  arrays_by_cell = blame.keys_by_cell(types.kinds.size, culprit => trial.arrays[culprit])
+  blame = trial.search(@culprits.tried, room: max(@limit.saturating_add(1), tried_steps))
+  arrays_by_cell = blame.keys_by_cell(@types.kinds.size, culprit => trial.arrays[culprit])
   var unsettled = trial.try_types(blame, arrays_by_cell, edit found)
   if unsettled.is_empty() { return }
   unsettled = trial.try_runs(blame, arrays_by_cell, unsettled, edit found)
