@@ -89,10 +89,6 @@ pub fn Remainders.union(self, other: Remainders) -> Remainders {
   Remainders { bits: @bits | other.bits }
 }
 
-pub fn Remainders.intersection(self, other: Remainders) -> Remainders {
-  Remainders { bits: @bits & other.bits }
-}
-
 // Adding to an address rotates its remainders.
 fn Remainders.rotated(self, distance: Int) -> Remainders {
   require 0 <= distance < modulus

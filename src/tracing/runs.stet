@@ -8,34 +8,33 @@
 import graph
 import ../remainders { Remainders, Width }
 import ../solver { Cell, Rule }
+import ./shifts { Shifts }
 import ./ways { Ways }
 
-// How far a stretch of a way can be made to move a pointer, by leaving out one run. A run may be
-// empty. Unlike elsewhere, a set is a choice of exact distances, and is empty if there's none. They
-// are scaled so that the access's width is 16, which gives each distance just one bit.
+// How far a stretch of a way can be made to move a pointer, by leaving out one run, which may be
+// empty. That depends on where the run is.
 data Choices {
-  outside: Remainders,   // The stretch is apart from the run, and takes all of its steps.
-  inside: Remainders,    // It's all within the run.
-  leaving: Remainders,   // It begins within the run.
-  entering: Remainders,  // It ends within the run.
-  around: Remainders,    // The run is anywhere within it.
+  outside: Shifts,   // The stretch is apart from the run, and takes all of its steps.
+  inside: Shifts,    // It's all within the run.
+  leaving: Shifts,   // It begins within the run.
+  entering: Shifts,  // It ends within the run.
+  around: Shifts,    // The run is anywhere within it.
 }
 
-fn Choices.all_of(outside: Remainders, others: Remainders) -> Choices {
+fn Choices.all_of(outside: Shifts, others: Shifts) -> Choices {
   Choices { outside, inside: others, leaving: others, entering: others, around: others }
 }
 
-const no_distance = remainders.exactly(0)
-const no_choice = Choices.all_of(remainders.empty, remainders.empty)
+const no_choice = Choices.all_of(shifts.empty, shifts.empty)
 
 // No way has got here yet, so none rules a choice out.
-const any_choice = Choices.all_of(remainders.all, remainders.all)
+const any_choice = Choices.all_of(shifts.all, shifts.all)
 
 // For a stretch that has no step to try. A run can go on through it if it stays on the grid.
 fn Choices.without_run(total: Remainders, width: Width) -> Choices {
   distance = total.only(width) else return no_choice
-  exact = remainders.exactly(distance * (remainders.modulus / width))
-  Choices { ..Choices.all_of(exact, exact), inside: exact.intersection(no_distance) }
+  exact = shifts.exactly(distance, width)
+  Choices { ..Choices.all_of(exact, exact), inside: exact.intersection(shifts.zero) }
 }
 
 fn Choices.then(self, next: Choices) -> Choices {
@@ -50,11 +49,7 @@ fn Choices.then(self, next: Choices) -> Choices {
   }
 }
 
-fn Choices.merged(
-  self,
-  other: Choices,
-  merge: fn(Remainders, Remainders) -> Remainders,
-) -> Choices {
+fn Choices.merged(self, other: Choices, merge: fn(Shifts, Shifts) -> Shifts) -> Choices {
   Choices {
     outside: merge(@outside, other.outside),
     inside: merge(@inside, other.inside),
@@ -71,7 +66,7 @@ fn Choices.intersection(self, other: Choices) -> Choices {
 }
 
 // A loop isn't taken apart, so a run has all of its rounds or it's no help.
-fn Choices.in_every_round(self) -> Choices { Choices.all_of(remainders.empty, @inside) }
+fn Choices.in_every_round(self) -> Choices { Choices.all_of(shifts.empty, @inside) }
 
 // The choices of a rule's target, given those of its operands.
 fn apply(split: Ways, rule: Rule, left: Choices, right: Choices) -> Choices {
@@ -149,7 +144,7 @@ pub fn steps_at_fault(
   by_array = Table.solve(
     split,
     arrays_by_cell,
-    step => Choices.all_of(unmarked[step].outside, no_distance),
+    step => Choices.all_of(unmarked[step].outside, shifts.zero),
     any_choice,
     (table, rule, array, known) => {
       left = table.get(rule.left, array) else unmarked[rule.left]
@@ -171,7 +166,7 @@ pub fn steps_at_fault(
   by_step = Table.solve(
     split,
     steps_by_cell,
-    _ => Choices.all_of(remainders.empty, no_distance),
+    _ => Choices.all_of(shifts.empty, shifts.zero),
     no_choice,
     (table, rule, step, known) => {
       array = array_of(step, arrays)
@@ -206,6 +201,4 @@ fn array_of(step: u32, arrays: [u32?]) -> u32 {
   arrays[step] else panic("only steps over records are tried")
 }
 
-fn can_align(address: Choices?) -> Bool {
-  address is some(choices) and not choices.around.is_never_aligned(remainders.modulus)
-}
+fn can_align(address: Choices?) -> Bool { address is some(choices) and choices.around.has_zero() }
