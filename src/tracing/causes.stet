@@ -22,18 +22,18 @@
 //    first_records and runs whether one would.
 part strides_alone
 
-import graph { Graph }
 import scan
 import ../flow { Access, Entry, Flow }
-import ../layout { Types }
+import ../layout { TypeId, Types }
 import ../remainders { Remainders, Width }
 import ../solver { Cell }
+import ./candidates { Candidates }
 import ./culprits { Culprit, Culprits, is_always_stride }
 import ./explanations { Explanation, Shortlist }
 import ./first_records { FirstRecords }
 import ./marks { Mark, Marks, first_of_each }
 import ./repeated_steps { Unfolded }
-import ./runs
+import ./runs { Runs }
 import ./ways { Splitter, Ways }
 
 // Explains each of the accesses, by at most `limit` offsets and `limit` strides. The nearest win.

@@ -1,46 +1,49 @@
-// Finds where a pointer would be if it stayed on one array's first record, and took all of its
-// other steps. An array is known by a number, which is that of its type or of its one step.
-import graph
-import ../remainders { Remainders }
+// Finds where a pointer would be if it left out all of one candidate's steps, and so stayed on a
+// first record, but took all of its other steps.
+import ../remainders { Remainders, Width }
 import ../solver { Cell, Rule, System }
+import ./candidates { Candidates }
 import ./ways { Ways }
 
-// The ways' own cases come first in `cells`, and then a variant for each edge of `arrays`.
-pub type FirstRecords {
-  arrays: graph.Graph,  // This leads from a cell to the arrays whose steps reach it.
+// The ways' own cases come first in `cells`, and then a variant for each of the candidates' slots.
+pub type FirstRecords<C: Plain + Key> {
+  tried: read Candidates<C>,
+  width: Width,
   own_count: Int,
   cells: List<Remainders> = [],
 }
 
-// `arrays` leads from each cell to those to try there. They begin at the cells of their steps.
-pub fn FirstRecords.solve(split: Ways, take arrays: graph.Graph) -> FirstRecords {
+pub fn solve<C: Plain + Key>(split: Ways, tried: Candidates<C>) -> FirstRecords<C> {
+  from tried
+
   solution = split.own_totals()
-  var firsts = FirstRecords { arrays, own_count: solution.size }
+  var firsts = FirstRecords<C> { tried, width: split.width, own_count: solution.size }
   var variant_rules = List<Rule>()
   for rule in split.system.rules {
-    for array in firsts.arrays.successors(rule.target) {
+    for candidate in tried.at(rule.target) {
       variant_rules.push(Rule {
-        target: firsts.variant(rule.target, array),
-        left: firsts.variant(rule.left, array),
-        right: firsts.variant(rule.right, array),
+        target: firsts.variant(rule.target, candidate),
+        left: firsts.variant(rule.left, candidate),
+        right: firsts.variant(rule.right, candidate),
       })
     }
   }
 
   // The steps' cells come first, and so do their variants.
   var seeds = copy solution
-  seeds.grow_by(firsts.arrays.first_edge(split.step_count), remainders.exactly(0))
-  seeds.grow_to(solution.size + firsts.arrays.first_edge(solution.size), remainders.empty)
+  seeds.grow_by(tried.first_slot(split.step_count), remainders.exactly(0))
+  seeds.grow_to(solution.size + tried.slot_count(), remainders.empty)
   firsts.cells = System.new(variant_rules, seeds.size).solve(seeds)
   firsts
 }
 
-// A cell that none of the array's steps reach is its own variant.
-fn FirstRecords.variant(self, cell: Cell, array: u32) -> Cell {
-  position = @arrays.successors(cell).find(array) else return cell
-  u32(@own_count + @arrays.first_edge(cell) + position)
+// A cell that none of the candidate's steps reach is its own variant.
+fn FirstRecords.variant(self, cell: Cell, candidate: C) -> Cell {
+  slot = @tried.slot(cell, candidate) else return cell
+  u32(@own_count + slot)
 }
 
-pub fn FirstRecords.addresses(self, cell: Cell, array: u32) -> Remainders {
-  @cells[@variant(cell, array)]
+// Whether an access would be aligned in all of these cases, without the candidate's steps.
+pub fn FirstRecords.aligns(self, cases: [Cell], candidate: C) -> Bool {
+  cases.all(case => @cells[@variant(case, candidate)].is_always_aligned(@width))
 }

@@ -1,8 +1,8 @@
 // Finds which steps reach each access, nearest first. Each suspect step gets a mark, which is then
 // carried along the ways. A cell takes a bounded number, so the time is linear in the program.
-import graph { Graph }
 import ../flow { Flow }
 import ../solver { Cell }
+import ./candidates { Candidates }
 import ./culprits { Culprit }
 import ./ways { Phase, Ways }
 
@@ -140,17 +140,19 @@ pub fn first_of_each(marks: [Mark]) -> List<Mark> {
   marks.filter(mark => seen.add(mark.culprit))
 }
 
-// Leads from each cell to the keys of the culprits that have marked it, once each.
-pub fn Marks.keys_by_cell(self, key_count: Int, key_of: fn(Culprit) -> u32?) -> Graph {
-  var keys = List<Int>()
-  Graph.filled_by(max(@tallies.size, key_count), (edit built, cell) => {
-    keys.clear()
-    var position = @tallies.get(cell)?.latest_mark
+// For each cell, the candidates of the culprits that have marked it, once each.
+pub fn Marks.candidates<C: Plain + Key>(self, candidate_of: fn(Culprit) -> C?) -> Candidates<C> {
+  var found = candidates.with_room<C>(@tallies.size), own = List<C>()
+  for tally in @tallies {
+    own.clear()
+    var position = tally.latest_mark
     while position is some(at) {
-      if key_of(@all[at].culprit) is some(key) { keys.push_unique(key) }
+      if candidate_of(@all[at].culprit) is some(candidate) { own.push_unique(candidate) }
       position = @all[at].earlier_mark
     }
 
-    built.add_all(keys)
-  })
+    found.add_cell(own)
+  }
+
+  found
 }

@@ -5,9 +5,11 @@
 // a run of steps over one type, with nothing else between them that's off the grid. Each way can
 // have its own run, and there are too many to try in turn. So a case keeps every address that some
 // run would give it, and where ways meet, only those that all of them can have.
-import graph
+import ../layout { TypeId }
 import ../remainders { Remainders, Width }
 import ../solver { Cell, Rule }
+import ./candidates { Candidates }
+import ./culprits { Culprit }
 import ./shifts { Shifts }
 import ./ways { Ways }
 
@@ -81,41 +83,44 @@ fn apply(split: Ways, rule: Rule, left: Choices, right: Choices) -> Choices {
   if split.is_summary[rule.target] { second.then(first) } else { first.then(second) }
 }
 
-// The choices for each edge of `keys`, which leads from a cell to a type or to a step.
-data Table { keys: graph.Graph, choices: List<Choices> }
+// The choices for each of the candidates' slots.
+data Table<C: Plain + Key> { tried: read Candidates<C>, choices: List<Choices> }
 
-fn Table.get(self, cell: Cell, key: u32) -> Choices? {
-  @choices[@keys.first_edge(cell) + try @keys.successors(cell).find(key)]
+fn Table.get(self, cell: Cell, candidate: C) -> Choices? {
+  @choices[try @tried.slot(cell, candidate)]
 }
 
 // The steps' own cells get `seed`. The others begin with `start`, and then `update` gets each rule
 // and what its target has so far, until nothing changes.
-fn Table.solve(
+fn solve_table<C: Plain + Key>(
   split: Ways,
-  take keys: graph.Graph,
+  tried: Candidates<C>,
   seed: fn(Int) -> Choices,
   start: Choices,
-  update: fn(Table, Rule, u32, Choices) -> Choices,
-) -> Table {
+  update: fn(Table<C>, Rule, C, Choices) -> Choices,
+) -> Table<C> {
+  from tried
+
   var choices = List<Choices>()
   for cell in 0..split.totals.size {
     choices.grow_by(
-      keys.successors(cell).size,
+      tried.at(Cell(cell)).size,
       if cell < split.step_count { seed(cell) } else { start },
     )
   }
 
   rules = split.system.rules
-  var table = Table { keys, choices }, due = Deque<u32>(), is_due = List.filled(rules.size, true)
+  var table = Table<C> { tried, choices }
+  var due = Deque<u32>(), is_due = List.filled(rules.size, true)
   for number in 0..rules.size { due.push_back(u32(number)) }
   while due.pop_front() is some(number) {
     is_due[number] = false
     rule = rules[number]
     var has_changed = false
-    for rank, key in table.keys.successors(rule.target) {
-      position = table.keys.first_edge(rule.target) + rank
-      updated = update(table, rule, key, table.choices[position])
-      if replace(edit table.choices[position], updated) != updated { has_changed = true }
+    for rank, candidate in tried.at(rule.target) {
+      slot = tried.first_slot(rule.target) + rank
+      updated = update(table, rule, candidate, table.choices[slot])
+      if replace(edit table.choices[slot], updated) != updated { has_changed = true }
     }
 
     if not has_changed { continue }
@@ -127,78 +132,99 @@ fn Table.solve(
   table
 }
 
-// For each access, given by its cases, returns the steps that are in a run that would align it. A
-// step's type has to have such a run on every way. `arrays` has each step's type, and the graphs
-// lead from a cell to the types and the steps to try there. One step may stand for those equal to
-// it.
-pub fn steps_at_fault(
+pub type Runs {
+  record_types: [TypeId?],
+  by_type: Table<TypeId>,    // These are the choices that every way has, by a run over that type.
+  by_step: Table<Culprit>?,  // These are those of them that some way has by a run with that step.
+}
+
+// `arrivals` has the cases of each access to ask about, and `record_types` has each step's type.
+pub fn Runs.solve(
   split: Ways,
   arrivals: [List<Cell>],
-  arrays: [u32?],
-  arrays_by_cell: graph.Graph,
-  steps_by_cell: graph.Graph,
-) -> List<List<u32>> {
-  unmarked = split.own_totals().map(total => Choices.without_run(total, split.width))
+  record_types: [TypeId?],
+  types: Candidates<TypeId>,
+  steps: Candidates<Culprit>,
+) -> Runs {
+  from record_types, types, steps
 
-  // These are the choices that every way has.
-  by_array = Table.solve(
+  unmarked = split.own_totals().map(total => Choices.without_run(total, split.width))
+  var runs = Runs { record_types, by_type: choices_by_type(split, unmarked, types), by_step: none }
+
+  // The second table is only needed if some type has a run that helps.
+  has_suspect = arrivals.any(
+    cases => cases.any(case => steps.at(case).any(step => runs.type_aligns(cases, step)))
+  )
+
+  if has_suspect { runs.by_step = runs.choices_by_step(split, unmarked, steps) }
+  runs
+}
+
+// Whether the step's type has a run that would align the access on every way to these cases, and
+// one of those runs has this step, or one that's equal to it.
+pub fn Runs.aligns(self, cases: [Cell], step: Culprit) -> Bool {
+  @type_aligns(cases, step) and cases.any(case => can_align(@by_step?.get(case, step)))
+}
+
+fn Runs.type_aligns(self, cases: [Cell], step: Culprit) -> Bool {
+  cases.all(case => can_align(@by_type.get(case, @type_of(step))))
+}
+
+fn Runs.type_of(self, step: Culprit) -> TypeId {
+  @record_types[step] else panic("only steps over records are tried")
+}
+
+// `unmarked` has each cell's choices for a candidate whose steps don't reach it.
+fn choices_by_type(split: Ways, unmarked: [Choices], types: Candidates<TypeId>) -> Table<TypeId> {
+  from types
+
+  solve_table(
     split,
-    arrays_by_cell,
+    types,
     step => Choices.all_of(unmarked[step].outside, shifts.zero),
     any_choice,
-    (table, rule, array, known) => {
-      left = table.get(rule.left, array) else unmarked[rule.left]
-      right = table.get(rule.right, array) else unmarked[rule.right]
+    (table, rule, id, known) => {
+      left = table.get(rule.left, id) else unmarked[rule.left]
+      right = table.get(rule.right, id) else unmarked[rule.right]
       if left == any_choice or right == any_choice { return known }
       known.intersection(apply(split, rule, left, right))
     },
   )
+}
 
-  suspects = arrivals.map(
-    cases => cases
-      .flat_map(case => copy steps_by_cell.successors(case))
-      .filter(step => cases.all(case => can_align(by_array.get(case, array_of(step, arrays)))))
-  )
+fn Runs.choices_by_step(
+  self,
+  split: Ways,
+  unmarked: [Choices],
+  steps: Candidates<Culprit>,
+) -> Table<Culprit> {
+  from steps
 
-  if suspects.all(steps => steps.is_empty()) { return suspects }
-
-  // These are those of them that some way has by a run that includes the step.
-  by_step = Table.solve(
+  solve_table(
     split,
-    steps_by_cell,
+    steps,
     _ => Choices.all_of(shifts.empty, shifts.zero),
     no_choice,
     (table, rule, step, known) => {
-      array = array_of(step, arrays)
+      id = @type_of(step)
       var found = known
       if table.get(rule.left, step) is some(left) {
-        right = by_array.get(rule.right, array) else unmarked[rule.right]
+        right = @by_type.get(rule.right, id) else unmarked[rule.right]
         found = found.union(apply(split, rule, left, right))
       }
 
       if table.get(rule.right, step) is some(right) {
-        left = by_array.get(rule.left, array) else unmarked[rule.left]
+        left = @by_type.get(rule.left, id) else unmarked[rule.left]
         found = found.union(apply(split, rule, left, right))
       }
 
-      found = found.intersection(by_array.get(rule.target, array) else no_choice)
+      found = found.intersection(@by_type.get(rule.target, id) else no_choice)
 
       // A run that's apart from a loop would only help if the loop never went round.
       if split.is_total_drifting[rule.target] { found.around = found.entering.union(found.leaving) }
       found
     },
   )
-
-  List.filled_by(
-    arrivals.size,
-    number => suspects[number].filter(
-      step => arrivals[number].any(case => can_align(by_step.get(case, step)))
-    ),
-  )
-}
-
-fn array_of(step: u32, arrays: [u32?]) -> u32 {
-  arrays[step] else panic("only steps over records are tried")
 }
 
 fn can_align(address: Choices?) -> Bool { address is some(choices) and choices.around.has_zero() }

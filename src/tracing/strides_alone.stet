@@ -26,7 +26,7 @@ fn Tracer.blame_strides_alone(self, accesses: [Access], width: Width, edit found
     split,
     limit: @limit,
     is_suspect,
-    arrays: program.steps.map(step => step.record_type(@types).map(id => u32(id))),
+    record_types: program.steps.map(step => step.record_type(@types)),
     faulting: split.arrivals.map(
       cases => cases.filter(case => not split.totals[case].is_always_aligned(width))
     ),
@@ -34,10 +34,10 @@ fn Tracer.blame_strides_alone(self, accesses: [Access], width: Width, edit found
 
   // Each way of trying gets the accesses that the one before it couldn't explain.
   blame = trial.search(@culprits.tried, room: max(@limit.saturating_add(1), tried_steps))
-  arrays_by_cell = blame.keys_by_cell(@types.kinds.size, culprit => trial.arrays[culprit])
-  var unsettled = trial.try_types(blame, arrays_by_cell, edit found)
+  types = blame.candidates(culprit => trial.record_types[culprit])
+  var unsettled = trial.try_types(blame, types, edit found)
   if unsettled.is_empty() { return }
-  unsettled = trial.try_runs(blame, arrays_by_cell, unsettled, edit found)
+  unsettled = trial.try_runs(blame, types, unsettled, edit found)
   if not unsettled.is_empty() { trial.try_steps(unsettled, edit found) }
 }
 
@@ -48,27 +48,27 @@ data Trial {
   split: read Ways,
   limit: Int,
   is_suspect: List<Bool>,
-  arrays: List<u32?>,          // For each step, the type of the records that it goes over.
-  faulting: List<List<Cell>>,  // For each access, the cases in which it faults.
+  record_types: List<TypeId?>,  // For each step, the type of the records that it goes over.
+  faulting: List<List<Cell>>,   // For each access, the cases in which it faults.
 }
 
 // Tries all the arrays of one type as one. Returns the numbers of the accesses that are left.
 fn Trial.try_types(
   self,
   blame: Marks,
-  arrays_by_cell: Graph,
+  types: Candidates<TypeId>,
   edit found: List<Shortlist>,
 ) -> List<Int> {
   from self, blame
 
-  firsts = FirstRecords.solve(@split, arrays_by_cell)
+  firsts = first_records.solve(@split, types)
   var unsettled = List<Int>()
   for number, cases in @faulting {
     named = found[number].culprits()
-    if named.all(culprit => @is_at_fault(@arrays[culprit], cases, firsts)) { continue }
+    if named.all(culprit => @type_aligns(firsts, cases, culprit)) { continue }
     marks = blame.faulting_in(cases)
-    at_fault = marks.filter(mark => @is_at_fault(@arrays[mark.culprit], cases, firsts))
-    is_stride_alone = named is [only] and @arrays[only] is not none
+    at_fault = marks.filter(mark => @type_aligns(firsts, cases, mark.culprit))
+    is_stride_alone = named is [only] and @record_types[only] is not none
     if not at_fault.is_empty() {
       found[number] = @shortlist(blame, at_fault)
     } else if not marks.is_empty() and not is_stride_alone {
@@ -83,30 +83,27 @@ fn Trial.try_types(
 fn Trial.try_runs(
   self,
   blame: Marks,
-  arrays_by_cell: Graph,
+  types: Candidates<TypeId>,
   numbers: [Int],
   edit found: List<Shortlist>,
 ) -> List<Int> {
   from self, blame
 
   // The other types would only get the same answer again.
-  shared = @taken_twice(arrays_by_cell).union(@merged_in_loops(arrays_by_cell))
-  in_runs = runs.steps_at_fault(
-    @split,
-    numbers.map(number => copy @faulting[number]),
-    @arrays,
-    arrays_by_cell.filter_edges((_, edge) => shared.has(u32(edge.target))),
-    blame.keys_by_cell(@arrays.size, culprit => if @arrays[culprit] is some(id) and shared.has(id) {
-      culprit
-    } else {
-      none
-    }),
-  )
+  shared = @taken_twice(types).union(@merged_in_loops(types))
+  shared_types = types.filter(id => shared.has(id))
+  steps = blame.candidates(culprit => if @record_types[culprit] is some(id) and shared.has(id) {
+    culprit
+  } else {
+    none
+  })
 
+  arrivals = numbers.map(number => copy @faulting[number])
+  in_runs = Runs.solve(@split, arrivals, @record_types, shared_types, steps)
   var unsettled = List<Int>()
-  for position, number in numbers {
-    at_fault =
-      blame.faulting_in(@faulting[number]).filter(mark => in_runs[position].has(mark.culprit))
+  for number in numbers {
+    cases = @faulting[number]
+    at_fault = blame.faulting_in(cases).filter(mark => in_runs.aligns(cases, mark.culprit))
     if at_fault.is_empty() {
       unsettled.push(number)
     } else {
@@ -123,16 +120,13 @@ fn Trial.try_steps(self, numbers: [Int], edit found: List<Shortlist>) {
   from self
 
   blame = @search(@unfolded.originals, room: tried_steps)
-  steps_by_cell = blame.keys_by_cell(@arrays.size, step => step)
-  retaken = @taken_twice(steps_by_cell)
-  firsts = FirstRecords.solve(
-    @split,
-    steps_by_cell.filter_edges((_, edge) => retaken.has(u32(edge.target))),
-  )
-
+  steps = blame.candidates<Culprit>(step => step)
+  retaken = @taken_twice(steps)
+  retaken_steps = steps.filter(step => retaken.has(step))
+  firsts = first_records.solve(@split, retaken_steps)
   for number in numbers {
     cases = @faulting[number]
-    at_fault = blame.faulting_in(cases).filter(mark => @is_at_fault(mark.culprit, cases, firsts))
+    at_fault = blame.faulting_in(cases).filter(mark => firsts.aligns(cases, mark.culprit))
     if not at_fault.is_empty() { found[number] = @shortlist(blame, at_fault) }
   }
 }
@@ -141,12 +135,12 @@ fn Trial.search(self, culprits: [Culprit], room: Int) -> Marks {
   Marks.search(@unfolded.graph, @split, culprits, @is_suspect, room)
 }
 
-// The types or the steps that some way takes more than once.
-fn Trial.taken_twice(self, keys_by_cell: Graph) -> Set<u32> {
-  var found = Set<u32>()
+// The candidates that some way takes more than once.
+fn Trial.taken_twice<C: Plain + Key>(self, tried: Candidates<C>) -> Set<C> {
+  var found = Set<C>()
   for rule in @split.system.rules {
-    for key in keys_by_cell.successors(rule.right) {
-      if keys_by_cell.successors(rule.left).has(key) { found.add(key) }
+    for candidate in tried.at(rule.right) {
+      if tried.at(rule.left).has(candidate) { found.add(candidate) }
     }
   }
 
@@ -154,22 +148,22 @@ fn Trial.taken_twice(self, keys_by_cell: Graph) -> Set<u32> {
 }
 
 // The types whose steps come before a loop's paths meet, each with a remainder of its own.
-fn Trial.merged_in_loops(self, arrays_by_cell: Graph) -> Set<u32> {
+fn Trial.merged_in_loops(self, types: Candidates<TypeId>) -> Set<TypeId> {
   is_exact = @split.totals.map(total => total.only(@split.width) is not none)
-  var found = Set<u32>()
+  var found = Set<TypeId>()
   for rule in @split.system.rules {
     if is_exact[rule.left] and is_exact[rule.right] and not is_exact[rule.target] {
-      found.extend(arrays_by_cell.successors(rule.target))
+      found.extend(types.at(rule.target))
     }
   }
 
   found
 }
 
-// Whether there's an array, and the access is aligned on its first record.
-fn Trial.is_at_fault(self, array: u32?, cases: [Cell], firsts: FirstRecords) -> Bool {
-  array is some(key)
-    and cases.all(case => firsts.addresses(case, key).is_always_aligned(@split.width))
+// Whether the culprit steps over records, and the access is aligned if all the arrays of that type
+// stay on their first records.
+fn Trial.type_aligns(self, firsts: FirstRecords<TypeId>, cases: [Cell], culprit: Culprit) -> Bool {
+  @record_types[culprit] is some(id) and firsts.aligns(cases, id)
 }
 
 // Names the steps that are at fault, and nothing else.
