@@ -19,7 +19,8 @@
 //
 // And last, for each width:
 // 6. strides_alone replaces a shortlist if an array's first record would align the access. It asks
-//    first_records and runs whether one would.
+//    first_records and runs whether one would. Both keep their answers in the slots of candidates,
+//    and runs adds up its distances with shifts.
 part strides_alone
 
 import scan

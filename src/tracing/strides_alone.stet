@@ -3,136 +3,182 @@
 // That record may be aligned only thanks to other strides, as in `frames[1].items[0]`. Then both
 // sums are misaligned, but only that array's stride is at fault. Telling ways apart by every array
 // would take exponential time, so the ones that fault are tried together.
+//
+// A description doesn't say where one array ends and the next begins. So there are three attempts,
+// which each leave out different steps, and ask whether the access would then be aligned. Their
+// examples have `packed record Item { id: u8, value: u32 }`, and each names only Item's stride.
 part of causes
 
 // How many of the nearest steps over records are tried as the only cause of a problem. Trying them
 // all would take quadratic time.
 const tried_steps = 8
 
-fn Tracer.blame_strides_alone(self, accesses: [Access], width: Width, edit found: List<Shortlist>) {
+fn Tracer.blame_strides_alone(
+  self,
+  accesses: [Access],
+  width: Width,
+  edit shortlists: List<Shortlist>,
+) {
   from self
 
-  program = @unfolded.graph
-  is_suspect = program.steps.map(
-    step => step.record_type(@types) is not none and not step.distances().is_always_aligned(width)
+  steps = @unfolded.graph.steps
+  record_types = steps.map(step => step.record_type(@types))
+  is_suspect = List.filled_by(
+    steps.size,
+    step => record_types[step] is not none and not steps[step].distances().is_always_aligned(width),
   )
 
   if not is_suspect.has(true) { return }
 
   split = @splitter.by_total(accesses, width)
-  trial = Trial {
-    unfolded: @unfolded,
-    culprits: @culprits,
-    split,
-    limit: @limit,
-    is_suspect,
-    record_types: program.steps.map(step => step.record_type(@types)),
-    faulting: split.arrivals.map(
-      cases => cases.filter(case => not split.totals[case].is_always_aligned(width))
-    ),
-  }
+  faulting = split.arrivals.map(
+    cases => cases.filter(case => not split.totals[case].is_always_aligned(width))
+  )
 
-  // Each way of trying gets the accesses that the one before it couldn't explain.
-  blame = trial.search(@culprits.tried, room: max(@limit.saturating_add(1), tried_steps))
-  types = blame.candidates(culprit => trial.record_types[culprit])
-  var unsettled = trial.try_types(blame, types, edit found)
-  if unsettled.is_empty() { return }
-  unsettled = trial.try_runs(blame, types, unsettled, edit found)
-  if not unsettled.is_empty() { trial.try_steps(unsettled, edit found) }
+  trial = Trial { tracer: self, split, record_types, is_suspect, faulting }
+
+  // A higher limit needs more tried: all that it can show, and one to tell that there are others.
+  marks = trial.search(@culprits.tried, room: max(tried_steps, @limit.saturating_add(1)))
+  types = marks.candidates(culprit => record_types[culprit])
+
+  // Each attempt gets the accesses that the one before it left open.
+  var open = trial.try_types(marks, types, edit shortlists)
+
+  // If one stride is all that's named, there's no offset to clear. Another attempt could only name
+  // other strides in its place, which may be several, or further away.
+  open.retain(number => not trial.is_stride_alone(shortlists[number]))
+  if open.is_empty() { return }
+  open = trial.try_runs(open, marks, types, edit shortlists)
+  if not open.is_empty() { trial.try_steps(open, edit shortlists) }
 }
 
-// What's needed to try arrays at their first records, for the accesses of one width.
+// What's needed to try arrays at their first records, for the accesses of one width. An access is
+// known by its position among those.
 data Trial {
-  unfolded: read Unfolded,
-  culprits: read Culprits,
+  tracer: read Tracer,
   split: read Ways,
-  limit: Int,
-  is_suspect: List<Bool>,
-  record_types: List<TypeId?>,  // For each step, the type of the records that it goes over.
-  faulting: List<List<Cell>>,   // For each access, the cases in which it faults.
+  record_types: [TypeId?],  // For each step, the type of the records that it goes over.
+  is_suspect: [Bool],       // For each step, whether it's over records and off the grid.
+  faulting: [List<Cell>],   // For each access, the cases in which it faults.
 }
 
-// Tries all the arrays of one type as one. Returns the numbers of the accesses that are left.
+// Would the access be aligned with no step over one type, while the other types keep their indexes?
+//
+//     packed record Outer { head: [u8; 3], items: [Item; 8] }
+//     entry e(o: *Outer at 1 mod 4) { read o[1].items[1].value }
+//
+// The offsets are misaligned here, but Outer's stride makes up for that in `o[1].items[0].value`.
 fn Trial.try_types(
   self,
-  blame: Marks,
+  marks: Marks,
   types: Candidates<TypeId>,
-  edit found: List<Shortlist>,
+  edit shortlists: List<Shortlist>,
 ) -> List<Int> {
-  from self, blame
+  from self
 
   firsts = first_records.solve(@split, types)
-  var unsettled = List<Int>()
-  for number, cases in @faulting {
-    named = found[number].culprits()
-    if named.all(culprit => @type_aligns(firsts, cases, culprit)) { continue }
-    marks = blame.faulting_in(cases)
-    at_fault = marks.filter(mark => @type_aligns(firsts, cases, mark.culprit))
-    is_stride_alone = named is [only] and @record_types[only] is not none
-    if not at_fault.is_empty() {
-      found[number] = @shortlist(blame, at_fault)
-    } else if not marks.is_empty() and not is_stride_alone {
-      unsettled.push(number)
-    }
-  }
 
-  unsettled
+  // A shortlist that has only such strides is kept, since it leaves out steps that cancel.
+  numbers = List
+    .filled_by(shortlists.size, number => number)
+    .filter(
+      number => not shortlists[number].culprits()
+        .all(culprit => @type_aligns(firsts, @faulting[number], culprit))
+    )
+
+  @settle(numbers, marks, edit shortlists, (cases, step) => @type_aligns(firsts, cases, step))
 }
 
-// Tries each run of steps, while the other arrays of its type keep their indexes.
+// Would it be aligned without one run of steps in a row, while its type's other arrays keep their
+// indexes?
+//
+//     global pool: [Item; 16] at 0 mod 4
+//     routine get(items: *Item) { read items[1].value }
+//     entry e() { get(&pool[3]) }
+//
+// With no step over Item this would still fault, but `items[0].value` is aligned.
 fn Trial.try_runs(
   self,
-  blame: Marks,
-  types: Candidates<TypeId>,
   numbers: [Int],
-  edit found: List<Shortlist>,
+  marks: Marks,
+  types: Candidates<TypeId>,
+  edit shortlists: List<Shortlist>,
 ) -> List<Int> {
-  from self, blame
+  from self
 
   // The other types would only get the same answer again.
   shared = @taken_twice(types).union(@merged_in_loops(types))
   shared_types = types.filter(id => shared.has(id))
-  steps = blame.candidates(culprit => if @record_types[culprit] is some(id) and shared.has(id) {
-    culprit
+  steps = marks.candidates(step => if @record_types[step] is some(id) and shared.has(id) {
+    step
   } else {
     none
   })
 
   arrivals = numbers.map(number => copy @faulting[number])
-  in_runs = Runs.solve(@split, arrivals, @record_types, shared_types, steps)
-  var unsettled = List<Int>()
-  for number in numbers {
-    cases = @faulting[number]
-    at_fault = blame.faulting_in(cases).filter(mark => in_runs.aligns(cases, mark.culprit))
-    if at_fault.is_empty() {
-      unsettled.push(number)
-    } else {
-      found[number] = @shortlist(blame, at_fault)
-    }
-  }
-
-  unsettled
+  runs = Runs.solve(@split, arrivals, @record_types, shared_types, steps)
+  @settle(numbers, marks, edit shortlists, (cases, step) => runs.aligns(cases, step))
 }
 
-// Tries each step that a loop or a helper takes again, as if its index were 0 every time. Equal
-// steps are told apart here, and are too many for a higher limit to try more.
-fn Trial.try_steps(self, numbers: [Int], edit found: List<Shortlist>) {
+// Would it be aligned if one step that a loop or a helper takes again had the index 0 every time?
+//
+//     packed record Block { count: u8, items: [Item] }
+//     entry e(b: *Block at 2 mod 4) {
+//       loop { read b.items[4].value  b = &b.items[3] + 1 as *Block }
+//     }
+//
+// It's safe without the `+ 1`. But a field comes between the rounds, so no run has all of them.
+fn Trial.try_steps(self, numbers: [Int], edit shortlists: List<Shortlist>) {
   from self
 
-  blame = @search(@unfolded.originals, room: tried_steps)
-  steps = blame.candidates<Culprit>(step => step)
+  // Equal steps are told apart here, and are too many for a higher limit to try more.
+  marks = @search(@tracer.unfolded.originals, room: tried_steps)
+  steps = marks.candidates<Culprit>(step => step)
   retaken = @taken_twice(steps)
   retaken_steps = steps.filter(step => retaken.has(step))
   firsts = first_records.solve(@split, retaken_steps)
+  _ = @settle(numbers, marks, edit shortlists, (cases, step) => firsts.aligns(cases, step))
+}
+
+// If any of an access's steps are at fault, names those and nothing else. Returns the numbers of
+// the other accesses, apart from those that have no step to try.
+fn Trial.settle(
+  self,
+  numbers: [Int],
+  marks: Marks,
+  edit shortlists: List<Shortlist>,
+  is_at_fault: fn([Cell], Culprit) -> Bool,
+) -> List<Int> {
+  from self
+
+  var open = List<Int>()
   for number in numbers {
     cases = @faulting[number]
-    at_fault = blame.faulting_in(cases).filter(mark => firsts.aligns(cases, mark.culprit))
-    if not at_fault.is_empty() { found[number] = @shortlist(blame, at_fault) }
+    suspects = marks.faulting_in(cases)
+    at_fault = suspects.filter(mark => is_at_fault(cases, mark.culprit))
+    if not at_fault.is_empty() {
+      named = at_fault.map(mark => Mark { ..mark, culprit: @tracer.culprits.named[mark.culprit] })
+      shortlists[number] = Shortlist()
+      shortlists[number].add(first_of_each(named), @tracer.limit, marks, @tracer.unfolded.graph)
+    } else if not suspects.is_empty() {
+      open.push(number)
+    }
   }
+
+  open
 }
 
 fn Trial.search(self, culprits: [Culprit], room: Int) -> Marks {
-  Marks.search(@unfolded.graph, @split, culprits, @is_suspect, room)
+  Marks.search(@tracer.unfolded.graph, @split, culprits, @is_suspect, room)
+}
+
+fn Trial.is_stride_alone(self, shortlist: Shortlist) -> Bool {
+  shortlist.culprits() is [only] and @record_types[only] is not none
+}
+
+// Whether the culprit steps over records, and the access is aligned with no step over that type.
+fn Trial.type_aligns(self, firsts: FirstRecords<TypeId>, cases: [Cell], culprit: Culprit) -> Bool {
+  @record_types[culprit] is some(id) and firsts.aligns(cases, id)
 }
 
 // The candidates that some way takes more than once.
@@ -157,21 +203,5 @@ fn Trial.merged_in_loops(self, types: Candidates<TypeId>) -> Set<TypeId> {
     }
   }
 
-  found
-}
-
-// Whether the culprit steps over records, and the access is aligned if all the arrays of that type
-// stay on their first records.
-fn Trial.type_aligns(self, firsts: FirstRecords<TypeId>, cases: [Cell], culprit: Culprit) -> Bool {
-  @record_types[culprit] is some(id) and firsts.aligns(cases, id)
-}
-
-// Names the steps that are at fault, and nothing else.
-fn Trial.shortlist(self, blame: Marks, at_fault: [Mark]) -> Shortlist {
-  from self, blame
-
-  marks = at_fault.map(mark => Mark { ..mark, culprit: @culprits.named[mark.culprit] })
-  var found = Shortlist()
-  found.add(first_of_each(marks), @limit, blame, @unfolded.graph)
   found
 }
