@@ -1,7 +1,8 @@
-import ./descriptions { Description }
 import ./lowering
-import ./model
 import ./parser
+import ./tests/generators/descriptions { Description }
+import ./tests/generators/samples { Sample }
+import ./tests/models/every_path
 
 const records = `
   packed record Item { value: u32, id: u8 }
@@ -251,21 +252,21 @@ test "a stored pointer is returned to each caller, and isn't mixed with their ar
 
 test "the analysis finds exactly the addresses that running the program does" (seed: u32) {
   set_time_limit(120s)
-  expect_model_addresses(model.Sample.new(seed))
+  expect_model_addresses(Sample.new(seed))
 }
 
 test "and so it does with stores" (seed: u32) {
   set_time_limit(120s)
-  expect_model_addresses(model.Sample.new(seed, has_stores: true))
+  expect_model_addresses(Sample.new(seed, has_stores: true))
 }
 
-fn expect_model_addresses(sample: model.Sample) {
+fn expect_model_addresses(sample: Sample) {
   source = sample.source()
   description = parser.parse(source)
   program = lowering.lower(description)
   findings = analyze(program, scan.LineIndex.new(source), 5)
   expect findings.size == sample.widths.size
-  for number, pointers in sample.run() {
+  for number, pointers in every_path.run(sample) {
     addresses = pointers.map(pointer => pointer.address).sorted()
     expect findings[number].addresses.modulo(16) == addresses
 

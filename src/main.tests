@@ -1,11 +1,11 @@
 // These tests run the real main on a simulated machine.
 import random
 import server/scenarios { CommandResult, run_command, start_command, write_file }
-import ./call_graphs { CallGraph }
-import ./callers { Callers }
-import ./descriptions { Description }
-import ./model
-import ./shapes { Shapes }
+import ./tests/generators/call_graphs { CallGraph }
+import ./tests/generators/callers { Callers }
+import ./tests/generators/descriptions { Description }
+import ./tests/generators/samples { Sample }
+import ./tests/generators/shapes { Shapes }
 
 fn with_file(source: [u8], scene: fn()) {
   scenarios.run(main, autostart: false, () => {
@@ -1179,7 +1179,7 @@ test "an entry has the accesses of the routines that it calls, or else the right
 
 test "naming the only entry changes nothing" (seed: u32) with scenarios {
   set_time_limit(120s)
-  sample = model.Sample.new(seed, has_stores: each(false, true))
+  sample = Sample.new(seed, has_stores: each(false, true))
   with_file(sample.source(), () => {
     for options in ["", "-p --causes 1"] {
       expect run_command("{options} --entry start in") == run_command("{options} in")

@@ -1,12 +1,13 @@
 import random
 import ../analysis
-import ../callers { Callers }
-import ../chains { Chain }
 import ../flow { Step }
 import ../lowering
-import ../model
 import ../parser
-import ../trails { Trail }
+import ../tests/generators/callers { Callers }
+import ../tests/generators/chains { Chain }
+import ../tests/generators/samples { Sample }
+import ../tests/generators/trails { Trail }
+import ../tests/models/every_path
 
 const records = `
   packed record Item { id: u8, value: u32 }
@@ -450,15 +451,15 @@ test "every problem has a cause, which is off the grid and moves a pointer that 
   pick: u8,
 ) {
   set_time_limit(120s)
-  expect_real_causes(model.Sample.new(seed), pick)
+  expect_real_causes(Sample.new(seed), pick)
 }
 
 test "so does every problem that comes through stores" (seed: u32, pick: u8) {
   set_time_limit(120s)
-  expect_real_causes(model.Sample.new(seed, has_stores: true), pick)
+  expect_real_causes(Sample.new(seed, has_stores: true), pick)
 }
 
-fn expect_real_causes(sample: model.Sample, pick: u8) {
+fn expect_real_causes(sample: Sample, pick: u8) {
   source = sample.source()
   description = parser.parse(source)
   program = lowering.lower(description)
@@ -467,14 +468,15 @@ fn expect_real_causes(sample: model.Sample, pick: u8) {
     expect finding.explanation.causes.is_empty() == (finding.verdict is :safe)
     for cause in finding.explanation.causes {
       move = move_number(cause.step, program)
-      expect model.destinations(sample.moves[move], 0).any(to => to % sample.widths[access] != 0)
+      expect every_path.destinations(sample.moves[move], 0)
+        .any(to => to % sample.widths[access] != 0)
       blamed_moves.push((access, move))
     }
   }
 
   if blamed_moves.is_empty() { return }
   watched = blamed_moves[Int(pick) % blamed_moves.size].1
-  accessed = sample.run(watched)
+  accessed = every_path.run(sample, watched)
   for (access, move) in blamed_moves {
     if move != watched { continue }
     expect accessed[access].any(
@@ -529,7 +531,7 @@ test "a caller whose pointers never reach an access doesn't change its causes" (
   start: u8,
 ) {
   set_time_limit(120s)
-  var source = model.Sample.new(seed).source() + records
+  var source = Sample.new(seed).source() + records
   for n in 0..3 {
     source += """
       entry watch{n}(p: *u8 at {start % 8} mod 8, q: *u8 at 0 mod 8) \{
@@ -677,7 +679,7 @@ test "a safe caller changes nothing, with two pointers and recursion as well" (
   starts: [u8; 4],
 ) {
   set_time_limit(120s)
-  sample = model.Sample.new(seed)
+  sample = Sample.new(seed)
   count = sample.widths.size
   entries = [0, 2].map(n => """
     entry e{n}(p: *u8 at {starts[n] % 16} mod 16, q: *u8 at {starts[n + 1] % 16} mod 16) \{
@@ -1141,7 +1143,7 @@ test "if nothing is stored, another entry changes no cause or path, even by call
   starts: [u8; 4],
 ) {
   set_time_limit(120s)
-  sample = model.Sample.new(seed)
+  sample = Sample.new(seed)
   alone = sample.routines_source() + sample_entry("mine", starts[..2])
   others = sample_entry("other", starts[2..])
     + `entry outer(p: *u8) { loop { p = r1(p, p) } mine(p, p + 1) }`
@@ -1168,7 +1170,7 @@ test "with stores, it's as if the other entry had its own copy of each routine" 
   starts: [u8; 4],
 ) {
   set_time_limit(120s)
-  sample = model.Sample.new(seed, has_stores: true)
+  sample = Sample.new(seed, has_stores: true)
   source = sample.routines_source() + sample_entry("mine", starts[..2])
   other = sample_entry("other", starts[2..])
   first_routine = source.find_bytes("routine r0(") else panic("the routines come last")

@@ -1,7 +1,7 @@
 // Random descriptions that use the whole language. Each line is drawn together with what README.md
-// says that it means, which machine.tests then runs.
+// says that it means, which models/machine.tests then runs.
 import random
-import ./machine { Expression, Operation, Statement }
+import ../models/machine { Expression, Operation, Statement }
 import ./shapes { At, Shape, Shapes }
 
 pub data Access { line: Int, direction: Text, text: Text, width: Int }

@@ -1,7 +1,7 @@
 // A plain model that runs routines on sets of addresses. It has no graph and no summaries: it goes
 // round each loop until nothing is new, and runs a routine again for each address of each argument.
 // Its memory has 16 bytes, and addresses wrap around. It relies on no statement combining two
-// pointers. The slower model in model.tests doesn't.
+// pointers. The slower model in every_path.tests doesn't.
 
 pub data Expression { start: Start, operations: List<Operation> = [] }
 
