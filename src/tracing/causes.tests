@@ -5,6 +5,7 @@ import ../lowering
 import ../parser
 import ../tests/generators/callers { Callers }
 import ../tests/generators/chains { Chain }
+import ../tests/generators/moves { record_sizes }
 import ../tests/generators/samples { Sample }
 import ../tests/generators/trails { Trail }
 import ../tests/models/every_path
@@ -558,7 +559,7 @@ test "a caller whose pointers never reach an access doesn't change its causes" (
 // A record's stride loses its index too, since that's the nearest step's.
 fn in_any_order(causes: Str) -> Set<Text> {
   Set.of(causes.words().map(word => {
-    size = callers.record_sizes.first_where(size => word.ends_with("x{size}"))
+    size = record_sizes.first_where(size => word.ends_with("x{size}"))
     if size is some(bytes) { "x{bytes}" } else { "{word}" }
   }))
 }
@@ -609,9 +610,9 @@ test "if the access is safe with any one index at 0, only strides over records a
 
 test "if a first record is aligned on every way, only strides over records are blamed" (seed: u32) {
   set_time_limit(120s)
-  program = Callers.new(seed, :any_strides).aligned_on_first(each(callers.record_sizes))
-  others = blamed_on(program)
-    .filter(cause => not callers.record_sizes.any(size => cause.ends_with("x{size}")))
+  program = Callers.new(seed, :any_strides).aligned_on_first(each(record_sizes))
+  others =
+    blamed_on(program).filter(cause => not record_sizes.any(size => cause.ends_with("x{size}")))
   expect others == Set()
 }
 
@@ -1011,9 +1012,9 @@ test "stores in a global are blamed just as callers are" (seed: u32) {
 
 test "a stored pointer's aligned first record leaves only strides to blame" (seed: u32) {
   set_time_limit(120s)
-  program = Callers.new(seed, :any_strides).aligned_on_first(each(callers.record_sizes))
+  program = Callers.new(seed, :any_strides).aligned_on_first(each(record_sizes))
   causes = blamed(program.source(by_global: true), limit: 99)
-  expect causes.words().all(cause => callers.record_sizes.any(size => cause.ends_with("x{size}")))
+  expect causes.words().all(cause => record_sizes.any(size => cause.ends_with("x{size}")))
 }
 
 test "so does that of a cursor that's kept in memory" {

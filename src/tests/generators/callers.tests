@@ -2,22 +2,13 @@
 // and helpers. Each can be taken apart into its ways, which are programs with just one caller and
 // no branch outside a loop.
 import random
-
-type Part =
-  | field(offset: Int)
-  | bytes(count: Int)
-  | records(size: Int, count: Int)
-  | any_record(size: Int)
-  | call(List<Part>)  // Calls with the same lines are calls of the same helper.
-  | either(List<Part>, List<Part>)
-  | repeat(List<Part>)
-  | leave(List<Part>)  // The loop may take these and then break.
+import ./moves { Move, Printer, longest_move, record_sizes }
 
 // An entry, which moves the pointer and then passes it to the receiver.
-data Caller { number: Int, start: Int, modulus: Int, body: List<Part> }
+data Caller { number: Int, start: Int, modulus: Int, body: List<Move> }
 
 // The receiver moves the pointer some more, and then makes the only access.
-pub type Callers { pub readonly width: Int, callers: List<Caller>, receiver: List<Part> }
+pub type Callers { pub readonly width: Int, callers: List<Caller>, receiver: List<Move> }
 
 // What a program's strides are.
 pub type Strides =
@@ -25,10 +16,7 @@ pub type Strides =
   | no_records   // Its loops take fields and byte steps.
   | any_strides  // It has all of those, and two types of record.
 
-const longest_move = 7
-pub const record_sizes = [5, 6]
-
-type Drawing { rng: random.Rng, strides: Strides, helpers: List<List<Part>> = [] }
+type Drawing { rng: random.Rng, strides: Strides, helpers: List<List<Move>> = [] }
 
 pub fn Callers.new(seed: u32, strides: Strides) -> Callers {
   var drawing = Drawing { rng: random.new(seed), strides }
@@ -47,7 +35,7 @@ pub fn Callers.new(seed: u32, strides: Strides) -> Callers {
   Callers { width: [2, 4, 4, 8][drawing.rng.below(4)], callers, receiver }
 }
 
-fn Drawing.block(edit self, depth: Int, loops: Int) -> List<Part> {
+fn Drawing.block(edit self, depth: Int, loops: Int) -> List<Move> {
   List.filled_by(@rng.below(3) + depth, _ => match @rng.below(16) {
     0..=3 if depth > 0 => :either(@block(depth - 1, loops), @block(depth - 1, loops))
     4 if depth > 0 => :repeat(@block(depth, loops + 1))
@@ -56,11 +44,11 @@ fn Drawing.block(edit self, depth: Int, loops: Int) -> List<Part> {
   })
 }
 
-fn Drawing.move(edit self, loops: Int) -> Part {
+fn Drawing.move(edit self, loops: Int) -> Move {
   size = record_sizes[if @strides is :any_strides { @rng.below(2) } else { 0 }]
   if loops > 0 and @strides is :one_record { return :records(size, 1 + @rng.below(4)) }
   match @rng.below(24) {
-    0..=3 if not @helpers.is_empty() => :call(@helpers[@rng.below(@helpers.size)])
+    0..=3 if not @helpers.is_empty() => :call(0, @helpers[@rng.below(@helpers.size)])
     4..=9 if @strides is not :no_records => :records(size, 1 + @rng.below(4))
     10 if @strides is not :no_records => :any_record(size)
     11..=14 => :bytes(1 + @rng.below(longest_move))
@@ -69,13 +57,13 @@ fn Drawing.move(edit self, loops: Int) -> Part {
 }
 
 // At most `limit` ways through a block. The others are left out.
-fn ways_through(block: [Part], limit: Int) -> List<List<Part>> {
-  var ways: List<List<Part>> = [[]]
-  for part in block {
-    choices: List<List<Part>> = match part {
+fn ways_through(block: [Move], limit: Int) -> List<List<Move>> {
+  var ways: List<List<Move>> = [[]]
+  for move in block {
+    choices: List<List<Move>> = match move {
       :either(first, second) => ways_through(first, limit) + ways_through(second, limit)
-      :call(body) => ways_through(body, limit).map(way => List.filled(1, Part.call(way)))
-      else => [[part]]
+      :call(tag, body) => ways_through(body, limit).map(way => List.filled(1, Move.call(tag, way)))
+      else => [[move]]
     }
 
     ways = ways.flat_map(way => choices.map(choice => way + choice))
@@ -104,7 +92,7 @@ pub fn Callers.ways(self, limit: Int) -> List<Callers>? {
 // assumption.
 pub fn Callers.with_caller(self, seed: u32, start: Int) -> Callers {
   var drawing = Drawing { rng: random.new(seed), strides: :any_strides }
-  body = List.filled_by(4, _ => drawing.move(loops: 0)).filter(part => part is not :any_record(_))
+  body = List.filled_by(4, _ => drawing.move(loops: 0)).filter(move => move is not :any_record(_))
   var larger = copy self
   larger.callers.push(Caller { number: @callers.size, start, modulus: 16, body })
   larger
@@ -122,7 +110,7 @@ pub fn Callers.last_as_branch(self) -> Callers {
   var smaller = copy self
   last = smaller.callers.pop() else panic("there are two callers")
   edit host = smaller.callers[smaller.callers.size - 1]
-  shift = Part.bytes((last.start - host.start).floor_mod(16))
+  shift = Move.bytes((last.start - host.start).floor_mod(16))
   host.body = [:either(host.body, List.filled(1, shift) + last.body)]
   smaller
 }
@@ -150,35 +138,35 @@ pub fn Callers.aligned_on_first(self, size: Int) -> Callers {
 }
 
 // On that first record, every way out of the block takes a pointer from `start` to 0 mod 16.
-fn padded(block: [Part], start: Int, size: Int) -> List<Part> {
-  var parts = List<Part>(), address = start
-  for part in block {
-    address += match part {
+fn padded(block: [Move], start: Int, size: Int) -> List<Move> {
+  var moved = List<Move>(), address = start
+  for move in block {
+    address += match move {
       :field(bytes) | :bytes(bytes) => bytes
       :records(stride, count) if stride != size => stride * count
       else => 0
     }
 
-    parts.push(match part {
-      :field(_) | :bytes(_) | :records(_, _) => part
+    moved.push(match move {
+      :field(_) | :bytes(_) | :records(_, _) => move
       :any_record(_) => :any_record(size)
-      :call(body) => :call(padded(body, 0, size))
+      :call(tag, body) => :call(tag, padded(body, 0, size))
       :either(first, second) => :either(padded(first, 0, size), padded(second, 0, size))
       :repeat(body) => :repeat(padded(body, 0, size))
       :leave(body) => :leave(padded(body, address, size))
     })
   }
 
-  parts.push(:bytes((-address).floor_mod(16)))
-  parts
+  moved.push(:bytes((-address).floor_mod(16)))
+  moved
 }
 
 // Whether the last caller's assumption leaves just one remainder.
 pub fn Callers.ends_exactly(self) -> Bool { @callers[@callers.size - 1].modulus == 16 }
 
-// The field at offset n is named fn. Another caller adds lines only at the end. With
-// `by_global`, the callers store their pointers, and the receiver has no parameter. With `only`,
-// the other callers keep their lines and helpers, but hand nothing over.
+// Another caller adds lines only at the end. With `by_global`, the callers store their pointers,
+// and the receiver has no parameter. With `only`, the other callers keep their lines and helpers,
+// but hand nothing over.
 pub fn Callers.source(self, by_global: Bool = false, only: Int? = none) -> Text {
   (heading, call) = if by_global {
     (`global slot: *u8 at stored  routine receive() { let p = slot`, "write slot = p  receive()")
@@ -186,51 +174,16 @@ pub fn Callers.source(self, by_global: Bool = false, only: Int? = none) -> Text 
     (`routine receive(p: *u8) {`, "receive(p)")
   }
 
-  var printer = Printer {}
-  for n in 1..=longest_move {
-    printer.out.add("packed record F{n} \{ before: [u8; {n}], f{n}: u8 }\n")
-  }
-
-  for size in record_sizes { printer.out.add("record R{size} \{ bytes: [u8; {size}] }\n") }
+  var printer = Printer()
   received = printer.lines(@receiver)
-  printer.out.add("{heading}\n{received}read *(p as *u{8 * @width}) }\n")
+  printer.source.add("{heading}\n{received}read *(p as *u{8 * @width}) }\n")
   for caller in @callers {
     n = caller.number
     body = printer.lines(caller.body)
-    printer.out.add("entry e{n}(p{n}: *u8 at {caller.start} mod {caller.modulus}) \{\n")
+    printer.source.add("entry e{n}(p{n}: *u8 at {caller.start} mod {caller.modulus}) \{\n")
     last_line = if only is none or only == n { call } else { "" }
-    printer.out.add("let p = p{n}\n{body}{last_line} }\n")
+    printer.source.add("let p = p{n}\n{body}{last_line} }\n")
   }
 
-  printer.out
-}
-
-type Printer { out: Text = "", helpers: Map<Text, Int> = Map() }
-
-// Also declares any helpers that they're the first to call.
-fn Printer.lines(edit self, block: [Part]) -> Text {
-  var lines = ""
-  for part in block {
-    lines.add(match part {
-      :field(n) => "p = &(p as *F{n}).f{n}\n"
-      :bytes(count) => "p += {count}\n"
-      :records(size, count) => "p = p as *R{size} + {count} as *u8\n"
-      :any_record(size) => "p = &(p as *R{size})[*] as *u8\n"
-      :call(body) => "p = h{@helper(body)}(p)\n"
-      :either(first, second) => "if \{\n{@lines(first)}} else \{\n{@lines(second)}}\n"
-      :repeat(body) => "loop \{\n{@lines(body)}}\n"
-      :leave(body) => "if \{\n{@lines(body)}break }\n"
-    })
-  }
-
-  lines
-}
-
-fn Printer.helper(edit self, body: [Part]) -> Int {
-  lines = @lines(body)
-  if @helpers.get(lines) is some(known) { return known }
-  number = @helpers.size
-  @out.add("routine h{number}(p: *u8) -> *u8 \{\n{lines}return p }\n")
-  @helpers[lines] = number
-  number
+  printer.source
 }

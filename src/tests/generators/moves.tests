@@ -1,0 +1,63 @@
+// The moves of one pointer, p, that callers, chains and trails are made of, and how they're
+// printed.
+
+pub type Move =
+  | field(offset: Int)  // The field at offset n is named fn.
+  | bytes(count: Int)
+  | records(size: Int, count: Int)
+  | any_record(size: Int)
+  // Calls with the same tag and the same lines are calls of the same helper.
+  | call(tag: Int, List<Move>)
+  | either(List<Move>, List<Move>)
+  | repeat(List<Move>)
+  | leave(List<Move>)  // The loop may take these and then break.
+
+pub const longest_move = 7
+
+// The record of n bytes is named Rn.
+pub const record_sizes = [5, 6]
+
+// `source` has the description so far.
+pub type Printer { pub source: Text = "", helpers: Map<(Int, Text), Int> = Map() }
+
+// It begins by declaring the records.
+pub fn Printer.new() -> Printer {
+  var printer = Printer {}
+  for n in 1..=longest_move {
+    printer.source.add("packed record F{n} \{ before: [u8; {n}], f{n}: u8 }\n")
+  }
+
+  for size in record_sizes {
+    printer.source.add("record R{size} \{ bytes: [u8; {size}] }\n")
+  }
+
+  printer
+}
+
+// Gives each move a line of its own, and declares any helpers that they're the first to call.
+pub fn Printer.lines(edit self, block: [Move]) -> Text {
+  var lines = ""
+  for move in block {
+    lines.add(match move {
+      :field(n) => "p = &(p as *F{n}).f{n}\n"
+      :bytes(count) => "p += {count}\n"
+      :records(size, count) => "p = p as *R{size} + {count} as *u8\n"
+      :any_record(size) => "p = &(p as *R{size})[*] as *u8\n"
+      :call(tag, body) => "p = h{@helper(tag, body)}(p)\n"
+      :either(first, second) => "if \{\n{@lines(first)}} else \{\n{@lines(second)}}\n"
+      :repeat(body) => "loop \{\n{@lines(body)}}\n"
+      :leave(body) => "if \{\n{@lines(body)}break }\n"
+    })
+  }
+
+  lines
+}
+
+fn Printer.helper(edit self, tag: Int, body: [Move]) -> Int {
+  lines = @lines(body)
+  if @helpers.get((tag, lines)) is some(known) { return known }
+  number = @helpers.size
+  @source.add("routine h{number}(p: *u8) -> *u8 \{\n{lines}return p }\n")
+  @helpers[(tag, lines)] = number
+  number
+}
