@@ -487,16 +487,15 @@ fn expect_real_causes(sample: Sample, pick: u8) {
 }
 
 // The causes of a chain's access, in no particular order.
-fn blamed_in_chain(chain: Chain, width: Int, is_written_out: Bool) -> Set<Text> {
-  causes = blamed(chain.source(width, is_written_out), limit: 99)
+fn blamed_in_chain(chain: Chain, width: Int) -> Set<Text> {
+  causes = blamed(chain.source(width), limit: 99)
   Set.of(causes.words().map(word => "{word}"))
 }
 
 test "a helper is blamed just as if its lines were written out at each call" (seed: u32) {
   chain = Chain.new(seed, :single)
   for width in [2, 4, 8] {
-    expect blamed_in_chain(chain, width, is_written_out: false)
-      == blamed_in_chain(chain, width, is_written_out: true)
+    expect blamed_in_chain(chain, width) == blamed_in_chain(chain.written_out(), width)
   }
 }
 
@@ -506,8 +505,8 @@ test "a helper of several moves names nothing that its lines wouldn't" (seed: u3
   kind = each(chains.Helpers.straight, :tangled)
   chain = Chain.new(seed, kind)
   for width in [2, 4, 8] {
-    called = blamed_in_chain(chain, width, is_written_out: false)
-    written_out = blamed_in_chain(chain, width, is_written_out: true)
+    called = blamed_in_chain(chain, width)
+    written_out = blamed_in_chain(chain.written_out(), width)
     expect called.difference(written_out) == Set()
     expect called.is_empty() == written_out.is_empty()
     if kind is :straight and not chain.has_tail_that_cancels(width) { expect called == written_out }
@@ -989,8 +988,7 @@ test "a helper with stores is blamed just as if its lines were written out" (see
   set_time_limit(120s)
   chain = Chain.new(seed, :single).with_stores(seed +% 1)
   for width in [2, 4, 8] {
-    expect blamed_in_chain(chain, width, is_written_out: false)
-      == blamed_in_chain(chain, width, is_written_out: true)
+    expect blamed_in_chain(chain, width) == blamed_in_chain(chain.written_out(), width)
   }
 }
 
@@ -998,8 +996,7 @@ test "a loop through memory is blamed just as one that's written with loop" (see
   set_time_limit(120s)
   chain = Chain.new(seed, each(chains.Helpers.all))
   for width in [2, 4, 8] {
-    expect blamed_in_chain(chain.with_loops_in_memory(), width, is_written_out: false)
-      == blamed_in_chain(chain, width, is_written_out: false)
+    expect blamed_in_chain(chain.with_loops_in_memory(), width) == blamed_in_chain(chain, width)
   }
 }
 

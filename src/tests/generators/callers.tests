@@ -154,6 +154,7 @@ fn padded(block: [Move], start: Int, size: Int) -> List<Move> {
       :either(first, second) => :either(padded(first, 0, size), padded(second, 0, size))
       :repeat(body) => :repeat(padded(body, 0, size))
       :leave(body) => :leave(padded(body, address, size))
+      :store(_) | :load(_) => panic("a caller's moves have no stores")
     })
   }
 

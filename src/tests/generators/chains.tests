@@ -1,45 +1,46 @@
-// Random programs that move one pointer by fields and byte steps, partly in helpers. Each can be
-// printed with its calls, or with the helpers' lines written out in their place.
+// Random programs that move one pointer by fields and byte steps, partly in helpers. The helpers'
+// lines can be written out in place of the calls.
 import random
+import ./moves { Move, Printer, longest_move }
 
-type Part =
-  | field(offset: Int)
-  | bytes(count: Int)
-  | call(helper: Int)
-  | maybe(List<Part>)
-  | repeat(List<Part>)
-  | store(global: Int)
-  | load(global: Int)
-
-// A helper calls only earlier ones. The globals are `at stored`.
-pub type Chain { start: Int, helpers: List<List<Part>>, entry: List<Part>, global_count: Int = 0 }
+// A helper calls only earlier ones, and a call's tag is the helper's position.
+pub type Chain { start: Int, helpers: List<List<Move>>, entry: List<Move>, global_count: Int = 0 }
 
 const helper_count = 3
-const longest_move = 7
 
 // A helper has one move or call, several in a row, or branches and loops too.
 pub type Helpers = single | straight | tangled
 
 pub fn Chain.new(seed: u32, kind: Helpers) -> Chain {
-  var rng = random.new(seed)
-  helpers = List.filled_by(helper_count, earlier => match kind {
-    :single => List.filled(1, random_move(edit rng, earlier))
-    :straight => random_block(edit rng, earlier, depth: 0)
-    :tangled => random_block(edit rng, earlier, depth: 1)
-  })
+  var rng = random.new(seed), helpers = List<List<Move>>()
+  for _ in 0..helper_count {
+    body = match kind {
+      :single => List.filled(1, random_move(edit rng, helpers))
+      :straight => random_block(edit rng, helpers, depth: 0)
+      :tangled => random_block(edit rng, helpers, depth: 1)
+    }
 
-  Chain { start: rng.below(16), helpers, entry: random_block(edit rng, helper_count, depth: 2) }
+    helpers.push(body)
+  }
+
+  start = rng.below(16)
+  entry = random_block(edit rng, helpers, depth: 2)
+  Chain { start, helpers, entry }
 }
 
-fn random_move(edit rng: random.Rng, helpers: Int) -> Part {
-  if helpers > 0 and rng.below(3) > 0 { return :call(rng.below(helpers)) }
+fn random_move(edit rng: random.Rng, helpers: [List<Move>]) -> Move {
+  if not helpers.is_empty() and rng.below(3) > 0 {
+    helper = rng.below(helpers.size)
+    return :call(helper, helpers[helper])
+  }
+
   distance = 1 + rng.below(longest_move)
   if rng.below(3) > 0 { :field(distance) } else { :bytes(distance) }
 }
 
-fn random_block(edit rng: random.Rng, helpers: Int, depth: Int) -> List<Part> {
+fn random_block(edit rng: random.Rng, helpers: [List<Move>], depth: Int) -> List<Move> {
   List.filled_by(1 + rng.below(depth + 2), _ => match rng.below(8) {
-    0 if depth > 0 => :maybe(random_block(edit rng, helpers, depth - 1))
+    0 if depth > 0 => :either(random_block(edit rng, helpers, depth - 1), [])
     1 if depth > 0 => :repeat(random_block(edit rng, helpers, depth - 1))
     else => random_move(edit rng, helpers)
   })
@@ -47,26 +48,33 @@ fn random_block(edit rng: random.Rng, helpers: Int, depth: Int) -> List<Part> {
 
 // The same program, with stores and loads of two globals among its lines and its helpers'.
 pub fn Chain.with_stores(self, seed: u32) -> Chain {
-  var rng = random.new(seed), entry: List<Part> = [:store(0), :store(1)]
-  for _ in 0..2 { entry.append(among_stores(@entry, edit rng)) }
-  helpers = @helpers.map(body => among_stores(body, edit rng))
+  var rng = random.new(seed), helpers = List<List<Move>>()
+  for body in @helpers {
+    with_stores = among_stores(body, helpers, edit rng)
+    helpers.push(with_stores)
+  }
+
+  var entry: List<Move> = [:store(0), :store(1)]
+  for _ in 0..2 { entry.append(among_stores(@entry, helpers, edit rng)) }
   Chain { start: @start, helpers, entry, global_count: 2 }
 }
 
-fn among_stores(block: [Part], edit rng: random.Rng) -> List<Part> {
-  var parts = List<Part>()
-  for part in block {
-    if rng.below(4) == 0 { parts.push(:load(rng.below(2))) }
-    parts.push(match part {
-      :maybe(inner) => :maybe(among_stores(inner, edit rng))
-      :repeat(inner) => :repeat(among_stores(inner, edit rng))
-      else => part
+// Its calls go to `helpers`, which have their stores already.
+fn among_stores(block: [Move], helpers: [List<Move>], edit rng: random.Rng) -> List<Move> {
+  var moved = List<Move>()
+  for move in block {
+    if rng.below(4) == 0 { moved.push(:load(rng.below(2))) }
+    moved.push(match move {
+      :either(inner, _) => :either(among_stores(inner, helpers, edit rng), [])
+      :repeat(inner) => :repeat(among_stores(inner, helpers, edit rng))
+      :call(helper, _) => :call(helper, helpers[helper])
+      else => move
     })
 
-    if rng.below(4) == 0 { parts.push(:store(rng.below(2))) }
+    if rng.below(4) == 0 { moved.push(:store(rng.below(2))) }
   }
 
-  parts
+  moved
 }
 
 // The same program, in which each of the entry's loops goes round through a global of its own.
@@ -76,67 +84,56 @@ pub fn Chain.with_loops_in_memory(self) -> Chain {
   Chain { ..self, entry, global_count }
 }
 
-fn loops_in_memory(block: [Part], edit global_count: Int) -> List<Part> {
-  block.flat_map(part => match part {
-    :maybe(inner) => List.filled(1, Part.maybe(loops_in_memory(inner, edit global_count)))
+fn loops_in_memory(block: [Move], edit global_count: Int) -> List<Move> {
+  block.flat_map(move => match move {
+    :either(inner, _) => List.filled(1, Move.either(loops_in_memory(inner, edit global_count), []))
     :repeat(inner) => {
-      top: List<Part> = [:store(global_count), :load(global_count)]
+      top: List<Move> = [:store(global_count), :load(global_count)]
       global_count += 1
       top + loops_in_memory(inner, edit global_count) + top
     }
-    else => List.filled(1, part)
+    else => List.filled(1, move)
   })
+}
+
+// The same program, with each helper's lines in place of its calls.
+pub fn Chain.written_out(self) -> Chain { Chain { ..self, entry: @without_calls(@entry) } }
+
+fn Chain.without_calls(self, block: [Move]) -> List<Move> {
+  var moved = List<Move>()
+  for move in block {
+    match move {
+      :either(inner, _) => moved.push(:either(@without_calls(inner), []))
+      :repeat(inner) => moved.push(:repeat(@without_calls(inner)))
+      :call(_, body) => {
+        moved.append(@without_calls(body))
+
+        // Two reads of a global count together in a loop, but a call's result is a different
+        // pointer. So there's still a call, which doesn't move it.
+        if @global_count > 0 { moved.push(:call(helper_count, [])) }
+      }
+      else => moved.push(move)
+    }
+  }
+
+  moved
 }
 
 // Whether the last moves of some straight helper add up to a multiple of the width.
 pub fn Chain.has_tail_that_cancels(self, width: Int) -> Bool {
   @helpers.any(body => {
-    moves = @distances(body).filter(distance => distance % width != 0)
-    List.filled_by(moves.size, first => moves[first..].sum()).any(tail => tail % width == 0)
+    off_grid = distances(body).filter(distance => distance % width != 0)
+    List.filled_by(off_grid.size, first => off_grid[first..].sum()).any(tail => tail % width == 0)
   })
 }
 
-fn Chain.distances(self, block: [Part]) -> List<Int> {
-  block.flat_map(part => match part {
+fn distances(block: [Move]) -> List<Int> {
+  block.flat_map(move => match move {
     :field(distance) | :bytes(distance) => List.filled(1, distance)
-    :call(n) => @distances(@helpers[n])
-    :maybe(_) | :repeat(_) | :store(_) | :load(_) => panic("the helper isn't straight")
+    :call(_, body) => distances(body)
+    else => panic("the helper isn't straight")
   })
 }
 
-// The access that's judged comes last. The field at offset n is named fn.
-pub fn Chain.source(self, width: Int, is_written_out: Bool) -> Text {
-  var out = ""
-  for n in 1..=longest_move {
-    out.add("packed record F{n} \{ before: [u8; {n}], f{n}: u8 }\n")
-  }
-
-  for n in 0..@global_count { out.add("global g{n}: *u8 at stored\n") }
-  var routines = "entry e(p: *u8 at {@start} mod 16) \{ {@lines(@entry, is_written_out)} "
-  routines.add("read *(p as *u{8 * width}) }\n")
-
-  // A helper that nothing calls is left out, since its own calls would be refused.
-  for n, body in reverse @helpers {
-    if not routines.contains("h{n}(") { continue }
-    routines.insert(0, "routine h{n}(p: *u8) -> *u8 \{ {@lines(body, is_written_out)} return p }\n")
-  }
-
-  out + routines + `routine same(p: *u8) -> *u8 { return p }`
-}
-
-fn Chain.lines(self, block: [Part], is_written_out: Bool) -> Text {
-  block
-    .map(part => match part {
-      :field(n) => "p = &(p as *F{n}).f{n}"
-      :bytes(count) => "p += {count}"
-      :call(n) if not is_written_out => "p = h{n}(p)"
-      // Two reads of a global count together in a loop, but a call's result is a different pointer.
-      :call(n) if @global_count > 0 => "{@lines(@helpers[n], is_written_out)}  p = same(p)"
-      :call(n) => @lines(@helpers[n], is_written_out)
-      :store(n) => "write g{n} = p"
-      :load(n) => "p = g{n}"
-      :maybe(inner) => "if \{ {@lines(inner, is_written_out)} }"
-      :repeat(inner) => "loop \{ {@lines(inner, is_written_out)} }"
-    })
-    .join("\n")
-}
+// The access that's judged comes last.
+pub fn Chain.source(self, width: Int) -> Text { Printer().with_entry(@start, @entry, width) }

@@ -10,7 +10,9 @@ pub type Move =
   | call(tag: Int, List<Move>)
   | either(List<Move>, List<Move>)
   | repeat(List<Move>)
-  | leave(List<Move>)  // The loop may take these and then break.
+  | leave(List<Move>)   // The loop may take these and then break.
+  | store(global: Int)  // Global number n is named gn, and is `at stored`.
+  | load(global: Int)
 
 pub const longest_move = 7
 
@@ -18,7 +20,11 @@ pub const longest_move = 7
 pub const record_sizes = [5, 6]
 
 // `source` has the description so far.
-pub type Printer { pub source: Text = "", helpers: Map<(Int, Text), Int> = Map() }
+pub type Printer {
+  pub source: Text = "",
+  helpers: Map<(Int, Text), Int> = Map(),
+  globals: Set<Int> = Set(),
+}
 
 // It begins by declaring the records.
 pub fn Printer.new() -> Printer {
@@ -34,7 +40,8 @@ pub fn Printer.new() -> Printer {
   printer
 }
 
-// Gives each move a line of its own, and declares any helpers that they're the first to call.
+// Gives each move a line of its own, and declares any helpers and globals that they're the first to
+// use.
 pub fn Printer.lines(edit self, block: [Move]) -> Text {
   var lines = ""
   for move in block {
@@ -47,10 +54,23 @@ pub fn Printer.lines(edit self, block: [Move]) -> Text {
       :either(first, second) => "if \{\n{@lines(first)}} else \{\n{@lines(second)}}\n"
       :repeat(body) => "loop \{\n{@lines(body)}}\n"
       :leave(body) => "if \{\n{@lines(body)}break }\n"
+      :store(n) => "write {@global(n)} = p\n"
+      :load(n) => "p = {@global(n)}\n"
     })
   }
 
   lines
+}
+
+// Returns the whole description, which ends with an entry that makes the moves and then a read.
+pub fn Printer.with_entry(take self, start: Int, body: [Move], width: Int) -> Text {
+  lines = @lines(body)
+  "{@source}entry e(p: *u8 at {start} mod 16) \{\n{lines}read *(p as *u{8 * width}) }\n"
+}
+
+fn Printer.global(edit self, number: Int) -> Text {
+  if @globals.add(number) { @source.add("global g{number}: *u8 at stored\n") }
+  "g{number}"
 }
 
 fn Printer.helper(edit self, tag: Int, body: [Move]) -> Int {
