@@ -1,7 +1,6 @@
-import ./lowering
-import ./parser
 import ./tests/generators/descriptions { Description }
 import ./tests/generators/samples { Sample }
+import ./tests/helpers/judgments { Judgment, judge }
 import ./tests/models/every_path
 
 const records = `
@@ -11,13 +10,10 @@ const records = `
   }
   `
 
-// The verdict of each access, with spaces between them.
-fn verdicts(routines: Str) -> Text {
-  source = "{records} {routines}"
-  description = parser.parse(source)
-  program = lowering.lower(description)
-  analyze(program, scan.LineIndex.new(source), 5).map(finding => finding.verdict.name).join(" ")
-}
+// The verdicts with spaces between them.
+fn joined(findings: [Judgment]) -> Text { findings.map(finding => finding.verdict.name).join(" ") }
+
+fn verdicts(routines: Str) -> Text { joined(judge("{records} {routines}")) }
 
 // The same, for statements that have an aligned Frame in f and an aligned Item in p.
 fn verdicts_in(body: Str) -> Text {
@@ -183,13 +179,8 @@ test "a pointer's assumption isn't applied to its neighbors" {
 }
 
 // The verdicts of the accesses through a cast to u32, which leaves out those of the pointers.
-fn word_verdicts(routines: Str) -> Text {
-  description = parser.parse(routines)
-  program = lowering.lower(description)
-  analyze(program, scan.LineIndex.new(routines), 5)
-    .filter(finding => finding.access.text.contains("as *u32"))
-    .map(finding => finding.verdict.name)
-    .join(" ")
+fn word_verdicts(source: Str, entry: Str? = none) -> Text {
+  joined(judge(source, entry: entry).filter(finding => finding.access.text.contains("as *u32")))
 }
 
 const pair = `record Pair { a: *u8 at 0 mod 4, b: [[*u8; 2]; 2] at 0 mod 4 }  `
@@ -261,14 +252,11 @@ test "and so it does with stores" (seed: u32) {
 }
 
 fn expect_model_addresses(sample: Sample) {
-  source = sample.source()
-  description = parser.parse(source)
-  program = lowering.lower(description)
-  findings = analyze(program, scan.LineIndex.new(source), 5)
+  findings = judge(sample.source())
   expect findings.size == sample.widths.size
   for number, pointers in every_path.run(sample) {
     addresses = pointers.map(pointer => pointer.address).sorted()
-    expect findings[number].addresses.modulo(16) == addresses
+    expect findings[number].addresses == addresses
 
     faults = addresses.count(address => address % sample.widths[number] != 0)
     expect findings[number].verdict
@@ -287,26 +275,14 @@ test "a description that uses the whole language has the model's accesses and ad
 ) {
   set_time_limit(120s)
   drawn = Description.new(seed)
-  description = parser.parse(drawn.source)
-  program = lowering.lower(description)
-  findings = analyze(program, scan.LineIndex.new(drawn.source), 5)
+  findings = judge(drawn.source)
   expect findings.size == drawn.accesses.size
   for number, finding in findings {
     expect finding.access.text == drawn.accesses[number].text
     expect finding.access.width == drawn.accesses[number].width
-    expect finding.addresses.modulo(16) == drawn.addresses[number]
-    expect finding.explanation.causes.is_empty() == (finding.verdict is :safe)
+    expect finding.addresses == drawn.addresses[number]
+    expect finding.blame.causes.is_empty() == (finding.verdict is :safe)
   }
-}
-
-// The verdicts of the accesses through a cast to u32 that run under the entry.
-fn verdicts_under(name: Str, source: Str) -> Text {
-  description = parser.parse(source)
-  program = lowering.lower(description)
-  analyze_entry(name, program, scan.LineIndex.new(source), 5)
-    .filter(finding => finding.access.text.contains("as *u32"))
-    .map(finding => finding.verdict.name)
-    .join(" ")
 }
 
 test "an entry's own recursion runs under it, and another entry's call to it doesn't" {
@@ -315,9 +291,9 @@ test "an entry's own recursion runs under it, and another entry's call to it doe
     entry b(p: *u8 at 1 mod 4) { a(p) }
     entry c(p: *u8 at 0 mod 4) { read *(p as *u32)  if { c(p + 2) } }
     `
-  expect verdicts_under("a", source) == "safe"
-  expect verdicts_under("b", source) == "misaligned"
-  expect verdicts_under("c", source) == "uncertain"
+  expect word_verdicts(source, entry: "a") == "safe"
+  expect word_verdicts(source, entry: "b") == "misaligned"
+  expect word_verdicts(source, entry: "c") == "uncertain"
 }
 
 test "an entry gets what others store, even by a helper that it shares or by calling it" {
@@ -328,8 +304,8 @@ test "an entry gets what others store, even by a helper that it shares or by cal
     entry a(p: *u8 at 0 mod 4) { put(p)  read *(g as *u32)  read *(get() as *u32) }
     `
   other = each(`write g = p`, `write *&g = p`, `put(p)`, `a(p)`)
-  expect verdicts_under("a", source) == "safe safe safe"
-  expect verdicts_under("a", source + "entry b(p: *u8 at 1 mod 4) \{ {other} }")
+  expect word_verdicts(source, entry: "a") == "safe safe safe"
+  expect word_verdicts(source + "entry b(p: *u8 at 1 mod 4) \{ {other} }", entry: "a")
     == "safe uncertain uncertain"
 }
 
@@ -340,8 +316,8 @@ test "a helper's global is left out under an entry that doesn't call it" {
     entry a(p: *u8 at 0 mod 4) { read *(p as *u32) }
     entry b() { get() }
     `
-  expect verdicts_under("a", source) == "safe"
-  expect verdicts_under("b", source) == "misaligned"
+  expect word_verdicts(source, entry: "a") == "safe"
+  expect word_verdicts(source, entry: "b") == "misaligned"
 }
 
 test "so is an access that the entry gives only the result of a call that never returns" {
@@ -352,8 +328,8 @@ test "so is an access that the entry gives only the result of a call that never 
     entry b(p: *u8 at 0 mod 4) { get(halt(p)) }
     entry c(p: *u8 at 1 mod 4) { get(p) }
     `
-  expect verdicts_under("a", source) == "safe"
-  expect verdicts_under("b", source) fails BadEntry { message: "b leads to no access" }
+  expect word_verdicts(source, entry: "a") == "safe"
+  expect word_verdicts(source, entry: "b") fails BadEntry { message: "b leads to no access" }
 }
 
 test "each entry has the accesses and addresses that the model finds during a call to it" (
@@ -361,23 +337,20 @@ test "each entry has the accesses and addresses that the model finds during a ca
 ) {
   set_time_limit(120s)
   drawn = Description.new(seed)
-  description = parser.parse(drawn.source)
-  program = lowering.lower(description)
-  lines = scan.LineIndex.new(drawn.source)
-  whole = analyze(program, lines, 5)
+  whole = judge(drawn.source)
   for (name, addresses) in drawn.entries {
     numbers = List.filled_by(addresses.size, n => n).filter(n => not addresses[n].is_empty())
     if numbers.is_empty() {
-      expect analyze_entry(name, program, lines, 5) fails BadEntry { .. }
+      expect judge(drawn.source, entry: name) fails BadEntry { .. }
       continue
     }
 
-    findings = analyze_entry(name, program, lines, 5)
+    findings = judge(drawn.source, entry: name)
     expect findings.size == numbers.size
     for position, finding in findings {
-      expect finding.access == program.graph.accesses[numbers[position]]
-      expect finding.addresses.modulo(16) == addresses[numbers[position]]
-      expect finding.explanation.causes.is_empty() == (finding.verdict is :safe)
+      expect finding.access == whole[numbers[position]].access
+      expect finding.addresses == addresses[numbers[position]]
+      expect finding.blame.causes.is_empty() == (finding.verdict is :safe)
       if whole[numbers[position]].verdict is :safe { expect finding.verdict is :safe }
     }
   }

@@ -1,14 +1,12 @@
 import random
-import ../analysis
-import ../flow { Step }
-import ../lowering
-import ../parser
 import ../tests/generators/callers { Callers }
 import ../tests/generators/chains { Chain }
 import ../tests/generators/moves { record_sizes }
 import ../tests/generators/samples { Sample }
 import ../tests/generators/trails { Trail }
+import ../tests/helpers/judgments { Blame, Label, judge }
 import ../tests/models/every_path
+import ../verdict { Verdict }
 
 const records = `
   packed record Item { id: u8, value: u32 }
@@ -17,46 +15,33 @@ const records = `
   packed record Late { kind: u16, items: [Item; 8] }
   `
 
-fn label(step: Step) -> Text {
-  match step {
-    :assumed(name, _) | :placed(name, _, _) | :field(_, name, _) => name.text
-    :element(_, stride, index) => "{index}x{stride}"
-    :any_element(_, stride, _) => "*x{stride}"
-  }
+// The causes of the last few accesses, with their paths. This leaves out the stores by which
+// generated callers hand a pointer to their receiver, which come after its access.
+fn last_blames(source: Str, count: Int, limit: Int = 3, entry: Str? = none) -> List<Blame> {
+  judge(source, limit, entry)
+    .filter(finding => finding.access.text != "slot")
+    .last_items(count)
+    .map(finding => finding.blame)
 }
 
-// Leaves out the stores by which callers hand a pointer to a receiver, which come after its access.
-fn judged(findings: [analysis.Finding]) -> List<analysis.Finding> {
-  findings.filter(finding => finding.access.text != "slot")
+// The causes of the last access in routines that may use `records`.
+fn blame(routines: Str, limit: Int = 5, entry: Str? = none) -> Blame {
+  last_blames("{records} {routines}", 1, limit, entry)[0]
 }
 
-fn analyzed(
-  program: lowering.Program,
-  lines: scan.LineIndex,
-  limit: Int,
-  entry: Str?,
-) -> List<analysis.Finding> {
-  name = entry else return analysis.analyze(program, lines, limit)
-  analysis.analyze_entry(name, program, lines, limit)
+// The same in short, to compare with an example's answer.
+fn blamed(routines: Str, limit: Int = 5, entry: Str? = none) -> Text {
+  blame(routines, limit, entry).short(cause => cause.label.short())
 }
 
-// The causes of the last access, with spaces between them. With `by_line`, each step over bytes has
-// its line in `routines` too.
-fn blamed(routines: Str, limit: Int = 5, by_line: Bool = false, entry: Str? = none) -> Text {
-  source = "{records} {routines}"
-  lines = scan.LineIndex.new(source)
-  description = parser.parse(source)
-  program = lowering.lower(description)
-  findings = analyzed(program, lines, limit, entry)
-  explanation = judged(findings).last()?.explanation else panic("there's an access")
-  labels = explanation.causes.map(cause => if by_line and cause.step is :element(_, 1, _) {
-    "{label(cause.step)}@{lines.line_at(cause.used_at) - records.count("\n")}"
-  } else {
-    label(cause.step)
-  })
-
-  labels.join(" ") + if explanation.has_more { " …" } else { "" }
+// The same as labels, of which the limit mustn't hide any.
+fn all_causes(routines: Str, limit: Int = 99) -> List<Label> {
+  found = blame(routines, limit)
+  expect not found.has_more
+  found.labels()
 }
+
+fn is_safe(routines: Str) -> Bool { blame(routines).causes.is_empty() }
 
 fn blamed_in(body: Str) -> Text { blamed("entry e(f: *Frame at 0 mod 4) \{ {body} }") }
 
@@ -179,14 +164,14 @@ fn Nest.is_first_aligned(self, array: Int) -> Bool {
 
 test "if any array's first record is aligned, only such an array's stride is blamed" (seed: u32) {
   var rng = random.new(seed)
-  strides = [400 + rng.below(8), 40 + rng.below(8), 10 + rng.below(8)].map(stride => stride)
+  strides = [400 + rng.below(8), 40 + rng.below(8), 10 + rng.below(8)]
   indexes = List.filled_by(3, _ => if rng.below(6) == 0 { none } else { rng.below(4) })
   for start in 0..8 {
     nest = Nest { start, strides, indexes }
     at_fault = [0, 1, 2].filter(array => nest.is_first_aligned(array))
     if at_fault.is_empty() { continue }
-    causes = blamed(nest.source()).words().map(word => "{word}")
-    expect causes.all(cause => at_fault.any(array => cause.ends_with("x{strides[array]}")))
+    causes = all_causes(nest.source(), limit: 5)
+    expect causes.all(cause => at_fault.any(array => cause.has_stride(strides[array])))
     expect causes.is_empty()
       == at_fault.all(array => strides[array] * (indexes[array] else 1) % 8 == 0)
   }
@@ -238,17 +223,17 @@ test "a stride is blamed alone just if a first record is aligned, however it was
   trail = Trail.new(seed)
   is_written_out = each(true, false)
   at_fault = trail.steps_at_fault(is_written_out)
-  causes = blamed(trail.source(is_written_out)).words().map(word => "{word}")
+  causes = all_causes(trail.source(is_written_out), limit: 5)
   if trail.is_safe() {
     expect causes.is_empty()
   } else if trail.aligns_on_all_firsts() {
-    expect causes.size == 1 and causes[0].ends_with("x5")
+    expect causes.size == 1 and causes[0].has_stride(5)
   } else if at_fault.is_empty() {
-    expect not causes[0].ends_with("x5")
+    expect not causes[0].has_stride(5)
   } else {
     // A call or a store changes which step is the nearest, and a loop's ties with the one before.
-    expect causes.size == 1 and at_fault.has(causes[0])
-    if is_written_out and not trail.has_loop() { expect causes[0] == at_fault[0] }
+    expect causes.size == 1 and at_fault.has(causes[0].short())
+    if is_written_out and not trail.has_loop() { expect causes[0].short() == at_fault[0] }
   }
 }
 
@@ -264,14 +249,15 @@ test "each caller can reach an array in its own way, and index it in its own way
     entries.add("get(p) }\n")
   }
 
-  causes = blamed("""
+  source = """
     packed record R \{ a: u8, x: u32 }
     packed record H \{ head: u8, records: [R; 8] }
     routine later(p: *R) -> *R \{ return p + 3 }
     {entries}
     routine get(p: *R) \{ read p[{rng.below(3)}].x }
-    """)
-  expect causes.words().count() <= 1 and causes.words().all(cause => cause.ends_with("x5"))
+    """
+  causes = all_causes(source, limit: 5)
+  expect causes.size <= 1 and causes.all(cause => cause.has_stride(5))
 }
 
 // The causes of the last access. `&pool[3]` has an aligned value, and three items fill a block.
@@ -437,16 +423,6 @@ test "a recursion repeats the steps on its way down or up, and not its last one"
   }
 }
 
-// The number of the model's move that a step came from.
-fn move_number(step: Step, program: lowering.Program) -> Int {
-  name = match step {
-    :assumed(global, _) | :placed(global, _, _) => copy global.text
-    :field(id, _, _) | :element(id, _, _) | :any_element(id, _, _) => program.types.name(id)
-  }
-
-  name.trim_prefix("M").to_int() else panic("{name} isn't one of the moves")
-}
-
 test "every problem has a cause, which is off the grid and moves a pointer that faults" (
   seed: u32,
   pick: u8,
@@ -461,14 +437,11 @@ test "so does every problem that comes through stores" (seed: u32, pick: u8) {
 }
 
 fn expect_real_causes(sample: Sample, pick: u8) {
-  source = sample.source()
-  description = parser.parse(source)
-  program = lowering.lower(description)
   var blamed_moves = List<(Int, Int)>()
-  for access, finding in analysis.analyze(program, scan.LineIndex.new(source), 5) {
-    expect finding.explanation.causes.is_empty() == (finding.verdict is :safe)
-    for cause in finding.explanation.causes {
-      move = move_number(cause.step, program)
+  for access, finding in judge(sample.source()) {
+    expect finding.blame.causes.is_empty() == (finding.verdict is :safe)
+    for cause in finding.blame.causes {
+      move = cause.owner.trim_prefix("M").to_int() else panic("{cause.owner} isn't a move")
       expect every_path.destinations(sample.moves[move], 0)
         .any(to => to % sample.widths[access] != 0)
       blamed_moves.push((access, move))
@@ -487,9 +460,8 @@ fn expect_real_causes(sample: Sample, pick: u8) {
 }
 
 // The causes of a chain's access, in no particular order.
-fn blamed_in_chain(chain: Chain, width: Int) -> Set<Text> {
-  causes = blamed(chain.source(width), limit: 99)
-  Set.of(causes.words().map(word => "{word}"))
+fn blamed_in_chain(chain: Chain, width: Int) -> Set<Label> {
+  Set.of(all_causes(chain.source(width)))
 }
 
 test "a helper is blamed just as if its lines were written out at each call" (seed: u32) {
@@ -511,19 +483,6 @@ test "a helper of several moves names nothing that its lines wouldn't" (seed: u3
     expect called.is_empty() == written_out.is_empty()
     if kind is :straight and not chain.has_tail_that_cancels(width) { expect called == written_out }
   }
-}
-
-// The causes of the last few accesses, each with its path.
-fn last_explanations(source: Str, count: Int, limit: Int = 3, entry: Str? = none) -> List<Text> {
-  description = parser.parse(source)
-  program = lowering.lower(description)
-  findings = analyzed(program, scan.LineIndex.new(source), limit, entry)
-  judged(findings).last_items(count).map(finding => {
-    causes = finding.explanation.causes.map(
-      cause => "{label(cause.step)} from {cause.used_at} by {cause.last_calls.map(call => call.at)}"
-    )
-    "{causes} {finding.explanation.has_more}"
-  })
 }
 
 test "a caller whose pointers never reach an access doesn't change its causes" (
@@ -552,24 +511,27 @@ test "a caller whose pointers never reach an access doesn't change its causes" (
       """
   }
 
-  expect last_explanations(source + callers, 6) == last_explanations(source, 6)
+  expect last_blames(source + callers, 6) == last_blames(source, 6)
 }
 
+// Whether it steps over one of the generated records.
+fn is_over_records(label: Label) -> Bool { record_sizes.any(size => label.has_stride(size)) }
+
 // A record's stride loses its index too, since that's the nearest step's.
-fn in_any_order(causes: Str) -> Set<Text> {
-  Set.of(causes.words().map(word => {
-    size = record_sizes.first_where(size => word.ends_with("x{size}"))
-    if size is some(bytes) { "x{bytes}" } else { "{word}" }
+fn in_any_order(labels: [Label]) -> Set<Label> {
+  Set.of(labels.map(label => match label {
+    :step(stride, _) if is_over_records(label) => :step(stride, none)
+    else => label
   }))
 }
 
-fn blamed_on(program: Callers) -> Set<Text> { in_any_order(blamed(program.source(), limit: 99)) }
+fn blamed_on(program: Callers) -> Set<Label> { in_any_order(all_causes(program.source())) }
 
 test "an access has the causes that its ways have, each by itself" (seed: u32) {
   set_time_limit(120s)
   program = Callers.new(seed, each(callers.Strides.one_record, :no_records))
   ways = program.ways(limit: 24) else return
-  var expected = Set<Text>(), has_several_arrays = false
+  var expected = Set<Label>(), has_several_arrays = false
   for way in ways {
     if is_blamed_on_one_of_its_arrays(way) {
       has_several_arrays = true
@@ -590,7 +552,7 @@ test "an access has the causes that its ways have, each by itself" (seed: u32) {
 // Whether only the stride is named, though the access would fault if no record were stepped over.
 fn is_blamed_on_one_of_its_arrays(way: Callers) -> Bool {
   on_firsts = way.source().lines().filter(line => not line.contains("as *R5")).join("\n")
-  blamed_on(way).keys() == ["x5"] and not blamed(on_firsts).is_empty()
+  blamed_on(way).keys() is [only] and only.has_stride(5) and not is_safe(on_firsts)
 }
 
 test "if the access is safe with any one index at 0, only strides over records are blamed" (
@@ -602,17 +564,15 @@ test "if the access is safe with any one index at 0, only strides over records a
   if lines.count(line => line.contains("as *R")) > 8 { return }
   for number, line in lines {
     if not line.contains("as *R") { continue }
-    if not blamed((lines[..number] + lines[number + 1..]).join("\n")).is_empty() { continue }
-    expect in_any_order(blamed(source)).all(cause => cause.starts_with("x"))
+    if not is_safe((lines[..number] + lines[number + 1..]).join("\n")) { continue }
+    expect all_causes(source, limit: 5).all(is_over_records)
   }
 }
 
 test "if a first record is aligned on every way, only strides over records are blamed" (seed: u32) {
   set_time_limit(120s)
   program = Callers.new(seed, :any_strides).aligned_on_first(each(record_sizes))
-  others =
-    blamed_on(program).filter(cause => not record_sizes.any(size => cause.ends_with("x{size}")))
-  expect others == Set()
+  expect all_causes(program.source()).all(is_over_records)
 }
 
 test "a safe caller changes neither the causes, nor their order, nor their paths" (seed: u32) {
@@ -622,8 +582,7 @@ test "a safe caller changes neither the causes, nor their order, nor their paths
     larger = program.with_caller(seed +% 1, start)
     if not blamed_on(larger.last_alone()).is_empty() { continue }
     for limit in [1, 2, 99] {
-      expect last_explanations(larger.source(), 1, limit)
-        == last_explanations(program.source(), 1, limit)
+      expect last_blames(larger.source(), 1, limit) == last_blames(program.source(), 1, limit)
     }
   }
 }
@@ -634,10 +593,10 @@ fn expect_same_causes(branching: Callers, plain: Callers) {
   all = blamed_on(plain)
   expect blamed_on(branching) == all
   for limit in 1..=2 {
-    shown = blamed(branching.source(), limit)
-    expect all.has_all(in_any_order(shown.trim_suffix("…")))
-    expect shown.is_empty() == all.is_empty()
-    expect shown.ends_with("…") == blamed(plain.source(), limit).ends_with("…")
+    shown = blame(branching.source(), limit)
+    expect all.has_all(in_any_order(shown.labels()))
+    expect shown.causes.is_empty() == all.is_empty()
+    expect shown.has_more == blame(plain.source(), limit).has_more
   }
 }
 
@@ -689,24 +648,23 @@ test "a safe caller changes nothing, with two pointers and recursion as well" (
     """)
 
   routines = sample.routines_source()
-  alone = last_explanations(routines + entries[0], count)
-  both = last_explanations(routines + entries[0] + entries[1], count)
-  for access, explanation in last_explanations(routines + entries[1], count) {
-    if explanation == "[] false" { expect both[access] == alone[access] }
+  alone = last_blames(routines + entries[0], count)
+  both = last_blames(routines + entries[0] + entries[1], count)
+  for access, found in last_blames(routines + entries[1], count) {
+    if found == Blame {} { expect both[access] == alone[access] }
   }
 }
 
 test "a lower limit keeps the nearest causes, and says whether there are more" (seed: u32) {
   set_time_limit(120s)
   source = Callers.new(seed, :one_record).source()
-  all = blamed(source, limit: 99).words().map(word => "{word}")
-  offsets = all.filter(cause => not cause.ends_with("x5"))
-  strides = all.filter(cause => cause.ends_with("x5"))
+  all = all_causes(source)
+  offsets = all.filter(cause => not cause.has_stride(5))
+  strides = all.filter(cause => cause.has_stride(5))
   for limit in 1..=3 {
-    var expected = copy offsets.first_items(limit)
-    expected.extend(strides.first_items(limit))
-    if expected.size < all.size { expected.push("…") }
-    expect blamed(source, limit) == expected.join(" ")
+    expected = offsets.first_items(limit) + strides.first_items(limit)
+    shown = blame(source, limit)
+    expect shown.labels() == expected and shown.has_more == (expected.size < all.size)
   }
 }
 
@@ -852,23 +810,37 @@ test "nor is a stride that's left out because another is blamed alone" {
   expect blamed_after(0, body, 16, limit: each(5, 1)) == "1x7"
 }
 
+// A step over bytes is a cause for each line that has it.
+fn identities(found: Blame) -> Set<(Label, Int?)> {
+  Set.of(found.causes.map(cause => match cause.label {
+    :step(1, some(_)) => (cause.label, some(cause.line))
+    else => (cause.label, none)
+  }))
+}
+
 test "any limit shows some of the same causes, and says just when it hides others" (seed: u32) {
   set_time_limit(120s)
   drawn = Callers.new(seed, each(callers.Strides.all))
   program = if each(false, true) { drawn.aligned_on_first(5) } else { drawn }
-  all = Set.of(blamed(program.source(), limit: 99, by_line: true).words().map(word => "{word}"))
+  unlimited = blame(program.source(), limit: 99)
+  expect not unlimited.has_more
+  all = identities(unlimited)
   for limit in 1..=3 {
-    words = blamed(program.source(), limit, by_line: true).words().map(word => "{word}")
-    shown = Set.of(words.filter(word => word != "…"))
+    limited = blame(program.source(), limit)
+    shown = identities(limited)
     expect all.has_all(shown) and shown.size >= min(limit, all.size)
-    expect words.has("…") == (shown != all)
+    expect limited.has_more == (shown != all)
   }
 }
 
-// The causes of a 4-byte access after these lines, which move a pointer to bytes from 0 mod 4.
+// The causes of a 4-byte access after these lines, which move a pointer to bytes from 0 mod 4. Each
+// step over bytes has its line too.
 fn blamed_by_line(lines: [Str], limit: Int = 5) -> Text {
   before = `record Byte { a: u8 }  entry e(p: *u8 at 0 mod 4) {`
-  blamed("{before} {lines.join("\n")} read *(p as *u32) }", limit, by_line: true)
+  blame("{before} {lines.join("\n")} read *(p as *u32) }", limit).short(cause => match cause.label {
+    :step(1, some(_)) => "{cause.label.short()}@{cause.line - records.count("\n")}"
+    else => cause.label.short()
+  })
 }
 
 test "equal steps on one line are one cause, whichever type of byte they count" {
@@ -1003,15 +975,13 @@ test "a loop through memory is blamed just as one that's written with loop" (see
 test "stores in a global are blamed just as callers are" (seed: u32) {
   set_time_limit(120s)
   program = Callers.new(seed, each(callers.Strides.all))
-  causes = blamed(program.source(by_global: true), limit: 99)
-  expect in_any_order(causes) == blamed_on(program)
+  expect in_any_order(all_causes(program.source(by_global: true))) == blamed_on(program)
 }
 
 test "a stored pointer's aligned first record leaves only strides to blame" (seed: u32) {
   set_time_limit(120s)
   program = Callers.new(seed, :any_strides).aligned_on_first(each(record_sizes))
-  causes = blamed(program.source(by_global: true), limit: 99)
-  expect causes.words().all(cause => record_sizes.any(size => cause.ends_with("x{size}")))
+  expect all_causes(program.source(by_global: true)).all(is_over_records)
 }
 
 test "so does that of a cursor that's kept in memory" {
@@ -1030,15 +1000,19 @@ test "a safe store changes neither the causes, nor their order, nor their paths"
     larger = program.with_caller(seed +% 1, start)
     if not blamed_on(larger.last_alone()).is_empty() { continue }
     for limit in [1, 99] {
-      expect last_explanations(larger.source(by_global: true), 1, limit)
-        == last_explanations(program.source(by_global: true), 1, limit)
+      expect last_blames(larger.source(by_global: true), 1, limit)
+        == last_blames(program.source(by_global: true), 1, limit)
     }
   }
 }
 
 // Where the causes are and their paths, once each byte step has `extra` more bytes for each line
 // above it. Everything keeps its position in the source.
-fn paths_with_longer_steps(drawn: Callers, extra: Int, limit: Int) -> Text {
+fn paths_with_longer_steps(
+  drawn: Callers,
+  extra: Int,
+  limit: Int,
+) -> (List<(Size, List<Size>)>, Bool) {
   var source = ""
   for number, line in drawn.source().lines() {
     count = line.strip_prefix("p += ")?.to_int()
@@ -1046,12 +1020,8 @@ fn paths_with_longer_steps(drawn: Callers, extra: Int, limit: Int) -> Text {
     source.add("\n")
   }
 
-  description = parser.parse(source)
-  program = lowering.lower(description)
-  findings = analysis.analyze(program, scan.LineIndex.new(source), limit)
-  explanation = findings[0].explanation
-  paths = explanation.causes.map(cause => (cause.used_at, cause.last_calls.map(call => call.at)))
-  "{paths} {explanation.has_more}"
+  found = judge(source, limit)[0].blame
+  (found.causes.map(cause => (cause.used_at, cause.calls)), found.has_more)
 }
 
 test "equal steps on different lines are named just as steps of different sizes are" (seed: u32) {
@@ -1066,12 +1036,12 @@ test "equal steps on different lines are named just as steps of different sizes 
 test "only a step over bytes is named twice, and never for one line" (seed: u32) {
   set_time_limit(120s)
   source = Callers.new(seed, each(callers.Strides.all)).source()
-  causes = blamed(source, limit: 99).words().map(word => "{word}")
-  declared = causes.filter(cause => not cause.ends_with("x1"))
+  causes = all_causes(source)
+  declared = causes.filter(cause => not cause.has_stride(1))
   expect Set.of(declared).size == declared.size
 
-  on_one_line = blamed(source.replace("\n", " "), limit: 99).words().map(word => "{word}")
-  expect on_one_line.sorted() == Set.of(causes).keys().sorted()
+  on_one_line = all_causes(source.replace("\n", " "))
+  expect Set.of(on_one_line) == Set.of(causes) and on_one_line.size == Set.of(causes).size
 }
 
 test "under an entry, neither another's steps nor the assumptions of one that it calls are blamed" {
@@ -1126,7 +1096,7 @@ test "a global gives each entry the causes of all the stores" (seed: u32) {
   program = Callers.new(seed, each(callers.Strides.all))
   source = program.source(by_global: true)
   for number in 0..program.count() {
-    expect last_explanations(source, 1, entry: "e{number}") == last_explanations(source, 1)
+    expect last_blames(source, 1, entry: "e{number}") == last_blames(source, 1)
   }
 }
 
@@ -1146,21 +1116,14 @@ test "if nothing is stored, another entry changes no cause or path, even by call
   others = sample_entry("other", starts[2..])
     + `entry outer(p: *u8) { loop { p = r1(p, p) } mine(p, p + 1) }`
   count = sample.widths.size
-  expect last_explanations(alone + others, count, entry: "mine") == last_explanations(alone, count)
+  expect last_blames(alone + others, count, entry: "mine") == last_blames(alone, count)
 }
 
 // The verdicts of the first few accesses, each with its causes in no particular order.
-fn first_causes(source: Str, count: Int, entry: Str?) -> List<(Text, Set<Text>)> {
-  description = parser.parse(source)
-  program = lowering.lower(description)
-  analyzed(program, scan.LineIndex.new(source), 99, entry)
+fn first_causes(source: Str, count: Int, entry: Str?) -> List<(Verdict, Set<Label>)> {
+  judge(source, 99, entry)
     .first_items(count)
-    .map(
-      finding => (
-        "{finding.verdict.name}",
-        Set.of(finding.explanation.causes.map(cause => label(cause.step))),
-      )
-    )
+    .map(finding => (finding.verdict, Set.of(finding.blame.labels())))
 }
 
 test "with stores, it's as if the other entry had its own copy of each routine" (
