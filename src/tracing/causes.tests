@@ -5,6 +5,7 @@ import ../tests/generators/moves { record_sizes }
 import ../tests/generators/samples { Sample }
 import ../tests/generators/trails { Trail }
 import ../tests/helpers/judgments { Blame, Label, judge }
+import ../tests/models/aligning_runs
 import ../tests/models/every_path
 import ../verdict { Verdict }
 
@@ -220,20 +221,20 @@ test "a stride is blamed alone if a later loop's field pads another array's stri
 test "a stride is blamed alone just if a first record is aligned, however it was reached" (
   seed: u32,
 ) {
-  trail = Trail.new(seed)
   is_written_out = each(true, false)
-  at_fault = trail.steps_at_fault(is_written_out)
-  causes = all_causes(trail.source(is_written_out), limit: 5)
-  if trail.is_safe() {
+  trail = if is_written_out { Trail.new(seed).written_out() } else { Trail.new(seed) }
+  at_fault = aligning_runs.indexes_at_fault(trail).map(index => Label.step(5, index))
+  causes = all_causes(trail.source(), limit: 5)
+  if aligning_runs.is_safe(trail) {
     expect causes.is_empty()
-  } else if trail.aligns_on_all_firsts() {
+  } else if aligning_runs.aligns_on_all_firsts(trail) {
     expect causes.size == 1 and causes[0].has_stride(5)
   } else if at_fault.is_empty() {
     expect not causes[0].has_stride(5)
   } else {
     // A call or a store changes which step is the nearest, and a loop's ties with the one before.
-    expect causes.size == 1 and at_fault.has(causes[0].short())
-    if is_written_out and not trail.has_loop() { expect causes[0].short() == at_fault[0] }
+    expect causes.size == 1 and at_fault.has(causes[0])
+    if is_written_out and not aligning_runs.has_loop(trail) { expect causes[0] == at_fault[0] }
   }
 }
 

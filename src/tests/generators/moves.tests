@@ -21,14 +21,15 @@ pub const record_sizes = [5, 6]
 
 // `source` has the description so far.
 pub type Printer {
+  target: Text,  // This is the type that p points to.
   pub source: Text = "",
   helpers: Map<(Int, Text), Int> = Map(),
   globals: Set<Int> = Set(),
 }
 
 // It begins by declaring the records.
-pub fn Printer.new() -> Printer {
-  var printer = Printer {}
+pub fn Printer.new(target: Str = "u8") -> Printer {
+  var printer = Printer { target }
   for n in 1..=longest_move {
     printer.source.add("packed record F{n} \{ before: [u8; {n}], f{n}: u8 }\n")
   }
@@ -46,10 +47,11 @@ pub fn Printer.lines(edit self, block: [Move]) -> Text {
   var lines = ""
   for move in block {
     lines.add(match move {
-      :field(n) => "p = &(p as *F{n}).f{n}\n"
-      :bytes(count) => "p += {count}\n"
-      :records(size, count) => "p = p as *R{size} + {count} as *u8\n"
-      :any_record(size) => "p = &(p as *R{size})[*] as *u8\n"
+      :field(n) => "p = &(p as *F{n}).f{n}{@cast_from("u8")}\n"
+      :bytes(count) => @step("u8", count)
+      :records(size, count) => @step("R{size}", count)
+      :any_record(size) if @target == "R{size}" => "p = &p[*]\n"
+      :any_record(size) => "p = &(p as *R{size})[*] as *{@target}\n"
       :call(tag, body) => "p = h{@helper(tag, body)}(p)\n"
       :either(first, second) => "if \{\n{@lines(first)}} else \{\n{@lines(second)}}\n"
       :repeat(body) => "loop \{\n{@lines(body)}}\n"
@@ -65,11 +67,20 @@ pub fn Printer.lines(edit self, block: [Move]) -> Text {
 // Returns the whole description, which ends with an entry that makes the moves and then a read.
 pub fn Printer.with_entry(take self, start: Int, body: [Move], width: Int) -> Text {
   lines = @lines(body)
-  "{@source}entry e(p: *u8 at {start} mod 16) \{\n{lines}read *(p as *u{8 * width}) }\n"
+  "{@source}entry e(p: *{@target} at {start} mod 16) \{\n{lines}read *(p as *u{8 * width}) }\n"
+}
+
+fn Printer.step(self, element: Str, count: Int) -> Text {
+  if element == @target { return "p += {count}\n" }
+  "p = p as *{element} + {count} as *{@target}\n"
+}
+
+fn Printer.cast_from(self, other: Str) -> Text {
+  if other == @target { "" } else { " as *{@target}" }
 }
 
 fn Printer.global(edit self, number: Int) -> Text {
-  if @globals.add(number) { @source.add("global g{number}: *u8 at stored\n") }
+  if @globals.add(number) { @source.add("global g{number}: *{@target} at stored\n") }
   "g{number}"
 }
 
@@ -77,7 +88,7 @@ fn Printer.helper(edit self, tag: Int, body: [Move]) -> Int {
   lines = @lines(body)
   if @helpers.get((tag, lines)) is some(known) { return known }
   number = @helpers.size
-  @source.add("routine h{number}(p: *u8) -> *u8 \{\n{lines}return p }\n")
+  @source.add("routine h{number}(p: *{@target}) -> *{@target} \{\n{lines}return p }\n")
   @helpers[(tag, lines)] = number
   number
 }
