@@ -6,10 +6,12 @@ import ./tests/generators/callers { Callers }
 import ./tests/generators/descriptions { Description }
 import ./tests/generators/samples { Sample }
 import ./tests/generators/shapes { Shapes }
+import ./tests/helpers/commands { problems, refusal, run_on, success }
 
-fn with_file(source: [u8], scene: fn()) {
+// Plays the scene on a machine that has the command, and one file.
+pub fn with_file(source: [u8], name: Str = "in", scene: fn()) {
   scenarios.run(main, autostart: false, () => {
-    write_file("in", source)
+    write_file(name, source)
     scene()
   })
 }
@@ -23,7 +25,7 @@ const mixed = `
   `
 
 test "each access is labeled, and a problem exits with 1" with scenarios {
-  problems = """
+  unsafe = """
     in:3: misaligned: write *q (8 bytes at 1, 3, 5 or 7 mod 8)
       cause: q is assumed to be at 1 mod 2 (line 1)
       instead: write u8 at +0, u16 at +1, u16 at +3, u16 at +5, u8 at +7
@@ -36,10 +38,10 @@ test "each access is labeled, and a problem exits with 1" with scenarios {
   with_file(mixed, () => {
     expect run_command("in") == CommandResult {
       exit_code: 1,
-      stdout: "in:2: safe: read *p (4 bytes at 0 mod 4)\n{problems}",
+      stdout: "in:2: safe: read *p (4 bytes at 0 mod 4)\n{unsafe}",
     }
 
-    expect run_command("--problems in") == CommandResult { exit_code: 1, stdout: problems }
+    expect run_command("--problems in") == CommandResult { exit_code: 1, stdout: unsafe }
   })
 }
 
@@ -68,369 +70,326 @@ test "a long path keeps its last calls, and --causes limits the causes" with sce
   })
 }
 
-fn expect_problems(source: Str, report: Str, options: Str = "") {
-  with_file("", () => {
-    write_file("a.align", source)
-    expect run_command("{options} a.align") == CommandResult { exit_code: 1, stdout: report + "\n" }
-  })
-}
-
 test "a fixed index is blamed on the stride" with scenarios {
-  expect_problems(
+  source = `
+    packed record Item { id: u8, value: u32 }
+    packed record Frame { head: [u8; 3], items: [Item; 8] }
+    entry e(f: *Frame at 0 mod 4) {
+      read f.items[0].value
+      read f.items[1].value
+      read f.items[2].value
+      read f.items[4].value
+    }
     `
-      packed record Item { id: u8, value: u32 }
-      packed record Frame { head: [u8; 3], items: [Item; 8] }
-      entry e(f: *Frame at 0 mod 4) {
-        read f.items[0].value
-        read f.items[1].value
-        read f.items[2].value
-        read f.items[4].value
-      }
-      `,
-    """
-      a.align:4: safe: read f.items[0].value (4 bytes at 0 mod 4)
-      a.align:5: misaligned: read f.items[1].value (4 bytes at 1 mod 4)
-        cause: the stride of Item is 5 bytes (line 1)
-        instead: read u8 at +0, u16 at +1, u8 at +3
-      a.align:6: misaligned: read f.items[2].value (4 bytes at 2 mod 4)
-        cause: the stride of Item is 5 bytes, times 2 (line 1)
-        instead: read u16 at +0, u16 at +2
-      a.align:7: safe: read f.items[4].value (4 bytes at 0 mod 4)
-      4 accesses: 2 safe, 2 misaligned, 0 uncertain
-      """,
-  )
+  expect run_on(source) == problems("""
+    a.align:4: safe: read f.items[0].value (4 bytes at 0 mod 4)
+    a.align:5: misaligned: read f.items[1].value (4 bytes at 1 mod 4)
+      cause: the stride of Item is 5 bytes (line 1)
+      instead: read u8 at +0, u16 at +1, u8 at +3
+    a.align:6: misaligned: read f.items[2].value (4 bytes at 2 mod 4)
+      cause: the stride of Item is 5 bytes, times 2 (line 1)
+      instead: read u16 at +0, u16 at +2
+    a.align:7: safe: read f.items[4].value (4 bytes at 0 mod 4)
+    4 accesses: 2 safe, 2 misaligned, 0 uncertain
+    """)
 }
 
 test "a step over records is a stride without a loop" with scenarios {
-  expect_problems(
+  source = `
+    packed record Item { id: u8, value: u32 }
+    entry e(p: *Item at 3 mod 4) {
+      read p.value
+      p += 1
+      write p.value
+    }
     `
-      packed record Item { id: u8, value: u32 }
-      entry e(p: *Item at 3 mod 4) {
-        read p.value
-        p += 1
-        write p.value
-      }
-      `,
-    """
-      a.align:3: safe: read p.value (4 bytes at 0 mod 4)
-      a.align:5: misaligned: write p.value (4 bytes at 1 mod 4)
-        cause: the stride of Item is 5 bytes (line 1)
-          path: from line 4
-        instead: write u8 at +0, u16 at +1, u8 at +3
-      2 accesses: 1 safe, 1 misaligned, 0 uncertain
-      """,
-  )
+  expect run_on(source) == problems("""
+    a.align:3: safe: read p.value (4 bytes at 0 mod 4)
+    a.align:5: misaligned: write p.value (4 bytes at 1 mod 4)
+      cause: the stride of Item is 5 bytes (line 1)
+        path: from line 4
+      instead: write u8 at +0, u16 at +1, u8 at +3
+    2 accesses: 1 safe, 1 misaligned, 0 uncertain
+    """)
 }
 
 test "if the first record is misaligned too, its offsets come before the stride" with scenarios {
-  expect_problems(
+  source = `
+    packed record Item { id: u8, value: u32 }
+    packed record Late { kind: u16, items: [Item; 8] }
+    entry e(l: *Late at 0 mod 4) {
+      read l.items[2].value
+      read l.items[4].value
+    }
     `
-      packed record Item { id: u8, value: u32 }
-      packed record Late { kind: u16, items: [Item; 8] }
-      entry e(l: *Late at 0 mod 4) {
-        read l.items[2].value
-        read l.items[4].value
-      }
-      `,
-    """
-      a.align:4: misaligned: read l.items[2].value (4 bytes at 1 mod 4)
-        cause: field Item.value is at offset 1 (line 1)
-        cause: field Late.items is at offset 2 (line 2)
-        cause: the stride of Item is 5 bytes, times 2 (line 1)
-        instead: read u8 at +0, u16 at +1, u8 at +3
-      a.align:5: misaligned: read l.items[4].value (4 bytes at 3 mod 4)
-        cause: field Item.value is at offset 1 (line 1)
-        cause: field Late.items is at offset 2 (line 2)
-        instead: read u8 at +0, u16 at +1, u8 at +3
-      2 accesses: 0 safe, 2 misaligned, 0 uncertain
-      """,
-  )
+  expect run_on(source) == problems("""
+    a.align:4: misaligned: read l.items[2].value (4 bytes at 1 mod 4)
+      cause: field Item.value is at offset 1 (line 1)
+      cause: field Late.items is at offset 2 (line 2)
+      cause: the stride of Item is 5 bytes, times 2 (line 1)
+      instead: read u8 at +0, u16 at +1, u8 at +3
+    a.align:5: misaligned: read l.items[4].value (4 bytes at 3 mod 4)
+      cause: field Item.value is at offset 1 (line 1)
+      cause: field Late.items is at offset 2 (line 2)
+      instead: read u8 at +0, u16 at +1, u8 at +3
+    2 accesses: 0 safe, 2 misaligned, 0 uncertain
+    """)
 }
 
 test "a fixed step over bytes is an offset" with scenarios {
-  expect_problems(
+  source = `
+    global buffer: [u8; 64] at 1 mod 4
+    packed record Fix { valid: u8, quality: u16, time: u32 }
+    entry e() { read (&buffer[3] as *Fix).time }
     `
-      global buffer: [u8; 64] at 1 mod 4
-      packed record Fix { valid: u8, quality: u16, time: u32 }
-      entry e() { read (&buffer[3] as *Fix).time }
-      `,
-    """
-      a.align:3: misaligned: read (&buffer[3] as *Fix).time (4 bytes at 3 mod 4)
-        cause: field Fix.time is at offset 3 (line 2)
-        instead: read u8 at +0, u16 at +1, u8 at +3
-      1 access: 0 safe, 1 misaligned, 0 uncertain
-      """,
-  )
+  expect run_on(source) == problems("""
+    a.align:3: misaligned: read (&buffer[3] as *Fix).time (4 bytes at 3 mod 4)
+      cause: field Fix.time is at offset 3 (line 2)
+      instead: read u8 at +0, u16 at +1, u8 at +3
+    1 access: 0 safe, 1 misaligned, 0 uncertain
+    """)
 }
 
 test "another entry that calls a helper twice doesn't change the causes" with scenarios {
-  expect_problems(
+  source = `
+    packed record Tag { kind: u8, length: u16, body: [u8] }
+    packed record Fix { valid: u8, quality: u16, time: u32 }
+    routine body(t: *Tag) -> *u8 { return &t.body[0] }
+    entry single(t: *Tag at 1 mod 4) { read (body(t) as *Fix).time }
+    entry nested(t: *Tag) { read *body(body(t) as *Tag) }
     `
-      packed record Tag { kind: u8, length: u16, body: [u8] }
-      packed record Fix { valid: u8, quality: u16, time: u32 }
-      routine body(t: *Tag) -> *u8 { return &t.body[0] }
-      entry single(t: *Tag at 1 mod 4) { read (body(t) as *Fix).time }
-      entry nested(t: *Tag) { read *body(body(t) as *Tag) }
-      `,
-    """
-      a.align:4: misaligned: read (body(t) as *Fix).time (4 bytes at 3 mod 4)
-        cause: field Fix.time is at offset 3 (line 2)
-        instead: read u8 at +0, u16 at +1, u8 at +3
-      a.align:5: safe: read *body(body(t) as *Tag) (1 byte)
-      2 accesses: 1 safe, 1 misaligned, 0 uncertain
-      """,
-  )
+  expect run_on(source) == problems("""
+    a.align:4: misaligned: read (body(t) as *Fix).time (4 bytes at 3 mod 4)
+      cause: field Fix.time is at offset 3 (line 2)
+      instead: read u8 at +0, u16 at +1, u8 at +3
+    a.align:5: safe: read *body(body(t) as *Tag) (1 byte)
+    2 accesses: 1 safe, 1 misaligned, 0 uncertain
+    """)
 }
 
 test "two calls in a row are two offsets" with scenarios {
-  expect_problems(
+  source = `
+    packed record Tag { kind: u8, length: u16, body: [u8] }
+    packed record Fix { valid: u8, quality: u16, time: u32 }
+    routine body(t: *Tag) -> *u8 { return &t.body[0] }
+    entry twice(t: *Tag at 2 mod 4) {
+      let inner = body(t) as *Tag
+      read (body(inner) as *Fix).time
+    }
     `
-      packed record Tag { kind: u8, length: u16, body: [u8] }
-      packed record Fix { valid: u8, quality: u16, time: u32 }
-      routine body(t: *Tag) -> *u8 { return &t.body[0] }
-      entry twice(t: *Tag at 2 mod 4) {
-        let inner = body(t) as *Tag
-        read (body(inner) as *Fix).time
-      }
-      `,
-    """
-      a.align:6: misaligned: read (body(inner) as *Fix).time (4 bytes at 3 mod 4)
-        cause: field Fix.time is at offset 3 (line 2)
-        instead: read u8 at +0, u16 at +1, u8 at +3
-      1 access: 0 safe, 1 misaligned, 0 uncertain
-      """,
-  )
+  expect run_on(source) == problems("""
+    a.align:6: misaligned: read (body(inner) as *Fix).time (4 bytes at 3 mod 4)
+      cause: field Fix.time is at offset 3 (line 2)
+      instead: read u8 at +0, u16 at +1, u8 at +3
+    1 access: 0 safe, 1 misaligned, 0 uncertain
+    """)
 }
 
 test "a helper's field is a stride only for the entry that loops" with scenarios {
-  expect_problems(
-    `
-      packed record Tag { kind: u8, length: u16, body: [u8] }
-      packed record Fix { valid: u8, quality: u16, time: u32 }
-      routine body(t: *Tag) -> *u8 { return &t.body[0] }
-      entry single(t: *Tag at 1 mod 4) { read (body(t) as *Fix).time }
-      entry walk(t: *Tag at 1 mod 4) {
-        loop {
-          read t.length
-          t = body(t) as *Tag
-        }
+  source = `
+    packed record Tag { kind: u8, length: u16, body: [u8] }
+    packed record Fix { valid: u8, quality: u16, time: u32 }
+    routine body(t: *Tag) -> *u8 { return &t.body[0] }
+    entry single(t: *Tag at 1 mod 4) { read (body(t) as *Fix).time }
+    entry walk(t: *Tag at 1 mod 4) {
+      loop {
+        read t.length
+        t = body(t) as *Tag
       }
-      `,
-    """
-      a.align:4: misaligned: read (body(t) as *Fix).time (4 bytes at 3 mod 4)
-        cause: field Fix.time is at offset 3 (line 2)
-        instead: read u8 at +0, u16 at +1, u8 at +3
-      a.align:7: uncertain: read t.length (2 bytes at any address)
-        cause: field Tag.body is at offset 3 (line 1)
-          path: from line 3, returned by body on line 8
-        instead: read u8 at +0, u8 at +1
-      2 accesses: 0 safe, 1 misaligned, 1 uncertain
-      """,
-  )
+    }
+    `
+  expect run_on(source) == problems("""
+    a.align:4: misaligned: read (body(t) as *Fix).time (4 bytes at 3 mod 4)
+      cause: field Fix.time is at offset 3 (line 2)
+      instead: read u8 at +0, u16 at +1, u8 at +3
+    a.align:7: uncertain: read t.length (2 bytes at any address)
+      cause: field Tag.body is at offset 3 (line 1)
+        path: from line 3, returned by body on line 8
+      instead: read u8 at +0, u8 at +1
+    2 accesses: 0 safe, 1 misaligned, 1 uncertain
+    """)
 }
 
 test "the padding that aligns one caller isn't blamed for another's fault" with scenarios {
-  expect_problems(
+  source = `
+    packed record Eth { dst: [u8; 6], src: [u8; 6], kind: u16, body: [u8] }
+    packed record Ip { head: [u8; 12], src: u32 }
+    packed record Dma { pad: u16, eth: [u8] }
+    packed record Usb { length: u32, eth: [u8] }
+    routine receive(e: *Eth) { read (&e.body[0] as *Ip).src }
+    entry dma(d: *Dma at 0 mod 4) { receive(&d.eth[0] as *Eth) }
+    entry usb(u: *Usb at 0 mod 4) { receive(&u.eth[0] as *Eth) }
     `
-      packed record Eth { dst: [u8; 6], src: [u8; 6], kind: u16, body: [u8] }
-      packed record Ip { head: [u8; 12], src: u32 }
-      packed record Dma { pad: u16, eth: [u8] }
-      packed record Usb { length: u32, eth: [u8] }
-      routine receive(e: *Eth) { read (&e.body[0] as *Ip).src }
-      entry dma(d: *Dma at 0 mod 4) { receive(&d.eth[0] as *Eth) }
-      entry usb(u: *Usb at 0 mod 4) { receive(&u.eth[0] as *Eth) }
-      `,
-    """
-      a.align:5: uncertain: read (&e.body[0] as *Ip).src (4 bytes at 0 or 2 mod 4)
-        cause: field Eth.body is at offset 14 (line 1)
-        instead: read u16 at +0, u16 at +2
-      1 access: 0 safe, 0 misaligned, 1 uncertain
-      """,
-  )
+  expect run_on(source) == problems("""
+    a.align:5: uncertain: read (&e.body[0] as *Ip).src (4 bytes at 0 or 2 mod 4)
+      cause: field Eth.body is at offset 14 (line 1)
+      instead: read u16 at +0, u16 at +2
+    1 access: 0 safe, 0 misaligned, 1 uncertain
+    """)
 }
 
 test "a safe caller doesn't count toward --causes" with scenarios {
-  expect_problems(
+  source = `
+    packed record Eth { head: [u8; 14], body: [u8] }
+    routine receive(e: *Eth) { read *(&e.body[0] as *u32) }
+    entry dma(e: *Eth at 2 mod 4) { receive(e) }
+    entry usb(e: *Eth at 0 mod 4) { receive(e) }
     `
-      packed record Eth { head: [u8; 14], body: [u8] }
-      routine receive(e: *Eth) { read *(&e.body[0] as *u32) }
-      entry dma(e: *Eth at 2 mod 4) { receive(e) }
-      entry usb(e: *Eth at 0 mod 4) { receive(e) }
-      `,
-    """
-      a.align:2: uncertain: read *(&e.body[0] as *u32) (4 bytes at 0 or 2 mod 4)
-        cause: field Eth.body is at offset 14 (line 1)
-        instead: read u16 at +0, u16 at +2
-      1 access: 0 safe, 0 misaligned, 1 uncertain
-      """,
-    options: "--causes 1",
-  )
+  expect run_on(source, "--causes 1") == problems("""
+    a.align:2: uncertain: read *(&e.body[0] as *u32) (4 bytes at 0 or 2 mod 4)
+      cause: field Eth.body is at offset 14 (line 1)
+      instead: read u16 at +0, u16 at +2
+    1 access: 0 safe, 0 misaligned, 1 uncertain
+    """)
 }
 
 test "the padding that aligns one arm of a branch isn't blamed" with scenarios {
-  expect_problems(
+  source = `
+    packed record Eth { head: [u8; 14], body: [u8] }
+    entry e(p: *u8 at 0 mod 4) {
+      if { p += 2 }
+      read *(&(p as *Eth).body[0] as *u32)
+    }
     `
-      packed record Eth { head: [u8; 14], body: [u8] }
-      entry e(p: *u8 at 0 mod 4) {
-        if { p += 2 }
-        read *(&(p as *Eth).body[0] as *u32)
-      }
-      `,
-    """
-      a.align:4: uncertain: read *(&(p as *Eth).body[0] as *u32) (4 bytes at 0 or 2 mod 4)
-        cause: field Eth.body is at offset 14 (line 1)
-        instead: read u16 at +0, u16 at +2
-      1 access: 0 safe, 0 misaligned, 1 uncertain
-      """,
-  )
+  expect run_on(source) == problems("""
+    a.align:4: uncertain: read *(&(p as *Eth).body[0] as *u32) (4 bytes at 0 or 2 mod 4)
+      cause: field Eth.body is at offset 14 (line 1)
+      instead: read u16 at +0, u16 at +2
+    1 access: 0 safe, 0 misaligned, 1 uncertain
+    """)
 }
 
 test "safe callers don't push the real cause off the list" with scenarios {
-  expect_problems(
+  source = `
+    packed record Eth { head: [u8; 14], body: [u8] }
+    packed record Odd { kind: u8, eth: [u8] }
+    routine receive(e: *Eth) { read *(&e.body[0] as *u32) }
+    entry a(p: *u8 at 0 mod 4) { receive(p + 2 as *Eth) }
+    entry b(p: *u8 at 0 mod 4) { receive(p + 6 as *Eth) }
+    entry c(p: *u8 at 0 mod 4) { receive(p + 10 as *Eth) }
+    entry d(p: *u8 at 0 mod 4) { receive(p + 14 as *Eth) }
+    entry f(p: *Odd at 0 mod 4) { receive(&p.eth[0] as *Eth) }
     `
-      packed record Eth { head: [u8; 14], body: [u8] }
-      packed record Odd { kind: u8, eth: [u8] }
-      routine receive(e: *Eth) { read *(&e.body[0] as *u32) }
-      entry a(p: *u8 at 0 mod 4) { receive(p + 2 as *Eth) }
-      entry b(p: *u8 at 0 mod 4) { receive(p + 6 as *Eth) }
-      entry c(p: *u8 at 0 mod 4) { receive(p + 10 as *Eth) }
-      entry d(p: *u8 at 0 mod 4) { receive(p + 14 as *Eth) }
-      entry f(p: *Odd at 0 mod 4) { receive(&p.eth[0] as *Eth) }
-      `,
-    """
-      a.align:3: uncertain: read *(&e.body[0] as *u32) (4 bytes at 0 or 3 mod 4)
-        cause: field Eth.body is at offset 14 (line 1)
-        cause: field Odd.eth is at offset 1 (line 2)
-          path: from line 8, passed to receive on line 8
-        instead: read u8 at +0, u8 at +1, u8 at +2, u8 at +3
-      1 access: 0 safe, 0 misaligned, 1 uncertain
-      """,
-  )
+  expect run_on(source) == problems("""
+    a.align:3: uncertain: read *(&e.body[0] as *u32) (4 bytes at 0 or 3 mod 4)
+      cause: field Eth.body is at offset 14 (line 1)
+      cause: field Odd.eth is at offset 1 (line 2)
+        path: from line 8, passed to receive on line 8
+      instead: read u8 at +0, u8 at +1, u8 at +2, u8 at +3
+    1 access: 0 safe, 0 misaligned, 1 uncertain
+    """)
 }
 
 test "each caller's offsets and strides are judged by themselves" with scenarios {
-  expect_problems(
+  source = `
+    packed record Item { id: u8, value: u32 }
+    packed record Frame { head: [u8; 3], items: [Item; 8] }
+    packed record Log { head: [u8; 2], last: Item }
+    routine get(i: *Item) { read i.value }
+    entry a(f: *Frame at 0 mod 4) { get(&f.items[*]) }
+    entry b(l: *Log at 0 mod 4) { get(&l.last) }
     `
-      packed record Item { id: u8, value: u32 }
-      packed record Frame { head: [u8; 3], items: [Item; 8] }
-      packed record Log { head: [u8; 2], last: Item }
-      routine get(i: *Item) { read i.value }
-      entry a(f: *Frame at 0 mod 4) { get(&f.items[*]) }
-      entry b(l: *Log at 0 mod 4) { get(&l.last) }
-      `,
-    """
-      a.align:4: uncertain: read i.value (4 bytes at any address)
-        cause: field Item.value is at offset 1 (line 1)
-        cause: field Log.last is at offset 2 (line 3)
-          path: from line 6, passed to get on line 6
-        cause: the stride of Item is 5 bytes, times any index (line 1)
-          path: from line 5, passed to get on line 5
-        instead: read u8 at +0, u8 at +1, u8 at +2, u8 at +3
-      1 access: 0 safe, 0 misaligned, 1 uncertain
-      """,
-  )
+  expect run_on(source) == problems("""
+    a.align:4: uncertain: read i.value (4 bytes at any address)
+      cause: field Item.value is at offset 1 (line 1)
+      cause: field Log.last is at offset 2 (line 3)
+        path: from line 6, passed to get on line 6
+      cause: the stride of Item is 5 bytes, times any index (line 1)
+        path: from line 5, passed to get on line 5
+      instead: read u8 at +0, u8 at +1, u8 at +2, u8 at +3
+    1 access: 0 safe, 0 misaligned, 1 uncertain
+    """)
 }
 
 test "the path that's shown is never a safe caller's" with scenarios {
-  expect_problems(
+  source = `
+    packed record Item { id: u8, value: u32 }
+    packed record Frame { head: [u8; 3], items: [Item; 8] }
+    routine get(i: *Item) { read i.value }
+    entry works(f: *Frame at 3 mod 4) { get(&f.items[1]) }
+    entry faults(f: *Frame at 0 mod 4) { get(&f.items[1]) }
     `
-      packed record Item { id: u8, value: u32 }
-      packed record Frame { head: [u8; 3], items: [Item; 8] }
-      routine get(i: *Item) { read i.value }
-      entry works(f: *Frame at 3 mod 4) { get(&f.items[1]) }
-      entry faults(f: *Frame at 0 mod 4) { get(&f.items[1]) }
-      `,
-    """
-      a.align:3: uncertain: read i.value (4 bytes at 0 or 1 mod 4)
-        cause: the stride of Item is 5 bytes (line 1)
-          path: from line 5, passed to get on line 5
-        instead: read u8 at +0, u8 at +1, u8 at +2, u8 at +3
-      1 access: 0 safe, 0 misaligned, 1 uncertain
-      """,
-  )
+  expect run_on(source) == problems("""
+    a.align:3: uncertain: read i.value (4 bytes at 0 or 1 mod 4)
+      cause: the stride of Item is 5 bytes (line 1)
+        path: from line 5, passed to get on line 5
+      instead: read u8 at +0, u8 at +1, u8 at +2, u8 at +3
+    1 access: 0 safe, 0 misaligned, 1 uncertain
+    """)
 }
 
 test "offsets that cancel for one caller aren't blamed along with another's" with scenarios {
-  expect_problems(
+  source = `
+    packed record Head { kind: u16, body: [u8] }
+    packed record Fix { valid: u8, time: u32 }
+    routine fix(h: *Head) { read (&h.body[0] as *Fix).time }
+    entry padded(h: *Head at 2 mod 4) { fix(h) }
+    entry plain(h: *Head at 0 mod 4) { fix(h) }
     `
-      packed record Head { kind: u16, body: [u8] }
-      packed record Fix { valid: u8, time: u32 }
-      routine fix(h: *Head) { read (&h.body[0] as *Fix).time }
-      entry padded(h: *Head at 2 mod 4) { fix(h) }
-      entry plain(h: *Head at 0 mod 4) { fix(h) }
-      `,
-    """
-      a.align:3: misaligned: read (&h.body[0] as *Fix).time (4 bytes at 1 or 3 mod 4)
-        cause: field Fix.time is at offset 1 (line 2)
-        cause: field Head.body is at offset 2 (line 1)
-        instead: read u8 at +0, u16 at +1, u8 at +3
-      1 access: 0 safe, 1 misaligned, 0 uncertain
-      """,
-  )
+  expect run_on(source) == problems("""
+    a.align:3: misaligned: read (&h.body[0] as *Fix).time (4 bytes at 1 or 3 mod 4)
+      cause: field Fix.time is at offset 1 (line 2)
+      cause: field Head.body is at offset 2 (line 1)
+      instead: read u8 at +0, u16 at +1, u8 at +3
+    1 access: 0 safe, 1 misaligned, 0 uncertain
+    """)
 }
 
 test "equal steps on different lines are different causes" with scenarios {
-  expect_problems(
+  source = `
+    entry e(p: *u8 at 0 mod 4) {
+      p += 1
+      p += 1
+      p += 1
+      read *(p as *u32)
+    }
     `
-      entry e(p: *u8 at 0 mod 4) {
-        p += 1
-        p += 1
-        p += 1
-        read *(p as *u32)
-      }
-      `,
-    """
-      a.align:5: misaligned: read *(p as *u32) (4 bytes at 3 mod 4)
-        cause: a step of 1 byte
-          path: from line 4
-        cause: a step of 1 byte
-          path: from line 3
-        there are more causes, which --causes can show
-        instead: read u8 at +0, u16 at +1, u8 at +3
-      1 access: 0 safe, 1 misaligned, 0 uncertain
-      """,
-    options: "--causes 2",
-  )
+  expect run_on(source, "--causes 2") == problems("""
+    a.align:5: misaligned: read *(p as *u32) (4 bytes at 3 mod 4)
+      cause: a step of 1 byte
+        path: from line 4
+      cause: a step of 1 byte
+        path: from line 3
+      there are more causes, which --causes can show
+      instead: read u8 at +0, u16 at +1, u8 at +3
+    1 access: 0 safe, 1 misaligned, 0 uncertain
+    """)
 }
 
 test "two callers that take equal steps are both named" with scenarios {
-  expect_problems(
+  source = `
+    global buf: [u8; 64] at 0 mod 4
+    routine get(p: *u8) { read *(p as *u32) }
+    entry a() { get(&buf[2]) }
+    entry b() { get(&buf[2]) }
     `
-      global buf: [u8; 64] at 0 mod 4
-      routine get(p: *u8) { read *(p as *u32) }
-      entry a() { get(&buf[2]) }
-      entry b() { get(&buf[2]) }
-      `,
-    """
-      a.align:2: misaligned: read *(p as *u32) (4 bytes at 2 mod 4)
-        cause: a step of 2 bytes
-          path: from line 3, passed to get on line 3
-        cause: a step of 2 bytes
-          path: from line 4, passed to get on line 4
-        instead: read u16 at +0, u16 at +2
-      1 access: 0 safe, 1 misaligned, 0 uncertain
-      """,
-  )
+  expect run_on(source) == problems("""
+    a.align:2: misaligned: read *(p as *u32) (4 bytes at 2 mod 4)
+      cause: a step of 2 bytes
+        path: from line 3, passed to get on line 3
+      cause: a step of 2 bytes
+        path: from line 4, passed to get on line 4
+      instead: read u16 at +0, u16 at +2
+    1 access: 0 safe, 1 misaligned, 0 uncertain
+    """)
 }
 
 test "a line's step is one cause, however often the line is reached" with scenarios {
-  expect_problems(
+  source = `
+    routine skip(p: *u8) -> *u8 { return p + 1 }
+    entry e(p: *u8 at 0 mod 4) {
+      p = skip(p)
+      p = skip(p)
+      read *(p as *u32)
+    }
     `
-      routine skip(p: *u8) -> *u8 { return p + 1 }
-      entry e(p: *u8 at 0 mod 4) {
-        p = skip(p)
-        p = skip(p)
-        read *(p as *u32)
-      }
-      `,
-    """
-      a.align:5: misaligned: read *(p as *u32) (4 bytes at 2 mod 4)
-        cause: a step of 1 byte
-          path: from line 1, returned by skip on line 4
-        instead: read u16 at +0, u16 at +2
-      1 access: 0 safe, 1 misaligned, 0 uncertain
-      """,
-  )
+  expect run_on(source) == problems("""
+    a.align:5: misaligned: read *(p as *u32) (4 bytes at 2 mod 4)
+      cause: a step of 1 byte
+        path: from line 1, returned by skip on line 4
+      instead: read u16 at +0, u16 at +2
+    1 access: 0 safe, 1 misaligned, 0 uncertain
+    """)
 }
 
 fn label_for(addresses: [Int], width: Int) -> Str {
@@ -515,17 +474,16 @@ fn expect_report(arguments: Str, accesses: [descriptions.Access], addresses: [Li
   expect printed[labels.size]
     == ["{labels.size.with_noun("access", "accesses")}: {counts.join(", ")}"]
 
-  problems = run_command("--problems {arguments}")
-  expect problems.exit_code == result.exit_code
-  expect paragraphs(problems.stdout) == printed.filter(lines => not lines[0].contains(": safe: "))
+  brief = run_command("--problems {arguments}")
+  expect brief.exit_code == result.exit_code
+  expect paragraphs(brief.stdout) == printed.filter(lines => not lines[0].contains(": safe: "))
 }
 
 const modem: [u8] = embed "../examples/modem.align"
 const modem_report: [u8] = embed "../examples/modem.out"
 
 test "the example" with scenarios {
-  with_file("", () => {
-    write_file("modem.align", modem)
+  with_file(modem, name: "modem.align", () => {
     expect run_command("modem.align")
       == CommandResult { exit_code: 1, stdout: modem_report.utf8_lossy() }
   })
@@ -560,11 +518,8 @@ test "with only safe accesses, it exits with 0" with scenarios {
 }
 
 test "--layout prints offsets and sizes" with scenarios {
-  with_file(`packed record A { id: u8, values: [u32; 2] }`, () => {
-    expect run_command("--layout in") == CommandResult {
-      stdout: "A: 9 bytes, aligned to 1\n     0  id: u8\n     1  values: [u32; 2]\n",
-    }
-  })
+  expect run_on(`packed record A { id: u8, values: [u32; 2] }`, "--layout")
+    == success("A: 9 bytes, aligned to 1\n     0  id: u8\n     1  values: [u32; 2]")
 }
 
 test "--layout agrees with the model of C's layout" (seed: u32) with scenarios {
@@ -585,41 +540,30 @@ test "--layout agrees with the model of C's layout" (seed: u32) with scenarios {
 
 test "bad input exits with 2, and says where it is" with scenarios {
   with_file("record A \{\n  id: u7\n}", () => {
-    expect run_command("in")
-      == CommandResult { exit_code: 2, stderr: "in:2:7: error: there's no type named u7\n" }
-    expect run_command("x")
-      == CommandResult { exit_code: 2, stderr: "aligntrace: \"x\": no such file or folder\n" }
+    expect run_command("in") == refusal("in:2:7: error: there's no type named u7")
+    expect run_command("x") == refusal("aligntrace: \"x\": no such file or folder")
     expect run_command("").exit_code == 2
   })
 }
 
-fn expect_refusal(source: Str, message: Str) {
-  with_file("", () => {
-    write_file("a.align", source)
-    expect run_command("a.align") == CommandResult { exit_code: 2, stderr: "a.align:{message}\n" }
-  })
-}
-
 test "an entry that's written as a routine by mistake isn't left out" with scenarios {
-  expect_refusal(
+  source = `
+    packed record Eth { head: [u8; 14], body: [u8] }
+    routine receive(e: *Eth) { read *(&e.body[0] as *u32) }
+    entry dma(e: *Eth at 2 mod 4) { receive(e) }
+    routine usb(e: *Eth) { receive(e) }
     `
-      packed record Eth { head: [u8; 14], body: [u8] }
-      routine receive(e: *Eth) { read *(&e.body[0] as *u32) }
-      entry dma(e: *Eth at 2 mod 4) { receive(e) }
-      routine usb(e: *Eth) { receive(e) }
-      `,
-    "4:24: error: no entry leads to this call, so it can't be judged",
-  )
+  expect run_on(source)
+    == refusal("a.align:4:24: error: no entry leads to this call, so it can't be judged")
 }
 
 test "a routine that only calls itself is refused" with scenarios {
-  expect_refusal(
+  source = `
+    entry e(p: *u32 at 0 mod 4) { read *p }
+    routine last(p: *u32) -> *u32 { if { return last(p + 1) } return p }
     `
-      entry e(p: *u32 at 0 mod 4) { read *p }
-      routine last(p: *u32) -> *u32 { if { return last(p + 1) } return p }
-      `,
-    "2:45: error: no entry leads to this call, so it can't be judged",
-  )
+  expect run_on(source)
+    == refusal("a.align:2:45: error: no entry leads to this call, so it can't be judged")
 }
 
 test "a spare routine with no access and no call is accepted" with scenarios {
@@ -627,10 +571,7 @@ test "a spare routine with no access and no call is accepted" with scenarios {
     routine next(p: *u32) -> *u32 { return p + 1 }
     entry e(p: *u32 at 0 mod 4) { read *p }
     `
-  with_file(source, () => {
-    expect run_command("-p in")
-      == CommandResult { stdout: "1 access: 1 safe, 0 misaligned, 0 uncertain\n" }
-  })
+  expect run_on(source, "-p") == success("1 access: 1 safe, 0 misaligned, 0 uncertain")
 }
 
 test "--layout doesn't ask whether an entry leads to a call" with scenarios {
@@ -638,17 +579,13 @@ test "--layout doesn't ask whether an entry leads to a call" with scenarios {
     packed record Item { id: u8, value: u32 }
     routine again(p: *Item) { again(p) }
     `
-  with_file(source, () => {
-    expect run_command("--layout in") == CommandResult {
-      stdout: "Item: 5 bytes, aligned to 1\n     0  id: u8\n     1  value: u32\n",
-    }
-  })
+  expect run_on(source, "--layout")
+    == success("Item: 5 bytes, aligned to 1\n     0  id: u8\n     1  value: u32")
 }
 
 test "empty input is refused" with scenarios {
   with_file("", () => {
-    expect run_command("-", input: "")
-      == CommandResult { exit_code: 2, stderr: "-:1:1: error: there's no access to judge\n" }
+    expect run_command("-", input: "") == refusal("-:1:1: error: there's no access to judge")
     expect run_command("--layout -", input: "") == CommandResult {}
   })
 }
@@ -656,14 +593,12 @@ test "empty input is refused" with scenarios {
 test "so is any description with no access, at its very start" with scenarios {
   source =
     each("\n  # A comment\n", "\u{feff}", `record A { id: u8 }`, `  entry e(p: *u8) { e(p) }`)
-  expect_refusal(source, "1:1: error: there's no access to judge")
+  expect run_on(source) == refusal("a.align:1:1: error: there's no access to judge")
 }
 
 test "a pointer that's read on the way is an access to judge" with scenarios {
-  with_file(`global head: *u32  entry e() { let p = head }`, () => {
-    expect run_command("-p in")
-      == CommandResult { stdout: "1 access: 1 safe, 0 misaligned, 0 uncertain\n" }
-  })
+  source = `global head: *u32  entry e() { let p = head }`
+  expect run_on(source, "-p") == success("1 access: 1 safe, 0 misaligned, 0 uncertain")
 }
 
 test "a description passes just if all of it was judged" (seed: u32) with scenarios {
@@ -672,7 +607,7 @@ test "a description passes just if all of it was judged" (seed: u32) with scenar
   with_file(drawn.source, () => {
     result = run_command("in")
     if drawn.mistake() is some(message) {
-      expect result == CommandResult { exit_code: 2, stderr: "in:{message}\n" }
+      expect result == refusal("in:{message}")
     } else {
       expect result.exit_code == 0
     }
@@ -721,165 +656,150 @@ test "a reader that goes away ends the tool with 141" with scenarios {
 }
 
 test "a header that's stripped by a store is followed" with scenarios {
-  expect_problems(
+  source = `
+    record Buffer { data: *u8 at 0 mod 4 }
+    routine pull(b: *Buffer) { write b.data = b.data + 14 }
+    entry receive(b: *Buffer at 0 mod 4) {
+      pull(b)
+      read *(b.data as *u16)
+      read *(b.data as *u32)
+    }
     `
-      record Buffer { data: *u8 at 0 mod 4 }
-      routine pull(b: *Buffer) { write b.data = b.data + 14 }
-      entry receive(b: *Buffer at 0 mod 4) {
-        pull(b)
-        read *(b.data as *u16)
-        read *(b.data as *u32)
-      }
-      `,
-    """
-      a.align:2: safe: read b.data (4 bytes at 0 mod 4)
-      a.align:2: safe: write b.data (4 bytes at 0 mod 4)
-      a.align:5: safe: read b.data (4 bytes at 0 mod 4)
-      a.align:5: safe: read *(b.data as *u16) (2 bytes at 0 mod 2)
-      a.align:6: safe: read b.data (4 bytes at 0 mod 4)
-      a.align:6: uncertain: read *(b.data as *u32) (4 bytes at 0 or 2 mod 4)
-        cause: a step of 14 bytes
-          path: from line 2, stored in Buffer.data on line 2
-        instead: read u16 at +0, u16 at +2
-      6 accesses: 5 safe, 0 misaligned, 1 uncertain
-      """,
-  )
+  expect run_on(source) == problems("""
+    a.align:2: safe: read b.data (4 bytes at 0 mod 4)
+    a.align:2: safe: write b.data (4 bytes at 0 mod 4)
+    a.align:5: safe: read b.data (4 bytes at 0 mod 4)
+    a.align:5: safe: read *(b.data as *u16) (2 bytes at 0 mod 2)
+    a.align:6: safe: read b.data (4 bytes at 0 mod 4)
+    a.align:6: uncertain: read *(b.data as *u32) (4 bytes at 0 or 2 mod 4)
+      cause: a step of 14 bytes
+        path: from line 2, stored in Buffer.data on line 2
+      instead: read u16 at +0, u16 at +2
+    6 accesses: 5 safe, 0 misaligned, 1 uncertain
+    """)
 }
 
 test "a stored pointer of the wrong type gets an argument's error" with scenarios {
-  expect_refusal(
+  source = `
+    record Buffer { data: *u8 at 0 mod 4 }
+    entry receive(b: *Buffer at 0 mod 4) {
+      write b.data = b
+    }
     `
-      record Buffer { data: *u8 at 0 mod 4 }
-      entry receive(b: *Buffer at 0 mod 4) {
-        write b.data = b
-      }
-      `,
-    "3:18: error: b is a *Buffer, where a *u8 is needed",
-  )
+  expect run_on(source) == refusal("a.align:3:18: error: b is a *Buffer, where a *u8 is needed")
 }
 
 test "a store by another route is named by the field that it was taken from" with scenarios {
-  expect_problems(
+  source = `
+    record Pair { a: *u8 at 0 mod 4, b: *u8 at 0 mod 4 }
+    global spare: [u8; 64] at 0 mod 4
+    routine fill(out: **u8) { write *out = &spare[2] }
+    entry start(p: *Pair at 0 mod 4) {
+      fill(&p.a)
+      read *(p.a as *u32)
+      read *(p.b as *u32)
+    }
     `
-      record Pair { a: *u8 at 0 mod 4, b: *u8 at 0 mod 4 }
-      global spare: [u8; 64] at 0 mod 4
-      routine fill(out: **u8) { write *out = &spare[2] }
-      entry start(p: *Pair at 0 mod 4) {
-        fill(&p.a)
-        read *(p.a as *u32)
-        read *(p.b as *u32)
-      }
-      `,
-    """
-      a.align:3: safe: write *out (4 bytes at 0 mod 4)
-      a.align:6: safe: read p.a (4 bytes at 0 mod 4)
-      a.align:6: uncertain: read *(p.a as *u32) (4 bytes at 0 or 2 mod 4)
-        cause: a step of 2 bytes
-          path: from line 3, stored in Pair.a on line 3
-        instead: read u16 at +0, u16 at +2
-      a.align:7: safe: read p.b (4 bytes at 0 mod 4)
-      a.align:7: safe: read *(p.b as *u32) (4 bytes at 0 mod 4)
-      5 accesses: 4 safe, 0 misaligned, 1 uncertain
-      """,
-  )
+  expect run_on(source) == problems("""
+    a.align:3: safe: write *out (4 bytes at 0 mod 4)
+    a.align:6: safe: read p.a (4 bytes at 0 mod 4)
+    a.align:6: uncertain: read *(p.a as *u32) (4 bytes at 0 or 2 mod 4)
+      cause: a step of 2 bytes
+        path: from line 3, stored in Pair.a on line 3
+      instead: read u16 at +0, u16 at +2
+    a.align:7: safe: read p.b (4 bytes at 0 mod 4)
+    a.align:7: safe: read *(p.b as *u32) (4 bytes at 0 mod 4)
+    5 accesses: 4 safe, 0 misaligned, 1 uncertain
+    """)
 }
 
 test "a pool's stride is traced through a descriptor" with scenarios {
-  expect_problems(
+  source = `
+    record Slot { bytes: [u8; 1518] }
+    record Descriptor { buffer: *Slot at stored }
+    global pool: [Slot; 8] at 0 mod 4
+    entry refill(d: *Descriptor at 0 mod 4) {
+      write d.buffer = &pool[*]
+    }
+    entry receive(d: *Descriptor at 0 mod 4) {
+      parse(d.buffer as *u32)
+    }
+    routine parse(p: *u32) { read *p }
     `
-      record Slot { bytes: [u8; 1518] }
-      record Descriptor { buffer: *Slot at stored }
-      global pool: [Slot; 8] at 0 mod 4
-      entry refill(d: *Descriptor at 0 mod 4) {
-        write d.buffer = &pool[*]
-      }
-      entry receive(d: *Descriptor at 0 mod 4) {
-        parse(d.buffer as *u32)
-      }
-      routine parse(p: *u32) { read *p }
-      `,
-    """
-      a.align:5: safe: write d.buffer (4 bytes at 0 mod 4)
-      a.align:8: safe: read d.buffer (4 bytes at 0 mod 4)
-      a.align:10: uncertain: read *p (4 bytes at 0 or 2 mod 4)
-        cause: the stride of Slot is 1,518 bytes, times any index (line 1)
-          path: from line 5, stored in Descriptor.buffer on line 5, passed to parse on line 8
-        instead: read u16 at +0, u16 at +2
-      3 accesses: 2 safe, 0 misaligned, 1 uncertain
-      """,
-  )
+  expect run_on(source) == problems("""
+    a.align:5: safe: write d.buffer (4 bytes at 0 mod 4)
+    a.align:8: safe: read d.buffer (4 bytes at 0 mod 4)
+    a.align:10: uncertain: read *p (4 bytes at 0 or 2 mod 4)
+      cause: the stride of Slot is 1,518 bytes, times any index (line 1)
+        path: from line 5, stored in Descriptor.buffer on line 5, passed to parse on line 8
+      instead: read u16 at +0, u16 at +2
+    3 accesses: 2 safe, 0 misaligned, 1 uncertain
+    """)
 }
 
 test "an array's elements share what's stored, and a write with no pointer adds nothing"
     with scenarios {
-  expect_problems(
+  source = `
+    packed record Frame { kind: u8, flags: u8, length: u32, tag: u16, sum: u32 }
+    global queue: [*u32; 4] at stored
+    entry drain() { read *queue[0] }
+    entry post(f: *Frame at 0 mod 4) {
+      write queue[1] = &f.sum
+      write queue[2] = &f.length
+      write queue[3]
+    }
     `
-      packed record Frame { kind: u8, flags: u8, length: u32, tag: u16, sum: u32 }
-      global queue: [*u32; 4] at stored
-      entry drain() { read *queue[0] }
-      entry post(f: *Frame at 0 mod 4) {
-        write queue[1] = &f.sum
-        write queue[2] = &f.length
-        write queue[3]
-      }
-      `,
-    """
-      a.align:3: safe: read queue[0] (4 bytes at 0 mod 4)
-      a.align:3: uncertain: read *queue[0] (4 bytes at 0 or 2 mod 4)
-        cause: field Frame.length is at offset 2 (line 1)
-          path: from line 6, stored in queue on line 6
-        instead: read u16 at +0, u16 at +2
-      a.align:5: safe: write queue[1] (4 bytes at 0 mod 4)
-      a.align:6: safe: write queue[2] (4 bytes at 0 mod 4)
-      a.align:7: safe: write queue[3] (4 bytes at 0 mod 4)
-      5 accesses: 4 safe, 0 misaligned, 1 uncertain
-      """,
-  )
+  expect run_on(source) == problems("""
+    a.align:3: safe: read queue[0] (4 bytes at 0 mod 4)
+    a.align:3: uncertain: read *queue[0] (4 bytes at 0 or 2 mod 4)
+      cause: field Frame.length is at offset 2 (line 1)
+        path: from line 6, stored in queue on line 6
+      instead: read u16 at +0, u16 at +2
+    a.align:5: safe: write queue[1] (4 bytes at 0 mod 4)
+    a.align:6: safe: write queue[2] (4 bytes at 0 mod 4)
+    a.align:7: safe: write queue[3] (4 bytes at 0 mod 4)
+    5 accesses: 4 safe, 0 misaligned, 1 uncertain
+    """)
 }
 
 test "a path counts stores among its last three calls" with scenarios {
-  expect_problems(
+  source = `
+    packed record Job { kind: u8, data: *u8 at stored }
+    global current: *u8 at stored
+    routine submit(j: *Job, p: *u8) { write j.data = p }
+    routine get(p: *u8) { read *(p as *u32) }
+    entry send(j: *Job at 0 mod 4, p: *u8 at 0 mod 4) {
+      submit(j, p + 2)
+      write current = j.data
+      get(current)
+    }
     `
-      packed record Job { kind: u8, data: *u8 at stored }
-      global current: *u8 at stored
-      routine submit(j: *Job, p: *u8) { write j.data = p }
-      routine get(p: *u8) { read *(p as *u32) }
-      entry send(j: *Job at 0 mod 4, p: *u8 at 0 mod 4) {
-        submit(j, p + 2)
-        write current = j.data
-        get(current)
-      }
-      `,
-    """
-      a.align:3: misaligned: write j.data (4 bytes at 1 mod 4)
-        cause: field Job.data is at offset 1 (line 1)
-        instead: write u8 at +0, u16 at +1, u8 at +3
-      a.align:4: misaligned: read *(p as *u32) (4 bytes at 2 mod 4)
-        cause: a step of 2 bytes
-          path: from line 6, through other calls, stored in Job.data on line 3, stored in current on line 7, passed to get on line 8
-        instead: read u16 at +0, u16 at +2
-      a.align:7: misaligned: read j.data (4 bytes at 1 mod 4)
-        cause: field Job.data is at offset 1 (line 1)
-        instead: read u8 at +0, u16 at +1, u8 at +3
-      5 accesses: 2 safe, 3 misaligned, 0 uncertain
-      """,
-    options: "-p",
-  )
+  expect run_on(source, "-p") == problems("""
+    a.align:3: misaligned: write j.data (4 bytes at 1 mod 4)
+      cause: field Job.data is at offset 1 (line 1)
+      instead: write u8 at +0, u16 at +1, u8 at +3
+    a.align:4: misaligned: read *(p as *u32) (4 bytes at 2 mod 4)
+      cause: a step of 2 bytes
+        path: from line 6, through other calls, stored in Job.data on line 3, stored in current on line 7, passed to get on line 8
+      instead: read u16 at +0, u16 at +2
+    a.align:7: misaligned: read j.data (4 bytes at 1 mod 4)
+      cause: field Job.data is at offset 1 (line 1)
+      instead: read u8 at +0, u16 at +1, u8 at +3
+    5 accesses: 2 safe, 3 misaligned, 0 uncertain
+    """)
 }
 
 test "a place that's only filled from itself is refused" with scenarios {
-  expect_refusal(
+  source = `
+    record Buffer { data: *u8 at stored }
+    routine get(p: *u8) { read *p }
+    entry receive(b: *Buffer at 0 mod 4) {
+      write b.data
+      get(b.data)
+      write b.data = b.data + 1
+    }
     `
-      record Buffer { data: *u8 at stored }
-      routine get(p: *u8) { read *p }
-      entry receive(b: *Buffer at 0 mod 4) {
-        write b.data
-        get(b.data)
-        write b.data = b.data + 1
-      }
-      `,
-    "5:7: error: no pointer is ever stored in Buffer.data",
-  )
+  expect run_on(source) == refusal("a.align:5:7: error: no pointer is ever stored in Buffer.data")
 }
 
 test "a list that's built by stores is safe, and stored is still a name" with scenarios {
@@ -894,17 +814,15 @@ test "a list that's built by stores is safe, and stored is still a name" with sc
     }
     entry second() { read head.next.value }
     `
-  report = """
-    in:6: safe: read head (4 bytes at 0 mod 4)
-    in:6: safe: write n.next (4 bytes at 0 mod 4)
-    in:7: safe: write head (4 bytes at 0 mod 4)
-    in:9: safe: read head (4 bytes at 0 mod 4)
-    in:9: safe: read head.next (4 bytes at 0 mod 4)
-    in:9: safe: read head.next.value (8 bytes at 0 mod 8)
+  expect run_on(source) == success("""
+    a.align:6: safe: read head (4 bytes at 0 mod 4)
+    a.align:6: safe: write n.next (4 bytes at 0 mod 4)
+    a.align:7: safe: write head (4 bytes at 0 mod 4)
+    a.align:9: safe: read head (4 bytes at 0 mod 4)
+    a.align:9: safe: read head.next (4 bytes at 0 mod 4)
+    a.align:9: safe: read head.next.value (8 bytes at 0 mod 8)
     6 accesses: 6 safe, 0 misaligned, 0 uncertain
-
-    """
-  with_file(source, () => { expect run_command("in") == CommandResult { stdout: report } })
+    """)
 }
 
 const unfilled = `
@@ -927,7 +845,8 @@ test "the first empty read that an entry leads to is given, where it starts" wit
     // No entry leads to this store either, but that error comes later.
     (`routine put(b: *Buffer) { write ring[0] = b } entry e() { let b = ring[0] }`, "3:67", "ring"),
   ] {
-    expect_refusal(unfilled + routines, "{position}: error: no pointer is ever stored in {holder}")
+    expect run_on(unfilled + routines)
+      == refusal("a.align:{position}: error: no pointer is ever stored in {holder}")
   }
 }
 
@@ -991,60 +910,44 @@ const shared_helper = `
   }
   `
 
-fn expect_result(source: Str, options: Str, expected: CommandResult) {
-  with_file("", () => {
-    write_file("a.align", source)
-    expect run_command("{options} a.align") == expected
-  })
-}
-
 test "a shared helper is safe under one entry" with scenarios {
-  report = """
+  expect run_on(shared_helper, "--entry setup") == success("""
     a.align:3: safe: read *p (4 bytes at 0 mod 4)
     a.align:9: safe: write c.rate (4 bytes at 0 mod 4)
     2 accesses: 2 safe, 0 misaligned, 0 uncertain
-
-    """
-  expect_result(shared_helper, "--entry setup", CommandResult { stdout: report })
+    """)
 }
 
 test "and misaligned under another" with scenarios {
-  expect_problems(
-    shared_helper,
-    """
-      a.align:3: misaligned: read *p (4 bytes at 1 mod 4)
-        cause: field Msg.value is at offset 1 (line 1)
-          path: from line 6, passed to get32 on line 6
-        instead: read u8 at +0, u16 at +1, u8 at +3
-      a.align:5: safe: read m.kind (1 byte)
-      2 accesses: 1 safe, 1 misaligned, 0 uncertain
-      """,
-    "--entry receive",
-  )
+  expect run_on(shared_helper, "--entry receive") == problems("""
+    a.align:3: misaligned: read *p (4 bytes at 1 mod 4)
+      cause: field Msg.value is at offset 1 (line 1)
+        path: from line 6, passed to get32 on line 6
+      instead: read u8 at +0, u16 at +1, u8 at +3
+    a.align:5: safe: read m.kind (1 byte)
+    2 accesses: 1 safe, 1 misaligned, 0 uncertain
+    """)
 }
 
 test "--problems and --causes go by the entry's own calls" with scenarios {
-  expect_problems(
+  source = `
+    packed record Msg { kind: u8, value: u32 }
+    packed record Log { level: u16, time: u32 }
+    routine get32(p: *u32) { read *p }
+    routine stamp(g: *Log) { get32(&g.time) }
+    entry receive(m: *Msg at 0 mod 4) { get32(&m.value) }
+    entry record_log(g: *Log at 0 mod 4) {
+      read g.level
+      stamp(g)
+    }
     `
-      packed record Msg { kind: u8, value: u32 }
-      packed record Log { level: u16, time: u32 }
-      routine get32(p: *u32) { read *p }
-      routine stamp(g: *Log) { get32(&g.time) }
-      entry receive(m: *Msg at 0 mod 4) { get32(&m.value) }
-      entry record_log(g: *Log at 0 mod 4) {
-        read g.level
-        stamp(g)
-      }
-      `,
-    """
-      a.align:3: misaligned: read *p (4 bytes at 2 mod 4)
-        cause: field Log.time is at offset 2 (line 2)
-          path: from line 4, passed to get32 on line 4
-        instead: read u16 at +0, u16 at +2
-      2 accesses: 1 safe, 1 misaligned, 0 uncertain
-      """,
-    "--problems --causes 1 --entry record_log",
-  )
+  expect run_on(source, "--problems --causes 1 --entry record_log") == problems("""
+    a.align:3: misaligned: read *p (4 bytes at 2 mod 4)
+      cause: field Log.time is at offset 2 (line 2)
+        path: from line 4, passed to get32 on line 4
+      instead: read u16 at +0, u16 at +2
+    2 accesses: 1 safe, 1 misaligned, 0 uncertain
+    """)
 }
 
 test "an entry that's called is judged by what it's passed, under its caller" with scenarios {
@@ -1056,20 +959,16 @@ test "an entry that's called is judged by what it's passed, under its caller" wi
     }
     entry reset(p: *u32 at 1 mod 4) { setup(p) }
     `
-  report = """
+  expect run_on(source, "--entry setup") == success("""
     a.align:1: safe: read *p (4 bytes at 0 mod 4)
     a.align:3: safe: write *p (4 bytes at 0 mod 4)
     2 accesses: 2 safe, 0 misaligned, 0 uncertain
-
-    """
-  expect_result(source, "--entry setup", CommandResult { stdout: report })
+    """)
 }
-
-fn refusal(message: Str) -> CommandResult { CommandResult { exit_code: 2, stderr: "{message}\n" } }
 
 test "--entry needs the name of an entry" with scenarios {
   name = each("get32", "missing", "Setup", "Msg")
-  expect_result(shared_helper, "--entry {name}", refusal("aligntrace: no entry is named {name}"))
+  expect run_on(shared_helper, "--entry {name}") == refusal("aligntrace: no entry is named {name}")
 }
 
 test "an entry that leads to no access is refused" with scenarios {
@@ -1078,7 +977,7 @@ test "an entry that leads to no access is refused" with scenarios {
     entry idle(p: *u32 at 0 mod 4) { pass(p) }
     entry setup(p: *u32 at 0 mod 4) { read *pass(p) }
     `
-  expect_result(source, "--entry idle", refusal("aligntrace: idle leads to no access"))
+  expect run_on(source, "--entry idle") == refusal("aligntrace: idle leads to no access")
 }
 
 test "the description's errors come first, even outside the entry" with scenarios {
@@ -1087,55 +986,43 @@ test "the description's errors come first, even outside the entry" with scenario
     entry setup(p: *u32 at 0 mod 4) { read *p }
     routine spare(p: *u32) { read *p }
     `
-  expect_result(
-    source,
-    options,
-    refusal("a.align:2:32: error: no entry leads to this access, so it can't be judged"),
-  )
-  expect_result(
+  expect run_on(source, options)
+    == refusal("a.align:2:32: error: no entry leads to this access, so it can't be judged")
+  expect run_on(
     unfilled + `entry other() { read *ring[0].data } entry setup(p: *u8) { read *p }`,
     options,
-    refusal("a.align:3:23: error: no pointer is ever stored in ring"),
-  )
-  expect_result(
-    `entry setup() {}`,
-    options,
-    refusal("a.align:1:1: error: there's no access to judge"),
-  )
+  ) == refusal("a.align:3:23: error: no pointer is ever stored in ring")
+  expect run_on(`entry setup() {}`, options)
+    == refusal("a.align:1:1: error: there's no access to judge")
 }
 
 test "--layout ignores --entry" with scenarios {
-  report = """
+  expect run_on(shared_helper, "--layout --entry missing") == success("""
     Msg: 5 bytes, aligned to 1
          0  kind: u8
          1  value: u32
     Conf: 4 bytes, aligned to 4
          0  rate: u32
-
-    """
-  expect_result(shared_helper, "--layout --entry missing", CommandResult { stdout: report })
+    """)
 }
 
 test "an entry doesn't pass if it can fault on what another one stores" with scenarios {
-  expect_problems(
+  source = `
+    record Slot { bytes: [u8; 1518] }
+    record Descriptor { buffer: *Slot at stored }
+    global pool: [Slot; 8] at 0 mod 4
+    entry refill(d: *Descriptor at 0 mod 4) { write d.buffer = &pool[*] }
+    entry receive(d: *Descriptor at 0 mod 4) { parse(d.buffer as *u32) }
+    routine parse(p: *u32) { read *p }
     `
-      record Slot { bytes: [u8; 1518] }
-      record Descriptor { buffer: *Slot at stored }
-      global pool: [Slot; 8] at 0 mod 4
-      entry refill(d: *Descriptor at 0 mod 4) { write d.buffer = &pool[*] }
-      entry receive(d: *Descriptor at 0 mod 4) { parse(d.buffer as *u32) }
-      routine parse(p: *u32) { read *p }
-      `,
-    """
-      a.align:5: safe: read d.buffer (4 bytes at 0 mod 4)
-      a.align:6: uncertain: read *p (4 bytes at 0 or 2 mod 4)
-        cause: the stride of Slot is 1,518 bytes, times any index (line 1)
-          path: from line 4, stored in Descriptor.buffer on line 4, passed to parse on line 5
-        instead: read u16 at +0, u16 at +2
-      2 accesses: 1 safe, 0 misaligned, 1 uncertain
-      """,
-    "--entry receive",
-  )
+  expect run_on(source, "--entry receive") == problems("""
+    a.align:5: safe: read d.buffer (4 bytes at 0 mod 4)
+    a.align:6: uncertain: read *p (4 bytes at 0 or 2 mod 4)
+      cause: the stride of Slot is 1,518 bytes, times any index (line 1)
+        path: from line 4, stored in Descriptor.buffer on line 4, passed to parse on line 5
+      instead: read u16 at +0, u16 at +2
+    2 accesses: 1 safe, 0 misaligned, 1 uncertain
+    """)
 }
 
 test "what's printed for an entry is true of the model's addresses under it" (seed: u32, pick: u8)
@@ -1200,22 +1087,19 @@ test "a second --entry is refused, even with the same name or with --layout" wit
     "--entry=receive -p --entry=setup",
     "--layout --entry receive --entry setup",
   )
-  expect_result(source, options, refusal("aligntrace: --entry was given twice (see --help)"))
+  expect run_on(source, options) == refusal("aligntrace: --entry was given twice (see --help)")
 }
 
 test "[*] on a trailing array of one element is refused, even for --layout" with scenarios {
-  expect_result(
+  source = `
+    packed record Sample { value: u32, id: u8 }
+    record Msg { count: u32, data: [Sample; 1] }
+    entry e(m: *Msg at 0 mod 4) {
+      read m.data[*].value
+    }
     `
-      packed record Sample { value: u32, id: u8 }
-      record Msg { count: u32, data: [Sample; 1] }
-      entry e(m: *Msg at 0 mod 4) {
-        read m.data[*].value
-      }
-      `,
-    each("", "--layout"),
-    refusal(
-      "a.align:4:8: error: m.data has only one element, so write [0] or make it an open array"
-    ),
+  expect run_on(source, each("", "--layout")) == refusal(
+    "a.align:4:8: error: m.data has only one element, so write [0] or make it an open array"
   )
 }
 
@@ -1232,15 +1116,13 @@ test "[0] on it is accepted, and so is [*] on any other array" with scenarios {
       read only[*].value
     }
     `
-  report = """
+  expect run_on(source) == success("""
     a.align:6: safe: read m.data[0].value (4 bytes at 0 mod 4)
     a.align:7: safe: read g.head[*].value (4 bytes at 0 mod 4)
     a.align:8: safe: read g.words[*] (4 bytes at 0 mod 4)
     a.align:9: safe: read only[*].value (4 bytes at 0 mod 4)
     4 accesses: 4 safe, 0 misaligned, 0 uncertain
-
-    """
-  expect_result(source, "", CommandResult { stdout: report })
+    """)
 }
 
 test "a description is refused just if it takes [*] of a length that may stand for another" (
@@ -1258,75 +1140,68 @@ test "a description is refused just if it takes [*] of a length that may stand f
 }
 
 test "two arrays of one record with different lengths are one cause" with scenarios {
-  expect_problems(
+  source = `
+    packed record Sample { value: u32, id: u8 }
+    global rx: [Sample; 8] at 0 mod 4
+    global tx: [Sample; 16] at 0 mod 4
+    routine get32(p: *u32) { read *p }
+    entry receive() { get32(&rx[*].value) }
+    entry send() { get32(&tx[*].value) }
+    entry peek() { get32(&tx[2].value) }
     `
-      packed record Sample { value: u32, id: u8 }
-      global rx: [Sample; 8] at 0 mod 4
-      global tx: [Sample; 16] at 0 mod 4
-      routine get32(p: *u32) { read *p }
-      entry receive() { get32(&rx[*].value) }
-      entry send() { get32(&tx[*].value) }
-      entry peek() { get32(&tx[2].value) }
-      `,
-    """
-      a.align:4: uncertain: read *p (4 bytes at any address)
-        cause: the stride of Sample is 5 bytes, times any index (line 1)
-          path: from line 5, passed to get32 on line 5
-        instead: read u8 at +0, u8 at +1, u8 at +2, u8 at +3
-      1 access: 0 safe, 0 misaligned, 1 uncertain
-      """,
-    "--causes 2",
-  )
+  expect run_on(source, "--causes 2") == problems("""
+    a.align:4: uncertain: read *p (4 bytes at any address)
+      cause: the stride of Sample is 5 bytes, times any index (line 1)
+        path: from line 5, passed to get32 on line 5
+      instead: read u8 at +0, u8 at +1, u8 at +2, u8 at +3
+    1 access: 0 safe, 0 misaligned, 1 uncertain
+    """)
 }
 
 test "five indexes of one record don't push another's stride off the list" with scenarios {
-  expect_problems(
+  source = `
+    packed record Sample { value: u32, id: u8 }
+    packed record Event { time: u32, kind: u16 }
+    routine get32(p: *u32) { read *p }
+    entry poll(s: *Sample at 0 mod 4, e: *Event at 0 mod 4) {
+      get32(&s[1].value)  get32(&s[2].value)  get32(&s[3].value)
+      get32(&s[5].value)  get32(&s[6].value)
+      get32(&e[*].time)
+    }
     `
-      packed record Sample { value: u32, id: u8 }
-      packed record Event { time: u32, kind: u16 }
-      routine get32(p: *u32) { read *p }
-      entry poll(s: *Sample at 0 mod 4, e: *Event at 0 mod 4) {
-        get32(&s[1].value)  get32(&s[2].value)  get32(&s[3].value)
-        get32(&s[5].value)  get32(&s[6].value)
-        get32(&e[*].time)
-      }
-      `,
-    """
-      a.align:3: uncertain: read *p (4 bytes at any address)
-        cause: the stride of Sample is 5 bytes (line 1)
-          path: from line 5, passed to get32 on line 5
-        cause: the stride of Event is 6 bytes, times any index (line 2)
-          path: from line 7, passed to get32 on line 7
-        instead: read u8 at +0, u8 at +1, u8 at +2, u8 at +3
-      1 access: 0 safe, 0 misaligned, 1 uncertain
-      """,
-  )
+  expect run_on(source) == problems("""
+    a.align:3: uncertain: read *p (4 bytes at any address)
+      cause: the stride of Sample is 5 bytes (line 1)
+        path: from line 5, passed to get32 on line 5
+      cause: the stride of Event is 6 bytes, times any index (line 2)
+        path: from line 7, passed to get32 on line 7
+      instead: read u8 at +0, u8 at +1, u8 at +2, u8 at +3
+    1 access: 0 safe, 0 misaligned, 1 uncertain
+    """)
 }
 
 test "[*] over numbers is named once, but each fixed step over them is named" with scenarios {
-  expect_problems(
+  source = `
+    global x: [u16; 3] at 0 mod 4
+    global y: [u16; 6] at 0 mod 4
+    routine get32(p: *u32) { read *p }
+    routine put32(p: *u32) { write *p }
+    entry a() { get32(&x[*] as *u32)  put32(&x[1] as *u32) }
+    entry b() { get32(&y[*] as *u32)  put32(&y[3] as *u32) }
     `
-      global x: [u16; 3] at 0 mod 4
-      global y: [u16; 6] at 0 mod 4
-      routine get32(p: *u32) { read *p }
-      routine put32(p: *u32) { write *p }
-      entry a() { get32(&x[*] as *u32)  put32(&x[1] as *u32) }
-      entry b() { get32(&y[*] as *u32)  put32(&y[3] as *u32) }
-      `,
-    """
-      a.align:3: uncertain: read *p (4 bytes at 0 or 2 mod 4)
-        cause: the stride of u16 is 2 bytes, times any index
-          path: from line 5, passed to get32 on line 5
-        instead: read u16 at +0, u16 at +2
-      a.align:4: misaligned: write *p (4 bytes at 2 mod 4)
-        cause: the stride of u16 is 2 bytes
-          path: from line 5, passed to put32 on line 5
-        cause: the stride of u16 is 2 bytes, times 3
-          path: from line 6, passed to put32 on line 6
-        instead: write u16 at +0, u16 at +2
-      2 accesses: 0 safe, 1 misaligned, 1 uncertain
-      """,
-  )
+  expect run_on(source) == problems("""
+    a.align:3: uncertain: read *p (4 bytes at 0 or 2 mod 4)
+      cause: the stride of u16 is 2 bytes, times any index
+        path: from line 5, passed to get32 on line 5
+      instead: read u16 at +0, u16 at +2
+    a.align:4: misaligned: write *p (4 bytes at 2 mod 4)
+      cause: the stride of u16 is 2 bytes
+        path: from line 5, passed to put32 on line 5
+      cause: the stride of u16 is 2 bytes, times 3
+        path: from line 6, passed to put32 on line 6
+      instead: write u16 at +0, u16 at +2
+    2 accesses: 0 safe, 1 misaligned, 1 uncertain
+    """)
 }
 
 test "no access names the stride of one record, or of one type's [*], twice" (seed: u32)
@@ -1348,61 +1223,57 @@ test "no access names the stride of one record, or of one type's [*], twice" (se
 }
 
 test "a second array of the same record is blamed on its stride" with scenarios {
-  expect_problems(
+  source = `
+    packed record Item { id: u8, value: u32 }
+    packed record Block { count: u16, items: [Item] }
+    entry e(first: *Block at 0 mod 4) {
+      let second = &first.items[3] as *Block
+      read second.items[0].value
+      read second.items[1].value
+    }
     `
-      packed record Item { id: u8, value: u32 }
-      packed record Block { count: u16, items: [Item] }
-      entry e(first: *Block at 0 mod 4) {
-        let second = &first.items[3] as *Block
-        read second.items[0].value
-        read second.items[1].value
-      }
-      `,
-    """
-      a.align:5: safe: read second.items[0].value (4 bytes at 0 mod 4)
-      a.align:6: misaligned: read second.items[1].value (4 bytes at 1 mod 4)
-        cause: the stride of Item is 5 bytes (line 1)
-        instead: read u8 at +0, u16 at +1, u8 at +3
-      2 accesses: 1 safe, 1 misaligned, 0 uncertain
-      """,
-  )
+  expect run_on(source) == problems("""
+    a.align:5: safe: read second.items[0].value (4 bytes at 0 mod 4)
+    a.align:6: misaligned: read second.items[1].value (4 bytes at 1 mod 4)
+      cause: the stride of Item is 5 bytes (line 1)
+      instead: read u8 at +0, u16 at +1, u8 at +3
+    2 accesses: 1 safe, 1 misaligned, 0 uncertain
+    """)
 }
 
 test "so is the rest of an array that's passed to a helper" with scenarios {
-  expect_problems(
-    `
-      packed record Item { id: u8, value: u32 }
-      global pool: [Item; 16] at 0 mod 4
-      routine sum(items: *Item) {
-        read items[0].value
-        read items[1].value
-        read items[2].value
-        read items[*].value
-        loop {
-          read items.value
-          items += 1
-        }
+  source = `
+    packed record Item { id: u8, value: u32 }
+    global pool: [Item; 16] at 0 mod 4
+    routine sum(items: *Item) {
+      read items[0].value
+      read items[1].value
+      read items[2].value
+      read items[*].value
+      loop {
+        read items.value
+        items += 1
       }
-      entry e() { sum(&pool[3]) }
-      `,
-    """
-      a.align:4: safe: read items[0].value (4 bytes at 0 mod 4)
-      a.align:5: misaligned: read items[1].value (4 bytes at 1 mod 4)
-        cause: the stride of Item is 5 bytes (line 1)
-        instead: read u8 at +0, u16 at +1, u8 at +3
-      a.align:6: misaligned: read items[2].value (4 bytes at 2 mod 4)
-        cause: the stride of Item is 5 bytes, times 2 (line 1)
-        instead: read u16 at +0, u16 at +2
-      a.align:7: uncertain: read items[*].value (4 bytes at any address)
-        cause: the stride of Item is 5 bytes, times any index (line 1)
-        instead: read u8 at +0, u8 at +1, u8 at +2, u8 at +3
-      a.align:9: uncertain: read items.value (4 bytes at any address)
-        cause: the stride of Item is 5 bytes (line 1)
-          path: from line 10
-        instead: read u8 at +0, u8 at +1, u8 at +2, u8 at +3
-      5 accesses: 1 safe, 2 misaligned, 2 uncertain
-      """,
-  )
+    }
+    entry e() { sum(&pool[3]) }
+    `
+  expect run_on(source) == problems("""
+    a.align:4: safe: read items[0].value (4 bytes at 0 mod 4)
+    a.align:5: misaligned: read items[1].value (4 bytes at 1 mod 4)
+      cause: the stride of Item is 5 bytes (line 1)
+      instead: read u8 at +0, u16 at +1, u8 at +3
+    a.align:6: misaligned: read items[2].value (4 bytes at 2 mod 4)
+      cause: the stride of Item is 5 bytes, times 2 (line 1)
+      instead: read u16 at +0, u16 at +2
+    a.align:7: uncertain: read items[*].value (4 bytes at any address)
+      cause: the stride of Item is 5 bytes, times any index (line 1)
+      instead: read u8 at +0, u8 at +1, u8 at +2, u8 at +3
+    a.align:9: uncertain: read items.value (4 bytes at any address)
+      cause: the stride of Item is 5 bytes (line 1)
+        path: from line 10
+      instead: read u8 at +0, u8 at +1, u8 at +2, u8 at +3
+    5 accesses: 1 safe, 2 misaligned, 2 uncertain
+    """)
 }
 
 test "--layout shows plain, capped and over-aligned records, and an open array" with scenarios {
@@ -1412,7 +1283,7 @@ test "--layout shows plain, capped and over-aligned records, and an open array" 
     packed(2) record Half { a: u8, b: u64, next: *Half at stored }
     packed record Frame align 0x10 { kind: u8, halves: [Half; 2], rest: [u32] }
     `
-  report = """
+  expect run_on(source, "--layout") == success("""
     Plain: 12 bytes, aligned to 4
          0  a: u8
          4  b: u32
@@ -1425,165 +1296,147 @@ test "--layout shows plain, capped and over-aligned records, and an open array" 
          0  kind: u8
          1  halves: [Half; 2]
         37  rest: [u32]
-
-    """
-  expect_result(source, "--layout", CommandResult { stdout: report })
+    """)
 }
 
 test "each kind of assumption has its own wording" with scenarios {
-  expect_problems(
+  source = `
+    global words: [u16; 9]
+    entry e(p: *u64 at 3 mod 8, q: *u128 at 0 mod 8, r: *u16) {
+      read *p
+      write *q
+      read *r
+      read *(&words as *u32)
+    }
     `
-      global words: [u16; 9]
-      entry e(p: *u64 at 3 mod 8, q: *u128 at 0 mod 8, r: *u16) {
-        read *p
-        write *q
-        read *r
-        read *(&words as *u32)
-      }
-      `,
-    """
-      a.align:3: misaligned: read *p (8 bytes at 3 mod 8)
-        cause: p is assumed to be at 3 mod 8 (line 2)
-        instead: read u8 at +0, u32 at +1, u16 at +5, u8 at +7
-      a.align:4: uncertain: write *q (16 bytes at 0 or 8 mod 16)
-        cause: q is assumed to be at 0 mod 8 (line 2)
-        instead: write u64 at +0, u64 at +8
-      a.align:5: uncertain: read *r (2 bytes at any address)
-        cause: nothing is assumed about r (line 2)
-        instead: read u8 at +0, u8 at +1
-      a.align:6: uncertain: read *(&words as *u32) (4 bytes at 0 or 2 mod 4)
-        cause: words is a [u16; 9], which is only aligned to 2 (line 1)
-        instead: read u16 at +0, u16 at +2
-      4 accesses: 0 safe, 1 misaligned, 3 uncertain
-      """,
-  )
+  expect run_on(source) == problems("""
+    a.align:3: misaligned: read *p (8 bytes at 3 mod 8)
+      cause: p is assumed to be at 3 mod 8 (line 2)
+      instead: read u8 at +0, u32 at +1, u16 at +5, u8 at +7
+    a.align:4: uncertain: write *q (16 bytes at 0 or 8 mod 16)
+      cause: q is assumed to be at 0 mod 8 (line 2)
+      instead: write u64 at +0, u64 at +8
+    a.align:5: uncertain: read *r (2 bytes at any address)
+      cause: nothing is assumed about r (line 2)
+      instead: read u8 at +0, u8 at +1
+    a.align:6: uncertain: read *(&words as *u32) (4 bytes at 0 or 2 mod 4)
+      cause: words is a [u16; 9], which is only aligned to 2 (line 1)
+      instead: read u16 at +0, u16 at +2
+    4 accesses: 0 safe, 1 misaligned, 3 uncertain
+    """)
 }
 
 test "a recursion and a loop's break each have their own path" with scenarios {
-  expect_problems(
+  source = `
+    packed record Tag { kind: u8, length: u8, body: [u8] }
+    routine walk(t: *Tag) {
+      read *(t as *u32)
+      if { walk(&t.body[0] as *Tag) }
+    }
+    entry e(t: *Tag at 0 mod 4, p: *u16 at 0 mod 4) {
+      walk(t)
+      loop {
+        read *(p as *u32)
+        if { p += 1  break } else if { p += 2  continue }
+      }
+      write *(p as *u32)
+    }
     `
-      packed record Tag { kind: u8, length: u8, body: [u8] }
-      routine walk(t: *Tag) {
-        read *(t as *u32)
-        if { walk(&t.body[0] as *Tag) }
-      }
-      entry e(t: *Tag at 0 mod 4, p: *u16 at 0 mod 4) {
-        walk(t)
-        loop {
-          read *(p as *u32)
-          if { p += 1  break } else if { p += 2  continue }
-        }
-        write *(p as *u32)
-      }
-      `,
-    """
-      a.align:3: uncertain: read *(t as *u32) (4 bytes at 0 or 2 mod 4)
-        cause: field Tag.body is at offset 2 (line 1)
-          path: from line 4, passed to walk on line 4
-        instead: read u16 at +0, u16 at +2
-      a.align:9: safe: read *(p as *u32) (4 bytes at 0 mod 4)
-      a.align:12: uncertain: write *(p as *u32) (4 bytes at 0 or 2 mod 4)
-        cause: the stride of u16 is 2 bytes
-          path: from line 10
-        instead: write u16 at +0, u16 at +2
-      3 accesses: 1 safe, 0 misaligned, 2 uncertain
-      """,
-  )
+  expect run_on(source) == problems("""
+    a.align:3: uncertain: read *(t as *u32) (4 bytes at 0 or 2 mod 4)
+      cause: field Tag.body is at offset 2 (line 1)
+        path: from line 4, passed to walk on line 4
+      instead: read u16 at +0, u16 at +2
+    a.align:9: safe: read *(p as *u32) (4 bytes at 0 mod 4)
+    a.align:12: uncertain: write *(p as *u32) (4 bytes at 0 or 2 mod 4)
+      cause: the stride of u16 is 2 bytes
+        path: from line 10
+      instead: write u16 at +0, u16 at +2
+    3 accesses: 1 safe, 0 misaligned, 2 uncertain
+    """)
 }
 
 test "either of two nested arrays can be at fault, or both" with scenarios {
-  expect_problems(
+  source = `
+    packed record Item { id: u8, value: u32 }
+    packed record Outer { head: [u8; 3], items: [Item; 8] }
+    entry e(o: *Outer at 1 mod 4) {
+      read o[1].items[0].value
+      read o[1].items[1].value
+      read o[2].items[3].value
+      read o[1].items[3].value
+    }
     `
-      packed record Item { id: u8, value: u32 }
-      packed record Outer { head: [u8; 3], items: [Item; 8] }
-      entry e(o: *Outer at 1 mod 4) {
-        read o[1].items[0].value
-        read o[1].items[1].value
-        read o[2].items[3].value
-        read o[1].items[3].value
-      }
-      `,
-    """
-      a.align:4: safe: read o[1].items[0].value (4 bytes at 0 mod 4)
-      a.align:5: misaligned: read o[1].items[1].value (4 bytes at 1 mod 4)
-        cause: the stride of Item is 5 bytes (line 1)
-        instead: read u8 at +0, u16 at +1, u8 at +3
-      a.align:6: misaligned: read o[2].items[3].value (4 bytes at 2 mod 4)
-        cause: the stride of Outer is 43 bytes, times 2 (line 2)
-        instead: read u16 at +0, u16 at +2
-      a.align:7: misaligned: read o[1].items[3].value (4 bytes at 3 mod 4)
-        cause: the stride of Item is 5 bytes, times 3 (line 1)
-        cause: the stride of Outer is 43 bytes (line 2)
-        instead: read u8 at +0, u16 at +1, u8 at +3
-      4 accesses: 1 safe, 3 misaligned, 0 uncertain
-      """,
-  )
+  expect run_on(source) == problems("""
+    a.align:4: safe: read o[1].items[0].value (4 bytes at 0 mod 4)
+    a.align:5: misaligned: read o[1].items[1].value (4 bytes at 1 mod 4)
+      cause: the stride of Item is 5 bytes (line 1)
+      instead: read u8 at +0, u16 at +1, u8 at +3
+    a.align:6: misaligned: read o[2].items[3].value (4 bytes at 2 mod 4)
+      cause: the stride of Outer is 43 bytes, times 2 (line 2)
+      instead: read u16 at +0, u16 at +2
+    a.align:7: misaligned: read o[1].items[3].value (4 bytes at 3 mod 4)
+      cause: the stride of Item is 5 bytes, times 3 (line 1)
+      cause: the stride of Outer is 43 bytes (line 2)
+      instead: read u8 at +0, u16 at +1, u8 at +3
+    4 accesses: 1 safe, 3 misaligned, 0 uncertain
+    """)
 }
 
 test "a helper's stride is named with its path, and beside an offset that another call needs"
     with scenarios {
-  expect_problems(
+  source = `
+    packed record Item { id: u8, value: u32 }
+    global pool: [Item; 16] at 0 mod 4
+    routine skip(p: *Item) -> *Item { return p + 3 }
+    routine get(p: *Item) { read p[1].value }
+    entry e() {
+      read skip(skip(&pool[0])).value
+      get(&pool[3])
+      get(&pool[0])
+    }
     `
-      packed record Item { id: u8, value: u32 }
-      global pool: [Item; 16] at 0 mod 4
-      routine skip(p: *Item) -> *Item { return p + 3 }
-      routine get(p: *Item) { read p[1].value }
-      entry e() {
-        read skip(skip(&pool[0])).value
-        get(&pool[3])
-        get(&pool[0])
-      }
-      `,
-    """
-      a.align:4: misaligned: read p[1].value (4 bytes at 1 or 2 mod 4)
-        cause: field Item.value is at offset 1 (line 1)
-        cause: the stride of Item is 5 bytes (line 1)
-        instead: read u8 at +0, u8 at +1, u8 at +2, u8 at +3
-      a.align:6: misaligned: read skip(skip(&pool[0])).value (4 bytes at 3 mod 4)
-        cause: the stride of Item is 5 bytes, times 3 (line 1)
-          path: from line 3, returned by skip on line 6
-        instead: read u8 at +0, u16 at +1, u8 at +3
-      2 accesses: 0 safe, 2 misaligned, 0 uncertain
-      """,
-  )
+  expect run_on(source) == problems("""
+    a.align:4: misaligned: read p[1].value (4 bytes at 1 or 2 mod 4)
+      cause: field Item.value is at offset 1 (line 1)
+      cause: the stride of Item is 5 bytes (line 1)
+      instead: read u8 at +0, u8 at +1, u8 at +2, u8 at +3
+    a.align:6: misaligned: read skip(skip(&pool[0])).value (4 bytes at 3 mod 4)
+      cause: the stride of Item is 5 bytes, times 3 (line 1)
+        path: from line 3, returned by skip on line 6
+      instead: read u8 at +0, u16 at +1, u8 at +3
+    2 accesses: 0 safe, 2 misaligned, 0 uncertain
+    """)
 }
 
 test "under an entry, a cursor is traced to the step that another entry stores" with scenarios {
-  expect_problems(
+  source = `
+    global cursor: *u8 at stored
+    routine advance(p: *u8) { write cursor = p + 6 }
+    entry open(p: *u8 at 0 mod 4) { write cursor = p }
+    entry skip() { advance(cursor) }
+    entry parse() { read *(cursor + 1 + 3 as *u32) }
     `
-      global cursor: *u8 at stored
-      routine advance(p: *u8) { write cursor = p + 6 }
-      entry open(p: *u8 at 0 mod 4) { write cursor = p }
-      entry skip() { advance(cursor) }
-      entry parse() { read *(cursor + 1 + 3 as *u32) }
-      `,
-    """
-      a.align:5: safe: read cursor (4 bytes at 0 mod 4)
-      a.align:5: uncertain: read *(cursor + 1 + 3 as *u32) (4 bytes at 0 or 2 mod 4)
-        cause: a step of 6 bytes
-          path: from line 2, stored in cursor on line 2
-        instead: read u16 at +0, u16 at +2
-      2 accesses: 1 safe, 0 misaligned, 1 uncertain
-      """,
-    "--entry parse",
-  )
+  expect run_on(source, "--entry parse") == problems("""
+    a.align:5: safe: read cursor (4 bytes at 0 mod 4)
+    a.align:5: uncertain: read *(cursor + 1 + 3 as *u32) (4 bytes at 0 or 2 mod 4)
+      cause: a step of 6 bytes
+        path: from line 2, stored in cursor on line 2
+      instead: read u16 at +0, u16 at +2
+    2 accesses: 1 safe, 0 misaligned, 1 uncertain
+    """)
 }
 
 test "an empty place's error is at the parenthesis that its expression starts with" with scenarios {
-  expect_refusal(
+  source = `
+    record Buffer { data: *u8 at stored }
+    entry e(p: *u8 at 0 mod 4) { read *(p as *Buffer).data }
     `
-      record Buffer { data: *u8 at stored }
-      entry e(p: *u8 at 0 mod 4) { read *(p as *Buffer).data }
-      `,
-    "2:36: error: no pointer is ever stored in Buffer.data",
-  )
+  expect run_on(source) == refusal("a.align:2:36: error: no pointer is ever stored in Buffer.data")
 }
 
 test "a second --causes is refused" with scenarios {
   source = `entry e(p: *u32 at 0 mod 4) { read *p }`
-  expect_result(
-    source,
-    "--causes 1 --causes 2",
-    refusal("aligntrace: --causes was given twice (see --help)"),
-  )
+  expect run_on(source, "--causes 1 --causes 2")
+    == refusal("aligntrace: --causes was given twice (see --help)")
 }
