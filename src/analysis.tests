@@ -1,19 +1,8 @@
 import ./tests/generators/descriptions { Description }
 import ./tests/generators/samples { Sample }
-import ./tests/helpers/judgments { Judgment, judge }
+import ./tests/helpers/judgments { judge }
+import ./tests/helpers/verdicts { verdicts, word_verdicts }
 import ./tests/models/every_path
-
-const records = `
-  packed record Item { value: u32, id: u8 }
-  packed record Frame {
-    kind: u8, length: u16, flags: u8, items: [Item; 3], one: [Item; 1], check: u8
-  }
-  `
-
-// The verdicts with spaces between them.
-fn joined(findings: [Judgment]) -> Text { findings.map(finding => finding.verdict.name).join(" ") }
-
-fn verdicts(routines: Str) -> Text { joined(judge("{records} {routines}")) }
 
 // The same, for statements that have an aligned Frame in f and an aligned Item in p.
 fn verdicts_in(body: Str) -> Text {
@@ -176,11 +165,6 @@ test "a pointer's assumption isn't applied to its neighbors" {
     entry e(p: *Pair at 0 mod 4) { read *(&p.a)[1] }
     `)
     == "safe uncertain"
-}
-
-// The verdicts of the accesses through a cast to u32, which leaves out those of the pointers.
-fn word_verdicts(source: Str, entry: Str? = none) -> Text {
-  joined(judge(source, entry: entry).filter(finding => finding.access.text.contains("as *u32")))
 }
 
 const pair = `record Pair { a: *u8 at 0 mod 4, b: [[*u8; 2]; 2] at 0 mod 4 }  `

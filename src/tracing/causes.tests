@@ -4,47 +4,14 @@ import ../tests/generators/chains { Chain }
 import ../tests/generators/moves { record_sizes }
 import ../tests/generators/samples { Sample }
 import ../tests/generators/trails { Trail }
+import ../tests/helpers/blames {
+  all_causes, blame, blamed, blamed_after, blamed_in, blamed_in_chain, blamed_on, blocks,
+  in_any_order, is_over_records, is_safe, last_blames, records,
+}
 import ../tests/helpers/judgments { Blame, Label, judge }
 import ../tests/models/aligning_runs
 import ../tests/models/every_path
 import ../verdict { Verdict }
-
-const records = `
-  packed record Item { id: u8, value: u32 }
-  packed record Wide align 4 { id: u8, value: u32 }
-  packed record Frame { kind: u8, length: u16, items: [Item; 8], more: [Item; 8], wide: [Wide; 8] }
-  packed record Late { kind: u16, items: [Item; 8] }
-  `
-
-// The causes of the last few accesses, with their paths. This leaves out the stores by which
-// generated callers hand a pointer to their receiver, which come after its access.
-fn last_blames(source: Str, count: Int, limit: Int = 3, entry: Str? = none) -> List<Blame> {
-  judge(source, limit, entry)
-    .filter(finding => finding.access.text != "slot")
-    .last_items(count)
-    .map(finding => finding.blame)
-}
-
-// The causes of the last access in routines that may use `records`.
-fn blame(routines: Str, limit: Int = 5, entry: Str? = none) -> Blame {
-  last_blames("{records} {routines}", 1, limit, entry)[0]
-}
-
-// The same in short, to compare with an example's answer.
-fn blamed(routines: Str, limit: Int = 5, entry: Str? = none) -> Text {
-  blame(routines, limit, entry).short(cause => cause.label.short())
-}
-
-// The same as labels, of which the limit mustn't hide any.
-fn all_causes(routines: Str, limit: Int = 99) -> List<Label> {
-  found = blame(routines, limit)
-  expect not found.has_more
-  found.labels()
-}
-
-fn is_safe(routines: Str) -> Bool { blame(routines).causes.is_empty() }
-
-fn blamed_in(body: Str) -> Text { blamed("entry e(f: *Frame at 0 mod 4) \{ {body} }") }
 
 test "a field is blamed for its offset" {
   expect blamed_in("read f.length") == "length"
@@ -460,11 +427,6 @@ fn expect_real_causes(sample: Sample, pick: u8) {
   }
 }
 
-// The causes of a chain's access, in no particular order.
-fn blamed_in_chain(chain: Chain, width: Int) -> Set<Label> {
-  Set.of(all_causes(chain.source(width)))
-}
-
 test "a helper is blamed just as if its lines were written out at each call" (seed: u32) {
   chain = Chain.new(seed, :single)
   for width in [2, 4, 8] {
@@ -514,19 +476,6 @@ test "a caller whose pointers never reach an access doesn't change its causes" (
 
   expect last_blames(source + callers, 6) == last_blames(source, 6)
 }
-
-// Whether it steps over one of the generated records.
-fn is_over_records(label: Label) -> Bool { record_sizes.any(size => label.has_stride(size)) }
-
-// A record's stride loses its index too, since that's the nearest step's.
-fn in_any_order(labels: [Label]) -> Set<Label> {
-  Set.of(labels.map(label => match label {
-    :step(stride, _) if is_over_records(label) => :step(stride, none)
-    else => label
-  }))
-}
-
-fn blamed_on(program: Callers) -> Set<Label> { in_any_order(all_causes(program.source())) }
 
 test "an access has the causes that its ways have, each by itself" (seed: u32) {
   set_time_limit(120s)
@@ -708,14 +657,6 @@ test "a safe branch changes nothing for two variables that meet in a loop" {
     loop \{ let q = a + 6  if \{ q = b + 1 } {two_and_one} }
     """)
     == "value"
-}
-
-const blocks = `record R5 { a: [u8; 5] }  record R6 { a: [u8; 6] }  record R7 { a: [u8; 7] }`
-
-// The causes of an access after these lines, which move a pointer to bytes from `start` mod 8.
-fn blamed_after(start: Int, body: Str, bits: Int, routines: Str = "", limit: Int = 5) -> Text {
-  entry = "entry e(p: *u8 at {start} mod 8) \{ {body} read *(p as *u{bits}) }"
-  blamed("{blocks} {routines} {entry}", limit)
 }
 
 test "a loop or a recursion isn't taken apart by its number of rounds" {
