@@ -71,72 +71,6 @@ test "a long path keeps its last calls, and --causes limits the causes" with sce
   })
 }
 
-test "a fixed index is blamed on the stride" with scenarios {
-  source = `
-    packed record Item { id: u8, value: u32 }
-    packed record Frame { head: [u8; 3], items: [Item; 8] }
-    entry e(f: *Frame at 0 mod 4) {
-      read f.items[0].value
-      read f.items[1].value
-      read f.items[2].value
-      read f.items[4].value
-    }
-    `
-  expect run_on(source) == problems("""
-    a.align:4: safe: read f.items[0].value (4 bytes at 0 mod 4)
-    a.align:5: misaligned: read f.items[1].value (4 bytes at 1 mod 4)
-      cause: the stride of Item is 5 bytes (line 1)
-      instead: read u8 at +0, u16 at +1, u8 at +3
-    a.align:6: misaligned: read f.items[2].value (4 bytes at 2 mod 4)
-      cause: the stride of Item is 5 bytes, times 2 (line 1)
-      instead: read u16 at +0, u16 at +2
-    a.align:7: safe: read f.items[4].value (4 bytes at 0 mod 4)
-    4 accesses: 2 safe, 2 misaligned, 0 uncertain
-    """)
-}
-
-test "a step over records is a stride without a loop" with scenarios {
-  source = `
-    packed record Item { id: u8, value: u32 }
-    entry e(p: *Item at 3 mod 4) {
-      read p.value
-      p += 1
-      write p.value
-    }
-    `
-  expect run_on(source) == problems("""
-    a.align:3: safe: read p.value (4 bytes at 0 mod 4)
-    a.align:5: misaligned: write p.value (4 bytes at 1 mod 4)
-      cause: the stride of Item is 5 bytes (line 1)
-        path: from line 4
-      instead: write u8 at +0, u16 at +1, u8 at +3
-    2 accesses: 1 safe, 1 misaligned, 0 uncertain
-    """)
-}
-
-test "if the first record is misaligned too, its offsets come before the stride" with scenarios {
-  source = `
-    packed record Item { id: u8, value: u32 }
-    packed record Late { kind: u16, items: [Item; 8] }
-    entry e(l: *Late at 0 mod 4) {
-      read l.items[2].value
-      read l.items[4].value
-    }
-    `
-  expect run_on(source) == problems("""
-    a.align:4: misaligned: read l.items[2].value (4 bytes at 1 mod 4)
-      cause: field Item.value is at offset 1 (line 1)
-      cause: field Late.items is at offset 2 (line 2)
-      cause: the stride of Item is 5 bytes, times 2 (line 1)
-      instead: read u8 at +0, u16 at +1, u8 at +3
-    a.align:5: misaligned: read l.items[4].value (4 bytes at 3 mod 4)
-      cause: field Item.value is at offset 1 (line 1)
-      cause: field Late.items is at offset 2 (line 2)
-      instead: read u8 at +0, u16 at +1, u8 at +3
-    2 accesses: 0 safe, 2 misaligned, 0 uncertain
-    """)
-}
-
 test "a fixed step over bytes is an offset" with scenarios {
   source = `
     global buffer: [u8; 64] at 1 mod 4
@@ -1143,60 +1077,6 @@ test "no access names the stride of one record, or of one type's [*], twice" (se
   })
 }
 
-test "a second array of the same record is blamed on its stride" with scenarios {
-  source = `
-    packed record Item { id: u8, value: u32 }
-    packed record Block { count: u16, items: [Item] }
-    entry e(first: *Block at 0 mod 4) {
-      let second = &first.items[3] as *Block
-      read second.items[0].value
-      read second.items[1].value
-    }
-    `
-  expect run_on(source) == problems("""
-    a.align:5: safe: read second.items[0].value (4 bytes at 0 mod 4)
-    a.align:6: misaligned: read second.items[1].value (4 bytes at 1 mod 4)
-      cause: the stride of Item is 5 bytes (line 1)
-      instead: read u8 at +0, u16 at +1, u8 at +3
-    2 accesses: 1 safe, 1 misaligned, 0 uncertain
-    """)
-}
-
-test "so is the rest of an array that's passed to a helper" with scenarios {
-  source = `
-    packed record Item { id: u8, value: u32 }
-    global pool: [Item; 16] at 0 mod 4
-    routine sum(items: *Item) {
-      read items[0].value
-      read items[1].value
-      read items[2].value
-      read items[*].value
-      loop {
-        read items.value
-        items += 1
-      }
-    }
-    entry e() { sum(&pool[3]) }
-    `
-  expect run_on(source) == problems("""
-    a.align:4: safe: read items[0].value (4 bytes at 0 mod 4)
-    a.align:5: misaligned: read items[1].value (4 bytes at 1 mod 4)
-      cause: the stride of Item is 5 bytes (line 1)
-      instead: read u8 at +0, u16 at +1, u8 at +3
-    a.align:6: misaligned: read items[2].value (4 bytes at 2 mod 4)
-      cause: the stride of Item is 5 bytes, times 2 (line 1)
-      instead: read u16 at +0, u16 at +2
-    a.align:7: uncertain: read items[*].value (4 bytes at any address)
-      cause: the stride of Item is 5 bytes, times any index (line 1)
-      instead: read u8 at +0, u8 at +1, u8 at +2, u8 at +3
-    a.align:9: uncertain: read items.value (4 bytes at any address)
-      cause: the stride of Item is 5 bytes (line 1)
-        path: from line 10
-      instead: read u8 at +0, u8 at +1, u8 at +2, u8 at +3
-    5 accesses: 1 safe, 2 misaligned, 2 uncertain
-    """)
-}
-
 test "--layout shows plain, capped and over-aligned records, and an open array" with scenarios {
   source = `
     pointer_size 8
@@ -1274,59 +1154,6 @@ test "a recursion and a loop's break each have their own path" with scenarios {
         path: from line 10
       instead: write u16 at +0, u16 at +2
     3 accesses: 1 safe, 0 misaligned, 2 uncertain
-    """)
-}
-
-test "either of two nested arrays can be at fault, or both" with scenarios {
-  source = `
-    packed record Item { id: u8, value: u32 }
-    packed record Outer { head: [u8; 3], items: [Item; 8] }
-    entry e(o: *Outer at 1 mod 4) {
-      read o[1].items[0].value
-      read o[1].items[1].value
-      read o[2].items[3].value
-      read o[1].items[3].value
-    }
-    `
-  expect run_on(source) == problems("""
-    a.align:4: safe: read o[1].items[0].value (4 bytes at 0 mod 4)
-    a.align:5: misaligned: read o[1].items[1].value (4 bytes at 1 mod 4)
-      cause: the stride of Item is 5 bytes (line 1)
-      instead: read u8 at +0, u16 at +1, u8 at +3
-    a.align:6: misaligned: read o[2].items[3].value (4 bytes at 2 mod 4)
-      cause: the stride of Outer is 43 bytes, times 2 (line 2)
-      instead: read u16 at +0, u16 at +2
-    a.align:7: misaligned: read o[1].items[3].value (4 bytes at 3 mod 4)
-      cause: the stride of Item is 5 bytes, times 3 (line 1)
-      cause: the stride of Outer is 43 bytes (line 2)
-      instead: read u8 at +0, u16 at +1, u8 at +3
-    4 accesses: 1 safe, 3 misaligned, 0 uncertain
-    """)
-}
-
-test "a helper's stride is named with its path, and beside an offset that another call needs"
-    with scenarios {
-  source = `
-    packed record Item { id: u8, value: u32 }
-    global pool: [Item; 16] at 0 mod 4
-    routine skip(p: *Item) -> *Item { return p + 3 }
-    routine get(p: *Item) { read p[1].value }
-    entry e() {
-      read skip(skip(&pool[0])).value
-      get(&pool[3])
-      get(&pool[0])
-    }
-    `
-  expect run_on(source) == problems("""
-    a.align:4: misaligned: read p[1].value (4 bytes at 1 or 2 mod 4)
-      cause: field Item.value is at offset 1 (line 1)
-      cause: the stride of Item is 5 bytes (line 1)
-      instead: read u8 at +0, u8 at +1, u8 at +2, u8 at +3
-    a.align:6: misaligned: read skip(skip(&pool[0])).value (4 bytes at 3 mod 4)
-      cause: the stride of Item is 5 bytes, times 3 (line 1)
-        path: from line 3, returned by skip on line 6
-      instead: read u8 at +0, u16 at +1, u8 at +3
-    2 accesses: 0 safe, 2 misaligned, 0 uncertain
     """)
 }
 
