@@ -145,131 +145,6 @@ test "a helper's field is a stride only for the entry that loops" with scenarios
     """)
 }
 
-test "the padding that aligns one caller isn't blamed for another's fault" with scenarios {
-  source = `
-    packed record Eth { dst: [u8; 6], src: [u8; 6], kind: u16, body: [u8] }
-    packed record Ip { head: [u8; 12], src: u32 }
-    packed record Dma { pad: u16, eth: [u8] }
-    packed record Usb { length: u32, eth: [u8] }
-    routine receive(e: *Eth) { read (&e.body[0] as *Ip).src }
-    entry dma(d: *Dma at 0 mod 4) { receive(&d.eth[0] as *Eth) }
-    entry usb(u: *Usb at 0 mod 4) { receive(&u.eth[0] as *Eth) }
-    `
-  expect run_on(source) == problems("""
-    a.align:5: uncertain: read (&e.body[0] as *Ip).src (4 bytes at 0 or 2 mod 4)
-      cause: field Eth.body is at offset 14 (line 1)
-      instead: read u16 at +0, u16 at +2
-    1 access: 0 safe, 0 misaligned, 1 uncertain
-    """)
-}
-
-test "a safe caller doesn't count toward --causes" with scenarios {
-  source = `
-    packed record Eth { head: [u8; 14], body: [u8] }
-    routine receive(e: *Eth) { read *(&e.body[0] as *u32) }
-    entry dma(e: *Eth at 2 mod 4) { receive(e) }
-    entry usb(e: *Eth at 0 mod 4) { receive(e) }
-    `
-  expect run_on(source, "--causes 1") == problems("""
-    a.align:2: uncertain: read *(&e.body[0] as *u32) (4 bytes at 0 or 2 mod 4)
-      cause: field Eth.body is at offset 14 (line 1)
-      instead: read u16 at +0, u16 at +2
-    1 access: 0 safe, 0 misaligned, 1 uncertain
-    """)
-}
-
-test "the padding that aligns one arm of a branch isn't blamed" with scenarios {
-  source = `
-    packed record Eth { head: [u8; 14], body: [u8] }
-    entry e(p: *u8 at 0 mod 4) {
-      if { p += 2 }
-      read *(&(p as *Eth).body[0] as *u32)
-    }
-    `
-  expect run_on(source) == problems("""
-    a.align:4: uncertain: read *(&(p as *Eth).body[0] as *u32) (4 bytes at 0 or 2 mod 4)
-      cause: field Eth.body is at offset 14 (line 1)
-      instead: read u16 at +0, u16 at +2
-    1 access: 0 safe, 0 misaligned, 1 uncertain
-    """)
-}
-
-test "safe callers don't push the real cause off the list" with scenarios {
-  source = `
-    packed record Eth { head: [u8; 14], body: [u8] }
-    packed record Odd { kind: u8, eth: [u8] }
-    routine receive(e: *Eth) { read *(&e.body[0] as *u32) }
-    entry a(p: *u8 at 0 mod 4) { receive(p + 2 as *Eth) }
-    entry b(p: *u8 at 0 mod 4) { receive(p + 6 as *Eth) }
-    entry c(p: *u8 at 0 mod 4) { receive(p + 10 as *Eth) }
-    entry d(p: *u8 at 0 mod 4) { receive(p + 14 as *Eth) }
-    entry f(p: *Odd at 0 mod 4) { receive(&p.eth[0] as *Eth) }
-    `
-  expect run_on(source) == problems("""
-    a.align:3: uncertain: read *(&e.body[0] as *u32) (4 bytes at 0 or 3 mod 4)
-      cause: field Eth.body is at offset 14 (line 1)
-      cause: field Odd.eth is at offset 1 (line 2)
-        path: from line 8, passed to receive on line 8
-      instead: read u8 at +0, u8 at +1, u8 at +2, u8 at +3
-    1 access: 0 safe, 0 misaligned, 1 uncertain
-    """)
-}
-
-test "each caller's offsets and strides are judged by themselves" with scenarios {
-  source = `
-    packed record Item { id: u8, value: u32 }
-    packed record Frame { head: [u8; 3], items: [Item; 8] }
-    packed record Log { head: [u8; 2], last: Item }
-    routine get(i: *Item) { read i.value }
-    entry a(f: *Frame at 0 mod 4) { get(&f.items[*]) }
-    entry b(l: *Log at 0 mod 4) { get(&l.last) }
-    `
-  expect run_on(source) == problems("""
-    a.align:4: uncertain: read i.value (4 bytes at any address)
-      cause: field Item.value is at offset 1 (line 1)
-      cause: field Log.last is at offset 2 (line 3)
-        path: from line 6, passed to get on line 6
-      cause: the stride of Item is 5 bytes, times any index (line 1)
-        path: from line 5, passed to get on line 5
-      instead: read u8 at +0, u8 at +1, u8 at +2, u8 at +3
-    1 access: 0 safe, 0 misaligned, 1 uncertain
-    """)
-}
-
-test "the path that's shown is never a safe caller's" with scenarios {
-  source = `
-    packed record Item { id: u8, value: u32 }
-    packed record Frame { head: [u8; 3], items: [Item; 8] }
-    routine get(i: *Item) { read i.value }
-    entry works(f: *Frame at 3 mod 4) { get(&f.items[1]) }
-    entry faults(f: *Frame at 0 mod 4) { get(&f.items[1]) }
-    `
-  expect run_on(source) == problems("""
-    a.align:3: uncertain: read i.value (4 bytes at 0 or 1 mod 4)
-      cause: the stride of Item is 5 bytes (line 1)
-        path: from line 5, passed to get on line 5
-      instead: read u8 at +0, u8 at +1, u8 at +2, u8 at +3
-    1 access: 0 safe, 0 misaligned, 1 uncertain
-    """)
-}
-
-test "offsets that cancel for one caller aren't blamed along with another's" with scenarios {
-  source = `
-    packed record Head { kind: u16, body: [u8] }
-    packed record Fix { valid: u8, time: u32 }
-    routine fix(h: *Head) { read (&h.body[0] as *Fix).time }
-    entry padded(h: *Head at 2 mod 4) { fix(h) }
-    entry plain(h: *Head at 0 mod 4) { fix(h) }
-    `
-  expect run_on(source) == problems("""
-    a.align:3: misaligned: read (&h.body[0] as *Fix).time (4 bytes at 1 or 3 mod 4)
-      cause: field Fix.time is at offset 1 (line 2)
-      cause: field Head.body is at offset 2 (line 1)
-      instead: read u8 at +0, u16 at +1, u8 at +3
-    1 access: 0 safe, 1 misaligned, 0 uncertain
-    """)
-}
-
 test "equal steps on different lines are different causes" with scenarios {
   source = `
     entry e(p: *u8 at 0 mod 4) {

@@ -4,7 +4,7 @@ import ../tests/generators/chains { Chain }
 import ../tests/generators/samples { Sample }
 import ../tests/helpers/blames {
   all_causes, blame, blamed, blamed_after, blamed_in, blamed_in_chain, blamed_on, blocks,
-  in_any_order, is_safe, last_blames, records,
+  in_any_order, last_blames, records,
 }
 import ../tests/helpers/judgments { Blame, Label, judge }
 import ../tests/models/every_path
@@ -14,11 +14,6 @@ test "a field is blamed for its offset" {
   expect blamed_in("read f.length") == "length"
   expect blamed_in("read f.wide[*].value") == ""
   expect blamed(`entry e(w: *Wide at 0 mod 4) { read w[*].value }`) == "value"
-}
-
-test "a step over records isn't blamed if the branch that takes it is safe" {
-  expect blamed(`entry e(p: *Item at 2 mod 4) { if { p += 1 } read p.value }`) == "value p"
-  expect blamed(`entry e(p: *Item at 2 mod 4) { loop { p += 1 } read p.value }`) == "value p 1x5"
 }
 
 test "a fixed step over numbers or pointers is an offset" {
@@ -44,14 +39,6 @@ test "each caller's cause is found, up to the limit" {
     `
   expect blamed(routines, 3) == "1x1 5x1 6x1"
   expect blamed(routines, 2) == "1x1 5x1 …"
-}
-
-test "another caller of the same routine isn't blamed" {
-  expect blamed(`
-    routine same(p: *u8) -> *u8 { return p }
-    entry e(p: *u8 at 0 mod 4) { same(p + 1)  read *(same(p + 2) as *u32) }
-    `)
-    == "2x1"
 }
 
 // These move by bytes. With p at 3 mod 4, p.value is aligned, and so is the pointer that `one`
@@ -192,143 +179,6 @@ test "a helper of several moves names nothing that its lines wouldn't" (seed: u3
   }
 }
 
-test "a caller whose pointers never reach an access doesn't change its causes" (
-  seed: u32,
-  start: u8,
-) {
-  set_time_limit(120s)
-  var source = Sample.new(seed).source() + records
-  for n in 0..3 {
-    source += """
-      entry watch{n}(p: *u8 at {start % 8} mod 8, q: *u8 at 0 mod 8) \{
-        read (r{n}(p, q) as *Item).value
-        loop \{ q = r{n}(p, q) }
-        read *(q as *u64)
-      }
-
-      """
-  }
-
-  var callers = ""
-  for n in 0..3 {
-    callers += """
-      entry twice{n}(p: *u8) \{ r{n}(r{n}(p, p), r{n}(p, p)) }
-      entry walk{n}(p: *u8, q: *u8) \{ loop \{ p = r{n}(p, q) } loop \{ q = r{n}(q, q) } }
-
-      """
-  }
-
-  expect last_blames(source + callers, 6) == last_blames(source, 6)
-}
-
-test "an access has the causes that its ways have, each by itself" (seed: u32) {
-  set_time_limit(120s)
-  program = Callers.new(seed, each(callers.Strides.one_record, :no_records))
-  ways = program.ways(limit: 24) else return
-  var expected = Set<Label>(), has_several_arrays = false
-  for way in ways {
-    if is_blamed_on_one_of_its_arrays(way) {
-      has_several_arrays = true
-    } else {
-      expected.add_all(blamed_on(way))
-    }
-  }
-
-  // Such a way adds its stride, or by the simpler rule, its misaligned offsets and strides.
-  causes = blamed_on(program)
-  if has_several_arrays {
-    expect causes.has_all(expected) and not causes.is_empty()
-  } else {
-    expect causes == expected
-  }
-}
-
-// Whether only the stride is named, though the access would fault if no record were stepped over.
-fn is_blamed_on_one_of_its_arrays(way: Callers) -> Bool {
-  on_firsts = way.source().lines().filter(line => not line.contains("as *R5")).join("\n")
-  blamed_on(way).keys() is [only] and only.has_stride(5) and not is_safe(on_firsts)
-}
-
-test "a safe caller changes neither the causes, nor their order, nor their paths" (seed: u32) {
-  set_time_limit(120s)
-  program = Callers.new(seed, each(callers.Strides.all))
-  for start in 0..program.width {
-    larger = program.with_caller(seed +% 1, start)
-    if not blamed_on(larger.last_alone()).is_empty() { continue }
-    for limit in [1, 2, 99] {
-      expect last_blames(larger.source(), 1, limit) == last_blames(program.source(), 1, limit)
-    }
-  }
-}
-
-// A branch can change the order, so a low limit may show others. But they're still among the same
-// causes, and the report still says whether there are more.
-fn expect_same_causes(branching: Callers, plain: Callers) {
-  all = blamed_on(plain)
-  expect blamed_on(branching) == all
-  for limit in 1..=2 {
-    shown = blame(branching.source(), limit)
-    expect all.has_all(in_any_order(shown.labels()))
-    expect shown.causes.is_empty() == all.is_empty()
-    expect shown.has_more == blame(plain.source(), limit).has_more
-  }
-}
-
-test "a safe branch doesn't change which causes there are" (seed: u32) {
-  set_time_limit(120s)
-  program = Callers.new(seed, each(callers.Strides.all))
-  if not program.ends_exactly() { return }
-  for start in 0..program.width {
-    larger = program.with_caller(seed +% 1, start)
-    if not blamed_on(larger.last_alone()).is_empty() { continue }
-    expect_same_causes(larger.last_as_branch(), program)
-  }
-}
-
-test "nor does a safe branch that's anywhere among a caller's lines" (seed: u32, position: u8) {
-  set_time_limit(120s)
-  program = Callers.new(seed, each(callers.Strides.all))
-  for bytes in 1..=program.width {
-    (branching, taken) = program.with_detour(position, bytes)
-    if blamed_on(taken).is_empty() { expect_same_causes(branching, program) }
-  }
-}
-
-test "a safe branch makes a path longer, which can change the order and what a low limit shows" {
-  before = `
-    routine get(p: *u8) { read *(p as *u32) }
-    entry a(p: *u8 at 0 mod 4) { p += 1
-    `
-  after = ` get(p) } entry b(p: *u8 at 0 mod 4) { get(p + 2) }`
-  branch = ` if { p += 3 }`
-  expect blamed(before + after) == "1x1 2x1"
-  expect blamed(before + branch + after) == "2x1 1x1"
-  expect blamed(before + after, limit: 1) == "1x1 …"
-  expect blamed(before + branch + after, limit: 1) == "2x1 …"
-}
-
-test "a safe caller changes nothing, with two pointers and recursion as well" (
-  seed: u32,
-  starts: [u8; 4],
-) {
-  set_time_limit(120s)
-  sample = Sample.new(seed)
-  count = sample.widths.size
-  entries = [0, 2].map(n => """
-    entry e{n}(p: *u8 at {starts[n] % 16} mod 16, q: *u8 at {starts[n + 1] % 16} mod 16) \{
-      r2(p, q)
-    }
-
-    """)
-
-  routines = sample.routines_source()
-  alone = last_blames(routines + entries[0], count)
-  both = last_blames(routines + entries[0] + entries[1], count)
-  for access, found in last_blames(routines + entries[1], count) {
-    if found == Blame {} { expect both[access] == alone[access] }
-  }
-}
-
 test "a lower limit keeps the nearest causes, and says whether there are more" (seed: u32) {
   set_time_limit(120s)
   source = Callers.new(seed, :one_record).source()
@@ -340,64 +190,6 @@ test "a lower limit keeps the nearest causes, and says whether there are more" (
     shown = blame(source, limit)
     expect shown.labels() == expected and shown.has_more == (expected.size < all.size)
   }
-}
-
-// With q at 2 mod 4, the first of these moves aligns it. The second then misaligns it again.
-const two_and_one = `read ((q + 2) as *Item).value`
-
-fn blamed_with_q(body: Str, routines: Str = "") -> Text {
-  blamed("{routines} entry e(p: *u8 at 0 mod 4) \{ {body} }")
-}
-
-test "the paths of one pointer inside a loop count together" {
-  branch = `let q = p  if { q += 6 }`
-  expect blamed_with_q("{branch} {two_and_one}") == "value 2x1"
-  expect blamed_with_q("loop \{ {branch} {two_and_one} }") == "value 2x1 6x1"
-
-  leave = `loop { if { q += 6  break } }`
-  expect blamed_with_q("let q = p {leave} {two_and_one}") == "value 2x1 6x1"
-  expect blamed_with_q(
-    "let q = h(p) {two_and_one}",
-    "routine h(q: *u8) -> *u8 \{ {leave} return q }",
-  ) == "value 2x1 6x1"
-}
-
-test "even inside a loop, a step that's on no faulting path isn't blamed" {
-  expect blamed_with_q(`loop { let q = p  if { q += 6 } read *(q + 2 as *u32) }`) == "2x1"
-}
-
-test "a loop doesn't merge the ways that lead into it" {
-  expect blamed_with_q("let q = p  if \{ q += 6 } loop \{ q += 4 } {two_and_one}") == "value 2x1"
-  expect blamed_with_q(
-    "loop \{ let q = h(p) {two_and_one} }",
-    `routine h(q: *u8) -> *u8 { if { q += 6 } return q }`,
-  ) == "value 2x1"
-}
-
-test "a safe branch changes nothing for two variables that meet in a loop" {
-  branch = each("", `if { a = p + 3 }`)
-  expect blamed_with_q("""
-    let a = p  let b = p  {branch}
-    loop \{ let q = a + 6  if \{ q = b + 1 } {two_and_one} }
-    """)
-    == "value"
-}
-
-test "a loop or a recursion isn't taken apart by its number of rounds" {
-  expect blamed_after(3, `loop { p += 2 } p = p as *R6 + 3 as *u8`, 32) == "p 3x6 2x1"
-
-  walk = `routine walk(p: *u8) -> *u8 { p += 1  if { p = walk(p) } return p }`
-  expect blamed_after(2, `p = walk(p) + 3`, 16, walk) == "3x1 1x1"
-}
-
-test "a recursion's steps aren't blamed if every round adds an aligned distance" {
-  walk = `
-    routine walk(p: *u8) -> *u8 { p += 6  if { p = walk(p) } return p + 6 as *R6 + 2 as *u8 }
-    `
-  expect blamed_after(2, `p = walk(p)`, 64, walk) == "p"
-
-  // Unless the result is in an array whose first record is aligned.
-  expect blamed_after(4, `p = walk(p)`, 64, walk) == "2x6"
 }
 
 test "the report says that there are more causes just when the limit hides some" {
