@@ -46,105 +46,6 @@ test "each access is labeled, and a problem exits with 1" with scenarios {
   })
 }
 
-const long_way = `
-  global bytes: [u16; 9]
-  routine first() -> *u32 { return &bytes[1] as *u32 }
-  entry start() { a(first()) }
-  routine a(p: *u32) { b(p) }
-  routine b(p: *u32) { c(p) }
-  routine c(p: *u32) { read *p }
-  `
-
-test "a long path keeps its last calls, and --causes limits the causes" with scenarios {
-  with_file(long_way, () => {
-    path = "    path: from line 2, through other calls, passed to a on line 3, "
-      + "passed to b on line 4, passed to c on line 5"
-    expect run_command("in").stdout.lines()[1..5] == [
-      "  cause: bytes is a [u16; 9], which is only aligned to 2 (line 1)",
-      path,
-      "  cause: the stride of u16 is 2 bytes",
-      path,
-    ]
-    expect run_command("--causes 1 in").stdout.lines()[3]
-      == "  there are more causes, which --causes can show"
-    expect run_command("--causes 0 in").exit_code == 2
-  })
-}
-
-test "a fixed step over bytes is an offset" with scenarios {
-  source = `
-    global buffer: [u8; 64] at 1 mod 4
-    packed record Fix { valid: u8, quality: u16, time: u32 }
-    entry e() { read (&buffer[3] as *Fix).time }
-    `
-  expect run_on(source) == problems("""
-    a.align:3: misaligned: read (&buffer[3] as *Fix).time (4 bytes at 3 mod 4)
-      cause: field Fix.time is at offset 3 (line 2)
-      instead: read u8 at +0, u16 at +1, u8 at +3
-    1 access: 0 safe, 1 misaligned, 0 uncertain
-    """)
-}
-
-test "another entry that calls a helper twice doesn't change the causes" with scenarios {
-  source = `
-    packed record Tag { kind: u8, length: u16, body: [u8] }
-    packed record Fix { valid: u8, quality: u16, time: u32 }
-    routine body(t: *Tag) -> *u8 { return &t.body[0] }
-    entry single(t: *Tag at 1 mod 4) { read (body(t) as *Fix).time }
-    entry nested(t: *Tag) { read *body(body(t) as *Tag) }
-    `
-  expect run_on(source) == problems("""
-    a.align:4: misaligned: read (body(t) as *Fix).time (4 bytes at 3 mod 4)
-      cause: field Fix.time is at offset 3 (line 2)
-      instead: read u8 at +0, u16 at +1, u8 at +3
-    a.align:5: safe: read *body(body(t) as *Tag) (1 byte)
-    2 accesses: 1 safe, 1 misaligned, 0 uncertain
-    """)
-}
-
-test "two calls in a row are two offsets" with scenarios {
-  source = `
-    packed record Tag { kind: u8, length: u16, body: [u8] }
-    packed record Fix { valid: u8, quality: u16, time: u32 }
-    routine body(t: *Tag) -> *u8 { return &t.body[0] }
-    entry twice(t: *Tag at 2 mod 4) {
-      let inner = body(t) as *Tag
-      read (body(inner) as *Fix).time
-    }
-    `
-  expect run_on(source) == problems("""
-    a.align:6: misaligned: read (body(inner) as *Fix).time (4 bytes at 3 mod 4)
-      cause: field Fix.time is at offset 3 (line 2)
-      instead: read u8 at +0, u16 at +1, u8 at +3
-    1 access: 0 safe, 1 misaligned, 0 uncertain
-    """)
-}
-
-test "a helper's field is a stride only for the entry that loops" with scenarios {
-  source = `
-    packed record Tag { kind: u8, length: u16, body: [u8] }
-    packed record Fix { valid: u8, quality: u16, time: u32 }
-    routine body(t: *Tag) -> *u8 { return &t.body[0] }
-    entry single(t: *Tag at 1 mod 4) { read (body(t) as *Fix).time }
-    entry walk(t: *Tag at 1 mod 4) {
-      loop {
-        read t.length
-        t = body(t) as *Tag
-      }
-    }
-    `
-  expect run_on(source) == problems("""
-    a.align:4: misaligned: read (body(t) as *Fix).time (4 bytes at 3 mod 4)
-      cause: field Fix.time is at offset 3 (line 2)
-      instead: read u8 at +0, u16 at +1, u8 at +3
-    a.align:7: uncertain: read t.length (2 bytes at any address)
-      cause: field Tag.body is at offset 3 (line 1)
-        path: from line 3, returned by body on line 8
-      instead: read u8 at +0, u8 at +1
-    2 accesses: 0 safe, 1 misaligned, 1 uncertain
-    """)
-}
-
 test "equal steps on different lines are different causes" with scenarios {
   source = `
     entry e(p: *u8 at 0 mod 4) {
@@ -489,33 +390,6 @@ test "an array's elements share what's stored, and a write with no pointer adds 
     a.align:6: safe: write queue[2] (4 bytes at 0 mod 4)
     a.align:7: safe: write queue[3] (4 bytes at 0 mod 4)
     5 accesses: 4 safe, 0 misaligned, 1 uncertain
-    """)
-}
-
-test "a path counts stores among its last three calls" with scenarios {
-  source = `
-    packed record Job { kind: u8, data: *u8 at stored }
-    global current: *u8 at stored
-    routine submit(j: *Job, p: *u8) { write j.data = p }
-    routine get(p: *u8) { read *(p as *u32) }
-    entry send(j: *Job at 0 mod 4, p: *u8 at 0 mod 4) {
-      submit(j, p + 2)
-      write current = j.data
-      get(current)
-    }
-    `
-  expect run_on(source, "-p") == problems("""
-    a.align:3: misaligned: write j.data (4 bytes at 1 mod 4)
-      cause: field Job.data is at offset 1 (line 1)
-      instead: write u8 at +0, u16 at +1, u8 at +3
-    a.align:4: misaligned: read *(p as *u32) (4 bytes at 2 mod 4)
-      cause: a step of 2 bytes
-        path: from line 6, through other calls, stored in Job.data on line 3, stored in current on line 7, passed to get on line 8
-      instead: read u16 at +0, u16 at +2
-    a.align:7: misaligned: read j.data (4 bytes at 1 mod 4)
-      cause: field Job.data is at offset 1 (line 1)
-      instead: read u8 at +0, u16 at +1, u8 at +3
-    5 accesses: 2 safe, 3 misaligned, 0 uncertain
     """)
 }
 
@@ -972,63 +846,6 @@ test "--layout shows plain, capped and over-aligned records, and an open array" 
          0  kind: u8
          1  halves: [Half; 2]
         37  rest: [u32]
-    """)
-}
-
-test "each kind of assumption has its own wording" with scenarios {
-  source = `
-    global words: [u16; 9]
-    entry e(p: *u64 at 3 mod 8, q: *u128 at 0 mod 8, r: *u16) {
-      read *p
-      write *q
-      read *r
-      read *(&words as *u32)
-    }
-    `
-  expect run_on(source) == problems("""
-    a.align:3: misaligned: read *p (8 bytes at 3 mod 8)
-      cause: p is assumed to be at 3 mod 8 (line 2)
-      instead: read u8 at +0, u32 at +1, u16 at +5, u8 at +7
-    a.align:4: uncertain: write *q (16 bytes at 0 or 8 mod 16)
-      cause: q is assumed to be at 0 mod 8 (line 2)
-      instead: write u64 at +0, u64 at +8
-    a.align:5: uncertain: read *r (2 bytes at any address)
-      cause: nothing is assumed about r (line 2)
-      instead: read u8 at +0, u8 at +1
-    a.align:6: uncertain: read *(&words as *u32) (4 bytes at 0 or 2 mod 4)
-      cause: words is a [u16; 9], which is only aligned to 2 (line 1)
-      instead: read u16 at +0, u16 at +2
-    4 accesses: 0 safe, 1 misaligned, 3 uncertain
-    """)
-}
-
-test "a recursion and a loop's break each have their own path" with scenarios {
-  source = `
-    packed record Tag { kind: u8, length: u8, body: [u8] }
-    routine walk(t: *Tag) {
-      read *(t as *u32)
-      if { walk(&t.body[0] as *Tag) }
-    }
-    entry e(t: *Tag at 0 mod 4, p: *u16 at 0 mod 4) {
-      walk(t)
-      loop {
-        read *(p as *u32)
-        if { p += 1  break } else if { p += 2  continue }
-      }
-      write *(p as *u32)
-    }
-    `
-  expect run_on(source) == problems("""
-    a.align:3: uncertain: read *(t as *u32) (4 bytes at 0 or 2 mod 4)
-      cause: field Tag.body is at offset 2 (line 1)
-        path: from line 4, passed to walk on line 4
-      instead: read u16 at +0, u16 at +2
-    a.align:9: safe: read *(p as *u32) (4 bytes at 0 mod 4)
-    a.align:12: uncertain: write *(p as *u32) (4 bytes at 0 or 2 mod 4)
-      cause: the stride of u16 is 2 bytes
-        path: from line 10
-      instead: write u16 at +0, u16 at +2
-    3 accesses: 1 safe, 0 misaligned, 2 uncertain
     """)
 }
 

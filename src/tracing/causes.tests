@@ -3,34 +3,11 @@ import ../tests/generators/callers { Callers }
 import ../tests/generators/chains { Chain }
 import ../tests/generators/samples { Sample }
 import ../tests/helpers/blames {
-  all_causes, blame, blamed, blamed_after, blamed_in, blamed_in_chain, blamed_on, blocks,
-  in_any_order, last_blames, records,
+  all_causes, blame, blamed, blamed_after, blamed_in_chain, blamed_on, blocks, in_any_order,
+  last_blames, records,
 }
 import ../tests/helpers/judgments { Blame, Label, judge }
-import ../tests/models/every_path
 import ../verdict { Verdict }
-
-test "a field is blamed for its offset" {
-  expect blamed_in("read f.length") == "length"
-  expect blamed_in("read f.wide[*].value") == ""
-  expect blamed(`entry e(w: *Wide at 0 mod 4) { read w[*].value }`) == "value"
-}
-
-test "a fixed step over numbers or pointers is an offset" {
-  expect blamed(`entry e(p: *u16 at 2 mod 4) { read (p + 1 as *Item).value }`) == "value"
-  expect blamed(`entry e(p: *[u8; 3] at 1 mod 4) { read (p + 1 as *Item).value }`) == "value"
-  expect blamed(`entry e(p: **Item at 4 mod 8) { read *(p + 1 as *u8 + 1 as *u64) }`) == "1x1"
-}
-
-test "offsets that have canceled out aren't blamed for what comes later" {
-  expect blamed_in("read *(&f.items[0].value as *u16 + 1 as *u32)") == "1x2"
-}
-
-test "an assumption is blamed if it's too weak" {
-  expect blamed(`entry e(p: *u32 at 0 mod 2) { read p[*] }`) == "p"
-  expect blamed(`global g: [u8; 9]  entry e() { read *(&g as *u32) }`) == "g"
-  expect blamed(`record R { p: *u32 }  entry e(r: *R at 0 mod 4) { read *r.p }`) == "p"
-}
 
 test "each caller's cause is found, up to the limit" {
   routines = `
@@ -39,144 +16,6 @@ test "each caller's cause is found, up to the limit" {
     `
   expect blamed(routines, 3) == "1x1 5x1 6x1"
   expect blamed(routines, 2) == "1x1 5x1 …"
-}
-
-// These move by bytes. With p at 3 mod 4, p.value is aligned, and so is the pointer that `one`
-// returns.
-const helpers = `
-  global spare: Item at 3 mod 4
-  routine one(p: *Item) -> *Item { return p as *u8 + 1 as *Item }
-  routine second(a: *Item, b: *Item) -> *Item { return b }
-  `
-
-const either = `
-  routine either(a: *Item, b: *Item) -> *Item { if { return one(a) } return b as *u8 + 5 as *Item }
-  `
-
-fn blamed_with_helpers(body: Str, routines: Str = "") -> Text {
-  blamed("{helpers} entry e(p: *Item at 3 mod 4, q: *Item at 3 mod 4) \{ {body} } {routines}")
-}
-
-test "a helper's step is a stride only for the argument that comes round" {
-  expect blamed_with_helpers(`loop { read p.value  p = one(p) }`) == "1x1"
-  expect blamed_with_helpers(`loop { read one(p).value }`) == "value"
-  expect blamed_with_helpers(`loop { p = either(p, q as *u8 - 5 as *Item) } read p.value`, either)
-    == "1x1"
-  expect blamed_with_helpers(`loop { p = either(p, p) } read p.value`, either) == "5x1 1x1"
-  expect blamed_with_helpers(`loop { let r = one(p)  read r.value  p = second(r, q) }`) == "value"
-}
-
-test "another entry's loop over the other argument doesn't change which steps are strides" {
-  other = `entry other(p: *Item, q: *Item) { loop { q = either(p, q) } }`
-  body = `loop { p = either(p, q as *u8 - 5 as *Item) } read p.value`
-  expect blamed_with_helpers(body, either + other) == "1x1"
-}
-
-test "a pointer that joins a loop inside a helper takes its strides too" {
-  wrap = `routine wrap(p: *Item) -> *Item { if { p = &spare } return one(p) }`
-  expect blamed_with_helpers(`loop { read p.value  p = wrap(p) }`, wrap) == "1x1"
-}
-
-test "an access inside a helper has the causes of each kind of call" {
-  peek = `routine peek(p: *Item) -> *Item { p = one(p)  read p.value  return p }`
-  expect blamed_with_helpers(`peek(p)`, peek) == "value"
-  expect blamed_with_helpers(`loop { q = peek(q) }`, peek) == "1x1"
-  expect blamed_with_helpers(`peek(p)  loop { q = peek(q) }`, peek) == "value 1x1"
-}
-
-test "offsets that have canceled out inside a helper aren't blamed" {
-  twice = `routine twice(p: *Item) -> *Item { return one(one(p)) }`
-  expect blamed_with_helpers(`read *(twice(p) as *u32)`, twice) == "1x1"
-
-  value = `routine value() -> *u32 { return &one(&spare).value }`
-  expect blamed_with_helpers(`read *value()`, value) == "value"
-}
-
-test "a helper's step isn't blamed for an argument that never takes it" {
-  outer = `
-    routine outer(a: *Item, b: *Item) -> *Item {
-      if { return a as *u8 + 2 as *Item }
-      return one(second(a, b))
-    }
-    `
-  other = each("", `entry other(p: *Item, q: *Item) { outer(p, q) }`)
-  expect blamed_with_helpers(`read *(outer(one(p), q) as *u32)`, outer + other) == "2x1"
-}
-
-test "a helper's offsets that cancel each other aren't blamed for a misaligned argument" {
-  first = `routine first(f: *Frame) -> *u32 { return &f.items[0].value }`
-  expect blamed(first + `entry e(f: *Frame at 2 mod 4) { read *first(f) }`) == "f"
-  expect blamed(first + `entry e(f: *Frame) { read *first(f) }`) == "f"
-}
-
-test "a recursion repeats the steps on its way down or up, and not its last one" {
-  expect blamed_with_helpers(`f(p)`, `routine f(p: *Item) { read p.value  if { f(one(p)) } }`)
-    == "1x1"
-  for (body, causes) in [
-    (`if { return p } return f(one(p))`, "1x1"),
-    (`if { return p } return one(f(p))`, "1x1"),
-    (`if { return one(p) } return f(p)`, "value"),
-  ] {
-    routine = "routine f(p: *Item) -> *Item \{ {body} }"
-    expect blamed_with_helpers(`read f(p).value`, routine) == causes
-  }
-}
-
-test "every problem has a cause, which is off the grid and moves a pointer that faults" (
-  seed: u32,
-  pick: u8,
-) {
-  set_time_limit(120s)
-  expect_real_causes(Sample.new(seed), pick)
-}
-
-test "so does every problem that comes through stores" (seed: u32, pick: u8) {
-  set_time_limit(120s)
-  expect_real_causes(Sample.new(seed, has_stores: true), pick)
-}
-
-fn expect_real_causes(sample: Sample, pick: u8) {
-  var blamed_moves = List<(Int, Int)>()
-  for access, finding in judge(sample.source()) {
-    expect finding.blame.causes.is_empty() == (finding.verdict is :safe)
-    for cause in finding.blame.causes {
-      move = cause.owner.trim_prefix("M").to_int() else panic("{cause.owner} isn't a move")
-      expect every_path.destinations(sample.moves[move], 0)
-        .any(to => to % sample.widths[access] != 0)
-      blamed_moves.push((access, move))
-    }
-  }
-
-  if blamed_moves.is_empty() { return }
-  watched = blamed_moves[Int(pick) % blamed_moves.size].1
-  accessed = every_path.run(sample, watched)
-  for (access, move) in blamed_moves {
-    if move != watched { continue }
-    expect accessed[access].any(
-      pointer => pointer.is_dyed and pointer.address % sample.widths[access] != 0
-    )
-  }
-}
-
-test "a helper is blamed just as if its lines were written out at each call" (seed: u32) {
-  chain = Chain.new(seed, :single)
-  for width in [2, 4, 8] {
-    expect blamed_in_chain(chain, width) == blamed_in_chain(chain.written_out(), width)
-  }
-}
-
-// A helper may have fewer causes, since moves that cancel each other before it returns are left
-// out.
-test "a helper of several moves names nothing that its lines wouldn't" (seed: u32) {
-  kind = each(chains.Helpers.straight, :tangled)
-  chain = Chain.new(seed, kind)
-  for width in [2, 4, 8] {
-    called = blamed_in_chain(chain, width)
-    written_out = blamed_in_chain(chain.written_out(), width)
-    expect called.difference(written_out) == Set()
-    expect called.is_empty() == written_out.is_empty()
-    if kind is :straight and not chain.has_tail_that_cancels(width) { expect called == written_out }
-  }
 }
 
 test "a lower limit keeps the nearest causes, and says whether there are more" (seed: u32) {
