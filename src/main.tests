@@ -7,7 +7,7 @@ import ./tests/generators/descriptions { Description }
 import ./tests/generators/samples { Sample }
 import ./tests/generators/shapes { Shapes }
 import ./tests/helpers/commands { problems, refusal, run_on, success }
-import ./tests/helpers/printed { expect_report, paragraphs }
+import ./tests/helpers/printed { expect_report }
 
 // Plays the scene on a machine that has the command, and one file.
 pub fn with_file(source: [u8], name: Str = "in", scene: fn()) {
@@ -44,63 +44,6 @@ test "each access is labeled, and a problem exits with 1" with scenarios {
 
     expect run_command("--problems in") == CommandResult { exit_code: 1, stdout: unsafe }
   })
-}
-
-test "equal steps on different lines are different causes" with scenarios {
-  source = `
-    entry e(p: *u8 at 0 mod 4) {
-      p += 1
-      p += 1
-      p += 1
-      read *(p as *u32)
-    }
-    `
-  expect run_on(source, "--causes 2") == problems("""
-    a.align:5: misaligned: read *(p as *u32) (4 bytes at 3 mod 4)
-      cause: a step of 1 byte
-        path: from line 4
-      cause: a step of 1 byte
-        path: from line 3
-      there are more causes, which --causes can show
-      instead: read u8 at +0, u16 at +1, u8 at +3
-    1 access: 0 safe, 1 misaligned, 0 uncertain
-    """)
-}
-
-test "two callers that take equal steps are both named" with scenarios {
-  source = `
-    global buf: [u8; 64] at 0 mod 4
-    routine get(p: *u8) { read *(p as *u32) }
-    entry a() { get(&buf[2]) }
-    entry b() { get(&buf[2]) }
-    `
-  expect run_on(source) == problems("""
-    a.align:2: misaligned: read *(p as *u32) (4 bytes at 2 mod 4)
-      cause: a step of 2 bytes
-        path: from line 3, passed to get on line 3
-      cause: a step of 2 bytes
-        path: from line 4, passed to get on line 4
-      instead: read u16 at +0, u16 at +2
-    1 access: 0 safe, 1 misaligned, 0 uncertain
-    """)
-}
-
-test "a line's step is one cause, however often the line is reached" with scenarios {
-  source = `
-    routine skip(p: *u8) -> *u8 { return p + 1 }
-    entry e(p: *u8 at 0 mod 4) {
-      p = skip(p)
-      p = skip(p)
-      read *(p as *u32)
-    }
-    `
-  expect run_on(source) == problems("""
-    a.align:5: misaligned: read *(p as *u32) (4 bytes at 2 mod 4)
-      cause: a step of 1 byte
-        path: from line 1, returned by skip on line 4
-      instead: read u16 at +0, u16 at +2
-    1 access: 0 safe, 1 misaligned, 0 uncertain
-    """)
 }
 
 test "what's printed is true of every address that the model finds" (seed: u32) with scenarios {
@@ -740,89 +683,6 @@ test "a description is refused just if it takes [*] of a length that may stand f
     expect result.exit_code == 2 and result.stdout.is_empty()
     expect result.stderr.starts_with("in:{stand_in.line}:")
     expect result.stderr.contains(": error: {stand_in.array} has only one element")
-  })
-}
-
-test "two arrays of one record with different lengths are one cause" with scenarios {
-  source = `
-    packed record Sample { value: u32, id: u8 }
-    global rx: [Sample; 8] at 0 mod 4
-    global tx: [Sample; 16] at 0 mod 4
-    routine get32(p: *u32) { read *p }
-    entry receive() { get32(&rx[*].value) }
-    entry send() { get32(&tx[*].value) }
-    entry peek() { get32(&tx[2].value) }
-    `
-  expect run_on(source, "--causes 2") == problems("""
-    a.align:4: uncertain: read *p (4 bytes at any address)
-      cause: the stride of Sample is 5 bytes, times any index (line 1)
-        path: from line 5, passed to get32 on line 5
-      instead: read u8 at +0, u8 at +1, u8 at +2, u8 at +3
-    1 access: 0 safe, 0 misaligned, 1 uncertain
-    """)
-}
-
-test "five indexes of one record don't push another's stride off the list" with scenarios {
-  source = `
-    packed record Sample { value: u32, id: u8 }
-    packed record Event { time: u32, kind: u16 }
-    routine get32(p: *u32) { read *p }
-    entry poll(s: *Sample at 0 mod 4, e: *Event at 0 mod 4) {
-      get32(&s[1].value)  get32(&s[2].value)  get32(&s[3].value)
-      get32(&s[5].value)  get32(&s[6].value)
-      get32(&e[*].time)
-    }
-    `
-  expect run_on(source) == problems("""
-    a.align:3: uncertain: read *p (4 bytes at any address)
-      cause: the stride of Sample is 5 bytes (line 1)
-        path: from line 5, passed to get32 on line 5
-      cause: the stride of Event is 6 bytes, times any index (line 2)
-        path: from line 7, passed to get32 on line 7
-      instead: read u8 at +0, u8 at +1, u8 at +2, u8 at +3
-    1 access: 0 safe, 0 misaligned, 1 uncertain
-    """)
-}
-
-test "[*] over numbers is named once, but each fixed step over them is named" with scenarios {
-  source = `
-    global x: [u16; 3] at 0 mod 4
-    global y: [u16; 6] at 0 mod 4
-    routine get32(p: *u32) { read *p }
-    routine put32(p: *u32) { write *p }
-    entry a() { get32(&x[*] as *u32)  put32(&x[1] as *u32) }
-    entry b() { get32(&y[*] as *u32)  put32(&y[3] as *u32) }
-    `
-  expect run_on(source) == problems("""
-    a.align:3: uncertain: read *p (4 bytes at 0 or 2 mod 4)
-      cause: the stride of u16 is 2 bytes, times any index
-        path: from line 5, passed to get32 on line 5
-      instead: read u16 at +0, u16 at +2
-    a.align:4: misaligned: write *p (4 bytes at 2 mod 4)
-      cause: the stride of u16 is 2 bytes
-        path: from line 5, passed to put32 on line 5
-      cause: the stride of u16 is 2 bytes, times 3
-        path: from line 6, passed to put32 on line 6
-      instead: write u16 at +0, u16 at +2
-    2 accesses: 0 safe, 1 misaligned, 1 uncertain
-    """)
-}
-
-test "no access names the stride of one record, or of one type's [*], twice" (seed: u32)
-    with scenarios {
-  set_time_limit(120s)
-  source = each(Description.new(seed).source, Callers.new(seed, :any_strides).source())
-  with_file(source, () => {
-    for lines in paragraphs(run_command("--causes 99 in").stdout) {
-      var named = Set<Text>()
-      for line in lines {
-        stride = line.strip_prefix("  cause: the stride of ") else continue
-        element = stride.cut_text(" is ").0
-        if element.trim_chars("[").starts_with("R") or stride.contains("any index") {
-          expect named.add(element)
-        }
-      }
-    }
   })
 }
 

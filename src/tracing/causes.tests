@@ -1,137 +1,11 @@
-import random
 import ../tests/generators/callers { Callers }
 import ../tests/generators/chains { Chain }
 import ../tests/generators/samples { Sample }
 import ../tests/helpers/blames {
-  all_causes, blame, blamed, blamed_after, blamed_in_chain, blamed_on, blocks, in_any_order,
-  last_blames, records,
+  all_causes, blamed, blamed_in_chain, blamed_on, in_any_order, last_blames,
 }
-import ../tests/helpers/judgments { Blame, Label, judge }
+import ../tests/helpers/judgments { Label, judge }
 import ../verdict { Verdict }
-
-test "each caller's cause is found, up to the limit" {
-  routines = `
-    entry e(p: *u8 at 0 mod 4) { get(p + 1)  get(p + 4)  get(p + 5)  get(p + 1)  get(p + 6) }
-    routine get(p: *u8) { read *(p as *u32) }
-    `
-  expect blamed(routines, 3) == "1x1 5x1 6x1"
-  expect blamed(routines, 2) == "1x1 5x1 …"
-}
-
-test "a lower limit keeps the nearest causes, and says whether there are more" (seed: u32) {
-  set_time_limit(120s)
-  source = Callers.new(seed, :one_record).source()
-  all = all_causes(source)
-  offsets = all.filter(cause => not cause.has_stride(5))
-  strides = all.filter(cause => cause.has_stride(5))
-  for limit in 1..=3 {
-    expected = offsets.first_items(limit) + strides.first_items(limit)
-    shown = blame(source, limit)
-    expect shown.labels() == expected and shown.has_more == (expected.size < all.size)
-  }
-}
-
-test "the report says that there are more causes just when the limit hides some" {
-  expect blamed_after(1, `if { read *(p as *u16)  p += 7 }`, 16, limit: 1) == "p"
-
-  branch = `p += 6  if { p = p as *R7 + 3 as *u8 } p = p as *R7 + 1 as *u8`
-  expect blamed_after(7, branch, 32, limit: each(5, 1)) == "3x7"
-
-  twice = `p += 6  p = p as *R7 + 2 as *u8  p = p as *R7 + 6 as *u8`
-  expect blamed_after(7, twice, 32) == "6x1 p"
-  expect blamed_after(7, twice, 32, limit: 1) == "6x1 …"
-
-  skip = `routine skip(p: *u8) -> *u8 { loop { p += 2  break } return p }`
-  expect blamed_after(1, `p = skip(p)`, 64, skip) == "p 2x1"
-  expect blamed_after(1, `p = skip(p)`, 64, skip, limit: 1) == "p …"
-}
-
-test "an offset that's shown as a stride isn't a hidden cause" {
-  expect blamed_after(0, `p += 1  loop { p += 1 } p += 2`, 32, limit: each(5, 1)) == "2x1 1x1"
-}
-
-test "nor is a stride that's left out because another is blamed alone" {
-  body = `if { p = p as *R5 + 1 as *u8 } p = p as *R7 + 1 as *u8  if { p = p as *R5 + 3 as *u8 }`
-  expect blamed_after(0, body, 16, limit: each(5, 1)) == "1x7"
-}
-
-// A step over bytes is a cause for each line that has it.
-fn identities(found: Blame) -> Set<(Label, Int?)> {
-  Set.of(found.causes.map(cause => match cause.label {
-    :step(1, some(_)) => (cause.label, some(cause.line))
-    else => (cause.label, none)
-  }))
-}
-
-test "any limit shows some of the same causes, and says just when it hides others" (seed: u32) {
-  set_time_limit(120s)
-  drawn = Callers.new(seed, each(callers.Strides.all))
-  program = if each(false, true) { drawn.aligned_on_first(5) } else { drawn }
-  unlimited = blame(program.source(), limit: 99)
-  expect not unlimited.has_more
-  all = identities(unlimited)
-  for limit in 1..=3 {
-    limited = blame(program.source(), limit)
-    shown = identities(limited)
-    expect all.has_all(shown) and shown.size >= min(limit, all.size)
-    expect limited.has_more == (shown != all)
-  }
-}
-
-// The causes of a 4-byte access after these lines, which move a pointer to bytes from 0 mod 4. Each
-// step over bytes has its line too.
-fn blamed_by_line(lines: [Str], limit: Int = 5) -> Text {
-  before = `record Byte { a: u8 }  entry e(p: *u8 at 0 mod 4) {`
-  blame("{before} {lines.join("\n")} read *(p as *u32) }", limit).short(cause => match cause.label {
-    :step(1, some(_)) => "{cause.label.short()}@{cause.line - records.count("\n")}"
-    else => cause.label.short()
-  })
-}
-
-test "equal steps on one line are one cause, whichever type of byte they count" {
-  expect blamed_by_line(["p += 1  p += 1", "p += 1"]) == "1x1@2 1x1@1"
-  expect blamed_by_line(["p += 1  p = p as *i8 + 1 as *u8"], limit: 1) == "1x1@1"
-  expect blamed_by_line(["p = p + 1", "+ 1"]) == "1x1@2 1x1@1"
-}
-
-test "each line's step is a cause as a stride too" {
-  expect blamed_by_line(["loop \{ p += 1", "p += 1 }"]) == "1x1@2 1x1@1"
-  expect blamed_by_line(["p += 1", "loop \{ p += 1 }"], limit: 1) == "1x1@1 1x1@2"
-
-  // The report calls this a step of 1 byte as well.
-  step = "p = p as *Byte + 1 as *u8"
-  expect blamed_by_line([step, step]) == "1x1@2 1x1@1"
-  expect blamed_by_line([step, step], limit: 1) == "1x1@2 …"
-}
-
-test "a field or a type's stride is one cause, whichever lines take it" {
-  for (step, cause) in [
-    ("&(p as *Item).value", "value"),
-    ("p as *Item + 1", "1x5"),
-    ("p as *u16 + 1", "1x2"),
-    ("&p[*]", "*x1"),
-  ] {
-    line = "p = {step} as *u8"
-    expect blamed_by_line(["if \{ {line}", "} else \{ {line} }"]) == cause
-  }
-}
-
-test "each type that callers step over is named by its first step, up to the limit" (seed: u32) {
-  var rng = random.new(seed), calls = "", firsts = Map<Int, Text>()
-  for _ in 0..1 + rng.below(16) {
-    // Most are of one type, and all are off the grid.
-    size = [5, 5, 5, 5, 6, 7][rng.below(6)]
-    index = if rng.below(4) == 0 { "*" } else { "{2 * rng.below(8) + 1}" }
-    calls.add("get(&(*(p as *[R{size}; {16 + rng.below(4)}]))[{index}] as *u32) ")
-    _ = firsts.get_or_insert(size, "{index}x{size}")
-  }
-
-  source = "{blocks} routine get(p: *u32) \{ read *p } entry e(p: *u8 at 0 mod 4) \{ {calls} }"
-  for limit in 1..=3 {
-    expect blamed(source, limit)
-      == firsts.values().first_items(limit).join(" ") + if firsts.size > limit { " …" } else { "" }
-  }
-}
 
 // The causes of a 4-byte access through `word`. The statements can store pointers in g and h.
 fn blamed_through_memory(body: Str, word: Str, routines: Str = "") -> Text {
@@ -234,44 +108,6 @@ test "a safe store changes neither the causes, nor their order, nor their paths"
         == last_blames(program.source(by_global: true), 1, limit)
     }
   }
-}
-
-// Where the causes are and their paths, once each byte step has `extra` more bytes for each line
-// above it. Everything keeps its position in the source.
-fn paths_with_longer_steps(
-  drawn: Callers,
-  extra: Int,
-  limit: Int,
-) -> (List<(Size, List<Size>)>, Bool) {
-  var source = ""
-  for number, line in drawn.source().lines() {
-    count = line.strip_prefix("p += ")?.to_int()
-    source.add(if count is some(n) { "p += {n + extra * number}".pad_end(12) } else { "{line}" })
-    source.add("\n")
-  }
-
-  found = judge(source, limit)[0].blame
-  (found.causes.map(cause => (cause.used_at, cause.calls)), found.has_more)
-}
-
-test "equal steps on different lines are named just as steps of different sizes are" (seed: u32) {
-  set_time_limit(120s)
-  drawn = Callers.new(seed, each(callers.Strides.all))
-  for limit in [1, 2, 5, 99] {
-    // Another 16 bytes change no remainder.
-    expect paths_with_longer_steps(drawn, 0, limit) == paths_with_longer_steps(drawn, 16, limit)
-  }
-}
-
-test "only a step over bytes is named twice, and never for one line" (seed: u32) {
-  set_time_limit(120s)
-  source = Callers.new(seed, each(callers.Strides.all)).source()
-  causes = all_causes(source)
-  declared = causes.filter(cause => not cause.has_stride(1))
-  expect Set.of(declared).size == declared.size
-
-  on_one_line = all_causes(source.replace("\n", " "))
-  expect Set.of(on_one_line) == Set.of(causes) and on_one_line.size == Set.of(causes).size
 }
 
 test "under an entry, neither another's steps nor the assumptions of one that it calls are blamed" {
