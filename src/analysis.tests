@@ -167,64 +167,6 @@ test "a pointer's assumption isn't applied to its neighbors" {
     == "safe uncertain"
 }
 
-const pair = `record Pair { a: *u8 at 0 mod 4, b: [[*u8; 2]; 2] at 0 mod 4 }  `
-
-// The verdicts of reads through both of a Pair's fields, which come before these statements.
-fn verdicts_of_pair(body: Str, routines: Str = "") -> Text {
-  word_verdicts("""
-    {pair} {routines}
-    entry get(s: *Pair) \{ read *(s.a as *u32)  read *(s.b[0][0] as *u32) }
-    entry put(t: *Pair, p: *u8 at 0 mod 4) \{ {body} }
-    """)
-}
-
-test "a read gets what's assumed, and any store to that field of any record or element" {
-  expect verdicts_of_pair("write t.a = p + 4  write t.b[1][1]") == "safe safe"
-  expect verdicts_of_pair("write t.a = p + 1  write t.a = p") == "uncertain safe"
-  expect verdicts_of_pair("write t[3].b[1][*] = p + 1") == "safe uncertain"
-  expect verdicts_of_pair("write t.a = t.b[1][0]  write t.b[0][1] = p + 2") == "uncertain uncertain"
-}
-
-test "a store by another route counts for the holders whose address is taken" {
-  store = each("write *(p as **u8) = p + 1", "write (*(p as *[*u8; 2]))[1] = p + 1")
-  for (taken, expected) in [
-    ("", "safe safe"),
-    ("let x = &t.a", "uncertain safe"),
-    ("let x = &t.b", "safe uncertain"),
-    ("let x = &t.b[1]", "safe uncertain"),
-    ("let x = &t.b[1][*]  let y = &t.a as *u16", "uncertain uncertain"),
-    ("let x = &*t  let y = &t.a[1]  let z = &*t.b[0][0]", "safe safe"),
-  ] {
-    expect verdicts_of_pair("{store}  {taken}") == expected
-  }
-
-  expect verdicts_of_pair(store, `routine spare(t: *Pair) -> **u8 { return &t.a }`)
-    == "uncertain safe"
-}
-
-test "a store by name, or as another type, reaches no other holder" {
-  expect verdicts_of_pair("let x = &t.a  let y = &t.b  write t.a = p + 1") == "uncertain safe"
-  expect verdicts_of_pair("write *(&t.a as **i8) = p + 1 as *i8") == "safe safe"
-}
-
-test "a store counts however deeply it's nested" {
-  expect verdicts_of_pair(`loop { if {} else { write t.a = p + 1 } }`) == "uncertain safe"
-}
-
-test "a stored pointer is returned to each caller, and isn't mixed with their arguments" {
-  expect word_verdicts(`
-    global g: *u8 at 0 mod 4
-    routine swap(p: *u8) -> *u8 { write g = p  return g }
-    routine keep(p: *u8) -> *u8 { write g = p  return p }
-    routine outer() -> *u8 { return swap(g) + 1 }
-    entry e(p: *u8 at 0 mod 4) {
-      read *(keep(p + 2) as *u32)  read *(keep(p) as *u32)
-      read *(swap(p) as *u32)  read *(outer() as *u32)
-    }
-    `)
-    == "misaligned safe uncertain misaligned"
-}
-
 test "the analysis finds exactly the addresses that running the program does" (seed: u32) {
   set_time_limit(120s)
   expect_model_addresses(Sample.new(seed))

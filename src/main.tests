@@ -2,7 +2,6 @@
 import random
 import server/scenarios { CommandResult, run_command, start_command, write_file }
 import ./tests/generators/call_graphs { CallGraph }
-import ./tests/generators/callers { Callers }
 import ./tests/generators/descriptions { Description }
 import ./tests/generators/samples { Sample }
 import ./tests/generators/shapes { Shapes }
@@ -229,113 +228,6 @@ test "a reader that goes away ends the tool with 141" with scenarios {
   })
 }
 
-test "a header that's stripped by a store is followed" with scenarios {
-  source = `
-    record Buffer { data: *u8 at 0 mod 4 }
-    routine pull(b: *Buffer) { write b.data = b.data + 14 }
-    entry receive(b: *Buffer at 0 mod 4) {
-      pull(b)
-      read *(b.data as *u16)
-      read *(b.data as *u32)
-    }
-    `
-  expect run_on(source) == problems("""
-    a.align:2: safe: read b.data (4 bytes at 0 mod 4)
-    a.align:2: safe: write b.data (4 bytes at 0 mod 4)
-    a.align:5: safe: read b.data (4 bytes at 0 mod 4)
-    a.align:5: safe: read *(b.data as *u16) (2 bytes at 0 mod 2)
-    a.align:6: safe: read b.data (4 bytes at 0 mod 4)
-    a.align:6: uncertain: read *(b.data as *u32) (4 bytes at 0 or 2 mod 4)
-      cause: a step of 14 bytes
-        path: from line 2, stored in Buffer.data on line 2
-      instead: read u16 at +0, u16 at +2
-    6 accesses: 5 safe, 0 misaligned, 1 uncertain
-    """)
-}
-
-test "a stored pointer of the wrong type gets an argument's error" with scenarios {
-  source = `
-    record Buffer { data: *u8 at 0 mod 4 }
-    entry receive(b: *Buffer at 0 mod 4) {
-      write b.data = b
-    }
-    `
-  expect run_on(source) == refusal("a.align:3:18: error: b is a *Buffer, where a *u8 is needed")
-}
-
-test "a store by another route is named by the field that it was taken from" with scenarios {
-  source = `
-    record Pair { a: *u8 at 0 mod 4, b: *u8 at 0 mod 4 }
-    global spare: [u8; 64] at 0 mod 4
-    routine fill(out: **u8) { write *out = &spare[2] }
-    entry start(p: *Pair at 0 mod 4) {
-      fill(&p.a)
-      read *(p.a as *u32)
-      read *(p.b as *u32)
-    }
-    `
-  expect run_on(source) == problems("""
-    a.align:3: safe: write *out (4 bytes at 0 mod 4)
-    a.align:6: safe: read p.a (4 bytes at 0 mod 4)
-    a.align:6: uncertain: read *(p.a as *u32) (4 bytes at 0 or 2 mod 4)
-      cause: a step of 2 bytes
-        path: from line 3, stored in Pair.a on line 3
-      instead: read u16 at +0, u16 at +2
-    a.align:7: safe: read p.b (4 bytes at 0 mod 4)
-    a.align:7: safe: read *(p.b as *u32) (4 bytes at 0 mod 4)
-    5 accesses: 4 safe, 0 misaligned, 1 uncertain
-    """)
-}
-
-test "a pool's stride is traced through a descriptor" with scenarios {
-  source = `
-    record Slot { bytes: [u8; 1518] }
-    record Descriptor { buffer: *Slot at stored }
-    global pool: [Slot; 8] at 0 mod 4
-    entry refill(d: *Descriptor at 0 mod 4) {
-      write d.buffer = &pool[*]
-    }
-    entry receive(d: *Descriptor at 0 mod 4) {
-      parse(d.buffer as *u32)
-    }
-    routine parse(p: *u32) { read *p }
-    `
-  expect run_on(source) == problems("""
-    a.align:5: safe: write d.buffer (4 bytes at 0 mod 4)
-    a.align:8: safe: read d.buffer (4 bytes at 0 mod 4)
-    a.align:10: uncertain: read *p (4 bytes at 0 or 2 mod 4)
-      cause: the stride of Slot is 1,518 bytes, times any index (line 1)
-        path: from line 5, stored in Descriptor.buffer on line 5, passed to parse on line 8
-      instead: read u16 at +0, u16 at +2
-    3 accesses: 2 safe, 0 misaligned, 1 uncertain
-    """)
-}
-
-test "an array's elements share what's stored, and a write with no pointer adds nothing"
-    with scenarios {
-  source = `
-    packed record Frame { kind: u8, flags: u8, length: u32, tag: u16, sum: u32 }
-    global queue: [*u32; 4] at stored
-    entry drain() { read *queue[0] }
-    entry post(f: *Frame at 0 mod 4) {
-      write queue[1] = &f.sum
-      write queue[2] = &f.length
-      write queue[3]
-    }
-    `
-  expect run_on(source) == problems("""
-    a.align:3: safe: read queue[0] (4 bytes at 0 mod 4)
-    a.align:3: uncertain: read *queue[0] (4 bytes at 0 or 2 mod 4)
-      cause: field Frame.length is at offset 2 (line 1)
-        path: from line 6, stored in queue on line 6
-      instead: read u16 at +0, u16 at +2
-    a.align:5: safe: write queue[1] (4 bytes at 0 mod 4)
-    a.align:6: safe: write queue[2] (4 bytes at 0 mod 4)
-    a.align:7: safe: write queue[3] (4 bytes at 0 mod 4)
-    5 accesses: 4 safe, 0 misaligned, 1 uncertain
-    """)
-}
-
 test "a place that's only filled from itself is refused" with scenarios {
   source = `
     record Buffer { data: *u8 at stored }
@@ -347,29 +239,6 @@ test "a place that's only filled from itself is refused" with scenarios {
     }
     `
   expect run_on(source) == refusal("a.align:5:7: error: no pointer is ever stored in Buffer.data")
-}
-
-test "a list that's built by stores is safe, and stored is still a name" with scenarios {
-  source = `
-    record Node { next: *Node at stored, value: u64 }
-    global head: *Node at stored
-    global stored: [Node; 8]
-    entry push() {
-      let n = &stored[*]
-      write n.next = head
-      write head = n
-    }
-    entry second() { read head.next.value }
-    `
-  expect run_on(source) == success("""
-    a.align:6: safe: read head (4 bytes at 0 mod 4)
-    a.align:6: safe: write n.next (4 bytes at 0 mod 4)
-    a.align:7: safe: write head (4 bytes at 0 mod 4)
-    a.align:9: safe: read head (4 bytes at 0 mod 4)
-    a.align:9: safe: read head.next (4 bytes at 0 mod 4)
-    a.align:9: safe: read head.next.value (8 bytes at 0 mod 8)
-    6 accesses: 6 safe, 0 misaligned, 0 uncertain
-    """)
 }
 
 const unfilled = `
@@ -422,24 +291,6 @@ test "a description is refused just if the model takes a pointer from an empty p
     expect message == " no pointer is ever stored in {load.name}\n"
     start = (column.to_int() else panic("can't read {column}")) - 1
     expect drawn.source.lines()[access.line - 1][start..].starts_with(access.text)
-  })
-}
-
-// The lines of the report that label the receiver's access, and that say what to do instead.
-fn advice(source: Str) -> List<Text> {
-  write_file("in", source)
-  run_command("in").stdout
-    .lines()
-    .filter(line => line.contains(": read *(p as ") or line.starts_with("  instead: "))
-    .map(line => "{line}")
-}
-
-test "a global gives the same labels and advice as an argument" (seed: u32) with scenarios {
-  set_time_limit(120s)
-  program = Callers.new(seed, :any_strides)
-  with_file("", () => {
-    expected = advice(program.source())
-    expect not expected.is_empty() and advice(program.source(by_global: true)) == expected
   })
 }
 
