@@ -1,7 +1,7 @@
 import ./tests/generators/descriptions { Description }
 import ./tests/generators/samples { Sample }
 import ./tests/helpers/judgments { judge }
-import ./tests/helpers/verdicts { verdicts, word_verdicts }
+import ./tests/helpers/verdicts { verdicts }
 import ./tests/models/every_path
 
 // The same, for statements that have an aligned Frame in f and an aligned Item in p.
@@ -208,76 +208,5 @@ test "a description that uses the whole language has the model's accesses and ad
     expect finding.access.width == drawn.accesses[number].width
     expect finding.addresses == drawn.addresses[number]
     expect finding.blame.causes.is_empty() == (finding.verdict is :safe)
-  }
-}
-
-test "an entry's own recursion runs under it, and another entry's call to it doesn't" {
-  source = `
-    entry a(p: *u8 at 0 mod 4) { read *(p as *u32)  if { b(p + 4) } }
-    entry b(p: *u8 at 1 mod 4) { a(p) }
-    entry c(p: *u8 at 0 mod 4) { read *(p as *u32)  if { c(p + 2) } }
-    `
-  expect word_verdicts(source, entry: "a") == "safe"
-  expect word_verdicts(source, entry: "b") == "misaligned"
-  expect word_verdicts(source, entry: "c") == "uncertain"
-}
-
-test "an entry gets what others store, even by a helper that it shares or by calling it" {
-  source = `
-    global g: *u8 at stored
-    routine put(p: *u8) { read *(p as *u32)  write g = p }
-    routine get() -> *u8 { return g }
-    entry a(p: *u8 at 0 mod 4) { put(p)  read *(g as *u32)  read *(get() as *u32) }
-    `
-  other = each(`write g = p`, `write *&g = p`, `put(p)`, `a(p)`)
-  expect word_verdicts(source, entry: "a") == "safe safe safe"
-  expect word_verdicts(source + "entry b(p: *u8 at 1 mod 4) \{ {other} }", entry: "a")
-    == "safe uncertain uncertain"
-}
-
-test "a helper's global is left out under an entry that doesn't call it" {
-  source = `
-    global g: u8 at 1 mod 4
-    routine get() { read *(&g as *u32) }
-    entry a(p: *u8 at 0 mod 4) { read *(p as *u32) }
-    entry b() { get() }
-    `
-  expect word_verdicts(source, entry: "a") == "safe"
-  expect word_verdicts(source, entry: "b") == "misaligned"
-}
-
-test "so is an access that the entry gives only the result of a call that never returns" {
-  source = `
-    routine halt(p: *u8) -> *u8 { return halt(p) }
-    routine get(p: *u8) { read *(p as *u32) }
-    entry a(p: *u8 at 0 mod 4) { read *(p as *u32)  get(halt(p)) }
-    entry b(p: *u8 at 0 mod 4) { get(halt(p)) }
-    entry c(p: *u8 at 1 mod 4) { get(p) }
-    `
-  expect word_verdicts(source, entry: "a") == "safe"
-  expect word_verdicts(source, entry: "b") fails BadEntry { message: "b leads to no access" }
-}
-
-test "each entry has the accesses and addresses that the model finds during a call to it" (
-  seed: u32,
-) {
-  set_time_limit(120s)
-  drawn = Description.new(seed)
-  whole = judge(drawn.source)
-  for (name, addresses) in drawn.entries {
-    numbers = List.filled_by(addresses.size, n => n).filter(n => not addresses[n].is_empty())
-    if numbers.is_empty() {
-      expect judge(drawn.source, entry: name) fails BadEntry { .. }
-      continue
-    }
-
-    findings = judge(drawn.source, entry: name)
-    expect findings.size == numbers.size
-    for position, finding in findings {
-      expect finding.access == whole[numbers[position]].access
-      expect finding.addresses == addresses[numbers[position]]
-      expect finding.blame.causes.is_empty() == (finding.verdict is :safe)
-      if whole[numbers[position]].verdict is :safe { expect finding.verdict is :safe }
-    }
   }
 }

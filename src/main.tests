@@ -3,9 +3,8 @@ import random
 import server/scenarios { CommandResult, run_command, start_command, write_file }
 import ./tests/generators/call_graphs { CallGraph }
 import ./tests/generators/descriptions { Description }
-import ./tests/generators/samples { Sample }
 import ./tests/generators/shapes { Shapes }
-import ./tests/helpers/commands { problems, refusal, run_on, success }
+import ./tests/helpers/commands { refusal, run_on, success }
 import ./tests/helpers/printed { expect_report }
 
 // Plays the scene on a machine that has the command, and one file.
@@ -294,200 +293,6 @@ test "a description is refused just if the model takes a pointer from an empty p
   })
 }
 
-const shared_helper = `
-  packed record Msg { kind: u8, value: u32 }
-  record Conf { rate: u32 }
-  routine get32(p: *u32) { read *p }
-  entry receive(m: *Msg at 0 mod 4) {
-    read m.kind
-    get32(&m.value)
-  }
-  entry setup(c: *Conf at 0 mod 4) {
-    write c.rate
-    get32(&c.rate)
-  }
-  `
-
-test "a shared helper is safe under one entry" with scenarios {
-  expect run_on(shared_helper, "--entry setup") == success("""
-    a.align:3: safe: read *p (4 bytes at 0 mod 4)
-    a.align:9: safe: write c.rate (4 bytes at 0 mod 4)
-    2 accesses: 2 safe, 0 misaligned, 0 uncertain
-    """)
-}
-
-test "and misaligned under another" with scenarios {
-  expect run_on(shared_helper, "--entry receive") == problems("""
-    a.align:3: misaligned: read *p (4 bytes at 1 mod 4)
-      cause: field Msg.value is at offset 1 (line 1)
-        path: from line 6, passed to get32 on line 6
-      instead: read u8 at +0, u16 at +1, u8 at +3
-    a.align:5: safe: read m.kind (1 byte)
-    2 accesses: 1 safe, 1 misaligned, 0 uncertain
-    """)
-}
-
-test "--problems and --causes go by the entry's own calls" with scenarios {
-  source = `
-    packed record Msg { kind: u8, value: u32 }
-    packed record Log { level: u16, time: u32 }
-    routine get32(p: *u32) { read *p }
-    routine stamp(g: *Log) { get32(&g.time) }
-    entry receive(m: *Msg at 0 mod 4) { get32(&m.value) }
-    entry record_log(g: *Log at 0 mod 4) {
-      read g.level
-      stamp(g)
-    }
-    `
-  expect run_on(source, "--problems --causes 1 --entry record_log") == problems("""
-    a.align:3: misaligned: read *p (4 bytes at 2 mod 4)
-      cause: field Log.time is at offset 2 (line 2)
-        path: from line 4, passed to get32 on line 4
-      instead: read u16 at +0, u16 at +2
-    2 accesses: 1 safe, 1 misaligned, 0 uncertain
-    """)
-}
-
-test "an entry that's called is judged by what it's passed, under its caller" with scenarios {
-  source = `
-    entry word(p: *u32 at 2 mod 4) { read *p }
-    entry setup(p: *u32 at 0 mod 4) {
-      write *p
-      word(p + 1)
-    }
-    entry reset(p: *u32 at 1 mod 4) { setup(p) }
-    `
-  expect run_on(source, "--entry setup") == success("""
-    a.align:1: safe: read *p (4 bytes at 0 mod 4)
-    a.align:3: safe: write *p (4 bytes at 0 mod 4)
-    2 accesses: 2 safe, 0 misaligned, 0 uncertain
-    """)
-}
-
-test "--entry needs the name of an entry" with scenarios {
-  name = each("get32", "missing", "Setup", "Msg")
-  expect run_on(shared_helper, "--entry {name}") == refusal("aligntrace: no entry is named {name}")
-}
-
-test "an entry that leads to no access is refused" with scenarios {
-  source = `
-    routine pass(p: *u32) -> *u32 { return p }
-    entry idle(p: *u32 at 0 mod 4) { pass(p) }
-    entry setup(p: *u32 at 0 mod 4) { read *pass(p) }
-    `
-  expect run_on(source, "--entry idle") == refusal("aligntrace: idle leads to no access")
-}
-
-test "the description's errors come first, even outside the entry" with scenarios {
-  options = "--entry {each("setup", "spare", "missing")}"
-  source = `
-    entry setup(p: *u32 at 0 mod 4) { read *p }
-    routine spare(p: *u32) { read *p }
-    `
-  expect run_on(source, options)
-    == refusal("a.align:2:32: error: no entry leads to this access, so it can't be judged")
-  expect run_on(
-    unfilled + `entry other() { read *ring[0].data } entry setup(p: *u8) { read *p }`,
-    options,
-  ) == refusal("a.align:3:23: error: no pointer is ever stored in ring")
-  expect run_on(`entry setup() {}`, options)
-    == refusal("a.align:1:1: error: there's no access to judge")
-}
-
-test "--layout ignores --entry" with scenarios {
-  expect run_on(shared_helper, "--layout --entry missing") == success("""
-    Msg: 5 bytes, aligned to 1
-         0  kind: u8
-         1  value: u32
-    Conf: 4 bytes, aligned to 4
-         0  rate: u32
-    """)
-}
-
-test "an entry doesn't pass if it can fault on what another one stores" with scenarios {
-  source = `
-    record Slot { bytes: [u8; 1518] }
-    record Descriptor { buffer: *Slot at stored }
-    global pool: [Slot; 8] at 0 mod 4
-    entry refill(d: *Descriptor at 0 mod 4) { write d.buffer = &pool[*] }
-    entry receive(d: *Descriptor at 0 mod 4) { parse(d.buffer as *u32) }
-    routine parse(p: *u32) { read *p }
-    `
-  expect run_on(source, "--entry receive") == problems("""
-    a.align:5: safe: read d.buffer (4 bytes at 0 mod 4)
-    a.align:6: uncertain: read *p (4 bytes at 0 or 2 mod 4)
-      cause: the stride of Slot is 1,518 bytes, times any index (line 1)
-        path: from line 4, stored in Descriptor.buffer on line 4, passed to parse on line 5
-      instead: read u16 at +0, u16 at +2
-    2 accesses: 1 safe, 0 misaligned, 1 uncertain
-    """)
-}
-
-test "what's printed for an entry is true of the model's addresses under it" (seed: u32, pick: u8)
-    with scenarios {
-  set_time_limit(120s)
-  drawn = Description.new(seed)
-  (name, addresses) = drawn.entries[Int(pick) % drawn.entries.size]
-  numbers = List.filled_by(addresses.size, n => n).filter(n => not addresses[n].is_empty())
-  with_file(drawn.source, () => {
-    if numbers.is_empty() {
-      expect run_command("--entry {name} in") == refusal("aligntrace: {name} leads to no access")
-      return
-    }
-
-    accesses = numbers.map(n => drawn.accesses[n])
-    expect_report("--entry {name} in", accesses, numbers.map(n => addresses[n]))
-  })
-}
-
-test "an entry has the accesses of the routines that it calls, or else the right error" (seed: u32)
-    with scenarios {
-  set_time_limit(120s)
-  drawn = CallGraph.new(seed)
-  with_file(drawn.source, () => {
-    for routine in 0..5 {
-      result = run_command("--entry r{routine} in")
-      match (drawn.mistake(), drawn.lines_under(routine)) {
-        (some(message), _) => expect result == refusal("in:{message}")
-        (none, none) => expect result == refusal("aligntrace: no entry is named r{routine}")
-        (none, some([])) => expect result == refusal("aligntrace: r{routine} leads to no access")
-        (none, some(lines)) => {
-          expect result.exit_code == 0
-          printed = result.stdout.lines()
-          expect printed.size == lines.size + 1
-          for n, line in lines { expect printed[n].starts_with("in:{line}: safe: ") }
-        }
-      }
-    }
-  })
-}
-
-test "naming the only entry changes nothing" (seed: u32) with scenarios {
-  set_time_limit(120s)
-  sample = Sample.new(seed, has_stores: each(false, true))
-  with_file(sample.source(), () => {
-    for options in ["", "-p --causes 1"] {
-      expect run_command("{options} --entry start in") == run_command("{options} in")
-    }
-  })
-}
-
-test "a second --entry is refused, even with the same name or with --layout" with scenarios {
-  source = `
-    packed record Msg { kind: u8, value: u32 }
-    record Conf { rate: u32 }
-    entry receive(m: *Msg at 0 mod 4) { read m.value }
-    entry setup(c: *Conf at 0 mod 4) { write c.rate }
-    `
-  options = each(
-    "--entry receive --entry setup",
-    "--entry setup --entry setup",
-    "--entry=receive -p --entry=setup",
-    "--layout --entry receive --entry setup",
-  )
-  expect run_on(source, options) == refusal("aligntrace: --entry was given twice (see --help)")
-}
-
 test "[*] on a trailing array of one element is refused, even for --layout" with scenarios {
   source = `
     packed record Sample { value: u32, id: u8 }
@@ -557,24 +362,6 @@ test "--layout shows plain, capped and over-aligned records, and an open array" 
          0  kind: u8
          1  halves: [Half; 2]
         37  rest: [u32]
-    """)
-}
-
-test "under an entry, a cursor is traced to the step that another entry stores" with scenarios {
-  source = `
-    global cursor: *u8 at stored
-    routine advance(p: *u8) { write cursor = p + 6 }
-    entry open(p: *u8 at 0 mod 4) { write cursor = p }
-    entry skip() { advance(cursor) }
-    entry parse() { read *(cursor + 1 + 3 as *u32) }
-    `
-  expect run_on(source, "--entry parse") == problems("""
-    a.align:5: safe: read cursor (4 bytes at 0 mod 4)
-    a.align:5: uncertain: read *(cursor + 1 + 3 as *u32) (4 bytes at 0 or 2 mod 4)
-      cause: a step of 6 bytes
-        path: from line 2, stored in cursor on line 2
-      instead: read u16 at +0, u16 at +2
-    2 accesses: 1 safe, 0 misaligned, 1 uncertain
     """)
 }
 
