@@ -1,3 +1,4 @@
+// How accesses are labeled. tests/ has the labels that depend on stores or on --entry.
 import ./tests/generators/descriptions { Description }
 import ./tests/generators/samples { Sample }
 import ./tests/helpers/judgments { judge }
@@ -7,6 +8,34 @@ import ./tests/models/every_path
 // The same, for statements that have an aligned Frame in f and an aligned Item in p.
 fn verdicts_in(body: Str) -> Text {
   verdicts("entry e(f: *Frame at 0 mod 4, p: *Item at 0 mod 4) \{ {body} }")
+}
+
+const helpers = `
+  routine next(p: *Item) -> *Item { return p + 1 }
+  routine second(a: *Item, b: *Item) -> *Item { return b }
+  `
+
+fn verdicts_with_helpers(body: Str, routines: Str = "") -> Text {
+  verdicts("{helpers} {routines} entry e(p: *Item at 0 mod 4) \{ {body} }")
+}
+
+fn expect_model_addresses(sample: Sample) {
+  findings = judge(sample.source())
+  expect findings.size == sample.widths.size
+  for number, pointers in every_path.run(sample) {
+    addresses = pointers.map(pointer => pointer.address).sorted()
+    expect findings[number].addresses == addresses
+
+    faults = addresses.count(address => address % sample.widths[number] != 0)
+    expect findings[number].verdict
+      == if faults == 0 {
+        :safe
+      } else if faults == addresses.size {
+        :misaligned
+      } else {
+        :uncertain
+      }
+  }
 }
 
 test "a field is judged by its offset and by what's assumed" {
@@ -60,15 +89,6 @@ test "break leaves the innermost loop, and continue repeats it" {
   expect verdicts_in(`loop { read p.value  loop { p += 1  break } }`) == "uncertain"
 }
 
-const helpers = `
-  routine next(p: *Item) -> *Item { return p + 1 }
-  routine second(a: *Item, b: *Item) -> *Item { return b }
-  `
-
-fn verdicts_with_helpers(body: Str, routines: Str = "") -> Text {
-  verdicts("{helpers} {routines} entry e(p: *Item at 0 mod 4) \{ {body} }")
-}
-
 test "an access in a routine is judged for all of its callers" {
   get = `routine get(p: *Item) { read p.value }`
   expect verdicts(get + `entry e(p: *Item at 0 mod 4) { get(p)  get(p + 4) }`) == "safe"
@@ -99,13 +119,6 @@ test "calls that double at each level don't take exponential time" {
   ) == "safe misaligned"
 }
 
-test "an access that's never reached isn't called safe" {
-  expect verdicts(`routine unused(p: *Item) { read p.value }`) fails Mistake { .. }
-  expect verdicts(
-    `routine f(p: *Item) -> *Item { return f(p) } entry e(p: *Item) { read f(p).value }`
-  ) fails Mistake { .. }
-}
-
 test "a global is aligned as its type is, unless more or less is assumed" {
   expect verdicts(`global g: [u32; 9]  entry e() { read g[*] }`) == "safe"
   expect verdicts(`global g: Item  entry e() { read g.value }`) == "uncertain"
@@ -123,24 +136,6 @@ test "a routine can return a global, even through another routine" {
     }
     `)
     == "misaligned uncertain misaligned"
-}
-
-test "a caller that no entry leads to isn't left out" {
-  expect verdicts(`
-    global g: Item
-    routine get(p: *Item) { read p.value }
-    routine unused() { get(&g) }
-    entry e(p: *Item at 0 mod 4) { get(p) }
-    `) fails Mistake { message: "no entry leads to this call, so it can't be judged", .. }
-}
-
-test "a call is taken to return, so an entry leads to the calls after it" {
-  expect verdicts(`
-    routine halt(p: *Item) -> *Item { return halt(p) }
-    routine get(p: *Item) { read p.value }
-    entry e(p: *Item at 0 mod 4) { get(halt(p))  get(p) }
-    `)
-    == "safe"
 }
 
 test "a path goes on after a call that never returns, unless return follows it" {
@@ -172,28 +167,11 @@ test "the analysis finds exactly the addresses that running the program does" (s
   expect_model_addresses(Sample.new(seed))
 }
 
-test "and so it does with stores" (seed: u32) {
+test "with stores, the analysis finds exactly the addresses that running the program does" (
+  seed: u32,
+) {
   set_time_limit(120s)
   expect_model_addresses(Sample.new(seed, has_stores: true))
-}
-
-fn expect_model_addresses(sample: Sample) {
-  findings = judge(sample.source())
-  expect findings.size == sample.widths.size
-  for number, pointers in every_path.run(sample) {
-    addresses = pointers.map(pointer => pointer.address).sorted()
-    expect findings[number].addresses == addresses
-
-    faults = addresses.count(address => address % sample.widths[number] != 0)
-    expect findings[number].verdict
-      == if faults == 0 {
-        :safe
-      } else if faults == addresses.size {
-        :misaligned
-      } else {
-        :uncertain
-      }
-  }
 }
 
 test "a description that uses the whole language has the model's accesses and addresses" (
