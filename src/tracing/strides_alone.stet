@@ -109,12 +109,8 @@ fn Trial.try_runs(
   // The other types would only get the same answer again.
   shared = @taken_twice(types).union(@merged_in_loops(types))
   shared_types = types.filter(id => shared.has(id))
-  steps = marks.candidates(step => if @record_types[step] is some(id) and shared.has(id) {
-    step
-  } else {
-    none
-  })
-
+  is_shared = @record_types.map(record_type => record_type is some(id) and shared.has(id))
+  steps = marks.candidates(step => if is_shared[step] { step } else { none })
   arrivals = numbers.map(number => copy @faulting[number])
   runs = Runs.solve(@split, arrivals, @record_types, shared_types, steps)
   @settle(numbers, marks, edit shortlists, (cases, step) => runs.aligns(cases, step))
