@@ -5,7 +5,7 @@ import ./tests/helpers/judgments { judge }
 import ./tests/helpers/verdicts { verdicts }
 import ./tests/models/every_path
 
-// The same, for statements that have an aligned Frame in f and an aligned Item in p.
+// The verdicts for statements that have an aligned Frame in f and an aligned Item in p.
 fn verdicts_in(body: Str) -> Text {
   verdicts("entry e(f: *Frame at 0 mod 4, p: *Item at 0 mod 4) \{ {body} }")
 }

@@ -13,7 +13,6 @@ pub fn with_file(source: [u8], name: Str = "in", scene: fn()) {
 }
 
 const modem: [u8] = embed "../examples/modem.align"
-
 const modem_report: [u8] = embed "../examples/modem.out"
 
 test "the modem example prints modem.out" with scenarios {

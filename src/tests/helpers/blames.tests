@@ -25,7 +25,8 @@ pub fn blame(routines: Str, limit: Int = 5, entry: Str? = none) -> Blame {
   last_blames("{records} {routines}", 1, limit, entry)[0]
 }
 
-// The same in short, to compare with an example's answer.
+// The same in short, to compare with an example's answer. In "value 3x5 …", a field named value
+// comes first, then three steps of 5 bytes, and the limit hides others.
 pub fn blamed(routines: Str, limit: Int = 5, entry: Str? = none) -> Text {
   blame(routines, limit, entry).short(cause => cause.label.short())
 }
@@ -39,6 +40,7 @@ pub fn all_causes(routines: Str, limit: Int = 99) -> List<Label> {
 
 pub fn is_safe(routines: Str) -> Bool { blame(routines).causes.is_empty() }
 
+// The causes after statements that have an aligned Frame in f.
 pub fn blamed_in(body: Str) -> Text { blamed("entry e(f: *Frame at 0 mod 4) \{ {body} }") }
 
 pub const blocks = `record R5 { a: [u8; 5] }  record R6 { a: [u8; 6] }  record R7 { a: [u8; 7] }`
@@ -65,4 +67,5 @@ pub fn in_any_order(labels: [Label]) -> Set<Label> {
   }))
 }
 
+// The causes of the receiver's access, in no particular order.
 pub fn blamed_on(program: Callers) -> Set<Label> { in_any_order(all_causes(program.source())) }
