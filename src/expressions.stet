@@ -33,7 +33,7 @@ fn Lowering.access(edit self, direction: Direction, place: Place) {
     @graph.accesses.last() is some(added)
       and added.address == place.address.node
       and added.direction == direction
-      and added.width == @types.measure(place.held())?.size
+      and added.width == @types.measure(place.address.target)?.size
   }
 
   width = match @types.kinds[place.held()] {
@@ -224,7 +224,7 @@ fn Lowering.field(edit self, pointer: Pointer, name: Name, start: Size) -> Place
     @types.kinds[pointer.target] is :record(number)
       and @types.records[number].fields.get(name.text) is some(field)
       and @graph.last_move(pointer.node, result.address.node)?.distance(0) == field.offset
-      and result.held() == field.held
+      and result.address.target == field.held
   }
 
   record = pointer.target
