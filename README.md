@@ -39,8 +39,8 @@ It prints this, and exits with 1 because there are problems:
 
 - A **safe** access is aligned on every path, a **misaligned** one on none, and an **uncertain** one
   on only some. "At 3 mod 4" means that the address is 3 more than a multiple of 4.
-- A **cause** is an offset, a stride or an assumption. If it was taken on another line, a **path**
-  says how the pointer got from there to the access.
+- A **cause** is an offset, a stride or an assumption. It may be followed by a **path**, which
+  says where the pointer took that step, and the calls and stores that led on to the access.
 - **`instead`** gives the fewest narrower accesses that are always aligned, by their offsets from
   the original address. Join their values in your data's byte order. Together they aren't atomic, so
   they may not suit a device register or data that's shared.
@@ -163,8 +163,7 @@ judged.
 
 ### A faulting access can be labeled safe
 
-Each `at` is trusted, and so is the rest of your description. Even if those are right, these can
-hide a fault:
+Each `at` is trusted, so a wrong one can hide a fault. So can each of these:
 
 - Memory that a cast shows as another type isn't followed. If `b.data` is a `*u8`, then
   `write *(&b.data as **u32) = p` doesn't count for it, so an access through `b.data` is judged
