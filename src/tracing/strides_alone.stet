@@ -79,12 +79,11 @@ fn Trial.try_types(
   firsts = first_records.solve(@split, types)
 
   // A shortlist that has only such strides is kept, since it leaves out steps that cancel.
-  numbers = List
-    .filled_by(shortlists.size, number => number)
-    .filter(
-      number => not shortlists[number].culprits()
-        .all(culprit => @type_aligns(firsts, @faulting[number], culprit))
-    )
+  var numbers = List<Int>()
+  for number, cases in @faulting {
+    named = shortlists[number].culprits()
+    if not named.all(culprit => @type_aligns(firsts, cases, culprit)) { numbers.push(number) }
+  }
 
   @settle(numbers, marks, edit shortlists, (cases, step) => @type_aligns(firsts, cases, step))
 }
